@@ -1,0 +1,19 @@
+# Notes
+
+## Open questions
+- Does a dig that turns up a truffle also give a clue? SPEC.md doesn't say, so a game may do either.
+- How large is a board, and how quick is "quickly enough"? We aim for well under one 16 ms frame on
+  30 by 16 cells with 99 truffles, and set no limit on size.
+- What should happen when a board is too tangled to count? Exact counting takes exponential time at
+  worst. We never estimate: `solve` takes as long as it needs, and `solve_within` gives up at a limit
+  that the caller chooses.
+
+## Rules that must always hold
+1. A cell that's called safe has a truffle in no layout that fits the clues, and a certain find has
+   one in every layout. No such cell is missed.
+2. The odds are exact: every layout that fits is counted once, however many there are.
+3. The per-cell counts add up to the number of layouts times the number of truffles.
+4. Impossible clues get a contradiction report and no odds, and possible clues never get a report.
+5. A contradiction report is true: the clues that it names can't all hold.
+
+## Other rules
