@@ -17,3 +17,5 @@
 5. A contradiction report is true: the clues that it names can't all hold.
 
 ## Other rules
+- An offset that's listed twice in a scent counts once.
+- A scent covers the dug cell itself only if it lists the offset (0, 0). The ready-made ones don't.
