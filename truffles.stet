@@ -13,3 +13,4 @@ pub type Square = board.Square
 pub type OffBoard = board.OffBoard
 pub type Scent = scent.Scent
 pub type Offset = scent.Offset
+pub type DrawingError = board.DrawingError

@@ -1,4 +1,6 @@
 // What the player can see of a game.
+part drawing
+
 import ./scent { Scent }
 
 // A position, counted from 0 at the top left.

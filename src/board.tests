@@ -36,3 +36,23 @@ test "a lopsided scent is measured from the dug cell" {
   board = Board.new(3, 2, 1, wind)
   expect smelled(board, 0) == [5] and smelled(board, 5).is_empty()
 }
+
+test "a drawing has every kind of square" {
+  board = Board.parse("\n.  12 #\r\n\n* *3\t0\n", 7, Scent.knight())
+  expect (board.width, board.height, board.truffles) == (3, 2, 7)
+  expect board.squares
+    == [:covered, :empty(12), :empty(none), :truffle(none), :truffle(3), :empty(0)]
+  expect Board.parse("", 0, Scent.knight()).squares.is_empty()
+}
+
+test "a bad square is refused, with its line" {
+  word = each("x", "-1", "**1", "..", "99999999999999999999")
+  expect Board.parse(". .\n. {word}", 1, Scent.knight()) fails :unknown_square(2, _)
+}
+
+test "rows have to be equally wide" {
+  expect Board.parse(". .\n\n.", 1, Scent.knight()) fails :uneven_row(3)
+}
+
+expect "{DrawingError.uneven_row(3)}" == "line 3: the row isn't as wide as the first"
+expect "{DrawingError.unknown_square(2, "x")}" == `line 2: "x" isn't a square`
