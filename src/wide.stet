@@ -1,0 +1,48 @@
+// Multiplying and adding wide integers in place. A number is a slice of 64-bit limbs, lowest first,
+// and may have zeros at the top. Unlike big.Nat's operations, these allocate nothing, so a table of
+// counts can be one flat list.
+import big { limbs_value }
+
+// Adds `a` times `b` to `sum`, which must be wide enough for the result. It's fastest if `b` is the
+// shorter factor.
+pub inline fn add_product(edit sum: [u64], a: [u64], b: [u64]) {
+  tested claim limbs_value(sum) == limbs_value(old sum) + limbs_value(a) * limbs_value(b)
+
+  significant = trimmed(a)
+  if significant.is_empty() { return }
+  for place, factor in b {
+    if factor != 0 { add_scaled(edit sum[place..], significant, factor) }
+  }
+}
+
+inline fn add_scaled(edit sum: [u64], a: [u64], factor: u64) {
+  require a.size <= sum.size
+
+  var carry: u64 = 0
+  for at, limb in a {
+    (sum[at], carry) = multiply_add(limb, factor, sum[at], carry)
+  }
+
+  var at = a.size
+  while carry != 0 {
+    decreases sum.size - at
+
+    sum[at] +%= carry
+    carry = u64(sum[at] < carry)
+    at += 1
+  }
+}
+
+// Returns the low and high words of a * b + c + d, which always fits in two.
+inline fn multiply_add(a: u64, b: u64, c: u64, d: u64) -> (u64, u64) {
+  partial = a *% b +% c
+  low = partial +% d
+  (low, a.mul_high(b) +% u64(partial < c) +% u64(low < d))
+}
+
+// Returns the number without the zeros at its top.
+pub inline fn trimmed(number: [u64]) -> [u64] {
+  var size = number.size
+  while size > 0 and number[size - 1] == 0 { size -= 1 }
+  number[..size]
+}
