@@ -1,7 +1,7 @@
-// Multiplying and adding wide integers in place. A number is a slice of 64-bit limbs, lowest first,
-// and may have zeros at the top. Unlike big.Nat's operations, these allocate nothing, so a table of
-// counts can be one flat list.
-import big { limbs_value }
+// Arithmetic on wide integers. The hot loops work in place on slices of 64-bit limbs, lowest first,
+// which may have zeros at the top. That allocates nothing, and lets a table of counts be one flat
+// list.
+import big { Nat, limbs_value }
 
 // Adds `a` times `b` to `sum`, which must be wide enough for the result. It's fastest if `b` is the
 // shorter factor.
@@ -45,4 +45,21 @@ pub inline fn trimmed(number: [u64]) -> [u64] {
   var size = number.size
   while size > 0 and number[size - 1] == 0 { size -= 1 }
   number[..size]
+}
+
+// Multiplying by halves keeps the two sides about equally wide, which is the fastest way.
+pub fn product(factors: [Nat]) -> Nat {
+  decreases factors.size
+
+  if factors.is_empty() { return Nat.from_u64(1) }
+  if factors.size == 1 { return factors[0] }
+  half = factors.size / 2
+  product(factors[..half]).mul(product(factors[half..]))
+}
+
+// Returns number * numerator / denominator, which must be a whole number.
+pub fn scaled(number: Nat, numerator: Nat, denominator: Nat) -> Nat {
+  division = number.mul(numerator).div_rem(denominator) else panic("the denominator isn't zero")
+  if not division.remainder.is_zero() { panic("the division is exact") }
+  division.quotient
 }
