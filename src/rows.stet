@@ -1,0 +1,31 @@
+// Many short lists of indexes, stored end to end in one allocation.
+
+// Row i runs from starts[i] to starts[i + 1].
+pub type Rows { starts: List<Int>, items: List<Int> }
+
+pub fn Rows.new() -> Rows { Rows { starts: [0], items: [] } }
+
+pub fn Rows.count(self) -> Int { @starts.size - 1 }
+
+pub fn Rows.row(self, at: Int) -> [Int] { @items[@starts[at]..@starts[at + 1]] }
+
+pub fn Rows.push(edit self, row: [Int]) {
+  @items.extend(row)
+  @starts.push(@items.size)
+}
+
+// Returns a row for each item below `item_count`, which lists the rows that have it, in order.
+pub fn Rows.transposed(self, item_count: Size) -> Rows {
+  // Each start begins at the end of its row, and moves back as the row is filled.
+  var starts = List.filled(item_count + 1, 0), items = List.filled(@items.size, 0)
+  for item in @items { starts[item] += 1 }
+  for item in 0..item_count { starts[item + 1] += starts[item] }
+  for at in reverse 0..@count() {
+    for item in @row(at) {
+      starts[item] -= 1
+      items[starts[item]] = at
+    }
+  }
+
+  Rows { starts, items }
+}
