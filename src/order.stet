@@ -1,0 +1,91 @@
+// Chooses the order in which to sweep a part's patches. Any order gives the same counts, but the
+// work grows exponentially with the number of clues that are unfinished at once.
+import ./parts { Part }
+import ./rows { Rows }
+
+// Starts from a far end of the part, and always finishes the clue that widens the frontier least.
+pub fn choose(part: Part) -> List<Int> {
+  patches_of = part.clues_of.transposed(part.needs.size)
+  var walk = Walk.new(part, patches_of), next: Int? = part.needs.size - 1
+  while next is some(clue) {
+    walk.finish(clue)
+    next = walk.cheapest_clue()
+  }
+
+  walk.order
+}
+
+type Walk {
+  part: read Part,
+  patches_of: read Rows,
+  sizes: List<Int>,
+  swept: List<Int>,  // This is how many of each clue's cells have been swept.
+  trial: List<Int>,  // This is how many more would be. It's all zeros between calls.
+  is_swept: List<Bool>,
+  unfinished: List<Int> = [],
+  order: List<Int> = [],
+}
+
+fn Walk.new(part: Part, patches_of: Rows) -> Walk {
+  Walk {
+    part,
+    patches_of,
+    sizes: part.clue_sizes(),
+    swept: List.filled(part.needs.size, 0),
+    trial: List.filled(part.needs.size, 0),
+    is_swept: List.filled(part.patch_count(), false),
+  }
+}
+
+// Sweeps the rest of a clue's patches, beginning with those that start the fewest other clues.
+fn Walk.finish(edit self, clue: Int) {
+  var rest = @patches_of.row(clue).filter(patch => not @is_swept[patch])
+  rest.sort_by(patch => @part.clues_of.row(patch).count(other => @swept[other] == 0))
+  for patch in rest {
+    @is_swept[patch] = true
+    @order.push(patch)
+    for other in @part.clues_of.row(patch) {
+      if @swept[other] == 0 { @unfinished.push(other) }
+      @swept[other] += @part.patch_size(patch)
+    }
+  }
+
+  @unfinished.retain(other => @swept[other] < @sizes[other])
+}
+
+fn Walk.cheapest_clue(edit self) -> Int? {
+  var cheapest: Int? = none, least = 0.0
+  for at in 0..@unfinished.size {
+    growth = @growth(@unfinished[at])
+    if cheapest is none or growth < least { (cheapest, least) = (@unfinished[at], growth) }
+  }
+
+  cheapest
+}
+
+// Estimates how many times more states there would be after finishing this clue.
+fn Walk.growth(edit self, clue: Int) -> F64 {
+  for patch in @patches_of.row(clue) {
+    if @is_swept[patch] { continue }
+    for other in @part.clues_of.row(patch) { @trial[other] += @part.patch_size(patch) }
+  }
+
+  var growth = 1.0
+  for patch in @patches_of.row(clue) {
+    if @is_swept[patch] { continue }
+    for other in @part.clues_of.row(patch) {
+      more = replace(edit @trial[other], 0)
+      if more > 0 {
+        growth *= @values(other, @swept[other] + more) / @values(other, @swept[other])
+      }
+    }
+  }
+
+  growth
+}
+
+// Returns how many values a clue's field can have, once this many of its cells have been swept.
+fn Walk.values(self, clue: Int, swept: Int) -> F64 {
+  need = @part.needs[clue]
+  F64(min(need, swept) - max(0, need - (@sizes[clue] - swept)) + 1)
+}
