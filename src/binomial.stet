@@ -2,8 +2,25 @@
 import big { Nat }
 import ./wide { product, scaled }
 
+// The rows of Pascal's triangle that some patches need. The others are left empty.
+pub type Triangle { rows: List<List<Nat>> }
+
+pub fn Triangle.new() -> Triangle { Triangle { rows: [] } }
+
+// Adds the rows for a patch of n cells, and for that patch without one of its cells.
+pub fn Triangle.prepare(edit self, n: Size) {
+  require n >= 1
+
+  @rows.grow_to(n + 1, [])
+  for size in n - 1..=n {
+    if @rows[size].is_empty() { @rows[size] = row(size) }
+  }
+}
+
+pub fn Triangle.row(self, n: Size) -> [Nat] { @rows[n] }
+
 // Returns C(n, k) for each k from 0 to n.
-pub fn row(n: Size) -> List<Nat> { continued(Nat.from_u64(1), n, 0, n) }
+fn row(n: Size) -> List<Nat> { continued(Nat.from_u64(1), n, 0, n) }
 
 // A stretch of a row, in which each number is `factor` times one of `multiples`.
 pub data Factored { factor: Nat, multiples: List<Nat> }
