@@ -63,3 +63,28 @@ pub fn scaled(number: Nat, numerator: Nat, denominator: Nat) -> Nat {
   if not division.remainder.is_zero() { panic("the division is exact") }
   division.quotient
 }
+
+// A running total of products, which allocates only when it has to grow.
+pub type Sum { limbs: List<u64> }
+
+pub fn Sum.new() -> Sum { Sum { limbs: [] } }
+
+pub fn Sum.add(edit self, a: Nat, b: Nat) {
+  // The extra limb has room for the sum of 2^64 products.
+  @limbs.grow_to(a.limbs.size + b.limbs.size + 1, 0)
+  if a.limbs.size >= b.limbs.size {
+    add_product(edit @limbs, a.limbs, b.limbs)
+  } else {
+    add_product(edit @limbs, b.limbs, a.limbs)
+  }
+}
+
+pub fn Sum.value(self) -> Nat { Nat.from_limbs(@limbs) }
+
+pub fn dot(a: [Nat], b: [Nat]) -> Nat {
+  require a.size == b.size
+
+  var sum = Sum.new()
+  for at in 0..a.size { sum.add(a[at], b[at]) }
+  sum.value()
+}
