@@ -1,0 +1,112 @@
+// The answer for a board.
+import big { Nat }
+import ./board { Board, Cell, OffBoard }
+import ./rows { Rows }
+import ./wide { Sum, scaled }
+
+pub data Fraction { numerator: Nat, denominator: Nat }
+
+pub Fraction is Shown {
+  fn text(self) -> Text { "{@numerator}/{@denominator}" }
+}
+
+// Groups of cells that have the same number of truffles between them in every layout. A cell in
+// group i has one in shares[i] out of every `whole` layouts.
+internal data Pool { truffles: Int, whole: Nat, groups: Rows = Rows.new(), shares: List<Nat> = [] }
+
+internal fn Pool.add(edit self, cells: [Int], take share: Nat) {
+  @groups.push(cells)
+  @shares.push(share)
+}
+
+fn Pool.adds_up(self) -> Bool {
+  var sum = Sum.new()
+  for group, share in @shares { sum.add(share, Nat.from_u64(u64(@groups.row(group).size))) }
+  sum.value() == @whole.mul(Nat.from_u64(u64(@truffles)))
+}
+
+// A group's chance of a truffle, with its value as a float.
+type Chance { share: Nat, whole: Nat, rounded: F64 }
+
+// The odds for a board as it was when it was solved. A layout is one way to place all the truffles
+// that fits what's been dug, and each is taken to be equally likely.
+pub type Odds {
+  pub readonly layouts: Nat,
+  board: Board,
+  chances: List<Chance>,
+  group_of: List<Int>,
+}
+
+// The pools must have each of the board's cells once.
+internal fn Odds.of(take board: Board, take layouts: Nat, pools: [Pool]) -> Odds {
+  // This costs little, and a slip in the counting would very likely break it.
+  if pools.sum(pool => pool.truffles) != board.truffles or not pools.all(pool => pool.adds_up()) {
+    panic("the counts add up to the layouts times the truffles")
+  }
+
+  ungrouped = -1
+  var chances = List<Chance>(), group_of = List.filled(board.squares.size, ungrouped)
+  for pool in pools {
+    for group, share in pool.shares {
+      for cell in pool.groups.row(group) {
+        if group_of[cell] != ungrouped { panic("no cell is in two groups") }
+        group_of[cell] = chances.size
+      }
+
+      chances.push(Chance { share, whole: pool.whole, rounded: round(share, pool.whole) })
+    }
+  }
+
+  if group_of.has(ungrouped) { panic("every cell is in a group") }
+  Odds { layouts, board, chances, group_of }
+}
+
+// The nearest float to a long shot may be 0 or 1, which a caller would take for a certainty. So
+// those become the floats next to them.
+fn round(share: Nat, whole: Nat) -> F64 {
+  if share.is_zero() { return 0.0 }
+  if share == whole { return 1.0 }
+  nearest = share.to_integer().divide_to_float(whole.to_integer()) else panic("some layout fits")
+  if nearest == 0.0 { return F64.from_bits(1) }
+  if nearest == 1.0 { return 1.0 - F64.epsilon() / 2.0 }
+  nearest
+}
+
+// Returns the covered cells that have a truffle in no layout, in reading order.
+pub fn Odds.safe_cells(self) -> List<Cell> { @covered_where(chance => chance.share.is_zero()) }
+
+// Returns the covered cells that have a truffle in every layout, in reading order.
+pub fn Odds.certain_finds(self) -> List<Cell> {
+  @covered_where(chance => chance.share == chance.whole)
+}
+
+fn Odds.covered_where(self, is_wanted: fn(Chance) -> Bool) -> List<Cell> {
+  wanted = @chances.map(chance => is_wanted(chance))
+  var cells = List<Cell>()
+  for index, square in @board.squares {
+    if square is :covered and wanted[@group_of[index]] { cells.push(@board.cell_at(index)) }
+  }
+
+  cells
+}
+
+// Returns how many layouts have a truffle in the cell. For a dug cell that's none or all of them.
+pub fn Odds.layouts_with_truffle(self, cell: Cell) -> Nat fails OffBoard {
+  chance = @chance_at(cell)
+  scaled(@layouts, chance.share, chance.whole)
+}
+
+// Returns the exact chance of a truffle in the cell, in lowest terms.
+pub fn Odds.fraction(self, cell: Cell) -> Fraction fails OffBoard {
+  Chance { share, whole, .. } = @chance_at(cell)
+  (one, common) = (Nat.from_u64(1), share.gcd(whole))
+  Fraction { numerator: scaled(share, one, common), denominator: scaled(whole, one, common) }
+}
+
+// Returns the chance of a truffle in the cell, rounded to a float. It's 0 or 1 only if that's
+// exact.
+pub fn Odds.chance(self, cell: Cell) -> F64 fails OffBoard { @chance_at(cell).rounded }
+
+fn Odds.chance_at(self, cell: Cell) -> read Chance fails OffBoard {
+  @chances[@group_of[@board.index_of(cell)]]
+}
