@@ -1,0 +1,83 @@
+// Takes a board through each stage: settle, split, sweep, count and combine.
+import big { Nat }
+import ./binomial { Triangle }
+import ./board { Board }
+import ./clues { Clues }
+import ./combine { combine }
+import ./contradiction { Contradiction }
+import ./odds { Odds, Pool }
+import ./order
+import ./parts
+import ./sweep { DeadEnd }
+import ./tally { Tally }
+import ./wide
+
+pub fn solve(board: Board) -> Odds {
+  clues = Clues.of(board)
+
+  // A part that has the same number of truffles in all its layouts doesn't depend on the total.
+  // Leaving those out of the combining keeps its numbers narrow.
+  var triangle = Triangle.new(), fixed = List<Tally>(), varying = List<Tally>()
+  for part in parts.split(clues) {
+    layers = sweep.layers(part, order.choose(part)) catch DeadEnd(end) {
+      fail clues.blame(end.clues)
+    }
+
+    tally = Tally.of(part, layers, edit triangle)
+    if tally.layouts.size == 1 { fixed.push(tally) } else { varying.push(tally) }
+  }
+
+  rest = outside_parts(board, clues)
+  unplaced = board.truffles - rest.full.size - fixed.sum(tally => tally.fewest)
+  spare = unplaced - varying.sum(tally => tally.fewest)
+  combined = combine(varying.map(tally => tally.layouts), rest.ground.size, spare) else {
+    fewest = board.truffles - spare
+    most = fewest + rest.ground.size + varying.sum(tally => tally.most() - tally.fewest)
+    fail Contradiction.total(board.truffles, fewest, most)
+  }
+
+  var linked = Pool { truffles: unplaced, whole: combined.whole }
+  linked.add(rest.ground, combined.ground_share)
+  for at, tally in varying {
+    add_patches(edit linked, tally, combined.weights[at], triangle)
+  }
+
+  one = Nat.from_u64(1)
+  var known = Pool { truffles: rest.full.size, whole: one }
+  known.add(rest.empty, Nat.zero())
+  known.add(rest.full, one)
+
+  var pools: List<Pool> = [linked, known]
+  for tally in fixed {
+    var pool = Pool { truffles: tally.fewest, whole: tally.layouts[0] }
+    add_patches(edit pool, tally, [one], triangle)
+    pools.push(pool)
+  }
+
+  layouts = combined.layouts.mul(wide.product(fixed.map(tally => tally.layouts[0])))
+  Odds.of(board, layouts, pools)
+}
+
+fn add_patches(edit pool: Pool, tally: Tally, weights: [Nat], triangle: Triangle) {
+  for patch, share in tally.shares(weights, triangle) {
+    pool.add(tally.part.cells_of.row(patch), share)
+  }
+}
+
+// The cells that are in no part are known to be empty or full, or else no clue smells them.
+data OutsideParts { empty: List<Int> = [], full: List<Int> = [], ground: List<Int> = [] }
+
+fn outside_parts(board: Board, clues: Clues) -> OutsideParts {
+  var rest = OutsideParts {}
+  for index, status in clues.statuses {
+    if status is :open {
+      if clues.clues_of.row(index).is_empty() { rest.ground.push(index) }
+    } else if status is :settled(true, _) or board.squares[index] is :truffle(_) {
+      rest.full.push(index)
+    } else {
+      rest.empty.push(index)
+    }
+  }
+
+  rest
+}

@@ -1,0 +1,97 @@
+// Compares the package with the plain version.
+import big { Nat }
+import random { Rng }
+import truffles { Board, Cell, Contradiction, Scent, Square }
+import ./games { Game }
+import ./plain { cells_of, layouts_that_fit, truffles_in }
+
+// Tries the board with every total, including impossible ones.
+fn compare(dug: Board) {
+  fitting = layouts_that_fit(dug, cells_of(dug))
+  for total in 0..=dug.squares.count(square => square is not :empty(_)) + 1 {
+    compare_answer(games.with_total(dug, total), fitting)
+  }
+}
+
+fn compare_answer(board: Board, fitting: [List<Bool>]) {
+  layouts = fitting.filter(layout => truffles_in(layout) == board.truffles)
+  odds = truffles.solve(board) catch report {
+    expect layouts.is_empty()
+    compare_report(board, report, fitting.map(layout => truffles_in(layout)))
+    return
+  }
+
+  expect layouts.size > 0 and odds.layouts.to_u64() == u64(layouts.size)
+  var safe = List<Cell>(), certain = List<Cell>()
+  for at, cell in cells_of(board) {
+    count = layouts.count(layout => layout[at])
+    common = count.gcd(layouts.size)
+    expect odds.layouts_with_truffle(cell) == Nat.from_u64(u64(count))
+    expect "{odds.fraction(cell)}" == "{count / common}/{layouts.size / common}"
+    expect odds.chance(cell) == F64(count) / F64(layouts.size)
+    if board.squares[at] is :covered and count == 0 { safe.push(cell) }
+    if board.squares[at] is :covered and count == layouts.size { certain.push(cell) }
+  }
+
+  expect odds.safe_cells() == safe and odds.certain_finds() == certain
+}
+
+fn compare_report(board: Board, report: Contradiction, totals: [Int]) {
+  match report {
+    :clues(cells) => {
+      expect layouts_that_fit(board, cells).is_empty()
+      expect cells == cells_of(board).filter(cell => cells.has(cell))
+      for cell in cells { expect board.get(cell).clue() is not none }
+    }
+    :total(buried, fewest, most) => {
+      expect buried == board.truffles and totals.min() == fewest and totals.max() == most
+    }
+  }
+}
+
+fn small_game(edit rng: Rng) -> Board {
+  (width, height) = (rng.between(2, 8), rng.between(1, 4))
+  var game = Game.new(width, height, 0.2 + 0.4 * rng.float(), games.any_scent(edit rng), edit rng)
+  game.dig(max(width * height - 11, width * height / 4), 0.3 + 0.7 * rng.float(), edit rng)
+  game.board
+}
+
+test "honest clues" (seed: Int) {
+  var rng = random.new(seed)
+  compare(small_game(edit rng))
+}
+
+test "clues that may be off by one" (seed: Int) {
+  var rng = random.new(seed), board = small_game(edit rng)
+  for cell in cells_of(board) {
+    if board.get(cell) is :empty(some(clue)) and rng.chance(0.4) {
+      board.set(cell, :empty(if clue > 1 and rng.chance(0.5) { clue - 1 } else { clue + 1 }))
+    }
+  }
+
+  compare(board)
+}
+
+test "any squares at all" (squares: [Square; 6], offsets: List<truffles.Offset>) {
+  var board = Board.new(3, 2, 0, Scent.of(offsets))
+  for at, cell in cells_of(board) { board.set(cell, squares[at]) }
+  compare(board)
+}
+
+test "every choice of three overlapping clues" {
+  compare(
+    Board.parse(". . . .\n{each(0..=4)} {each(0..=6)} . .\n. . {each(0..=4)} #", 0, Scent.square(1))
+  )
+}
+
+test "boards with no cells" { compare(Board.new(each(0, 3), 0, 0, Scent.square(1))) }
+
+test "clues that skip a total" {
+  board = Board.parse("# # . # #\n# # 1 # #\n. 1 . 1 .", 2, Scent.diamond(1))
+  expect truffles.solve(board) fails :total(2, 1, 3)
+  compare(board)
+}
+
+test "several parts, of fixed and varying totals, beside untouched ground" {
+  compare(Board.parse(". 1 . 1 . . 1 . . 1 . 1 . . . 1 . 1 .", 0, Scent.square(1)))
+}
