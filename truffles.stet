@@ -3,6 +3,7 @@
 pub module
 
 import ./src/board
+import ./src/budget { Budget, OverBudget }
 import ./src/contradiction
 import ./src/odds
 import ./src/scent
@@ -21,5 +22,17 @@ pub type Odds = odds.Odds
 pub type Fraction = odds.Fraction
 pub type Contradiction = contradiction.Contradiction
 
-// Counts the layouts that fit the board. If none does, it fails with a report of why.
-pub fn solve(puzzle: Board) -> Odds fails Contradiction { solver.solve(puzzle) }
+// Counts the layouts that fit the board. If none does, it fails with a report of why. A very
+// tangled board can need more time and memory than there is, so see `solve_within` too.
+pub fn solve(puzzle: Board) -> Odds fails Contradiction {
+  solve_within(puzzle, Budget.unlimited().bytes)
+    else panic("no run lasts long enough to use that up")
+}
+
+// The same as `solve`, but it gives up and returns none once the tables that its sweeps have built
+// come to about `max_bytes`. The same board and limit always have the same outcome.
+pub fn solve_within(puzzle: Board, max_bytes: Size) -> Odds? fails Contradiction {
+  var budget = Budget { bytes: max_bytes }
+  found = solver.solve(puzzle, edit budget) catch OverBudget(_) { return none }
+  found
+}

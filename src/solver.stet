@@ -2,6 +2,7 @@
 import big { Nat }
 import ./binomial { Triangle }
 import ./board { Board }
+import ./budget { Budget }
 import ./clues { Clues }
 import ./combine { combine }
 import ./contradiction { Contradiction }
@@ -12,18 +13,18 @@ import ./sweep { DeadEnd }
 import ./tally { Tally }
 import ./wide
 
-pub fn solve(board: Board) -> Odds {
+pub fn solve(board: Board, edit budget: Budget) -> Odds {
   clues = Clues.of(board)
 
   // A part that has the same number of truffles in all its layouts doesn't depend on the total.
   // Leaving those out of the combining keeps its numbers narrow.
   var triangle = Triangle.new(), fixed = List<Tally>(), varying = List<Tally>()
   for part in parts.split(clues) {
-    layers = sweep.layers(part, order.choose(part)) catch DeadEnd(end) {
+    layers = sweep.layers(part, order.choose(part), edit budget) catch DeadEnd(end) {
       fail clues.blame(end.clues)
     }
 
-    tally = Tally.of(part, layers, edit triangle)
+    tally = Tally.of(part, layers, edit triangle, edit budget)
     if tally.layouts.size == 1 { fixed.push(tally) } else { varying.push(tally) }
   }
 
@@ -39,7 +40,7 @@ pub fn solve(board: Board) -> Odds {
   var linked = Pool { truffles: unplaced, whole: combined.whole }
   linked.add(rest.ground, combined.ground_share)
   for at, tally in varying {
-    add_patches(edit linked, tally, combined.weights[at], triangle)
+    add_patches(edit linked, tally, combined.weights[at], triangle, edit budget)
   }
 
   one = Nat.from_u64(1)
@@ -50,7 +51,7 @@ pub fn solve(board: Board) -> Odds {
   var pools: List<Pool> = [linked, known]
   for tally in fixed {
     var pool = Pool { truffles: tally.fewest, whole: tally.layouts[0] }
-    add_patches(edit pool, tally, [one], triangle)
+    add_patches(edit pool, tally, [one], triangle, edit budget)
     pools.push(pool)
   }
 
@@ -58,8 +59,14 @@ pub fn solve(board: Board) -> Odds {
   Odds.of(board, layouts, pools)
 }
 
-fn add_patches(edit pool: Pool, tally: Tally, weights: [Nat], triangle: Triangle) {
-  for patch, share in tally.shares(weights, triangle) {
+fn add_patches(
+  edit pool: Pool,
+  tally: Tally,
+  weights: [Nat],
+  triangle: Triangle,
+  edit budget: Budget,
+) {
+  for patch, share in tally.shares(weights, triangle, edit budget) {
     pool.add(tally.part.cells_of.row(patch), share)
   }
 }

@@ -3,6 +3,7 @@
 // Partial layouts that leave the same key have the same futures, so they merge into one state. The
 // result is a graph in layers, with one state at each end. Each path through it is one way to
 // share truffles among the patches that meets every clue.
+import ./budget { Budget }
 import ./frontier { Step }
 import ./parts { Part }
 import ./states { States }
@@ -17,13 +18,13 @@ pub data Layer { patch: Int, moves: List<Move>, states: Size }
 pub data DeadEnd { clues: List<Int> }
 
 // Every state and move in the result is on a path from the start to the end.
-pub fn layers(part: Part, order: [Int]) -> List<Layer> {
+pub fn layers(part: Part, order: [Int], edit budget: Budget) -> List<Layer> {
   steps = frontier.steps(part, order)
   words = steps[0].masks.size
   var before = States.new(words), after = States.new(words), found = List<Layer>()
   _ = before.add(List.filled(words, 0))
   for at, step in steps {
-    moves = advance(before, step, edit after)
+    moves = advance(before, step, edit after, edit budget)
     if moves.is_empty() { fail dead_end(part, order[..at + 1]) }
     found.push(Layer { patch: step.patch, moves, states: after.size })
     swap(edit before, edit after)
@@ -34,7 +35,9 @@ pub fn layers(part: Part, order: [Int]) -> List<Layer> {
   found
 }
 
-fn advance(before: States, step: Step, edit after: States) -> List<Move> {
+fn advance(before: States, step: Step, edit after: States, edit budget: Budget) -> List<Move> {
+  // This allows for a move, and for the key and slots of a new state that it may lead to.
+  move_bytes = 24 + 8 * step.masks.size
   var moves = List<Move>(), next = List<u64>.filled(step.masks.size, 0)
   for from in 0..before.size {
     key = before.key(from)
@@ -46,6 +49,7 @@ fn advance(before: States, step: Step, edit after: States) -> List<Move> {
       }
 
       if is_allowed {
+        budget.spend(move_bytes)
         moves.push(Move { from: u32(from), to: after.add(next), truffles: u32(truffles) })
       }
     }

@@ -2,7 +2,8 @@ import ./rows { Rows }
 import ./samples { parts_in }
 
 fn in_order(part: Part) -> List<Layer> {
-  layers(part, List.filled_by(part.patch_count(), patch => patch))
+  var budget = Budget.unlimited()
+  layers(part, List.filled_by(part.patch_count(), patch => patch), edit budget)
 }
 
 // Lists the truffles along each path from a state to the end.

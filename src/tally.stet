@@ -5,6 +5,7 @@
 // carries those weights to every state. Where the two meet is each patch's share.
 import big { Nat }
 import ./binomial { Triangle }
+import ./budget { Budget }
 import ./counts { Counts }
 import ./parts { Part }
 import ./sweep { Layer, Move }
@@ -34,7 +35,12 @@ pub type Tally {
   stages: List<Stage>,
 }
 
-pub fn Tally.of(take part: Part, take layers: List<Layer>, edit triangle: Triangle) -> Tally {
+pub fn Tally.of(
+  take part: Part,
+  take layers: List<Layer>,
+  edit triangle: Triangle,
+  edit budget: Budget,
+) -> Tally {
   var stages = List<Stage>()
   var stage = Stage {
     spans: [Span { fewest: 0, most: 0, start: 0 }],
@@ -46,7 +52,7 @@ pub fn Tally.of(take part: Part, take layers: List<Layer>, edit triangle: Triang
     size = part.patch_size(layer.patch)
     stage.ways.make_room(size)
     triangle.prepare(size)
-    next = stage.after(layer, triangle.row(size))
+    next = stage.after(layer, triangle.row(size), edit budget)
     stages.push(replace(edit stage, next))
   }
 
@@ -56,7 +62,7 @@ pub fn Tally.of(take part: Part, take layers: List<Layer>, edit triangle: Triang
 pub fn Tally.most(self) -> Int { @fewest + @layouts.size - 1 }
 
 // choices[k] is the number of ways to put k truffles in the layer's patch.
-fn Stage.after(self, layer: Layer, choices: [Nat]) -> Stage {
+fn Stage.after(self, layer: Layer, choices: [Nat], edit budget: Budget) -> Stage {
   var spans = List.filled(layer.states, Span { fewest: u32.max_value(), most: 0, start: 0 })
   for move in layer.moves {
     edit span = spans[move.to]
@@ -70,6 +76,7 @@ fn Stage.after(self, layer: Layer, choices: [Nat]) -> Stage {
     size += span.size()
   }
 
+  budget.spend(16 * spans.size + 8 * size * @ways.limbs)
   var next = Stage { spans, ways: Counts.zeros(size, @ways.limbs) }
   for move in layer.moves {
     from = @spans[move.from]
@@ -86,7 +93,7 @@ fn Stage.after(self, layer: Layer, choices: [Nat]) -> Stage {
 
 // For each patch, adds up the layouts that have a truffle in any one chosen cell of it. A layout
 // with `fewest + i` truffles counts weights[i] times.
-pub fn Tally.shares(self, weights: [Nat], triangle: Triangle) -> List<Nat> {
+pub fn Tally.shares(self, weights: [Nat], triangle: Triangle, edit budget: Budget) -> List<Nat> {
   require weights.size == @layouts.size
 
   var shares = List.filled(@layers.size, Nat.zero())
@@ -95,6 +102,7 @@ pub fn Tally.shares(self, weights: [Nat], triangle: Triangle) -> List<Nat> {
   for at, layer in reverse @layers {
     size = @part.patch_size(layer.patch)
     ahead.ways.make_room(size)
+    budget.spend(8 * @stages[at].ways.size() * ahead.ways.limbs)
     shares[layer.patch] = @stages[at].share(layer, ahead, triangle.row(size - 1))
     ahead = @stages[at].onward(layer, ahead, triangle.row(size))
   }

@@ -1,0 +1,17 @@
+import random
+import truffles { Board, Scent }
+import ./games { Game }
+
+test "a board that's hopelessly tangled is given up on" {
+  var rng = random.new(1), game = Game.new(20, 20, 0.4, Scent.square(3), edit rng)
+  game.dig(80, 1.0, edit rng)
+  expect truffles.solve_within(game.board, 100_000) is none
+}
+
+test "any limit gives either the exact answer or none, and a larger one does no worse" {
+  board = Board.parse(". 1 2 . .\n. . . . .", 3, Scent.square(1))
+  answers =
+    List.filled_by(100, n => truffles.solve_within(board, 8 * n).map(odds => "{odds.layouts}"))
+  enough = answers.count(answer => answer is none)
+  expect 0 < enough < 100 and answers[enough..].all(answer => answer == "10")
+}
