@@ -25,14 +25,15 @@ pub type Contradiction = contradiction.Contradiction
 // Counts the layouts that fit the board. If none does, it fails with a report of why. A very
 // tangled board can need more time and memory than there is, so see `solve_within` too.
 pub fn solve(puzzle: Board) -> Odds fails Contradiction {
-  solve_within(puzzle, Budget.unlimited().bytes)
+  solve_within(puzzle, Budget.unlimited().work)
     else panic("no run lasts long enough to use that up")
 }
 
-// The same as `solve`, but it gives up and returns none once the tables that its sweeps have built
-// come to about `max_bytes`. The same board and limit always have the same outcome.
-pub fn solve_within(puzzle: Board, max_bytes: Size) -> Odds? fails Contradiction {
-  var budget = Budget { bytes: max_bytes }
+// The same as `solve`, but it gives up and returns none after `max_work` units of work. A unit
+// takes about a nanosecond, and at most about a byte of memory. The same board and limit always
+// have the same outcome.
+pub fn solve_within(puzzle: Board, max_work: Size) -> Odds? fails Contradiction {
+  var budget = Budget { work: max_work }
   found = solver.solve(puzzle, edit budget) catch OverBudget(_) { return none }
   found
 }

@@ -3,13 +3,13 @@ import random
 import truffles { Board, Odds, Scent }
 import ./hunt { Hunt }
 
-const max_bytes = 2_000_000_000
+const max_work = 2_000_000_000
 
 type Timings { times: List<Duration> = [], given_up: Int = 0 }
 
 fn Timings.solve(edit self, board: Board) -> Odds? {
   start = Clock.monotonic()
-  odds = truffles.solve_within(board, max_bytes)
+  odds = truffles.solve_within(board, max_work)
   @times.push(Clock.monotonic() - start)
   if odds is none { @given_up += 1 }
   odds

@@ -1,14 +1,15 @@
-// A limit on the sweeps, which are the only stage whose cost can grow exponentially.
+// A limit on the stages whose cost can far outgrow the board.
 
 pub data OverBudget {}
 
-// A table is never refunded when it's freed, so the budget limits time as well as memory.
-pub data Budget { bytes: Size }
+// A unit of work is a byte of a table that's built, or a pass of an inner loop. A table isn't
+// refunded when it's freed, so one number limits both time and memory.
+pub data Budget { work: Size }
 
-pub fn Budget.spend(edit self, bytes: Size) {
-  if bytes > @bytes { fail OverBudget {} }
-  @bytes -= bytes
+pub fn Budget.spend(edit self, work: Size) {
+  if work > @work { fail OverBudget {} }
+  @work -= work
 }
 
 // It would take years to use this up.
-pub fn Budget.unlimited() -> Budget { Budget { bytes: 1 << 56 } }
+pub fn Budget.unlimited() -> Budget { Budget { work: 1 << 56 } }

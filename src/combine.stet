@@ -6,7 +6,8 @@
 // multiply all the other parts again for each one.
 import big { Nat }
 import ./binomial
-import ./wide { Sum, dot }
+import ./budget { Budget }
+import ./wide { Sum }
 
 // Apart from `layouts`, these are all in one unit, which keeps them far narrower than the counts
 // that they stand for.
@@ -19,8 +20,13 @@ pub data Combined {
 
 // `spare` is how many truffles are left once each part has its fewest. Returns none if there's no
 // way to place exactly that many.
-pub fn combine(take parts: List<List<Nat>>, ground: Size, spare: Int) -> Combined? {
-  levels = product_tree(parts)
+pub fn combine(
+  take parts: List<List<Nat>>,
+  ground: Size,
+  spare: Int,
+  edit budget: Budget,
+) -> Combined? {
+  levels = product_tree(parts, edit budget)
   joint = levels[levels.size - 1].first() else [Nat.from_u64(1)]
 
   // These are the fewest and the most truffles that the ground could be left with.
@@ -46,19 +52,19 @@ pub fn combine(take parts: List<List<Nat>>, ground: Size, spare: Int) -> Combine
     layouts: total.mul(fillings.factor),
     whole: total.mul(scale),
     ground_share: ground_share.value(),
-    weights: hand_down(levels, weights),
+    weights: hand_down(levels, weights, edit budget),
   }
 }
 
 // The first level is the parts, and each one after it has the products of pairs from the last.
-fn product_tree(take parts: List<List<Nat>>) -> List<List<List<Nat>>> {
+fn product_tree(take parts: List<List<Nat>>, edit budget: Budget) -> List<List<List<Nat>>> {
   var levels = List<List<List<Nat>>>(), level = parts
   while level.size > 1 {
     decreases level.size
 
     above = List.filled_by(level.size.ceil_div(2), at => {
       if level.get(2 * at + 1) is some(right) {
-        multiply(level[2 * at], right)
+        multiply(level[2 * at], right, edit budget)
       } else {
         level[2 * at]
       }
@@ -71,24 +77,40 @@ fn product_tree(take parts: List<List<Nat>>) -> List<List<List<Nat>>> {
   levels
 }
 
-fn multiply(a: [Nat], b: [Nat]) -> List<Nat> {
+fn multiply(a: [Nat], b: [Nat], edit budget: Budget) -> List<Nat> {
+  backward = b.reversed()
   List.filled_by(a.size + b.size - 1, total => {
-    var sum = Sum.new()
-    for at in max(0, total - b.size + 1)..min(a.size, total + 1) { sum.add(a[at], b[total - at]) }
-    sum.value()
+    terms = a[max(0, total - b.size + 1)..min(a.size, total + 1)]
+    dot(terms, backward[max(0, b.size - 1 - total)..][..terms.size], edit budget)
   })
 }
 
 // A node's weight for k truffles adds up its parent's weights over all its sibling's layouts.
-fn hand_down(levels: [List<List<Nat>>], take top: List<Nat>) -> List<List<Nat>> {
+fn hand_down(
+  levels: [List<List<Nat>>],
+  take top: List<Nat>,
+  edit budget: Budget,
+) -> List<List<Nat>> {
   var weights: List<List<Nat>> = [top]
   for level in reverse levels {
     weights = List.filled_by(level.size, at => {
       parent = weights[at / 2]
       sibling = level.get(at ^ 1) else return parent
-      List.filled_by(level[at].size, k => dot(sibling, parent[k..k + sibling.size]))
+      List.filled_by(level[at].size, k => dot(sibling, parent[k..k + sibling.size], edit budget))
     })
   }
 
   weights
+}
+
+fn dot(a: [Nat], b: [Nat], edit budget: Budget) -> Nat {
+  require a.size == b.size
+
+  var sum = Sum.new()
+  for at in 0..a.size {
+    budget.spend(1 + a[at].limbs.size * b[at].limbs.size)
+    sum.add(a[at], b[at])
+  }
+
+  sum.value()
 }

@@ -1,15 +1,16 @@
 // Chooses the order in which to sweep a part's patches. Any order gives the same counts, but the
 // work grows exponentially with the number of clues that are unfinished at once.
+import ./budget { Budget }
 import ./parts { Part }
 import ./rows { Rows }
 
 // Starts from a far end of the part, and always finishes the clue that widens the frontier least.
-pub fn choose(part: Part) -> List<Int> {
+pub fn choose(part: Part, edit budget: Budget) -> List<Int> {
   patches_of = part.clues_of.transposed(part.needs.size)
   var walk = Walk.new(part, patches_of), next: Int? = part.needs.size - 1
   while next is some(clue) {
     walk.finish(clue)
-    next = walk.cheapest_clue()
+    next = walk.cheapest_clue(edit budget)
   }
 
   walk.order
@@ -53,10 +54,10 @@ fn Walk.finish(edit self, clue: Int) {
   @unfinished.retain(other => @swept[other] < @sizes[other])
 }
 
-fn Walk.cheapest_clue(edit self) -> Int? {
+fn Walk.cheapest_clue(edit self, edit budget: Budget) -> Int? {
   var cheapest: Int? = none, least = 0.0
   for at in 0..@unfinished.size {
-    growth = @growth(@unfinished[at])
+    growth = @growth(@unfinished[at], edit budget)
     if cheapest is none or growth < least { (cheapest, least) = (@unfinished[at], growth) }
   }
 
@@ -64,9 +65,10 @@ fn Walk.cheapest_clue(edit self) -> Int? {
 }
 
 // Estimates how many times more states there would be after finishing this clue.
-fn Walk.growth(edit self, clue: Int) -> F64 {
+fn Walk.growth(edit self, clue: Int, edit budget: Budget) -> F64 {
   for patch in @patches_of.row(clue) {
     if @is_swept[patch] { continue }
+    budget.spend(2 * @part.clues_of.row(patch).size)
     for other in @part.clues_of.row(patch) { @trial[other] += @part.patch_size(patch) }
   }
 

@@ -1,12 +1,17 @@
 import ./samples { parts_in }
 
+fn chosen(part: Part) -> List<Int> {
+  var budget = Budget.unlimited()
+  choose(part, edit budget)
+}
+
 test "every patch is swept once" {
   tangle = parts_in(". . . . .\n. 2 . 3 .\n. . 1 . .\n. 2 . 2 .\n. . . . .")[0]
-  expect choose(tangle).sorted() == List.filled_by(tangle.patch_count(), patch => patch)
+  expect chosen(tangle).sorted() == List.filled_by(tangle.patch_count(), patch => patch)
 }
 
 test "a chain is swept from one end, even if its first clue is in the middle" {
   arch = parts_in("# # # . 1 . # # #\n. 1 1 # # # 1 1 .\n# . # # # # # . #")[0]
-  columns = choose(arch).map(patch => arch.cells_of.row(patch)[0] % 9)
+  columns = chosen(arch).map(patch => arch.cells_of.row(patch)[0] % 9)
   expect columns == [8, 7, 5, 3, 1, 0]
 }

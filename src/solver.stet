@@ -20,7 +20,8 @@ pub fn solve(board: Board, edit budget: Budget) -> Odds {
   // Leaving those out of the combining keeps its numbers narrow.
   var triangle = Triangle.new(), fixed = List<Tally>(), varying = List<Tally>()
   for part in parts.split(clues) {
-    layers = sweep.layers(part, order.choose(part), edit budget) catch DeadEnd(end) {
+    patches = order.choose(part, edit budget)
+    layers = sweep.layers(part, patches, edit budget) catch DeadEnd(end) {
       fail clues.blame(end.clues)
     }
 
@@ -31,7 +32,12 @@ pub fn solve(board: Board, edit budget: Budget) -> Odds {
   rest = outside_parts(board, clues)
   unplaced = board.truffles - rest.full.size - fixed.sum(tally => tally.fewest)
   spare = unplaced - varying.sum(tally => tally.fewest)
-  combined = combine(varying.map(tally => tally.layouts), rest.ground.size, spare) else {
+  combined = combine(
+    varying.map(tally => tally.layouts),
+    rest.ground.size,
+    spare,
+    edit budget,
+  ) else {
     fewest = board.truffles - spare
     most = fewest + rest.ground.size + varying.sum(tally => tally.most() - tally.fewest)
     fail Contradiction.total(board.truffles, fewest, most)
@@ -48,10 +54,11 @@ pub fn solve(board: Board, edit budget: Budget) -> Odds {
   known.add(rest.empty, Nat.zero())
   known.add(rest.full, one)
 
+  unweighted = [one]
   var pools: List<Pool> = [linked, known]
   for tally in fixed {
     var pool = Pool { truffles: tally.fewest, whole: tally.layouts[0] }
-    add_patches(edit pool, tally, [one], triangle, edit budget)
+    add_patches(edit pool, tally, unweighted, triangle, edit budget)
     pools.push(pool)
   }
 

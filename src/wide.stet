@@ -80,11 +80,3 @@ pub fn Sum.add(edit self, a: Nat, b: Nat) {
 }
 
 pub fn Sum.value(self) -> Nat { Nat.from_limbs(@limbs) }
-
-pub fn dot(a: [Nat], b: [Nat]) -> Nat {
-  require a.size == b.size
-
-  var sum = Sum.new()
-  for at in 0..a.size { sum.add(a[at], b[at]) }
-  sum.value()
-}

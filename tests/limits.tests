@@ -15,3 +15,8 @@ test "any limit gives either the exact answer or none, and a larger one does no 
   enough = answers.count(answer => answer is none)
   expect 0 < enough < 100 and answers[enough..].all(answer => answer == "10")
 }
+
+test "the limit covers combining a great many easy parts" {
+  board = Board.parse(". 1 . 1 . ".repeat(1000), 1500, Scent.square(1))
+  expect truffles.solve_within(board, 2_000_000) is none
+}
