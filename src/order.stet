@@ -4,16 +4,38 @@ import ./budget { Budget }
 import ./parts { Part }
 import ./rows { Rows }
 
-// Starts from a far end of the part, and always finishes the clue that widens the frontier least.
+// How many starting points `search` tries.
+pub const starts = 32
+
+// Starts from a far end of the part, which is good enough for nearly all of them.
 pub fn choose(part: Part, edit budget: Budget) -> List<Int> {
+  walk_from(part, part.needs.size - 1, edit budget).order
+}
+
+// Tries starts from all over the part, and returns the order that should have the fewest states.
+pub fn search(part: Part, edit budget: Budget) -> List<Int> {
+  count = min(starts, part.needs.size)
+  routes = List.filled_by(
+    count,
+    at => walk_from(part, (at + 1) * part.needs.size / count - 1, edit budget),
+  )
+  best = routes.min_by(route => route.states) else panic("a part has a clue")
+  best.order
+}
+
+// `states` is an estimate for the whole sweep.
+data Route { order: List<Int>, states: F64 }
+
+// Always finishes the clue that widens the frontier least.
+fn walk_from(part: Part, first: Int, edit budget: Budget) -> Route {
   patches_of = part.clues_of.transposed(part.needs.size)
-  var walk = Walk.new(part, patches_of), next: Int? = part.needs.size - 1
+  var walk = Walk.new(part, patches_of), next: Int? = first
   while next is some(clue) {
     walk.finish(clue)
     next = walk.cheapest_clue(edit budget)
   }
 
-  walk.order
+  Route { order: walk.order, states: walk.all_states }
 }
 
 type Walk {
@@ -25,6 +47,8 @@ type Walk {
   is_swept: List<Bool>,
   unfinished: List<Int> = [],
   order: List<Int> = [],
+  states: F64 = 1.0,  // This is the product of how many values each unfinished clue can have.
+  all_states: F64 = 0.0,
 }
 
 fn Walk.new(part: Part, patches_of: Rows) -> Walk {
@@ -47,8 +71,12 @@ fn Walk.finish(edit self, clue: Int) {
     @order.push(patch)
     for other in @part.clues_of.row(patch) {
       if @swept[other] == 0 { @unfinished.push(other) }
+      @states /= @values(other, @swept[other])
       @swept[other] += @part.patch_size(patch)
+      @states *= @values(other, @swept[other])
     }
+
+    @all_states += @states
   }
 
   @unfinished.retain(other => @swept[other] < @sizes[other])

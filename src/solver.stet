@@ -7,7 +7,6 @@ import ./clues { Clues }
 import ./combine { combine }
 import ./contradiction { Contradiction }
 import ./odds { Odds, Pool }
-import ./order
 import ./parts
 import ./sweep { DeadEnd }
 import ./tally { Tally }
@@ -20,10 +19,7 @@ pub fn solve(board: Board, edit budget: Budget) -> Odds {
   // Leaving those out of the combining keeps its numbers narrow.
   var triangle = Triangle.new(), fixed = List<Tally>(), varying = List<Tally>()
   for part in parts.split(clues) {
-    patches = order.choose(part, edit budget)
-    layers = sweep.layers(part, patches, edit budget) catch DeadEnd(end) {
-      fail clues.blame(end.clues)
-    }
+    layers = sweep.layers(part, edit budget) catch DeadEnd(end) { fail clues.blame(end.clues) }
 
     tally = Tally.of(part, layers, edit triangle, edit budget)
     if tally.layouts.size == 1 { fixed.push(tally) } else { varying.push(tally) }

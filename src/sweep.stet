@@ -3,8 +3,9 @@
 // Partial layouts that leave the same key have the same futures, so they merge into one state. The
 // result is a graph in layers, with one state at each end. Each path through it is one way to
 // share truffles among the patches that meets every clue.
-import ./budget { Budget }
+import ./budget { Budget, OverBudget }
 import ./frontier { Step }
+import ./order
 import ./parts { Part }
 import ./states { States }
 
@@ -18,14 +19,26 @@ pub data Layer { patch: Int, moves: List<Move>, states: Size }
 pub data DeadEnd { clues: List<Int> }
 
 // Every state and move in the result is on a path from the start to the end.
-pub fn layers(part: Part, order: [Int], edit budget: Budget) -> List<Layer> {
-  steps = frontier.steps(part, order)
+pub fn layers(part: Part, edit budget: Budget) -> List<Layer> {
+  before = budget.work
+  quick = order.choose(part, edit budget)
+
+  // The quick order is dropped once it has cost as much as searching for a better one would.
+  allowance = min(budget.work, 4 * order.starts * (before - budget.work) + 100_000)
+  var trial = Budget { work: allowance }
+  found: List<Layer>? = layers_in_order(part, quick, edit trial) catch OverBudget(_) { none }
+  budget.spend(if found is none { allowance } else { allowance - trial.work })
+  found else layers_in_order(part, order.search(part, edit budget), edit budget)
+}
+
+fn layers_in_order(part: Part, patches: [Int], edit budget: Budget) -> List<Layer> {
+  steps = frontier.steps(part, patches)
   words = steps[0].masks.size
   var before = States.new(words), after = States.new(words), found = List<Layer>()
   _ = before.add(List.filled(words, 0))
   for at, step in steps {
     moves = advance(before, step, edit after, edit budget)
-    if moves.is_empty() { fail dead_end(part, order[..at + 1]) }
+    if moves.is_empty() { fail dead_end(part, patches[..at + 1]) }
     found.push(Layer { patch: step.patch, moves, states: after.size })
     swap(edit before, edit after)
     after.clear()

@@ -3,7 +3,7 @@ import ./samples { parts_in }
 
 fn in_order(part: Part) -> List<Layer> {
   var budget = Budget.unlimited()
-  layers(part, List.filled_by(part.patch_count(), patch => patch), edit budget)
+  layers_in_order(part, List.filled_by(part.patch_count(), patch => patch), edit budget)
 }
 
 // Lists the truffles along each path from a state to the end.
