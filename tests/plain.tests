@@ -1,5 +1,6 @@
 // The plain version. It tries every way to fill the covered cells, and shares no code with the
 // solver.
+import big { Nat }
 import truffles { Board, Cell }
 
 pub fn cells_of(board: Board) -> List<Cell> {
@@ -32,3 +33,39 @@ pub fn layouts_that_fit(board: Board, noses: [Cell]) -> List<List<Bool>> {
 }
 
 pub fn truffles_in(layout: [Bool]) -> Int { layout.count(has_truffle => has_truffle) }
+
+// A second plain version, for boards with too many layouts to list. It goes cell by cell in reading
+// order, and keeps a count for each list of what the total and the clues still need.
+pub fn count_layouts(board: Board) -> Nat {
+  var noses = List<Cell>(), needs: List<Int> = [board.truffles]
+  for at, cell in cells_of(board) {
+    if board.squares[at] is :empty(some(clue)) | :truffle(some(clue)) {
+      noses.push(cell)
+      needs.push(clue)
+    }
+  }
+
+  var counts = Map.of_pairs([(needs, Nat.from_u64(1))])
+  for at, square in board.squares {
+    here = tallies(board, noses, List.filled_by(board.squares.size, other => other == at))
+    later = tallies(board, noses, List.filled_by(board.squares.size, other => other > at))
+    var next = Map<List<Int>, Nat>()
+    for before, count in counts {
+      for placed in Int(square is :truffle(_))..=Int(square is not :empty(_)) {
+        after = List.filled_by(before.size, k => before[k] - placed * here[k])
+        if List.filled_by(after.size, k => 0 <= after[k] <= later[k]).has(false) { continue }
+        edit sum = next.get_or_insert(after, Nat.zero())
+        sum = sum.add(count)
+      }
+    }
+
+    counts = next
+  }
+
+  counts.get(List.filled(needs.size, 0)) else Nat.zero()
+}
+
+// Returns how many truffles the layout has, and then how many each nose smells.
+fn tallies(board: Board, noses: [Cell], layout: [Bool]) -> List<Int> {
+  [truffles_in(layout)] + noses.map(nose => Int(smelled(board, layout, nose)))
+}

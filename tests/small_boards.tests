@@ -95,3 +95,22 @@ test "clues that skip a total" {
 test "several parts, of fixed and varying totals, beside untouched ground" {
   compare(Board.parse(". 1 . 1 . . 1 . . 1 . 1 . . . 1 . 1 .", 0, Scent.square(1)))
 }
+
+test "a scent so wide that the frontier takes several words" (seed: Int) {
+  // Each cell of a row smells a different choice of the four columns at the right. Those have two
+  // covered cells each, so that the clues leave several layouts.
+  var rng = random.new(seed)
+  offsets = List
+    .filled_by(44, dx => i32(dx))
+    .filter(_ => rng.chance(0.6))
+    .flat_map(dx => { List.filled_by(2, dy => truffles.Offset { dx, dy: i32(dy) }) })
+  var board = Board.new(44, 2, 0, Scent.of(offsets))
+  hidden = cells_of(board).map(cell => cell.x >= 40 and (cell.y == 0 or rng.chance(0.1)))
+  for cell in cells_of(board) {
+    if cell.x < 40 {
+      board.set(cell, :empty(if cell.y == 0 { plain.smelled(board, hidden, cell) } else { none }))
+    }
+  }
+
+  compare(board)
+}
