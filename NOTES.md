@@ -19,3 +19,6 @@
 ## Other rules
 - An offset that's listed twice in a scent counts once.
 - A scent covers the dug cell itself only if it lists the offset (0, 0). The ready-made ones don't.
+- A report covers the first contradiction that's found. A clue that's impossible by itself comes first,
+  and is named alone. Clues that clash come next, and a wrong total last.
+- `solve_within` may give up before it has found that a board is impossible.

@@ -10,6 +10,8 @@ pub type Status = dug | open | settled(has_truffle: Bool, clue: Int)
 // The clue in `cell` still needs `need` truffles, among `open` cells.
 pub data Clue { cell: Cell, need: Int, open: Int }
 
+fn Clue.is_impossible(self) -> Bool { @need < 0 or @need > @open }
+
 // Once it's built, each clue either has no open cells and needs nothing, or has 0 < need < open.
 pub type Clues {
   pub readonly list: List<Clue>,
@@ -20,6 +22,9 @@ pub type Clues {
 
 pub fn Clues.of(board: Board) -> Clues fails Contradiction {
   var clues = gather(board), pending = List<Int>()
+
+  // A clue that's impossible by itself is looked for first, so that no neighbor shares its blame.
+  if clues.list.find_where(clue => clue.is_impossible()) is some(clue) { fail clues.blame([clue]) }
   for clue in 0..clues.list.size {
     pending.push(clue)
     while pending.pop() is some(next) { clues.apply(next, edit pending) }
@@ -55,7 +60,7 @@ fn gather(board: Board) -> Clues {
 // Settles a clue's open cells if they must all be alike, and queues the clues that this affects.
 fn Clues.apply(edit self, clue: Int, edit pending: List<Int>) fails Contradiction {
   Clue { need, open, .. } = @list[clue]
-  if need < 0 or need > open { fail @blame([clue]) }
+  if @list[clue].is_impossible() { fail @blame([clue]) }
   if open == 0 or 0 < need < open { return }
 
   has_truffle = need > 0

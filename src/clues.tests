@@ -22,6 +22,7 @@ test "a found truffle counts toward a clue" {
 test blamed_columns {
   ". 1 ."           => []
   ". 3 ."           => [1]
+  "0 . 3 ."         => [2]
   "* 0 ."           => [1]
   "# 1 #"           => [1]
   "0 . 1 . 0 # 1 ." => [0, 2, 4]
