@@ -1,5 +1,6 @@
 // The ways to choose k of n cells, written C(n, k).
 import big { Nat }
+import ./budget { Budget }
 import ./wide { product, scaled }
 
 // The rows of Pascal's triangle that some patches need. The others are left empty.
@@ -7,20 +8,24 @@ pub type Triangle { rows: List<List<Nat>> }
 
 pub fn Triangle.new() -> Triangle { Triangle { rows: [] } }
 
-// Adds the rows for a patch of n cells, and for that patch without one of its cells.
-pub fn Triangle.prepare(edit self, n: Size) {
+// Fills in the rows for a patch of n cells, and for that patch without one of its cells. They only
+// go as far as `most` truffles, since a whole row's memory grows as the square of n.
+pub fn Triangle.prepare(edit self, n: Size, most: Size, edit budget: Budget) {
   require n >= 1
 
   @rows.grow_to(n + 1, [])
   for size in n - 1..=n {
-    if @rows[size].is_empty() { @rows[size] = row(size) }
+    last = min(most, size)
+    if last < @rows[size].size { continue }
+    budget.spend(last * size.ceil_div(8))
+    @rows[size] = row(size, last)
   }
 }
 
 pub fn Triangle.row(self, n: Size) -> [Nat] { @rows[n] }
 
-// Returns C(n, k) for each k from 0 to n.
-fn row(n: Size) -> List<Nat> { continued(Nat.from_u64(1), n, 0, n) }
+// Returns C(n, k) for each k from 0 to `last`.
+fn row(n: Size, last: Size) -> List<Nat> { continued(Nat.from_u64(1), n, 0, last) }
 
 // A stretch of a row, in which each number is `factor` times one of `multiples`.
 pub data Factored { factor: Nat, multiples: List<Nat> }

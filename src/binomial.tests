@@ -2,7 +2,7 @@ test "the rows are Pascal's triangle" {
   one = Nat.from_u64(1)
   var expected: List<Nat> = [one]
   for n in 0..=80 {
-    expect row(n) == expected
+    expect row(n, n) == expected
     for k in reverse 1..expected.size { expected[k] = expected[k].add(expected[k - 1]) }
     expected.push(one)
   }
@@ -12,11 +12,18 @@ test "a factored stretch multiplies out to the row" (before: u8, within: u8, aft
   high = Int(before) + within
   n = high + after
   stretch = factored(n, before, high)
-  expect stretch.multiples.map(multiple => multiple.mul(stretch.factor)) == row(n)[before..high + 1]
+  expect stretch.multiples.map(multiple => multiple.mul(stretch.factor))
+    == row(n, n)[before..high + 1]
 }
 
 test "the multiples stay narrow on a large board" {
   stretch = factored(10_000, 2000, 2004)
   expect stretch.factor.bit_length() > 7000
   expect stretch.multiples.all(multiple => multiple.bit_length() <= 64)
+}
+
+test "a huge patch gets only as much of its row as it needs" {
+  var triangle = Triangle.new(), budget = Budget.unlimited()
+  for most in [1, 2, 0] { triangle.prepare(100_000, most, edit budget) }
+  expect triangle.row(100_000).map(number => "{number}") == ["1", "100000", "4999950000"]
 }

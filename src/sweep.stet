@@ -12,8 +12,9 @@ import ./states { States }
 // Putting this many truffles in the patch leads from a state before it to a state after it.
 pub data Move { from: u32, to: u32, truffles: u32 }
 
-// The moves are in order of `from`. `states` is how many there are after the patch.
-pub data Layer { patch: Int, moves: List<Move>, states: Size }
+// The moves are in order of `from`, and none has more than `most` truffles. `states` is how many
+// there are after the patch.
+pub data Layer { patch: Int, most: Size, moves: List<Move>, states: Size }
 
 // No layout meets all of these clues, which have the numbers that they have on the whole board.
 pub data DeadEnd { clues: List<Int> }
@@ -39,7 +40,7 @@ fn layers_in_order(part: Part, patches: [Int], edit budget: Budget) -> List<Laye
   for at, step in steps {
     moves = advance(before, step, edit after, edit budget)
     if moves.is_empty() { fail dead_end(part, patches[..at + 1]) }
-    found.push(Layer { patch: step.patch, moves, states: after.size })
+    found.push(Layer { patch: step.patch, most: step.most, moves, states: after.size })
     swap(edit before, edit after)
     after.clear()
   }

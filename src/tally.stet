@@ -51,7 +51,7 @@ pub fn Tally.of(
     // A patch has 2^size layouts, and no two moves into a state use the same one.
     size = part.patch_size(layer.patch)
     stage.ways.make_room(size)
-    triangle.prepare(size)
+    triangle.prepare(size, layer.most, edit budget)
     next = stage.after(layer, triangle.row(size), edit budget)
     stages.push(replace(edit stage, next))
   }
