@@ -1,0 +1,38 @@
+import system { FakeEnv, FakeLog, FakeStdin, FakeStdout }
+
+// Returns the exit code and what was printed.
+fn run(take arguments: List<Text>, drawing: Str) -> (u8, Text) {
+  var stdout = FakeStdout.new()
+  code = with Env = FakeEnv { arguments },
+      Stdin = FakeStdin.new(drawing),
+      Console = edit stdout,
+      Log = FakeLog.new() {
+    main()
+  }
+
+  (code, stdout.out.utf8_lossy())
+}
+
+test "it draws the odds" {
+  expect run(["3"], ". 1 . # *1 . .")
+    == (
+      0,
+      """
+          50%  [1]  50%    # *[1] find safe
+
+        Layouts: 2
+        Safe cells: (6, 0)
+        Certain finds: (5, 0)
+
+        """,
+    )
+}
+
+test "an impossible board gets no odds" { expect run(["1", "knight"], ". 1 .") == (1, "") }
+
+test "bad arguments and drawings are refused" {
+  expect run([], ".") == (2, "") and run(["-1"], ".") == (2, "")
+  expect run(["1", "rook"], ".") == (2, "") and run(["1", "diamond"], "?") == (2, "")
+}
+
+expect percentage(0.001) == "<1%" and percentage(0.999) == ">99%"
