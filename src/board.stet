@@ -50,6 +50,9 @@ pub fn Board.get(self, cell: Cell) -> Square fails OffBoard { @squares[@index_of
 pub fn Board.set(edit self, cell: Cell, square: Square) fails OffBoard {
   claim succeeds == @has(cell)
   claim if fails { @squares == old @squares }
+  claim if succeeds {
+    @squares == (old @squares).with_item_at(cell.y * @width + cell.x, square)
+  }
 
   @squares[@index_of(cell)] = square
 }

@@ -64,6 +64,9 @@ internal fn Odds.of(take board: Board, take layouts: Nat, pools: [Pool]) -> Odds
 // The nearest float to a long shot may be 0 or 1, which a caller would take for a certainty. So
 // those become the floats next to them.
 fn round(share: Nat, whole: Nat) -> F64 {
+  claim (result == 0.0) == share.is_zero()
+  claim (result == 1.0) == (share == whole and not share.is_zero())
+
   if share.is_zero() { return 0.0 }
   if share == whole { return 1.0 }
   nearest = share.to_integer().divide_to_float(whole.to_integer()) else panic("some layout fits")
@@ -73,11 +76,35 @@ fn round(share: Nat, whole: Nat) -> F64 {
 }
 
 // Returns the covered cells that have a truffle in no layout, in reading order.
-pub fn Odds.safe_cells(self) -> List<Cell> { @covered_where(chance => chance.share.is_zero()) }
+pub fn Odds.safe_cells(self) -> List<Cell> {
+  claim @lists_exactly(result, false)
+
+  @covered_where(chance => chance.share.is_zero())
+}
 
 // Returns the covered cells that have a truffle in every layout, in reading order.
 pub fn Odds.certain_finds(self) -> List<Cell> {
+  claim @lists_exactly(result, true)
+
   @covered_where(chance => chance.share == chance.whole)
+}
+
+// Says that `cells` has all the covered cells whose chance is exactly 1, or exactly 0, and no
+// others.
+spec fn Odds.lists_exactly(self, cells: [Cell], has_truffle: Bool) -> Bool {
+  (every cell in cells {
+    @board.has(cell) and @is_sure(cell.y * @board.width + cell.x, has_truffle)
+  })
+    and every index in 0..@board.squares.size {
+      if @is_sure(index, has_truffle) { cells.has(@board.cell_at(index)) }
+    }
+}
+
+spec fn Odds.is_sure(self, index: Int, has_truffle: Bool) -> Bool {
+  if @board.squares[index] is not :covered { return false }
+  group = @group_of.get(index) else return false
+  chance = @chances.get(group) else return false
+  if has_truffle { chance.share == chance.whole } else { chance.share.limbs.size == 0 }
 }
 
 fn Odds.covered_where(self, is_wanted: fn(Chance) -> Bool) -> List<Cell> {

@@ -35,6 +35,8 @@ inline fn add_scaled(edit sum: [u64], a: [u64], factor: u64) {
 
 // Returns the low and high words of a * b + c + d, which always fits in two.
 inline fn multiply_add(a: u64, b: u64, c: u64, d: u64) -> (u64, u64) {
+  claim result.0 + 0x1_0000_0000_0000_0000 * result.1 == a * b + c + d
+
   partial = a *% b +% c
   low = partial +% d
   (low, a.mul_high(b) +% u64(partial < c) +% u64(low < d))
