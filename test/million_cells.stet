@@ -1,0 +1,20 @@
+// Solves a board of a million cells, on which the odds can be worked out by hand.
+import truffles { Board, Cell, Scent }
+
+fn main() {
+  // Each of 2,500 lone clues has 2 truffles among 8 cells. That leaves 195,500 truffles for the
+  // other 977,500 cells, which is one in five.
+  var board = Board.new(1000, 1000, 200_500, Scent.square(1))
+  for y in 10..1000 by 20 {
+    for x in 10..1000 by 20 { board.set(Cell { x, y }, :empty(2)) }
+  }
+
+  odds = truffles.solve(board)
+  (near, far) = (Cell { x: 991, y: 991 }, Cell { x: 999, y: 999 })
+  if "{odds.fraction(near)} {odds.fraction(far)}" != "1/4 1/5" { panic("the odds are wrong") }
+
+  // These are from Python's math.comb(977500, 195500) * 28 ** 2500.
+  if (odds.layouts.bit_length(), odds.layouts.count_ones()) != (717_694, 356_346) {
+    panic("the count is wrong")
+  }
+}
