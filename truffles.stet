@@ -9,15 +9,14 @@ import ./src/odds
 import ./src/scent
 import ./src/solver
 
-pub type Radius = scent.Radius
-
 pub type Board = board.Board
 pub type Cell = board.Cell
 pub type Square = board.Square
 pub type OffBoard = board.OffBoard
+pub type DrawingError = board.DrawingError
 pub type Scent = scent.Scent
 pub type Offset = scent.Offset
-pub type DrawingError = board.DrawingError
+pub type Radius = scent.Radius
 pub type Odds = odds.Odds
 pub type Fraction = odds.Fraction
 pub type Contradiction = contradiction.Contradiction
@@ -30,7 +29,7 @@ pub fn solve(puzzle: Board) -> Odds fails Contradiction {
 }
 
 // The same as `solve`, but it gives up and returns none after `max_work` units of work. A unit
-// takes about a nanosecond, and at most about a byte of memory. The same board and limit always
+// takes a nanosecond or two, and up to a byte or two of memory. The same board and limit always
 // have the same outcome.
 pub fn solve_within(puzzle: Board, max_work: Size) -> Odds? fails Contradiction {
   var budget = Budget { work: max_work }
