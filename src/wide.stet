@@ -49,6 +49,19 @@ pub inline fn trimmed(number: [u64]) -> [u64] {
   number[..size]
 }
 
+pub inline fn bit_length(number: [u64]) -> Int {
+  significant = trimmed(number)
+  top = significant.last() else return 0
+  64 * (significant.size - 1) + top.bit_width()
+}
+
+// Returns the 64 bits that start at this one. The number has zeros beyond both of its ends.
+pub inline fn word_at(number: [u64], bit: Int) -> u64 {
+  (limb, shift) = (bit >> 6, bit & 63)
+  (low, high) = (number.get(limb) else 0, number.get(limb + 1) else 0)
+  low >> shift | (high <<% 1) <<% (63 - shift)
+}
+
 // Multiplying by halves keeps the two sides about equally wide, which is the fastest way.
 pub fn product(factors: [Nat]) -> Nat {
   decreases factors.size
