@@ -1,4 +1,4 @@
-import ./samples { parts_in }
+import ./samples { parts_in, regions_in }
 
 fn chosen(part: Part) -> List<Int> {
   var budget = Budget.unlimited()
@@ -13,7 +13,7 @@ test "every patch is swept once" {
 }
 
 test "a chain is swept from one end, even if its first clue is in the middle" {
-  arch = parts_in("# # # . 1 . # # #\n. 1 1 # # # 1 1 .\n# . # # # # # . #")[0]
-  columns = chosen(arch).map(patch => arch.cells_of.row(patch)[0] % 9)
+  arch = regions_in("# # # . 1 . # # #\n. 1 1 # # # 1 1 .\n# . # # # # # . #")[0]
+  columns = chosen(arch.part).map(patch => arch.cells_of.row(patch)[0] % 9)
   expect columns == [8, 7, 5, 3, 1, 0]
 }

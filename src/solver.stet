@@ -7,7 +7,10 @@ import ./clues { Clues }
 import ./combine { combine }
 import ./contradiction { Contradiction }
 import ./odds { Odds, Pool }
-import ./parts
+import ./parts { Impossible }
+import ./regions { Region }
+import ./rows { Rows }
+import ./simplify { simplify }
 import ./sweep { DeadEnd }
 import ./tally { Tally }
 import ./wide
@@ -18,14 +21,28 @@ pub fn solve(board: Board, edit budget: Budget) -> Odds {
   // A part that has the same number of truffles in all its layouts doesn't depend on the total.
   // Leaving those out of the combining keeps its numbers narrow.
   var triangle = Triangle.new(), fixed = List<Tally>(), varying = List<Tally>()
-  for part in parts.split(clues) {
-    layers = sweep.layers(part, edit budget) catch DeadEnd(end) { fail clues.blame(end.clues) }
+  var rest = outside_parts(board, clues), cells_of = Rows.new()
+  for region in regions.split(clues) {
+    {
+      simplified = simplify(region.part, edit budget)
+      for group in simplified.empty { rest.empty.extend(region.cells_of.row(group)) }
+      for group in simplified.full { rest.full.extend(region.cells_of.row(group)) }
+      for piece in simplified.parts {
+        var part = copy piece
+        for edit group in part.groups {
+          cells_of.push(region.cells_of.row(group))
+          group = u32(cells_of.count() - 1)
+        }
 
-    tally = Tally.of(part, layers, edit triangle, edit budget)
-    if tally.layouts.size == 1 { fixed.push(tally) } else { varying.push(tally) }
+        layers = sweep.layers(part, edit budget) catch DeadEnd(_) { fail Impossible {} }
+        tally = Tally.of(part, layers, edit triangle, edit budget)
+        if tally.layouts.size == 1 { fixed.push(tally) } else { varying.push(tally) }
+      }
+    } catch Impossible(_) {
+      fail blame(clues, region, edit budget)
+    }
   }
 
-  rest = outside_parts(board, clues)
   unplaced = board.truffles - rest.full.size - fixed.sum(tally => tally.fewest)
   spare = unplaced - varying.sum(tally => tally.fewest)
   combined = combine(
@@ -42,7 +59,7 @@ pub fn solve(board: Board, edit budget: Budget) -> Odds {
   var linked = Pool { truffles: unplaced, whole: combined.whole }
   linked.add(rest.ground, combined.ground_share)
   for at, tally in varying {
-    add_patches(edit linked, tally, combined.weights[at], triangle, edit budget)
+    add_patches(edit linked, cells_of, tally, combined.weights[at], triangle, edit budget)
   }
 
   one = Nat.from_u64(1)
@@ -54,7 +71,7 @@ pub fn solve(board: Board, edit budget: Budget) -> Odds {
   var pools: List<Pool> = [linked, known]
   for tally in fixed {
     var pool = Pool { truffles: tally.fewest, whole: tally.layouts[0] }
-    add_patches(edit pool, tally, unweighted, triangle, edit budget)
+    add_patches(edit pool, cells_of, tally, unweighted, triangle, edit budget)
     pools.push(pool)
   }
 
@@ -62,15 +79,25 @@ pub fn solve(board: Board, edit budget: Budget) -> Odds {
   Odds.of(board, layouts, pools)
 }
 
+// A report has to name the board's own clues, so it comes from a sweep of those.
+fn blame(clues: Clues, region: Region, edit budget: Budget) -> Contradiction {
+  _ = sweep.layers(region.part, edit budget) catch DeadEnd(end) {
+    return clues.blame(end.clues.map(clue => region.board_clues[clue]))
+  }
+
+  panic("simplified clues allow the same layouts")
+}
+
 fn add_patches(
   edit pool: Pool,
+  cells_of: Rows,
   tally: Tally,
   weights: [Nat],
   triangle: Triangle,
   edit budget: Budget,
 ) {
   for patch, share in tally.shares(weights, triangle, edit budget) {
-    pool.add(tally.part.cells_of.row(patch), share)
+    pool.add(cells_of.row(tally.part.groups[patch]), share)
   }
 }
 

@@ -16,7 +16,7 @@ pub data Move { from: u32, to: u32, truffles: u32 }
 // there are after the patch.
 pub data Layer { patch: Int, most: Size, moves: List<Move>, states: Size }
 
-// No layout meets all of these clues, which have the numbers that they have on the whole board.
+// No layout meets all of these clues of the part.
 pub data DeadEnd { clues: List<Int> }
 
 // Every state and move in the result is on a path from the start to the end.
@@ -75,7 +75,7 @@ fn advance(before: States, step: Step, edit after: States, edit budget: Budget) 
 fn dead_end(part: Part, swept: [Int]) -> DeadEnd {
   var started = Set<Int>()
   for patch in swept { started.extend(part.clues_of.row(patch)) }
-  DeadEnd { clues: started.map(clue => part.board_clues[clue]) }
+  DeadEnd { clues: started.keys() }
 }
 
 // Drops the states that don't lead to the end, and numbers the others afresh.

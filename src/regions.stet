@@ -1,0 +1,64 @@
+// Splits the unsettled clues into parts.
+import ./clues { Clues }
+import ./parts { Part }
+import ./rows { Rows }
+
+// `board_clues` has each clue's number on the whole board. A patch's group is its row in
+// `cells_of`.
+pub data Region { part: Part, board_clues: List<Int>, cells_of: Rows }
+
+// What has been given to a part so far. A clue's entry is its number in that part.
+type Taken { clues: List<Int?>, cells: List<Bool> }
+
+pub fn split(clues: Clues) -> List<Region> {
+  var regions = List<Region>()
+  var taken = Taken {
+    clues: List.filled(clues.list.size, none),
+    cells: List.filled(clues.statuses.size, false),
+  }
+
+  for first, clue in clues.list {
+    if clue.open > 0 and taken.clues[first] is none { regions.push(grow(clues, first, edit taken)) }
+  }
+
+  regions
+}
+
+// Collects all that's linked to the first clue, breadth first, so the part's last clue is a far
+// one.
+fn grow(clues: Clues, first: Int, edit taken: Taken) -> Region {
+  var board_clues: List<Int> = [first], cells_of = Rows.new(), part = Part {}
+  var row = List<Int>(), visited = 0
+  taken.clues[first] = 0
+  while visited < board_clues.size {
+    smelled = clues.cells_of.row(board_clues[visited])
+    visited += 1
+    for at, cell in smelled {
+      if taken.cells[cell] or clues.statuses[cell] is not :open { continue }
+
+      // The rest of this cell's patch must be among the cells that the same clue smells.
+      noses = clues.clues_of.row(cell)
+      row.clear()
+      for other in smelled[at..] {
+        if clues.clues_of.row(other) != noses { continue }
+        taken.cells[other] = true
+        row.push(other)
+      }
+
+      cells_of.push(row)
+      size = row.size
+      row.clear()
+      for clue in noses {
+        number = taken.clues[clue] else board_clues.size
+        if number == board_clues.size { board_clues.push(clue) }
+        taken.clues[clue] = number
+        row.push(number)
+      }
+
+      part.add_patch(u32(part.patch_count()), size, row)
+    }
+  }
+
+  part.needs = board_clues.map(clue => clues.list[clue].need)
+  Region { part, board_clues, cells_of }
+}

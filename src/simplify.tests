@@ -1,0 +1,25 @@
+import ./samples { parts_in }
+
+fn simplified(drawing: Str) -> Simplified {
+  var budget = Budget.unlimited()
+  simplify(parts_in(drawing)[0], edit budget)
+}
+
+test "a clue that's inside another is taken out of it, which can split the part" {
+  found = simplified("# 1 2 .\n# . . .")
+  expect found.empty.is_empty() and found.full.is_empty()
+  expect found.parts.map(part => (part.needs, part.sizes)) == [([1], [2]), ([1], [2])]
+}
+
+test "two clues can settle cells that neither does alone" {
+  found = simplified(". 1 3 .\n. . . .")
+  expect found.empty == [0] and found.full == [2]
+  expect found.parts.map(part => (part.needs, part.groups)) == [([1], [1])]
+}
+
+test "clues that only overlap are left as they are" {
+  drawing = ". 1 2 .\n. . . ."
+  expect simplified(drawing).parts == parts_in(drawing)
+}
+
+expect simplified(". . . .\n. 1 5 .\n. . . .") fails Impossible {}
