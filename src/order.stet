@@ -14,17 +14,19 @@ pub fn choose(part: Part, edit budget: Budget) -> List<Int> {
 
 // Tries starts from all over the part, and returns the order that should have the fewest states.
 pub fn search(part: Part, edit budget: Budget) -> List<Int> {
-  count = min(starts, part.needs.size)
-  routes = List.filled_by(
-    count,
-    at => walk_from(part, (at + 1) * part.needs.size / count - 1, edit budget),
-  )
-  best = routes.min_by(route => route.states) else panic("a part has a clue")
+  tried = routes(part, starts, edit budget)
+  best = tried.min_by(route => route.states) else panic("a part has a clue")
   best.order
 }
 
+// Walks from up to this many starts, which are spread over the part.
+pub fn routes(part: Part, most: Size, edit budget: Budget) -> List<Route> {
+  count = min(most, part.needs.size)
+  List.filled_by(count, at => walk_from(part, (at + 1) * part.needs.size / count - 1, edit budget))
+}
+
 // `states` is an estimate for the whole sweep.
-data Route { order: List<Int>, states: F64 }
+pub data Route { order: List<Int>, states: F64 }
 
 // Always finishes the clue that widens the frontier least.
 fn walk_from(part: Part, first: Int, edit budget: Budget) -> Route {

@@ -1,5 +1,6 @@
 // Helpers that the tests of several modules share.
 import big { Nat }
+import random
 import ./board { Board }
 import ./clues { Clues }
 import ./parts { Part }
@@ -13,3 +14,18 @@ pub fn regions_in(drawing: Str) -> List<Region> {
 pub fn parts_in(drawing: Str) -> List<Part> { regions_in(drawing).map(region => region.part) }
 
 pub fn nats(numbers: [u64]) -> List<Nat> { numbers.map(number => Nat.from_u64(number)) }
+
+// The largest part of a board on which a wide scent has been smelled at scattered cells.
+pub fn tangle(seed: Int) -> Part {
+  var rng = random.new(seed), board = Board.new(12, 10, 0, Scent.square(2))
+  hidden = List.filled_by(120, _ => rng.chance(0.25))
+  for index in 0..120 {
+    if hidden[index] or not rng.chance(0.2) { continue }
+    var clue = 0
+    board.each_smelled(index, other => { clue += Int(hidden[other]) })
+    board.set(board.cell_at(index), :empty(clue))
+  }
+
+  found = regions.split(Clues.of(board)).map(region => region.part)
+  found.max_by(part => part.patch_count()) else panic("there's a clue")
+}

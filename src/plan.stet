@@ -1,0 +1,129 @@
+// Plans a part's sweep. Any plan gives the same counts, but a good one is many times cheaper.
+//
+// A sweep starts from both ends of the part and meets in the middle. Where the frontier is wide, it
+// first joins a few patches to each other, and then takes them all in one step. So a plan is a
+// tree.
+part regroup
+
+import random { Rng }
+import ./budget { Budget }
+import ./order
+import ./parts { Part }
+
+// Joins two pieces of a part. The first pieces are its patches, and each join makes the next one.
+// A join comes right after the joins under it.
+pub data Join { left: Int, right: Int }
+
+// A piece has this many of the cells of a clue that also has others.
+pub data Edge { clue: u32, inside: u32 }
+
+// Takes the patches one at a time, in their own order.
+pub fn chain(patch_count: Size, edit joins: List<Join>) {
+  joins.clear()
+  for patch in 1..patch_count {
+    joins.push(Join { left: if patch == 1 { 0 } else { patch_count + patch - 2 }, right: patch })
+  }
+}
+
+// Costs are estimates of nanoseconds. Planning is held to a share of what the sweep will cost.
+const chain_cost_per_patch = 400.0
+const route_cost_per_patch = 2500.0
+const pass_cost_per_patch = 600.0
+const max_passes = 2000
+
+// Says whether a chain is so cheap that looking for a better plan wouldn't pay.
+pub fn suits_chain(part: Part) -> Bool {
+  if part.needs.size <= 3 { return true }
+  var cost = 0.0
+  each_cut(
+    part,
+    part.clue_sizes(),
+    at => at,
+    cut => { cost += step_cost(cut.states, cut.finished) },
+  )
+  cost <= chain_cost_per_patch * F64(part.patch_count())
+}
+
+pub fn choose(part: Part, edit budget: Budget) -> List<Join> {
+  sizes = part.clue_sizes()
+  var best = Arms.of(part, sizes, order.choose(part, edit budget))
+  starts = affordable(part, best.cost, route_cost_per_patch, order.starts)
+  for route in order.routes(part, starts, edit budget) {
+    arms = Arms.of(part, sizes, route.order)
+    if arms.cost < best.cost { best = arms }
+  }
+
+  var tree = Tree.of(part, sizes, best), rng = random.new(0)
+  passes = affordable(part, best.cost, pass_cost_per_patch, max_passes)
+  for pass in 0..passes {
+    budget.spend(16 * tree.nodes.size)
+    tree.improve(0.1 * F64(passes - pass - 1) / F64(passes), edit rng)
+  }
+
+  tree.joins()
+}
+
+fn affordable(part: Part, cost: F64, cost_per_patch: F64, most: Size) -> Size {
+  (cost / (cost_per_patch * F64(part.patch_count()))).to_int_clamped(0, most)
+}
+
+// Returns how many times more states a clue makes, once a piece has this many of its cells. That's
+// less than its number of possible values, since clues that overlap tend to move together.
+inline fn spread(need: Int, size: Int, inside: Int) -> F64 {
+  values = min(need, inside) - max(0, need - (size - inside)) + 1
+  spreads.get(values) else damped(values)
+}
+
+fn damped(values: Int) -> F64 { F64(values).pow(0.7) }
+
+const spreads: List<F64> = List.filled_by(32, values => damped(values))
+
+// A state has a count for each total of its truffles, and there are more as clues are finished.
+inline fn totals(finished: Int) -> F64 { 1.0 + 0.3 * F64(finished) }
+
+inline fn join_cost(pairs: F64, left_finished: Int, right_finished: Int) -> F64 {
+  pairs * (5.0 + totals(left_finished) * totals(right_finished))
+}
+
+inline fn step_cost(states: F64, finished: Int) -> F64 { join_cost(2.0 * states, finished, 0) }
+
+// The frontier after one of the patches of an order.
+data Cut { states: F64, finished: Int, started: Int }
+
+inline fn each_cut(part: Part, sizes: [Int], patch_at: fn(Int) -> Int, visit: fn(Cut)) {
+  var inside = List.filled(sizes.size, 0), cut = Cut { states: 1.0, finished: 0, started: 0 }
+  for at in 0..part.patch_count() {
+    patch = patch_at(at)
+    var before = 1.0
+    for clue in part.clues_of.row(patch) {
+      cut.started += Int(inside[clue] == 0)
+      before *= spread(part.needs[clue], sizes[clue], inside[clue])
+      inside[clue] += part.sizes[patch]
+      cut.states *= spread(part.needs[clue], sizes[clue], inside[clue])
+      cut.finished += Int(inside[clue] == sizes[clue])
+    }
+
+    cut.states /= before
+    visit(cut)
+  }
+}
+
+// One arm takes the patches before `meeting` in order, and the other takes the rest in reverse.
+data Arms { patches: List<Int>, meeting: Int, cost: F64 }
+
+fn Arms.of(part: Part, sizes: [Int], take patches: List<Int>) -> Arms {
+  var cuts = List<Cut>(), ahead = List.filled(patches.size, 0.0)
+  each_cut(part, sizes, at => patches[at], cut => cuts.push(cut))
+  for at in reverse 1..cuts.size {
+    ahead[at - 1] = ahead[at] + step_cost(cuts[at - 1].states, sizes.size - cuts[at - 1].started)
+  }
+
+  var arms = Arms { patches, meeting: cuts.size, cost: F64.infinity() }, behind = 0.0
+  for at, cut in cuts {
+    behind += step_cost(cut.states, cut.finished)
+    cost = behind + ahead[at] + join_cost(cut.states, cut.finished, sizes.size - cut.started)
+    if cost < arms.cost { (arms.meeting, arms.cost) = (at + 1, cost) }
+  }
+
+  arms
+}

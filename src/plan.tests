@@ -1,0 +1,33 @@
+import ./samples { parts_in, tangle }
+
+// Each join has to take the latest pieces that are left, and each patch has to be taken once.
+fn expect_whole(joins: [Join], patch_count: Int) {
+  var patches = List<Int>(), pieces = List<Int>()
+  for at, join in joins {
+    for piece in [max(join.left, join.right), min(join.left, join.right)] {
+      if piece < patch_count { patches.push(piece) } else { expect pieces.pop() == piece }
+    }
+
+    pieces.push(patch_count + at)
+  }
+
+  expect pieces.size == 1 and patches.sorted() == List.filled_by(patch_count, patch => patch)
+}
+
+test "a chain takes each patch once" {
+  var joins = List<Join>()
+  patch_count = each(2..6)
+  chain(patch_count, edit joins)
+  expect_whole(joins, patch_count)
+}
+
+test "a row of clues suits a chain" { expect suits_chain(parts_in(". 1 ".repeat(50) + ".")[0]) }
+
+test "a tangle gets a tree, which takes each patch once" {
+  part = tangle(each(0..3))
+  var budget = Budget.unlimited()
+  joins = choose(part, edit budget)
+  expect not suits_chain(part)
+  expect joins.count(join => min(join.left, join.right) >= part.patch_count()) > 1
+  expect_whole(joins, part.patch_count())
+}

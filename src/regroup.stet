@@ -1,0 +1,148 @@
+// Improves a plan by regrouping three pieces at a time.
+part of plan
+
+// `bound` is the product of the spreads of the edges. One in `rarity` pairs of the children's
+// states agree on the clues that the join finishes.
+data Node {
+  join: Join = Join { left: 0, right: 0 },
+  edges: List<Edge> = [],
+  finished: Int = 0,
+  bound: F64 = 1.0,
+  rarity: F64 = 1.0,
+  states: F64 = 1.0,
+}
+
+type Tree {
+  part: read Part,
+  sizes: [Int],
+  nodes: List<Node>,
+  inside: List<u32>,  // This is all zeros between calls.
+  spare: Node = Node {},
+}
+
+fn Tree.of(part: Part, sizes: [Int], arms: Arms) -> Tree {
+  var tree = Tree { part, sizes, nodes: [], inside: List.filled(sizes.size, 0) }
+  for patch, size in part.sizes {
+    var leaf = Node {}, most = size
+    for clue in part.clues_of.row(patch) {
+      most = min(most, part.needs[clue])
+      if size < sizes[clue] { leaf.edges.push(Edge { clue: u32(clue), inside: u32(size) }) }
+    }
+
+    leaf.states = F64(most + 1)
+    tree.nodes.push(leaf)
+  }
+
+  var left = arms.patches[0], right = arms.patches[arms.patches.size - 1]
+  for patch in arms.patches[1..arms.meeting] { left = tree.add(left, patch) }
+  if arms.meeting < arms.patches.size {
+    for at in reverse arms.meeting..arms.patches.size - 1 {
+      right = tree.add(right, arms.patches[at])
+    }
+
+    _ = tree.add(left, right)
+  }
+
+  tree
+}
+
+fn Tree.add(edit self, left: Int, right: Int) -> Int {
+  @join_in_spare(left, right)
+  @nodes.push(replace(edit @spare, Node {}))
+  @nodes.size - 1
+}
+
+inline fn Tree.spread(self, edge: Edge) -> F64 {
+  spread(@part.needs[edge.clue], @sizes[edge.clue], edge.inside)
+}
+
+fn Tree.join_in_spare(edit self, left: Int, right: Int) {
+  var bound = 1.0, rarity = 1.0, finished = @nodes[left].finished + @nodes[right].finished
+  @spare.edges.clear()
+  for edge in @nodes[right].edges { @inside[edge.clue] = edge.inside }
+  for edge in @nodes[left].edges {
+    inside = edge.inside + replace(edit @inside[edge.clue], 0)
+    if inside < @sizes[edge.clue] {
+      @spare.edges.push(Edge { ..edge, inside })
+    } else {
+      rarity *= @spread(edge)
+      finished += 1
+    }
+  }
+
+  for edge in @nodes[right].edges {
+    if replace(edit @inside[edge.clue], 0) != 0 { @spare.edges.push(edge) }
+  }
+
+  for edge in @spare.edges { bound *= @spread(edge) }
+  (@spare.join, @spare.finished) = (Join { left, right }, finished)
+  (@spare.bound, @spare.rarity) = (bound, rarity)
+  @spare.states = min(bound, @nodes[left].states * @nodes[right].states / rarity)
+}
+
+inline fn cost_of(left: Node, right: Node, rarity: F64) -> F64 {
+  join_cost(left.states * right.states / rarity, left.finished, right.finished)
+    + 5.0 * (left.states + right.states)
+}
+
+// Offers each join a change, and takes it unless it costs over `tolerance` more. Allowing some
+// losses lets the plan climb out of a dip.
+fn Tree.improve(edit self, tolerance: F64, edit rng: Rng) {
+  patch_count = @part.patch_count()
+  for top in patch_count..@nodes.size {
+    coins = rng.next()
+    Join { left, right } = @nodes[top].join
+    pairs = @nodes[left].states * @nodes[right].states / @nodes[top].rarity
+    @nodes[top].states = min(@nodes[top].bound, pairs)
+    takes_left = right < patch_count or (left >= patch_count and coins & 1 == 0)
+    (middle, outer) = if takes_left { (left, right) } else { (right, left) }
+    if middle < patch_count { continue }
+
+    // (stays, leaves) and then outer becomes (stays, outer) and then leaves.
+    below = @nodes[middle].join
+    (stays, leaves) = if coins & 2 == 0 {
+      (below.left, below.right)
+    } else {
+      (below.right, below.left)
+    }
+
+    cost = cost_of(@nodes[stays], @nodes[leaves], @nodes[middle].rarity)
+      + cost_of(@nodes[middle], @nodes[outer], @nodes[top].rarity)
+    @join_in_spare(stays, outer)
+    rarity = @rarity_with_spare(leaves)
+    changed =
+      cost_of(@nodes[stays], @nodes[outer], @spare.rarity) + cost_of(@spare, @nodes[leaves], rarity)
+    if changed <= cost * (1.0 + tolerance * F64(coins >> 54) / 512.0) {
+      swap(edit @nodes[middle], edit @spare)
+      (@nodes[top].join, @nodes[top].rarity) = (Join { left: middle, right: leaves }, rarity)
+    }
+  }
+}
+
+fn Tree.rarity_with_spare(edit self, other: Int) -> F64 {
+  var rarity = 1.0
+  for edge in @nodes[other].edges { @inside[edge.clue] = edge.inside }
+  for edge in @spare.edges {
+    if edge.inside + @inside[edge.clue] == @sizes[edge.clue] { rarity *= @spread(edge) }
+  }
+
+  for edge in @nodes[other].edges { @inside[edge.clue] = 0 }
+  rarity
+}
+
+// Numbers the joins afresh, so that each comes right after those under it.
+fn Tree.joins(self) -> List<Join> {
+  patch_count = @part.patch_count()
+  var numbers = List.filled_by(@nodes.size, node => node), visited = List<Int>()
+  var pending: List<Int> = [@nodes.size - 1]
+  while pending.pop() is some(node) {
+    if node < patch_count { continue }
+    numbers[node] = @nodes.size - 1 - visited.size
+    visited.push(node)
+    pending.extend([@nodes[node].join.left, @nodes[node].join.right])
+  }
+
+  visited.reversed().map(node => {
+    Join { left: numbers[@nodes[node].join.left], right: numbers[@nodes[node].join.right] }
+  })
+}
