@@ -28,13 +28,13 @@ pub inline fn Masks.allows(self, advanced: u64) -> Bool {
 pub data Step { patch: Int, most: Int, masks: List<Masks> }
 
 // `width` leaves out the guard bit. A field never spans two words.
-data Field { word: Int, shift: Int, width: Int }
+pub data Field { word: Int, shift: Int, width: Int }
 
-fn Field.guard(self) -> u64 { u64(1) << (@shift + @width) }
+pub fn Field.guard(self) -> u64 { u64(1) << (@shift + @width) }
 
-fn Field.value_bits(self) -> u64 { @guard() - (u64(1) << @shift) }
+pub fn Field.value_bits(self) -> u64 { @guard() - (u64(1) << @shift) }
 
-fn Field.all_bits(self) -> u64 { @guard() | @value_bits() }
+pub fn Field.all_bits(self) -> u64 { @guard() | @value_bits() }
 
 // Returns the steps that sweep a part's patches in this order. All have the same number of words.
 pub fn steps(part: Part, order: [Int]) -> List<Step> {
@@ -75,7 +75,7 @@ fn Masks.include(edit self, field: Field, ceiling: Int) {
 }
 
 // Takes the first free bits that can hold a field, adding a word if there are none.
-fn allocate(edit used: List<u64>, width: Int) -> Field {
+pub fn allocate(edit used: List<u64>, width: Int) -> Field {
   field = first_gap(used, width) else Field { word: used.size, shift: 0, width }
   used.grow_to(field.word + 1, 0)
   used[field.word] |= field.all_bits()
@@ -84,10 +84,9 @@ fn allocate(edit used: List<u64>, width: Int) -> Field {
 
 fn first_gap(used: [u64], width: Int) -> Field? {
   for word, bits in used {
-    for shift in 0..64 - width {
-      field = Field { word, shift, width }
-      if bits & field.all_bits() == 0 { return field }
-    }
+    var starts = ~bits
+    for _ in 0..width { starts &= starts >> 1 }
+    if starts != 0 { return Field { word, shift: starts.trailing_zeros(), width } }
   }
 
   none

@@ -11,7 +11,7 @@ import ./parts { Impossible }
 import ./regions { Region }
 import ./rows { Rows }
 import ./simplify { simplify }
-import ./sweep { DeadEnd }
+import ./layers { DeadEnd }
 import ./tally { Tally }
 import ./wide
 
@@ -34,8 +34,8 @@ pub fn solve(board: Board, edit budget: Budget) -> Odds {
           group = u32(cells_of.count() - 1)
         }
 
-        layers = sweep.layers(part, edit budget) catch DeadEnd(_) { fail Impossible {} }
-        tally = Tally.of(part, layers, edit triangle, edit budget)
+        swept = layers.layers(part, edit budget) catch DeadEnd(_) { fail Impossible {} }
+        tally = Tally.of(part, swept, edit triangle, edit budget)
         if tally.layouts.size == 1 { fixed.push(tally) } else { varying.push(tally) }
       }
     } catch Impossible(_) {
@@ -81,7 +81,7 @@ pub fn solve(board: Board, edit budget: Budget) -> Odds {
 
 // A report has to name the board's own clues, so it comes from a sweep of those.
 fn blame(clues: Clues, region: Region, edit budget: Budget) -> Contradiction {
-  _ = sweep.layers(region.part, edit budget) catch DeadEnd(end) {
+  _ = layers.layers(region.part, edit budget) catch DeadEnd(end) {
     return clues.blame(end.clues.map(clue => region.board_clues[clue]))
   }
 

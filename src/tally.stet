@@ -8,7 +8,7 @@ import ./binomial { Triangle }
 import ./budget { Budget }
 import ./counts { Counts }
 import ./parts { Part }
-import ./sweep { Layer, Move }
+import ./layers { Layer, Move }
 import ./wide { add_product }
 
 // A state is reached with from `fewest` to `most` truffles, and its counts begin at `start`.
