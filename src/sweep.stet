@@ -1,0 +1,264 @@
+// Sweeps a part by its plan, and records how the states of its pieces join.
+//
+// A state is one key of a piece. Partial layouts with the same key have the same futures, so they
+// merge. A patch has a state for each number of truffles, and the whole part has a single one.
+import ./budget { Budget }
+import ./packing { Masks, Packing }
+import ./parts { Impossible, Part }
+import ./plan { Join }
+
+// A state from each side of a join, and the one that they make. All the pieces' states are numbered
+// in one sequence.
+pub data Move { left: u32, right: u32, to: u32 }
+
+// A join's moves. Its sides are arranged so that the left has more states.
+pub data Step { join: Join, start: Int, end: Int }
+
+// One of these is reused for part after part. Every move in its steps belongs to some layout.
+pub type Sweep {
+  pub readonly firsts: List<Int> = [],  // This is each piece's first state, and then their count.
+  pub readonly fewest: List<Int> = [],  // This is how many truffles each patch's first state has.
+  pub readonly steps: List<Step> = [],
+  pub readonly moves: List<Move> = [],
+  pub readonly is_live: List<Bool> = [],
+  packing: Packing = Packing.new(),
+  keys: List<u64> = [],
+  masks: List<Masks> = [],
+  buckets: List<u32> = [],
+  sorted: List<u32> = [],
+  slots: List<u32> = [],
+}
+
+pub fn Sweep.new() -> Sweep { Sweep {} }
+
+pub fn Sweep.run(edit self, part: Part, joins: [Join], edit budget: Budget) {
+  @packing.pack(part, joins)
+  words = @packing.words
+  @masks.grow_to(words, Masks {})
+  @steps.clear()
+  @moves.clear()
+  @start_patches(part)
+  for at, join in joins {
+    @packing.masks_of(part, at, edit @masks[..words])
+    is_swapped = @state_count(join.left) < @state_count(join.right)
+    sides = if is_swapped { Join { left: join.right, right: join.left } } else { join }
+
+    // Each call gets its own copy of the loops, and the usual sizes are then unrolled.
+    match words {
+      1 => @join(sides, 1, edit budget)
+      2 => @join(sides, 2, edit budget)
+      else => @join(sides, words, edit budget)
+    }
+  }
+
+  @prune()
+}
+
+pub inline fn Sweep.state_count(self, piece: Int) -> Int { @firsts[piece + 1] - @firsts[piece] }
+
+fn Sweep.start_patches(edit self, part: Part) {
+  words = @packing.words
+  @firsts.clear()
+  @fewest.clear()
+  var count = 0
+  for patch, size in part.sizes {
+    var fewest = 0, most = size
+    for clue in part.clues_of.row(patch) {
+      fewest = max(fewest, part.needs[clue] - (@packing.clue_sizes[clue] - size))
+      most = min(most, part.needs[clue])
+    }
+
+    if fewest > most { fail Impossible {} }
+    @firsts.push(count)
+    @fewest.push(fewest)
+    @keys.grow_to((count + most - fewest + 1) * words, 0)
+    for word in 0..words {
+      var ones: u64 = 0
+      for edge in @packing.edges_of(patch) {
+        field = @packing.fields[edge.clue]
+        ones |= u64(field.word == word) << field.shift
+      }
+
+      for extra in 0..=most - fewest {
+        @keys[(count + extra) * words + word] = u64(fewest + extra) * ones
+      }
+    }
+
+    count += most - fewest + 1
+  }
+
+  @firsts.push(count)
+}
+
+inline fn Sweep.join(edit self, sides: Join, words: Size, edit budget: Budget) {
+  start = @moves.size
+  @pair_up(sides, words, edit budget)
+  pairs = @moves.size - start
+  if pairs == 0 { fail Impossible {} }
+
+  // This allows for a move, and for the key and slots of a new state that it may lead to.
+  budget.spend(pairs * (20 + 8 * words))
+  first = @firsts[@firsts.size - 1]
+  @keys.grow_to((first + pairs) * words, 0)
+  @slots.clear()
+  @slots.grow_to(1 << u64(pairs + pairs / 2 + 8).bit_width(), 0)
+  @firsts.push(merge(edit @moves[start..], edit @keys, edit @slots, @masks[..words], words, first))
+  @steps.push(Step { join: sides, start, end: @moves.size })
+}
+
+// Below this many pairs, it's quicker to try them all than to sort one side.
+const few_pairs = 96
+
+// Adds a move for each pair of states that the clues allow, in order of the right one.
+inline fn Sweep.pair_up(edit self, sides: Join, words: Size, edit budget: Budget) {
+  masks = @masks[..words]
+  (first, end) = (@firsts[sides.left], @firsts[sides.left + 1])
+  rights = @state_count(sides.right)
+
+  // A pair has to complete each clue that's finished here, so only one bucket need be searched.
+  is_sorted = (end - first) * rights > few_pairs and masks.any(word => word.finished != 0)
+  bits = if is_sorted { u64(min(end - first, 8 * rights)).bit_width() } else { 0 }
+  @sorted.grow_to(end - first, 0)
+  @buckets.clear()
+  @buckets.grow_to((1 << bits) + 1, 0)
+  if is_sorted {
+    sort(@keys, masks, words, first, bits, edit @buckets, edit @sorted[..end - first])
+  } else {
+    for at in 0..end - first { @sorted[at] = u32(first + at) }
+    @buckets[1] = u32(end - first)
+  }
+
+  var count = @moves.size
+  for right in @firsts[sides.right]..@firsts[sides.right + 1] {
+    key = @keys[right * words..][..words]
+    bucket = hash(words, bits, word => masks[word].needs - (key[word] & masks[word].finished))
+    lefts = @sorted[@buckets[bucket]..@buckets[bucket + 1]]
+    budget.spend(lefts.size)
+    @moves.grow_to(count + lefts.size, Move { left: 0, right: 0, to: 0 })
+    count += allowed(@keys, masks, words, lefts, u32(right), edit @moves[count..])
+  }
+
+  @moves.truncate(count)
+}
+
+// Sorts the states by the hash of the clues that are being finished.
+inline fn sort(
+  keys: [u64],
+  masks: [Masks],
+  words: Size,
+  first: Int,
+  bits: Int,
+  edit starts: [u32],
+  edit sorted: [u32],
+) {
+  for state in first..first + sorted.size {
+    starts[bucket_of(keys, masks, words, state, bits)] += 1
+  }
+
+  for bucket in 1..starts.size { starts[bucket] += starts[bucket - 1] }
+  for state in reverse first..first + sorted.size {
+    edit start = starts[bucket_of(keys, masks, words, state, bits)]
+    start -= 1
+    sorted[start] = u32(state)
+  }
+}
+
+inline fn bucket_of(keys: [u64], masks: [Masks], words: Size, state: Int, bits: Int) -> Int {
+  hash(words, bits, word => keys[state * words + word] & masks[word].finished)
+}
+
+// Every pair is written, and only those that are allowed are kept. A branch would often be wrong.
+inline fn allowed(
+  keys: [u64],
+  masks: [Masks],
+  words: Size,
+  lefts: [u32],
+  right: u32,
+  edit moves: [Move],
+) -> Int {
+  var count = 0
+  for left in lefts {
+    var is_allowed = true
+    for word in 0..words {
+      sum = keys[Int(left) * words + word] + keys[Int(right) * words + word]
+      is_allowed = is_allowed & masks[word].allows(sum)
+    }
+
+    moves[count] = Move { left, right, to: 0 }
+    count += Int(is_allowed)
+  }
+
+  count
+}
+
+// Numbers the distinct keys that the moves lead to, from `first`, and returns the next number. A
+// slot holds one of those numbers or 0, and there are more slots than moves.
+inline fn merge(
+  edit moves: [Move],
+  edit keys: [u64],
+  edit slots: [u32],
+  masks: [Masks],
+  words: Size,
+  first: Int,
+) -> Int {
+  bits = u64(slots.size).trailing_zeros()
+  var next = first
+  for edit move in moves {
+    for word in 0..words {
+      sum = keys[Int(move.left) * words + word] + keys[Int(move.right) * words + word]
+      keys[next * words + word] = sum & ~masks[word].finished
+    }
+
+    var slot = hash(words, bits, word => keys[next * words + word])
+    while is_other(keys, words, slots[slot], next) { slot = (slot + 1) & (slots.size - 1) }
+    is_new = slots[slot] == 0
+    move.to = slots[slot] + u32(next) * u32(is_new)
+    slots[slot] = move.to
+    next += Int(is_new)
+  }
+
+  next
+}
+
+inline fn is_other(keys: [u64], words: Size, held: Int, state: Int) -> Bool {
+  var difference: u64 = 0
+  for word in 0..words {
+    difference |= keys[held * words + word] ^ keys[state * words + word]
+  }
+
+  difference * u64(held != 0) != 0
+}
+
+inline fn hash(words: Size, bits: Int, word_at: fn(Int) -> u64) -> Int {
+  var mixed: u64 = 0
+  for word in 0..words {
+    spread = (mixed ^ word_at(word)) *% 0x9e37_79b9_7f4a_7c15
+    mixed = (spread ^ spread >> 32) *% 0xd6e8_feb8_6659_fd93
+  }
+
+  Int(mixed >> 1 >> (63 - bits))
+}
+
+// Drops the moves that don't lead to the whole part's state.
+fn Sweep.prune(edit self) {
+  state_count = @firsts[@firsts.size - 1]
+  @is_live.clear()
+  @is_live.grow_to(state_count, false)
+  @is_live[state_count - 1] = true
+  for at in reverse 0..@steps.size {
+    edit step = @steps[at]
+    step.end = step.start + keep_live(edit @moves[step.start..step.end], edit @is_live)
+  }
+}
+
+inline fn keep_live(edit moves: [Move], edit is_live: [Bool]) -> Int {
+  var kept = 0
+  for at in 0..moves.size {
+    move = moves[at]
+    moves[kept] = move
+    kept += Int(is_live[move.to])
+  }
+
+  for move in moves[..kept] { (is_live[move.left], is_live[move.right]) = (true, true) }
+  kept
+}

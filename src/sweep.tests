@@ -1,0 +1,69 @@
+import ./rows { Rows }
+import ./samples { parts_in, tangle }
+
+fn swept(part: Part, joins: [Join]) -> Sweep {
+  var sweep = Sweep.new(), budget = Budget.unlimited()
+  sweep.run(part, joins, edit budget)
+  sweep
+}
+
+fn chained(part: Part) -> Sweep {
+  var joins = List<Join>()
+  plan.chain(part.patch_count(), edit joins)
+  swept(part, joins)
+}
+
+fn Sweep.live_moves(self) -> List<Move> {
+  @steps.flat_map(step => copy @moves[step.start..step.end])
+}
+
+// Lists the patches' truffles in each way to reach a state of a chain.
+fn Sweep.ways_to(self, state: Int) -> List<List<(Int, Int)>> {
+  piece = @firsts.partition_point(first => first <= state) - 1
+  if @fewest.get(piece) is some(fewest) { return [[(piece, fewest + state - @firsts[piece])]] }
+  @live_moves().filter(move => move.to == state).flat_map(move => {
+    @ways_to(move.left).flat_map(left => @ways_to(move.right).map(right => (left + right).sorted()))
+  })
+}
+
+fn Sweep.ways(self) -> List<List<Int>> {
+  @ways_to(@is_live.size - 1).map(way => way.map(((_, truffles)) => truffles)).sorted()
+}
+
+fn Sweep.way_count(self) -> Int {
+  var counts = List.filled_by(@is_live.size, state => Int(state < @firsts[@fewest.size]))
+  for move in @live_moves() { counts[move.to] += counts[move.left] * counts[move.right] }
+  counts[counts.size - 1]
+}
+
+test "each way to the last state is a way to meet the clues" {
+  expect chained(parts_in(". 1 2 .\n. . . .")[0]).ways() == [[0, 1, 1], [1, 0, 2]]
+}
+
+test "moves that lead nowhere are dropped" {
+  sweep = chained(parts_in(". 1 3 .\n. . . .")[0])
+  expect sweep.ways() == [[0, 1, 2]] and sweep.live_moves().size == 2
+}
+
+test "clues that only clash together are impossible" {
+  expect chained(parts_in(". . . .\n. 1 5 .\n. . . .")[0]) fails Impossible {}
+  expect chained(parts_in(". .\n1 2\n. .")[0]) fails Impossible {}
+}
+
+test "a frontier can take several words" {
+  // These clues are relinked so that each smells the first cell, and one other of its own.
+  (count, words) = each((40, 2), (80, 3))
+  var star = copy parts_in(". 1 ".repeat(count) + ".")[0]
+  star.clues_of = Rows.new()
+  star.clues_of.push(List.filled_by(count, clue => clue))
+  for clue in 0..count { star.clues_of.push([clue]) }
+  sweep = chained(star)
+  expect sweep.packing.words == words
+  expect sweep.ways() == [[0] + List.filled(count, 1), [1] + List.filled(count, 0)]
+}
+
+test "a tree finds as many ways as a chain" {
+  part = tangle(each(0..3))
+  var budget = Budget.unlimited()
+  expect swept(part, plan.choose(part, edit budget)).way_count() == chained(part).way_count()
+}
