@@ -1,31 +1,33 @@
 // The ways to choose k of n cells, written C(n, k).
 import big { Nat }
-import ./budget { Budget }
 import ./wide { product, scaled }
 
-// The rows of Pascal's triangle that some patches need. The others are left empty.
-pub type Triangle { rows: List<List<Nat>> }
+// Returns enough bits for C(n, k), for any k up to `most`.
+pub inline fn bits_for(n: Size, most: Size) -> Int { min(n, most * u64(n).bit_width()) + 1 }
 
-pub fn Triangle.new() -> Triangle { Triangle { rows: [] } }
+// Fills the row, which starts as zeros, with C(n, first), C(n, first + 1) and so on. Any that are
+// past an end of Pascal's triangle stay 0.
+pub fn fill_row(n: Size, first: Int, limbs: Size, edit row: [u64]) {
+  if limbs == 1 and n < small_rows {
+    for at in 0..row.size { row[at] = triangle[n].get(first + at) else 0 }
+    return
+  }
 
-// Fills in the rows for a patch of n cells, and for that patch without one of its cells. They only
-// go as far as `most` truffles, since a whole row's memory grows as the square of n.
-pub fn Triangle.prepare(edit self, n: Size, most: Size, edit budget: Budget) {
-  require n >= 1
-
-  @rows.grow_to(n + 1, [])
-  for size in n - 1..=n {
-    last = min(most, size)
-    if last < @rows[size].size { continue }
-    budget.spend(last * size.ceil_div(8))
-    @rows[size] = row(size, last)
+  var number = List<u64>.filled(limbs, 0)
+  number[0] = 1
+  for k in 0..min(n + 1, first + row.size / limbs) {
+    if k > 0 { wide.rescale(edit number, u64(n - k + 1), u64(k)) }
+    if k >= first { row.chunk(k - first, limbs).copy_from(number) }
   }
 }
 
-pub fn Triangle.row(self, n: Size) -> [Nat] { @rows[n] }
+const small_rows = 25
 
-// Returns C(n, k) for each k from 0 to `last`.
-fn row(n: Size, last: Size) -> List<Nat> { continued(Nat.from_u64(1), n, 0, last) }
+const triangle: List<List<u64>> = List.filled_by(small_rows, n => {
+  var row: List<u64> = [1]
+  for k in 0..n { row.push(row[k] * u64(n - k) / u64(k + 1)) }
+  row
+})
 
 // A stretch of a row, in which each number is `factor` times one of `multiples`.
 pub data Factored { factor: Nat, multiples: List<Nat> }

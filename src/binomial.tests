@@ -1,3 +1,18 @@
+import ./counts { Counts, limbs_for }
+
+fn stretch_of(n: Size, first: Int, last: Size) -> List<Nat> {
+  var numbers = Counts.zeros(last - first + 1, limbs_for(bits_for(n, last)))
+  fill_row(n, first, numbers.limbs, edit numbers.words)
+  numbers.numbers()
+}
+
+fn row(n: Size, last: Size) -> List<Nat> { stretch_of(n, 0, last) }
+
+test "a row has zeros beyond its ends" {
+  n = each(3, 70)
+  expect stretch_of(n, -1, n + 1) == [Nat.zero()] + row(n, n) + [Nat.zero()]
+}
+
 test "the rows are Pascal's triangle" {
   one = Nat.from_u64(1)
   var expected: List<Nat> = [one]
@@ -23,7 +38,5 @@ test "the multiples stay narrow on a large board" {
 }
 
 test "a huge patch gets only as much of its row as it needs" {
-  var triangle = Triangle.new(), budget = Budget.unlimited()
-  for most in [1, 2, 0] { triangle.prepare(100_000, most, edit budget) }
-  expect triangle.row(100_000).map(number => "{number}") == ["1", "100000", "4999950000"]
+  expect row(100_000, 2).map(number => "{number}") == ["1", "100000", "4999950000"]
 }

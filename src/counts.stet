@@ -1,11 +1,10 @@
-// A list of wide integers that all have the same number of limbs, stored end to end.
-//
-// As long as none of them overflows, a run of them can be treated as one long number. So a single
-// `add_product` scales and adds a whole run.
+// A list of wide integers that all have the same number of limbs, stored end to end. They're
+// usually counts of layouts, listed by their number of truffles, and so are a polynomial's
+// coefficients.
 import big { Nat }
-import ./wide
+import ./wide { add_low_product }
 
-pub type Counts { pub readonly limbs: Size, words: List<u64> } where limbs >= 1
+pub data Counts { limbs: Size, words: List<u64> } where limbs >= 1
 
 pub fn Counts.zeros(size: Size, limbs: Size) -> Counts {
   Counts { limbs, words: List.filled(size * limbs, 0) }
@@ -27,29 +26,72 @@ pub inline fn Counts.run(self, start: Int, size: Int) -> edit [u64] {
   @words[start * @limbs..(start + size) * @limbs]
 }
 
-// Changes to the fewest limbs in which every number could grow by this many bits.
-pub fn Counts.make_room(edit self, bits: Size) {
-  require bits >= 1
-
-  limbs = (@widest() + bits).ceil_div(64)
-  if limbs == @limbs { return }
-
-  var resized = Counts.zeros(@size(), limbs)
-  for at in 0..@size() {
-    number = wide.trimmed(@run(at, 1))
-    resized.run(at, 1)[..number.size].copy_from(number)
-  }
-
-  self = resized
-}
+pub inline fn Counts.at(self, index: Int) -> edit [u64] { @run(index, 1) }
 
 // Returns how many bits the largest number has.
-fn Counts.widest(self) -> Int {
-  for limb in reverse 0..@limbs {
-    var merged: u64 = 0
-    for at in 0..@size() { merged |= @words[at * @limbs + limb] }
+pub inline fn widest(words: [u64], limbs: Size) -> Int {
+  for limb in reverse 0..limbs {
+    var merged: u64 = 0, at = limb
+    while at < words.size {
+      merged |= words[at]
+      at += limbs
+    }
+
     if merged != 0 { return 64 * limb + merged.bit_width() }
   }
 
   0
+}
+
+pub inline fn limbs_for(bits: Int) -> Size { max(1, (bits + 63) >> 6) }
+
+// Two polynomials and their product: how many limbs their numbers have, and where they lie.
+pub data Widths { left: Size, right: Size, product: Size }
+pub data Term { left: u32, left_size: u32, right: u32, right_size: u32, product: u32 }
+
+pub inline fn add_product(
+  term: Term,
+  widths: Widths,
+  left: [u64],
+  right: [u64],
+  edit product: [u64],
+) {
+  factors = left[term.left * widths.left..][..term.left_size * widths.left]
+  for j in 0..Int(term.right_size) {
+    factor = right[(term.right + j) * widths.right..][..widths.right]
+    edit sums = product[(term.product + j) * widths.product..][..term.left_size * widths.product]
+    for i in 0..Int(term.left_size) {
+      add_low_product(
+        edit sums[i * widths.product..][..widths.product],
+        factors[i * widths.left..][..widths.left],
+        factor,
+      )
+    }
+  }
+}
+
+// Given what each of the product's layouts is worth, adds up what each of its factors' are. All the
+// weights are as wide as `widths.product`.
+pub inline fn add_weights(
+  term: Term,
+  widths: Widths,
+  left: [u64],
+  right: [u64],
+  weights: [u64],
+  edit left_weights: [u64],
+  edit right_weights: [u64],
+) {
+  limbs = widths.product
+  factors = left[term.left * widths.left..][..term.left_size * widths.left]
+  edit sums = left_weights[term.left * limbs..][..term.left_size * limbs]
+  for j in 0..Int(term.right_size) {
+    factor = right[(term.right + j) * widths.right..][..widths.right]
+    run = weights[(term.product + j) * limbs..][..term.left_size * limbs]
+    edit sum = right_weights[(term.right + j) * limbs..][..limbs]
+    for i in 0..Int(term.left_size) {
+      weight = run[i * limbs..][..limbs]
+      add_low_product(edit sums[i * limbs..][..limbs], weight, factor)
+      add_low_product(edit sum, weight, factors[i * widths.left..][..widths.left])
+    }
+  }
 }

@@ -1,19 +1,32 @@
-test "with room made, a run is scaled as its numbers would be" (rows: [[u64; 2]; 3], bits: u8) {
-  numbers = rows.map(limbs => Nat.from_limbs(limbs))
-  factor = Nat.from_u64(2).shl(bits)
-  var counts = Counts.of(numbers)
-  counts.make_room(Int(bits) + 1)
-  expect counts.numbers() == numbers
+type Pair = [[u64; 2]; 2]
 
-  var sums = Counts.zeros(3, counts.limbs)
-  wide.add_product(edit sums.run(0, 3), counts.run(0, 3), factor.limbs)
-  expect sums.numbers() == numbers.map(number => number.mul(factor))
+fn counts_of(pair: Pair) -> Counts { Counts { limbs: 2, words: pair[0][..] + pair[1] } }
+
+const whole = Term { left: 0, left_size: 2, right: 0, right_size: 2, product: 0 }
+
+test "polynomials multiply as their numbers would" (first: Pair, second: Pair) {
+  (left, right) = (counts_of(first), counts_of(second))
+  var product = Counts.zeros(3, 5)
+  widths = Widths { left: 2, right: 2, product: 5 }
+  add_product(whole, widths, left.words, right.words, edit product.words)
+  (a, b) = (left.numbers(), right.numbers())
+  expect product.numbers() == [a[0].mul(b[0]), a[0].mul(b[1]).add(a[1].mul(b[0])), a[1].mul(b[1])]
 }
 
-test "limbs are added and removed at the edge of a word" {
-  var counts = Counts.of([Nat.zero(), Nat.from_u64(1 << 59)])
-  counts.make_room(5)
-  expect counts.limbs == 2
-  counts.make_room(4)
-  expect counts.limbs == 1 and counts.words == [0, 1 << 59]
+test "weights keep their low limbs" (first: Pair, second: Pair, given: [u64; 9]) {
+  (left, right) = (counts_of(first), counts_of(second))
+  var lefts = Counts.zeros(2, 3), rights = Counts.zeros(2, 3)
+  widths = Widths { left: 2, right: 2, product: 3 }
+  add_weights(whole, widths, left.words, right.words, given, edit lefts.words, edit rights.words)
+  weights = Counts { limbs: 3, words: given }.numbers()
+  for (found, other) in [(lefts.numbers(), right.numbers()), (rights.numbers(), left.numbers())] {
+    for at in 0..2 {
+      expect found[at] == weights[at].mul(other[0]).add(weights[at + 1].mul(other[1])).low_bits(192)
+    }
+  }
+}
+
+test "the widest number is found at the edge of a word" {
+  expect widest([0, 0, 1 << 63, 0], 2) == 64 and widest([5, 0, 0, 1], 2) == 65
+  expect widest([0, 0], 1) == 0 and limbs_for(64) == 1 and limbs_for(65) == 2
 }

@@ -1,6 +1,5 @@
 // Takes a board through each stage: settle, split, sweep, count and combine.
 import big { Nat }
-import ./binomial { Triangle }
 import ./board { Board }
 import ./budget { Budget }
 import ./clues { Clues }
@@ -12,7 +11,10 @@ import ./regions { Region }
 import ./rows { Rows }
 import ./simplify { simplify }
 import ./layers { DeadEnd }
-import ./tally { Tally }
+import ./tally { Scratch, Tally }
+import ./sweep { Sweep }
+import ./plan { Join }
+import ./counts { Counts }
 import ./wide
 
 pub fn solve(board: Board, edit budget: Budget) -> Odds {
@@ -20,7 +22,8 @@ pub fn solve(board: Board, edit budget: Budget) -> Odds {
 
   // A part that has the same number of truffles in all its layouts doesn't depend on the total.
   // Leaving those out of the combining keeps its numbers narrow.
-  var triangle = Triangle.new(), fixed = List<Tally>(), varying = List<Tally>()
+  var fixed = List<Counted>(), varying = List<Counted>()
+  var joins = List<Join>(), sweep = Sweep.new(), scratch = Scratch.new()
   var rest = outside_parts(board, clues), cells_of = Rows.new()
   for region in regions.split(clues) {
     {
@@ -34,9 +37,23 @@ pub fn solve(board: Board, edit budget: Budget) -> Odds {
           group = u32(cells_of.count() - 1)
         }
 
-        swept = layers.layers(part, edit budget) catch DeadEnd(_) { fail Impossible {} }
-        tally = Tally.of(part, swept, edit triangle, edit budget)
-        if tally.layouts.size == 1 { fixed.push(tally) } else { varying.push(tally) }
+        var tally = Tally.new()
+        if plan.suits_chain(part) {
+          plan.chain(part.patch_count(), edit joins)
+        } else {
+          joins = plan.choose(part, edit budget)
+        }
+
+        sweep.run(part, joins, edit budget)
+        tally.count(part, sweep, edit scratch, edit budget)
+        counted = Counted {
+          groups: part.groups,
+          fewest: tally.fewest,
+          layouts: tally.layouts().numbers(),
+          tally,
+        }
+
+        if counted.layouts.size == 1 { fixed.push(counted) } else { varying.push(counted) }
       }
     } catch Impossible(_) {
       fail blame(clues, region, edit budget)
@@ -52,14 +69,14 @@ pub fn solve(board: Board, edit budget: Budget) -> Odds {
     edit budget,
   ) else {
     fewest = board.truffles - spare
-    most = fewest + rest.ground.size + varying.sum(tally => tally.most() - tally.fewest)
+    most = fewest + rest.ground.size + varying.sum(tally => tally.layouts.size - 1)
     fail Contradiction.total(board.truffles, fewest, most)
   }
 
   var linked = Pool { truffles: unplaced, whole: combined.whole }
   linked.add(rest.ground, combined.ground_share)
   for at, tally in varying {
-    add_patches(edit linked, cells_of, tally, combined.weights[at], triangle, edit budget)
+    add_patches(edit linked, cells_of, tally, combined.weights[at], edit scratch, edit budget)
   }
 
   one = Nat.from_u64(1)
@@ -71,7 +88,7 @@ pub fn solve(board: Board, edit budget: Budget) -> Odds {
   var pools: List<Pool> = [linked, known]
   for tally in fixed {
     var pool = Pool { truffles: tally.fewest, whole: tally.layouts[0] }
-    add_patches(edit pool, cells_of, tally, unweighted, triangle, edit budget)
+    add_patches(edit pool, cells_of, tally, unweighted, edit scratch, edit budget)
     pools.push(pool)
   }
 
@@ -88,16 +105,24 @@ fn blame(clues: Clues, region: Region, edit budget: Budget) -> Contradiction {
   panic("simplified clues allow the same layouts")
 }
 
+data Counted { groups: List<u32>, fewest: Int, layouts: List<Nat>, tally: Tally }
+
 fn add_patches(
   edit pool: Pool,
   cells_of: Rows,
-  tally: Tally,
+  part: Counted,
   weights: [Nat],
-  triangle: Triangle,
+  edit scratch: Scratch,
   edit budget: Budget,
 ) {
-  for patch, share in tally.shares(weights, triangle, edit budget) {
-    pool.add(cells_of.row(tally.part.groups[patch]), share)
+  limbs = pool.whole.limbs.size
+  given = Counts {
+    limbs,
+    words: weights.flat_map(weight => weight.low_bits(64 * limbs).low_limbs(limbs)),
+  }
+
+  for patch, share in part.tally.shares(given, edit scratch, edit budget).numbers() {
+    pool.add(cells_of.row(part.groups[patch]), share)
   }
 }
 

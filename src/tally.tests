@@ -3,10 +3,17 @@ import ./samples { nats, parts_in }
 test "layouts are counted by their number of truffles, and shared out by weight" {
   // Three patches of two cells hold either 0, 1 and 1 truffles, or 1, 0 and 2.
   only = parts_in(". 1 2 .\n. . . .")[0]
-  var triangle = Triangle.new(), budget = Budget.unlimited()
-  swept = layers.layers(only, edit budget)
-  tally = Tally.of(only, swept, edit triangle, edit budget)
-  expect tally.fewest == 2 and tally.most() == 3 and tally.layouts == nats([4, 2])
-  expect tally.shares(nats([1, 0]), triangle, edit budget) == nats([0, 2, 2])
-  expect tally.shares(nats([1, 100]), triangle, edit budget) == nats([100, 2, 202])
+  var budget = Budget.unlimited(), joins = List<Join>(), sweep = Sweep.new()
+  var tally = Tally.new(), scratch = Scratch.new()
+  plan.chain(3, edit joins)
+  sweep.run(only, joins, edit budget)
+  tally.count(only, sweep, edit scratch, edit budget)
+  expect tally.fewest == 2 and tally.layouts().numbers() == nats([4, 2])
+  (weights, shares) = each(([1, 0], [0, 2, 2]), ([1, 100], [100, 2, 202]))
+  shift = each(0, 60, 120, 180, 240)
+  wide_weights = nats(weights.map(n => u64(n))).map(weight => weight.shl(shift))
+  limbs = limbs_for(shift + 8)
+  given = Counts { limbs, words: wide_weights.flat_map(weight => weight.low_limbs(limbs)) }
+  expect tally.shares(given, edit scratch, edit budget).numbers()
+    == nats(shares.map(n => u64(n))).map(share => share.shl(shift))
 }

@@ -33,6 +33,35 @@ inline fn add_scaled(edit sum: [u64], a: [u64], factor: u64) {
   }
 }
 
+// The same, but it drops any limbs that `sum` has no room for. It has no branches if the three
+// sizes are constants.
+pub inline fn add_low_product(edit sum: [u64], a: [u64], b: [u64]) {
+  for place in 0..min(b.size, sum.size) {
+    var carry: u64 = 0
+    factor = b[place]
+    reach = min(a.size, sum.size - place)
+    for at in 0..reach {
+      (sum[place + at], carry) = multiply_add(a[at], factor, sum[place + at], carry)
+    }
+
+    for at in place + reach..sum.size {
+      sum[at] +%= carry
+      carry = u64(sum[at] < carry)
+    }
+  }
+}
+
+// Multiplies by numerator / denominator, which must give a whole number that fits.
+pub fn rescale(edit number: [u64], numerator: u64, denominator: u64) {
+  var carry: u64 = 0
+  for edit limb in number { (limb, carry) = multiply_add(limb, numerator, 0, carry) }
+  for at in reverse 0..number.size {
+    (number[at], carry) = carry.div_wide(number[at], denominator)
+  }
+
+  if carry != 0 { panic("the division is exact") }
+}
+
 // Returns the low and high words of a * b + c + d, which always fits in two.
 inline fn multiply_add(a: u64, b: u64, c: u64, d: u64) -> (u64, u64) {
   claim result.0 + 0x1_0000_0000_0000_0000 * result.1 == a * b + c + d
