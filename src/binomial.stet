@@ -1,6 +1,7 @@
 // The ways to choose k of n cells, written C(n, k).
 import big { Nat }
-import ./wide { product, scaled }
+import ./counts { Counts }
+import ./wide
 
 // Returns enough bits for C(n, k), for any k up to `most`.
 pub inline fn bits_for(n: Size, most: Size) -> Int { min(n, most * u64(n).bit_width()) + 1 }
@@ -30,7 +31,7 @@ const triangle: List<List<u64>> = List.filled_by(small_rows, n => {
 })
 
 // A stretch of a row, in which each number is `factor` times one of `multiples`.
-pub data Factored { factor: Nat, multiples: List<Nat> }
+pub data Factored { factor: Nat, multiples: Counts }
 
 // Returns C(n, k) for each k from `low` to `high`. The numbers have up to n bits each, but the
 // multiples only have about log n bits for each step from low to high.
@@ -39,30 +40,37 @@ pub fn factored(n: Size, low: Size, high: Size) -> Factored {
 
   // Going along the row only divides by low + 1 to high. So the first multiple needs no more of
   // any prime than high! / low! has, and the rest of C(n, low) is common to all.
-  var common = Product {}, first = Product {}
-  for prime in primes_to(n) {
+  var common = Product.new(), first = Product.new()
+  each_prime(if low == 0 { 0 } else { n }, prime => {
     in_low = in_factorial(prime, low)
     exponent = in_factorial(prime, n) - in_low - in_factorial(prime, n - low)
-    needed = min(exponent, in_factorial(prime, high) - in_low)
+    if exponent == 0 { return }
+    needed = if low == high { 0 } else { min(exponent, in_factorial(prime, high) - in_low) }
     for _ in 0..needed { first.multiply(u64(prime)) }
     for _ in needed..exponent { common.multiply(u64(prime)) }
-  }
+  })
 
   Factored { factor: common.value(), multiples: continued(first.value(), n, low, high) }
 }
 
 // Starts from `first`, which stands for C(n, low), and keeps the row's proportions up to `high`.
-fn continued(take first: Nat, n: Size, low: Size, high: Size) -> List<Nat> {
-  var numbers: List<Nat> = [first]
+fn continued(first: Nat, n: Size, low: Size, high: Size) -> Counts {
+  var number = copy first.limbs
+  var numbers = Counts.zeros(high - low + 1, number.size)
+  numbers.at(0).copy_from(number)
   for k in low..high {
-    numbers.push(scaled(numbers[k - low], Nat.from_u64(u64(n - k)), Nat.from_u64(u64(k + 1))))
+    if number[number.size - 1] != 0 { number.push(0) }
+    wide.rescale(edit number, u64(n - k), u64(k + 1))
+    next = wide.trimmed(number)
+    if next.size > numbers.limbs { numbers = numbers.resized(next.size + next.size / 8) }
+    numbers.at(k + 1 - low)[..next.size].copy_from(next)
   }
 
   numbers
 }
 
 // Returns how many times a prime divides n!, by Legendre's formula.
-fn in_factorial(prime: Int, n: Size) -> Int {
+inline fn in_factorial(prime: Int, n: Size) -> Int {
   require prime >= 2
 
   var exponent = 0, multiples = n
@@ -76,6 +84,17 @@ fn in_factorial(prime: Int, n: Size) -> Int {
   exponent
 }
 
+const sieved = 1 << 14
+const small_primes: List<u16> = primes_to(sieved).map(prime => u16(prime))
+
+inline fn each_prime(n: Size, visit: fn(Int)) {
+  if n > sieved {
+    for prime in primes_to(n) { visit(prime) }
+  } else {
+    for prime in small_primes[..small_primes.partition_point(prime => prime <= n)] { visit(prime) }
+  }
+}
+
 fn primes_to(n: Size) -> List<Int> {
   var is_composite = List.filled(n + 1, false), primes = List<Int>()
   for number in 2..=n {
@@ -87,15 +106,31 @@ fn primes_to(n: Size) -> List<Int> {
   primes
 }
 
-// A product of many small numbers, which are gathered into full words first.
-type Product { words: List<Nat> = [], word: u64 = 1 }
+// A product of many small numbers. They're gathered into a word, words into a run of a few limbs,
+// and the runs are multiplied at the end.
+pub type Product { runs: List<Nat> = [], run: List<u64> = [], word: u64 = 1 }
 
-fn Product.multiply(edit self, factor: u64) {
-  if @word.checked_mul(factor) is some(word) {
-    @word = word
-  } else {
-    @words.push(Nat.from_u64(replace(edit @word, factor)))
-  }
+const run_limbs = 32
+
+pub fn Product.new() -> Product { Product {} }
+
+pub fn Product.include(edit self, factor: [u64]) {
+  if factor is [word] { @multiply(word) } else { @runs.push(Nat.from_limbs(factor)) }
 }
 
-fn Product.value(self) -> Nat { product(@words).mul(Nat.from_u64(@word)) }
+inline fn Product.multiply(edit self, factor: u64) {
+  if @word.mul_high(factor) != 0 { @flush() }
+  @word *= factor
+}
+
+fn Product.flush(edit self) {
+  if @run.is_empty() { @run.push(1) }
+  wide.scale(edit @run, replace(edit @word, 1))
+  if @run.size == run_limbs { @runs.push(Nat { limbs: @run.take() }) }
+}
+
+pub fn Product.value(self) -> Nat {
+  var last: List<u64> = if @run.is_empty() { [1] } else { copy @run }
+  wide.scale(edit last, @word)
+  if @runs.is_empty() { Nat { limbs: last } } else { wide.product(@runs).mul(Nat { limbs: last }) }
+}

@@ -27,14 +27,14 @@ test "a factored stretch multiplies out to the row" (before: u8, within: u8, aft
   high = Int(before) + within
   n = high + after
   stretch = factored(n, before, high)
-  expect stretch.multiples.map(multiple => multiple.mul(stretch.factor))
+  expect stretch.multiples.numbers().map(multiple => multiple.mul(stretch.factor))
     == row(n, n)[before..high + 1]
 }
 
 test "the multiples stay narrow on a large board" {
   stretch = factored(10_000, 2000, 2004)
   expect stretch.factor.bit_length() > 7000
-  expect stretch.multiples.all(multiple => multiple.bit_length() <= 64)
+  expect stretch.multiples.numbers().all(multiple => multiple.bit_length() <= 64)
 }
 
 test "a huge patch gets only as much of its row as it needs" {

@@ -1,116 +1,170 @@
-// Joins the parts with the ground that no clue smells. Only the total links them.
+// Joins the parts with the ground that no clue smells, exactly. Only the total links them.
 //
 // A part's layouts, listed by how many truffles they have above its fewest, are the coefficients of
-// a polynomial. Multiplying those up a tree gives the layouts of all the parts together. Going back
-// down tells each part how many ways the rest of the board can make up the total, with no need to
-// multiply all the other parts again for each one.
+// a polynomial, and the product of those gives the layouts of all the parts together. `spare` is
+// how many truffles are left once each part has its fewest.
 import big { Nat }
-import ./binomial
+import ./binomial { Product }
 import ./budget { Budget }
-import ./wide { Sum }
+import ./counts { Counts, limbs_for }
+import ./wide
 
-// Apart from `layouts`, these are all in one unit, which keeps them far narrower than the counts
-// that they stand for.
-pub data Combined {
-  layouts: Nat,
-  whole: Nat,  // This stands for all the layouts.
-  ground_share: Nat,  // This stands for those with a truffle in any one chosen cell of the ground.
-  weights: List<List<Nat>>,  // These stand for the ways to complete one layout of each part.
-}
+// The ways to fill the ground, if the parts have j of the spare truffles, are `factor` times
+// weights[j]. Leaving that factor out keeps the weights far narrower than the real counts.
+pub data Ground { size: Size, spare: Int, factor: Nat, weights: Counts }
 
-// `spare` is how many truffles are left once each part has its fewest. Returns none if there's no
-// way to place exactly that many.
-pub fn combine(
-  take parts: List<List<Nat>>,
-  ground: Size,
-  spare: Int,
-  edit budget: Budget,
-) -> Combined? {
-  levels = product_tree(parts, edit budget)
-  joint = levels[levels.size - 1].first() else [Nat.from_u64(1)]
-
-  // These are the fewest and the most truffles that the ground could be left with.
-  low = max(0, spare - (joint.size - 1))
-  high = min(ground, spare)
+// `most` is the most spare truffles that the parts can have. Returns none if no number would do.
+pub fn Ground.of(size: Size, spare: Int, most: Size) -> Ground? {
+  (low, high) = (max(0, spare - most), min(size, spare))
   if low > high { return none }
-
-  // With k truffles in the ground, a cell has one k / ground of the time. Scaling everything else
-  // by `ground` keeps that whole.
-  fillings = binomial.factored(ground, low, high)
-  scale = Nat.from_u64(u64(max(ground, 1)))
-  var weights = List.filled(joint.size, Nat.zero()), total = Nat.zero(), ground_share = Sum.new()
+  stretch = binomial.factored(size, low, high)
+  var weights = Counts.zeros(most + 1, stretch.multiples.limbs)
   for k in low..=high {
-    filling = fillings.multiples[k - low]
-    ways = joint[spare - k].mul(filling)
-    weights[spare - k] = filling.mul(scale)
-    total = total.add(ways)
-    ground_share.add(ways, Nat.from_u64(u64(k)))
+    weights.at(spare - k).copy_from(stretch.multiples.at(k - low))
   }
 
-  if total.is_zero() { return none }
-  Combined {
-    layouts: total.mul(fillings.factor),
-    whole: total.mul(scale),
-    ground_share: ground_share.value(),
-    weights: hand_down(levels, weights, edit budget),
-  }
+  Ground { size, spare, factor: stretch.factor, weights }
 }
 
-// The first level is the parts, and each one after it has the products of pairs from the last.
-fn product_tree(take parts: List<List<Nat>>, edit budget: Budget) -> List<List<List<Nat>>> {
-  var levels = List<List<List<Nat>>>(), level = parts
+// Adds up the ways to complete each of the parts' layouts.
+pub fn Ground.total(self, joint: Counts) -> Nat {
+  var sum = List<u64>.filled(joint.limbs + @weights.limbs + 1, 0)
+  add_dot(edit sum, joint, @weights, 0, joint.size())
+  Nat.from_limbs(sum)
+}
+
+// Adds up the truffles that the ground has in all those ways.
+pub fn Ground.truffles(self, joint: Counts) -> Nat {
+  var scaled = Counts.zeros(joint.size(), joint.limbs + 1)
+  for j in 0..min(joint.size(), @spare + 1) {
+    wide.add_product(edit scaled.at(j), joint.at(j), [u64(@spare - j)])
+  }
+
+  @total(scaled)
+}
+
+inline fn add_dot(edit sum: [u64], a: Counts, b: Counts, offset: Int, size: Int) {
+  for at in 0..size { wide.add_product(edit sum, b.at(offset + at), a.at(at)) }
+}
+
+// The layouts of some parts together are `common` times `layouts`.
+pub type Joint {
+  pub readonly layouts: Counts = Counts { limbs: 1, words: [1] },
+  pub readonly common: Product = Product.new(),
+  spare: List<u64> = [],
+}
+
+pub fn Joint.new() -> Joint { Joint {} }
+
+// Taking the parts one at a time costs less than a tree would, since one factor is always small.
+pub fn Joint.include(edit self, part: Counts, edit budget: Budget) {
+  if part.size() == 1 { return @common.include(part.words) }
+  (common, factor) = without_common(part)
+  @common.include([common])
+  limbs = limbs_for(@layouts.bits() + factor.bits() + u64(factor.size() - 1).bit_width())
+  if limbs > @layouts.limbs { @layouts = @layouts.resized(limbs) }
+
+  // No number outgrows its limbs, so the whole list can be scaled as one long number.
+  budget.spend(@layouts.words.size * factor.words.size)
+  @spare.clear()
+  @spare.grow_to((@layouts.size() + factor.size() - 1) * @layouts.limbs, 0)
+  for k in 0..factor.size() {
+    wide.add_product(edit @spare[k * @layouts.limbs..], @layouts.words, factor.at(k))
+  }
+
+  swap(edit @layouts.words, edit @spare)
+}
+
+// Takes out the factor that all of a narrow part's counts have.
+fn without_common(part: Counts) -> (u64, Counts) {
+  if part.limbs > 1 { return (1, part) }
+  var common: u64 = 0
+  for count in part.words { common = count.gcd(common) }
+  (common, Counts { limbs: 1, words: part.words.map(count => count / common) })
+}
+
+// Returns the product with one of its parts swapped for some of that part's layouts, and how many
+// times too large that is.
+pub fn replaced(joint: Counts, part: Counts, replacement: Counts) -> (Counts, u64) {
+  (common, factor) = without_common(part)
+  var budget = Budget.unlimited()
+  swapped = multiply(divide(joint, factor), replacement, edit budget) catch _ {
+    panic("no run lasts long enough to use that up")
+  }
+
+  (swapped, common)
+}
+
+// The division must be exact, and the divisor's first number isn't zero.
+fn divide(product: Counts, divisor: Counts) -> Counts {
+  lowest = Nat.from_limbs(divisor.at(0))
+  var quotient = Counts.zeros(product.size() - divisor.size() + 1, product.limbs)
+  var known = List<u64>.filled(product.limbs, 0)
+  for at in 0..quotient.size() {
+    known.fill(0)
+    for k in 1..min(divisor.size(), at + 1) {
+      wide.add_product(edit known, quotient.at(at - k), divisor.at(k))
+    }
+
+    rest = Nat.from_limbs(product.at(at)).checked_sub(Nat.from_limbs(known))
+      else panic("the division is exact")
+    next = wide.exact_quotient(rest, lowest)
+    quotient.at(at)[..next.limbs.size].copy_from(next.limbs)
+  }
+
+  quotient
+}
+
+fn multiply(a: Counts, b: Counts, edit budget: Budget) -> Counts {
+  budget.spend(a.words.size * b.words.size)
+  limbs = limbs_for(a.bits() + b.bits() + u64(min(a.size(), b.size())).bit_width())
+  var product = Counts.zeros(a.size() + b.size() - 1, limbs)
+  for i in 0..a.size() {
+    for j in 0..b.size() { wide.add_product(edit product.at(i + j), a.at(i), b.at(j)) }
+  }
+
+  product
+}
+
+// `whole` stands for all the layouts, and a part's weights for the ways to complete one layout of
+// it. `ground_truffles` stands for the truffles that the ground has in all of them.
+pub data Weighed { whole: Nat, ground_truffles: Nat, weights: List<Counts> }
+
+// Multiplies the parts up a tree. Going back down then tells each one how many ways the rest of the
+// board can make up the total, with no need to multiply all the others again.
+pub fn weigh(take parts: List<Counts>, ground: Ground, edit budget: Budget) -> Weighed {
+  var levels = List<List<Counts>>(), level = parts
   while level.size > 1 {
     decreases level.size
 
     above = List.filled_by(level.size.ceil_div(2), at => {
-      if level.get(2 * at + 1) is some(right) {
-        multiply(level[2 * at], right, edit budget)
-      } else {
-        level[2 * at]
-      }
+      right = level.get(2 * at + 1) else return level[2 * at]
+      multiply(level[2 * at], right, edit budget)
     })
 
     levels.push(replace(edit level, above))
   }
 
-  levels.push(level)
-  levels
-}
-
-fn multiply(a: [Nat], b: [Nat], edit budget: Budget) -> List<Nat> {
-  backward = b.reversed()
-  List.filled_by(a.size + b.size - 1, total => {
-    terms = a[max(0, total - b.size + 1)..min(a.size, total + 1)]
-    dot(terms, backward[max(0, b.size - 1 - total)..][..terms.size], edit budget)
-  })
-}
-
-// A node's weight for k truffles adds up its parent's weights over all its sibling's layouts.
-fn hand_down(
-  levels: [List<List<Nat>>],
-  take top: List<Nat>,
-  edit budget: Budget,
-) -> List<List<Nat>> {
-  var weights: List<List<Nat>> = [top]
-  for level in reverse levels {
-    weights = List.filled_by(level.size, at => {
-      parent = weights[at / 2]
-      sibling = level.get(at ^ 1) else return parent
-      List.filled_by(level[at].size, k => dot(sibling, parent[k..k + sibling.size], edit budget))
+  joint = level.pop() else Counts { limbs: 1, words: [1] }
+  var weights: List<Counts> = [ground.weights]
+  for below in reverse levels {
+    weights = List.filled_by(below.size, at => {
+      sibling = below.get(at ^ 1) else return weights[at / 2]
+      hand_down(weights[at / 2], sibling, edit budget)
     })
   }
 
-  weights
+  Weighed { whole: ground.total(joint), ground_truffles: ground.truffles(joint), weights }
 }
 
-fn dot(a: [Nat], b: [Nat], edit budget: Budget) -> Nat {
-  require a.size == b.size
-
-  var sum = Sum.new()
-  for at in 0..a.size {
-    budget.spend(1 + a[at].limbs.size * b[at].limbs.size)
-    sum.add(a[at], b[at])
+// A node's weight for k truffles adds up its parent's weights over all its sibling's layouts.
+fn hand_down(parent: Counts, sibling: Counts, edit budget: Budget) -> Counts {
+  limbs = limbs_for(parent.bits() + sibling.bits() + u64(sibling.size()).bit_width())
+  var weights = Counts.zeros(parent.size() - sibling.size() + 1, limbs)
+  budget.spend(weights.size() * parent.limbs * sibling.words.size)
+  for k in 0..weights.size() {
+    add_dot(edit weights.at(k), sibling, parent, k, sibling.size())
   }
 
-  sum.value()
+  weights
 }

@@ -1,30 +1,67 @@
 import ./samples { nats }
 
-fn combined(take parts: List<List<Nat>>, ground: Size, spare: Int) -> Combined? {
-  var budget = Budget.unlimited()
-  combine(parts, ground, spare, edit budget)
-}
+fn narrow(take words: List<u64>) -> Counts { Counts { limbs: 1, words } }
 
-// Converts from the result's own unit to real counts.
-fn Combined.real(self, numbers: [Nat]) -> List<Nat> {
-  numbers.map(number => wide.scaled(@layouts, number, @whole))
+// Returns the real counts that a weighing stands for: the whole and the ground's truffles, and then
+// each part's weights.
+fn weighed(take parts: List<Counts>, size: Size, spare: Int) -> List<List<Nat>>? {
+  var budget = Budget.unlimited()
+  ground = try Ground.of(size, spare, parts.sum(part => part.size() - 1))
+  found = weigh(parts, ground, edit budget)
+  if found.whole.is_zero() { return none }
+  var rows: List<List<Nat>> = [[found.whole, found.ground_truffles]]
+  for at in 0..parts.size { rows.push(found.weights[at].numbers()) }
+  rows.map(row => row.map(number => number.mul(ground.factor)))
 }
 
 test "with no parts, the ground has every truffle" {
-  found = combined([], 10, 3) else panic("three fit")
-  expect found.real([found.whole, found.ground_share]) == nats([120, 36])
-  expect found.weights.is_empty()
+  expect weighed([], 10, 3) == [nats([120, 10 * 36])]
 }
 
 test "each part is weighed by the ways to fill the rest" {
-  found = combined([nats([1, 2]), nats([3, 4]), nats([5, 6, 7])], 2, 1) else panic("one fits")
-  expect found.real([found.whole, found.ground_share]) == nats([30 + 20 + 18 + 30, 15])
-  expect found.real(found.weights[0]) == nats([20 + 18 + 30, 15])
-  expect found.real(found.weights[1]) == nats([10 + 6 + 10, 5])
-  expect found.real(found.weights[2]) == nats([6 + 4 + 6, 3, 0])
+  expect weighed([narrow([1, 2]), narrow([3, 4]), narrow([5, 6, 7])], 2, 1) == [
+    nats([30 + 20 + 18 + 30, 2 * 15]),
+    nats([20 + 18 + 30, 15]),
+    nats([10 + 6 + 10, 5]),
+    nats([6 + 4 + 6, 3, 0]),
+  ]
 }
 
 test "a total that's too low, too high or skipped has no layouts" {
   spare = each(-1..=3)
-  expect (combined([nats([1, 0, 1])], 0, spare) is none) == (spare != 0 and spare != 2)
+  expect (weighed([narrow([1, 0, 1])], 0, spare) is none) == (spare != 0 and spare != 2)
+}
+
+fn plain_product(parts: [List<Nat>]) -> List<Nat> {
+  var product = nats([1])
+  for part in parts {
+    var next = List.filled(product.size + part.size - 1, Nat.zero())
+    for i, a in product {
+      for j, b in part { next[i + j] = next[i + j].add(a.mul(b)) }
+    }
+
+    product = next
+  }
+
+  product
+}
+
+test "a joint is the plain product, and one of its parts can be swapped" (
+  rows: [[u64; 3]; 5],
+  is_wide: Bool,
+) {
+  var parts = rows.map(row => narrow([max(1, row[0]), row[1], row[2]]))
+  parts.extend([narrow([6, 0, 15]), narrow([7])])
+  if is_wide { parts[0] = Counts { limbs: 2, words: [1, 2, 3, 4] } }
+  var joint = Joint.new(), budget = Budget.unlimited()
+  for part in parts { joint.include(part, edit budget) }
+  common = joint.common.value()
+  numbers = parts.map(part => part.numbers())
+  expect joint.layouts.numbers().map(number => number.mul(common)) == plain_product(numbers)
+
+  for at in [0, 5] {
+    (swapped, excess) = replaced(joint.layouts, parts[at], narrow([2, 9]))
+    expected = plain_product(numbers[..at] + [nats([2, 9]), nats([excess])] + numbers[at + 1..])
+    expect swapped.numbers().map(number => number.mul(common)) == expected
+  }
 }

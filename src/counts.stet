@@ -10,12 +10,6 @@ pub fn Counts.zeros(size: Size, limbs: Size) -> Counts {
   Counts { limbs, words: List.filled(size * limbs, 0) }
 }
 
-pub fn Counts.of(numbers: [Nat]) -> Counts {
-  var limbs = 1
-  for number in numbers { limbs = max(limbs, number.limbs.size) }
-  Counts { limbs, words: numbers.flat_map(number => number.low_limbs(limbs)) }
-}
-
 pub fn Counts.size(self) -> Int { @words.size / @limbs }
 
 pub fn Counts.numbers(self) -> List<Nat> {
@@ -27,6 +21,16 @@ pub inline fn Counts.run(self, start: Int, size: Int) -> edit [u64] {
 }
 
 pub inline fn Counts.at(self, index: Int) -> edit [u64] { @run(index, 1) }
+
+pub fn Counts.bits(self) -> Int { widest(@words, @limbs) }
+
+// Returns the same numbers with more limbs, or with only their low ones.
+pub fn Counts.resized(self, limbs: Size) -> Counts {
+  var resized = Counts.zeros(@size(), limbs)
+  kept = min(limbs, @limbs)
+  for at in 0..@size() { resized.at(at)[..kept].copy_from(@at(at)[..kept]) }
+  resized
+}
 
 // Returns how many bits the largest number has.
 pub inline fn widest(words: [u64], limbs: Size) -> Int {

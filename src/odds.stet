@@ -3,7 +3,7 @@ import big { Nat }
 import ./board { Board, Cell, OffBoard }
 import ./fixed { Divisor }
 import ./rows { Rows }
-import ./wide { Sum, scaled }
+import ./wide { exact_quotient }
 
 pub data Fraction { numerator: Nat, denominator: Nat }
 
@@ -21,9 +21,12 @@ internal fn Pool.add(edit self, cells: [Int], take share: Nat) {
 }
 
 fn Pool.adds_up(self) -> Bool {
-  var sum = Sum.new()
-  for group, share in @shares { sum.add(share, Nat.from_u64(u64(@groups.row(group).size))) }
-  sum.value() == @whole.mul(Nat.from_u64(u64(@truffles)))
+  var sum = Nat.zero()
+  for group, share in @shares {
+    sum = sum.add(share.mul(Nat.from_u64(u64(@groups.row(group).size))))
+  }
+
+  sum == @whole.mul(Nat.from_u64(u64(@truffles)))
 }
 
 // A group's chance of a truffle, with its value as a float.
@@ -126,14 +129,14 @@ fn Odds.covered_where(self, is_wanted: fn(Chance) -> Bool) -> List<Cell> {
 // Returns how many layouts have a truffle in the cell. For a dug cell that's none or all of them.
 pub fn Odds.layouts_with_truffle(self, cell: Cell) -> Nat fails OffBoard {
   chance = @chance_at(cell)
-  scaled(@layouts, chance.share, chance.whole)
+  exact_quotient(@layouts.mul(chance.share), chance.whole)
 }
 
 // Returns the exact chance of a truffle in the cell, in lowest terms.
 pub fn Odds.fraction(self, cell: Cell) -> Fraction fails OffBoard {
   Chance { share, whole, .. } = @chance_at(cell)
-  (one, common) = (Nat.from_u64(1), share.gcd(whole))
-  Fraction { numerator: scaled(share, one, common), denominator: scaled(whole, one, common) }
+  common = share.gcd(whole)
+  Fraction { numerator: exact_quotient(share, common), denominator: exact_quotient(whole, common) }
 }
 
 // Returns the chance of a truffle in the cell, rounded to a float. It's 0 or 1 only if that's

@@ -3,7 +3,7 @@ import big { Nat }
 import ./board { Board }
 import ./budget { Budget }
 import ./clues { Clues }
-import ./combine { combine }
+import ./combine { Ground }
 import ./contradiction { Contradiction }
 import ./odds { Odds, Pool }
 import ./parts { Impossible }
@@ -62,21 +62,20 @@ pub fn solve(board: Board, edit budget: Budget) -> Odds {
 
   unplaced = board.truffles - rest.full.size - fixed.sum(tally => tally.fewest)
   spare = unplaced - varying.sum(tally => tally.fewest)
-  combined = combine(
-    varying.map(tally => tally.layouts),
-    rest.ground.size,
-    spare,
-    edit budget,
-  ) else {
-    fewest = board.truffles - spare
-    most = fewest + rest.ground.size + varying.sum(tally => tally.layouts.size - 1)
-    fail Contradiction.total(board.truffles, fewest, most)
-  }
+  leeway = varying.sum(tally => tally.layouts.size - 1)
+  fewest = board.truffles - spare
+  report = Contradiction.total(board.truffles, fewest, fewest + rest.ground.size + leeway)
+  ground = Ground.of(rest.ground.size, spare, leeway) else fail report
+  combined = combine.weigh(varying.map(part => part.tally.layouts()), ground, edit budget)
+  if combined.whole.is_zero() { fail report }
 
-  var linked = Pool { truffles: unplaced, whole: combined.whole }
-  linked.add(rest.ground, combined.ground_share)
+  // Scaling everything else by the ground's size keeps its share whole.
+  scale = Nat.from_u64(u64(max(ground.size, 1)))
+  var linked = Pool { truffles: unplaced, whole: combined.whole.mul(scale) }
+  linked.add(rest.ground, combined.ground_truffles)
   for at, tally in varying {
-    add_patches(edit linked, cells_of, tally, combined.weights[at], edit scratch, edit budget)
+    weights = combined.weights[at].numbers().map(weight => weight.mul(scale))
+    add_patches(edit linked, cells_of, tally, weights, edit scratch, edit budget)
   }
 
   one = Nat.from_u64(1)
@@ -92,7 +91,8 @@ pub fn solve(board: Board, edit budget: Budget) -> Odds {
     pools.push(pool)
   }
 
-  layouts = combined.layouts.mul(wide.product(fixed.map(tally => tally.layouts[0])))
+  layouts =
+    combined.whole.mul(ground.factor).mul(wide.product(fixed.map(tally => tally.layouts[0])))
   Odds.of(board, layouts, pools)
 }
 

@@ -51,6 +51,13 @@ pub inline fn add_low_product(edit sum: [u64], a: [u64], b: [u64]) {
   }
 }
 
+// Multiplies in place, adding a limb if that's needed.
+pub fn scale(edit number: List<u64>, factor: u64) {
+  var carry: u64 = 0
+  for edit limb in number { (limb, carry) = multiply_add(limb, factor, 0, carry) }
+  if carry != 0 { number.push(carry) }
+}
+
 // Multiplies by numerator / denominator, which must give a whole number that fits.
 pub fn rescale(edit number: [u64], numerator: u64, denominator: u64) {
   var carry: u64 = 0
@@ -101,26 +108,9 @@ pub fn product(factors: [Nat]) -> Nat {
   product(factors[..half]).mul(product(factors[half..]))
 }
 
-// Returns number * numerator / denominator, which must be a whole number.
-pub fn scaled(number: Nat, numerator: Nat, denominator: Nat) -> Nat {
-  division = number.mul(numerator).div_rem(denominator) else panic("the denominator isn't zero")
+// The quotient must be a whole number.
+pub fn exact_quotient(dividend: Nat, divisor: Nat) -> Nat {
+  division = dividend.div_rem(divisor) else panic("the divisor isn't zero")
   if not division.remainder.is_zero() { panic("the division is exact") }
   division.quotient
 }
-
-// A running total of products, which allocates only when it has to grow.
-pub type Sum { limbs: List<u64> }
-
-pub fn Sum.new() -> Sum { Sum { limbs: [] } }
-
-pub fn Sum.add(edit self, a: Nat, b: Nat) {
-  // The extra limb has room for the sum of 2^64 products.
-  @limbs.grow_to(a.limbs.size + b.limbs.size + 1, 0)
-  if a.limbs.size >= b.limbs.size {
-    add_product(edit @limbs, a.limbs, b.limbs)
-  } else {
-    add_product(edit @limbs, b.limbs, a.limbs)
-  }
-}
-
-pub fn Sum.value(self) -> Nat { Nat.from_limbs(@limbs) }
