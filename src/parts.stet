@@ -14,6 +14,13 @@ pub data Part {
 // No layout meets all the clues.
 pub data Impossible {}
 
+pub fn Part.clear(edit self) {
+  @needs.clear()
+  @groups.clear()
+  @sizes.clear()
+  @clues_of.clear()
+}
+
 pub fn Part.add_patch(edit self, group: u32, size: Int, clues: [Int]) {
   @groups.push(group)
   @sizes.push(size)

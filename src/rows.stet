@@ -9,6 +9,11 @@ pub fn Rows.count(self) -> Int { @starts.size - 1 }
 
 pub fn Rows.row(self, at: Int) -> [Int] { @items[@starts[at]..@starts[at + 1]] }
 
+pub fn Rows.clear(edit self) {
+  @starts.truncate(1)
+  @items.clear()
+}
+
 pub fn Rows.push(edit self, row: [Int]) {
   @items.extend(row)
   @starts.push(@items.size)

@@ -1,0 +1,87 @@
+// Gathers loose cells into parts.
+part of grid
+
+// Fills in the next part, breadth first, or returns false if no cell is loose. Each of its groups
+// must then be either kept or settled.
+pub fn Grid.gather(edit self, edit part: Part) -> Bool fails Impossible {
+  @follow_clues()
+  first = @next_loose_clue() else return false
+  part.clear()
+  @gathered.clear()
+  _ = @number_of(first)
+  while @gathered.get(part.needs.size) is some(next) {
+    Clue { cell, need, .. } = @clues[next]
+    part.needs.push(need)
+
+    // All the cells of a patch are found from the same clue.
+    first_new = part.patch_count()
+    for at in 0..@steps.size {
+      index = cell + @steps[at]
+      group = @chances.group_of[index]
+      if group >= first_patch and @groups[group].owner is not none { @drop_part(group) }
+      if @chances.group_of[index] == loose { @place(index, cell, first_new, edit part) }
+    }
+  }
+
+  for number in @gathered { @clues[number].number = none }
+  true
+}
+
+fn Grid.next_loose_clue(edit self) -> u32? {
+  while @seeds.pop() is some(index) {
+    if @chances.group_of[index] != loose { continue }
+    step = @steps.first_where(step => @clue_at[index - step] != 0)
+      else panic("a clue smells each loose cell")
+    return @clue_at[index - step]
+  }
+
+  none
+}
+
+inline fn Grid.number_of(edit self, clue: u32) -> Int {
+  if @clues[clue].number is some(number) { return number }
+  @clues[clue].number = @gathered.size
+  @gathered.push(clue)
+  @gathered.size - 1
+}
+
+inline fn Grid.place(edit self, index: Int, nose: Int, first_new: Int, edit part: Part) {
+  @noses.grow_to(@steps.size, 0)
+  var count = 0
+  for step in @steps {
+    @noses[count] = @clue_at[index - step]
+    count += Int(@clue_at[index - step] != 0)
+  }
+
+  for at in 0..count { @noses[at] = @number_of(u32(@noses[at])) }
+  for patch in reverse first_new..part.patch_count() {
+    if part.clues_of.row(patch) != @noses[..count] { continue }
+    part.sizes[patch] += 1
+    @chances.group_of[index] = part.groups[patch]
+    return
+  }
+
+  group = @free_groups.pop() else u32(@groups.size)
+  @groups.grow_to(group + 1, @groups[0])
+  @chances.chance_of.grow_to(group + 1, 0.5)
+  @groups[group] = Group { nose, next: group }
+  @chances.group_of[index] = group
+  part.add_patch(group, 1, @noses[..count])
+}
+
+// Keeps some gathered groups as a part, until something touches one. Its owner is then reported by
+// `next_dropped`.
+pub fn Grid.keep(edit self, groups: [u32], owner: u32) {
+  for at, group in groups {
+    (@groups[group].next, @groups[group].owner) = (groups.get(at + 1) else groups[0], owner)
+  }
+}
+
+// Drops a kept part, and settles those of its groups that are known to be empty or full.
+pub fn Grid.settle_kept(edit self, groups: [u32], is_full: fn(Int) -> Bool?) fails Impossible {
+  @dropped.push(@groups[groups[0]].owner else panic("the part is kept"))
+  for at, group in groups {
+    @groups[group] = Group { nose: @groups[group].nose, next: group }
+    if is_full(at) is some(full) { @settle_group(group, full) } else { @drop_part(group) }
+  }
+}

@@ -1,0 +1,211 @@
+// Follows a board dig by dig, and settles the cells that follow from one clue at a time. In a real
+// game that's most of them, and what's left falls into small parts.
+//
+// A part stays as it is until a dig or a settled cell touches it. Then it's dropped, and its cells
+// are loose until they're gathered into parts again.
+part gather
+
+import ./board { Board, Cell, Square }
+import ./chances { Chances, certain, dug_empty, dug_truffle, first_patch, ground, loose, safe }
+import ./parts { Impossible, Part }
+
+// The clue in `cell` still needs `need` truffles, among `open` cells. It's dropped once it has
+// none. `number` is its number in the part that's being gathered.
+data Clue { cell: Int, need: Int, open: Int, number: Int? = none }
+
+// A patch's cells can all be smelled from `nose`. The groups of one part form a ring by `next`.
+data Group { nose: Int, next: u32, owner: u32? = none }
+
+pub type Grid {
+  pub chances: Chances,
+  pub readonly ground_size: Int = 0,
+  pub readonly found: Int = 0,  // This counts the truffles that are dug up or certain.
+  steps: List<Int>,             // These lead from a cell to those that it smells, in rising order.
+  clue_at: List<u32>,           // This is 0 where there's no clue.
+  clues: List<Clue> = [Clue { cell: 0, need: 0, open: 0 }],
+  groups: List<Group> = List.filled(first_patch, Group { nose: 0, next: 0 }),
+  free_clues: List<u32> = [],
+  free_groups: List<u32> = [],
+  pending: List<u32> = [],  // These clues may be ready to settle their cells.
+  seeds: List<Int> = [],    // Every loose cell is among these.
+  dropped: List<u32> = [],
+  gathered: List<u32> = [],
+  noses: List<Int> = [],
+}
+
+pub fn Grid.of(board: Board) -> Grid fails Impossible {
+  // An offset that's longer than the board never lands on it.
+  offsets = board.scent.offsets.filter(offset => {
+    Int(offset.dx).abs() < board.width and Int(offset.dy).abs() < board.height
+  })
+
+  var margin_x = 0, margin_y = 0
+  for offset in offsets {
+    (margin_x, margin_y) = (max(margin_x, offset.dx.abs()), max(margin_y, offset.dy.abs()))
+  }
+
+  chances = Chances.new(board.width, board.height, margin_x, margin_y)
+  steps = offsets.map(offset => offset.dy * chances.stride + offset.dx).sorted()
+  var grid = Grid { clue_at: List.filled(chances.group_of.size, 0), chances, steps }
+  grid.each_square(board, (edit into, index, square) => {
+    into.chances.group_of[index] = group_of(square)
+    into.ground_size += Int(square is :covered)
+    into.found += Int(square is :truffle(_))
+  })
+
+  grid.each_square(board, (edit into, index, square) => {
+    if square.clue() is some(clue) { into.add_clue(index, clue) }
+  })
+
+  grid
+}
+
+inline fn Grid.each_square<E>(edit self, board: Board, visit: fn(edit Grid, Int, Square) fails E)
+    fails E {
+  for y in 0..if board.width == 0 { 0 } else { board.height } {
+    start = @chances.origin + y * @chances.stride
+    for x, square in board.squares.chunk(y, board.width) { visit(edit self, start + x, square) }
+  }
+}
+
+inline fn group_of(square: Square) -> u32 {
+  match square {
+    :covered => ground
+    :empty(_) => dug_empty
+    :truffle(_) => dug_truffle
+  }
+}
+
+// Records the dig of a cell that was covered.
+pub fn Grid.dig(edit self, cell: Cell, square: Square) {
+  require square is not :covered
+
+  index = @chances.index_of(cell) catch _ { panic("the cell is on the board") }
+  (group, dug) = (@chances.group_of[index], group_of(square))
+  if group >= ground {
+    @settle(index, dug)
+  } else if group & 1 == dug {
+    @chances.group_of[index] = dug
+  } else {
+    fail Impossible {}
+  }
+
+  if square.clue() is some(clue) { @add_clue(index, clue) }
+  @follow_clues()
+}
+
+fn Grid.add_clue(edit self, cell: Int, smelled: Size) fails Impossible {
+  var need: Int = smelled, open = 0
+  for step in @steps {
+    group = @chances.group_of[cell + step]
+    open += Int(group >= ground)
+    need -= Int((group < ground) & (group & 1 == 1))
+  }
+
+  if need < 0 or need > open { fail Impossible {} }
+  if open == 0 { return }
+  if need == 0 or need == open {
+    @settle_around(cell, need > 0)
+    return @follow_clues()
+  }
+
+  number = @free_clues.pop() else u32(@clues.size)
+  @clues.grow_to(number + 1, @clues[0])
+  @clues[number] = Clue { cell, need, open }
+  @clue_at[cell] = number
+  for at in 0..@steps.size {
+    index = cell + @steps[at]
+    group = @chances.group_of[index]
+    if group == ground {
+      @ground_size -= 1
+      @loosen(index)
+    } else if group >= first_patch {
+      @drop_part(group)
+    }
+  }
+}
+
+inline fn Grid.loosen(edit self, index: Int) {
+  @chances.group_of[index] = loose
+  @seeds.push(index)
+}
+
+fn Grid.settle_around(edit self, nose: Int, is_full: Bool) fails Impossible {
+  for at in 0..@steps.size {
+    index = nose + @steps[at]
+    if @chances.group_of[index] >= ground {
+      @settle(index, if is_full { certain } else { safe })
+    }
+  }
+}
+
+// Moves an open cell to one of the first four groups.
+inline fn Grid.settle(edit self, index: Int, group: u32) fails Impossible {
+  before = @chances.group_of[index]
+  if before >= first_patch { @drop_part(before) }
+  @chances.group_of[index] = group
+  @found += group & 1
+  if before == ground { @ground_size -= 1 } else { @tell_clues(index, group & 1) }
+}
+
+fn Grid.tell_clues(edit self, index: Int, truffles: Int) fails Impossible {
+  for step in @steps {
+    number = @clue_at[index - step]
+    if number == 0 { continue }
+    edit clue = @clues[number]
+    (clue.need, clue.open) = (clue.need - truffles, clue.open - 1)
+    if clue.need < 0 or clue.need > clue.open { fail Impossible {} }
+    if clue.open == 0 {
+      @clue_at[clue.cell] = 0
+      @free_clues.push(number)
+    } else if clue.need == 0 or clue.need == clue.open {
+      @pending.push(number)
+    }
+  }
+}
+
+fn Grid.follow_clues(edit self) fails Impossible {
+  while @pending.pop() is some(number) {
+    Clue { cell, need, open, .. } = @clues[number]
+    if open > 0 and (need == 0 or need == open) { @settle_around(cell, need > 0) }
+  }
+}
+
+fn Grid.drop_part(edit self, first: u32) {
+  if @groups[first].owner is some(owner) { @dropped.push(owner) }
+  var group = first
+  loop {
+    Group { nose, next, .. } = @groups[group]
+    for at in 0..@steps.size {
+      if @chances.group_of[nose + @steps[at]] == group { @loosen(nose + @steps[at]) }
+    }
+
+    @free_groups.push(group)
+    group = next
+    if group == first { return }
+  }
+}
+
+// Returns the owner of a part that has been dropped, if there's one that hasn't been returned yet.
+pub fn Grid.next_dropped(edit self) -> u32? { @dropped.pop() }
+
+// Settles a patch that's known to be empty or full, or the ground. It mustn't be in a kept part.
+pub fn Grid.settle_group(edit self, group: u32, is_full: Bool) fails Impossible {
+  settled = if is_full { certain } else { safe }
+  if group == ground {
+    for index in 0..@chances.group_of.size {
+      if @chances.group_of[index] == ground { @settle(index, settled) }
+    }
+
+    return
+  }
+
+  for at in 0..@steps.size {
+    index = @groups[group].nose + @steps[at]
+    if @chances.group_of[index] != group { continue }
+    @chances.group_of[index] = loose
+    @settle(index, settled)
+  }
+
+  @free_groups.push(group)
+}

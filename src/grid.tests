@@ -1,0 +1,60 @@
+import ./scent { Scent }
+
+fn grid_of(drawing: Str) -> Grid { Grid.of(Board.parse(drawing, 0, Scent.square(1))) }
+
+fn Grid.first_row(self) -> List<u32> { @chances.group_of[@chances.origin..][..@chances.width] }
+
+// Gathers and keeps every loose part. A part's owner is its number of clues.
+fn Grid.gather_all(edit self) -> List<Part> {
+  var part = Part {}, found = List<Part>()
+  while @gather(edit part) {
+    @keep(part.groups, u32(part.needs.size))
+    found.push(part)
+  }
+
+  found
+}
+
+test "one settled cell leads to the next" {
+  grid = grid_of(". 1 . 1 . 0 # . *")
+  expect grid.first_row() == [safe, 0, certain, 0, safe, 0, 0, ground, dug_truffle]
+  expect grid.found == 2 and grid.ground_size == 1
+}
+
+test "a clue that can't be met is impossible" {
+  expect grid_of(each(". 3 .", "* 0 .", "# 1 #", "0 . 1 . 0")) fails Impossible {}
+}
+
+test "cells that the same clues smell form a patch" {
+  var grid = grid_of(". 1 2 .\n. . . .")
+  [part] = grid.gather_all() else panic("there's one part")
+  expect part.needs.sorted() == [1, 2] and part.sizes == [2, 2, 2] and part.clue_sizes() == [4, 4]
+}
+
+test "a dig drops only the parts that it touches" {
+  var grid = grid_of(". 1 . . . . 1 . 1 .")
+  expect grid.gather_all().size == 2 and grid.ground_size == 2
+  grid.dig(Cell { x: 3, y: 0 }, :empty(none))
+  expect grid.next_dropped() is none and grid.gather_all().is_empty()
+  grid.dig(Cell { x: 4, y: 0 }, :empty(1))
+  expect grid.next_dropped() == 2 and grid.next_dropped() is none
+  expect grid.first_row()[5..] == [certain, 0, safe, 0, certain] and grid.found == 2
+  expect grid.dig(Cell { x: 7, y: 0 }, :truffle(none)) fails Impossible {}
+}
+
+test "a new clue joins the parts that it smells" {
+  var grid = grid_of(". 1 . . . 1 .")
+  expect grid.gather_all().size == 2
+  grid.dig(Cell { x: 3, y: 0 }, :empty(1))
+  expect grid.gather_all().map(part => part.needs) == [[1, 1, 1]] and grid.dropped == [1, 1]
+}
+
+test "settling one group of a kept part can settle the rest" {
+  var grid = grid_of(". 1 . 1 . .")
+  [part] = grid.gather_all() else panic("there's one part")
+  middle = grid.first_row()[2]
+  grid.settle_kept(part.groups, at => if part.groups[at] == middle { true } else { none })
+  grid.settle_group(ground, false)
+  expect grid.gather_all().is_empty() and grid.next_dropped() == 2
+  expect grid.first_row() == [safe, 0, certain, 0, safe, safe] and grid.ground_size == 0
+}
