@@ -1,7 +1,7 @@
 // The answer for a board.
 import big { Nat }
 import ./board { Board, Cell, OffBoard }
-import ./fixed { Divisor }
+import ./rounding { round }
 import ./rows { Rows }
 import ./wide { exact_quotient }
 
@@ -63,25 +63,6 @@ internal fn Odds.of(take board: Board, take layouts: Nat, pools: [Pool]) -> Odds
 
   if group_of.has(ungrouped) { panic("every cell is in a group") }
   Odds { layouts, board, chances, group_of }
-}
-
-// The nearest float to a long shot may be 0 or 1, which a caller would take for a certainty. So
-// those become the floats next to them.
-fn round(share: Nat, whole: Nat) -> F64 {
-  require share.compare(whole) <= 0
-
-  tested claim (result == 0.0) == share.is_zero()
-  tested claim (result == 1.0) == (share == whole and not share.is_zero())
-
-  if share.is_zero() { return 0.0 }
-  if share == whole { return 1.0 }
-  estimate = Divisor.of(whole.limbs).fraction(share.limbs)
-  if fixed.nearest_float(estimate, fixed.fraction_error) is some(sure) { return sure }
-
-  nearest = share.to_integer().divide_to_float(whole.to_integer()) else panic("some layout fits")
-  if nearest == 0.0 { return F64.from_bits(1) }
-  if nearest == 1.0 { return 1.0 - F64.epsilon() / 2.0 }
-  nearest
 }
 
 // Returns the covered cells that have a truffle in no layout, in reading order.

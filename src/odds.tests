@@ -22,11 +22,3 @@ test "a pool with a wrong share doesn't add up" {
   pool.add([0, 1], Nat.from_u64(u64(share)))
   expect pool.adds_up() == (share == 2)
 }
-
-test "a long shot never rounds to a certainty" {
-  one = Nat.from_u64(1)
-  whole = one.shl(2000).add(one)
-  expect 0.0 < round(one, whole) < 1e-300
-  expect 0.999_999_999_999_999 < round(one.shl(2000), whole) < 1.0
-  expect round(Nat.zero(), whole) == 0.0 and round(whole, whole) == 1.0
-}

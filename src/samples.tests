@@ -2,7 +2,10 @@
 import big { Nat }
 import random
 import ./board { Board }
+import ./budget { Budget }
+import ./chances
 import ./clues { Clues }
+import ./counted { Counted, Counter }
 import ./parts { Part }
 import ./regions { Region }
 import ./scent { Scent }
@@ -28,4 +31,16 @@ pub fn tangle(seed: Int) -> Part {
 
   found = regions.split(Clues.of(board)).map(region => region.part)
   found.max_by(part => part.patch_count()) else panic("there's a clue")
+}
+
+// Each part's groups are numbered on from the last one's.
+pub fn counted_in(drawing: Str) -> List<Counted> {
+  var counter = Counter.new(), budget = Budget.unlimited(), groups = chances.first_patch
+  parts_in(drawing).map(part => {
+    var counted = Counted {}
+    counter.count(part, true, edit counted, edit budget)
+    for edit group in counted.groups { group += groups }
+    groups += u32(part.patch_count())
+    counted
+  })
 }

@@ -56,6 +56,13 @@ pub fn Sweep.run(edit self, part: Part, joins: [Join], edit budget: Budget) {
 
 pub inline fn Sweep.state_count(self, piece: Int) -> Int { @firsts[piece + 1] - @firsts[piece] }
 
+// Returns how many truffles the patch has, if that's the same in every layout.
+pub fn Sweep.only_truffles(self, patch: Int) -> Int? {
+  states = @is_live[@firsts[patch]..@firsts[patch + 1]]
+  first = try states.find(true)
+  if states[first + 1..].has(true) { none } else { @fewest[patch] + first }
+}
+
 fn Sweep.start_patches(edit self, part: Part) {
   words = @packing.words
   @firsts.clear()
