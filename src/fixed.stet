@@ -9,7 +9,7 @@ pub type Fixed = i128
 pub const one: Fixed = 1 << 126
 
 // `product` is less than this far below the exact value.
-const product_error: Fixed = 12
+pub const product_error: Fixed = 12
 
 // `Divisor.fraction` is less than this far below the exact value.
 pub const fraction_error: Fixed = 256
@@ -31,6 +31,14 @@ pub inline fn dot(a: [Fixed], b: [Fixed]) -> Fixed {
   4 * sum
 }
 
+// Multiplies by a ratio that's no more than 1, and is less than a unit too low.
+pub inline fn scaled(value: Fixed, numerator: u64, denominator: u64) -> Fixed {
+  low = u64.wrap(value)
+  upper = i128(u64(value >> 64)) * numerator + low.mul_high(numerator)
+  (high, rest) = u64(upper >> 64).div_wide(u64.wrap(upper), denominator)
+  i128(high) << 64 | rest.div_wide(low *% numerator, denominator).0
+}
+
 // A wide integer that's ready to divide others by, with one multiplication each.
 pub type Divisor { bits: Int, half_inverse: Fixed }
 
@@ -50,6 +58,12 @@ pub fn Divisor.of(number: [u64]) -> Divisor {
 pub inline fn Divisor.fraction(self, number: [u64]) -> Fixed {
   2 * product(scaled_down(number, @bits), @half_inverse)
 }
+
+pub fn Divisor.of_fixed(value: Fixed) -> Divisor { Divisor.of(limbs_of(value)) }
+
+pub inline fn Divisor.fraction_of_fixed(self, value: Fixed) -> Fixed { @fraction(limbs_of(value)) }
+
+inline fn limbs_of(value: Fixed) -> [u64; 2] { [u64.wrap(value), u64(value >> 64)] }
 
 // Returns number / 2^bits, which must be less than 1.
 inline fn scaled_down(number: [u64], bits: Int) -> Fixed {

@@ -1,7 +1,7 @@
 import big { Nat }
 import random { Rng }
 
-fn nat(value: Fixed) -> Nat { Nat.from_limbs([u64.wrap(value), u64(value >> 64)]) }
+fn nat(value: Fixed) -> Nat { Nat.from_limbs(limbs_of(value)) }
 
 // Rounding errors are worst where the bits are all zeros or all ones.
 fn any_number(bits: Size, edit rng: Rng) -> Nat {
@@ -35,6 +35,9 @@ test "fractions and products are just below their exact values" (seed: Int) {
     expect is_just_below(value, fraction_error, share, whole)
     exact = nat(value).mul(nat(last))
     expect is_just_below(product(value, last), product_error, exact, nat(one).mul(nat(one)))
+    (a, b) = (rng.next(), rng.next() | 1)
+    (low, high) = (Nat.from_u64(min(a, b)), Nat.from_u64(max(a, b)))
+    expect is_just_below(scaled(value, min(a, b), max(a, b)), 1, nat(value).mul(low), high.shl(126))
     last = value
   }
 }

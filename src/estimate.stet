@@ -1,0 +1,144 @@
+// Joins the parts with the ground as combine.stet does, but keeps only the top 126 bits of each
+// sum.
+//
+// Every step rounds down, and the exact fractions would add up to one. So whatever is missing from
+// one bounds every error, and a float is only accepted if no value within that bound rounds to
+// another. The answers are therefore those that exact arithmetic would give.
+part share_out
+
+import ./budget { Budget }
+import ./chances
+import ./counted { Counted }
+import ./fixed { Divisor, Fixed, one }
+import ./tilt { Tilt }
+
+// The tilted layouts of the parts under a node, for `first` spare truffles and up. A node with no
+// values has no part whose total varies.
+data Node { first: Int = 0, values: List<Fixed> = [], is_stale: Bool = true }
+
+// What the parts and the ground have to share. The parts can take up to `most` of the spare
+// truffles.
+pub data Demand { ground: Size, spare: Int, most: Size }
+
+// The ends of a product are dropped where they're below this.
+const negligible: Fixed = one >> 98
+
+// A tilt is kept until the total gets this unlikely under it.
+const unlikely: Fixed = one >> 10
+const max_tilts = 8
+
+// Node 1 is the root of a tree, whose second half has a leaf for each place in the list of parts.
+pub type Estimator {
+  tilt: Tilt? = none,
+  nodes: List<Node> = [],
+  weights: List<Fixed> = [],  // This is a stack, with a run for each level.
+  spare: List<Fixed> = [],
+  scratch: List<u64> = [],
+  expected: i128 = 0,  // This adds up the parts' mean spare truffles, in units of 2^-62.
+}
+
+pub fn Estimator.new() -> Estimator { Estimator {} }
+
+// Notes that the part in this place has changed, so that only the nodes above it are redone.
+pub fn Estimator.touch(edit self, place: Int) {
+  if place >= @nodes.size / 2 { return @nodes.clear() }
+  var node = @nodes.size / 2 + place
+  while node > 0 and not replace(edit @nodes[node].is_stale, true) { node /= 2 }
+}
+
+// Sets the chances of the ground and of each part whose total varies, all of which must have
+// tables. Returns false if any is in doubt, as it always is if one is exactly 0 or 1, or if no
+// layout fits.
+pub fn Estimator.estimate(
+  edit self,
+  parts: [Counted],
+  demand: Demand,
+  edit chance_of: [F64],
+  edit budget: Budget,
+) -> Bool {
+  if demand.most == 0 or not (0 < demand.spare < demand.ground + demand.most) { return false }
+  node_count = 2 << u64(parts.size - 1).bit_width()
+  if @nodes.size != node_count { @nodes = List.filled(node_count, Node {}) }
+  var tilt = @tilt else first_tilt(parts, demand)
+  for _ in 0..max_tilts {
+    if @tilt != tilt {
+      for edit node in @nodes { node.is_stale = true }
+    }
+
+    @tilt = tilt
+    @multiply_up(1, parts, tilt, edit budget)
+    @weights.clear()
+    @weights.grow_to(@nodes[1].values.size, 0)
+    tilt.ground(demand.ground, demand.spare, demand.most, @nodes[1].first, edit @weights)
+    if fixed.dot(@nodes[1].values, @weights) >= unlikely {
+      return @share_out(parts, demand, edit chance_of, edit budget)
+    }
+
+    tilt = better_tilt(tilt, @nodes[1], demand)
+  }
+
+  false
+}
+
+// In an honest game, the truffles are about as dense in the parts as anywhere else.
+fn first_tilt(parts: [Counted], demand: Demand) -> Tilt {
+  var truffles = demand.spare, cells: Int = demand.ground
+  for part in parts {
+    truffles += part.fewest
+    cells += part.patches.sum(patch => Int(patch.size))
+  }
+
+  Tilt.near(F64(truffles) / F64(max(1, cells - truffles)))
+}
+
+// Takes a step of Newton's method toward the tilt whose mean total is the real one.
+fn better_tilt(tilt: Tilt, root: Node, demand: Demand) -> Tilt {
+  var mean = 0.0, square = 0.0
+  for at, value in root.values {
+    chance = F64(Int(value >> 64)) / F64(1 << 62)
+    (mean, square) = (mean + chance * F64(at), square + chance * F64(at) * F64(at))
+  }
+
+  density = tilt.ratio() / (1.0 + tilt.ratio())
+  in_ground = density * F64(demand.ground)
+  variance = square - mean * mean + in_ground * (1.0 - density)
+  step = (F64(demand.spare - root.first) - mean - in_ground) / (variance + 0.25)
+  Tilt.near(tilt.ratio() * step.clamp(-2.0, 2.0).exp())
+}
+
+fn Estimator.multiply_up(edit self, at: Int, parts: [Counted], tilt: Tilt, edit budget: Budget) {
+  if not @nodes[at].is_stale { return }
+  var values = @nodes[at].values.take(), first = 0
+  values.clear()
+  if at < @nodes.size / 2 {
+    @multiply_up(2 * at, parts, tilt, edit budget)
+    @multiply_up(2 * at + 1, parts, tilt, edit budget)
+    (left, right) = (@nodes[2 * at].values[..], @nodes[2 * at + 1].values[..])
+    first = @nodes[2 * at].first + @nodes[2 * at + 1].first
+    if left.is_empty() or right.is_empty() {
+      values.extend(if left.is_empty() { right } else { left })
+    } else {
+      budget.spend(left.size * right.size)
+      first += multiply(left, right, edit values, edit @spare)
+    }
+  } else if parts.get(at - @nodes.size / 2) is some(part) and part.leeway() > 0 {
+    tilt.part(part.layouts, edit values, edit @scratch)
+  }
+
+  @nodes[at] = Node { first, values, is_stale: false }
+}
+
+// Returns how many values it dropped from the start.
+fn multiply(a: [Fixed], b: [Fixed], edit product: List<Fixed>, edit backward: List<Fixed>) -> Int {
+  backward.clear()
+  for value in reverse b { backward.push(value) }
+  var dropped = 0
+  for total in 0..a.size + b.size - 1 {
+    terms = a[max(0, total - b.size + 1)..min(a.size, total + 1)]
+    value = fixed.dot(terms, backward[max(0, b.size - 1 - total)..][..terms.size])
+    if product.is_empty() and value < negligible { dropped += 1 } else { product.push(value) }
+  }
+
+  while product[product.size - 1] < negligible { product.pop() }
+  dropped
+}
