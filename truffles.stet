@@ -33,6 +33,6 @@ pub fn solve(puzzle: Board) -> Odds fails Contradiction {
 // have the same outcome.
 pub fn solve_within(puzzle: Board, max_work: Size) -> Odds? fails Contradiction {
   var budget = Budget { work: max_work }
-  found = solver.solve(puzzle, edit budget) catch OverBudget(_) { return none }
+  found = solver.odds_of(puzzle, edit budget) catch OverBudget(_) { return none }
   found
 }

@@ -31,7 +31,7 @@ const triangle: List<List<u64>> = List.filled_by(small_rows, n => {
 })
 
 // A stretch of a row, in which each number is `factor` times one of `multiples`.
-pub data Factored { factor: Nat, multiples: Counts }
+pub data Factored { factor: Product, multiples: Counts }
 
 // Returns C(n, k) for each k from `low` to `high`. The numbers have up to n bits each, but the
 // multiples only have about log n bits for each step from low to high.
@@ -50,7 +50,7 @@ pub fn factored(n: Size, low: Size, high: Size) -> Factored {
     for _ in needed..exponent { common.multiply(u64(prime)) }
   })
 
-  Factored { factor: common.value(), multiples: continued(first.value(), n, low, high) }
+  Factored { factor: common, multiples: continued(first.value(), n, low, high) }
 }
 
 // Starts from `first`, which stands for C(n, low), and keeps the row's proportions up to `high`.

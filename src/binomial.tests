@@ -27,13 +27,13 @@ test "a factored stretch multiplies out to the row" (before: u8, within: u8, aft
   high = Int(before) + within
   n = high + after
   stretch = factored(n, before, high)
-  expect stretch.multiples.numbers().map(multiple => multiple.mul(stretch.factor))
+  expect stretch.multiples.numbers().map(multiple => multiple.mul(stretch.factor.value()))
     == row(n, n)[before..high + 1]
 }
 
 test "the multiples stay narrow on a large board" {
   stretch = factored(10_000, 2000, 2004)
-  expect stretch.factor.bit_length() > 7000
+  expect stretch.factor.value().bit_length() > 7000
   expect stretch.multiples.numbers().all(multiple => multiple.bit_length() <= 64)
 }
 

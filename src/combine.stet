@@ -11,7 +11,7 @@ import ./wide
 
 // The ways to fill the ground, if the parts have j of the spare truffles, are `factor` times
 // weights[j]. Leaving that factor out keeps the weights far narrower than the real counts.
-pub data Ground { size: Size, spare: Int, factor: Nat, weights: Counts }
+pub data Ground { size: Size, spare: Int, factor: Product, weights: Counts }
 
 // `most` is the most spare truffles that the parts can have. Returns none if no number would do.
 pub fn Ground.of(size: Size, spare: Int, most: Size) -> Ground? {

@@ -11,7 +11,7 @@ fn weighed(take parts: List<Counts>, size: Size, spare: Int) -> List<List<Nat>>?
   if found.whole.is_zero() { return none }
   var rows: List<List<Nat>> = [[found.whole, found.ground_truffles]]
   for at in 0..parts.size { rows.push(found.weights[at].numbers()) }
-  rows.map(row => row.map(number => number.mul(ground.factor)))
+  rows.map(row => row.map(number => number.mul(ground.factor.value())))
 }
 
 test "with no parts, the ground has every truffle" {

@@ -31,6 +31,19 @@ pub data Counted {
 // Returns how many more truffles than its fewest the part can have.
 pub inline fn Counted.leeway(self) -> Int { @layouts.size() - 1 }
 
+// Leaves a part with no patches, whose lists can be used again.
+pub fn Counted.clear(edit self) {
+  @groups.clear()
+  @patches.clear()
+  @layouts.limbs = 1
+  @layouts.words.truncate(1)
+  @layouts.words[0] = 1
+  (@fewest, @tally) = (0, none)
+}
+
+// Frees what's only needed to weigh the part again.
+pub fn Counted.shed(edit self) { (@given, @tally) = ([], none) }
+
 // One pass fills a whole table, if each column has its own bits of a very wide weight.
 fn Counted.table_limbs(self) -> Size { limbs_for(@layouts.size() * @layouts.bits()) }
 

@@ -66,7 +66,7 @@ pub fn Estimator.estimate(
     }
 
     @tilt = tilt
-    @multiply_up(1, parts, tilt, edit budget)
+    @multiply_up(1, @height(), parts, tilt, edit budget)
     @weights.clear()
     @weights.grow_to(@nodes[1].values.size, 0)
     tilt.ground(demand.ground, demand.spare, demand.most, @nodes[1].first, edit @weights)
@@ -106,13 +106,24 @@ fn better_tilt(tilt: Tilt, root: Node, demand: Demand) -> Tilt {
   Tilt.near(tilt.ratio() * step.clamp(-2.0, 2.0).exp())
 }
 
-fn Estimator.multiply_up(edit self, at: Int, parts: [Counted], tilt: Tilt, edit budget: Budget) {
+fn Estimator.height(self) -> Size { u64(@nodes.size).bit_width() - 2 }
+
+fn Estimator.multiply_up(
+  edit self,
+  at: Int,
+  height: Size,
+  parts: [Counted],
+  tilt: Tilt,
+  edit budget: Budget,
+) {
+  decreases height
+
   if not @nodes[at].is_stale { return }
   var values = @nodes[at].values.take(), first = 0
   values.clear()
-  if at < @nodes.size / 2 {
-    @multiply_up(2 * at, parts, tilt, edit budget)
-    @multiply_up(2 * at + 1, parts, tilt, edit budget)
+  if height > 0 {
+    @multiply_up(2 * at, height - 1, parts, tilt, edit budget)
+    @multiply_up(2 * at + 1, height - 1, parts, tilt, edit budget)
     (left, right) = (@nodes[2 * at].values[..], @nodes[2 * at + 1].values[..])
     first = @nodes[2 * at].first + @nodes[2 * at + 1].first
     if left.is_empty() or right.is_empty() {

@@ -1,8 +1,12 @@
 // The answer for a board.
 import big { Nat }
-import ./board { Board, Cell, OffBoard }
-import ./rounding { round }
-import ./rows { Rows }
+import ./board { Cell, OffBoard }
+import ./budget { Budget }
+import ./chances { Chances }
+import ./combine { Ground, Joint }
+import ./counted { Counted }
+import ./counts { Counts }
+import ./engine { Engine, Exact }
 import ./wide { exact_quotient }
 
 pub data Fraction { numerator: Nat, denominator: Nat }
@@ -11,119 +15,83 @@ pub Fraction is Shown {
   fn text(self) -> Text { "{@numerator}/{@denominator}" }
 }
 
-// Groups of cells that have the same number of truffles between them in every layout. A cell in
-// group i has one in shares[i] out of every `whole` layouts.
-internal data Pool { truffles: Int, whole: Nat, groups: Rows = Rows.new(), shares: List<Nat> = [] }
-
-internal fn Pool.add(edit self, cells: [Int], take share: Nat) {
-  @groups.push(cells)
-  @shares.push(share)
-}
-
-fn Pool.adds_up(self) -> Bool {
-  var sum = Nat.zero()
-  for group, share in @shares {
-    sum = sum.add(share.mul(Nat.from_u64(u64(@groups.row(group).size))))
-  }
-
-  sum == @whole.mul(Nat.from_u64(u64(@truffles)))
-}
-
-// A group's chance of a truffle, with its value as a float.
-type Chance { share: Nat, whole: Nat, rounded: F64 }
-
 // The odds for a board as it was when it was solved. A layout is one way to place all the truffles
 // that fits what's been dug, and each is taken to be equally likely.
+//
+// A cell's exact count is worked out when it's asked for. `joint` is the product of the parts'
+// layouts, without their common factors, and `whole` stands for all the layouts in the same unit.
 pub type Odds {
   pub readonly layouts: Nat,
-  board: Board,
-  chances: List<Chance>,
-  group_of: List<Int>,
+  chances: Chances,
+  parts: List<Counted>,
+  exact: Exact?,
+  ground: Ground,
+  joint: Counts,
+  whole: Nat,
 }
 
-// The pools must have each of the board's cells once.
-internal fn Odds.of(take board: Board, take layouts: Nat, pools: [Pool]) -> Odds {
-  // This costs little, and a slip in the counting would very likely break it.
-  if pools.sum(pool => pool.truffles) != board.truffles or not pools.all(pool => pool.adds_up()) {
-    panic("the counts add up to the layouts times the truffles")
+// The engine must be up to date.
+internal fn Odds.of(take engine: Engine, edit budget: Budget) -> Odds {
+  demand = engine.demand()
+  var (found, parts, exact) = engine.finish()
+  var joint = Joint.new()
+  for edit part in parts {
+    part.shed()
+    joint.include(part.layouts, edit budget)
   }
 
-  ungrouped = -1
-  var chances = List<Chance>(), group_of = List.filled(board.squares.size, ungrouped)
-  for pool in pools {
-    for group, share in pool.shares {
-      for cell in pool.groups.row(group) {
-        if group_of[cell] != ungrouped { panic("no cell is in two groups") }
-        group_of[cell] = chances.size
-      }
-
-      chances.push(Chance { share, whole: pool.whole, rounded: round(share, pool.whole) })
-    }
-  }
-
-  if group_of.has(ungrouped) { panic("every cell is in a group") }
-  Odds { layouts, board, chances, group_of }
+  ground = Ground.of(demand.ground, demand.spare, demand.most) else panic("some layout fits")
+  whole = ground.total(joint.layouts)
+  layouts = whole.mul(joint.common.value()).mul(ground.factor.value())
+  Odds { layouts, chances: found, parts, exact, ground, joint: joint.layouts, whole }
 }
 
 // Returns the covered cells that have a truffle in no layout, in reading order.
-pub fn Odds.safe_cells(self) -> List<Cell> {
-  claim @lists_exactly(result, false)
-
-  @covered_where(chance => chance.share.is_zero())
-}
+pub fn Odds.safe_cells(self) -> List<Cell> { @chances.safe_cells() }
 
 // Returns the covered cells that have a truffle in every layout, in reading order.
-pub fn Odds.certain_finds(self) -> List<Cell> {
-  claim @lists_exactly(result, true)
+pub fn Odds.certain_finds(self) -> List<Cell> { @chances.certain_finds() }
 
-  @covered_where(chance => chance.share == chance.whole)
-}
-
-// Says that `cells` has all the covered cells whose chance is exactly 1, or exactly 0, and no
-// others.
-spec fn Odds.lists_exactly(self, cells: [Cell], has_truffle: Bool) -> Bool {
-  (every cell in cells {
-    @board.has(cell) and @is_sure(cell.y * @board.width + cell.x, has_truffle)
-  })
-    and every index in 0..@board.squares.size {
-      if @is_sure(index, has_truffle) { cells.has(@board.cell_at(index)) }
-    }
-}
-
-spec fn Odds.is_sure(self, index: Int, has_truffle: Bool) -> Bool {
-  if @board.squares[index] is not :covered { return false }
-  group = @group_of.get(index) else return false
-  chance = @chances.get(group) else return false
-  if has_truffle { chance.share == chance.whole } else { chance.share.limbs.size == 0 }
-}
-
-fn Odds.covered_where(self, is_wanted: fn(Chance) -> Bool) -> List<Cell> {
-  wanted = @chances.map(chance => is_wanted(chance))
-  var cells = List<Cell>()
-  for index, square in @board.squares {
-    if square is :covered and wanted[@group_of[index]] { cells.push(@board.cell_at(index)) }
-  }
-
-  cells
-}
+// Returns the chance of a truffle in the cell, rounded to a float. It's 0 or 1 only if that's
+// exact.
+pub inline fn Odds.chance(self, cell: Cell) -> F64 fails OffBoard { @chances.chance(cell) }
 
 // Returns how many layouts have a truffle in the cell. For a dug cell that's none or all of them.
 pub fn Odds.layouts_with_truffle(self, cell: Cell) -> Nat fails OffBoard {
-  chance = @chance_at(cell)
-  exact_quotient(@layouts.mul(chance.share), chance.whole)
+  (share, whole) = @share_of(cell)
+  exact_quotient(@layouts.mul(share), whole)
 }
 
 // Returns the exact chance of a truffle in the cell, in lowest terms.
 pub fn Odds.fraction(self, cell: Cell) -> Fraction fails OffBoard {
-  Chance { share, whole, .. } = @chance_at(cell)
+  (share, whole) = @share_of(cell)
   common = share.gcd(whole)
   Fraction { numerator: exact_quotient(share, common), denominator: exact_quotient(whole, common) }
 }
 
-// Returns the chance of a truffle in the cell, rounded to a float. It's 0 or 1 only if that's
-// exact.
-pub fn Odds.chance(self, cell: Cell) -> F64 fails OffBoard { @chance_at(cell).rounded }
+// Returns the cell's exact chance, as a share and a whole.
+fn Odds.share_of(self, cell: Cell) -> (Nat, Nat) fails OffBoard {
+  group = @chances.group_of[@chances.index_of(cell)]
+  if group < chances.ground { return (Nat.from_u64(group & 1), Nat.from_u64(1)) }
+  if group == chances.ground {
+    return (@ground.truffles(@joint), @whole.mul(Nat.from_u64(u64(@ground.size))))
+  }
 
-fn Odds.chance_at(self, cell: Cell) -> read Chance fails OffBoard {
-  @chances[@group_of[@board.index_of(cell)]]
+  for place, part in @parts {
+    patch = part.groups.find(group) else continue
+    if part.leeway() == 0 {
+      return (Nat.from_limbs(part.shares.at(patch)), Nat.from_limbs(part.layouts.words))
+    }
+
+    if @exact is some(exact) {
+      return (Nat.from_limbs(exact.shares[place].at(patch)), exact.whole)
+    }
+
+    columns = part.layouts.size()
+    row = Counts { limbs: part.shares.limbs, words: part.shares.run(patch * columns, columns) }
+    (swapped, excess) = combine.replaced(@joint, part.layouts, row)
+    return (@ground.total(swapped), @whole.mul(Nat.from_u64(excess)))
+  }
+
+  panic("every patch is in a part")
 }

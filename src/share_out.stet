@@ -30,7 +30,7 @@ fn Estimator.share_out(
   }
 
   @expected = 0
-  if not @hand_down(1, 0, parts, whole, edit chance_of, edit budget) { return false }
+  if not @hand_down(1, @height(), 0, parts, whole, edit chance_of, edit budget) { return false }
 
   // Each table adds up exactly, so this finishes the check. It allows for the bits that `mean`
   // drops.
@@ -68,13 +68,16 @@ inline fn error_of(terms: Int) -> Fixed { fixed.fraction_error + fixed.product_e
 fn Estimator.hand_down(
   edit self,
   at: Int,
+  height: Size,
   top: Int,
   parts: [Counted],
   whole: Divisor,
   edit chance_of: [F64],
   edit budget: Budget,
 ) -> Bool {
-  if at >= @nodes.size / 2 {
+  decreases height
+
+  if height == 0 {
     part = parts[at - @nodes.size / 2]
     budget.spend(part.given.size)
     missing = posterior(@nodes[at].values, @weights[top..], whole, edit @spare)
@@ -87,7 +90,7 @@ fn Estimator.hand_down(
     (size, others) = (@nodes[child].values.size, @nodes[child ^ 1].values[..])
     if size == 0 { continue }
     if others.is_empty() {
-      return @hand_down(child, top, parts, whole, edit chance_of, edit budget)
+      return @hand_down(child, height - 1, top, parts, whole, edit chance_of, edit budget)
     }
 
     budget.spend(size * others.size)
@@ -97,7 +100,10 @@ fn Estimator.hand_down(
       end,
       (edit above, edit below) => weigh(above[top..], others, shift, edit below),
     )
-    if not @hand_down(child, end, parts, whole, edit chance_of, edit budget) { return false }
+    if not @hand_down(child, height - 1, end, parts, whole, edit chance_of, edit budget) {
+      return false
+    }
+
     @weights.truncate(end)
   }
 

@@ -1,0 +1,21 @@
+// Finds the clues to name, on a board whose clues are known to clash.
+//
+// The engine rewrites clues and forgets why a cell was settled, which is what makes it fast. So a
+// report comes from going through the board's own clues again, in reading order.
+import ./board { Board }
+import ./budget { Budget }
+import ./clues { Clues }
+import ./contradiction { Contradiction }
+import ./layers { DeadEnd }
+import ./regions
+
+pub fn blame(board: Board, edit budget: Budget) -> Contradiction {
+  clues = Clues.of(board) catch report { return report }
+  for region in regions.split(clues) {
+    _ = layers.layers(region.part, edit budget) catch DeadEnd(end) {
+      return clues.blame(end.clues.map(clue => region.board_clues[clue]))
+    }
+  }
+
+  panic("the engine only finds clues that really clash")
+}

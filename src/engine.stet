@@ -1,0 +1,128 @@
+// Keeps a board's chances up to date: it settles, gathers, sweeps and counts what has changed, and
+// then weighs the parts against each other.
+part weighing
+
+import big { Nat }
+import ./board { Board, Cell, Square }
+import ./budget { Budget }
+import ./chances { Chances }
+import ./combine { Ground }
+import ./contradiction { Contradiction }
+import ./counted { Counted, Counter }
+import ./counts { Counts }
+import ./estimate { Demand, Estimator }
+import ./fixed { Divisor }
+import ./grid { Grid }
+import ./parts { Part }
+import ./plan
+import ./rounding { round, round_limbs }
+import ./simplify { simplify }
+import ./wide
+
+// A place in `parts` that isn't in use has a part with no groups and one layout. After any failure,
+// an engine is only fit to be dropped.
+pub type Engine {
+  truffles: Size,
+  pub readonly grid: Grid,
+  pub readonly parts: List<Counted> = [],
+  pub readonly exact: Exact? = none,
+  free: List<u32> = [],
+  fewest: Int = 0,  // This and `most` add up those of the parts.
+  most: Int = 0,
+  weighed: Demand? = none,  // This is what the chances were last weighed for, if they still hold.
+  counter: Counter = Counter.new(),
+  estimator: Estimator = Estimator.new(),
+  gathered: Part = Part {},
+}
+
+// If the last weighing was exact, the part in each place has shares[place] out of `whole`.
+pub data Exact { whole: Nat, shares: List<Counts> }
+
+pub fn Engine.of(board: Board) -> Engine {
+  Engine { truffles: board.truffles, grid: Grid.of(board) }
+}
+
+// Records the dig of a cell that was covered.
+pub fn Engine.dig(edit self, cell: Cell, square: Square) { @grid.dig(cell, square) }
+
+pub fn Engine.demand(self) -> Demand {
+  Demand { ground: @grid.ground_size, spare: @truffles - @grid.found - @fewest, most: @most }
+}
+
+// Gives up the chances and the parts, to whoever wants to keep them.
+pub fn Engine.finish(take self) -> (Chances, List<Counted>, Exact?) {
+  (take @grid.chances, take @parts, take @exact)
+}
+
+// It fails with Impossible if the clues clash, and with a report if they only miss the total.
+pub fn Engine.refresh(edit self, edit budget: Budget) {
+  // Weighing may find cells that only the total decides. Those are settled, for one more round.
+  loop {
+    while @grid.gather(edit @gathered) {
+      @free_dropped()
+      @count_gathered(edit budget)
+    }
+
+    @free_dropped()
+    demand = @demand()
+    if @weighed == demand { return }
+    @weighed = demand
+    @weigh(demand, edit budget)
+  }
+}
+
+fn Engine.free_dropped(edit self) {
+  while @grid.next_dropped() is some(place) {
+    @note_change(place, -1)
+    @parts[place].clear()
+    @free.push(place)
+  }
+}
+
+fn Engine.note_change(edit self, place: u32, sign: Int) {
+  leeway = @parts[place].leeway()
+  @fewest += sign * @parts[place].fewest
+  @most += sign * leeway
+  if leeway > 0 {
+    @estimator.touch(place)
+    @weighed = none
+  }
+}
+
+fn Engine.count_gathered(edit self, edit budget: Budget) {
+  part = replace(edit @gathered, Part {})
+  if plan.suits_chain(part) {
+    @count(part, true, edit budget)
+  } else {
+    simplified = simplify(part, edit budget)
+    for group in simplified.empty { @grid.settle_group(group, false) }
+    for group in simplified.full { @grid.settle_group(group, true) }
+    for piece in simplified.parts { @count(piece, plan.suits_chain(piece), edit budget) }
+  }
+
+  @gathered = part
+}
+
+fn Engine.count(edit self, part: Part, is_chain: Bool, edit budget: Budget) {
+  place = @free.pop() else u32(@parts.size)
+  if place == @parts.size { @parts.push(Counted {}) }
+  edit counted = @parts[place]
+  @counter.count(part, is_chain, edit counted, edit budget)
+  for (group, is_full) in @counter.sure { @grid.settle_group(group, is_full) }
+  if counted.groups.is_empty() { return @free.push(place) }
+
+  // A part with the same number of truffles in all its layouts doesn't depend on the total.
+  @grid.keep(counted.groups, place)
+  if counted.leeway() == 0 {
+    set_chances(counted, counted.shares, counted.layouts.words, edit @grid.chances)
+  }
+
+  @note_change(place, 1)
+}
+
+fn set_chances(part: Counted, shares: Counts, whole: [u64], edit found: Chances) {
+  divisor = Divisor.of(whole)
+  for patch, group in part.groups {
+    found.chance_of[group] = round_limbs(shares.at(patch), whole, divisor)
+  }
+}

@@ -1,0 +1,96 @@
+// Finds the chances that depend on the total, in the cheapest way that's sure to be right.
+part of engine
+
+fn Engine.weigh(edit self, demand: Demand, edit budget: Budget) {
+  @exact = none
+  if not (0 <= demand.spare <= demand.ground + demand.most) { fail @wrong_total(demand) }
+  if demand.most == 0 {
+    if demand.ground > 0 { @set_ground(F64(demand.spare) / F64(demand.ground)) }
+    return
+  }
+
+  if @are_tables_cheaper(demand) {
+    for edit part in @parts { @counter.tabulate(edit part, edit budget) }
+    if @estimator.estimate(@parts, demand, edit @grid.chances.chance_of, edit budget) { return }
+  }
+
+  @weigh_exactly(demand, edit budget)
+}
+
+fn Engine.wrong_total(self, demand: Demand) -> Contradiction {
+  fewest = @truffles - demand.spare
+  :total(@truffles, fewest, fewest + demand.ground + demand.most)
+}
+
+fn Engine.set_ground(edit self, chance: F64) {
+  if chance == 0.0 or chance == 1.0 {
+    @grid.settle_group(chances.ground, chance == 1.0)
+  } else {
+    @grid.chances.chance_of[chances.ground] = chance
+  }
+}
+
+// Estimating needs a table for each part. Those are costly for a tangled part, and exact weights
+// are costly if there are many parts.
+fn Engine.are_tables_cheaper(self, demand: Demand) -> Bool {
+  if @parts.all(part => part.tally is none) { return true }
+  var tables = 0.0, passes = 0.0, pairs = 0.0, bits = 0
+  for part in @parts {
+    if part.leeway() == 0 { continue }
+    tables += part.table_work()
+    passes += F64(part.tally?.work else part.shares.words.size)
+    pairs += F64(part.leeway()) * F64(demand.most - part.leeway())
+    bits += part.layouts.bits()
+  }
+
+  ground_bits = min(demand.ground, demand.most * u64(demand.ground).bit_width())
+  (limbs, weight_limbs) = (F64(bits / 64 + 1), F64((bits + ground_bits) / 64 + 1))
+  tables <= (passes + pairs * limbs / 4.0) * weight_limbs
+}
+
+fn Engine.weigh_exactly(edit self, demand: Demand, edit budget: Budget) {
+  ground = Ground.of(demand.ground, demand.spare, demand.most) else fail @wrong_total(demand)
+  places = List.filled_by(@parts.size, at => at).filter(at => @parts[at].leeway() > 0)
+  weighed = combine.weigh(places.map(place => @parts[place].layouts), ground, edit budget)
+  if weighed.whole.is_zero() { fail @wrong_total(demand) }
+
+  whole = weighed.whole.limbs
+  var shares = List.filled(@parts.size, Counts.zeros(0, 1))
+  for at, place in places {
+    shares[place] = @counter.shares(@parts[place], weighed.weights[at], whole.size, edit budget)
+    set_chances(@parts[place], shares[place], whole, edit @grid.chances)
+  }
+
+  fewest = places.sum(place => @parts[place].fewest)
+  if not adds_up(@parts, shares, weighed, fewest + demand.spare) {
+    panic("the counts add up to the layouts times the truffles")
+  }
+
+  for place in places { @settle_sure(place) }
+  if demand.ground > 0 {
+    @set_ground(round(weighed.ground_truffles, weighed.whole.mul(Nat.from_u64(u64(demand.ground)))))
+  }
+
+  @exact = Exact { whole: weighed.whole, shares }
+}
+
+fn adds_up(all: [Counted], shares: [Counts], weighed: combine.Weighed, truffles: Int) -> Bool {
+  var sum = weighed.ground_truffles.low_limbs(weighed.whole.limbs.size + 2)
+  for place, row in shares {
+    for at in 0..row.size() {
+      wide.add_product(edit sum, row.at(at), [u64(all[place].patches[at].size)])
+    }
+  }
+
+  Nat.from_limbs(sum) == weighed.whole.mul(Nat.from_u64(u64(truffles)))
+}
+
+fn Engine.settle_sure(edit self, place: Int) {
+  groups = @parts[place].groups
+  sure = groups.map(group => {
+    chance = @grid.chances.chance_of[group]
+    if chance == 0.0 or chance == 1.0 { some(chance == 1.0) } else { none }
+  })
+
+  if sure.any(is_full => is_full is not none) { @grid.settle_kept(groups, at => sure[at]) }
+}
