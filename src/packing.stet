@@ -4,7 +4,7 @@
 // that holds how many truffles those cells have, with a guard bit above that's kept at 0. The words
 // of all the fields are a key. A clue has the same field in every piece, so adding two keys joins
 // two states. Clues that are never unfinished side by side can share their bits.
-import ./frontier { Field, allocate }
+import ./field { Field, allocate }
 import ./parts { Part }
 import ./plan { Edge, Join }
 

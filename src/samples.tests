@@ -4,10 +4,10 @@ import random
 import ./board { Board }
 import ./budget { Budget }
 import ./chances
-import ./clues { Clues }
+import ./blame/clues { Clues }
 import ./counted { Counted, Counter }
 import ./parts { Part }
-import ./regions { Region }
+import ./blame/regions { Region }
 import ./scent { Scent }
 
 pub fn regions_in(drawing: Str) -> List<Region> {

@@ -1,5 +1,5 @@
 // Solves a board from the start.
-import ./blame { blame }
+import ./blame/blame { blame }
 import ./board { Board }
 import ./budget { Budget }
 import ./engine { Engine }

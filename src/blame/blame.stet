@@ -2,18 +2,18 @@
 //
 // The engine rewrites clues and forgets why a cell was settled, which is what makes it fast. So a
 // report comes from going through the board's own clues again, in reading order.
-import ./board { Board }
-import ./budget { Budget }
+import /src/board { Board }
+import /src/budget { Budget }
 import ./clues { Clues }
-import ./contradiction { Contradiction }
-import ./layers { DeadEnd }
+import /src/contradiction { Contradiction }
+import ./dead_end
 import ./regions
 
 pub fn blame(board: Board, edit budget: Budget) -> Contradiction {
   clues = Clues.of(board) catch report { return report }
   for region in regions.split(clues) {
-    _ = layers.layers(region.part, edit budget) catch DeadEnd(end) {
-      return clues.blame(end.clues.map(clue => region.board_clues[clue]))
+    if dead_end.find(region.part, edit budget) is some(unmet) {
+      return clues.blame(unmet.map(clue => region.board_clues[clue]))
     }
   }
 

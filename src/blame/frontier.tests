@@ -1,5 +1,5 @@
 import random
-import ./samples { parts_in }
+import /src/samples { parts_in }
 
 test "a full word of fields acts as separate numbers would" (seed: Int) {
   var rng = random.new(seed)
@@ -26,14 +26,6 @@ test "a full word of fields acts as separate numbers would" (seed: Int) {
     expect masks.allows(advanced) == is_allowed
     if is_allowed { expect advanced == expected }
   }
-}
-
-test "a field that doesn't fit starts another word" {
-  var used = List<u64>()
-  expect allocate(edit used, 57) == Field { word: 0, shift: 0, width: 57 }
-  expect allocate(edit used, 6) == Field { word: 1, shift: 0, width: 6 }
-  expect allocate(edit used, 5) == Field { word: 0, shift: 58, width: 5 }
-  expect used == [u64.max_value(), 0x7f]
 }
 
 test "a long chain of clues reuses the same few bits" {

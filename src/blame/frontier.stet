@@ -3,7 +3,8 @@
 // A clue is unfinished while some of its patches have been swept and some haven't. It then has a
 // bit field that holds how many truffles it still needs, with a guard bit above that's kept at 0.
 // The words of all the fields are a key. A clue finishes at 0, so its bits are ready for reuse.
-import ./parts { Part }
+import /src/field { Field, allocate }
+import /src/parts { Part }
 
 // What sweeping one patch does to one word of a key. Only the fields of the patch's clues change.
 pub data Masks {
@@ -26,15 +27,6 @@ pub inline fn Masks.allows(self, advanced: u64) -> Bool {
 
 // One patch's turn. It can't have more than `most` truffles, and it has Masks for each word.
 pub data Step { patch: Int, most: Int, masks: List<Masks> }
-
-// `width` leaves out the guard bit. A field never spans two words.
-pub data Field { word: Int, shift: Int, width: Int }
-
-pub fn Field.guard(self) -> u64 { u64(1) << (@shift + @width) }
-
-pub fn Field.value_bits(self) -> u64 { @guard() - (u64(1) << @shift) }
-
-pub fn Field.all_bits(self) -> u64 { @guard() | @value_bits() }
 
 // Returns the steps that sweep a part's patches in this order. All have the same number of words.
 pub fn steps(part: Part, order: [Int]) -> List<Step> {
@@ -72,22 +64,4 @@ fn Masks.include(edit self, field: Field, ceiling: Int) {
   @ones |= u64(1) << field.shift
   @guards |= field.guard()
   @ceilings = (@ceilings & ~field.value_bits()) | (u64(ceiling) << field.shift)
-}
-
-// Takes the first free bits that can hold a field, adding a word if there are none.
-pub fn allocate(edit used: List<u64>, width: Int) -> Field {
-  field = first_gap(used, width) else Field { word: used.size, shift: 0, width }
-  used.grow_to(field.word + 1, 0)
-  used[field.word] |= field.all_bits()
-  field
-}
-
-fn first_gap(used: [u64], width: Int) -> Field? {
-  for word, bits in used {
-    var starts = ~bits
-    for _ in 0..width { starts &= starts >> 1 }
-    if starts != 0 { return Field { word, shift: starts.trailing_zeros(), width } }
-  }
-
-  none
 }

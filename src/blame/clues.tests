@@ -1,4 +1,4 @@
-import ./scent { Scent }
+import /src/scent { Scent }
 
 fn clues_in(drawing: Str) -> Clues { Clues.of(Board.parse(drawing, 0, Scent.square(1))) }
 

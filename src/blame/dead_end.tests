@@ -1,0 +1,25 @@
+import /src/rows { Rows }
+import /src/samples { parts_in }
+
+fn in_order(part: Part) -> List<Int>? {
+  var budget = Budget.unlimited()
+  find_in_order(part, List.filled_by(part.patch_count(), patch => patch), edit budget)
+}
+
+expect in_order(parts_in(". 1 3 .\n. . . .")[0]) is none
+
+test "clues that only clash together are a dead end" {
+  expect in_order(parts_in(". . . .\n. 1 5 .\n. . . .")[0]) == [0, 1]
+}
+
+test "a frontier can take several words" {
+  // These 80 clues are relinked so that each smells the first cell, and one other of its own.
+  var star = copy parts_in(". 1 ".repeat(80) + ".")[0]
+  star.clues_of = Rows.new()
+  star.clues_of.push(List.filled_by(80, clue => clue))
+  for clue in 0..80 { star.clues_of.push([clue]) }
+  expect frontier.steps(star, List.filled_by(81, patch => patch))[0].masks.size == 3
+  expect in_order(star) is none
+  (star.needs[0], star.needs[79]) = (2, 0)
+  expect in_order(star) is not none
+}
