@@ -4,10 +4,12 @@ pub module
 
 import ./src/board
 import ./src/budget { Budget, OverBudget }
+import ./src/chances
 import ./src/contradiction
 import ./src/odds
 import ./src/scent
 import ./src/solver
+import ./src/tracker
 
 pub type Board = board.Board
 pub type Cell = board.Cell
@@ -19,6 +21,8 @@ pub type Offset = scent.Offset
 pub type Radius = scent.Radius
 pub type Odds = odds.Odds
 pub type Fraction = odds.Fraction
+pub type Tracker = tracker.Tracker
+pub type Chances = chances.Chances
 pub type Contradiction = contradiction.Contradiction
 
 // Counts the layouts that fit the board. If none does, it fails with a report of why. A very

@@ -1,11 +1,11 @@
-// games [ROUNDS [KIND]]
+// games [ROUNDS [KIND]] [solve]
 //
 // Plays whole games, and refreshes the odds after every dig. A round has one game of each kind, on
-// fresh layouts. The digest covers every answer, so two builds can be compared by it.
+// fresh layouts. It uses a Tracker, unless it's told to call `solve` each time. The digest covers
+// every answer, so two builds can be compared by it.
 import io
 import random { Rng }
-import truffles { Cell, Scent }
-import ./hunt { Hunt }
+import truffles { Board, Cell, Scent, Tracker }
 
 data Kind { name: Text, width: Size, height: Size, total: Size, scent: Scent }
 
@@ -19,41 +19,87 @@ fn kinds() -> List<Kind> {
   ]
 }
 
-type Record { digest: u64 = 0, refreshes: Int = 0, time: Duration = 0s, worst: Duration = 0s }
+type Game { tracker: Tracker, is_buried: List<Bool>, is_covered: List<Bool> }
+
+fn Game.dig(edit self, index: Int) {
+  board = @tracker.board
+  cell = Cell { x: index % board.width, y: index / board.width }
+  clue = board.scent.offsets.count(step => {
+    other = Cell { x: cell.x + step.dx, y: cell.y + step.dy }
+    board.has(other) and @is_buried[other.y * board.width + other.x]
+  })
+
+  @is_covered[index] = false
+  @tracker.set(cell, if @is_buried[index] { :truffle(none) } else { :empty(clue) })
+}
+
+type Record { solves: Bool, digest: u64 = 0, refreshes: Int = 0, worst: Duration = 0s }
 
 // Reads all the odds, and returns the covered cell that's least likely to hold a truffle.
-fn Record.refresh(edit self, hunt: Hunt) -> Cell? {
+fn Record.refresh(edit self, edit game: Game) -> Int? {
   start = Clock.monotonic()
-  odds = truffles.solve(hunt.board)
-  var digest = u64(odds.safe_cells().size * 31 + odds.certain_finds().size)
-  var best: Cell? = none, lowest = 2.0
-  for y in 0..hunt.board.height {
-    for x in 0..hunt.board.width {
-      cell = Cell { x, y }
-      chance = odds.chance(cell)
+  width = game.tracker.board.width
+  best = if @solves {
+    odds = truffles.solve(game.tracker.board)
+    @look(
+      odds.safe_cells(),
+      odds.certain_finds(),
+      width,
+      game.is_covered,
+      cell => odds.chance(cell),
+    )
+  } else {
+    odds = game.tracker.refresh()
+    @look(
+      odds.safe_cells(),
+      odds.certain_finds(),
+      width,
+      game.is_covered,
+      cell => odds.chance(cell),
+    )
+  }
+
+  @refreshes += 1
+  @worst = max(@worst, Clock.monotonic() - start)
+  best
+}
+
+inline fn Record.look<E>(
+  edit self,
+  safe: [Cell],
+  certain: [Cell],
+  width: Size,
+  is_covered: [Bool],
+  chance_of: fn(Cell) -> F64 fails E,
+) -> Int? fails E {
+  var digest = u64(safe.size * 31 + certain.size), best: Int? = none, lowest = 2.0
+  for y in 0..is_covered.size / width {
+    for x, covered in is_covered.chunk(y, width) {
+      chance = chance_of(Cell { x, y })
       digest +%= chance.bits()
-      if chance < lowest and hunt.board.get(cell) is :covered { (best, lowest) = (cell, chance) }
+      if covered & (chance < lowest) { (best, lowest) = (y * width + x, chance) }
     }
   }
 
-  elapsed = Clock.monotonic() - start
   @digest = (@digest ^ digest).rotate_left(23) *% 0x9e37_79b9_7f4a_7c15
-  @refreshes += 1
-  @time += elapsed
-  @worst = max(@worst, elapsed)
   best
 }
 
 fn Record.play(edit self, kind: Kind, is_scattered: Bool, edit rng: Rng) {
-  var hunt = Hunt.new(kind.width, kind.height, kind.total, kind.scent, edit rng)
-  if is_scattered {
-    for cell in rng.sample(hunt.cells, hunt.cells.size / 5) {
-      _ = @refresh(hunt)
-      hunt.dig(cell)
-    }
+  indexes = List.filled_by(kind.width * kind.height, index => index)
+  var game = Game {
+    tracker: Tracker.new(Board.new(kind.width, kind.height, kind.total, kind.scent)),
+    is_buried: List.filled(indexes.size, false),
+    is_covered: List.filled(indexes.size, true),
   }
 
-  while @refresh(hunt) is some(cell) { hunt.dig(cell) }
+  for index in rng.sample(indexes, kind.total) { game.is_buried[index] = true }
+  for index in rng.sample(indexes, if is_scattered { indexes.size / 5 } else { 0 }) {
+    _ = @refresh(edit game)
+    game.dig(index)
+  }
+
+  while @refresh(edit game) is some(index) { game.dig(index) }
 }
 
 fn milliseconds(time: Duration) -> Text {
@@ -62,21 +108,22 @@ fn milliseconds(time: Duration) -> Text {
 
 fn main() {
   numbers = Env.args().filter_map(argument => argument.to_int())
+  solves = Env.args().any(argument => argument.utf8_lossy() == "solve")
   rounds = numbers.get(0) else 8
   io.print_error("{"".pad_end(30)}   ms a game    worst ms")
   for at, kind in kinds() {
     for is_scattered in [false, true] {
       if numbers.get(1) is some(only) and only != 2 * at + Int(is_scattered) { continue }
-      var record = Record {}
+      start = Clock.monotonic()
+      var record = Record { solves }
       for seed in 0..rounds {
         var rng = random.new(seed)
         record.play(kind, is_scattered, edit rng)
       }
 
+      each_game = (Clock.monotonic() - start) / max(rounds, 1)
       title = "{kind.name}, {if is_scattered { "scattered" } else { "played" }}".pad_end(30)
-      io.print_error(
-        "{title}{milliseconds(record.time / max(rounds, 1))}{milliseconds(record.worst)}"
-      )
+      io.print_error("{title}{milliseconds(each_game)}{milliseconds(record.worst)}")
       Console.print("{title}{record.refreshes} refreshes, digest {record.digest.hex(16)}")
     }
   }

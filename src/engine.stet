@@ -45,6 +45,8 @@ pub fn Engine.of(board: Board) -> Engine {
 // Records the dig of a cell that was covered.
 pub fn Engine.dig(edit self, cell: Cell, square: Square) { @grid.dig(cell, square) }
 
+pub fn Engine.chances(self) -> edit Chances { @grid.chances }
+
 pub fn Engine.demand(self) -> Demand {
   Demand { ground: @grid.ground_size, spare: @truffles - @grid.found - @fewest, most: @most }
 }

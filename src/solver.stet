@@ -11,7 +11,7 @@ pub fn odds_of(board: Board, edit budget: Budget) -> Odds {
 }
 
 // Returns an engine that's up to date, or fails with a report.
-fn start(board: Board, edit budget: Budget) -> Engine {
+pub fn start(board: Board, edit budget: Budget) -> Engine {
   {
     var engine = Engine.of(board)
     engine.refresh(edit budget)

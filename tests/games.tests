@@ -1,6 +1,6 @@
 // Random games that have been partly dug.
 import random { Rng }
-import truffles { Board, Offset, Scent }
+import truffles { Board, Cell, Offset, Scent, Square }
 import ./plain
 
 // `hidden` is the layout that the clues came from.
@@ -26,12 +26,14 @@ pub fn Game.new(width: Size, height: Size, density: F64, take scent: Scent, edit
 // Digs this many cells, each of which gives a clue with this chance.
 pub fn Game.dig(edit self, count: Size, clue_chance: F64, edit rng: Rng) {
   for cell in rng.sample(plain.cells_of(@board), count) {
-    clue: Size? = if rng.chance(clue_chance) { plain.smelled(@board, @hidden, cell) } else { none }
-    @board.set(
-      cell,
-      if @hidden[cell.y * @board.width + cell.x] { :truffle(clue) } else { :empty(clue) },
-    )
+    @board.set(cell, @square_at(cell, rng.chance(clue_chance)))
   }
+}
+
+// Returns what digging the cell shows.
+pub fn Game.square_at(self, cell: Cell, has_clue: Bool) -> Square {
+  clue: Size? = if has_clue { plain.smelled(@board, @hidden, cell) } else { none }
+  if @hidden[cell.y * @board.width + cell.x] { :truffle(clue) } else { :empty(clue) }
 }
 
 pub fn with_total(board: Board, total: Size) -> Board {

@@ -1,0 +1,63 @@
+// A board that remembers its last refresh, so that the next one only redoes what a dig has changed.
+import ./board { Board, Cell, OffBoard, Square }
+import ./budget { Budget, OverBudget }
+import ./chances { Chances }
+import ./contradiction { Contradiction }
+import ./engine { Engine }
+import ./parts { Impossible }
+import ./solver
+
+// The engine has seen every dig. It's dropped if one is changed or undone, or if anything fails.
+pub type Tracker { pub readonly board: Board, engine: Engine? = none }
+
+pub fn Tracker.new(take board: Board) -> Tracker { Tracker { board } }
+
+// Records a dig, or changes or undoes one, as `Board.set` does. It counts nothing.
+pub fn Tracker.set(edit self, cell: Cell, square: Square) fails OffBoard {
+  before = @board.get(cell)
+  @board.set(cell, square)
+  if square == before { return }
+  if before is not :covered or not @follows(cell, square) { @engine = none }
+}
+
+fn Tracker.follows(edit self, cell: Cell, square: Square) -> Bool {
+  edit engine = @engine else return false
+  engine.dig(cell, square) catch Impossible(_) { return false }
+  true
+}
+
+// Returns the same chances that `solve` would for the board, or fails with the same report.
+pub fn Tracker.refresh(edit self) -> edit Chances fails Contradiction {
+  @refresh_within(Budget.unlimited().work) else panic("no run lasts long enough to use that up")
+}
+
+// The same as `refresh`, but it gives up and returns none after `max_work` units of work, as
+// `solve_within` does. The refresh after that starts from nothing.
+pub fn Tracker.refresh_within(edit self, max_work: Size) -> edit Chances? fails Contradiction {
+  var budget = Budget { work: max_work }
+  {
+    if not @catches_up(edit budget) {
+      @engine = none
+      @engine = solver.start(@board, edit budget)
+    }
+  } catch OverBudget(_) {
+    @engine = none
+    return none
+  }
+
+  edit engine = @engine else return none
+  engine.chances()
+}
+
+// A report has to come from a fresh start, since this engine has settled cells by the total too.
+fn Tracker.catches_up(edit self, edit budget: Budget) -> Bool fails OverBudget {
+  edit engine = @engine else return false
+  engine.refresh(edit budget) catch failure {
+    match failure {
+      OverBudget(over) => fail over
+      else => return false
+    }
+  }
+
+  true
+}
