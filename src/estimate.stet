@@ -8,6 +8,7 @@ part share_out
 
 import ./budget { Budget }
 import ./chances
+import ./convolve { Convolver }
 import ./counted { Counted }
 import ./fixed { Divisor, Fixed, one }
 import ./tilt { Tilt }
@@ -21,7 +22,7 @@ data Node { first: Int = 0, values: List<Fixed> = [], is_stale: Bool = true }
 pub data Demand { ground: Size, spare: Int, most: Size }
 
 // The ends of a product are dropped where they're below this.
-const negligible: Fixed = one >> 98
+const negligible: Fixed = one >> 92
 
 // A tilt is kept until the total gets this unlikely under it.
 const unlikely: Fixed = one >> 10
@@ -34,6 +35,7 @@ pub type Estimator {
   weights: List<Fixed> = [],  // This is a stack, with a run for each level.
   spare: List<Fixed> = [],
   scratch: List<u64> = [],
+  convolver: Convolver = Convolver.new(),
   expected: i128 = 0,  // This adds up the parts' mean spare truffles, in units of 2^-62.
 }
 
@@ -130,7 +132,11 @@ fn Estimator.multiply_up(
       values.extend(if left.is_empty() { right } else { left })
     } else {
       budget.spend(left.size * right.size)
-      first += multiply(left, right, edit values, edit @spare)
+      @spare.clear()
+      for value in reverse right { @spare.push(value) }
+      values.grow_to(left.size + right.size - 1, 0)
+      @convolver.slide(@spare, left, 1 - right.size, edit values)
+      first += trim(edit values)
     }
   } else if parts.get(at - @nodes.size / 2) is some(part) and part.leeway() > 0 {
     tilt.part(part.layouts, edit values, edit @scratch)
@@ -139,17 +145,10 @@ fn Estimator.multiply_up(
   @nodes[at] = Node { first, values, is_stale: false }
 }
 
-// Returns how many values it dropped from the start.
-fn multiply(a: [Fixed], b: [Fixed], edit product: List<Fixed>, edit backward: List<Fixed>) -> Int {
-  backward.clear()
-  for value in reverse b { backward.push(value) }
-  var dropped = 0
-  for total in 0..a.size + b.size - 1 {
-    terms = a[max(0, total - b.size + 1)..min(a.size, total + 1)]
-    value = fixed.dot(terms, backward[max(0, b.size - 1 - total)..][..terms.size])
-    if product.is_empty() and value < negligible { dropped += 1 } else { product.push(value) }
-  }
-
-  while product[product.size - 1] < negligible { product.pop() }
+// Drops the negligible values at both ends, and returns how many were at the start.
+fn trim(edit values: List<Fixed>) -> Int {
+  while values[values.size - 1] < negligible { values.pop() }
+  dropped = values.find_where(value => value >= negligible) else panic("they add up to nearly one")
+  values.remove_range(0, dropped)
   dropped
 }

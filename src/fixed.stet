@@ -14,13 +14,16 @@ pub const product_error: Fixed = 12
 // `Divisor.fraction` is less than this far below the exact value.
 pub const fraction_error: Fixed = 256
 
+// A guarded multiplication of 128 bits would be a call.
+inline fn twice(value: Fixed) -> Fixed { value + value }
+
 // Returns a quarter of the product, from the three largest of its four pairs of words.
 inline fn quarter_product(a: Fixed, b: Fixed) -> Fixed {
   (a_high, b_high) = (u64.wrap(a >> 64), u64.wrap(b >> 64))
   i128(a_high) *% b_high +% a_high.mul_high(u64.wrap(b)) +% b_high.mul_high(u64.wrap(a))
 }
 
-pub inline fn product(a: Fixed, b: Fixed) -> Fixed { 4 * quarter_product(a, b) }
+pub inline fn product(a: Fixed, b: Fixed) -> Fixed { twice(twice(quarter_product(a, b))) }
 
 // Returns the sum of the products, which must be less than 2.
 pub inline fn dot(a: [Fixed], b: [Fixed]) -> Fixed {
@@ -28,7 +31,7 @@ pub inline fn dot(a: [Fixed], b: [Fixed]) -> Fixed {
 
   var sum: Fixed = 0
   for at in 0..a.size { sum += quarter_product(a[at], b[at]) }
-  4 * sum
+  twice(twice(sum))
 }
 
 // Multiplies by a ratio that's no more than 1, and is less than a unit too low.
@@ -50,13 +53,13 @@ pub fn Divisor.of(number: [u64]) -> Divisor {
   // One division gives 61 good bits, and a step of Newton's method doubles those.
   (quotient, _) = u64(1 << 61).div_wide(0, u64(ceiling >> 63) + 1)
   rough = i128(quotient) << 63
-  shortfall = max(0, one - 2 * (product(ceiling, rough) + product_error))
+  shortfall = max(0, one - twice(product(ceiling, rough) + product_error))
   Divisor { bits, half_inverse: rough + product(rough, shortfall) }
 }
 
 // Divides a number that's no larger than the divisor.
 pub inline fn Divisor.fraction(self, number: [u64]) -> Fixed {
-  2 * product(scaled_down(number, @bits), @half_inverse)
+  twice(product(scaled_down(number, @bits), @half_inverse))
 }
 
 pub fn Divisor.of_fixed(value: Fixed) -> Divisor { Divisor.of(limbs_of(value)) }
@@ -81,9 +84,13 @@ pub inline fn nearest_float(low: Fixed, error: Fixed) -> F64? {
   if below < 1 << 64 or error >= 1 << 64 { return none }
 
   // A float has 53 bits, and the one after those says which way to round.
-  bits = 64 + u64(below >> 64).bit_width()
-  mantissa = (u64(below >> (bits - 54)) + 1) >> 1
-  if (u64((low + error) >> (bits - 54)) + 1) >> 1 != mantissa { return none }
-  nearest = F64.from_bits((u64(bits + 895) << 52) + mantissa)
+  shift = u64(below >> 64).leading_zeros() - 1
+  mantissa = ((top_word(below, shift) >> 9) + 1) >> 1
+  if ((top_word(low + error, shift) >> 9) + 1) >> 1 != mantissa { return none }
+  nearest = F64.from_bits((u64(1022 - shift) << 52) + mantissa)
   if 0.0 < nearest < 1.0 { nearest } else { none }
+}
+
+inline fn top_word(value: Fixed, shift: Int) -> u64 {
+  u64.wrap(value >> 64) <<% shift | u64.wrap(value) >> 1 >> (63 - shift)
 }

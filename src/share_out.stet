@@ -94,11 +94,13 @@ fn Estimator.hand_down(
     }
 
     budget.spend(size * others.size)
+
+    // This lines the child up with its parent, whose ends may have been dropped.
     shift = @nodes[child].first + @nodes[child ^ 1].first - @nodes[at].first
     @weights.grow_by(size, 0)
     @weights.edit_split(
       end,
-      (edit above, edit below) => weigh(above[top..], others, shift, edit below),
+      (edit above, edit below) => @convolver.slide(others, above[top..], shift, edit below),
     )
     if not @hand_down(child, height - 1, end, parts, whole, edit chance_of, edit budget) {
       return false
@@ -108,15 +110,6 @@ fn Estimator.hand_down(
   }
 
   true
-}
-
-// `shift` isn't above 0, and lines the child up with its parent, whose ends may have been dropped.
-fn weigh(parent: [Fixed], sibling: [Fixed], shift: Int, edit weights: [Fixed]) {
-  for k in 0..weights.size {
-    (start, end) = (max(0, -shift - k), min(sibling.size, parent.size - shift - k))
-    if start >= end { continue }
-    weights[k] = fixed.dot(sibling[start..end], parent[shift + k + start..][..end - start])
-  }
 }
 
 fn set_chances(part: Counted, shares: [Fixed], error: Fixed, edit chance_of: [F64]) -> Bool {
