@@ -3,6 +3,7 @@
 // A state is one key of a piece. Partial layouts with the same key have the same futures, so they
 // merge. A patch has a state for each number of truffles, and the whole part has a single one.
 import ./budget { Budget }
+import ./lookahead { Lookahead }
 import ./packing { Masks, Packing }
 import ./parts { Impossible, Part }
 import ./plan { Join }
@@ -22,6 +23,7 @@ pub type Sweep {
   pub readonly moves: List<Move> = [],
   pub readonly is_live: List<Bool> = [],
   packing: Packing = Packing.new(),
+  lookahead: Lookahead = Lookahead.new(),
   keys: List<u64> = [],
   masks: List<Masks> = [],
   buckets: List<u32> = [],
@@ -31,12 +33,16 @@ pub type Sweep {
 
 pub fn Sweep.new() -> Sweep { Sweep {} }
 
+// With fewer states than this, looking ahead costs more than it saves.
+const many_states = 48
+
 pub fn Sweep.run(edit self, part: Part, joins: [Join], edit budget: Budget) {
   @packing.pack(part, joins)
   words = @packing.words
   @masks.grow_to(words, Masks {})
   @steps.clear()
   @moves.clear()
+  @lookahead.forget()
   @start_patches(part)
   for at, join in joins {
     @packing.masks_of(part, at, edit @masks[..words])
@@ -48,6 +54,13 @@ pub fn Sweep.run(edit self, part: Part, joins: [Join], edit budget: Budget) {
       1 => @join(sides, 1, edit budget)
       2 => @join(sides, 2, edit budget)
       else => @join(sides, words, edit budget)
+    }
+
+    piece = part.patch_count() + at
+    (first, end) = (@firsts[piece], @firsts[piece + 1])
+    @is_live.grow_to(end, true)
+    if end - first >= many_states {
+      @lookahead.mark(part, joins, @packing, piece, @keys[first * words..], edit @is_live[first..])
     }
   }
 
@@ -95,6 +108,8 @@ fn Sweep.start_patches(edit self, part: Part) {
   }
 
   @firsts.push(count)
+  @is_live.clear()
+  @is_live.grow_to(count, true)
 }
 
 inline fn Sweep.join(edit self, sides: Join, words: Size, edit budget: Budget) {
@@ -128,15 +143,22 @@ inline fn Sweep.pair_up(edit self, sides: Join, words: Size, edit budget: Budget
   @sorted.grow_to(end - first, 0)
   @buckets.clear()
   @buckets.grow_to((1 << bits) + 1, 0)
+  (keys, is_live) = (@keys[first * words..], @is_live[first..end])
   if is_sorted {
-    sort(@keys, masks, words, first, bits, edit @buckets, edit @sorted[..end - first])
+    sort(keys, is_live, masks, words, first, bits, edit @buckets, edit @sorted)
   } else {
-    for at in 0..end - first { @sorted[at] = u32(first + at) }
-    @buckets[1] = u32(end - first)
+    var live: u32 = 0
+    for at, is_kept in is_live {
+      @sorted[live] = u32(first + at)
+      live += u32(is_kept)
+    }
+
+    @buckets[1] = live
   }
 
   var count = @moves.size
   for right in @firsts[sides.right]..@firsts[sides.right + 1] {
+    if not @is_live[right] { continue }
     key = @keys[right * words..][..words]
     bucket = hash(words, bits, word => masks[word].needs - (key[word] & masks[word].finished))
     lefts = @sorted[@buckets[bucket]..@buckets[bucket + 1]]
@@ -148,9 +170,10 @@ inline fn Sweep.pair_up(edit self, sides: Join, words: Size, edit budget: Budget
   @moves.truncate(count)
 }
 
-// Sorts the states by the hash of the clues that are being finished.
+// Sorts the states by the hash of the clues that are being finished. The dead ones come last.
 inline fn sort(
   keys: [u64],
+  is_live: [Bool],
   masks: [Masks],
   words: Size,
   first: Int,
@@ -158,20 +181,28 @@ inline fn sort(
   edit starts: [u32],
   edit sorted: [u32],
 ) {
-  for state in first..first + sorted.size {
-    starts[bucket_of(keys, masks, words, state, bits)] += 1
+  for at in 0..is_live.size {
+    starts[bucket_of(keys, is_live, masks, words, at, bits)] += 1
   }
 
   for bucket in 1..starts.size { starts[bucket] += starts[bucket - 1] }
-  for state in reverse first..first + sorted.size {
-    edit start = starts[bucket_of(keys, masks, words, state, bits)]
+  for at in reverse 0..is_live.size {
+    edit start = starts[bucket_of(keys, is_live, masks, words, at, bits)]
     start -= 1
-    sorted[start] = u32(state)
+    sorted[start] = u32(first + at)
   }
 }
 
-inline fn bucket_of(keys: [u64], masks: [Masks], words: Size, state: Int, bits: Int) -> Int {
-  hash(words, bits, word => keys[state * words + word] & masks[word].finished)
+inline fn bucket_of(
+  keys: [u64],
+  is_live: [Bool],
+  masks: [Masks],
+  words: Size,
+  at: Int,
+  bits: Int,
+) -> Int {
+  bucket = hash(words, bits, word => keys[at * words + word] & masks[word].finished)
+  max(bucket, Int(not is_live[at]) << bits)
 }
 
 // Every pair is written, and only those that are allowed are kept. A branch would often be wrong.
@@ -248,10 +279,7 @@ inline fn hash(words: Size, bits: Int, word_at: fn(Int) -> u64) -> Int {
 
 // Drops the moves that don't lead to the whole part's state.
 fn Sweep.prune(edit self) {
-  state_count = @firsts[@firsts.size - 1]
-  @is_live.clear()
-  @is_live.grow_to(state_count, false)
-  @is_live[state_count - 1] = true
+  @is_live[..@is_live.size - 1].fill(false)
   for at in reverse 0..@steps.size {
     edit step = @steps[at]
     step.end = step.start + keep_live(edit @moves[step.start..step.end], edit @is_live)

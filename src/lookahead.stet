@@ -1,0 +1,148 @@
+// Finds states that can't be completed, by looking at two clues at a time.
+//
+// What one clue still needs must fit in the cells that only it smells, plus what the other still
+// needs. Where clues are crowded, most states fail that, and each would have led to many more.
+import ./field { Field }
+import ./packing { Packing }
+import ./parts { Part }
+import ./plan { Join }
+import ./rows { Rows }
+
+// Where a number is in a key. One that's always 0 has no bits.
+data Place { word: Int = 0, shift: Shift = 0, mask: u64 = 0 }
+type Shift = Int where 0 <= it < 64
+
+// A state is dead if `more` is over `less` by more than `limit`.
+data Check { more: Place, less: Place, limit: Int }
+
+// A piece has the patches whose ranks are from `start` to `end`.
+data Stretch { start: Int, end: Int }
+
+pub type Lookahead {
+  is_ready: Bool = false,
+  patches_of: Rows = Rows.new(),
+  stretches: List<Stretch> = [],
+  inside: List<Int> = [],  // This and `overlaps` are all zeros between calls.
+  overlaps: List<Int> = [],
+  neighbors: List<Int> = [],
+  checks: List<Check> = [],
+  planes: List<u64> = [],
+}
+
+pub fn Lookahead.new() -> Lookahead { Lookahead {} }
+
+// Most parts never need it, so it only reads one when it's first used.
+pub fn Lookahead.forget(edit self) { @is_ready = false }
+
+fn Lookahead.prepare(edit self, part: Part, joins: [Join]) {
+  @is_ready = true
+  @patches_of = part.clues_of.transposed(part.needs.size)
+  @inside.grow_to(part.needs.size, 0)
+  @overlaps.grow_to(part.needs.size, 0)
+  var sizes = List.filled(part.patch_count(), 1)
+  for join in joins { sizes.push(sizes[join.left] + sizes[join.right]) }
+  @stretches = List.filled(sizes.size, Stretch { start: 0, end: part.patch_count() })
+  for at, join in reverse joins {
+    Stretch { start, end } = @stretches[part.patch_count() + at]
+    @stretches[join.left] = Stretch { start, end: start + sizes[join.left] }
+    @stretches[join.right] = Stretch { start: start + sizes[join.left], end }
+  }
+}
+
+// Clears the mark of each of the piece's states that's dead.
+pub fn Lookahead.mark(
+  edit self,
+  part: Part,
+  joins: [Join],
+  packing: Packing,
+  piece: Int,
+  keys: [u64],
+  edit is_live: [Bool],
+) {
+  if not @is_ready { @prepare(part, joins) }
+  @checks.clear()
+  for edge in packing.edges_of(piece) { @inside[edge.clue] = edge.inside }
+  for edge in packing.edges_of(piece) {
+    @find_neighbors(part, piece, edge.clue)
+    for at in 0..@neighbors.size {
+      other = @neighbors[at]
+      overlap = replace(edit @overlaps[other], 0)
+      @add_check(part, packing, edge.clue, other, overlap)
+      if @inside[other] == 0 { @add_check(part, packing, other, edge.clue, overlap) }
+    }
+  }
+
+  for edge in packing.edges_of(piece) { @inside[edge.clue] = 0 }
+  @planes.grow_to(packing.words * lanes, 0)
+  if not @checks.is_empty() {
+    run(@checks, keys, packing.words, edit @planes, edit is_live)
+  }
+}
+
+// Lists the other clues that share cells with this one outside the piece, and counts those cells.
+fn Lookahead.find_neighbors(edit self, part: Part, piece: Int, clue: Int) {
+  Stretch { start, end } = @stretches[piece]
+  @neighbors.clear()
+  for patch in @patches_of.row(clue) {
+    if start <= @stretches[patch].start < end { continue }
+    for other in part.clues_of.row(patch) {
+      if other == clue { continue }
+      if @overlaps[other] == 0 { @neighbors.push(other) }
+      @overlaps[other] += part.sizes[patch]
+    }
+  }
+}
+
+// What `clue` still needs can't be over what `other` does by more than its own cells have room for.
+fn Lookahead.add_check(
+  edit self,
+  part: Part,
+  packing: Packing,
+  clue: Int,
+  other: Int,
+  overlap: Int,
+) {
+  outside = packing.clue_sizes[clue] - @inside[clue]
+  limit = outside - overlap - part.needs[clue] + part.needs[other]
+  widest = min(part.needs[other], @inside[other]) - max(0, part.needs[clue] - outside)
+  if widest <= limit { return }
+  @checks.push(Check { more: @place_of(packing, other), less: @place_of(packing, clue), limit })
+}
+
+fn Lookahead.place_of(self, packing: Packing, clue: Int) -> Place {
+  if @inside[clue] == 0 { return Place {} }
+  Field { word, shift, width } = packing.fields[clue]
+  Place { word, shift, mask: (u64(1) << width) - 1 }
+}
+
+const lanes = 16
+
+// `planes` has a run for each word of a key.
+simd fn run(checks: [Check], keys: [u64], words: Size, edit planes: [u64], edit is_live: [Bool]) {
+  for first in 0..is_live.size by lanes {
+    count = min(lanes, is_live.size - first)
+    if words == 1 and count == lanes {
+      planes[..lanes].copy_from(keys[first..first + lanes])
+    } else {
+      for word in 0..words {
+        for lane in 0..count {
+          planes[word * lanes + lane] = keys[(first + lane) * words + word]
+        }
+      }
+    }
+
+    // The top bit is set if any check fails.
+    var signs = [u64(0); lanes]
+    for check in checks {
+      (more, less) = (check.more, check.less)
+      (mores, lesses) = (planes[more.word * lanes..][..lanes], planes[less.word * lanes..][..lanes])
+      limit = u64.wrap(check.limit)
+      for lane in 0..lanes {
+        room = limit +% (lesses[lane] >> less.shift & less.mask)
+        signs[lane] |= room -% (mores[lane] >> more.shift & more.mask)
+      }
+    }
+
+    for lane in 0..count { is_live[first + lane] = signs[lane] >> 63 == 0 }
+  }
+}
