@@ -1,7 +1,7 @@
 // A part that has been counted, in a form that stays true whatever happens to the rest of the
 // board.
 import ./budget { Budget }
-import ./counts { Counts, limbs_for }
+import ./counts { Counts, Term, Widths }
 import ./fixed { Divisor, Fixed }
 import ./parts { Part }
 import ./plan { Join }
@@ -44,17 +44,15 @@ pub fn Counted.clear(edit self) {
 // Frees what's only needed to weigh the part again.
 pub fn Counted.shed(edit self) { (@given, @tally) = ([], none) }
 
-// One pass fills a whole table, if each column has its own bits of a very wide weight.
-fn Counted.table_limbs(self) -> Size { limbs_for(@layouts.size() * @layouts.bits()) }
-
 // Estimates the work of making the table, if there isn't one yet.
-pub fn Counted.table_work(self) -> F64 {
-  tally = @tally else return 0.0
-  F64(tally.work) * F64(@table_limbs())
+pub fn Counted.table_work(self) -> F64 { work_of_table(@tally else return 0.0, @layouts) }
+
+fn work_of_table(tally: Tally, layouts: Counts) -> F64 {
+  0.3 * F64(tally.work) * F64(layouts.words.size)
 }
 
 // A table that takes no more work than this is made at once.
-const cheap_table = 20_000
+const cheap_table = 10_000.0
 
 // One of these is reused for part after part.
 pub type Counter {
@@ -63,6 +61,7 @@ pub type Counter {
   sweep: Sweep = Sweep.new(),
   tally: Tally = Tally.new(),
   scratch: Scratch = Scratch.new(),
+  sums: List<u64> = [],
 }
 
 pub fn Counter.new() -> Counter { Counter {} }
@@ -82,9 +81,7 @@ pub fn Counter.count(
   }
 
   @sweep.run(part, @joins, edit budget)
-  @tally.count(part, @sweep, edit @scratch, edit budget)
-  counted.fewest = @tally.fewest
-  counted.layouts = @tally.layouts()
+  counted.fewest = 0
   counted.groups.clear()
   counted.patches.clear()
   @sure.clear()
@@ -99,9 +96,14 @@ pub fn Counter.count(
     }
   }
 
+  @tally.read(part, @sweep, edit @scratch)
+  @sweep.shrink()
+  @tally.count(edit budget)
+  @tally.list_layouts(edit counted.layouts)
+  counted.fewest += @tally.fewest()
   counted.tally = none
-  if counted.leeway() == 0 or @tally.work <= cheap_table / counted.table_limbs() {
-    fill_table(edit counted, @tally, edit @scratch, edit budget)
+  if counted.leeway() == 0 or work_of_table(@tally, counted.layouts) <= cheap_table {
+    fill_table(edit counted, @tally, edit @scratch, edit @sums, edit budget)
   } else {
     counted.tally = Box.of(replace(edit @tally, Tally.new()))
   }
@@ -109,27 +111,26 @@ pub fn Counter.count(
 
 pub fn Counter.tabulate(edit self, edit counted: Counted, edit budget: Budget) {
   tally = counted.tally.take() else return
-  fill_table(edit counted, tally, edit @scratch, edit budget)
+  fill_table(edit counted, tally, edit @scratch, edit @sums, edit budget)
 }
 
-fn fill_table(edit counted: Counted, tally: Tally, edit scratch: Scratch, edit budget: Budget) {
-  (columns, bits) = (counted.layouts.size(), counted.layouts.bits())
-  budget.spend(columns * (8 * counted.table_limbs() + counted.patches.size * (bits / 8 + 24)))
-  var weights = Counts.zeros(columns, counted.table_limbs())
-  for k in 0..columns { weights.at(k)[k * bits / 64] = u64(1) << (k * bits % 64) }
-  packed = checked_shares(counted, tally, weights, edit scratch, edit budget)
-
-  limbs = limbs_for(bits)
-  counted.shares.limbs = limbs
+fn fill_table(
+  edit counted: Counted,
+  tally: Tally,
+  edit scratch: Scratch,
+  edit sums: List<u64>,
+  edit budget: Budget,
+) {
+  columns = counted.layouts.size()
+  table = tally.table(edit scratch, edit budget)
+  counted.shares.limbs = table.limbs
   counted.shares.words.clear()
   for patch in counted.patches {
-    for k in 0..columns {
-      for limb in 0..limbs {
-        word = wide.word_at(packed.at(patch.number), k * bits + 64 * limb)
-        counted.shares.words.push(word & (u64.max_value() >> max(0, 64 * (limb + 1) - bits)))
-      }
-    }
+    counted.shares.words.extend(table.run(patch.number * columns, columns))
   }
+
+  // This costs little, and a slip in the counting would very likely break it.
+  if not counted.adds_up(edit sums) { panic("the counts add up to the layouts times the truffles") }
 
   counted.given.clear()
   counted.given.grow_to(counted.patches.size * columns, 0)
@@ -153,7 +154,7 @@ pub fn Counter.shares(
 ) -> Counts {
   var shares = Counts.zeros(counted.patches.size, limbs)
   if counted.tally is some(tally) {
-    all = checked_shares(counted, tally, weights.resized(limbs), edit @scratch, edit budget)
+    all = tally.shares(weights.resized(limbs), edit @scratch, edit budget)
     for at, patch in counted.patches { shares.at(at).copy_from(all.at(patch.number)) }
     return shares
   }
@@ -169,35 +170,28 @@ pub fn Counter.shares(
   shares
 }
 
-fn checked_shares(
-  counted: Counted,
-  tally: Tally,
-  weights: Counts,
-  edit scratch: Scratch,
-  edit budget: Budget,
-) -> Counts {
-  shares = tally.shares(weights, edit scratch, edit budget)
-
-  // This costs little, and a slip in the counting would very likely break it.
-  if not counted.adds_up(weights, shares) {
-    panic("the counts add up to the layouts times the truffles")
+// Says whether each column's shares add up to its layouts times its truffles.
+fn Counted.adds_up(self, edit sums: List<u64>) -> Bool {
+  (columns, limbs) = (@layouts.size(), @layouts.limbs + 1)
+  sums.clear()
+  sums.grow_to((columns + 1) * limbs, 0)
+  widths = Widths { left: @shares.limbs, right: 1, product: limbs }
+  for at, patch in @patches {
+    term = Term { left: at * columns, left_size: columns, right: 0, right_size: 1, product: 0 }
+    if widths == narrow {
+      counts.add_product(term, narrow, @shares.words, [u64(patch.size)], edit sums)
+    } else {
+      counts.add_product(term, widths, @shares.words, [u64(patch.size)], edit sums)
+    }
   }
 
-  shares
+  for k in 0..columns {
+    sums.chunk(columns, limbs).fill(0)
+    wide.add_low_product(edit sums.chunk(columns, limbs), @layouts.at(k), [u64(@fewest + k)])
+    if sums.chunk(k, limbs) != sums.chunk(columns, limbs) { return false }
+  }
+
+  true
 }
 
-fn Counted.adds_up(self, weights: Counts, shares: Counts) -> Bool {
-  var sums = Counts.zeros(3, weights.limbs + 2)
-  limbs = sums.limbs
-  for patch in @patches {
-    wide.add_product(edit sums.at(0), shares.at(patch.number), [u64(patch.size)])
-  }
-
-  for k in 0..weights.size() {
-    sums.at(2).fill(0)
-    wide.add_low_product(edit sums.at(2), weights.at(k), @layouts.at(k))
-    wide.add_product(edit sums.words[limbs..2 * limbs], sums.words[2 * limbs..], [u64(@fewest + k)])
-  }
-
-  sums.at(0) == sums.at(1)
-}
+const narrow = Widths { left: 1, right: 1, product: 2 }

@@ -29,7 +29,7 @@ test "a costly part gives the same shares before and after its table is made" {
 
 test "a wrong share doesn't add up" {
   share = each(1..=3)
-  counted = counted_in(". 1 .")[0]
-  (weights, shares) = (Counts { limbs: 1, words: [2] }, Counts { limbs: 1, words: [u64(share)] })
-  expect counted.adds_up(weights, shares) == (share == 2)
+  var counted = copy counted_in(". 1 2 .\n. . . .")[0], sums = List<u64>()
+  counted.shares.words[each(2, 4, 5)] = u64(share)
+  expect counted.adds_up(edit sums) == (share == 2)
 }

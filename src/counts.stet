@@ -51,7 +51,10 @@ pub inline fn limbs_for(bits: Int) -> Size { max(1, (bits + 63) >> 6) }
 
 // Two polynomials and their product: how many limbs their numbers have, and where they lie.
 pub data Widths { left: Size, right: Size, product: Size }
-pub data Term { left: u32, left_size: u32, right: u32, right_size: u32, product: u32 }
+pub data Term { left: Index, left_size: Index, right: Index, right_size: Index, product: Index }
+
+// No memory could hold this many, and the range lets the loops skip their overflow tests.
+pub type Index = Int where 0 <= it < 1 << 48
 
 pub inline fn add_product(
   term: Term,
@@ -61,10 +64,10 @@ pub inline fn add_product(
   edit product: [u64],
 ) {
   factors = left[term.left * widths.left..][..term.left_size * widths.left]
-  for j in 0..Int(term.right_size) {
+  for j in 0..term.right_size {
     factor = right[(term.right + j) * widths.right..][..widths.right]
     edit sums = product[(term.product + j) * widths.product..][..term.left_size * widths.product]
-    for i in 0..Int(term.left_size) {
+    for i in 0..term.left_size {
       add_low_product(
         edit sums[i * widths.product..][..widths.product],
         factors[i * widths.left..][..widths.left],
@@ -88,11 +91,11 @@ pub inline fn add_weights(
   limbs = widths.product
   factors = left[term.left * widths.left..][..term.left_size * widths.left]
   edit sums = left_weights[term.left * limbs..][..term.left_size * limbs]
-  for j in 0..Int(term.right_size) {
+  for j in 0..term.right_size {
     factor = right[(term.right + j) * widths.right..][..widths.right]
     run = weights[(term.product + j) * limbs..][..term.left_size * limbs]
     edit sum = right_weights[(term.right + j) * limbs..][..limbs]
-    for i in 0..Int(term.left_size) {
+    for i in 0..term.left_size {
       weight = run[i * limbs..][..limbs]
       add_low_product(edit sums[i * limbs..][..limbs], weight, factor)
       add_low_product(edit sum, weight, factors[i * widths.left..][..widths.left])

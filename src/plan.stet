@@ -27,8 +27,8 @@ pub fn chain(patch_count: Size, edit joins: List<Join>) {
 
 // Costs are estimates of nanoseconds. Planning is held to a share of what the sweep will cost.
 const chain_cost_per_patch = 400.0
-const route_cost_per_patch = 2500.0
-const pass_cost_per_patch = 600.0
+const route_cost_per_patch = 10_000.0
+const pass_cost_per_patch = 700.0
 const max_passes = 2000
 
 // Says whether a chain is so cheap that looking for a better plan wouldn't pay.
@@ -57,7 +57,7 @@ pub fn choose(part: Part, edit budget: Budget) -> List<Join> {
   passes = affordable(part, best.cost, pass_cost_per_patch, max_passes)
   for pass in 0..passes {
     budget.spend(16 * tree.nodes.size)
-    tree.improve(0.1 * F64(passes - pass - 1) / F64(passes), edit rng)
+    tree.improve(0.15 * F64(passes - pass - 1) / F64(passes), edit rng)
   }
 
   tree.joins()
@@ -79,7 +79,7 @@ fn damped(values: Int) -> F64 { F64(values).pow(0.7) }
 const spreads: List<F64> = List.filled_by(32, values => damped(values))
 
 // A state has a count for each total of its truffles, and there are more as clues are finished.
-inline fn totals(finished: Int) -> F64 { 1.0 + 0.3 * F64(finished) }
+inline fn totals(finished: Int) -> F64 { 1.0 + 0.4 * F64(finished) }
 
 inline fn join_cost(pairs: F64, left_finished: Int, right_finished: Int) -> F64 {
   pairs * (5.0 + totals(left_finished) * totals(right_finished))

@@ -64,10 +64,18 @@ pub fn Sweep.run(edit self, part: Part, joins: [Join], edit budget: Budget) {
     }
   }
 
+  if @moves.size > large_sweep { (@keys, @sorted, @slots) = ([], [], []) }
   @prune()
 }
 
 pub inline fn Sweep.state_count(self, piece: Int) -> Int { @firsts[piece + 1] - @firsts[piece] }
+
+// Frees the lists if they're large, so that the counts can have their memory.
+pub fn Sweep.shrink(edit self) {
+  if @moves.size > large_sweep { self = Sweep {} }
+}
+
+const large_sweep = 1 << 14
 
 // Returns how many truffles the patch has, if that's the same in every layout.
 pub fn Sweep.only_truffles(self, patch: Int) -> Int? {

@@ -7,8 +7,12 @@ test "layouts are counted by their number of truffles, and shared out by weight"
   var tally = Tally.new(), scratch = Scratch.new()
   plan.chain(3, edit joins)
   sweep.run(only, joins, edit budget)
-  tally.count(only, sweep, edit scratch, edit budget)
-  expect tally.fewest == 2 and tally.layouts().numbers() == nats([4, 2])
+  tally.read(only, sweep, edit scratch)
+  tally.count(edit budget)
+  var layouts = Counts.zeros(0, 1)
+  tally.list_layouts(edit layouts)
+  expect tally.fewest() == 2 and layouts.numbers() == nats([4, 2])
+  expect tally.table(edit scratch, edit budget).numbers() == nats([0, 1, 2, 0, 2, 2])
   (weights, shares) = each(([1, 0], [0, 2, 2]), ([1, 100], [100, 2, 202]))
   shift = each(0, 60, 120, 180, 240)
   wide_weights = nats(weights.map(n => u64(n))).map(weight => weight.shl(shift))
