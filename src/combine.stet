@@ -48,31 +48,57 @@ inline fn add_dot(edit sum: [u64], a: Counts, b: Counts, offset: Int, size: Int)
 }
 
 // The layouts of some parts together are `common` times `layouts`.
-pub type Joint {
-  pub readonly layouts: Counts = Counts { limbs: 1, words: [1] },
-  pub readonly common: Product = Product.new(),
-  spare: List<u64> = [],
-}
-
-pub fn Joint.new() -> Joint { Joint {} }
+pub data Joint { layouts: Counts, common: Product }
 
 // Taking the parts one at a time costs less than a tree would, since one factor is always small.
-pub fn Joint.include(edit self, part: Counts, edit budget: Budget) {
-  if part.size() == 1 { return @common.include(part.words) }
-  (common, factor) = without_common(part)
-  @common.include([common])
-  limbs = limbs_for(@layouts.bits() + factor.bits() + u64(factor.size() - 1).bit_width())
-  if limbs > @layouts.limbs { @layouts = @layouts.resized(limbs) }
+// The wide ones go first, while the product is still short, and narrow ones go a batch at a time.
+pub fn Joint.of(count: Size, part_at: fn(Int) -> read Counts, edit budget: Budget) -> Joint {
+  var joint = Joint { layouts: unit(), common: Product.new() }, narrow = List<Counts>()
+  for at in 0..count {
+    part = part_at(at)
+    if part.size() == 1 {
+      joint.common.include(part.words)
+      continue
+    }
 
-  // No number outgrows its limbs, so the whole list can be scaled as one long number.
-  budget.spend(@layouts.words.size * factor.words.size)
-  @spare.clear()
-  @spare.grow_to((@layouts.size() + factor.size() - 1) * @layouts.limbs, 0)
-  for k in 0..factor.size() {
-    wide.add_product(edit @spare[k * @layouts.limbs..], @layouts.words, factor.at(k))
+    (common, factor) = without_common(part)
+    joint.common.include([common])
+    if factor.limbs == 1 {
+      narrow.push(factor)
+    } else {
+      joint.layouts = times(joint.layouts, factor, edit budget)
+    }
   }
 
-  swap(edit @layouts.words, edit @spare)
+  var batch = unit()
+  for factor in narrow {
+    if batch.bits() + sum_bits(factor) > 64 {
+      joint.layouts = times(joint.layouts, replace(edit batch, unit()), edit budget)
+    }
+
+    batch = times(batch, factor, edit budget)
+  }
+
+  joint.layouts = times(joint.layouts, batch, edit budget)
+  joint
+}
+
+fn unit() -> Counts { Counts { limbs: 1, words: [1] } }
+
+// Returns enough bits for the sum of a list's numbers.
+fn sum_bits(numbers: Counts) -> Int { numbers.bits() + u64(numbers.size() - 1).bit_width() }
+
+// No number outgrows its limbs, so the whole list can be scaled as one long number.
+fn times(take product: Counts, factor: Counts, edit budget: Budget) -> Counts {
+  limbs = limbs_for(product.bits() + sum_bits(factor))
+  roomy = if limbs == product.limbs { product } else { product.resized(limbs) }
+  budget.spend(roomy.words.size * factor.words.size)
+  var next = Counts.zeros(roomy.size() + factor.size() - 1, roomy.limbs)
+  for k in 0..factor.size() {
+    wide.add_product(edit next.words[k * next.limbs..], roomy.words, factor.at(k))
+  }
+
+  next
 }
 
 // Takes out the factor that all of a narrow part's counts have.
@@ -145,7 +171,7 @@ pub fn weigh(take parts: List<Counts>, ground: Ground, edit budget: Budget) -> W
     levels.push(replace(edit level, above))
   }
 
-  joint = level.pop() else Counts { limbs: 1, words: [1] }
+  joint = level.pop() else unit()
   var weights: List<Counts> = [ground.weights]
   for below in reverse levels {
     weights = List.filled_by(below.size, at => {

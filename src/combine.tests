@@ -48,13 +48,18 @@ fn plain_product(parts: [List<Nat>]) -> List<Nat> {
 
 test "a joint is the plain product, and one of its parts can be swapped" (
   rows: [[u64; 3]; 5],
+  shifts: [u8; 5],
   is_wide: Bool,
 ) {
-  var parts = rows.map(row => narrow([max(1, row[0]), row[1], row[2]]))
+  var parts = List.filled_by(5, at => {
+    row = rows[at].map(word => word >> (shifts[at] % 64))
+    narrow([max(1, row[0]), row[1], row[2]])
+  })
+
   parts.extend([narrow([6, 0, 15]), narrow([7])])
   if is_wide { parts[0] = Counts { limbs: 2, words: [1, 2, 3, 4] } }
-  var joint = Joint.new(), budget = Budget.unlimited()
-  for part in parts { joint.include(part, edit budget) }
+  var budget = Budget.unlimited()
+  joint = Joint.of(parts.size, at => parts[at], edit budget)
   common = joint.common.value()
   numbers = parts.map(part => part.numbers())
   expect joint.layouts.numbers().map(number => number.mul(common)) == plain_product(numbers)

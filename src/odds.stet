@@ -34,12 +34,8 @@ pub type Odds {
 internal fn Odds.of(take engine: Engine, edit budget: Budget) -> Odds {
   demand = engine.demand()
   var (found, parts, exact) = engine.finish()
-  var joint = Joint.new()
-  for edit part in parts {
-    part.shed()
-    joint.include(part.layouts, edit budget)
-  }
-
+  for edit part in parts { part.shed() }
+  joint = Joint.of(parts.size, at => parts[at].layouts, edit budget)
   ground = Ground.of(demand.ground, demand.spare, demand.most) else panic("some layout fits")
   whole = ground.total(joint.layouts)
   layouts = whole.mul(joint.common.value()).mul(ground.factor.value())

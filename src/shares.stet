@@ -72,11 +72,14 @@ fn Tally.complete(self, at: Int, is_right: Bool, limbs: Size, above: [u64], edit
   (side, sibling) = if is_right { (join.right, join.left) } else { (join.left, join.right) }
   (first, first_above) = (@pieces[side].first, @pieces[@patch_sizes.size + at].first)
   stride = @pieces[@pieces.size - 1].size + 1
-  (moves, others) = (@moves_of(at), @words[sibling][..])
+  (moves, others, is_patch) = (@moves_of(at), @words[sibling][..], side < @patch_sizes.size)
   with_known(Widths { left: limbs, right: @pieces[sibling].limbs, product: limbs }, known => {
     for move in moves {
       (state, other) = if is_right { (move.right, move.left) } else { (move.left, move.right) }
       (own, rest, to) = (@spans[state], @spans[other], @spans[move.to])
+
+      // A patch with no truffles adds nothing to its share.
+      if is_patch and own.fewest == 0 { continue }
       term = Term {
         left: (move.to - first_above) * stride - to.start,
         left_size: stride - to.size,
