@@ -1,6 +1,6 @@
 // Every cell's chance of a truffle, as a float.
 import masks
-import ./board { Cell, OffBoard }
+import ./board { Cell, OffBoard, Square }
 
 // Cells that are alike share a group, and so a chance. These are the groups that are always there,
 // and each patch gets one after them. Of the first four, the odd ones hold truffles.
@@ -11,6 +11,15 @@ internal const certain: u32 = 3
 internal const ground: u32 = 4  // No clue smells these.
 internal const loose: u32 = 5  // These are waiting for a patch, and are never in a finished answer.
 internal const first_patch: u32 = 6
+
+// A covered cell is in the ground until a clue is found to smell it.
+internal inline fn group_of(square: Square) -> u32 {
+  match square {
+    :covered => ground
+    :empty(_) => dug_empty
+    :truffle(_) => dug_truffle
+  }
+}
 
 // The cells go row by row, inside a margin that's wide enough for a scent to run off the board. The
 // margin counts as dug and empty. Only the first four groups have a chance of 0 or 1.

@@ -6,8 +6,9 @@
 part gather
 
 import ./board { Board, Cell, Square }
-import ./chances { Chances, certain, dug_empty, dug_truffle, first_patch, ground, loose, safe }
+import ./chances { Chances, certain, first_patch, ground, group_of, loose, safe }
 import ./parts { Impossible, Part }
+import ./survey { Survey }
 
 // The clue in `cell` still needs `need` truffles, among `open` cells. It's dropped once it has
 // none. `number` is its number in the part that's being gathered.
@@ -44,36 +45,34 @@ pub fn Grid.of(board: Board) -> Grid fails Impossible {
     (margin_x, margin_y) = (max(margin_x, offset.dx.abs()), max(margin_y, offset.dy.abs()))
   }
 
-  chances = Chances.new(board.width, board.height, margin_x, margin_y)
-  steps = offsets.map(offset => offset.dy * chances.stride + offset.dx).sorted()
-  var grid = Grid { clue_at: List.filled(chances.group_of.size, 0), chances, steps }
-  grid.each_square(board, (edit into, index, square) => {
-    into.chances.group_of[index] = group_of(square)
-    into.ground_size += Int(square is :covered)
-    into.found += Int(square is :truffle(_))
-  })
-
-  grid.each_square(board, (edit into, index, square) => {
-    if square.clue() is some(clue) { into.add_clue(index, clue) }
-  })
-
+  layout = Chances.new(board.width, board.height, margin_x, margin_y)
+  steps = offsets.map(offset => offset.dy * layout.stride + offset.dx).sorted()
+  var grid = Grid { clue_at: List.filled(layout.group_of.size, 0), chances: layout, steps }
+  if board.squares.is_empty() { return grid }
+  if steps.size <= survey.max_scent { grid.read_in_rows(board) } else { grid.read_in_cells(board) }
   grid
 }
 
-inline fn Grid.each_square<E>(edit self, board: Board, visit: fn(edit Grid, Int, Square) fails E)
-    fails E {
-  for y in 0..if board.width == 0 { 0 } else { board.height } {
-    start = @chances.origin + y * @chances.stride
-    for x, square in board.squares.chunk(y, board.width) { visit(edit self, start + x, square) }
-  }
+fn Grid.read_in_rows(edit self, board: Board) fails Impossible {
+  var found = Survey.of(board, @chances)
+  found.settle(@steps, @chances.origin, @chances.group_of.size - @chances.origin)
+  (@ground_size, @found) = found.copy_groups(edit @chances.group_of)
+  for (index, clue) in found.clues_left() { @add_clue(index, clue) }
 }
 
-inline fn group_of(square: Square) -> u32 {
-  match square {
-    :covered => ground
-    :empty(_) => dug_empty
-    :truffle(_) => dug_truffle
+fn Grid.read_in_cells(edit self, board: Board) fails Impossible {
+  var clues = List<(Int, Size)>()
+  for y in 0..board.height {
+    for x, square in board.squares.chunk(y, board.width) {
+      index = @chances.origin + y * @chances.stride + x
+      @chances.group_of[index] = group_of(square)
+      @ground_size += Int(square is :covered)
+      @found += Int(square is :truffle(_))
+      if square.clue() is some(clue) { clues.push((index, clue)) }
+    }
   }
+
+  for (index, clue) in clues { @add_clue(index, clue) }
 }
 
 // Records the dig of a cell that was covered.

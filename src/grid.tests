@@ -17,8 +17,19 @@ fn Grid.gather_all(edit self) -> List<Part> {
 
 test "one settled cell leads to the next" {
   grid = grid_of(". 1 . 1 . 0 # . *")
-  expect grid.first_row() == [safe, 0, certain, 0, safe, 0, 0, ground, dug_truffle]
+  expect grid.first_row() == [safe, 0, certain, 0, safe, 0, 0, ground, chances.dug_truffle]
   expect grid.found == 2 and grid.ground_size == 1
+}
+
+test "a scent that's too wide for bytes is read cell by cell" {
+  clue = each(1, 150, 299)
+  grid = Grid.of(
+    Board.parse("{clue} *" + " .".repeat(298), 0, Scent.of(List.filled_by(300, dx => scent.Offset {
+      dx: i32(dx),
+      dy: 0,
+    })))
+  )
+  expect grid.found == max(1, 299 * Int(clue == 299)) and grid.ground_size == 0
 }
 
 test "a clue that can't be met is impossible" {
