@@ -30,9 +30,8 @@ pub fn Grid.gather(edit self, edit part: Part) -> Bool fails Impossible {
 fn Grid.next_loose_clue(edit self) -> u32? {
   while @seeds.pop() is some(index) {
     if @chances.group_of[index] != loose { continue }
-    step = @steps.first_where(step => @clue_at[index - step] != 0)
-      else panic("a clue smells each loose cell")
-    return @clue_at[index - step]
+    if @find_noses(index) == 0 { panic("a clue smells each loose cell") }
+    return u32(@noses[0])
   }
 
   none
@@ -46,13 +45,7 @@ inline fn Grid.number_of(edit self, clue: u32) -> Int {
 }
 
 inline fn Grid.place(edit self, index: Int, nose: Int, first_new: Int, edit part: Part) {
-  @noses.grow_to(@steps.size, 0)
-  var count = 0
-  for step in @steps {
-    @noses[count] = @clue_at[index - step]
-    count += Int(@clue_at[index - step] != 0)
-  }
-
+  count = @find_noses(index)
   for at in 0..count { @noses[at] = @number_of(u32(@noses[at])) }
   for patch in reverse first_new..part.patch_count() {
     if part.clues_of.row(patch) != @noses[..count] { continue }

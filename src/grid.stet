@@ -31,7 +31,7 @@ pub type Grid {
   seeds: List<Int> = [],    // Every loose cell is among these.
   dropped: List<u32> = [],
   gathered: List<u32> = [],
-  noses: List<Int> = [],
+  noses: List<Int>,
 }
 
 pub fn Grid.of(board: Board) -> Grid fails Impossible {
@@ -47,7 +47,13 @@ pub fn Grid.of(board: Board) -> Grid fails Impossible {
 
   layout = Chances.new(board.width, board.height, margin_x, margin_y)
   steps = offsets.map(offset => offset.dy * layout.stride + offset.dx).sorted()
-  var grid = Grid { clue_at: List.filled(layout.group_of.size, 0), chances: layout, steps }
+  var grid = Grid {
+    clue_at: List.filled(layout.group_of.size, 0),
+    noses: List.filled(steps.size, 0),
+    chances: layout,
+    steps,
+  }
+
   if board.squares.is_empty() { return grid }
   if steps.size <= survey.max_scent { grid.read_in_rows(board) } else { grid.read_in_cells(board) }
   grid
@@ -147,10 +153,36 @@ inline fn Grid.settle(edit self, index: Int, group: u32) fails Impossible {
   if before == ground { @ground_size -= 1 } else { @tell_clues(index, group & 1) }
 }
 
-fn Grid.tell_clues(edit self, index: Int, truffles: Int) fails Impossible {
+// Lists the clues that smell a cell at the start of `noses`, and returns how many there are. Cells
+// with the same clues get them in the same order.
+inline fn Grid.find_noses(edit self, index: Int) -> Int {
+  if @clues.size < @steps.size / 16 { return @search_clues(index) }
+  var count = 0
   for step in @steps {
-    number = @clue_at[index - step]
-    if number == 0 { continue }
+    @noses[count] = @clue_at[index - step]
+    count += Int(@clue_at[index - step] != 0)
+  }
+
+  count
+}
+
+// A very wide scent may have far more cells than the board has clues.
+fn Grid.search_clues(edit self, index: Int) -> Int {
+  var count = 0
+  for number, clue in @clues {
+    if clue.open == 0 { continue }
+    if @steps.get(@steps.partition_point(step => step < index - clue.cell)) == index - clue.cell {
+      @noses[count] = number
+      count += 1
+    }
+  }
+
+  count
+}
+
+fn Grid.tell_clues(edit self, index: Int, truffles: Int) fails Impossible {
+  for at in 0..@find_noses(index) {
+    number = u32(@noses[at])
     edit clue = @clues[number]
     (clue.need, clue.open) = (clue.need - truffles, clue.open - 1)
     if clue.need < 0 or clue.need > clue.open { fail Impossible {} }

@@ -28,6 +28,7 @@ pub type Odds {
   ground: Ground,
   joint: Counts,
   whole: Nat,
+  ground_truffles: Nat,
 }
 
 // The engine must be up to date.
@@ -38,8 +39,18 @@ internal fn Odds.of(take engine: Engine, edit budget: Budget) -> Odds {
   joint = Joint.of(parts.size, at => parts[at].layouts, edit budget)
   ground = Ground.of(demand.ground, demand.spare, demand.most) else panic("some layout fits")
   whole = ground.total(joint.layouts)
+  ground_truffles = ground.truffles(joint.layouts)
   layouts = whole.mul(joint.common.value()).mul(ground.factor.value())
-  Odds { layouts, chances: found, parts, exact, ground, joint: joint.layouts, whole }
+  Odds {
+    layouts,
+    chances: found,
+    parts,
+    exact,
+    ground,
+    joint: joint.layouts,
+    whole,
+    ground_truffles,
+  }
 }
 
 // Returns the covered cells that have a truffle in no layout, in reading order.
@@ -70,7 +81,7 @@ fn Odds.share_of(self, cell: Cell) -> (Nat, Nat) fails OffBoard {
   group = @chances.group_of[@chances.index_of(cell)]
   if group < chances.ground { return (Nat.from_u64(group & 1), Nat.from_u64(1)) }
   if group == chances.ground {
-    return (@ground.truffles(@joint), @whole.mul(Nat.from_u64(u64(@ground.size))))
+    return (@ground_truffles, @whole.mul(Nat.from_u64(u64(@ground.size))))
   }
 
   for place, part in @parts {

@@ -26,22 +26,19 @@ pub fn chain(patch_count: Size, edit joins: List<Join>) {
 }
 
 // Costs are estimates of nanoseconds. Planning is held to a share of what the sweep will cost.
-const chain_cost_per_patch = 400.0
 const route_cost_per_patch = 10_000.0
 const pass_cost_per_patch = 700.0
 const max_passes = 2000
 
-// Says whether a chain is so cheap that looking for a better plan wouldn't pay.
+// A chain is good enough if it has no more states than this, on average.
+const chain_states = 20.0
+
+// Says whether a chain is so narrow that looking for a better plan wouldn't pay.
 pub fn suits_chain(part: Part) -> Bool {
   if part.needs.size <= 3 { return true }
-  var cost = 0.0
-  each_cut(
-    part,
-    part.clue_sizes(),
-    at => at,
-    cut => { cost += step_cost(cut.states, cut.finished) },
-  )
-  cost <= chain_cost_per_patch * F64(part.patch_count())
+  var states = 0.0
+  each_cut(part, part.clue_sizes(), at => at, cut => { states += cut.states })
+  states <= chain_states * F64(part.patch_count())
 }
 
 pub fn choose(part: Part, edit budget: Budget) -> List<Join> {
@@ -78,8 +75,11 @@ fn damped(values: Int) -> F64 { F64(values).pow(0.7) }
 
 const spreads: List<F64> = List.filled_by(32, values => damped(values))
 
-// A state has a count for each total of its truffles, and there are more as clues are finished.
-inline fn totals(finished: Int) -> F64 { 1.0 + 0.4 * F64(finished) }
+// A state has a count for each total of its truffles, and those get more and wider as clues are
+// finished.
+inline fn totals(finished: Int) -> F64 {
+  (1.0 + 0.3 * F64(finished)) * (1.0 + F64(finished) / 50.0)
+}
 
 inline fn join_cost(pairs: F64, left_finished: Int, right_finished: Int) -> F64 {
   pairs * (5.0 + totals(left_finished) * totals(right_finished))

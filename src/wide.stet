@@ -33,18 +33,23 @@ inline fn add_scaled(edit sum: [u64], a: [u64], factor: u64) {
   }
 }
 
+const few_limbs = 4
+
 // The same, but it drops any limbs that `sum` has no room for. It has no branches if the three
-// sizes are constants.
+// sizes are small constants.
 pub inline fn add_low_product(edit sum: [u64], a: [u64], b: [u64]) {
+  size = if sum.size > few_limbs { trimmed(a).size } else { a.size }
   for place in 0..min(b.size, sum.size) {
     var carry: u64 = 0
     factor = b[place]
-    reach = min(a.size, sum.size - place)
+    if sum.size > few_limbs and factor == 0 { continue }
+    reach = min(size, sum.size - place)
     for at in 0..reach {
       (sum[place + at], carry) = multiply_add(a[at], factor, sum[place + at], carry)
     }
 
     for at in place + reach..sum.size {
+      if sum.size > few_limbs and carry == 0 { break }
       sum[at] +%= carry
       carry = u64(sum[at] < carry)
     }

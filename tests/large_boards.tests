@@ -80,3 +80,11 @@ test "a tangled board has the same odds when it's turned upside down" {
     expect turned_odds.layouts_with_truffle(cell) == odds.layouts_with_truffle(cells[at])
   }
 }
+
+test "a few clues with a very wide scent" (seed: Int) {
+  set_time_limit(120s)
+  var rng = random.new(seed), game = Game.new(14, 9, 0.03, Scent.square(each(6, 8)), edit rng)
+  game.dig(3, 1.0, edit rng)
+  game.dig(20, 0.0, edit rng)
+  expect_rules(game, compare(game.board, rng.sample(covered_cells(game.board), 1)))
+}
