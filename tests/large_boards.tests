@@ -29,7 +29,12 @@ fn expect_rules(game: Game, odds: Odds) {
   expect odds.safe_cells().all(cell => not game.hidden[cell.y * game.board.width + cell.x])
   expect odds.certain_finds().all(cell => game.hidden[cell.y * game.board.width + cell.x])
   var sum = Nat.zero()
-  for cell in cells_of(game.board) { sum = sum.add(odds.layouts_with_truffle(cell)) }
+  for cell in cells_of(game.board) {
+    count = odds.layouts_with_truffle(cell)
+    sum = sum.add(count)
+    expect odds.chance(cell) == count.to_integer().divide_to_float(odds.layouts.to_integer())
+  }
+
   expect sum == odds.layouts.mul(Nat.from_u64(u64(game.board.truffles)))
 }
 
@@ -87,4 +92,28 @@ test "a few clues with a very wide scent" (seed: Int) {
   game.dig(3, 1.0, edit rng)
   game.dig(20, 0.0, edit rng)
   expect_rules(game, compare(game.board, rng.sample(covered_cells(game.board), 1)))
+}
+
+test "many parts, with a total that leaves them little choice" {
+  // Each part has 1 truffle in its middle, or 2 at its ends.
+  total = each(40, 41, 60, 82, 83)
+  board = Board.parse(". 1 . 1 . ".repeat(40) + ". . .", total, Scent.square(1))
+  cells = [0, 2, 201].map(x => Cell { x, y: 0 })
+  odds = compare(board, cells)
+  for cell in cells {
+    count = odds.layouts_with_truffle(cell)
+    expect odds.chance(cell) == count.to_integer().divide_to_float(odds.layouts.to_integer())
+  }
+
+  expect odds.safe_cells().size == match total {
+    40 => 83
+    83 => 40
+    else => 0
+  }
+
+  expect odds.certain_finds().size == match total {
+    40 => 40
+    83 => 83
+    else => 0
+  }
 }
