@@ -124,6 +124,7 @@ fn Estimator.multiply_up(
   var values = @nodes[at].values.take(), first = 0
   values.clear()
   if height > 0 {
+    // allow(deep-input): the tree's height is the logarithm of the number of parts.
     @multiply_up(2 * at, height - 1, parts, tilt, edit budget)
     @multiply_up(2 * at + 1, height - 1, parts, tilt, edit budget)
     (left, right) = (@nodes[2 * at].values[..], @nodes[2 * at + 1].values[..])

@@ -2,6 +2,7 @@
 //
 // What one clue still needs must fit in the cells that only it smells, plus what the other still
 // needs. Where clues are crowded, most states fail that, and each would have led to many more.
+import ./budget { Budget }
 import ./field { Field }
 import ./packing { Packing }
 import ./parts { Part }
@@ -58,6 +59,7 @@ pub fn Lookahead.mark(
   piece: Int,
   keys: [u64],
   edit is_live: [Bool],
+  edit budget: Budget,
 ) {
   if not @is_ready { @prepare(part, joins) }
   @checks.clear()
@@ -73,6 +75,7 @@ pub fn Lookahead.mark(
   }
 
   for edge in packing.edges_of(piece) { @inside[edge.clue] = 0 }
+  budget.spend(@checks.size * is_live.size / lanes)
   @planes.grow_to(packing.words * lanes, 0)
   if not @checks.is_empty() {
     run(@checks, keys, packing.words, edit @planes, edit is_live)

@@ -7,7 +7,7 @@ test "a state is dead if one clue needs more than the other leaves room for" {
   var joins = List<Join>(), packing = Packing.new(), lookahead = Lookahead.new()
   plan.chain(3, edit joins)
   packing.pack(part, joins)
-  var is_live: List<Bool> = [true, true]
-  lookahead.mark(part, joins, packing, 0, [0, 1], edit is_live)
+  var is_live: List<Bool> = [true, true], budget = Budget.unlimited()
+  lookahead.mark(part, joins, packing, 0, [0, 1], edit is_live, edit budget)
   expect is_live == [true, part.sizes[2] == 2]
 }

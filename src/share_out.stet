@@ -90,6 +90,7 @@ fn Estimator.hand_down(
     (size, others) = (@nodes[child].values.size, @nodes[child ^ 1].values[..])
     if size == 0 { continue }
     if others.is_empty() {
+      // allow(deep-input): the tree's height is the logarithm of the number of parts.
       return @hand_down(child, height - 1, top, parts, whole, edit chance_of, edit budget)
     }
 

@@ -60,7 +60,15 @@ pub fn Sweep.run(edit self, part: Part, joins: [Join], edit budget: Budget) {
     (first, end) = (@firsts[piece], @firsts[piece + 1])
     @is_live.grow_to(end, true)
     if end - first >= many_states {
-      @lookahead.mark(part, joins, @packing, piece, @keys[first * words..], edit @is_live[first..])
+      @lookahead.mark(
+        part,
+        joins,
+        @packing,
+        piece,
+        @keys[first * words..],
+        edit @is_live[first..],
+        edit budget,
+      )
     }
   }
 
@@ -126,8 +134,6 @@ inline fn Sweep.join(edit self, sides: Join, words: Size, edit budget: Budget) {
   pairs = @moves.size - start
   if pairs == 0 { fail Impossible {} }
 
-  // This allows for a move, and for the key and slots of a new state that it may lead to.
-  budget.spend(pairs * (20 + 8 * words))
   first = @firsts[@firsts.size - 1]
   @keys.grow_to((first + pairs) * words, 0)
   @slots.clear()
@@ -170,9 +176,12 @@ inline fn Sweep.pair_up(edit self, sides: Join, words: Size, edit budget: Budget
     key = @keys[right * words..][..words]
     bucket = hash(words, bits, word => masks[word].needs - (key[word] & masks[word].finished))
     lefts = @sorted[@buckets[bucket]..@buckets[bucket + 1]]
-    budget.spend(lefts.size)
     @moves.grow_to(count + lefts.size, Move { left: 0, right: 0, to: 0 })
-    count += allowed(@keys, masks, words, lefts, u32(right), edit @moves[count..])
+    kept = allowed(@keys, masks, words, lefts, u32(right), edit @moves[count..])
+    count += kept
+
+    // This allows for a move, and for the key and slots of a new state that it may lead to.
+    budget.spend(lefts.size + kept * (16 + 8 * words))
   }
 
   @moves.truncate(count)
