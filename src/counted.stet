@@ -154,7 +154,7 @@ pub fn Counter.shares(
 ) -> Counts {
   var shares = Counts.zeros(counted.patches.size, limbs)
   if counted.tally is some(tally) {
-    all = tally.shares(weights.resized(limbs), edit @scratch, edit budget)
+    all = tally.shares(weights, limbs, edit @scratch, edit budget)
     for at, patch in counted.patches { shares.at(at).copy_from(all.at(patch.number)) }
     return shares
   }

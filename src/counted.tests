@@ -27,6 +27,18 @@ test "a costly part gives the same shares before and after its table is made" {
   expect counted.table_work() == 0.0 and counter.shares(counted, weights, 2, edit budget) == before
 }
 
+test "weights that outgrow a word on the way down give the table's shares" {
+  var counter = Counter.new(), counted = Counted {}, budget = Budget.unlimited()
+  counter.count(tangle(1), false, edit counted, edit budget)
+  (limbs, spare_bits) = (each(1, 2, 4), each(0, 12))
+  top = u64.max_value() >> spare_bits
+  weights = Counts { limbs, words: List.filled(counted.layouts.size() * limbs, top) }
+  before = counter.shares(counted, weights, limbs + 2, edit budget)
+  counter.tabulate(edit counted, edit budget)
+  expect before.bits() > 64 * limbs
+  expect counter.shares(counted, weights, limbs + 2, edit budget) == before
+}
+
 test "a wrong share doesn't add up" {
   share = each(1..=3)
   var counted = copy counted_in(". 1 2 .\n. . . .")[0], sums = List<u64>()

@@ -77,24 +77,27 @@ pub inline fn add_product(
   }
 }
 
-// Given what each of the product's layouts is worth, adds up what each of its factors' are. All the
-// weights are as wide as `widths.product`.
+// How many limbs the counts of a product's factors have, and how many the weights have. The left
+// factor's weights are as wide as the product's.
+pub data WeightWidths { left: Size, right: Size, weights: Size, right_weights: Size }
+
+// Given what each of the product's layouts is worth, adds up what each of its factors' are.
 pub inline fn add_weights(
   term: Term,
-  widths: Widths,
+  widths: WeightWidths,
   left: [u64],
   right: [u64],
   weights: [u64],
   edit left_weights: [u64],
   edit right_weights: [u64],
 ) {
-  limbs = widths.product
+  (limbs, sum_limbs) = (widths.weights, widths.right_weights)
   factors = left[term.left * widths.left..][..term.left_size * widths.left]
   edit sums = left_weights[term.left * limbs..][..term.left_size * limbs]
   for j in 0..term.right_size {
     factor = right[(term.right + j) * widths.right..][..widths.right]
     run = weights[(term.product + j) * limbs..][..term.left_size * limbs]
-    edit sum = right_weights[(term.right + j) * limbs..][..limbs]
+    edit sum = right_weights[(term.right + j) * sum_limbs..][..sum_limbs]
     for i in 0..term.left_size {
       weight = run[i * limbs..][..limbs]
       add_low_product(edit sums[i * limbs..][..limbs], weight, factor)

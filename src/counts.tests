@@ -15,13 +15,14 @@ test "polynomials multiply as their numbers would" (first: Pair, second: Pair) {
 
 test "weights keep their low limbs" (first: Pair, second: Pair, given: [u64; 9]) {
   (left, right) = (counts_of(first), counts_of(second))
-  var lefts = Counts.zeros(2, 3), rights = Counts.zeros(2, 3)
-  widths = Widths { left: 2, right: 2, product: 3 }
+  widths = WeightWidths { left: 2, right: 2, weights: 3, right_weights: each(3..=6) }
+  var lefts = Counts.zeros(2, 3), rights = Counts.zeros(2, widths.right_weights)
   add_weights(whole, widths, left.words, right.words, given, edit lefts.words, edit rights.words)
   weights = Counts { limbs: 3, words: given }.numbers()
-  for (found, other) in [(lefts.numbers(), right.numbers()), (rights.numbers(), left.numbers())] {
+  for (found, other) in [(lefts, right.numbers()), (rights, left.numbers())] {
     for at in 0..2 {
-      expect found[at] == weights[at].mul(other[0]).add(weights[at + 1].mul(other[1])).low_bits(192)
+      sum = weights[at].mul(other[0]).add(weights[at + 1].mul(other[1]))
+      expect found.numbers()[at] == sum.low_bits(64 * found.limbs)
     }
   }
 }

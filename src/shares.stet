@@ -4,38 +4,98 @@ part of tally
 
 // Returns each patch's share, if a layout with `fewest + i` truffles counts weights[i] times.
 //
-// The weights must be wide enough for the weighted sum of all the layouts. No share is larger than
-// that, so the limbs above them can be dropped all the way down.
-pub fn Tally.shares(self, weights: Counts, edit scratch: Scratch, edit budget: Budget) -> Counts {
-  limbs = weights.limbs
+// The weighted sum of all the layouts must fit in `limbs`. No share is larger than that, so the
+// limbs above can be dropped all the way down.
+pub fn Tally.shares(
+  self,
+  weights: Counts,
+  limbs: Size,
+  edit scratch: Scratch,
+  edit budget: Budget,
+) -> Counts {
   budget.spend((2 * @work + 8 * @pieces.sum(piece => piece.size)) * limbs)
   var shares = Counts.zeros(@patch_sizes.size, limbs)
-  @descend(
-    weights.words,
-    piece => piece.size * limbs,
-    edit scratch,
-    edit shares,
-    (at, above, edit lefts, edit rights) => { @weigh(at, limbs, above, edit lefts, edit rights) },
-  )
+  top = weights.resized(min(limbs, limbs_for(weights.bits())))
+  @descend(top, edit scratch, edit shares, (at, edit above, edit lists) => {
+    @weigh(at, limbs, edit above, edit lists)
+  })
 
   shares
 }
 
-fn Tally.weigh(self, at: Int, limbs: Size, weights: [u64], edit lefts: [u64], edit rights: [u64]) {
+// Returns the weights of a join's two sides. They start out narrow, and widen on the way down.
+fn Tally.weigh(
+  self,
+  at: Int,
+  most_limbs: Size,
+  edit above: Counts,
+  edit scratch: Scratch,
+) -> (Counts, Counts) {
   join = @joins[at]
-  (moves, spans) = (@moves_of(at), @spans[..])
-  (left, right) = (@words[join.left][..], @words[join.right][..])
-  widths = Widths {
-    left: @pieces[join.left].limbs,
-    right: @pieces[join.right].limbs,
-    product: limbs,
+  (left, right) = (@pieces[join.left], @pieces[join.right])
+  bits = if above.limbs == most_limbs { 64 * most_limbs } else { above.bits() }
+  widths = WeightWidths {
+    left: left.limbs,
+    right: right.limbs,
+    weights: max(above.limbs, min(most_limbs, limbs_for(bits + right.sum_bits()))),
+    right_weights: max(above.limbs, min(most_limbs, limbs_for(bits + left.sum_bits()))),
   }
 
-  with_known(widths, known => {
+  if widths.weights > above.limbs { above = above.resized(widths.weights) }
+  var lefts = scratch.zeros(left.size, widths.weights)
+  var rights = scratch.zeros(right.size, widths.right_weights)
+  weigh_moves(
+    @moves_of(at),
+    @spans,
+    widths,
+    @words[join.left],
+    @words[join.right],
+    above.words,
+    edit lefts.words,
+    edit rights.words,
+  )
+
+  (lefts, rights)
+}
+
+// Returns enough bits for the sum of all the piece's counts.
+inline fn Piece.sum_bits(self) -> Int { @bits + u64(@size - 1).bit_width() }
+
+fn weigh_moves(
+  moves: [Move],
+  spans: [Span],
+  widths: WeightWidths,
+  left: [u64],
+  right: [u64],
+  weights: [u64],
+  edit lefts: [u64],
+  edit rights: [u64],
+) {
+  with_known_weights(widths, known => {
     for move in moves {
       counts.add_weights(term_of(move, spans), known, left, right, weights, edit lefts, edit rights)
     }
   })
+}
+
+inline fn with_known_weights(widths: WeightWidths, work: fn(WeightWidths)) {
+  match (widths.left, widths.right, widths.weights, widths.right_weights) {
+    (1, 1, 1, 1) => work(WeightWidths { left: 1, right: 1, weights: 1, right_weights: 1 })
+    (1, 1, 1, 2) => work(WeightWidths { left: 1, right: 1, weights: 1, right_weights: 2 })
+    (1, 1, 2, 2) => work(WeightWidths { left: 1, right: 1, weights: 2, right_weights: 2 })
+    (1, 1, 2, 3) => work(WeightWidths { left: 1, right: 1, weights: 2, right_weights: 3 })
+    (1, 1, 3, 3) => work(WeightWidths { left: 1, right: 1, weights: 3, right_weights: 3 })
+    (1, 1, 3, 4) => work(WeightWidths { left: 1, right: 1, weights: 3, right_weights: 4 })
+    (1, 1, 4, 4) => work(WeightWidths { left: 1, right: 1, weights: 4, right_weights: 4 })
+    (2, 1, 1, 2) => work(WeightWidths { left: 2, right: 1, weights: 1, right_weights: 2 })
+    (2, 1, 1, 3) => work(WeightWidths { left: 2, right: 1, weights: 1, right_weights: 3 })
+    (2, 1, 2, 2) => work(WeightWidths { left: 2, right: 1, weights: 2, right_weights: 2 })
+    (2, 1, 2, 3) => work(WeightWidths { left: 2, right: 1, weights: 2, right_weights: 3 })
+    (2, 1, 2, 4) => work(WeightWidths { left: 2, right: 1, weights: 2, right_weights: 4 })
+    (2, 1, 3, 3) => work(WeightWidths { left: 2, right: 1, weights: 3, right_weights: 3 })
+    (2, 1, 3, 4) => work(WeightWidths { left: 2, right: 1, weights: 3, right_weights: 4 })
+    else => work(widths)
+  }
 }
 
 inline fn Tally.moves_of(self, at: Int) -> [Move] {
@@ -48,20 +108,17 @@ pub fn Tally.table(self, edit scratch: Scratch, edit budget: Budget) -> Counts {
   whole = @pieces[@pieces.size - 1]
   (columns, limbs) = (whole.size, limbs_for(whole.bits))
   budget.spend(columns * limbs * (@work + 8 * @spans.size))
-  var table = Counts.zeros(@patch_sizes.size * columns, limbs), start = scratch.zeros(limbs)
-  start[0] = 1
-  @descend(
-    start,
-    piece => (piece.states * (columns + 1) - piece.size) * limbs,
-    edit scratch,
-    edit table,
-    (at, above, edit lefts, edit rights) => {
-      @complete(at, false, limbs, above, edit lefts)
-      @complete(at, true, limbs, above, edit rights)
-    },
-  )
+  var table = Counts.zeros(@patch_sizes.size * columns, limbs), top = scratch.zeros(1, limbs)
+  top.words[0] = 1
+  @descend(top, edit scratch, edit table, (at, edit above, edit lists) => {
+    (left, right) = (@pieces[@joins[at].left], @pieces[@joins[at].right])
+    var lefts = lists.zeros(left.states * (columns + 1) - left.size, limbs)
+    var rights = lists.zeros(right.states * (columns + 1) - right.size, limbs)
+    @complete(at, false, limbs, above.words, edit lefts.words)
+    @complete(at, true, limbs, above.words, edit rights.words)
+    (lefts, rights)
+  })
 
-  scratch.give_back(start)
   table
 }
 
@@ -96,20 +153,15 @@ fn Tally.complete(self, at: Int, is_right: Bool, limbs: Size, above: [u64], edit
 // Hands the whole part's numbers down each join in turn, and adds up the patches' shares.
 inline fn Tally.descend(
   self,
-  top: [u64],
-  words_of: fn(Piece) -> Int,
+  take top: Counts,
   edit scratch: Scratch,
   edit shares: Counts,
-  step: fn(Int, [u64], edit [u64], edit [u64]),
+  step: fn(Int, edit Counts, edit Scratch) -> (Counts, Counts),
 ) {
-  var first = scratch.zeros(0)
-  first.extend(top)
-  @hand_to(@pieces.size - 1, first, edit scratch, edit shares)
+  @hand_to(@pieces.size - 1, top, edit scratch, edit shares)
   for at, join in reverse @joins {
-    above = scratch.waiting.pop() else panic("a join comes right after those under it")
-    var lefts = scratch.zeros(words_of(@pieces[join.left]))
-    var rights = scratch.zeros(words_of(@pieces[join.right]))
-    step(at, above, edit lefts, edit rights)
+    var above = scratch.waiting.pop() else panic("a join comes right after those under it")
+    var (lefts, rights) = step(at, edit above, edit scratch)
     scratch.give_back(above)
     if join.left > join.right { swap(edit lefts, edit rights) }
     @hand_to(min(join.left, join.right), lefts, edit scratch, edit shares)
@@ -118,21 +170,15 @@ inline fn Tally.descend(
 }
 
 // A join's numbers wait for its turn, and a patch's give its shares.
-fn Tally.hand_to(
-  self,
-  number: Int,
-  take ways: List<u64>,
-  edit scratch: Scratch,
-  edit shares: Counts,
-) {
+fn Tally.hand_to(self, number: Int, take ways: Counts, edit scratch: Scratch, edit shares: Counts) {
   size = @patch_sizes.get(number) else return scratch.waiting.push(ways)
 
   // One truffle is in the chosen cell, and the others can be anywhere else in the patch.
   Piece { first, states, limbs, .. } = @pieces[number]
-  var others = scratch.zeros(states * limbs)
-  binomial.fill_row(size - 1, Int(@spans[first].fewest) - 1, limbs, edit others)
-  columns = ways.size / (states * shares.limbs)
-  with_known(Widths { left: shares.limbs, right: limbs, product: shares.limbs }, known => {
+  var others = scratch.zeros(states, limbs)
+  binomial.fill_row(size - 1, Int(@spans[first].fewest) - 1, limbs, edit others.words)
+  columns = ways.words.size / (states * ways.limbs)
+  with_known(Widths { left: ways.limbs, right: limbs, product: shares.limbs }, known => {
     for state in 0..states {
       term = Term {
         left: state * columns,
@@ -142,7 +188,7 @@ fn Tally.hand_to(
         product: number * columns,
       }
 
-      counts.add_product(term, known, ways, others, edit shares.words)
+      counts.add_product(term, known, ways.words, others.words, edit shares.words)
     }
   })
 
@@ -150,14 +196,14 @@ fn Tally.hand_to(
   scratch.give_back(ways)
 }
 
-inline fn Scratch.zeros(edit self, size: Int) -> List<u64> {
-  if size > large_list { return List.filled(size, 0) }
-  var list = @spare.pop() else []
-  list.clear()
-  list.grow_to(size, 0)
-  list
+inline fn Scratch.zeros(edit self, size: Size, limbs: Size) -> Counts {
+  if size * limbs > large_list { return Counts.zeros(size, limbs) }
+  var words = @spare.pop() else []
+  words.clear()
+  words.grow_to(size * limbs, 0)
+  Counts { limbs, words }
 }
 
-inline fn Scratch.give_back(edit self, take list: List<u64>) {
-  if list.size <= large_list { @spare.push(list) }
+inline fn Scratch.give_back(edit self, take used: Counts) {
+  if used.words.size <= large_list { @spare.push(take used.words) }
 }

@@ -6,7 +6,7 @@ part shares
 
 import ./binomial
 import ./budget { Budget }
-import ./counts { Counts, Term, Widths, limbs_for }
+import ./counts { Counts, Term, WeightWidths, Widths, limbs_for }
 import ./parts { Part }
 import ./plan { Join }
 import ./sweep { Move, Sweep }
@@ -34,7 +34,7 @@ pub type Tally {
 // The lists that are only needed during a pass.
 pub type Scratch {
   numbers: List<u32> = [],
-  waiting: List<List<u64>> = [],
+  waiting: List<Counts> = [],
   spare: List<List<u64>> = [],
 }
 

@@ -18,6 +18,6 @@ test "layouts are counted by their number of truffles, and shared out by weight"
   wide_weights = nats(weights.map(n => u64(n))).map(weight => weight.shl(shift))
   limbs = limbs_for(shift + 8)
   given = Counts { limbs, words: wide_weights.flat_map(weight => weight.low_limbs(limbs)) }
-  expect tally.shares(given, edit scratch, edit budget).numbers()
+  expect tally.shares(given, limbs, edit scratch, edit budget).numbers()
     == nats(shares.map(n => u64(n))).map(share => share.shl(shift))
 }
