@@ -137,9 +137,14 @@ inline fn Sweep.join(edit self, sides: Join, words: Size, edit budget: Budget) {
   first = @firsts[@firsts.size - 1]
   @keys.grow_to((first + pairs) * words, 0)
   @slots.clear()
-  @slots.grow_to(1 << u64(pairs + pairs / 2 + 8).bit_width(), 0)
+  @slots.grow_to(slots_for(pairs), 0)
   @firsts.push(merge(edit @moves[start..], edit @keys, edit @slots, @masks[..words], words, first))
   @steps.push(Step { join: sides, start, end: @moves.size })
+}
+
+// Each collision is a wrong branch, so a table is kept nearly empty for as long as it fits a cache.
+inline fn slots_for(pairs: Size) -> Int {
+  1 << u64(max(pairs + pairs / 2, min(4 * pairs + 8, 1 << 16))).bit_width()
 }
 
 // Below this many pairs, it's quicker to try them all than to sort one side.
@@ -287,8 +292,7 @@ inline fn is_other(keys: [u64], words: Size, held: Int, state: Int) -> Bool {
 inline fn hash(words: Size, bits: Int, word_at: fn(Int) -> u64) -> Int {
   var mixed: u64 = 0
   for word in 0..words {
-    spread = (mixed ^ word_at(word)) *% 0x9e37_79b9_7f4a_7c15
-    mixed = (spread ^ spread >> 32) *% 0xd6e8_feb8_6659_fd93
+    mixed = (mixed ^ mixed >> 32 ^ word_at(word)) *% 0x9e37_79b9_7f4a_7c15
   }
 
   Int(mixed >> 1 >> (63 - bits))
