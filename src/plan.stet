@@ -67,9 +67,10 @@ fn affordable(part: Part, cost: F64, cost_per_patch: F64, most: Size) -> Size {
 // Returns how many times more states a clue makes, once a piece has this many of its cells. That's
 // less than its number of possible values, since clues that overlap tend to move together.
 inline fn spread(need: Int, size: Int, inside: Int) -> F64 {
-  values = min(need, inside) - max(0, need - (size - inside)) + 1
-  spreads.get(values) else damped(values)
+  spread_of(min(need, inside) - max(0, need - (size - inside)) + 1)
 }
+
+inline fn spread_of(values: Int) -> F64 { spreads.get(values) else damped(values) }
 
 fn damped(values: Int) -> F64 { F64(values).pow(0.7) }
 

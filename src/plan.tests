@@ -31,3 +31,15 @@ test "a tangle gets a tree, which takes each patch once" {
   expect joins.count(join => min(join.left, join.right) >= part.patch_count()) > 1
   expect_whole(joins, part.patch_count())
 }
+
+test "a tree looks up the same spreads that an order works out" {
+  part = tangle(0)
+  sizes = part.clue_sizes()
+  tree = Tree.of(part, sizes, Arms.of(part, sizes, List.filled_by(part.patch_count(), at => at)))
+  for clue, size in sizes {
+    for inside in 0..=size {
+      edge = Edge { clue: u32(clue), inside: u32(inside) }
+      expect tree.spread(edge) == spread(part.needs[clue], size, inside)
+    }
+  }
+}

@@ -16,12 +16,23 @@ type Tree {
   part: read Part,
   sizes: [Int],
   nodes: List<Node>,
-  inside: List<u32>,  // This is all zeros between calls.
+  slacks: List<u32>,   // This is each clue's truffles or its empty cells, whichever are fewer.
+  spreads: List<F64>,  // This is the spread for each slack.
+  inside: List<u32>,   // This is all zeros between calls.
   spare: Node = Node {},
 }
 
 fn Tree.of(part: Part, sizes: [Int], arms: Arms) -> Tree {
-  var tree = Tree { part, sizes, nodes: [], inside: List.filled(sizes.size, 0) }
+  slacks = List.filled_by(sizes.size, at => u32(min(part.needs[at], sizes[at] - part.needs[at])))
+  var tree = Tree {
+    part,
+    sizes,
+    nodes: [],
+    spreads: List.filled_by(Int(slacks.max() else 0) + 1, slack => spread_of(slack + 1)),
+    slacks,
+    inside: List.filled(sizes.size, 0),
+  }
+
   for patch, size in part.sizes {
     var leaf = Node {}, most = size
     for clue in part.clues_of.row(patch) {
@@ -52,29 +63,38 @@ fn Tree.add(edit self, left: Int, right: Int) -> Int {
   @nodes.size - 1
 }
 
+// It's 1 if the piece has none of the clue's cells, or all of them.
 inline fn Tree.spread(self, edge: Edge) -> F64 {
-  spread(@part.needs[edge.clue], @sizes[edge.clue], edge.inside)
+  @spreads[min(Int(min(@slacks[edge.clue], edge.inside)), @sizes[edge.clue] - edge.inside)]
 }
 
 fn Tree.join_in_spare(edit self, left: Int, right: Int) {
   var bound = 1.0, rarity = 1.0, finished = @nodes[left].finished + @nodes[right].finished
-  @spare.edges.clear()
-  for edge in @nodes[right].edges { @inside[edge.clue] = edge.inside }
-  for edge in @nodes[left].edges {
+  (lefts, rights) = (@nodes[left].edges[..], @nodes[right].edges[..])
+  var edges = @spare.edges.take(), count = 0
+  edges.grow_to(lefts.size + rights.size, Edge { clue: 0, inside: 0 })
+  for edge in rights { @inside[edge.clue] = edge.inside }
+
+  // Every edge is written, and only those that stay are kept. A branch would often be wrong.
+  for edge in lefts {
     inside = edge.inside + replace(edit @inside[edge.clue], 0)
-    if inside < @sizes[edge.clue] {
-      @spare.edges.push(Edge { ..edge, inside })
-    } else {
-      rarity *= @spread(edge)
-      finished += 1
-    }
+    is_finished = inside == @sizes[edge.clue]
+    edges[count] = Edge { ..edge, inside }
+    count += Int(not is_finished)
+    bound *= @spread(Edge { ..edge, inside })
+    rarity *= @spread(Edge { ..edge, inside: edge.inside * u32(is_finished) })
   }
 
-  for edge in @nodes[right].edges {
-    if replace(edit @inside[edge.clue], 0) != 0 { @spare.edges.push(edge) }
+  finished += lefts.size - count
+  for edge in rights {
+    rest = Edge { ..edge, inside: replace(edit @inside[edge.clue], 0) }
+    edges[count] = rest
+    count += Int(rest.inside != 0)
+    bound *= @spread(rest)
   }
 
-  for edge in @spare.edges { bound *= @spread(edge) }
+  edges.truncate(count)
+  @spare.edges = edges
   (@spare.join, @spare.finished) = (Join { left, right }, finished)
   (@spare.bound, @spare.rarity) = (bound, rarity)
   @spare.states = min(bound, @nodes[left].states * @nodes[right].states / rarity)
@@ -123,7 +143,8 @@ fn Tree.rarity_with_spare(edit self, other: Int) -> F64 {
   var rarity = 1.0
   for edge in @nodes[other].edges { @inside[edge.clue] = edge.inside }
   for edge in @spare.edges {
-    if edge.inside + @inside[edge.clue] == @sizes[edge.clue] { rarity *= @spread(edge) }
+    is_finished = edge.inside + @inside[edge.clue] == @sizes[edge.clue]
+    rarity *= @spread(Edge { ..edge, inside: edge.inside * u32(is_finished) })
   }
 
   for edge in @nodes[other].edges { @inside[edge.clue] = 0 }
