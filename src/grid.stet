@@ -22,6 +22,7 @@ pub type Grid {
   pub readonly ground_size: Int = 0,
   pub readonly found: Int = 0,  // This counts the truffles that are dug up or certain.
   steps: List<Int>,             // These lead from a cell to those that it smells, in rising order.
+  is_step: List<Bool>,          // For a wide scent, this marks the steps, starting from the first.
   clue_at: List<u32>,           // This is 0 where there's no clue.
   clues: List<Clue> = [Clue { cell: 0, need: 0, open: 0 }],
   groups: List<Group> = List.filled(first_patch, Group { nose: 0, next: 0 }),
@@ -33,6 +34,9 @@ pub type Grid {
   gathered: List<u32> = [],
   noses: List<Int>,
 }
+
+// Asking whether a clue smells a cell costs no more than trying this many steps.
+const steps_per_clue = 16
 
 pub fn Grid.of(board: Board) -> Grid fails Impossible {
   // An offset that's longer than the board never lands on it.
@@ -50,6 +54,7 @@ pub fn Grid.of(board: Board) -> Grid fails Impossible {
   var grid = Grid {
     clue_at: List.filled(layout.group_of.size, 0),
     noses: List.filled(steps.size, 0),
+    is_step: if steps.size >= 2 * steps_per_clue { marks(steps) } else { [] },
     chances: layout,
     steps,
   }
@@ -57,6 +62,12 @@ pub fn Grid.of(board: Board) -> Grid fails Impossible {
   if board.squares.is_empty() { return grid }
   if steps.size <= survey.max_scent { grid.read_in_rows(board) } else { grid.read_in_cells(board) }
   grid
+}
+
+fn marks(steps: [Int]) -> List<Bool> {
+  var is_step = List.filled(steps[steps.size - 1] - steps[0] + 1, false)
+  for step in steps { is_step[step - steps[0]] = true }
+  is_step
 }
 
 fn Grid.read_in_rows(edit self, board: Board) fails Impossible {
@@ -156,7 +167,7 @@ inline fn Grid.settle(edit self, index: Int, group: u32) fails Impossible {
 // Lists the clues that smell a cell at the start of `noses`, and returns how many there are. Cells
 // with the same clues get them in the same order.
 inline fn Grid.find_noses(edit self, index: Int) -> Int {
-  if @clues.size < @steps.size / 16 { return @search_clues(index) }
+  if @clues.size < @steps.size / steps_per_clue { return @search_clues(index) }
   var count = 0
   for step in @steps {
     @noses[count] = @clue_at[index - step]
@@ -170,8 +181,7 @@ inline fn Grid.find_noses(edit self, index: Int) -> Int {
 fn Grid.search_clues(edit self, index: Int) -> Int {
   var count = 0
   for number, clue in @clues {
-    if clue.open == 0 { continue }
-    if @steps.get(@steps.partition_point(step => step < index - clue.cell)) == index - clue.cell {
+    if clue.open > 0 and @is_step.get(index - clue.cell - @steps[0]) == true {
       @noses[count] = number
       count += 1
     }
