@@ -73,7 +73,16 @@ fn weigh_moves(
 ) {
   with_known_weights(widths, known => {
     for move in moves {
-      counts.add_weights(term_of(move, spans), known, left, right, weights, edit lefts, edit rights)
+      term = term_of(move, spans)
+      if term.right_size > 1 or spans[move.right].fewest > 0 {
+        counts.add_weights(term, known, left, right, weights, edit lefts, edit rights)
+        continue
+      }
+
+      // A state with no truffles adds nothing to any share, so only the left side needs weights.
+      back = Term { ..term, left: term.product, product: term.left }
+      sizes = Widths { left: known.weights, right: known.right, product: known.weights }
+      counts.add_product(back, sizes, weights, right, edit lefts)
     }
   })
 }
