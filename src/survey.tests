@@ -2,7 +2,7 @@ import ./scent { Scent }
 
 fn surveyed(row: Str) -> (List<u32>, List<(Int, Size)>) {
   board = Board.parse(row, 0, Scent.square(1))
-  var layout = Chances.new(board.width, 1, 1, 0), survey = Survey.of(board, layout)
+  var layout = Chances.new(board.width, board.height, 1, 0), survey = Survey.of(board, layout)
   survey.settle([-1, 1], 1, 1 + board.width)
   _ = survey.copy_groups(edit layout.group_of)
   (layout.group_of[1..][..board.width], survey.clues_left())
