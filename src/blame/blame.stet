@@ -2,10 +2,10 @@
 //
 // The engine rewrites clues and forgets why a cell was settled, which is what makes it fast. So a
 // report comes from going through the board's own clues again, in reading order.
-import /src/board { Board }
-import /src/budget { Budget }
+import ../board { Board }
+import ../budget { Budget }
 import ./clues { Clues }
-import /src/contradiction { Contradiction }
+import ../contradiction { Contradiction }
 import ./dead_end
 import ./regions
 

@@ -1,8 +1,8 @@
 // Reads a board's clues, and settles the cells that follow from one clue at a time. In a real game
 // that's most of them, and what's left falls into small parts.
-import /src/board { Board, Cell }
-import /src/contradiction { Contradiction }
-import /src/rows { Rows }
+import ../board { Board, Cell }
+import ../contradiction { Contradiction }
+import ../rows { Rows }
 
 // A settled cell keeps the clue that settled it, so that a contradiction can be traced back.
 pub type Status = dug | open | settled(has_truffle: Bool, clue: Int)

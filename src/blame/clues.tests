@@ -1,4 +1,4 @@
-import /src/scent { Scent }
+import ../scent { Scent }
 
 fn clues_in(drawing: Str) -> Clues { Clues.of(Board.parse(drawing, 0, Scent.square(1))) }
 

@@ -1,7 +1,7 @@
 // Sweeps a part one patch at a time, until no state is left that meets the clues so far.
-import /src/budget { Budget, OverBudget }
-import /src/order
-import /src/parts { Part }
+import ../budget { Budget, OverBudget }
+import ../order
+import ../parts { Part }
 import ./frontier { Step }
 import ./states { States }
 

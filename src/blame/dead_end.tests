@@ -1,5 +1,5 @@
-import /src/rows { Rows }
-import /src/samples { parts_in }
+import ../rows { Rows }
+import ../samples { parts_in }
 
 fn in_order(part: Part) -> List<Int>? {
   var budget = Budget.unlimited()

@@ -3,8 +3,8 @@
 // A clue is unfinished while some of its patches have been swept and some haven't. It then has a
 // bit field that holds how many truffles it still needs, with a guard bit above that's kept at 0.
 // The words of all the fields are a key. A clue finishes at 0, so its bits are ready for reuse.
-import /src/field { Field, allocate }
-import /src/parts { Part }
+import ../field { Field, allocate }
+import ../parts { Part }
 
 // What sweeping one patch does to one word of a key. Only the fields of the patch's clues change.
 pub data Masks {

@@ -1,5 +1,5 @@
 import random
-import /src/samples { parts_in }
+import ../samples { parts_in }
 
 test "a full word of fields acts as separate numbers would" (seed: Int) {
   var rng = random.new(seed)

@@ -1,7 +1,7 @@
 // Splits the unsettled clues into parts.
 import ./clues { Clues }
-import /src/parts { Part }
-import /src/rows { Rows }
+import ../parts { Part }
+import ../rows { Rows }
 
 // `board_clues` has each clue's number on the whole board. A patch's group is its row in
 // `cells_of`.

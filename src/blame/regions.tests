@@ -1,4 +1,4 @@
-import /src/samples { regions_in }
+import ../samples { regions_in }
 
 test "cells that the same clues smell form a patch" {
   found = regions_in(". 1 2 .\n. . . .")

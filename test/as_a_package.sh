@@ -1,0 +1,21 @@
+#!/bin/sh
+# Adds the package to a new program, as a user would. The other tests import it from inside its own
+# folder, where some imports work that a user's build would refuse.
+set -eu
+package=$(pwd)
+folder=$(mktemp -d)
+trap 'rm -rf "$folder"' EXIT
+stet new "$folder/game" tool empty
+cd "$folder/game"
+stet add "$package" games/truffles
+cat > src/main.stet <<'END'
+import games/truffles { Board, Scent, Tracker }
+
+fn main() {
+  var tracker = Tracker.new(Board.parse(". 1 3 . .\n. . . . .", 3, Scent.square(1)))
+  Console.print("{truffles.solve(tracker.board).layouts}")
+  Console.print("{tracker.refresh().certain_finds()}")
+}
+END
+stet run src/main.stet > printed
+printf '2\n[(3, 0), (3, 1)]\n' | diff - printed
