@@ -33,8 +33,8 @@ pub fn solve(puzzle: Board) -> Odds fails Contradiction {
 }
 
 // The same as `solve`, but it gives up and returns none after `max_work` units of work. A unit
-// takes a nanosecond or two, and up to a byte or two of memory. The same board and limit always
-// have the same outcome.
+// takes up to about three nanoseconds, and up to a byte or two of memory. The same board and limit
+// always have the same outcome.
 pub fn solve_within(puzzle: Board, max_work: Size) -> Odds? fails Contradiction {
   var budget = Budget { work: max_work }
   found = solver.odds_of(puzzle, edit budget) catch OverBudget(_) { return none }
