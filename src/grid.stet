@@ -29,6 +29,7 @@ pub type Grid {
   free_clues: List<u32> = [],
   free_groups: List<u32> = [],
   pending: List<u32> = [],  // These clues may be ready to settle their cells.
+  told: List<u32> = [],     // These clues have lost an open cell since the last dig began.
   seeds: List<Int> = [],    // Every loose cell is among these.
   dropped: List<u32> = [],
   gathered: List<u32> = [],
@@ -98,6 +99,7 @@ pub fn Grid.dig(edit self, cell: Cell, square: Square) {
 
   index = @chances.index_of(cell) catch _ { panic("the cell is on the board") }
   (group, dug) = (@chances.group_of[index], group_of(square))
+  @told.clear()
   if group >= ground {
     @settle(index, dug)
   } else if group & 1 == dug {
@@ -108,6 +110,12 @@ pub fn Grid.dig(edit self, cell: Cell, square: Square) {
 
   if square.clue() is some(clue) { @add_clue(index, clue) }
   @follow_clues()
+
+  // A simplified part is kept as several, which still share clues. A wrong dig may settle all of
+  // one in a way that only those clues together rule out, so the others have to be counted again.
+  while @told.pop() is some(number) {
+    if @clues[number].open > 0 { @loosen_around(@clues[number].cell) }
+  }
 }
 
 fn Grid.add_clue(edit self, cell: Int, smelled: Size) fails Impossible {
@@ -129,8 +137,12 @@ fn Grid.add_clue(edit self, cell: Int, smelled: Size) fails Impossible {
   @clues.grow_to(number + 1, @clues[0])
   @clues[number] = Clue { cell, need, open }
   @clue_at[cell] = number
+  @loosen_around(cell)
+}
+
+inline fn Grid.loosen_around(edit self, nose: Int) {
   for at in 0..@steps.size {
-    index = cell + @steps[at]
+    index = nose + @steps[at]
     group = @chances.group_of[index]
     if group == ground {
       @ground_size -= 1
@@ -201,6 +213,8 @@ fn Grid.tell_clues(edit self, index: Int, truffles: Int) fails Impossible {
       @free_clues.push(number)
     } else if clue.need == 0 or clue.need == clue.open {
       @pending.push(number)
+    } else {
+      @told.push(number)
     }
   }
 }

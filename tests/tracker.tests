@@ -1,7 +1,7 @@
 // Compares a tracker with solving from the start, which the other tests compare with plain
 // versions.
 import random { Rng }
-import truffles { Board, Cell, Scent, Tracker }
+import truffles { Board, Cell, Scent, Square, Tracker }
 import ./games { Game }
 import ./plain { cells_of }
 
@@ -52,6 +52,117 @@ test "digs that are wrong, repeated, changed or undone" (seed: Int) {
 
     tracker.set(cell, if rng.chance(0.1) { :covered } else { game.square_at(cell, true) })
     expect_same(edit tracker)
+  }
+}
+
+// These have enough clues for parts to be simplified, planned as trees and weighed in 126 bits.
+fn large_game(edit rng: Rng) -> Game {
+  (width, height, scent, digs) = match rng.below(4) {
+    0 => (30, 16, Scent.square(1), rng.between(100, 200))
+    1 => (30, 16, Scent.knight(), rng.between(100, 180))
+    2 => (20, 12, Scent.diamond(2), rng.between(70, 110))
+    else => (16, 7, Scent.square(2), rng.between(30, 50))
+  }
+
+  var game = Game.new(width, height, 0.2 + 0.1 * rng.float(), scent, edit rng)
+  game.dig(digs, 1.0, edit rng)
+  game
+}
+
+// Returns the cells around one that's still in doubt, or around any cell if none is.
+fn huddle(edit tracker: Tracker, edit rng: Rng) -> List<Cell> {
+  cells = cells_of(tracker.board)
+  chances = tracker.refresh()
+  unsure = cells.filter(cell => 0.0 < chances.chance(cell) < 1.0)
+  middle = rng.choice(unsure) else cells[rng.below(cells.size)]
+  cells.filter(cell => (cell.x - middle.x).abs() <= 1 and (cell.y - middle.y).abs() <= 1)
+}
+
+fn any_square(game: Game, cell: Cell, edit rng: Rng) -> Square {
+  clue: Size? = if rng.chance(0.5) { rng.below(5) } else { none }
+  match rng.below(8) {
+    0 => :covered
+    1 | 2 => :empty(clue)
+    3 => :truffle(clue)
+    else => game.square_at(cell, rng.chance(0.7))
+  }
+}
+
+test "on a large board, runs of digs that are wrong, changed or undone" (seed: Int) {
+  set_time_limit(120s)
+  var rng = random.new(seed), game = large_game(edit rng), tracker = Tracker.new(game.board)
+  for _ in 0..6 {
+    cells = rng.sample(huddle(edit tracker, edit rng), rng.between(1, 4))
+    for cell in cells { tracker.set(cell, any_square(game, cell, edit rng)) }
+    expect_same(edit tracker)
+    for cell in cells {
+      tracker.set(cell, if rng.chance(0.3) { :covered } else { game.square_at(cell, true) })
+    }
+
+    expect_same(edit tracker)
+  }
+}
+
+// No one clue need object to these, so the tracker has to notice by counting again.
+test "on a large board, guesses at all the cells that have some one chance" (seed: Int) {
+  set_time_limit(120s)
+  var rng = random.new(seed), game = large_game(edit rng), start = Tracker.new(game.board)
+  chances = copy start.refresh()
+  unsure = cells_of(game.board).filter(cell => 0.0 < chances.chance(cell) < 1.0)
+  for chosen in rng.sample(unsure, min(unsure.size, 12)) {
+    var tracker = copy start
+    for cell in unsure {
+      is_near = (cell.x - chosen.x).abs() <= 4 and (cell.y - chosen.y).abs() <= 4
+      if is_near and chances.chance(cell) == chances.chance(chosen) {
+        tracker.set(cell, if rng.chance(0.4) { :truffle(none) } else { :empty(none) })
+      }
+    }
+
+    expect_same(edit tracker)
+  }
+}
+
+test "a refresh may give up at any stage, and leaves nothing behind" (seed: Int) {
+  set_time_limit(120s)
+  var rng = random.new(seed), game = large_game(edit rng), tracker = Tracker.new(game.board)
+  for _ in 0..8 {
+    cells = huddle(edit tracker, edit rng).filter(cell => tracker.board.get(cell) is :covered)
+    for cell in rng.sample(cells, min(cells.size, rng.between(1, 2))) {
+      tracker.set(cell, game.square_at(cell, true))
+      _ = tracker.refresh_within(rng.below(1 << rng.between(6, 20)))
+    }
+
+    expect_same(edit tracker)
+  }
+}
+
+test "wrong digs that use up one piece of a simplified part" {
+  // The clues leave one truffle for (3, 0) and (4, 0), though no one of them says so.
+  var tracker = Tracker.new(Board.parse(". . . . .\n5 . 6 4 2\n. . . 4 2", 6, Scent.square(2)))
+  expect_same(edit tracker)
+  is_truffle = each(false, true)
+  for x in [3, 4] {
+    tracker.set(Cell { x, y: 0 }, if is_truffle { :truffle(none) } else { :empty(none) })
+  }
+
+  expect tracker.refresh() fails :clues(_)
+  expect_same(edit tracker)
+}
+
+test "among crowded clues, each pair of guesses at even odds" (seed: Int) {
+  set_time_limit(120s)
+  var rng = random.new(seed), game = Game.new(rng.between(5, 6), 3, 0.4, Scent.square(2), edit rng)
+  game.dig(rng.between(4, 6), 1.0, edit rng)
+  var start = Tracker.new(game.board)
+  chances = copy start.refresh()
+  even = cells_of(game.board).filter(cell => chances.chance(cell) == 0.5)
+  for at, first in even {
+    for second in even[..at] {
+      var tracker = copy start
+      guess: Square = if rng.chance(0.5) { :truffle(none) } else { :empty(none) }
+      for cell in [first, second] { tracker.set(cell, guess) }
+      expect_same(edit tracker)
+    }
   }
 }
 
