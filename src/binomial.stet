@@ -1,10 +1,50 @@
 // The ways to choose k of n cells, written C(n, k).
-import big { Nat }
+import big { Nat, power }
 import ./counts { Counts }
 import ./wide
 
+// C(n, k), by Pascal's rule.
+spec fn choose(n: Int, k: Int) -> Int {
+  claim result >= 0
+
+  if k < 0 { return 0 }
+  if n <= 0 or k == 0 { Int(k == 0) } else { choose(n - 1, k - 1) + choose(n - 1, k) }
+}
+
 // Returns enough bits for C(n, k), for any k up to `most`.
-pub inline fn bits_for(n: Size, most: Size) -> Int { min(n, most * u64(n).bit_width()) + 1 }
+pub inline fn bits_for(n: Size, most: Size) -> Int {
+  claim every k in 0..=most { choose(n, k) < power(2, result) }
+
+  proof counts.below_its_width(u64(n))
+  prove every k in 0..=most { choose(n, k) <= power(2, min(n, most * u64(n).bit_width())) } by {
+    at_most_all_subsets(n, k)
+    at_most_all_sequences(n, k, u64(n).bit_width())
+    big.power_of_two_is_monotonic(k * u64(n).bit_width(), most * u64(n).bit_width())
+  }
+
+  min(n, most * u64(n).bit_width()) + 1
+}
+
+proof fn at_most_all_subsets(n: Int, k: Int) {
+  claim choose(n, k) <= power(2, n)
+
+  if n > 0 {
+    at_most_all_subsets(n - 1, k - 1)
+    at_most_all_subsets(n - 1, k)
+  }
+}
+
+proof fn at_most_all_sequences(n: Int, k: Int, bits: Int) {
+  require 0 <= n <= power(2, bits), 0 <= k, 0 <= bits
+  claim k == 0 or choose(n, k) <= n * power(2, (k - 1) * bits)
+  claim choose(n, k) <= power(2, k * bits)
+
+  if n > 0 and k > 0 {
+    at_most_all_sequences(n - 1, k - 1, bits)
+    at_most_all_sequences(n - 1, k, bits)
+    big.exponents_add(2, bits, (k - 1) * bits)
+  }
+}
 
 // Fills the row, which starts as zeros, with C(n, first), C(n, first + 1) and so on. Any that are
 // past an end of Pascal's triangle stay 0.

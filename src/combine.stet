@@ -6,7 +6,7 @@
 import big { Nat }
 import ./binomial { Product }
 import ./budget { Budget }
-import ./counts { Counts, limbs_for }
+import ./counts { Counts, limbs_for_sum }
 import ./wide
 
 // The ways to fill the ground, if the parts have j of the spare truffles, are `factor` times
@@ -90,7 +90,7 @@ fn sum_bits(numbers: Counts) -> Int { numbers.bits() + u64(numbers.size() - 1).b
 
 // No number outgrows its limbs, so the whole list can be scaled as one long number.
 fn times(take product: Counts, factor: Counts, edit budget: Budget) -> Counts {
-  limbs = limbs_for(product.bits() + sum_bits(factor))
+  limbs = limbs_for_sum(factor.size(), product.bits(), factor.bits())
   roomy = if limbs == product.limbs { product } else { product.resized(limbs) }
   budget.spend(roomy.words.size * factor.words.size)
   var next = Counts.zeros(roomy.size() + factor.size() - 1, roomy.limbs)
@@ -143,7 +143,7 @@ fn divide(product: Counts, divisor: Counts) -> Counts {
 
 fn multiply(a: Counts, b: Counts, edit budget: Budget) -> Counts {
   budget.spend(a.words.size * b.words.size)
-  limbs = limbs_for(a.bits() + b.bits() + u64(min(a.size(), b.size())).bit_width())
+  limbs = limbs_for_sum(min(a.size(), b.size()), a.bits(), b.bits())
   var product = Counts.zeros(a.size() + b.size() - 1, limbs)
   for i in 0..a.size() {
     for j in 0..b.size() { wide.add_product(edit product.at(i + j), a.at(i), b.at(j)) }
@@ -185,7 +185,7 @@ pub fn weigh(take parts: List<Counts>, ground: Ground, edit budget: Budget) -> W
 
 // A node's weight for k truffles adds up its parent's weights over all its sibling's layouts.
 fn hand_down(parent: Counts, sibling: Counts, edit budget: Budget) -> Counts {
-  limbs = limbs_for(parent.bits() + sibling.bits() + u64(sibling.size()).bit_width())
+  limbs = limbs_for_sum(sibling.size(), parent.bits(), sibling.bits())
   var weights = Counts.zeros(parent.size() - sibling.size() + 1, limbs)
   budget.spend(weights.size() * parent.limbs * sibling.words.size)
   for k in 0..weights.size() {

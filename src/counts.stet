@@ -1,7 +1,9 @@
 // A list of wide integers that all have the same number of limbs, stored end to end. They're
 // usually counts of layouts, listed by their number of truffles, and so are a polynomial's
 // coefficients.
-import big { Nat }
+part proofs/counts
+
+import big { Nat, limbs_value, place_value, power }
 import ./wide { add_low_product }
 
 pub data Counts { limbs: Size, words: List<u64> } where limbs >= 1
@@ -34,20 +36,109 @@ pub fn Counts.resized(self, limbs: Size) -> Counts {
 
 // Returns how many bits the largest number has.
 pub inline fn widest(words: [u64], limbs: Size) -> Int {
+  claim result >= 0 and all_below(words, limbs, result)
+
   for limb in reverse 0..limbs {
-    var merged: u64 = 0, at = limb
-    while at < words.size {
-      merged |= words[at]
-      at += limbs
+    invariant every at, word in words {
+      if limbs > 0 and at % limbs >= limb { word == 0 }
     }
 
-    if merged != 0 { return 64 * limb + merged.bit_width() }
+    merged = merge(words, limb, limbs)
+    if merged != 0 {
+      proof below_its_width(merged)
+      proof all_below_top(words, limbs, limb, merged.bit_width())
+      return 64 * limb + merged.bit_width()
+    }
   }
 
+  prove if limbs > 0 { all_below(words, limbs, 0) } by { all_below_top(words, limbs, 0, 0) }
   0
 }
 
-pub inline fn limbs_for(bits: Int) -> Size { max(1, (bits + 63) >> 6) }
+// Returns the bits that any of the numbers has in this limb.
+inline fn merge(words: [u64], limb: Size, limbs: Size) -> u64 {
+  proved require limb < limbs
+  claim every at, word in words {
+    if at % limbs == limb { word <= result }
+  }
+
+  var merged: u64 = 0, at: Int = limb
+  while at < words.size {
+    invariant at >= 0 and at % limbs == limb
+    invariant every done, word in words {
+      if done < at and done % limbs == limb { word <= merged }
+    }
+
+    prove every between in at + 1..at + limbs { between % limbs != limb } by {
+      same_limb(at, between, limbs)
+    }
+
+    merged |= words[at]
+    at += limbs
+  }
+
+  merged
+}
+
+// Says that each of the numbers fits in this many bits.
+pub spec fn all_below(words: [u64], limbs: Int, bits: Int) -> Bool {
+  limbs <= 0 or every at in 0..words.size / limbs { number_at(words, limbs, at) < power(2, bits) }
+}
+
+pub spec fn number_at(words: [u64], limbs: Int, at: Int) -> Int {
+  claim result >= 0
+
+  start = at * limbs
+  if 0 <= start <= start + limbs <= words.size {
+    limbs_value(words[start..start + limbs])
+  } else {
+    0
+  }
+}
+
+pub inline fn limbs_for(bits: Int) -> Size {
+  claim result >= 1 and power(2, bits) <= place_value(2 * result)
+
+  limbs = max(1, (bits + 63) >> 6)
+  proof big.power_of_two_is_monotonic(bits, 64 * limbs)
+  proof big.limb_place_value(limbs)
+  limbs
+}
+
+// Returns enough limbs for a sum of this many products, whose factors have this many bits.
+pub inline fn limbs_for_sum(products: Int, left_bits: Int, right_bits: Int) -> Size {
+  claim result >= 1
+  claim if left_bits >= 0 and right_bits >= 0 {
+    products * power(2, left_bits) * power(2, right_bits) <= place_value(2 * result)
+  }
+
+  carry_bits = u64(products - 1).bit_width()
+  proof below_its_width(u64(products - 1))
+  prove if left_bits >= 0 and right_bits >= 0 {
+    products * power(2, left_bits) * power(2, right_bits)
+      <= power(2, left_bits + right_bits + carry_bits)
+  } by {
+    big.exponents_add(2, left_bits, right_bits)
+    big.exponents_add(2, left_bits + right_bits, carry_bits)
+  }
+
+  limbs_for(left_bits + right_bits + carry_bits)
+}
+
+// Nothing is lost from a sum of products that has the limbs that `limbs_for_sum` gives it.
+pub proof fn sums_fit(pairs: [(Int, Int)], products: Size, left_bits: Size, right_bits: Size) {
+  require 1 <= pairs.size <= products
+  require every (left, right) in pairs {
+    0 <= left < power(2, left_bits) and 0 <= right < power(2, right_bits)
+  }
+
+  claim pairs.sum(((left, right)) => left * right)
+    < place_value(2 * limbs_for_sum(products, left_bits, right_bits))
+
+  limit = power(2, left_bits) * power(2, right_bits)
+  prove every (left, right) in pairs { left * right <= limit - 1 }
+  prove pairs.sum(((left, right)) => left * right) <= pairs.size * (limit - 1)
+}
 
 // Two polynomials and their product: how many limbs their numbers have, and where they lie.
 pub data Widths { left: Size, right: Size, product: Size }

@@ -37,8 +37,8 @@ fn Tally.weigh(
   widths = WeightWidths {
     left: left.limbs,
     right: right.limbs,
-    weights: max(above.limbs, min(most_limbs, limbs_for(bits + right.sum_bits()))),
-    right_weights: max(above.limbs, min(most_limbs, limbs_for(bits + left.sum_bits()))),
+    weights: max(above.limbs, min(most_limbs, limbs_for_sum(right.size, bits, right.bits))),
+    right_weights: max(above.limbs, min(most_limbs, limbs_for_sum(left.size, bits, left.bits))),
   }
 
   if widths.weights > above.limbs { above = above.resized(widths.weights) }
@@ -57,9 +57,6 @@ fn Tally.weigh(
 
   (lefts, rights)
 }
-
-// Returns enough bits for the sum of all the piece's counts.
-inline fn Piece.sum_bits(self) -> Int { @bits + u64(@size - 1).bit_width() }
 
 fn weigh_moves(
   moves: [Move],

@@ -6,7 +6,7 @@ part shares
 
 import ./binomial
 import ./budget { Budget }
-import ./counts { Counts, Term, WeightWidths, Widths, limbs_for }
+import ./counts { Counts, Term, WeightWidths, Widths, limbs_for, limbs_for_sum }
 import ./parts { Part }
 import ./plan { Join }
 import ./sweep { Move, Sweep }
@@ -131,7 +131,7 @@ fn Tally.count_join(edit self, at: Int, edit budget: Budget) {
   // One side's count and the sum that it goes to decide the other's, so no sum has more products
   // than either side has counts.
   (left, right) = (@pieces[join.left], @pieces[join.right])
-  piece.limbs = limbs_for(left.bits + right.bits + u64(min(left.size, right.size) - 1).bit_width())
+  piece.limbs = limbs_for_sum(min(left.size, right.size), left.bits, right.bits)
   budget.spend(12 * moves.size + 8 * piece.size * piece.limbs + work * piece.limbs)
   var product = @words[number].take()
   product.clear()
