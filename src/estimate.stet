@@ -11,6 +11,7 @@ import ./chances
 import ./convolve { Convolver }
 import ./counted { Counted }
 import ./fixed { Divisor, Fixed, one }
+import ./posterior { Posterior }
 import ./tilt { Tilt }
 
 // The tilted layouts of the parts under a node, for `first` spare truffles and up. A node with no
@@ -35,6 +36,7 @@ pub type Estimator {
   weights: List<Fixed> = [],  // This is a stack, with a run for each level.
   spare: List<Fixed> = [],
   scratch: List<u64> = [],
+  posterior: Posterior = Posterior.new(),
   convolver: Convolver = Convolver.new(),
   expected: i128 = 0,  // This adds up the parts' mean spare truffles, in units of 2^-62.
 }

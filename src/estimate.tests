@@ -2,6 +2,7 @@ import big { Nat }
 import random
 import ./combine { Ground }
 import ./counted { Counter }
+import ./counts { Counts }
 import ./rounding { round }
 import ./samples { counted_in }
 
@@ -63,5 +64,58 @@ test "many parts are accepted, even if the first tilt is far off or they change"
     demand = demand_of(parts, ground, spare)
     expect estimator.chances(parts, demand) == exact_chances(parts, demand)
     expect estimator.nodes[1].values.size <= demand.most
+  }
+}
+
+// A part with one cell, which is empty in `empty` of its layouts and has a truffle in `full`.
+fn lopsided(group: Int, empty: u64, full: u64) -> Counted {
+  Counted {
+    groups: [u32(group)],
+    patches: [counted.Patch { number: 0, size: 1 }],
+    layouts: Counts { limbs: 1, words: [empty, full] },
+    shares: Counts { limbs: 1, words: [0, full] },
+    given: [0, Divisor.of([full]).fraction([full])],
+  }
+}
+
+// The floats near a long shot are so close together that what's dropped can change which is
+// nearest.
+test "a long shot that's accepted is exact, in a part or in the ground" (seed: Int) {
+  var rng = random.new(seed)
+  is_in_ground = each(false, true)
+  for bits in 30..62 {
+    parts = List.filled_by(rng.between(2, 5), at => {
+      (few, many) = (u64(rng.between(1, 9)), rng.next() >> (64 - bits) | 1)
+      group = chances.first_patch + at
+      if is_in_ground { lopsided(group, few, many) } else { lopsided(group, many, few) }
+    })
+
+    demand = demand_of(parts, 10, parts.size)
+    var estimator = Estimator.new()
+    found = estimator.chances(parts, demand)
+    if bits == 30 or found is not none { expect found == exact_chances(parts, demand) }
+  }
+}
+
+// The proof of the error bound takes this as given. The last part's shares are the ones still held.
+test "no total's share is above its exact value" (seed: Int) {
+  set_time_limit(120s)
+  var rng = random.new(seed), estimator = Estimator.new(), budget = Budget.unlimited()
+  var parts = some_parts(rng.between(1, 50), edit rng).filter(part => part.leeway() > 0)
+  for group in 1990..rng.between(1991, 1995) {
+    parts.push(lopsided(group, rng.next() >> rng.below(64) | 1, rng.next() >> rng.below(64) | 1))
+  }
+
+  rng.shuffle(edit parts)
+  var demand = demand_of(parts, rng.below(300), 0)
+  demand.spare = rng.between(0, demand.ground + demand.most)
+  _ = estimator.chances(parts, demand) else return
+  ground = Ground.of(demand.ground, demand.spare, demand.most) else panic("the total fits")
+  weighed = combine.weigh(parts.map(part => part.layouts), ground, edit budget)
+  weights = weighed.weights[parts.size - 1].numbers()
+  for k, layouts in parts[parts.size - 1].layouts.numbers() {
+    share = big.Integer.from_i128(estimator.posterior.shares[k])
+    expect not share.negative
+    expect share.magnitude.mul(weighed.whole).compare(layouts.mul(weights[k]).shl(126)) <= 0
   }
 }

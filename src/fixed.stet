@@ -14,13 +14,37 @@ pub const product_error: Fixed = 12
 // `Divisor.fraction` is less than this far below the exact value.
 pub const fraction_error: Fixed = 256
 
+pub spec fn is_fraction(value: Fixed) -> Bool { 0 <= value <= one }
+
 // A guarded multiplication of 128 bits would be a call.
 inline fn twice(value: Fixed) -> Fixed { value + value }
 
 // Returns a quarter of the product, from the three largest of its four pairs of words.
 inline fn quarter_product(a: Fixed, b: Fixed) -> Fixed {
+  claim if is_fraction(a) and is_fraction(b) {
+    0 <= 4 * result * one <= a * b < (4 * result + product_error) * one
+  }
+
   (a_high, b_high) = (u64.wrap(a >> 64), u64.wrap(b >> 64))
-  i128(a_high) *% b_high +% a_high.mul_high(u64.wrap(b)) +% b_high.mul_high(u64.wrap(a))
+  (a_low, b_low) = (u64.wrap(a), u64.wrap(b))
+  prove if is_fraction(a) { a == a_high * (1 << 64) + a_low and a_high <= 1 << 62 }
+  prove if is_fraction(b) { b == b_high * (1 << 64) + b_low and b_high <= 1 << 62 }
+  prove if is_fraction(a) and is_fraction(b) {
+    a * b
+      == a_high * b_high * (1 << 128)
+        + (a_high * b_low + b_high * a_low) * (1 << 64)
+        + a_low * b_low
+  }
+
+  prove 0 <= a_low * b_low < 1 << 128
+  prove if is_fraction(a) and is_fraction(b) { 0 <= a_high * b_high <= 1 << 124 }
+  prove if is_fraction(a) and is_fraction(b) { i128(a_high) *% b_high == a_high * b_high }
+  top = i128(a_high) *% b_high
+  (left, right) = (a_high.mul_high(b_low), b_high.mul_high(a_low))
+  prove left * (1 << 64) <= a_high * b_low < (left + 1) * (1 << 64)
+  prove right * (1 << 64) <= b_high * a_low < (right + 1) * (1 << 64)
+  prove if 0 <= top <= 1 << 124 { top +% left +% right == top + left + right }
+  top +% left +% right
 }
 
 pub inline fn product(a: Fixed, b: Fixed) -> Fixed { twice(twice(quarter_product(a, b))) }
@@ -28,10 +52,29 @@ pub inline fn product(a: Fixed, b: Fixed) -> Fixed { twice(twice(quarter_product
 // Returns the sum of the products, which must be less than 2.
 pub inline fn dot(a: [Fixed], b: [Fixed]) -> Fixed {
   require a.size == b.size
+  spec are_fractions = every at in 0..a.size { is_fraction(a[at]) and is_fraction(b[at]) }
+  claim if are_fractions {
+    result * one <= exact_dot(a, b, a.size) <= (result + product_error * a.size) * one
+  }
 
   var sum: Fixed = 0
-  for at in 0..a.size { sum += quarter_product(a[at], b[at]) }
+  for at in 0..a.size {
+    invariant if are_fractions {
+      4 * sum * one <= exact_dot(a, b, at) <= (4 * sum + product_error * at) * one
+    }
+
+    sum += quarter_product(a[at], b[at])
+  }
+
   twice(twice(sum))
+}
+
+pub spec fn exact_dot(a: [Fixed], b: [Fixed], size: Int) -> Int {
+  if 0 < size <= min(a.size, b.size) {
+    exact_dot(a, b, size - 1) + a[size - 1] * b[size - 1]
+  } else {
+    0
+  }
 }
 
 // Multiplies by a ratio that's no more than 1, and is less than a unit too low.
@@ -78,6 +121,9 @@ inline fn scaled_down(number: [u64], bits: Int) -> Fixed {
 // they don't agree, or if they're too near 0 or 1 to tell a long shot from a certainty.
 pub inline fn nearest_float(low: Fixed, error: Fixed) -> F64? {
   claim if result is some(nearest) { 0.0 < nearest < 1.0 }
+  claim if result is some(nearest) and error >= 0 {
+    halfway_above(nearest.bits() - 1) < low and low + error < halfway_above(nearest.bits())
+  }
 
   // Starting one lower means that a value that's halfway between two floats is never accepted.
   below = low - 1
@@ -85,12 +131,71 @@ pub inline fn nearest_float(low: Fixed, error: Fixed) -> F64? {
 
   // A float has 53 bits, and the one after those says which way to round.
   shift = u64(below >> 64).leading_zeros() - 1
-  mantissa = ((top_word(below, shift) >> 9) + 1) >> 1
-  if ((top_word(low + error, shift) >> 9) + 1) >> 1 != mantissa { return none }
-  nearest = F64.from_bits((u64(1022 - shift) << 52) + mantissa)
+  prove 0 <= shift <= 62 and 1 << 62 <= below >> (64 - shift) < 1 << 63 by bits
+  prove if error >= 0 { (low + error) >> (64 - shift) < 1 << 64 } by bits
+  mantissa = mantissa_of(below, shift)
+  if mantissa_of(low + error, shift) != mantissa { return none }
+  bits = (u64(1022 - shift) << 52) + mantissa
+  nearest = F64.from_bits(bits)
+  prove if 0.0 < nearest < 1.0 { nearest.bits() == bits }
+  prove (1 << 53) * (1 << (73 - shift)) <= below by { cases shift }
+  proof neighbors_of(bits, shift, mantissa)
   if 0.0 < nearest < 1.0 { nearest } else { none }
 }
 
+// The value that's halfway from the float with these bits to the next one up. A float's low 52 bits
+// follow a leading 1, and the rest are its exponent plus 1023.
+pub spec fn halfway_above(bits: Int) -> Int {
+  (exponent, significand) = (bits / (1 << 52) - 1023, (1 << 52) + bits % (1 << 52))
+  (2 * significand + 1) << max(0, 126 + exponent - 53)
+}
+
+proof fn neighbors_of(bits: Int, shift: Int, mantissa: Int) {
+  require 0 <= shift <= 62,
+    1 << 52 <= mantissa <= 1 << 53,
+    bits == (1022 - shift) * (1 << 52) + mantissa
+  claim halfway_above(bits - 1) <= max(2 * mantissa - 1, 1 << 53) * (1 << (73 - shift)) by {
+    cases shift
+  }
+
+  claim (2 * mantissa + 1) * (1 << (73 - shift)) <= halfway_above(bits) by { cases shift }
+}
+
+inline fn mantissa_of(value: Fixed, shift: Int) -> u64 {
+  spec fits = 0 <= shift <= 62 and value >= 0 and value >> (64 - shift) < 1 << 64
+  claim if fits { result == ((value >> (64 - shift)) / 512 + 1) / 2 }
+  claim if fits {
+    (2 * result - 1) * (1 << (73 - shift)) <= value < (2 * result + 1) * (1 << (73 - shift))
+  } by {
+    cases shift
+  }
+
+  ((top_word(value, shift) >> 9) + 1) >> 1
+}
+
 inline fn top_word(value: Fixed, shift: Int) -> u64 {
-  u64.wrap(value >> 64) <<% shift | u64.wrap(value) >> 1 >> (63 - shift)
+  spec fits = 0 <= shift < 64 and value >= 0 and value >> (64 - shift) < 1 << 64
+  claim if fits { result == value >> (64 - shift) }
+
+  (high, low) = (u64.wrap(value >> 64), u64.wrap(value))
+  prove if fits { value == high * (1 << 64) + low }
+  prove if fits {
+    value >> (64 - shift) == (high << shift) + (low >> 1 >> (63 - shift))
+  } by {
+    cases shift
+  }
+
+  prove if fits {
+    (high <<% shift | low >> 1 >> (63 - shift)) == value >> (64 - shift)
+  } by {
+    joins_words(high, low, shift)
+  }
+
+  high <<% shift | low >> 1 >> (63 - shift)
+}
+
+proof fn joins_words(high: u64, low: u64, shift: Int) {
+  require 0 <= shift < 64, high << shift < 1 << 64
+  claim (high <<% shift | low >> 1 >> (63 - shift))
+    == (high << shift) + (low >> 1 >> (63 - shift)) by bits
 }

@@ -14,19 +14,17 @@ fn Estimator.share_out(
   lost = one - values.sum() + demand.most + fixed.product_error * values.size
   whole = Divisor.of_fixed(fixed.dot(values, @weights) + lost)
 
-  missing = posterior(values, @weights, whole, edit @spare)
-  if missing >= 1 << 64 { return false }
-  expected = mean(@spare, first)
+  @posterior.find(values, @weights, whole)
+  if @posterior.missing >= 1 << 64 { return false }
+  expected = @posterior.mean(first)
   if demand.ground > 0 {
     cells = Divisor.of([u64(demand.ground)])
-    var chance: Fixed = 0
-    for at, share in @spare {
-      if share == 0 { continue }
-      chance += fixed.product(share, cells.fraction([u64(demand.spare - first - at)]))
+    @spare.clear()
+    for at, share in @posterior.shares {
+      @spare.push(if share == 0 { 0 } else { cells.fraction([u64(demand.spare - first - at)]) })
     }
 
-    chance_of[chances.ground] =
-      fixed.nearest_float(chance, missing + error_of(values.size)) else return false
+    chance_of[chances.ground] = @posterior.chance(@spare) else return false
   }
 
   @expected = 0
@@ -40,28 +38,6 @@ fn Estimator.share_out(
 
   true
 }
-
-// Finds the chance of each total, and returns how much they're too low by, all together.
-fn posterior(values: [Fixed], weights: [Fixed], whole: Divisor, edit shares: List<Fixed>) -> Fixed {
-  var missing = one
-  shares.clear()
-  for at, value in values {
-    share = whole.fraction_of_fixed(fixed.product(value, weights[at]))
-    shares.push(share)
-    missing -= share
-  }
-
-  missing
-}
-
-inline fn mean(shares: [Fixed], first: Int) -> i128 {
-  var sum: i128 = 0
-  for at, share in shares { sum += i128(Int(share >> 64)) * (first + at) }
-  sum
-}
-
-// Returns how much lower a sum of this many chances times fractions is for being rounded.
-inline fn error_of(terms: Int) -> Fixed { fixed.fraction_error + fixed.product_error * terms }
 
 // The node's weights are on the stack, from `top`. A child's weight for k truffles adds up those
 // over all its sibling's layouts.
@@ -80,9 +56,9 @@ fn Estimator.hand_down(
   if height == 0 {
     part = parts[at - @nodes.size / 2]
     budget.spend(part.given.size)
-    missing = posterior(@nodes[at].values, @weights[top..], whole, edit @spare)
-    @expected += mean(@spare, 0)
-    return set_chances(part, @spare, missing + error_of(@spare.size), edit chance_of)
+    @posterior.find(@nodes[at].values, @weights[top..], whole)
+    @expected += @posterior.mean(0)
+    return set_chances(part, @posterior, edit chance_of)
   }
 
   end = @weights.size
@@ -113,10 +89,9 @@ fn Estimator.hand_down(
   true
 }
 
-fn set_chances(part: Counted, shares: [Fixed], error: Fixed, edit chance_of: [F64]) -> Bool {
+fn set_chances(part: Counted, totals: Posterior, edit chance_of: [F64]) -> Bool {
   for patch, group in part.groups {
-    chance = fixed.dot(shares, part.given.chunk(patch, shares.size))
-    chance_of[group] = fixed.nearest_float(chance, error) else return false
+    chance_of[group] = totals.chance(part.given.chunk(patch, totals.shares.size)) else return false
   }
 
   true
