@@ -28,6 +28,8 @@ pub type Contradiction = contradiction.Contradiction
 // Counts the layouts that fit the board. If none does, it fails with a report of why. A very
 // tangled board can need more time and memory than there is, so see `solve_within` too.
 pub fn solve(puzzle: Board) -> Odds fails Contradiction {
+  claim if succeeds { result.is_for(puzzle) }
+
   solve_within(puzzle, Budget.unlimited().work)
     else panic("no run lasts long enough to use that up")
 }
@@ -36,6 +38,8 @@ pub fn solve(puzzle: Board) -> Odds fails Contradiction {
 // takes up to about three nanoseconds, and up to a byte or two of memory. The same board and limit
 // always have the same outcome.
 pub fn solve_within(puzzle: Board, max_work: Size) -> Odds? fails Contradiction {
+  claim if succeeds and result is some(answer) { answer.is_for(puzzle) }
+
   var budget = Budget { work: max_work }
   found = solver.odds_of(puzzle, edit budget) catch OverBudget(_) { return none }
   found

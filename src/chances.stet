@@ -1,6 +1,7 @@
 // Every cell's chance of a truffle, as a float.
-import masks
-import ./board { Cell, OffBoard, Square }
+import ./board { Board, Cell, OffBoard, Square }
+import ./frame { Frame }
+import ./scan { find_all, in_reading_order }
 
 // Cells that are alike share a group, and so a chance. These are the groups that are always there,
 // and each patch gets one after them. Of the first four, the odd ones hold truffles.
@@ -21,65 +22,191 @@ internal inline fn group_of(square: Square) -> u32 {
   }
 }
 
-// The cells go row by row, inside a margin that's wide enough for a scent to run off the board. The
-// margin counts as dug and empty. Only the first four groups have a chance of 0 or 1.
+// Says that a dug cell is in its square's group, and that a covered one is in some other.
+internal spec fn suits(group: Int, square: Square) -> Bool {
+  if square is :covered { group >= safe } else { group == group_of(square) }
+}
+
+// A cell is open if it's in the ground or a later group, and `sizes` counts the cells in each of
+// those. `found` counts the truffles that are dug up or certain. `squares` are the board's.
 pub type Chances {
-  internal width: Size,
-  internal height: Size,
-  internal stride: Size,
-  internal origin: Size,
-  internal group_of: List<u32>,
-  internal chance_of: List<F64> = [0.0, 1.0, 0.0, 1.0, 0.5, 0.5],
+  internal readonly squares: ProofOnly<List<Square>>,
+  internal readonly frame: Frame,
+  internal readonly group_of: List<u32>,
+  internal readonly found: Int,
+  internal readonly open: Int,
+  internal readonly sizes: List<Int>,
+  chance_of: List<F64> = [0.0, 1.0, 0.0, 1.0, 0.5, 0.5],
+}
+  claim @squares.size == @frame.width * @frame.height
+    and @group_of.size >= @frame.index_at(0, @frame.height)
+  claim every index, group in @group_of { suits(group, @frame.square_at(@squares, index)) }
+  // Only the first four groups have a chance of 0 or 1.
+  claim @chance_of.size >= first_patch
+    and @chance_of[dug_empty] == 0.0
+    and @chance_of[dug_truffle] == 1.0
+    and @chance_of[safe] == 0.0
+    and @chance_of[certain] == 1.0
+  claim every group in Int(ground)..@chance_of.size { 0.0 < @chance_of[group] < 1.0 }
+  claim every group in @group_of { group < @sizes.size }
+  claim @sizes.size == @chance_of.size
+  // The running counts are never stale.
+  claim @found == @group_of.count(group => group == dug_truffle or group == certain)
+  claim @open == @group_of.count(group => group >= ground)
+  claim every group in Int(ground)..@sizes.size {
+    @sizes[group] == @group_of.count(other => other == group)
+  }
+
+// `groups` has a byte for each index of the frame.
+internal simd fn Chances.of(board: Board, frame: Frame, groups: [u8]) -> Chances {
+  proved require frame.fits(board) and groups.size >= frame.index_at(0, frame.height)
+  proved require every index, group in groups {
+    group <= ground and suits(group, frame.square_at(board.squares, index))
+  }
+
+  claim result.is_for(board) and result.frame == frame
+  claim result.group_of.size == groups.size
+    and every index, group in groups { result.group_of[index] == group }
+
+  var words = List<u32>.filled(groups.size, 0), open = 0, found = 0
+  for at, group in groups {
+    invariant every index in 0..at { words[index] == groups[index] }
+    invariant every index in at..words.size { words[index] == 0 }
+    invariant found == words.count(word => word == dug_truffle or word == certain)
+    invariant open == words.count(word => word >= ground)
+      and open == words.count(word => word == ground)
+
+    words[at] = group
+    open += group >> 2
+    found += group & 1
+  }
+
+  Chances {
+    squares: proof_only(board.squares),
+    frame,
+    group_of: words,
+    found,
+    open,
+    sizes: [0, 0, 0, 0, open, 0],
+  }
 }
 
-// Every cell starts out dug and empty.
-internal fn Chances.new(width: Size, height: Size, margin_x: Size, margin_y: Size) -> Chances {
-  stride = width + margin_x
-  origin = margin_y * stride + margin_x
-  Chances { width, height, stride, origin, group_of: List.filled(height * stride + 2 * origin, 0) }
+// Moves an open cell to another group.
+internal inline fn Chances.move(edit self, index: Int, group: u32) {
+  require 0 <= index < @group_of.size, @group_of[index] >= ground, group >= safe
+  claim @group_of == (old @group_of).with_item_at(index, group)
+
+  @sizes[@group_of[index]] -= 1
+  @group_of[index] = group
+  if group >= ground {
+    @sizes[group] += 1
+  } else {
+    (@open, @found) = (@open - 1, @found + (group & 1))
+  }
 }
 
-internal inline fn Chances.index_of(self, cell: Cell) -> Int fails OffBoard {
-  if not (0 <= cell.x < @width and 0 <= cell.y < @height) { fail OffBoard { cell } }
-  @origin + cell.y * @stride + cell.x
+// Records the dig of a cell that has been settled as what it turns out to be.
+internal inline fn Chances.dig(edit self, cell: Cell, square: Square) {
+  proved require @frame.has(cell) and square is not :covered
+  proved require @group_of.get(@frame.index_at(cell.x, cell.y)) is some(group)
+    and group == group_of(square) + safe
+  claim @is_after_dig(old self, cell, square)
+  claim @group_of == (old @group_of).with_item_at(@frame.index_at(cell.x, cell.y), group_of(square))
+
+  index = @frame.index_of(cell) catch _ { panic("the cell is on the board") }
+  spec dug = @squares.with_item_at(cell.y * @frame.width + cell.x, square)
+  prove every other in 0..@group_of.size {
+    @frame.square_at(dug, other)
+      == if other == index { square } else { @frame.square_at(@squares, other) }
+  } by {
+    @frame.sets_one_index(@squares, cell, square, other)
+  }
+
+  @group_of[index] = group_of(square)
+  @squares = proof_only(dug)
+}
+
+pub spec fn Chances.is_for(self, board: Board) -> Bool {
+  @frame.fits(board) and @squares == board.squares
+}
+
+internal spec fn Chances.has_board_of(self, other: Chances) -> Bool {
+  @frame == other.frame and @squares == other.squares
+}
+
+internal spec fn Chances.is_after_dig(self, before: Chances, cell: Cell, square: Square) -> Bool {
+  at = cell.y * @frame.width + cell.x
+  @frame == before.frame
+    and 0 <= at < before.squares.size
+    and @squares == before.squares.with_item_at(at, square)
+}
+
+// Makes room for a group's number.
+internal inline fn Chances.add_group(edit self, group: u32) {
+  prove every later in @sizes.size..=Int(group) { not @group_of.has(u32(later)) }
+  @chance_of.grow_to(group + 1, 0.5)
+  @sizes.grow_to(group + 1, 0)
+}
+
+// A group whose chance is 0 or 1 has to have its cells moved instead.
+internal inline fn Chances.set_chance(edit self, group: u32, chance: F64) {
+  require group >= ground, 0.0 < chance < 1.0
+
+  @chance_of[group] = chance
 }
 
 // Returns the chance of a truffle in the cell, rounded to a float. It's 0 or 1 only if that's
 // exact.
 pub inline fn Chances.chance(self, cell: Cell) -> F64 fails OffBoard {
-  @chance_of[@group_of[@index_of(cell)]]
+  claim succeeds == @frame.has(cell)
+  claim if succeeds { @chance_at(cell) == result }
+
+  @chance_of[@group_of[@frame.index_of(cell)]]
+}
+
+internal spec fn Chances.chance_at(self, cell: Cell) -> F64? {
+  @chance_of.get(try @group_of.get(@frame.index_at(cell.x, cell.y)))
 }
 
 // Returns the covered cells that have a truffle in no layout, in reading order.
-pub fn Chances.safe_cells(self) -> List<Cell> { @cells_in(safe) }
+pub fn Chances.safe_cells(self) -> List<Cell> {
+  claim @lists_exactly(result, 0.0)
 
-// Returns the covered cells that have a truffle in every layout, in reading order.
-pub fn Chances.certain_finds(self) -> List<Cell> { @cells_in(certain) }
-
-simd fn Chances.cells_in(self, group: u32) -> List<Cell> {
-  var cells = List<Cell>(), y = 0, row_start = 0
-  each_equal(@group_of[@origin..][..@height * @stride], group, index => {
-    while index - row_start >= @stride { (y, row_start) = (y + 1, row_start + @stride) }
-    cells.push(Cell { x: index - row_start, y })
-  })
-
-  cells
+  @cells_in(safe)
 }
 
-inline fn each_equal(groups: [u32], group: u32, visit: fn(Int)) {
-  var at: Size = 0
-  while at + 64 <= groups.size {
-    block = groups[at..at + 64]
-    var found = masks.bitmask_x64(lane => block[lane] == group)
-    while found != 0 {
-      visit(at + masks.first_set_bit(found))
-      found = masks.clear_first_set_bit(found)
+// Returns the covered cells that have a truffle in every layout, in reading order.
+pub fn Chances.certain_finds(self) -> List<Cell> {
+  claim @lists_exactly(result, 1.0)
+
+  @cells_in(certain)
+}
+
+// Says that `cells` has all the covered cells with this chance, and no others, in reading order.
+internal spec fn Chances.lists_exactly(self, cells: [Cell], chance: F64) -> Bool {
+  in_reading_order(cells) and every cell: Cell { cells.has(cell) == @is_covered_with(cell, chance) }
+}
+
+spec fn Chances.is_covered_with(self, cell: Cell, chance: F64) -> Bool {
+  @frame.has(cell)
+    and @frame.square_of(@squares, cell.x, cell.y) is :covered
+    and @chance_at(cell) == chance
+}
+
+simd fn Chances.cells_in(self, group: u32) -> List<Cell> {
+  proved require group == safe or group == certain
+  spec chance = if group == safe { 0.0 } else { 1.0 }
+  claim @lists_exactly(result, chance)
+
+  cells =
+    find_all(@group_of[@frame.origin..][..@frame.height * @frame.stride], @frame.stride, group)
+  prove every cell: Cell { cells.has(cell) == @is_covered_with(cell, chance) } by {
+    if 0 <= cell.x < @frame.stride and 0 <= cell.y < @frame.height {
+      @frame.finds_square(@squares, cell.x, cell.y)
     }
 
-    at += 64
+    prove if cell.y >= @frame.height { cell.y * @frame.stride >= @frame.height * @frame.stride }
   }
 
-  for index in at..groups.size {
-    if groups[index] == group { visit(index) }
-  }
+  cells
 }

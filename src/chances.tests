@@ -1,14 +1,19 @@
 import random
+import ./samples { covered }
 
 test "the lists have just the covered cells with a chance of 0 or 1" (seed: Int) {
   var rng = random.new(seed)
   (width, height) = (rng.below(20), rng.below(12))
-  var chances = Chances.new(width, height, rng.below(3), rng.below(3))
+  var chances = covered(width, height, rng.below(3), rng.below(3))
   var safes = List<Cell>(), finds = List<Cell>()
   for y in 0..height {
     for x in 0..width {
       (cell, group) = (Cell { x, y }, u32(rng.below(5)))
-      chances.group_of[chances.index_of(cell)] = group
+      chances.move(chances.frame.index_of(cell), if group < safe { group + safe } else { group })
+      if group < safe {
+        chances.dig(cell, if group == dug_truffle { :truffle(none) } else { :empty(none) })
+      }
+
       if group >= safe and chances.chance(cell) == 0.0 { safes.push(cell) }
       if group >= safe and chances.chance(cell) == 1.0 { finds.push(cell) }
     }
@@ -19,5 +24,5 @@ test "the lists have just the covered cells with a chance of 0 or 1" (seed: Int)
 
 test "a cell in the margin is off the board" {
   (x, y) = each((-1, 0), (3, 0), (0, -1), (0, 2), (Int.max_value(), Int.min_value()))
-  expect Chances.new(3, 2, 1, 1).chance(Cell { x, y }) fails OffBoard { .. }
+  expect covered(3, 2, 1, 1).chance(Cell { x, y }) fails OffBoard { .. }
 }

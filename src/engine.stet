@@ -39,16 +39,26 @@ pub type Engine {
 pub data Exact { whole: Nat, shares: List<Counts> }
 
 pub fn Engine.of(board: Board) -> Engine {
+  claim if succeeds { result.grid.chances.is_for(board) }
+
   Engine { truffles: board.truffles, grid: Grid.of(board) }
 }
 
 // Records the dig of a cell that was covered.
-pub fn Engine.dig(edit self, cell: Cell, square: Square) { @grid.dig(cell, square) }
+pub fn Engine.dig(edit self, cell: Cell, square: Square) {
+  claim if succeeds { @grid.chances.is_after_dig(old @grid.chances, cell, square) }
+
+  @grid.dig(cell, square)
+}
 
 pub fn Engine.chances(self) -> edit Chances { @grid.chances }
 
 pub fn Engine.demand(self) -> Demand {
-  Demand { ground: @grid.ground_size, spare: @truffles - @grid.found - @fewest, most: @most }
+  Demand {
+    ground: @grid.chances.sizes[chances.ground],
+    spare: @truffles - @grid.chances.found - @fewest,
+    most: @most,
+  }
 }
 
 // Gives up the chances and the parts, to whoever wants to keep them.
@@ -58,6 +68,8 @@ pub fn Engine.finish(take self) -> (Chances, List<Counted>, Exact?) {
 
 // It fails with Impossible if the clues clash, and with a report if they only miss the total.
 pub fn Engine.refresh(edit self, edit budget: Budget) {
+  claim @grid.chances.has_board_of(old @grid.chances)
+
   // Weighing may find cells that only the total decides. Those are settled, for one more round.
   loop {
     while @grid.gather(edit @gathered) {
@@ -116,15 +128,14 @@ fn Engine.count(edit self, part: Part, is_chain: Bool, edit budget: Budget) {
   // A part with the same number of truffles in all its layouts doesn't depend on the total.
   @grid.keep(counted.groups, place)
   if counted.leeway() == 0 {
-    set_chances(counted, counted.shares, counted.layouts.words, edit @grid.chances)
+    divisor = Divisor.of(counted.layouts.words)
+    for patch, group in counted.groups {
+      @grid.chances.set_chance(
+        group,
+        round_limbs(counted.shares.at(patch), counted.layouts.words, divisor),
+      )
+    }
   }
 
   @note_change(place, 1)
-}
-
-fn set_chances(part: Counted, shares: Counts, whole: [u64], edit found: Chances) {
-  divisor = Divisor.of(whole)
-  for patch, group in part.groups {
-    found.chance_of[group] = round_limbs(shares.at(patch), whole, divisor)
-  }
 }

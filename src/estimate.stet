@@ -7,7 +7,7 @@
 part share_out
 
 import ./budget { Budget }
-import ./chances
+import ./chances { Chances }
 import ./convolve { Convolver }
 import ./counted { Counted }
 import ./fixed { Divisor, Fixed, one }
@@ -57,7 +57,7 @@ pub fn Estimator.estimate(
   edit self,
   parts: [Counted],
   demand: Demand,
-  edit chance_of: [F64],
+  edit found: Chances,
   edit budget: Budget,
 ) -> Bool {
   if demand.most == 0 or not (0 < demand.spare < demand.ground + demand.most) { return false }
@@ -75,7 +75,7 @@ pub fn Estimator.estimate(
     @weights.grow_to(@nodes[1].values.size, 0)
     tilt.ground(demand.ground, demand.spare, demand.most, @nodes[1].first, edit @weights)
     if fixed.dot(@nodes[1].values, @weights) >= unlikely {
-      return @share_out(parts, demand, edit chance_of, edit budget)
+      return @share_out(parts, demand, edit found, edit budget)
     }
 
     tilt = better_tilt(tilt, @nodes[1], demand)

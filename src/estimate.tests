@@ -1,5 +1,6 @@
 import big { Nat }
 import random
+import ./board { Cell }
 import ./combine { Ground }
 import ./counted { Counter }
 import ./counts { Counts }
@@ -19,14 +20,18 @@ fn demand_of(parts: [Counted], ground: Size, spare: Int) -> Demand {
   Demand { ground, spare, most: parts.sum(part => part.leeway()) }
 }
 
-// Returns the ground's chance and then those of the varying parts, from exact arithmetic.
+// Returns the chance of any ground and then those of the varying parts, from exact arithmetic.
 fn exact_chances(parts: [Counted], demand: Demand) -> List<F64> {
   var budget = Budget.unlimited(), counter = Counter.new()
   varying = parts.filter(part => part.leeway() > 0)
   ground = Ground.of(demand.ground, demand.spare, demand.most) else panic("the total fits")
   weighed = combine.weigh(varying.map(part => part.layouts), ground, edit budget)
   cells = Nat.from_u64(u64(demand.ground))
-  var found: List<F64> = [round(weighed.ground_truffles, weighed.whole.mul(cells))]
+  var found = List<F64>()
+  if demand.ground > 0 {
+    found.push(round(weighed.ground_truffles, weighed.whole.mul(cells)))
+  }
+
   for at, part in varying {
     shares = counter.shares(part, weighed.weights[at], weighed.whole.limbs.size, edit budget)
     found.append(shares.numbers().map(share => round(share, weighed.whole)))
@@ -36,10 +41,17 @@ fn exact_chances(parts: [Counted], demand: Demand) -> List<F64> {
 }
 
 fn Estimator.chances(edit self, parts: [Counted], demand: Demand) -> List<F64>? {
-  var budget = Budget.unlimited(), chance_of = List.filled(2000, 0.0)
-  if not @estimate(parts, demand, edit chance_of, edit budget) { return none }
-  groups = parts.filter(part => part.leeway() > 0).flat_map(part => part.groups)
-  [chance_of[chances.ground]] + groups.map(group => chance_of[group])
+  varying = parts.filter(part => part.leeway() > 0)
+  var groups = varying.flat_map(part => part.groups)
+  if demand.ground > 0 { groups.insert(0, chances.ground) }
+  var budget = Budget.unlimited(), row = samples.covered(groups.size, 1, 0, 0)
+  for x, group in groups {
+    row.add_group(group)
+    row.move(x, group)
+  }
+
+  if not @estimate(parts, demand, edit row, edit budget) { return none }
+  List.filled_by(groups.size, x => row.chance(Cell { x, y: 0 }))
 }
 
 test "an estimate that's accepted is exact, for any total" (seed: Int) {

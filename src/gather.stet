@@ -50,15 +50,15 @@ inline fn Grid.place(edit self, index: Int, nose: Int, first_new: Int, edit part
   for patch in reverse first_new..part.patch_count() {
     if part.clues_of.row(patch) != @noses[..count] { continue }
     part.sizes[patch] += 1
-    @chances.group_of[index] = part.groups[patch]
+    @chances.move(index, part.groups[patch])
     return
   }
 
   group = @free_groups.pop() else u32(@groups.size)
   @groups.grow_to(group + 1, @groups[0])
-  @chances.chance_of.grow_to(group + 1, 0.5)
+  @chances.add_group(group)
   @groups[group] = Group { nose, next: group }
-  @chances.group_of[index] = group
+  @chances.move(index, group)
   part.add_patch(group, 1, @noses[..count])
 }
 

@@ -6,7 +6,8 @@
 part gather
 
 import ./board { Board, Cell, Square }
-import ./chances { Chances, certain, first_patch, ground, group_of, loose, safe }
+import ./chances { Chances, certain, first_patch, ground, loose, safe }
+import ./frame { Frame }
 import ./parts { Impossible, Part }
 import ./survey { Survey }
 
@@ -19,11 +20,9 @@ data Group { nose: Int, next: u32, owner: u32? = none }
 
 pub type Grid {
   pub chances: Chances,
-  pub readonly ground_size: Int = 0,
-  pub readonly found: Int = 0,  // This counts the truffles that are dug up or certain.
-  steps: List<Int>,             // These lead from a cell to those that it smells, in rising order.
-  is_step: List<Bool>,          // For a wide scent, this marks the steps, starting from the first.
-  clue_at: List<u32>,           // This is 0 where there's no clue.
+  steps: List<Int>,     // These lead from a cell to those that it smells, in rising order.
+  is_step: List<Bool>,  // For a wide scent, this marks the steps, starting from the first.
+  clue_at: List<u32>,   // This is 0 where there's no clue.
   clues: List<Clue> = [Clue { cell: 0, need: 0, open: 0 }],
   groups: List<Group> = List.filled(first_patch, Group { nose: 0, next: 0 }),
   free_clues: List<u32> = [],
@@ -40,6 +39,8 @@ pub type Grid {
 const steps_per_clue = 16
 
 pub fn Grid.of(board: Board) -> Grid fails Impossible {
+  claim if succeeds { result.chances.is_for(board) }
+
   // An offset that's longer than the board never lands on it.
   offsets = board.scent.offsets.filter(offset => {
     Int(offset.dx).abs() < board.width and Int(offset.dy).abs() < board.height
@@ -50,18 +51,24 @@ pub fn Grid.of(board: Board) -> Grid fails Impossible {
     (margin_x, margin_y) = (max(margin_x, offset.dx.abs()), max(margin_y, offset.dy.abs()))
   }
 
-  layout = Chances.new(board.width, board.height, margin_x, margin_y)
-  steps = offsets.map(offset => offset.dy * layout.stride + offset.dx).sorted()
+  frame = Frame.around(board, margin_x, margin_y)
+  steps = offsets.map(offset => offset.dy * frame.stride + offset.dx).sorted()
+  var seen = Survey.of(board, frame)
+  is_narrow = steps.size <= survey.max_scent
+  if is_narrow {
+    seen.settle(steps, frame.origin, frame.size() - frame.origin)
+  }
+
   var grid = Grid {
-    clue_at: List.filled(layout.group_of.size, 0),
+    clue_at: List.filled(frame.size(), 0),
     noses: List.filled(steps.size, 0),
     is_step: if steps.size >= 2 * steps_per_clue { marks(steps) } else { [] },
-    chances: layout,
+    chances: Chances.of(board, frame, seen.groups[..frame.size()]),
     steps,
   }
 
-  if board.squares.is_empty() { return grid }
-  if steps.size <= survey.max_scent { grid.read_in_rows(board) } else { grid.read_in_cells(board) }
+  clues = if is_narrow { seen.clues_left() } else { all_clues(board, frame) }
+  for (index, clue) in clues { grid.add_clue(index, clue) }
   grid
 }
 
@@ -71,43 +78,28 @@ fn marks(steps: [Int]) -> List<Bool> {
   is_step
 }
 
-fn Grid.read_in_rows(edit self, board: Board) fails Impossible {
-  var found = Survey.of(board, @chances)
-  found.settle(@steps, @chances.origin, @chances.group_of.size - @chances.origin)
-  (@ground_size, @found) = found.copy_groups(edit @chances.group_of)
-  for (index, clue) in found.clues_left() { @add_clue(index, clue) }
-}
-
-fn Grid.read_in_cells(edit self, board: Board) fails Impossible {
+fn all_clues(board: Board, frame: Frame) -> List<(Int, Size)> {
   var clues = List<(Int, Size)>()
   for y in 0..board.height {
     for x, square in board.squares.chunk(y, board.width) {
-      index = @chances.origin + y * @chances.stride + x
-      @chances.group_of[index] = group_of(square)
-      @ground_size += Int(square is :covered)
-      @found += Int(square is :truffle(_))
-      if square.clue() is some(clue) { clues.push((index, clue)) }
+      if square.clue() is some(clue) { clues.push((frame.origin + y * frame.stride + x, clue)) }
     }
   }
 
-  for (index, clue) in clues { @add_clue(index, clue) }
+  clues
 }
 
 // Records the dig of a cell that was covered.
 pub fn Grid.dig(edit self, cell: Cell, square: Square) {
   require square is not :covered
+  claim if succeeds { @chances.is_after_dig(old @chances, cell, square) }
 
-  index = @chances.index_of(cell) catch _ { panic("the cell is on the board") }
-  (group, dug) = (@chances.group_of[index], group_of(square))
+  index = @chances.frame.index_of(cell) catch _ { panic("the cell is on the board") }
+  settled = if square is :truffle(_) { certain } else { safe }
   @told.clear()
-  if group >= ground {
-    @settle(index, dug)
-  } else if group & 1 == dug {
-    @chances.group_of[index] = dug
-  } else {
-    fail Impossible {}
-  }
-
+  if @chances.group_of[index] >= ground { @settle(index, settled) }
+  if @chances.group_of[index] != settled { fail Impossible {} }
+  @chances.dig(cell, square)
   if square.clue() is some(clue) { @add_clue(index, clue) }
   @follow_clues()
 
@@ -144,17 +136,12 @@ inline fn Grid.loosen_around(edit self, nose: Int) {
   for at in 0..@steps.size {
     index = nose + @steps[at]
     group = @chances.group_of[index]
-    if group == ground {
-      @ground_size -= 1
-      @loosen(index)
-    } else if group >= first_patch {
-      @drop_part(group)
-    }
+    if group == ground { @loosen(index) } else if group >= first_patch { @drop_part(group) }
   }
 }
 
 inline fn Grid.loosen(edit self, index: Int) {
-  @chances.group_of[index] = loose
+  @chances.move(index, loose)
   @seeds.push(index)
 }
 
@@ -167,13 +154,12 @@ fn Grid.settle_around(edit self, nose: Int, is_full: Bool) fails Impossible {
   }
 }
 
-// Moves an open cell to one of the first four groups.
+// Moves an open cell to the safe cells or the certain finds.
 inline fn Grid.settle(edit self, index: Int, group: u32) fails Impossible {
   before = @chances.group_of[index]
   if before >= first_patch { @drop_part(before) }
-  @chances.group_of[index] = group
-  @found += group & 1
-  if before == ground { @ground_size -= 1 } else { @tell_clues(index, group & 1) }
+  @chances.move(index, group)
+  if before != ground { @tell_clues(index, group & 1) }
 }
 
 // Lists the clues that smell a cell at the start of `noses`, and returns how many there are. Cells
@@ -258,7 +244,7 @@ pub fn Grid.settle_group(edit self, group: u32, is_full: Bool) fails Impossible 
   for at in 0..@steps.size {
     index = @groups[group].nose + @steps[at]
     if @chances.group_of[index] != group { continue }
-    @chances.group_of[index] = loose
+    @chances.move(index, loose)
     @settle(index, settled)
   }
 

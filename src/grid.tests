@@ -2,7 +2,9 @@ import ./scent { Scent }
 
 fn grid_of(drawing: Str) -> Grid { Grid.of(Board.parse(drawing, 0, Scent.square(1))) }
 
-fn Grid.first_row(self) -> List<u32> { @chances.group_of[@chances.origin..][..@chances.width] }
+fn Grid.first_row(self) -> List<u32> {
+  @chances.group_of[@chances.frame.origin..][..@chances.frame.width]
+}
 
 // Gathers and keeps every loose part. A part's owner is its number of clues.
 fn Grid.gather_all(edit self) -> List<Part> {
@@ -18,7 +20,7 @@ fn Grid.gather_all(edit self) -> List<Part> {
 test "one settled cell leads to the next" {
   grid = grid_of(". 1 . 1 . 0 # . *")
   expect grid.first_row() == [safe, 0, certain, 0, safe, 0, 0, ground, chances.dug_truffle]
-  expect grid.found == 2 and grid.ground_size == 1
+  expect grid.chances.found == 2 and grid.chances.sizes[ground] == 1
 }
 
 test "a scent that's too wide for bytes is read cell by cell" {
@@ -29,7 +31,7 @@ test "a scent that's too wide for bytes is read cell by cell" {
       dy: 0,
     })))
   )
-  expect grid.found == max(1, 299 * Int(clue == 299)) and grid.ground_size == 0
+  expect grid.chances.found == max(1, 299 * Int(clue == 299)) and grid.chances.sizes[ground] == 0
 }
 
 test "a clue that can't be met is impossible" {
@@ -44,12 +46,12 @@ test "cells that the same clues smell form a patch" {
 
 test "a dig drops only the parts that it touches" {
   var grid = grid_of(". 1 . . . . 1 . 1 .")
-  expect grid.gather_all().size == 2 and grid.ground_size == 2
+  expect grid.gather_all().size == 2 and grid.chances.sizes[ground] == 2
   grid.dig(Cell { x: 3, y: 0 }, :empty(none))
   expect grid.next_dropped() is none and grid.gather_all().is_empty()
   grid.dig(Cell { x: 4, y: 0 }, :empty(1))
   expect grid.next_dropped() == 2 and grid.next_dropped() is none
-  expect grid.first_row()[5..] == [certain, 0, safe, 0, certain] and grid.found == 2
+  expect grid.first_row()[5..] == [certain, 0, safe, 0, certain] and grid.chances.found == 2
   expect grid.dig(Cell { x: 7, y: 0 }, :truffle(none)) fails Impossible {}
 }
 
@@ -67,5 +69,5 @@ test "settling one group of a kept part can settle the rest" {
   grid.settle_kept(part.groups, at => if part.groups[at] == middle { true } else { none })
   grid.settle_group(ground, false)
   expect grid.gather_all().is_empty() and grid.next_dropped() == 2
-  expect grid.first_row() == [safe, 0, certain, 0, safe, safe] and grid.ground_size == 0
+  expect grid.first_row() == [safe, 0, certain, 0, safe, safe] and grid.chances.sizes[ground] == 0
 }

@@ -1,6 +1,6 @@
 // The answer for a board.
 import big { Nat }
-import ./board { Cell, OffBoard }
+import ./board { Board, Cell, OffBoard }
 import ./budget { Budget }
 import ./chances { Chances }
 import ./combine { Ground, Joint }
@@ -31,8 +31,12 @@ pub type Odds {
   ground_truffles: Nat,
 }
 
+pub spec fn Odds.is_for(self, board: Board) -> Bool { @chances.is_for(board) }
+
 // The engine must be up to date.
 internal fn Odds.of(take engine: Engine, edit budget: Budget) -> Odds {
+  claim if succeeds { result.chances.has_board_of((old engine).grid.chances) }
+
   demand = engine.demand()
   var (found, parts, exact) = engine.finish()
   for edit part in parts { part.shed() }
@@ -54,14 +58,27 @@ internal fn Odds.of(take engine: Engine, edit budget: Budget) -> Odds {
 }
 
 // Returns the covered cells that have a truffle in no layout, in reading order.
-pub fn Odds.safe_cells(self) -> List<Cell> { @chances.safe_cells() }
+pub fn Odds.safe_cells(self) -> List<Cell> {
+  claim @chances.lists_exactly(result, 0.0)
+
+  @chances.safe_cells()
+}
 
 // Returns the covered cells that have a truffle in every layout, in reading order.
-pub fn Odds.certain_finds(self) -> List<Cell> { @chances.certain_finds() }
+pub fn Odds.certain_finds(self) -> List<Cell> {
+  claim @chances.lists_exactly(result, 1.0)
+
+  @chances.certain_finds()
+}
 
 // Returns the chance of a truffle in the cell, rounded to a float. It's 0 or 1 only if that's
 // exact.
-pub inline fn Odds.chance(self, cell: Cell) -> F64 fails OffBoard { @chances.chance(cell) }
+pub inline fn Odds.chance(self, cell: Cell) -> F64 fails OffBoard {
+  claim succeeds == @chances.frame.has(cell)
+  claim if succeeds { @chances.chance_at(cell) == result }
+
+  @chances.chance(cell)
+}
 
 // Returns how many layouts have a truffle in the cell. For a dug cell that's none or all of them.
 pub fn Odds.layouts_with_truffle(self, cell: Cell) -> Nat fails OffBoard {
@@ -78,7 +95,7 @@ pub fn Odds.fraction(self, cell: Cell) -> Fraction fails OffBoard {
 
 // Returns the cell's exact chance, as a share and a whole.
 fn Odds.share_of(self, cell: Cell) -> (Nat, Nat) fails OffBoard {
-  group = @chances.group_of[@chances.index_of(cell)]
+  group = @chances.group_of[@chances.frame.index_of(cell)]
   if group < chances.ground { return (Nat.from_u64(group & 1), Nat.from_u64(1)) }
   if group == chances.ground {
     return (@ground_truffles, @whole.mul(Nat.from_u64(u64(@ground.size))))

@@ -3,18 +3,26 @@ import big { Nat }
 import random
 import ./board { Board }
 import ./budget { Budget }
-import ./chances
+import ./chances { Chances }
 import ./blame/clues { Clues }
 import ./counted { Counted, Counter }
+import ./frame { Frame }
 import ./parts { Part }
 import ./blame/regions { Region }
 import ./scent { Scent }
+import ./survey { Survey }
 
 pub fn regions_in(drawing: Str) -> List<Region> {
   regions.split(Clues.of(Board.parse(drawing, 0, Scent.square(1))))
 }
 
 pub fn parts_in(drawing: Str) -> List<Part> { regions_in(drawing).map(region => region.part) }
+
+pub fn covered(width: Size, height: Size, margin_x: Size, margin_y: Size) -> Chances {
+  board = Board.new(width, height, 0, Scent.square(0))
+  frame = Frame.around(board, margin_x, margin_y)
+  Chances.of(board, frame, Survey.of(board, frame).groups)
+}
 
 pub fn nats(numbers: [u64]) -> List<Nat> { numbers.map(number => Nat.from_u64(number)) }
 

@@ -6,7 +6,7 @@ fn Estimator.share_out(
   edit self,
   parts: [Counted],
   demand: Demand,
-  edit chance_of: [F64],
+  edit found: Chances,
   edit budget: Budget,
 ) -> Bool {
   // This is at least the exact sum, since no weight is above one.
@@ -24,11 +24,11 @@ fn Estimator.share_out(
       @spare.push(if share == 0 { 0 } else { cells.fraction([u64(demand.spare - first - at)]) })
     }
 
-    chance_of[chances.ground] = @posterior.chance(@spare) else return false
+    found.set_chance(chances.ground, @posterior.chance(@spare) else return false)
   }
 
   @expected = 0
-  if not @hand_down(1, @height(), 0, parts, whole, edit chance_of, edit budget) { return false }
+  if not @hand_down(1, @height(), 0, parts, whole, edit found, edit budget) { return false }
 
   // Each table adds up exactly, so this finishes the check. It allows for the bits that `mean`
   // drops.
@@ -48,7 +48,7 @@ fn Estimator.hand_down(
   top: Int,
   parts: [Counted],
   whole: Divisor,
-  edit chance_of: [F64],
+  edit found: Chances,
   edit budget: Budget,
 ) -> Bool {
   decreases height
@@ -58,7 +58,7 @@ fn Estimator.hand_down(
     budget.spend(part.given.size)
     @posterior.find(@nodes[at].values, @weights[top..], whole)
     @expected += @posterior.mean(0)
-    return set_chances(part, @posterior, edit chance_of)
+    return set_chances(part, @posterior, edit found)
   }
 
   end = @weights.size
@@ -67,7 +67,7 @@ fn Estimator.hand_down(
     if size == 0 { continue }
     if others.is_empty() {
       // allow(deep-input): the tree's height is the logarithm of the number of parts.
-      return @hand_down(child, height - 1, top, parts, whole, edit chance_of, edit budget)
+      return @hand_down(child, height - 1, top, parts, whole, edit found, edit budget)
     }
 
     budget.spend(size * others.size)
@@ -79,7 +79,7 @@ fn Estimator.hand_down(
       end,
       (edit above, edit below) => @convolver.slide(others, above[top..], shift, edit below),
     )
-    if not @hand_down(child, height - 1, end, parts, whole, edit chance_of, edit budget) {
+    if not @hand_down(child, height - 1, end, parts, whole, edit found, edit budget) {
       return false
     }
 
@@ -89,9 +89,10 @@ fn Estimator.hand_down(
   true
 }
 
-fn set_chances(part: Counted, totals: Posterior, edit chance_of: [F64]) -> Bool {
+fn set_chances(part: Counted, totals: Posterior, edit found: Chances) -> Bool {
   for patch, group in part.groups {
-    chance_of[group] = totals.chance(part.given.chunk(patch, totals.shares.size)) else return false
+    chance = totals.chance(part.given.chunk(patch, totals.shares.size)) else return false
+    found.set_chance(group, chance)
   }
 
   true

@@ -7,11 +7,15 @@ import ./odds { Odds }
 import ./parts { Impossible }
 
 pub fn odds_of(board: Board, edit budget: Budget) -> Odds {
+  claim if succeeds { result.is_for(board) }
+
   Odds.of(start(board, edit budget), edit budget)
 }
 
 // Returns an engine that's up to date, or fails with a report.
 pub fn start(board: Board, edit budget: Budget) -> Engine {
+  claim if succeeds { result.grid.chances.is_for(board) }
+
   {
     var engine = Engine.of(board)
     engine.refresh(edit budget)

@@ -2,10 +2,9 @@ import ./scent { Scent }
 
 fn surveyed(row: Str) -> (List<u32>, List<(Int, Size)>) {
   board = Board.parse(row, 0, Scent.square(1))
-  var layout = Chances.new(board.width, board.height, 1, 0), survey = Survey.of(board, layout)
+  var survey = Survey.of(board, Frame.around(board, 1, 0))
   survey.settle([-1, 1], 1, 1 + board.width)
-  _ = survey.copy_groups(edit layout.group_of)
-  (layout.group_of[1..][..board.width], survey.clues_left())
+  (survey.groups[1..][..board.width].map(group => u32(group)), survey.clues_left())
 }
 
 test "it settles cells round by round, and leaves the clues that are still open" {

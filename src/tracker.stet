@@ -10,10 +10,21 @@ import ./solver
 // The engine has seen every dig. It's dropped if one is changed or undone, or if anything fails.
 pub type Tracker { pub readonly board: Board, engine: Engine? = none }
 
-pub fn Tracker.new(take board: Board) -> Tracker { Tracker { board } }
+// This always holds, unless a caller overwrites the Chances that it's lent.
+pub spec fn Tracker.is_in_step(self) -> Bool {
+  if @engine is some(engine) { engine.grid.chances.is_for(@board) } else { true }
+}
+
+pub fn Tracker.new(take board: Board) -> Tracker {
+  claim result.is_in_step()
+
+  Tracker { board }
+}
 
 // Records a dig, or changes or undoes one, as `Board.set` does. It counts nothing.
 pub fn Tracker.set(edit self, cell: Cell, square: Square) fails OffBoard {
+  claim if (old self).is_in_step() { @is_in_step() }
+
   before = @board.get(cell)
   @board.set(cell, square)
   if square == before { return }
@@ -34,6 +45,16 @@ pub fn Tracker.refresh(edit self) -> edit Chances fails Contradiction {
 // The same as `refresh`, but it gives up and returns none after `max_work` units of work, as
 // `solve_within` does. The refresh after that starts from nothing.
 pub fn Tracker.refresh_within(edit self, max_work: Size) -> edit Chances? fails Contradiction {
+  @update(max_work)
+  edit engine = @engine else return none
+  engine.chances()
+}
+
+// It leaves no engine if it gives up or fails.
+fn Tracker.update(edit self, max_work: Size) fails Contradiction {
+  claim if (old self).is_in_step() { @is_in_step() }
+  claim if fails { @engine is none }
+
   var budget = Budget { work: max_work }
   {
     if not @catches_up(edit budget) {
@@ -42,11 +63,7 @@ pub fn Tracker.refresh_within(edit self, max_work: Size) -> edit Chances? fails 
     }
   } catch OverBudget(_) {
     @engine = none
-    return none
   }
-
-  edit engine = @engine else return none
-  engine.chances()
 }
 
 // A report has to come from a fresh start, since this engine has settled cells by the total too.

@@ -11,7 +11,7 @@ fn Engine.weigh(edit self, demand: Demand, edit budget: Budget) {
 
   if @are_tables_cheaper(demand) {
     for edit part in @parts { @counter.tabulate(edit part, edit budget) }
-    if @estimator.estimate(@parts, demand, edit @grid.chances.chance_of, edit budget) { return }
+    if @estimator.estimate(@parts, demand, edit @grid.chances, edit budget) { return }
   }
 
   @weigh_exactly(demand, edit budget)
@@ -26,7 +26,7 @@ fn Engine.set_ground(edit self, chance: F64) {
   if chance == 0.0 or chance == 1.0 {
     @grid.settle_group(chances.ground, chance == 1.0)
   } else {
-    @grid.chances.chance_of[chances.ground] = chance
+    @grid.chances.set_chance(chances.ground, chance)
   }
 }
 
@@ -58,7 +58,6 @@ fn Engine.weigh_exactly(edit self, demand: Demand, edit budget: Budget) {
   var shares = List.filled(@parts.size, Counts.zeros(0, 1))
   for at, place in places {
     shares[place] = @counter.shares(@parts[place], weighed.weights[at], whole.size, edit budget)
-    set_chances(@parts[place], shares[place], whole, edit @grid.chances)
   }
 
   fewest = places.sum(place => @parts[place].fewest)
@@ -66,7 +65,7 @@ fn Engine.weigh_exactly(edit self, demand: Demand, edit budget: Budget) {
     panic("the counts add up to the layouts times the truffles")
   }
 
-  for place in places { @settle_sure(place) }
+  for place in places { @set_part(place, shares[place], whole) }
   if demand.ground > 0 {
     @set_ground(round(weighed.ground_truffles, weighed.whole.mul(Nat.from_u64(u64(demand.ground)))))
   }
@@ -85,12 +84,18 @@ fn adds_up(all: [Counted], shares: [Counts], weighed: combine.Weighed, truffles:
   Nat.from_limbs(sum) == weighed.whole.mul(Nat.from_u64(u64(truffles)))
 }
 
-fn Engine.settle_sure(edit self, place: Int) {
+fn Engine.set_part(edit self, place: Int, shares: Counts, whole: [u64]) {
   groups = @parts[place].groups
-  sure = groups.map(group => {
-    chance = @grid.chances.chance_of[group]
-    if chance == 0.0 or chance == 1.0 { some(chance == 1.0) } else { none }
-  })
+  divisor = Divisor.of(whole)
+  var sure = List<Bool?>.filled(groups.size, none)
+  for patch, group in groups {
+    chance = round_limbs(shares.at(patch), whole, divisor)
+    if chance == 0.0 or chance == 1.0 {
+      sure[patch] = chance == 1.0
+    } else {
+      @grid.chances.set_chance(group, chance)
+    }
+  }
 
   if sure.any(is_full => is_full is not none) { @grid.settle_kept(groups, at => sure[at]) }
 }
