@@ -27,8 +27,9 @@ pub type Engine {
   pub readonly parts: List<Counted> = [],
   pub readonly exact: Exact? = none,
   free: List<u32> = [],
-  fewest: Int = 0,  // This and `most` add up those of the parts.
+  fewest: Int = 0,  // This, `most` and `cells` add up those of the parts.
   most: Int = 0,
+  cells: Int = 0,
   weighed: Demand? = none,  // This is what the chances were last weighed for, if they still hold.
   counter: Counter = Counter.new(),
   estimator: Estimator = Estimator.new(),
@@ -78,11 +79,17 @@ pub fn Engine.refresh(edit self, edit budget: Budget) {
     }
 
     @free_dropped()
+    if not @holds_every_open_cell() { panic("each cell is in just one group") }
     demand = @demand()
     if @weighed == demand { return }
     @weighed = demand
     @weigh(demand, edit budget)
   }
+}
+
+// A cell that was left behind in a settled or dropped group would keep a stale chance.
+fn Engine.holds_every_open_cell(self) -> Bool {
+  @grid.chances.open == @grid.chances.sizes[chances.ground] + @cells
 }
 
 fn Engine.free_dropped(edit self) {
@@ -97,6 +104,7 @@ fn Engine.note_change(edit self, place: u32, sign: Int) {
   leeway = @parts[place].leeway()
   @fewest += sign * @parts[place].fewest
   @most += sign * leeway
+  @cells += sign * @parts[place].patches.sum(patch => Int(patch.size))
   if leeway > 0 {
     @estimator.touch(place)
     @weighed = none
@@ -117,7 +125,12 @@ fn Engine.count_gathered(edit self, edit budget: Budget) {
   @gathered = part
 }
 
+fn Engine.has_sizes_of(self, part: Part) -> Bool {
+  every patch, group in part.groups { @grid.chances.sizes[group] == part.sizes[patch] }
+}
+
 fn Engine.count(edit self, part: Part, is_chain: Bool, edit budget: Budget) {
+  if not @has_sizes_of(part) { panic("each cell is in just one group") }
   place = @free.pop() else u32(@parts.size)
   if place == @parts.size { @parts.push(Counted {}) }
   edit counted = @parts[place]
