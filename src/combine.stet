@@ -3,10 +3,11 @@
 // A part's layouts, listed by how many truffles they have above its fewest, are the coefficients of
 // a polynomial, and the product of those gives the layouts of all the parts together. `spare` is
 // how many truffles are left once each part has its fewest.
-import big { Nat }
+import big { Nat, limbs_value }
 import ./binomial { Product }
 import ./budget { Budget }
 import ./counts { Counts, limbs_for_sum }
+import ./sums { Sums }
 import ./wide
 
 // The ways to fill the ground, if the parts have j of the spare truffles, are `factor` times
@@ -28,23 +29,42 @@ pub fn Ground.of(size: Size, spare: Int, most: Size) -> Ground? {
 
 // Adds up the ways to complete each of the parts' layouts.
 pub fn Ground.total(self, joint: Counts) -> Nat {
+  claim result.value() == dot(joint, @weights, 0, joint.size())
+
   var sum = List<u64>.filled(joint.limbs + @weights.limbs + 1, 0)
+  proof big.value_of_zeros(sum)
   add_dot(edit sum, joint, @weights, 0, joint.size())
   Nat.from_limbs(sum)
 }
 
 // Adds up the truffles that the ground has in all those ways.
-pub fn Ground.truffles(self, joint: Counts) -> Nat {
+pub fn Ground.truffles(self, joint: Counts) -> Nat { @total_times(joint, j => @spare - j) }
+
+// Adds up the spare truffles that the parts have in all those ways.
+pub fn Ground.truffles_in_parts(self, joint: Counts) -> Nat { @total_times(joint, j => j) }
+
+inline fn Ground.total_times(self, joint: Counts, factor_at: fn(Int) -> Int) -> Nat {
   var scaled = Counts.zeros(joint.size(), joint.limbs + 1)
   for j in 0..min(joint.size(), @spare + 1) {
-    wide.add_product(edit scaled.at(j), joint.at(j), [u64(@spare - j)])
+    wide.add_product(edit scaled.at(j), joint.at(j), [u64(factor_at(j))])
   }
 
   @total(scaled)
 }
 
 inline fn add_dot(edit sum: [u64], a: Counts, b: Counts, offset: Int, size: Int) {
-  for at in 0..size { wide.add_product(edit sum, b.at(offset + at), a.at(at)) }
+  claim limbs_value(sum) == limbs_value(old sum) + dot(a, b, offset, size)
+
+  for at in 0..size {
+    invariant limbs_value(sum) == limbs_value(old sum) + dot(a, b, offset, at)
+
+    wide.add_product(edit sum, b.at(offset + at), a.at(at))
+  }
+}
+
+spec fn dot(a: Counts, b: Counts, offset: Int, size: Int) -> Int {
+  if size <= 0 { return 0 }
+  dot(a, b, offset, size - 1) + a.value(size - 1) * b.value(offset + size - 1)
 }
 
 // The layouts of some parts together are `common` times `layouts`.
@@ -54,6 +74,7 @@ pub data Joint { layouts: Counts, common: Product }
 // The wide ones go first, while the product is still short, and narrow ones go a batch at a time.
 pub fn Joint.of(count: Size, part_at: fn(Int) -> read Counts, edit budget: Budget) -> Joint {
   var joint = Joint { layouts: unit(), common: Product.new() }, narrow = List<Counts>()
+  var expected = Sums.one()
   for at in 0..count {
     part = part_at(at)
     if part.size() == 1 {
@@ -63,6 +84,7 @@ pub fn Joint.of(count: Size, part_at: fn(Int) -> read Counts, edit budget: Budge
 
     (common, factor) = without_common(part)
     joint.common.include([common])
+    expected.include(factor)
     if factor.limbs == 1 {
       narrow.push(factor)
     } else {
@@ -80,6 +102,10 @@ pub fn Joint.of(count: Size, part_at: fn(Int) -> read Counts, edit budget: Budge
   }
 
   joint.layouts = times(joint.layouts, batch, edit budget)
+  if not expected.are_those_of(joint.layouts) {
+    panic("the counts add up to the layouts times the truffles")
+  }
+
   joint
 }
 
@@ -114,42 +140,72 @@ fn without_common(part: Counts) -> (u64, Counts) {
 pub fn replaced(joint: Counts, part: Counts, replacement: Counts) -> (Counts, u64) {
   (common, factor) = without_common(part)
   var budget = Budget.unlimited()
-  swapped = multiply(divide(joint, factor), replacement, edit budget) catch _ {
+  others = divide(joint, factor) else panic("the part is a factor of the product")
+  swapped = multiply(others, replacement, edit budget) catch _ {
     panic("no run lasts long enough to use that up")
   }
 
   (swapped, common)
 }
 
-// The division must be exact, and the divisor's first number isn't zero.
-fn divide(product: Counts, divisor: Counts) -> Counts {
+// Returns none unless the division is exact. The divisor's first number isn't zero.
+fn divide(product: Counts, divisor: Counts) -> Counts? {
   lowest = Nat.from_limbs(divisor.at(0))
-  var quotient = Counts.zeros(product.size() - divisor.size() + 1, product.limbs)
+  size = product.size() - divisor.size() + 1
+  var quotient = Counts.zeros(size, product.limbs)
   var known = List<u64>.filled(product.limbs, 0)
-  for at in 0..quotient.size() {
+  for at in 0..product.size() {
     known.fill(0)
-    for k in 1..min(divisor.size(), at + 1) {
+    for k in max(1, at - size + 1)..min(divisor.size(), at + 1) {
       wide.add_product(edit known, quotient.at(at - k), divisor.at(k))
     }
 
-    rest = Nat.from_limbs(product.at(at)).checked_sub(Nat.from_limbs(known))
-      else panic("the division is exact")
-    next = wide.exact_quotient(rest, lowest)
-    quotient.at(at)[..next.limbs.size].copy_from(next.limbs)
+    if at >= size {
+      if known != product.at(at) { return none }
+      continue
+    }
+
+    rest = try Nat.from_limbs(product.at(at)).checked_sub(Nat.from_limbs(known))
+    next = try rest.div_rem(lowest)
+    if not next.remainder.is_zero() { return none }
+    quotient.at(at)[..next.quotient.limbs.size].copy_from(next.quotient.limbs)
   }
 
   quotient
 }
 
 fn multiply(a: Counts, b: Counts, edit budget: Budget) -> Counts {
+  claim if succeeds {
+    every k: Int { result.value(k) == coefficient(a, b, k, a.size()) }
+  }
+
   budget.spend(a.words.size * b.words.size)
   limbs = limbs_for_sum(min(a.size(), b.size()), a.bits(), b.bits())
   var product = Counts.zeros(a.size() + b.size() - 1, limbs)
   for i in 0..a.size() {
-    for j in 0..b.size() { wide.add_product(edit product.at(i + j), a.at(i), b.at(j)) }
+    invariant every k: Int { product.value(k) == coefficient(a, b, k, i) }
+
+    for j in 0..b.size() {
+      invariant every k: Int {
+        product.value(k)
+          == coefficient(a, b, k, i) + if i <= k < i + j { a.value(i) * b.value(k - i) } else { 0 }
+      }
+
+      product.add_product_at(i + j, a.at(i), b.at(j))
+    }
+
+    prove every k: Int { product.value(k) == coefficient(a, b, k, i + 1) } by {
+      b.is_zero_outside(k - i)
+    }
   }
 
   product
+}
+
+// The ways to make a total of k from the two lists, using only the first few of `a`.
+spec fn coefficient(a: Counts, b: Counts, k: Int, terms: Int) -> Int {
+  if terms <= 0 { return 0 }
+  coefficient(a, b, k, terms - 1) + a.value(terms - 1) * b.value(k - (terms - 1))
 }
 
 // `whole` stands for all the layouts, and a part's weights for the ways to complete one layout of

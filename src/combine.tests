@@ -70,3 +70,12 @@ test "a joint is the plain product, and one of its parts can be swapped" (
     expect swapped.numbers().map(number => number.mul(common)) == expected
   }
 }
+
+test "a product with any count changed can't be divided by its part" {
+  (lowest, place) = (u64(each(1, 2)), each(0..4))
+  part = narrow([lowest, 5])
+  var product = narrow([3 * lowest, 15 + 4 * lowest, 20 + 7 * lowest, 35])
+  expect divide(product, part) == narrow([3, 4, 7])
+  product.words[place] += 1
+  expect divide(product, part) is none
+}

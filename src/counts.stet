@@ -9,7 +9,16 @@ import ./wide { add_low_product }
 pub data Counts { limbs: Size, words: List<u64> } where limbs >= 1
 
 pub fn Counts.zeros(size: Size, limbs: Size) -> Counts {
-  Counts { limbs, words: List.filled(size * limbs, 0) }
+  claim every index: Int { result.value(index) == 0 }
+
+  words = List<u64>.filled(size * limbs, 0)
+  prove every index: Int { number_at(words, limbs, index) == 0 } by {
+    if 0 <= index * limbs and index * limbs + limbs <= words.size {
+      big.value_of_zeros(words[index * limbs..index * limbs + limbs])
+    }
+  }
+
+  Counts { limbs, words }
 }
 
 pub fn Counts.size(self) -> Int { @words.size / @limbs }
@@ -24,7 +33,26 @@ pub inline fn Counts.run(self, start: Int, size: Int) -> edit [u64] {
 
 pub inline fn Counts.at(self, index: Int) -> edit [u64] { @run(index, 1) }
 
-pub fn Counts.bits(self) -> Int { widest(@words, @limbs) }
+// It's 0 beyond the ends of the list.
+pub spec fn Counts.value(self, index: Int) -> Int { number_at(@words, @limbs, index) }
+
+pub inline fn Counts.add_product_at(edit self, index: Int, a: [u64], b: [u64]) {
+  claim every other: Int {
+    @value(other)
+      == (old self).value(other) + if other == index { limbs_value(a) * limbs_value(b) } else { 0 }
+  }
+
+  wide.add_product(edit @at(index), a, b)
+  prove every other: Int { other == index or @value(other) == (old self).value(other) } by {
+    keeps_others(old @words, @words, @limbs, index, other)
+  }
+}
+
+pub fn Counts.bits(self) -> Int {
+  claim all_below(@words, @limbs, result)
+
+  widest(@words, @limbs)
+}
 
 // Returns the same numbers with more limbs, or with only their low ones.
 pub fn Counts.resized(self, limbs: Size) -> Counts {

@@ -22,7 +22,7 @@ import ./wide
 // A place in `parts` that isn't in use has a part with no groups and one layout. After any failure,
 // an engine is only fit to be dropped.
 pub type Engine {
-  truffles: Size,
+  pub readonly truffles: Size,
   pub readonly grid: Grid,
   pub readonly parts: List<Counted> = [],
   pub readonly exact: Exact? = none,

@@ -7,6 +7,7 @@ import ./combine { Ground, Joint }
 import ./counted { Counted }
 import ./counts { Counts }
 import ./engine { Engine, Exact }
+import ./rounding { round }
 import ./wide { exact_quotient }
 
 pub data Fraction { numerator: Nat, denominator: Nat }
@@ -29,7 +30,7 @@ pub type Odds {
   joint: Counts,
   whole: Nat,
   ground_truffles: Nat,
-}
+} where not layouts.is_zero()
 
 pub spec fn Odds.is_for(self, board: Board) -> Bool { @chances.is_for(board) }
 
@@ -38,6 +39,7 @@ internal fn Odds.of(take engine: Engine, edit budget: Budget) -> Odds {
   claim if succeeds { result.chances.has_board_of((old engine).grid.chances) }
 
   demand = engine.demand()
+  buried = engine.truffles
   var (found, parts, exact) = engine.finish()
   for edit part in parts { part.shed() }
   joint = Joint.of(parts.size, at => parts[at].layouts, edit budget)
@@ -45,7 +47,7 @@ internal fn Odds.of(take engine: Engine, edit budget: Budget) -> Odds {
   whole = ground.total(joint.layouts)
   ground_truffles = ground.truffles(joint.layouts)
   layouts = whole.mul(joint.common.value()).mul(ground.factor.value())
-  Odds {
+  odds = Odds {
     layouts,
     chances: found,
     parts,
@@ -55,6 +57,16 @@ internal fn Odds.of(take engine: Engine, edit budget: Budget) -> Odds {
     whole,
     ground_truffles,
   }
+
+  if not odds.adds_up_to(buried) { panic("the counts add up to the layouts times the truffles") }
+  odds
+}
+
+// Each part's counts have been checked against its layouts, and the joint against the parts. This
+// finishes the sum over the whole board, exactly.
+fn Odds.adds_up_to(self, buried: Int) -> Bool {
+  spare = u64.of(buried - @chances.found - @parts.sum(part => part.fewest)) else return false
+  @ground.truffles_in_parts(@joint).add(@ground_truffles) == @whole.mul(Nat.from_u64(spare))
 }
 
 // Returns the covered cells that have a truffle in no layout, in reading order.
@@ -82,7 +94,14 @@ pub inline fn Odds.chance(self, cell: Cell) -> F64 fails OffBoard {
 
 // Returns how many layouts have a truffle in the cell. For a dug cell that's none or all of them.
 pub fn Odds.layouts_with_truffle(self, cell: Cell) -> Nat fails OffBoard {
+  // So the lists go by the counts too. That rests on the check in `share_of`.
+  claim if succeeds {
+    (result.value() == 0) == (@chances.chance_at(cell) == 0.0)
+      and (result.value() == @layouts.value()) == (@chances.chance_at(cell) == 1.0)
+  }
+
   (share, whole) = @share_of(cell)
+  proof share.equals_by_value(whole)
   exact_quotient(@layouts.mul(share), whole)
 }
 
@@ -94,8 +113,21 @@ pub fn Odds.fraction(self, cell: Cell) -> Fraction fails OffBoard {
 }
 
 // Returns the cell's exact chance, as a share and a whole.
+// The float may have come from 126 bits and this from exact weights, so each checks the other.
 fn Odds.share_of(self, cell: Cell) -> (Nat, Nat) fails OffBoard {
-  group = @chances.group_of[@chances.frame.index_of(cell)]
+  claim if succeeds { result.0.is_zero() == (@chances.chance_at(cell) == 0.0) }
+  claim if succeeds {
+    (result.0 == result.1 and not result.0.is_zero()) == (@chances.chance_at(cell) == 1.0)
+  }
+
+  (share, whole) = @share_of_group(@chances.group_of[@chances.frame.index_of(cell)])
+  if round(share, whole) != @chance(cell) { panic("a cell's count gives its float") }
+
+  proof share.equals_by_value(whole)
+  (share, whole)
+}
+
+fn Odds.share_of_group(self, group: u32) -> (Nat, Nat) {
   if group < chances.ground { return (Nat.from_u64(group & 1), Nat.from_u64(1)) }
   if group == chances.ground {
     return (@ground_truffles, @whole.mul(Nat.from_u64(u64(@ground.size))))

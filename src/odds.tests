@@ -16,3 +16,18 @@ test "each view of a cell's odds" {
   expect odds.chance(column(4)) == 0.5
   expect odds.chance(column(15)) fails OffBoard { .. }
 }
+
+test "counts that are off by one don't add up, where the parts were weighed in 126 bits" {
+  var budget = Budget.unlimited()
+  board = Board.parse("* " + ". 1 . 1 . ".repeat(150) + ". . .", 226, Scent.square(1))
+  var odds = solver.odds_of(board, edit budget)
+  expect odds.exact is none and odds.whole.bit_length() > 126 and odds.adds_up_to(226)
+  match each(0..4) {
+    0 => odds.whole = odds.whole.add(Nat.from_u64(1))
+    1 => odds.ground_truffles = odds.ground_truffles.add(Nat.from_u64(1))
+    2 => odds.joint.at(74)[0] ^= 1
+    else => odds.parts[0].fewest += 1
+  }
+
+  expect not odds.adds_up_to(226)
+}

@@ -241,7 +241,7 @@ pub fn product(factors: [Nat]) -> Nat {
 
 // The quotient must be a whole number.
 pub fn exact_quotient(dividend: Nat, divisor: Nat) -> Nat {
-  claim result.value() * divisor.value() == dividend.value()
+  claim divisor.value() > 0 and result.value() * divisor.value() == dividend.value()
 
   division = dividend.div_rem(divisor) else panic("the divisor isn't zero")
   if not division.remainder.is_zero() { panic("the division is exact") }

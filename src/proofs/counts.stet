@@ -42,3 +42,22 @@ proof fn below_top(number: [u64], top: Int, bits: Int) {
   big.limb_place_value(top)
   big.exponents_add(2, 64 * top, bits)
 }
+
+proof fn keeps_others(before: [u64], after: [u64], limbs: Int, index: Int, other: Int) {
+  require limbs >= 1, before.size == after.size
+  require every at, word in after {
+    index * limbs <= at < (index + 1) * limbs or word == before[at]
+  }
+
+  claim other == index or number_at(after, limbs, other) == number_at(before, limbs, other)
+
+  start = other * limbs
+  if other != index and 0 <= start and start + limbs <= after.size {
+    prove start + limbs <= index * limbs or (index + 1) * limbs <= start
+    prove after[start..start + limbs] == before[start..start + limbs]
+  }
+}
+
+pub proof fn Counts.is_zero_outside(self, index: Int) {
+  claim 0 <= index < @size() or @value(index) == 0
+}
