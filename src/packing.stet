@@ -4,7 +4,9 @@
 // that holds how many truffles those cells have, with a guard bit above that's kept at 0. The words
 // of all the fields are a key. A clue has the same field in every piece, so adding two keys joins
 // two states. Clues that are never unfinished side by side can share their bits.
-import ./field { Field, allocate }
+part proofs/packing
+
+import ./field { Field, allocate, are_ends, from_to }
 import ./parts { Part }
 import ./plan { Edge, Join }
 
@@ -22,7 +24,39 @@ pub inline fn Masks.allows(self, sum: u64) -> Bool {
   (sum +% @lifts) & (@ceilings -% sum) & @guards == @guards
 }
 
+// A join allows from `fewest` to `most` in the field, and each of its sides has no more than
+// `most`.
+spec data Limit { field: Field, fewest: Int, most: Int }
+
+spec fn Limit.is_met_by(self, sum: u64) -> Bool { @fewest <= @field.count_in(sum) <= @most }
+
+spec fn is_sum_of_two(sum: u64, limits: [Limit]) -> Bool {
+  every limit in limits { limit.field.count_in(sum) <= 2 * limit.most }
+}
+
+// Says that each limit fits in its field, and that no two fields share a bit.
+spec fn are_apart(limits: [Limit]) -> Bool {
+  last = limits.last() else return true
+  rest = limits[..limits.size - 1]
+  are_apart(rest) and last.fits_beside(bits_of(rest))
+}
+
+spec fn Limit.fits_beside(self, used: u64) -> Bool {
+  @field.is_in_a_word()
+    and 0 <= @fewest <= @most < 1 << @field.width
+    and used & @field.all_bits() == 0
+}
+
+spec fn bits_of(limits: [Limit]) -> u64 {
+  last = limits.last() else return 0
+  bits_of(limits[..limits.size - 1])
+    | if last.field.is_in_a_word() { last.field.all_bits() } else { 0 }
+}
+
 fn Masks.include(edit self, field: Field, fewest: Int, most: Int) {
+  spec limit = Limit { field, fewest, most }
+  claim if limit.fits_beside(0) { @adds_to(old self, limit) }
+
   @guards |= field.guard()
   @lifts |= field.guard() - (u64(fewest) << field.shift)
   @ceilings = (@ceilings & ~field.value_bits()) | (u64(most) << field.shift)
@@ -53,6 +87,10 @@ inline fn Runs.clear(edit self) {
 pub fn Packing.new() -> Packing { Packing {} }
 
 pub fn Packing.pack(edit self, part: Part, joins: [Join]) {
+  // Each clue's field is wide enough for all that it needs.
+  claim @fields.size == part.needs.size
+  claim every clue, field in @fields { field.width >= 0 and part.needs[clue] < 1 << field.width }
+
   @clue_sizes.clear()
   @clue_sizes.grow_to(part.needs.size, 0)
   for patch, size in part.sizes {
@@ -106,6 +144,9 @@ fn Packing.find_edges(edit self, part: Part, joins: [Join]) {
 
 // Going down from the last join, a clue takes any bits that are free where it's finished.
 fn Packing.share_bits(edit self, patch_count: Int, join_count: Int) {
+  claim @fields.size == old @fields.size
+  claim every clue, field in @fields { field.width == (old @fields)[clue].width }
+
   @used.clear()
   for at in reverse 0..join_count {
     @used.fill(0)
@@ -126,8 +167,29 @@ pub inline fn Packing.edges_of(self, piece: Int) -> [Edge] { @edges.run(piece) }
 
 // Fills in a join's masks, one for each word.
 pub inline fn Packing.masks_of(self, part: Part, join: Int, edit masks: [Masks]) {
+  // A word is allowed just if each of its clues has no more than it needs, and can still get
+  // enough.
+  claim every at, word in masks {
+    limits = @limits_in(at, part, @shared.run(join))
+    if are_apart(limits) {
+      every sum: u64 {
+        if is_sum_of_two(sum, limits) {
+          word.allows(sum) == every limit in limits { limit.is_met_by(sum) }
+        }
+      }
+    }
+  }
+
   masks.fill(Masks {})
-  for edge in @shared.run(join) {
+  proof starts_open()
+  edges = @shared.run(join)
+  for done, edge in edges {
+    invariant every at, word in masks {
+      limits = @limits_in(at, part, edges[..done])
+      if are_apart(limits) { word.enforces(limits) }
+    }
+
+    spec before = masks
     (field, need) = (@fields[edge.clue], part.needs[edge.clue])
     outside = @clue_sizes[edge.clue] - edge.inside
     edit word = masks[field.word]
@@ -136,5 +198,25 @@ pub inline fn Packing.masks_of(self, part: Part, join: Int, edit masks: [Masks])
       word.finished |= field.value_bits()
       word.needs |= u64(need) << field.shift
     }
+
+    prove edges[..done + 1][..done] == edges[..done]
+    spec earlier = @limits_in(field.word, part, edges[..done])
+    spec limit = Limit { field, fewest: max(0, need - outside), most: need }
+    prove @limits_in(field.word, part, edges[..done + 1]) == earlier + [limit]
+    prove if are_apart(earlier + [limit]) { masks[field.word].enforces(earlier + [limit]) } by {
+      prove (earlier + [limit])[..earlier.size] == earlier
+      prove are_apart(earlier) and limit.fits_beside(0)
+      includes(before[field.word], masks[field.word], earlier, limit)
+    }
   }
+}
+
+spec fn Packing.limits_in(self, word: Int, part: Part, edges: [Edge]) -> [Limit] {
+  edge = edges.last() else return []
+  earlier = @limits_in(word, part, edges[..edges.size - 1])
+  field = @fields.get(edge.clue) else return earlier
+  need = part.needs.get(edge.clue) else 0
+  outside = (@clue_sizes.get(edge.clue) else 0) - edge.inside
+  if field.word != word { return earlier }
+  earlier + [Limit { field, fewest: max(0, need - outside), most: need }]
 }
