@@ -117,8 +117,8 @@ fn Engine.count_gathered(edit self, edit budget: Budget) {
     @count(part, true, edit budget)
   } else {
     simplified = simplify(part, edit budget)
-    for group in simplified.empty { @grid.settle_group(group, false) }
-    for group in simplified.full { @grid.settle_group(group, true) }
+    for patch in simplified.empty { @grid.settle_group(part.groups[patch], false) }
+    for patch in simplified.full { @grid.settle_group(part.groups[patch], true) }
     for piece in simplified.parts { @count(piece, plan.suits_chain(piece), edit budget) }
   }
 

@@ -14,6 +14,24 @@ pub data Part {
 // No layout meets all the clues.
 pub data Impossible {}
 
+// Says that every clue is met if each patch has this many truffles, and that each has room for
+// them.
+pub spec fn Part.is_met_by(self, truffles: [Int]) -> Bool {
+  @has_room_for(truffles)
+    and every clue, need in @needs { need == @smelled_by(clue, truffles, @sizes.size) }
+}
+
+pub spec fn Part.has_room_for(self, truffles: [Int]) -> Bool {
+  truffles.size == @sizes.size and every patch, size in @sizes { 0 <= truffles[patch] <= size }
+}
+
+// Counts the truffles that a clue smells in the first few patches.
+pub spec fn Part.smelled_by(self, clue: Int, truffles: [Int], patches: Int) -> Int {
+  if not (0 < patches <= truffles.size) { return 0 }
+  last = if @clues_of.row_or_empty(patches - 1).has(clue) { truffles[patches - 1] } else { 0 }
+  @smelled_by(clue, truffles, patches - 1) + last
+}
+
 pub fn Part.clear(edit self) {
   @needs.clear()
   @groups.clear()

@@ -9,6 +9,11 @@ pub fn Rows.count(self) -> Int { @starts.size - 1 }
 
 pub fn Rows.row(self, at: Int) -> [Int] { @items[@starts[at]..@starts[at + 1]] }
 
+pub spec fn Rows.row_or_empty(self, at: Int) -> [Int] {
+  is_row = 0 <= at < @starts.size - 1 and 0 <= @starts[at] <= @starts[at + 1] <= @items.size
+  if is_row { @items[@starts[at]..@starts[at + 1]] } else { [] }
+}
+
 pub fn Rows.clear(edit self) {
   @starts.truncate(1)
   @items.clear()

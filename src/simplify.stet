@@ -2,58 +2,141 @@
 //
 // A game soon has clues that lie inside others, or that force each other's cells. Each of those
 // would widen the frontier, and left as they are they can cost a sweep a thousand times more.
+part proofs/simplify
+
 import ./budget { Budget }
 import ./parts { Impossible, Part }
 
-// The groups that turned out to be empty or full, and the connected parts that the others form.
-pub data Simplified { empty: List<u32> = [], full: List<u32> = [], parts: List<Part> = [] }
+// The patches that turned out to be empty or full, and the connected parts that the others form.
+pub data Simplified { empty: List<Int>, full: List<Int>, parts: List<Part> }
 
 pub fn simplify(part: Part, edit budget: Budget) -> Simplified {
-  var clues = part.needs.map(need => Clue { need })
-  for patch, size in part.sizes {
-    for clue in part.clues_of.row(patch) {
-      clues[clue].size += size
-      clues[clue].patches.push(patch)
+  claim every truffles: List<Int> {
+    if part.is_met_by(truffles) { never (fails Impossible) }
+  }
+
+  claim if succeeds {
+    every truffles: List<Int> {
+      if part.is_met_by(truffles) {
+        (every patch in result.empty { truffles.get(patch) == 0 })
+          and every patch in result.full { truffles.get(patch) == part.sizes.get(patch) }
+      }
     }
+  }
+
+  rewriter = rewritten(part, edit budget)
+  parts = rewriter.split()
+  Simplified { empty: take rewriter.empty, full: take rewriter.full, parts }
+}
+
+fn rewritten(part: Part, edit budget: Budget) -> Rewriter {
+  // No layout is lost, and none is let in.
+  claim every truffles: List<Int> {
+    if part.is_met_by(truffles) { never (fails Impossible) }
+  }
+
+  claim if succeeds {
+    every truffles: List<Int> { result.allows(truffles) == part.is_met_by(truffles) }
   }
 
   var rewriter = Rewriter {
     part,
-    clues,
+    clues: clues_in(part),
     clues_of: List.filled_by(part.patch_count(), patch => copy part.clues_of.row(patch)),
     pending: List.filled_by(part.needs.size, clue => clue),
+    is_pending: List.filled(part.needs.size, true),
     overlaps: List.filled(part.needs.size, 0),
   }
 
-  while rewriter.pending.pop() is some(clue) { rewriter.examine(clue, edit budget) }
-  rewriter.split()
-  rewriter.found
+  while rewriter.pending.pop() is some(clue) {
+    invariant rewriter.is_valid()
+    invariant every truffles: List<Int> { rewriter.allows(truffles) == part.is_met_by(truffles) }
+
+    rewriter.examine(clue, edit budget)
+  }
+
+  rewriter
+}
+
+fn clues_in(part: Part) -> List<Clue> {
+  claim lists_patches(result, part, part.sizes.size)
+
+  var clues = part.needs.map(need => Clue { need })
+  for patch, size in part.sizes {
+    invariant lists_patches(clues, part, patch)
+
+    spec before = clues
+    row = part.clues_of.row(patch)
+    for at, clue in row {
+      invariant clues.size == before.size and every each in 0..clues.size {
+        if row[..at].has(each) {
+          clues[each].adds_to(before[each], patch, size)
+        } else {
+          clues[each] == before[each]
+        }
+      }
+
+      if clues[clue].patches.last() == patch { panic("a patch lists each clue once") }
+      clues[clue].size += size
+      clues[clue].patches.push(patch)
+    }
+
+    prove row == part.clues_of.row_or_empty(patch)
+  }
+
+  clues
 }
 
 // `size` is the number of cells in its patches.
-data Clue { need: Int, size: Int = 0, patches: List<Int> = [], is_pending: Bool = true }
+data Clue { need: Int, size: Int = 0, patches: List<Int> = [] }
 
 type Rewriter {
   part: read Part,
   clues: List<Clue>,
   clues_of: List<List<Int>>,
   pending: List<Int>,
+  is_pending: List<Bool>,
   overlaps: List<Int>,  // This is all zeros between calls.
   neighbors: List<(Int, Int)> = [],
-  found: Simplified = Simplified {},
+  empty: List<Int> = [],
+  full: List<Int> = [],
+}
+
+spec fn Rewriter.allows(self, truffles: [Int]) -> Bool {
+  @suits_settled(truffles) and every clue in @clues { clue.shortfall(truffles) == 0 }
+}
+
+spec fn Rewriter.suits_settled(self, truffles: [Int]) -> Bool {
+  @part.has_room_for(truffles)
+    and (every patch in @empty { truffles.get(patch) == 0 })
+    and every patch in @full { truffles.get(patch) == @part.sizes.get(patch) }
+}
+
+spec fn Clue.shortfall(self, truffles: [Int]) -> Int { @need - total(@patches, truffles) }
+
+spec fn total(patches: [Int], counts: [Int]) -> Int {
+  patches.sum(patch => counts.get(patch) else 0)
 }
 
 fn Rewriter.examine(edit self, clue: Int, edit budget: Budget) {
-  @clues[clue].is_pending = false
+  proved require @is_valid()
+  claim if succeeds { @is_same_as(old self) }
+  claim every truffles: List<Int> {
+    if (old self).allows(truffles) { never (fails Impossible) }
+  }
+
+  @is_pending[clue] = false
   Clue { need, size, .. } = @clues[clue]
+  proof is_bounded(@part, @clues[clue].patches)
   if need < 0 or need > size { fail Impossible {} }
   if need == 0 or need == size {
-    while @clues[clue].patches.last() is some(patch) { @settle(patch, need > 0) }
-    return
+    return @settle_all(@clues[clue].patches.reversed(), need > 0)
   }
 
   @find_neighbors(clue, edit budget)
   for at in 0..@neighbors.size {
+    invariant @is_same_as(old self)
+
     (other, overlap) = @neighbors[at]
     if @reduce(clue, other, overlap) or @reduce(other, clue, overlap) { return @queue(clue) }
   }
@@ -74,49 +157,126 @@ fn Rewriter.find_neighbors(edit self, clue: Int, edit budget: Budget) {
   for edit neighbor in @neighbors { neighbor.1 = replace(edit @overlaps[neighbor.0], 0) }
 }
 
-// Returns whether it changed anything.
+// Returns whether it changed anything. The overlap only says what's worth trying.
 fn Rewriter.reduce(edit self, inner: Int, outer: Int, overlap: Int) -> Bool {
+  require inner != outer
+  proved require @is_valid()
+  claim @is_same_as(old self)
+
   beyond = @clues[inner].size - overlap
   if beyond == 0 {
-    // The outer clue only has to speak for the rest of its cells.
-    @clues[outer].need -= @clues[inner].need
-    for patch in copy @clues[inner].patches { @unlink(outer, patch) }
+    @take_out(inner, outer)
     return true
   }
 
   // The shared cells have no more than the outer clue's need, which may leave just enough room.
   if @clues[inner].need - @clues[outer].need < beyond { return false }
-  for patch in @clues[inner].patches.filter(patch => not @clues_of[patch].has(outer)) {
-    @settle(patch, true)
-  }
-
+  own = @clues[inner].patches.filter(patch => not @clues[outer].patches.has(patch))
+  if cells_in(own, @part.sizes) != beyond { panic("the overlap was counted correctly") }
+  proof own_patches_are_full(@part, @clues[inner].patches, @clues[outer].patches, own)
+  @settle_all(own, true)
   true
 }
 
-fn Rewriter.settle(edit self, patch: Int, is_full: Bool) {
-  edit groups = if is_full { @found.full } else { @found.empty }
-  groups.push(@part.groups[patch])
-  while @clues_of[patch].last() is some(clue) {
-    if is_full { @clues[clue].need -= @part.sizes[patch] }
-    @unlink(clue, patch)
+fn cells_in(patches: [Int], sizes: [Int]) -> Int {
+  claim result == total(patches, sizes)
+
+  var cells = 0
+  for patch in patches { cells += sizes[patch] }
+  cells
+}
+
+// The outer clue only has to speak for the rest of its cells.
+fn Rewriter.take_out(edit self, inner: Int, outer: Int) {
+  proved require @is_valid() and inner != outer
+  claim @is_same_as(old self)
+
+  Clue { need, patches, .. } = copy @clues[inner]
+  @clues[outer].need -= need
+  for at, patch in patches {
+    invariant @has_settled_like(old self)
+    invariant every clue in 0..@clues.size { clue == outer or @clues[clue] == (old @clues)[clue] }
+    invariant every truffles: List<Int> {
+      @clues[outer].shortfall(truffles)
+        == (old @clues)[outer].shortfall(truffles) - need + total(patches[..at], truffles)
+    }
+
+    @unlink(outer, patch)
+  }
+
+  proof subtracts_clue(old self, self, inner, outer)
+}
+
+fn Rewriter.settle_all(edit self, patches: [Int], is_full: Bool) {
+  proved require @is_valid()
+  proved require every truffles: List<Int> {
+    if @allows(truffles) {
+      every patch in patches { is_settled(@part, truffles, patch, is_full) }
+    }
+  }
+
+  claim @is_same_as(old self)
+
+  for patch in patches {
+    invariant @is_same_as(old self)
+
+    @settle(patch, is_full)
   }
 }
 
+fn Rewriter.settle(edit self, patch: Int, is_full: Bool) {
+  require 0 <= patch < @part.sizes.size
+  proved require @is_valid()
+  proved require every truffles: List<Int> {
+    if @allows(truffles) { is_settled(@part, truffles, patch, is_full) }
+  }
+
+  claim @is_same_as(old self)
+
+  if is_full { @full.push(patch) } else { @empty.push(patch) }
+  spec noted = self
+  prove every truffles: List<Int> {
+    noted.suits_settled(truffles)
+      == ((old self).suits_settled(truffles) and is_settled(@part, truffles, patch, is_full))
+  }
+
+  prove noted.is_same_as(old self)
+  while @clues_of[patch].last() is some(clue) {
+    invariant @has_settled_like(noted) and @has_shortfalls_of(noted)
+
+    if is_full { @clues[clue].need -= @part.sizes[patch] }
+    @unlink(clue, patch)
+  }
+
+  proof keeps_shortfalls(noted, self)
+}
+
 fn Rewriter.unlink(edit self, clue: Int, patch: Int) {
+  require 0 <= clue < @clues.size
+  proved require @is_valid()
+  claim @has_settled_like(old self)
+  claim every other in 0..@clues.size { other == clue or @clues[other] == (old @clues)[other] }
+  claim every truffles: List<Int> {
+    @clues[clue].shortfall(truffles)
+      == (old @clues)[clue].shortfall(truffles) + (truffles.get(patch) else 0)
+  }
+
   @queue(clue)
+  at = @clues[clue].patches.find(patch) else panic("the clue has the patch")
+  proof removes_patch(@clues[clue].patches, at)
   @clues[clue].size -= @part.sizes[patch]
-  @clues[clue].patches.retain(other => other != patch)
+  @clues[clue].patches.remove(at)
   @clues_of[patch].retain(other => other != clue)
 }
 
 fn Rewriter.queue(edit self, clue: Int) {
-  if not replace(edit @clues[clue].is_pending, true) { @pending.push(clue) }
+  if not replace(edit @is_pending[clue], true) { @pending.push(clue) }
 }
 
 // Collects each connected part, breadth first.
-fn Rewriter.split(edit self) {
+fn Rewriter.split(self) -> List<Part> {
   var numbers = List<Int?>.filled(@clues.size, none), order = List<Int>(), row = List<Int>()
-  var is_taken = List.filled(@part.patch_count(), false)
+  var is_taken = List.filled(@part.patch_count(), false), pieces = List<Part>()
   for first in 0..@clues.size {
     if @clues[first].size == 0 or numbers[first] is not none { continue }
     var piece = Part {}
@@ -138,6 +298,8 @@ fn Rewriter.split(edit self) {
       }
     }
 
-    @found.parts.push(piece)
+    pieces.push(piece)
   }
+
+  pieces
 }
