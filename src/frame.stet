@@ -58,3 +58,17 @@ pub proof fn Frame.sets_one_index(self, squares: [Square], cell: Cell, square: S
 
   @finds_square(squares, cell.x, cell.y)
 }
+
+pub proof fn Frame.has_margin(self, squares: [Square], x: Int, y: Int) {
+  require @width - @stride <= x < @stride, @width > 0
+  claim @square_at(squares, @index_at(x, y)) == @square_of(squares, x, y)
+
+  (column, row) = if x < 0 { (x + @stride, y - 1) } else { (x, y) }
+  if row < 0 {
+    prove @index_at(column, row) < @origin
+  } else if row < @height {
+    @finds_square(squares, column, row)
+  } else {
+    @ends_in_margin(squares, @index_at(column, row))
+  }
+}
