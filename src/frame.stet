@@ -4,7 +4,7 @@ import ./board { Board, Cell, OffBoard, Square }
 pub data Frame { width: Size, height: Size, stride: Size, origin: Size } where width <= stride
 
 pub fn Frame.around(board: Board, margin_x: Size, margin_y: Size) -> Frame {
-  claim result.fits(board)
+  claim result.fits(board) and result.stride == board.width + margin_x
 
   stride = board.width + margin_x
   Frame { width: board.width, height: board.height, stride, origin: margin_y * stride + margin_x }

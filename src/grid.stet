@@ -8,12 +8,16 @@ part gather
 import ./board { Board, Cell, Square }
 import ./chances { Chances, certain, first_patch, ground, loose, safe }
 import ./frame { Frame }
+import ./layout {
+  agrees, are_steps_of, fits, fits_by_steps, full_around, has_truffle, is_alike_around,
+  one_clue_settles, open_around, smelled, steps_smell_the_same,
+}
 import ./parts { Impossible, Part }
 import ./survey { Survey }
 
-// The clue in `cell` still needs `need` truffles, among `open` cells. It's dropped once it has
-// none. `number` is its number in the part that's being gathered.
-data Clue { cell: Int, need: Int, open: Int, number: Int? = none }
+// The clue in `cell` still needs `need` of its `truffles`, among `open` cells. It's dropped once it
+// has none. `number` is its number in the part that's being gathered.
+data Clue { cell: Int, truffles: Int, need: Int, open: Int, number: Int? = none }
 
 // A patch's cells can all be smelled from `nose`. The groups of one part form a ring by `next`.
 data Group { nose: Int, next: u32, owner: u32? = none }
@@ -23,7 +27,7 @@ pub type Grid {
   steps: List<Int>,     // These lead from a cell to those that it smells, in rising order.
   is_step: List<Bool>,  // For a wide scent, this marks the steps, starting from the first.
   clue_at: List<u32>,   // This is 0 where there's no clue.
-  clues: List<Clue> = [Clue { cell: 0, need: 0, open: 0 }],
+  clues: List<Clue> = [Clue { cell: 0, truffles: 0, need: 0, open: 0 }],
   groups: List<Group> = List.filled(first_patch, Group { nose: 0, next: 0 }),
   free_clues: List<u32> = [],
   free_groups: List<u32> = [],
@@ -35,11 +39,37 @@ pub type Grid {
   noses: List<Int>,
 }
 
+// Says that the layout meets the clues that are held, and agrees with the cells that are settled.
+pub spec fn Grid.allows(self, layout: [Bool]) -> Bool {
+  agrees(layout, @chances.group_of) and every clue in @clues {
+    clue.open <= 0 or clue.truffles == smelled(layout, clue.cell, @steps)
+  }
+}
+
+spec fn Grid.loses_none_of(self, before: Grid) -> Bool {
+  every layout: List<Bool> {
+    if before.allows(layout) { @allows(layout) }
+  }
+}
+
+spec fn only_loosens(before: [u32], after: [u32]) -> Bool {
+  before.size == after.size and every at, group in after {
+    group == before[at] or (before[at] >= ground and group == loose)
+  }
+}
+
 // Asking whether a clue smells a cell costs no more than trying this many steps.
 const steps_per_clue = 16
 
 pub fn Grid.of(board: Board) -> Grid fails Impossible {
   claim if succeeds { result.chances.is_for(board) }
+
+  // A cell is only settled as every layout that fits has it.
+  claim if succeeds {
+    every layout: List<Bool> {
+      if fits(layout, board, result.chances.frame) { result.allows(layout) }
+    }
+  }
 
   // An offset that's longer than the board never lands on it.
   offsets = board.scent.offsets.filter(offset => {
@@ -47,12 +77,21 @@ pub fn Grid.of(board: Board) -> Grid fails Impossible {
   })
 
   var margin_x = 0, margin_y = 0
-  for offset in offsets {
+  for at, offset in offsets {
+    invariant every earlier in offsets[..at] { Int(earlier.dx).abs() <= margin_x }
+
     (margin_x, margin_y) = (max(margin_x, offset.dx.abs()), max(margin_y, offset.dy.abs()))
   }
 
   frame = Frame.around(board, margin_x, margin_y)
   steps = offsets.map(offset => offset.dy * frame.stride + offset.dx).sorted()
+  prove are_steps_of(steps, board, frame)
+  prove every layout: List<Bool> {
+    if fits(layout, board, frame) { fits_by_steps(layout, board, frame, steps) }
+  } by {
+    steps_smell_the_same(layout, board, frame, steps)
+  }
+
   var seen = Survey.of(board, frame)
   is_narrow = steps.size <= survey.max_scent
   if is_narrow {
@@ -68,7 +107,14 @@ pub fn Grid.of(board: Board) -> Grid fails Impossible {
   }
 
   clues = if is_narrow { seen.clues_left() } else { all_clues(board, frame) }
-  for (index, clue) in clues { grid.add_clue(index, clue) }
+  for (index, clue) in clues {
+    invariant every layout: List<Bool> {
+      if fits_by_steps(layout, board, frame, grid.steps) { grid.allows(layout) }
+    }
+
+    grid.add_clue(index, clue)
+  }
+
   grid
 }
 
@@ -79,9 +125,13 @@ fn marks(steps: [Int]) -> List<Bool> {
 }
 
 fn all_clues(board: Board, frame: Frame) -> List<(Int, Size)> {
+  proved require frame.fits(board)
+  claim every (index, clue) in result { frame.square_at(board.squares, index).clue() == clue }
+
   var clues = List<(Int, Size)>()
   for y in 0..board.height {
     for x, square in board.squares.chunk(y, board.width) {
+      proof frame.finds_square(board.squares, x, y)
       if square.clue() is some(clue) { clues.push((frame.origin + y * frame.stride + x, clue)) }
     }
   }
@@ -93,6 +143,14 @@ fn all_clues(board: Board, frame: Frame) -> List<(Int, Size)> {
 pub fn Grid.dig(edit self, cell: Cell, square: Square) {
   require square is not :covered
   claim if succeeds { @chances.is_after_dig(old @chances, cell, square) }
+
+  // It keeps every layout in which the dig would have shown this.
+  spec nose = (old @chances).frame.index_at(cell.x, cell.y)
+  claim every layout: List<Bool> {
+    would_show = has_truffle(layout, nose) == (square is :truffle(_))
+      and if square.clue() is some(clue) { clue == smelled(layout, nose, @steps) }
+    if succeeds and (old self).allows(layout) and would_show { @allows(layout) }
+  }
 
   index = @chances.frame.index_of(cell) catch _ { panic("the cell is on the board") }
   settled = if square is :truffle(_) { certain } else { safe }
@@ -110,14 +168,42 @@ pub fn Grid.dig(edit self, cell: Cell, square: Square) {
   }
 }
 
-fn Grid.add_clue(edit self, cell: Int, smelled: Size) fails Impossible {
-  var need: Int = smelled, open = 0
-  for step in @steps {
-    group = @chances.group_of[cell + step]
+// Returns what a clue still needs, and how many open cells it smells.
+inline fn Grid.sniff(self, nose: Int, truffles: Int) -> (Int, Int) {
+  spec groups = @chances.group_of
+  claim result.0 == truffles - full_around(groups, nose, @steps)
+  claim result.1 == open_around(groups, nose, @steps)
+  claim every layout: List<Bool> {
+    if @allows(layout)
+        and truffles == smelled(layout, nose, @steps)
+        and (result.0 == 0 or result.0 == result.1) {
+      is_alike_around(layout, groups, nose, @steps, result.0 > 0)
+    }
+  } by {
+    one_clue_settles(layout, groups, nose, @steps)
+  }
+
+  var need = truffles, open = 0
+  for done, step in @steps {
+    invariant need == truffles - full_around(groups, nose, @steps[..done])
+    invariant open == open_around(groups, nose, @steps[..done])
+
+    group = @chances.group_of[nose + step]
     open += Int(group >= ground)
     need -= Int((group < ground) & (group & 1 == 1))
   }
 
+  (need, open)
+}
+
+fn Grid.add_clue(edit self, cell: Int, truffles: Size) fails Impossible {
+  claim every layout: List<Bool> {
+    if succeeds and (old self).allows(layout) and truffles == smelled(layout, cell, @steps) {
+      @allows(layout)
+    }
+  }
+
+  (need, open) = @sniff(cell, truffles)
   if need < 0 or need > open { fail Impossible {} }
   if open == 0 { return }
   if need == 0 or need == open {
@@ -127,12 +213,14 @@ fn Grid.add_clue(edit self, cell: Int, smelled: Size) fails Impossible {
 
   number = @free_clues.pop() else u32(@clues.size)
   @clues.grow_to(number + 1, @clues[0])
-  @clues[number] = Clue { cell, need, open }
+  @clues[number] = Clue { cell, truffles, need, open }
   @clue_at[cell] = number
   @loosen_around(cell)
 }
 
 inline fn Grid.loosen_around(edit self, nose: Int) {
+  claim only_loosens(old @chances.group_of, @chances.group_of)
+
   for at in 0..@steps.size {
     index = nose + @steps[at]
     group = @chances.group_of[index]
@@ -146,7 +234,14 @@ inline fn Grid.loosen(edit self, index: Int) {
 }
 
 fn Grid.settle_around(edit self, nose: Int, is_full: Bool) fails Impossible {
+  claim if succeeds { @keeps_alike(old self, nose, is_full) }
+
   for at in 0..@steps.size {
+    invariant @keeps_alike(old self, nose, is_full)
+    invariant every index, group in @chances.group_of {
+      group < ground or (old @chances.group_of)[index] >= ground
+    }
+
     index = nose + @steps[at]
     if @chances.group_of[index] >= ground {
       @settle(index, if is_full { certain } else { safe })
@@ -154,8 +249,26 @@ fn Grid.settle_around(edit self, nose: Int, is_full: Bool) fails Impossible {
   }
 }
 
+spec fn Grid.keeps_alike(self, before: Grid, nose: Int, is_full: Bool) -> Bool {
+  every layout: List<Bool> {
+    is_alike = is_alike_around(layout, before.chances.group_of, nose, before.steps, is_full)
+    if before.allows(layout) and is_alike { @allows(layout) }
+  }
+}
+
 // Moves an open cell to the safe cells or the certain finds.
 inline fn Grid.settle(edit self, index: Int, group: u32) fails Impossible {
+  proved require group == safe or group == certain
+  claim if succeeds {
+    every layout: List<Bool> {
+      if (old self).allows(layout) and has_truffle(layout, index) == (group == certain) {
+        @allows(layout)
+      }
+    }
+  }
+
+  claim every at, now in @chances.group_of { now < ground or (old @chances.group_of)[at] >= ground }
+
   before = @chances.group_of[index]
   if before >= first_patch { @drop_part(before) }
   @chances.move(index, group)
@@ -189,6 +302,11 @@ fn Grid.search_clues(edit self, index: Int) -> Int {
 }
 
 fn Grid.tell_clues(edit self, index: Int, truffles: Int) fails Impossible {
+  claim @clues.size == old @clues.size and every at, clue in @clues {
+    was = (old @clues)[at]
+    clue.cell == was.cell and clue.truffles == was.truffles and clue.open <= was.open
+  }
+
   for at in 0..@find_noses(index) {
     number = u32(@noses[at])
     edit clue = @clues[number]
@@ -206,13 +324,24 @@ fn Grid.tell_clues(edit self, index: Int, truffles: Int) fails Impossible {
 }
 
 fn Grid.follow_clues(edit self) fails Impossible {
+  claim if succeeds { @loses_none_of(old self) }
+
   while @pending.pop() is some(number) {
-    Clue { cell, need, open, .. } = @clues[number]
-    if open > 0 and (need == 0 or need == open) { @settle_around(cell, need > 0) }
+    invariant @loses_none_of(old self)
+
+    Clue { cell, truffles, need, open, .. } = @clues[number]
+    if open <= 0 or (need != 0 and need != open) { continue }
+    if @sniff(cell, truffles) != (need, open) {
+      panic("a clue is told of each cell that's settled")
+    }
+
+    @settle_around(cell, need > 0)
   }
 }
 
 fn Grid.drop_part(edit self, first: u32) {
+  claim only_loosens(old @chances.group_of, @chances.group_of)
+
   if @groups[first].owner is some(owner) { @dropped.push(owner) }
   var group = first
   loop {
