@@ -16,6 +16,25 @@ type Shift = Int where 0 <= it < 64
 // A state is dead if `more` is over `less` by more than `limit`.
 data Check { more: Place, less: Place, limit: Int }
 
+spec fn Place.number_in(self, keys: [u64], start: Int) -> Int {
+  (keys.get(start + @word) else 0) >> @shift & @mask
+}
+
+// The state's key begins at `start`.
+spec fn Check.passes(self, keys: [u64], start: Int) -> Bool {
+  @more.number_in(keys, start) - @less.number_in(keys, start) <= @limit
+}
+
+// A part has far fewer cells than this allows.
+spec fn Check.is_in_range(self, words: Int) -> Bool {
+  max(@more.word, @less.word) < words
+    and max(@more.mask, @less.mask) < 1 << 61
+    and -(1 << 61) < @limit < 1 << 61
+}
+
+// Where a layout has the truffles of two clues. `shared` and `own` are outside the piece.
+data Split { clue_inside: Size, other_inside: Size, shared: Size, clue_own: Size, other_own: Size }
+
 // A piece has the patches whose ranks are from `start` to `end`.
 data Stretch { start: Int, end: Int }
 
@@ -105,6 +124,19 @@ fn Lookahead.add_check(
   other: Int,
   overlap: Int,
 ) {
+  // Any layout that meets both clues passes the check.
+  claim @checks == old @checks
+    or (@checks.last() is some(check)
+      and @checks == old @checks + [check]
+      and check.more == @place_of(packing, other)
+      and check.less == @place_of(packing, clue)
+      and every split: Split {
+        meets_both = split.clue_inside + split.shared + split.clue_own == part.needs[clue]
+          and split.other_inside + split.shared + split.other_own == part.needs[other]
+        has_room = split.clue_own <= packing.clue_sizes[clue] - @inside[clue] - overlap
+        if meets_both and has_room { split.other_inside - split.clue_inside <= check.limit }
+      })
+
   outside = packing.clue_sizes[clue] - @inside[clue]
   limit = outside - overlap - part.needs[clue] + part.needs[other]
   widest = min(part.needs[other], @inside[other]) - max(0, part.needs[clue] - outside)
@@ -122,30 +154,108 @@ const lanes = 16
 
 // `planes` has a run for each word of a key.
 simd fn run(checks: [Check], keys: [u64], words: Size, edit planes: [u64], edit is_live: [Bool]) {
+  spec are_in_range = every check in checks { check.is_in_range(words) }
+  claim if are_in_range {
+    every state, is_kept in is_live { is_kept == passes_all(checks, keys, state * words) }
+  }
+
   for first in 0..is_live.size by lanes {
-    count = min(lanes, is_live.size - first)
-    if words == 1 and count == lanes {
-      planes[..lanes].copy_from(keys[first..first + lanes])
-    } else {
-      for word in 0..words {
-        for lane in 0..count {
-          planes[word * lanes + lane] = keys[(first + lane) * words + word]
-        }
+    invariant if are_in_range {
+      every state in 0..min(first, is_live.size) {
+        is_live[state] == passes_all(checks, keys, state * words)
       }
     }
 
+    count = min(lanes, is_live.size - first)
+    spread_out(keys, words, first, count, edit planes)
+
     // The top bit is set if any check fails.
     var signs = [u64(0); lanes]
-    for check in checks {
-      (more, less) = (check.more, check.less)
-      (mores, lesses) = (planes[more.word * lanes..][..lanes], planes[less.word * lanes..][..lanes])
-      limit = u64.wrap(check.limit)
+    for done, check in checks {
+      invariant if are_in_range {
+        every lane in 0..count {
+          (signs[lane] >> 63 == 0) == passes_all(checks[..done], keys, (first + lane) * words)
+        }
+      }
+
+      (mores, lesses) =
+        (planes[check.more.word * lanes..][..lanes], planes[check.less.word * lanes..][..lanes])
+      prove every lane in 0..count {
+        start = (first + lane) * words
+        if are_in_range {
+          keys.get(start + check.more.word) == mores[lane]
+            and keys.get(start + check.less.word) == lesses[lane]
+        }
+      } by {
+        if are_in_range {
+          prove check.is_in_range(words) and check.more.word >= 0 and check.less.word >= 0
+          prove is_in_plane(keys, (first + lane) * words, planes, check.more.word, lane)
+          prove is_in_plane(keys, (first + lane) * words, planes, check.less.word, lane)
+        }
+      }
+
+      spec before = signs
       for lane in 0..lanes {
-        room = limit +% (lesses[lane] >> less.shift & less.mask)
-        signs[lane] |= room -% (mores[lane] >> more.shift & more.mask)
+        invariant every later in lane..lanes { signs[later] == before[later] }
+        invariant if are_in_range {
+          every each in 0..min(lane, count) {
+            (signs[each] >> 63 == 0)
+              == (before[each] >> 63 == 0 and check.passes(keys, (first + each) * words))
+          }
+        }
+
+        signs[lane] = check.mark(signs[lane], mores[lane], lesses[lane])
+      }
+
+      prove if are_in_range {
+        every lane in 0..count {
+          (signs[lane] >> 63 == 0)
+            == (before[lane] >> 63 == 0 and check.passes(keys, (first + lane) * words))
+        }
       }
     }
 
     for lane in 0..count { is_live[first + lane] = signs[lane] >> 63 == 0 }
   }
+}
+
+spec fn passes_all(checks: [Check], keys: [u64], start: Int) -> Bool {
+  every check in checks { check.passes(keys, start) }
+}
+
+inline fn Check.mark(self, sign: u64, more: u64, less: u64) -> u64 {
+  claim if max(@more.mask, @less.mask) < 1 << 61 and -(1 << 61) < @limit < 1 << 61 {
+    (result >> 63 == 0)
+      == (sign >> 63 == 0
+        and (more >> @more.shift & @more.mask) - (less >> @less.shift & @less.mask) <= @limit)
+  }
+
+  room = u64.wrap(@limit) +% (less >> @less.shift & @less.mask)
+  sign | (room -% (more >> @more.shift & @more.mask))
+}
+
+inline fn spread_out(keys: [u64], words: Size, first: Int, count: Int, edit planes: [u64]) {
+  proved require 0 <= count <= lanes
+  claim every word in 0..words {
+    every lane in 0..count {
+      is_in_plane(keys, (first + lane) * words, planes, word, lane)
+    }
+  }
+
+  if words == 1 and count == lanes { return planes[..lanes].copy_from(keys[first..first + lanes]) }
+  for word in 0..words {
+    invariant every done in 0..word {
+      every lane in 0..count {
+        is_in_plane(keys, (first + lane) * words, planes, done, lane)
+      }
+    }
+
+    for lane in 0..count {
+      planes[word * lanes + lane] = keys[(first + lane) * words + word]
+    }
+  }
+}
+
+spec fn is_in_plane(keys: [u64], start: Int, planes: [u64], word: Int, lane: Int) -> Bool {
+  planes.get(word * lanes + lane) == keys.get(start + word)
 }

@@ -236,10 +236,19 @@ inline fn allowed(
   right: u32,
   edit moves: [Move],
 ) -> Int {
+  claim 0 <= result <= moves.size
+    and moves[..result] == plain_allowed(keys, masks, words, lefts, right)
+
   var count = 0
-  for left in lefts {
+  for done, left in lefts {
+    invariant 0 <= count <= moves.size
+      and moves[..count] == plain_allowed(keys, masks, words, lefts[..done], right)
+
     var is_allowed = true
     for word in 0..words {
+      invariant is_allowed
+        == every each in 0..word { allows_word(keys, masks, words, left, right, each) }
+
       sum = keys[Int(left) * words + word] + keys[Int(right) * words + word]
       is_allowed = is_allowed & masks[word].allows(sum)
     }
@@ -249,6 +258,24 @@ inline fn allowed(
   }
 
   count
+}
+
+spec fn plain_allowed(keys: [u64], masks: [Masks], words: Int, lefts: [u32], right: u32) -> [Move] {
+  lefts
+    .filter(left => every word in 0..words { allows_word(keys, masks, words, left, right, word) })
+    .map(left => Move { left, right, to: 0 })
+}
+
+spec fn allows_word(
+  keys: [u64],
+  masks: [Masks],
+  words: Int,
+  left: Int,
+  right: Int,
+  word: Int,
+) -> Bool {
+  sum = (keys.get(left * words + word) else 0) +% (keys.get(right * words + word) else 0)
+  masks.get(word) is some(mask) and mask.allows(sum)
 }
 
 // Numbers the distinct keys that the moves lead to, from `first`, and returns the next number. A
@@ -308,8 +335,18 @@ fn Sweep.prune(edit self) {
 }
 
 inline fn keep_live(edit moves: [Move], edit is_live: [Bool]) -> Int {
+  spec useful = (old moves).filter(move => (old is_live).get(move.to) == true)
+  claim 0 <= result <= moves.size and moves[..result] == useful
+  claim every state, is_kept in is_live {
+    is_kept
+      == ((old is_live)[state] or any move in useful { move.left == state or move.right == state })
+  }
+
   var kept = 0
   for at in 0..moves.size {
+    invariant 0 <= kept <= at and moves[at..] == (old moves)[at..]
+    invariant moves[..kept] == (old moves)[..at].filter(move => is_live.get(move.to) == true)
+
     move = moves[at]
     moves[kept] = move
     kept += Int(is_live[move.to])
