@@ -1,7 +1,7 @@
 // What the player can see of a game.
 part drawing
 
-import ./scent { Scent }
+import ./scent { Offset, Scent }
 
 // A position, counted from 0 at the top left.
 pub data Cell { x: Int, y: Int }
@@ -69,6 +69,12 @@ internal fn Board.cell_at(self, index: Int) -> Cell {
   require 0 <= index < @squares.size
 
   Cell { x: index % @width, y: index / @width }
+}
+
+internal spec fn Board.smelled_from(self, nose: Cell, offsets: [Offset]) -> [Int] {
+  offsets
+    .filter(offset => 0 <= nose.x + offset.dx < @width and 0 <= nose.y + offset.dy < @height)
+    .map(offset => (nose.y + offset.dy) * @width + nose.x + offset.dx)
 }
 
 // Visits the index of each cell that can be smelled from the one at `index`.

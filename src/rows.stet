@@ -14,12 +14,22 @@ pub spec fn Rows.row_or_empty(self, at: Int) -> [Int] {
   if is_row { @items[@starts[at]..@starts[at + 1]] } else { [] }
 }
 
+pub spec fn Rows.is_whole(self) -> Bool {
+  @starts.last() == @items.size and every start in @starts { 0 <= start <= @items.size }
+}
+
 pub fn Rows.clear(edit self) {
   @starts.truncate(1)
   @items.clear()
 }
 
 pub fn Rows.push(edit self, row: [Int]) {
+  claim if (old self).is_whole() {
+    @is_whole() and @starts.size == old @starts.size + 1 and every at in 0..@starts.size - 1 {
+      @row_or_empty(at) == if at == @starts.size - 2 { row } else { (old self).row_or_empty(at) }
+    }
+  }
+
   @items.extend(row)
   @starts.push(@items.size)
 }
