@@ -65,6 +65,27 @@ pub fn count_layouts(board: Board) -> Nat {
   counts.get(List.filled(needs.size, 0)) else Nat.zero()
 }
 
+// Goes the same way, but lists the totals for which the clues in these cells can all be true.
+pub fn totals_that_fit(board: Board, noses: [Cell]) -> List<Int> {
+  clues = noses.map(nose => Int(board.get(nose).clue() else panic("each nose has a clue")))
+  var sums = Set.of([List.filled(1 + noses.size, 0)])
+  for at, square in board.squares {
+    here = tallies(board, noses, List.filled_by(board.squares.size, other => other == at))
+    later = tallies(board, noses, List.filled_by(board.squares.size, other => other > at))
+    var next = Set<List<Int>>()
+    for before in sums {
+      for placed in Int(square is :truffle(_))..=Int(square is not :empty(_)) {
+        after = List.filled_by(before.size, k => before[k] + placed * here[k])
+        if every k, clue in clues { 0 <= clue - after[k + 1] <= later[k + 1] } { next.add(after) }
+      }
+    }
+
+    sums = next
+  }
+
+  sums.keys().map(sum => sum[0])
+}
+
 // Returns how many truffles the layout has, and then how many each nose smells.
 fn tallies(board: Board, noses: [Cell], layout: [Bool]) -> List<Int> {
   [truffles_in(layout)] + noses.map(nose => Int(smelled(board, layout, nose)))
