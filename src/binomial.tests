@@ -40,3 +40,14 @@ test "the multiples stay narrow on a large board" {
 test "a huge patch gets only as much of its row as it needs" {
   expect row(100_000, 2).map(number => "{number}") == ["1", "100000", "4999950000"]
 }
+
+test "a product can take wide factors and narrow ones" {
+  var product = Product.new(), expected = Nat.from_u64(1)
+  for at in 0..200 {
+    factor = List.filled(if at % 7 == 0 { 2 } else { 1 }, u64.max_value() >> (at % 64))
+    product.include(factor)
+    expected = expected.mul(Nat.from_limbs(factor))
+  }
+
+  expect product.value() == expected
+}

@@ -1,4 +1,6 @@
+import big { Nat }
 import ./samples { nats, parts_in }
+import ./wide { exact_quotient }
 
 test "layouts are counted by their number of truffles, and shared out by weight" {
   // Three patches of two cells hold either 0, 1 and 1 truffles, or 1, 0 and 2.
@@ -20,4 +22,44 @@ test "layouts are counted by their number of truffles, and shared out by weight"
   given = Counts { limbs, words: wide_weights.flat_map(weight => weight.low_limbs(limbs)) }
   expect tally.shares(given, limbs, edit scratch, edit budget).numbers()
     == nats(shares.map(n => u64(n))).map(share => share.shl(shift))
+}
+
+fn choose(n: Size, k: Size) -> Nat {
+  var ways = Nat.from_u64(1)
+  for done in 0..k {
+    ways = exact_quotient(ways.mul(Nat.from_u64(u64(n - done))), Nat.from_u64(u64(done + 1)))
+  }
+
+  ways
+}
+
+// For some of these sizes, each product fits in its words and only their sum needs another.
+test "one clue's patches have the counts of a single patch, at each width" {
+  (size, patches) = (each(30..70), each(2, 3))
+  (cells, need) = (size * patches, size * patches / 2)
+  var part = Part { needs: [need] }, budget = Budget.unlimited(), joins = List<Join>()
+  for group in 0..patches { part.add_patch(u32(group), size, [0]) }
+  var sweep = Sweep.new()
+  var tally = Tally.new()
+  var scratch = Scratch.new()
+  var layouts = Counts.zeros(0, 1)
+  plan.chain(patches, edit joins)
+  sweep.run(part, joins, edit budget)
+  tally.read(part, sweep, edit scratch)
+  tally.count(edit budget)
+  tally.list_layouts(edit layouts)
+  expect layouts.numbers() == [choose(cells, need)]
+
+  shares = List.filled(patches, choose(cells - 1, need - 1))
+  expect tally.table(edit scratch, edit budget).numbers() == shares
+  expect tally.shares(Counts { limbs: 1, words: [1] }, 4, edit scratch, edit budget).numbers()
+    == shares
+}
+
+test "each unrolled copy of a loop has the widths that it stands for" {
+  (left, right, product) = (each(1..=4), each(1..=3), each(1..=5))
+  widths = Widths { left, right, product }
+  with_known(widths, known => { expect known == widths })
+  weights = WeightWidths { left, right, weights: product, right_weights: each(1..=5) }
+  with_known_weights(weights, known => { expect known == weights })
 }
