@@ -11,6 +11,24 @@ pub type Posterior { pub readonly shares: List<Fixed> = [], pub readonly missing
 
 pub fn Posterior.new() -> Posterior { Posterior {} }
 
+// Returns at least the exact sum of the values times their weights, if the exact values add up to
+// one, and no weight is more than `slack` too low.
+pub fn ceiling(values: [Fixed], weights: [Fixed], slack: Size) -> Fixed {
+  claim every exact: Exact {
+    if exact.rounds_down_to(values, weights, slack) { exact.is_at_most(result) }
+  }
+
+  low = fixed.dot(values, weights)
+  error = one - values.sum() + slack + fixed.product_error * values.size
+  prove every exact: Exact {
+    if exact.rounds_down_to(values, weights, slack) { exact.is_at_most(low + error) }
+  } by {
+    lies_within(exact, values, weights, slack, low, error)
+  }
+
+  low + error
+}
+
 // `whole` must be at least the exact sum of the values times their weights.
 pub fn Posterior.find(edit self, values: [Fixed], weights: [Fixed], whole: Divisor) {
   var missing = one
@@ -41,7 +59,7 @@ pub inline fn Posterior.chance(self, given: [Fixed]) -> F64? {
   // from.
   claim if result is some(chance) {
     every exact: Exact {
-      if exact.rounds_down_to(@shares, given) { exact.is_nearest(chance.bits()) }
+      if exact.rounds_down_to(@shares, given, fraction_error) { exact.is_nearest(chance.bits()) }
     }
   }
 
@@ -49,9 +67,9 @@ pub inline fn Posterior.chance(self, given: [Fixed]) -> F64? {
   error = @missing + fraction_error + fixed.product_error * given.size
   chance = try fixed.nearest_float(low, error)
   prove every exact: Exact {
-    if exact.rounds_down_to(@shares, given) { exact.is_nearest(chance.bits()) }
+    if exact.rounds_down_to(@shares, given, fraction_error) { exact.is_nearest(chance.bits()) }
   } by {
-    lies_within(exact, @shares, given, low, error)
+    lies_within(exact, @shares, given, fraction_error, low, error)
     is_nearest_within(exact, low, error, chance.bits())
   }
 
@@ -62,17 +80,18 @@ pub inline fn Posterior.chance(self, given: [Fixed]) -> F64? {
 // some chosen cell.
 pub spec data Exact { layouts: List<Int>, given: List<Int>, scale: Int }
 
-pub spec fn Exact.rounds_down_to(self, shares: [Fixed], given: [Fixed]) -> Bool {
+// A share may be any amount too low, but each of `given` only by `slack`.
+pub spec fn Exact.rounds_down_to(self, shares: [Fixed], given: [Fixed], slack: Int) -> Bool {
   @layouts.size == @given.size == shares.size == given.size
     and @layouts.sum() > 0
     and @scale > 0
+    and slack >= 0
     and every k in 0..shares.size {
       is_fraction(shares[k])
         and is_fraction(given[k])
         and 0 <= @given[k] <= @scale
         and shares[k] * @layouts.sum() <= @layouts[k] * one
-        and (shares[k] == 0
-          or given[k] * @scale <= @given[k] * one <= (given[k] + fraction_error) * @scale)
+        and (shares[k] == 0 or given[k] * @scale <= @given[k] * one <= (given[k] + slack) * @scale)
     }
 }
 
@@ -80,6 +99,10 @@ pub spec fn Exact.rounds_down_to(self, shares: [Fixed], given: [Fixed]) -> Bool 
 pub spec fn Exact.is_nearest(self, bits: Int) -> Bool {
   whole = @layouts.sum() * @scale
   halfway_above(bits - 1) * whole < @with_truffle(@layouts.size) * one < halfway_above(bits) * whole
+}
+
+pub spec fn Exact.is_at_most(self, limit: Int) -> Bool {
+  @with_truffle(@layouts.size) * one <= limit * (@layouts.sum() * @scale)
 }
 
 // This is `scale` times the layouts that have a truffle in the cell, among the first few totals.

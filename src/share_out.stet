@@ -9,11 +9,8 @@ fn Estimator.share_out(
   edit found: Chances,
   edit budget: Budget,
 ) -> Bool {
-  // This is at least the exact sum, since no weight is above one.
   (first, values) = (@nodes[1].first, @nodes[1].values[..])
-  lost = one - values.sum() + demand.most + fixed.product_error * values.size
-  whole = Divisor.of_fixed(fixed.dot(values, @weights) + lost)
-
+  whole = Divisor.of_fixed(posterior.ceiling(values, @weights, demand.most))
   @posterior.find(values, @weights, whole)
   if @posterior.missing >= 1 << 64 { return false }
   expected = @posterior.mean(first)
