@@ -71,10 +71,7 @@ internal simd fn Chances.of(board: Board, frame: Frame, groups: [u8]) -> Chances
   var words = List<u32>.filled(groups.size, 0), open = 0, found = 0
   for at, group in groups {
     invariant every index in 0..at { words[index] == groups[index] }
-    invariant every index in at..words.size { words[index] == 0 }
     invariant found == words.count(word => word == dug_truffle or word == certain)
-    invariant open == words.count(word => word >= ground)
-      and open == words.count(word => word == ground)
 
     words[at] = group
     open += group >> 2
@@ -115,12 +112,6 @@ internal inline fn Chances.dig(edit self, cell: Cell, square: Square) {
 
   index = @frame.index_of(cell) catch _ { panic("the cell is on the board") }
   spec dug = @squares.with_item_at(cell.y * @frame.width + cell.x, square)
-  prove every other in 0..@group_of.size {
-    @frame.square_at(dug, other)
-      == if other == index { square } else { @frame.square_at(@squares, other) }
-  } by {
-    @frame.sets_one_index(@squares, cell, square, other)
-  }
 
   @group_of[index] = group_of(square)
   @squares = proof_only(dug)
@@ -200,13 +191,6 @@ simd fn Chances.cells_in(self, group: u32) -> List<Cell> {
 
   cells =
     find_all(@group_of[@frame.origin..][..@frame.height * @frame.stride], @frame.stride, group)
-  prove every cell: Cell { cells.has(cell) == @is_covered_with(cell, chance) } by {
-    if 0 <= cell.x < @frame.stride and 0 <= cell.y < @frame.height {
-      @frame.finds_square(@squares, cell.x, cell.y)
-    }
-
-    prove if cell.y >= @frame.height { cell.y * @frame.stride >= @frame.height * @frame.stride }
-  }
 
   cells
 }

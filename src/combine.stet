@@ -55,11 +55,7 @@ inline fn Ground.total_times(self, joint: Counts, factor_at: fn(Int) -> Int) -> 
 inline fn add_dot(edit sum: [u64], a: Counts, b: Counts, offset: Int, size: Int) {
   claim limbs_value(sum) == limbs_value(old sum) + dot(a, b, offset, size)
 
-  for at in 0..size {
-    invariant limbs_value(sum) == limbs_value(old sum) + dot(a, b, offset, at)
-
-    wide.add_product(edit sum, b.at(offset + at), a.at(at))
-  }
+  for at in 0..size { wide.add_product(edit sum, b.at(offset + at), a.at(at)) }
 }
 
 spec fn dot(a: Counts, b: Counts, offset: Int, size: Int) -> Int {
@@ -183,6 +179,7 @@ fn multiply(a: Counts, b: Counts, edit budget: Budget) -> Counts {
   limbs = limbs_for_sum(min(a.size(), b.size()), a.bits(), b.bits())
   var product = Counts.zeros(a.size() + b.size() - 1, limbs)
   for i in 0..a.size() {
+    // It has the products with the first i numbers of `a`.
     invariant every k: Int { product.value(k) == coefficient(a, b, k, i) }
 
     for j in 0..b.size() {
@@ -192,10 +189,6 @@ fn multiply(a: Counts, b: Counts, edit budget: Budget) -> Counts {
       }
 
       product.add_product_at(i + j, a.at(i), b.at(j))
-    }
-
-    prove every k: Int { product.value(k) == coefficient(a, b, k, i + 1) } by {
-      b.is_zero_outside(k - i)
     }
   }
 

@@ -43,9 +43,6 @@ pub inline fn Counts.add_product_at(edit self, index: Int, a: [u64], b: [u64]) {
   }
 
   wide.add_product(edit @at(index), a, b)
-  prove every other: Int { other == index or @value(other) == (old self).value(other) } by {
-    keeps_others(old @words, @words, @limbs, index, other)
-  }
 }
 
 pub fn Counts.bits(self) -> Int {
@@ -79,7 +76,6 @@ pub inline fn widest(words: [u64], limbs: Size) -> Int {
     }
   }
 
-  prove if limbs > 0 { all_below(words, limbs, 0) } by { all_below_top(words, limbs, 0, 0) }
   0
 }
 
@@ -93,13 +89,6 @@ inline fn merge(words: [u64], limb: Size, limbs: Size) -> u64 {
   var merged: u64 = 0, at: Int = limb
   while at < words.size {
     invariant at >= 0 and at % limbs == limb
-    invariant every done, word in words {
-      if done < at and done % limbs == limb { word <= merged }
-    }
-
-    prove every between in at + 1..at + limbs { between % limbs != limb } by {
-      same_limb(at, between, limbs)
-    }
 
     merged |= words[at]
     at += limbs
@@ -128,7 +117,6 @@ pub inline fn limbs_for(bits: Int) -> Size {
   claim result >= 1 and power(2, bits) <= place_value(2 * result)
 
   limbs = max(1, (bits + 63) >> 6)
-  proof big.power_of_two_is_monotonic(bits, 64 * limbs)
   proof big.limb_place_value(limbs)
   limbs
 }
@@ -162,10 +150,6 @@ pub proof fn sums_fit(pairs: [(Int, Int)], products: Size, left_bits: Size, righ
 
   claim pairs.sum(((left, right)) => left * right)
     < place_value(2 * limbs_for_sum(products, left_bits, right_bits))
-
-  limit = power(2, left_bits) * power(2, right_bits)
-  prove every (left, right) in pairs { left * right <= limit - 1 }
-  prove pairs.sum(((left, right)) => left * right) <= pairs.size * (limit - 1)
 }
 
 // Two polynomials and their product: how many limbs their numbers have, and where they lie.

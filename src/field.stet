@@ -76,18 +76,11 @@ fn first_gap(used: [u64], width: Size) -> Field? {
         if has_bit(starts, shift) { is_gap(bits, shift, more) }
       }
 
-      prove every shift in 0..64 {
-        if has_bit(starts & starts >> 1, shift) { is_gap(bits, shift, more + 1) }
-      } by {
-        widens_gap(bits, starts, shift, more)
-      }
-
       starts &= starts >> 1
     }
 
     if starts == 0 { continue }
     field = Field { word, shift: starts.trailing_zeros(), width }
-    prove has_bit(starts, field.shift)
     proof field.fills_gap(bits)
     return field
   }

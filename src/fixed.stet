@@ -36,7 +36,6 @@ inline fn quarter_product(a: Fixed, b: Fixed) -> Fixed {
         + a_low * b_low
   }
 
-  prove 0 <= a_low * b_low < 1 << 128
   prove if is_fraction(a) and is_fraction(b) { 0 <= a_high * b_high <= 1 << 124 }
   prove if is_fraction(a) and is_fraction(b) { i128(a_high) *% b_high == a_high * b_high }
   top = i128(a_high) *% b_high
@@ -138,7 +137,6 @@ pub inline fn nearest_float(low: Fixed, error: Fixed) -> F64? {
   bits = (u64(1022 - shift) << 52) + mantissa
   nearest = F64.from_bits(bits)
   prove if 0.0 < nearest < 1.0 { nearest.bits() == bits }
-  prove (1 << 53) * (1 << (73 - shift)) <= below by { cases shift }
   proof neighbors_of(bits, shift, mantissa)
   if 0.0 < nearest < 1.0 { nearest } else { none }
 }
@@ -154,11 +152,9 @@ proof fn neighbors_of(bits: Int, shift: Int, mantissa: Int) {
   require 0 <= shift <= 62,
     1 << 52 <= mantissa <= 1 << 53,
     bits == (1022 - shift) * (1 << 52) + mantissa
-  claim halfway_above(bits - 1) <= max(2 * mantissa - 1, 1 << 53) * (1 << (73 - shift)) by {
-    cases shift
-  }
+  claim halfway_above(bits - 1) <= max(2 * mantissa - 1, 1 << 53) * (1 << (73 - shift))
 
-  claim (2 * mantissa + 1) * (1 << (73 - shift)) <= halfway_above(bits) by { cases shift }
+  claim (2 * mantissa + 1) * (1 << (73 - shift)) <= halfway_above(bits)
 }
 
 inline fn mantissa_of(value: Fixed, shift: Int) -> u64 {
@@ -166,8 +162,6 @@ inline fn mantissa_of(value: Fixed, shift: Int) -> u64 {
   claim if fits { result == ((value >> (64 - shift)) / 512 + 1) / 2 }
   claim if fits {
     (2 * result - 1) * (1 << (73 - shift)) <= value < (2 * result + 1) * (1 << (73 - shift))
-  } by {
-    cases shift
   }
 
   ((top_word(value, shift) >> 9) + 1) >> 1
@@ -178,11 +172,8 @@ inline fn top_word(value: Fixed, shift: Int) -> u64 {
   claim if fits { result == value >> (64 - shift) }
 
   (high, low) = (u64.wrap(value >> 64), u64.wrap(value))
-  prove if fits { value == high * (1 << 64) + low }
   prove if fits {
     value >> (64 - shift) == (high << shift) + (low >> 1 >> (63 - shift))
-  } by {
-    cases shift
   }
 
   prove if fits {

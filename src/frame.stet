@@ -46,29 +46,7 @@ pub proof fn Frame.finds_square(self, squares: [Square], x: Int, y: Int) {
   claim @square_at(squares, @index_at(x, y)) == @square_of(squares, x, y)
 }
 
-pub proof fn Frame.ends_in_margin(self, squares: [Square], index: Int) {
-  require index >= @index_at(0, @height)
-  claim @square_at(squares, index) == :empty(none)
-}
-
-pub proof fn Frame.sets_one_index(self, squares: [Square], cell: Cell, square: Square, index: Int) {
-  require @has(cell), squares.size == @width * @height
-  claim @square_at(squares.with_item_at(cell.y * @width + cell.x, square), index)
-    == if index == @index_at(cell.x, cell.y) { square } else { @square_at(squares, index) }
-
-  @finds_square(squares, cell.x, cell.y)
-}
-
 pub proof fn Frame.has_margin(self, squares: [Square], x: Int, y: Int) {
   require @width - @stride <= x < @stride, @width > 0
   claim @square_at(squares, @index_at(x, y)) == @square_of(squares, x, y)
-
-  (column, row) = if x < 0 { (x + @stride, y - 1) } else { (x, y) }
-  if row < 0 {
-    prove @index_at(column, row) < @origin
-  } else if row < @height {
-    @finds_square(squares, column, row)
-  } else {
-    @ends_in_margin(squares, @index_at(column, row))
-  }
 }

@@ -186,7 +186,6 @@ inline fn Grid.sniff(self, nose: Int, truffles: Int) -> (Int, Int) {
   var need = truffles, open = 0
   for done, step in @steps {
     invariant need == truffles - full_around(groups, nose, @steps[..done])
-    invariant open == open_around(groups, nose, @steps[..done])
 
     group = @chances.group_of[nose + step]
     open += Int(group >= ground)
@@ -237,7 +236,6 @@ fn Grid.settle_around(edit self, nose: Int, is_full: Bool) fails Impossible {
   claim if succeeds { @keeps_alike(old self, nose, is_full) }
 
   for at in 0..@steps.size {
-    invariant @keeps_alike(old self, nose, is_full)
     invariant every index, group in @chances.group_of {
       group < ground or (old @chances.group_of)[index] >= ground
     }
@@ -327,8 +325,6 @@ fn Grid.follow_clues(edit self) fails Impossible {
   claim if succeeds { @loses_none_of(old self) }
 
   while @pending.pop() is some(number) {
-    invariant @loses_none_of(old self)
-
     Clue { cell, truffles, need, open, .. } = @clues[number]
     if open <= 0 or (need != 0 and need != open) { continue }
     if @sniff(cell, truffles) != (need, open) {

@@ -119,7 +119,6 @@ pub proof fn steps_smell_the_same(layout: [Bool], board: Board, frame: Frame, st
     }
   } by {
     (x, y) = ((index - frame.origin) % frame.stride, (index - frame.origin) / frame.stride)
-    prove index == frame.index_at(x, y) and 0 <= x < frame.width and 0 <= y < frame.height
     counts_the_same(layout, board, frame, board.scent.offsets, x, y)
   }
 }

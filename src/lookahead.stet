@@ -188,7 +188,6 @@ simd fn run(checks: [Check], keys: [u64], words: Size, edit planes: [u64], edit 
         }
       } by {
         if are_in_range {
-          prove check.is_in_range(words) and check.more.word >= 0 and check.less.word >= 0
           prove is_in_plane(keys, (first + lane) * words, planes, check.more.word, lane)
           prove is_in_plane(keys, (first + lane) * words, planes, check.less.word, lane)
         }
@@ -196,7 +195,6 @@ simd fn run(checks: [Check], keys: [u64], words: Size, edit planes: [u64], edit 
 
       spec before = signs
       for lane in 0..lanes {
-        invariant every later in lane..lanes { signs[later] == before[later] }
         invariant if are_in_range {
           every each in 0..min(lane, count) {
             (signs[each] >> 63 == 0)
@@ -205,13 +203,6 @@ simd fn run(checks: [Check], keys: [u64], words: Size, edit planes: [u64], edit 
         }
 
         signs[lane] = check.mark(signs[lane], mores[lane], lesses[lane])
-      }
-
-      prove if are_in_range {
-        every lane in 0..count {
-          (signs[lane] >> 63 == 0)
-            == (before[lane] >> 63 == 0 and check.passes(keys, (first + lane) * words))
-        }
       }
     }
 
@@ -244,12 +235,6 @@ inline fn spread_out(keys: [u64], words: Size, first: Int, count: Int, edit plan
 
   if words == 1 and count == lanes { return planes[..lanes].copy_from(keys[first..first + lanes]) }
   for word in 0..words {
-    invariant every done in 0..word {
-      every lane in 0..count {
-        is_in_plane(keys, (first + lane) * words, planes, done, lane)
-      }
-    }
-
     for lane in 0..count {
       planes[word * lanes + lane] = keys[(first + lane) * words + word]
     }

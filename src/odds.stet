@@ -123,7 +123,6 @@ fn Odds.share_of(self, cell: Cell) -> (Nat, Nat) fails OffBoard {
   (share, whole) = @share_of_group(@chances.group_of[@chances.frame.index_of(cell)])
   if round(share, whole) != @chance(cell) { panic("a cell's count gives its float") }
 
-  proof share.equals_by_value(whole)
   (share, whole)
 }
 

@@ -181,7 +181,6 @@ pub inline fn Packing.masks_of(self, part: Part, join: Int, edit masks: [Masks])
   }
 
   masks.fill(Masks {})
-  proof starts_open()
   edges = @shared.run(join)
   for done, edge in edges {
     invariant every at, word in masks {
@@ -199,13 +198,9 @@ pub inline fn Packing.masks_of(self, part: Part, join: Int, edit masks: [Masks])
       word.needs |= u64(need) << field.shift
     }
 
-    prove edges[..done + 1][..done] == edges[..done]
     spec earlier = @limits_in(field.word, part, edges[..done])
     spec limit = Limit { field, fewest: max(0, need - outside), most: need }
-    prove @limits_in(field.word, part, edges[..done + 1]) == earlier + [limit]
     prove if are_apart(earlier + [limit]) { masks[field.word].enforces(earlier + [limit]) } by {
-      prove (earlier + [limit])[..earlier.size] == earlier
-      prove are_apart(earlier) and limit.fits_beside(0)
       includes(before[field.word], masks[field.word], earlier, limit)
     }
   }

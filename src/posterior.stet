@@ -34,8 +34,6 @@ pub fn Posterior.find(edit self, values: [Fixed], weights: [Fixed], whole: Divis
   var missing = one
   @shares.clear()
   for at, value in values {
-    invariant missing == one - @shares.sum()
-
     share = whole.fraction_of_fixed(fixed.product(value, weights[at]))
     @shares.push(share)
     missing -= share

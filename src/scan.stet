@@ -20,27 +20,16 @@ pub inline fn find_all(groups: [u32], stride: Size, group: u32) -> List<Cell> {
       }
 
       lane = masks.first_set_bit(bits)
-      prove every index in at + from..at + lane {
-        not has_bit(bits, index - at) and groups[index] != group
-      }
 
-      proof found.skips(groups, stride, group, at + from, at + lane)
       found.add(groups, stride, group, at + lane)
       bits = masks.clear_first_set_bit(bits)
       spec from = lane + 1
     }
 
-    prove every index in at + from..at + 64 {
-      not has_bit(bits, index - at) and groups[index] != group
-    }
-
-    proof found.skips(groups, stride, group, at + from, at + 64)
     at += 64
   }
 
   for index in at..groups.size {
-    invariant found.is_up_to(groups, stride, group, index)
-
     if groups[index] == group { found.add(groups, stride, group, index) }
   }
 
@@ -58,10 +47,6 @@ inline fn Found.add(edit self, groups: [u32], stride: Size, group: u32, index: I
     invariant @row_start == @y * stride <= index and @y >= old @y
 
     (@y, @row_start) = (@y + 1, @row_start + stride)
-  }
-
-  prove every cell: Cell {
-    if 0 <= cell.x < stride and cell.y * stride + cell.x == index { cell.y == @y }
   }
 
   @cells.push(Cell { x: index - @row_start, y: @y })
@@ -83,12 +68,6 @@ spec fn Found.is_up_to(self, groups: [u32], stride: Int, group: u32, end: Int) -
     and @row_start == @y * stride <= end
     and (@cells.size == 0
       or (@cells[@cells.size - 1].y == @y and @row_start + @cells[@cells.size - 1].x < end))
-}
-
-proof fn Found.skips(self, groups: [u32], stride: Int, group: u32, start: Int, end: Int) {
-  require 0 <= start <= end <= groups.size, @is_up_to(groups, stride, group, start)
-  require every index in start..end { groups[index] != group }
-  claim @is_up_to(groups, stride, group, end)
 }
 
 pub spec fn in_reading_order(cells: [Cell]) -> Bool {

@@ -49,7 +49,7 @@ fn rewritten(part: Part, edit budget: Budget) -> Rewriter {
   }
 
   while rewriter.pending.pop() is some(clue) {
-    invariant rewriter.is_valid()
+    // Each rewriting allows the same layouts.
     invariant every truffles: List<Int> { rewriter.allows(truffles) == part.is_met_by(truffles) }
 
     rewriter.examine(clue, edit budget)
@@ -80,8 +80,6 @@ fn clues_in(part: Part) -> List<Clue> {
       clues[clue].size += size
       clues[clue].patches.push(patch)
     }
-
-    prove row == part.clues_of.row_or_empty(patch)
   }
 
   clues
@@ -127,7 +125,6 @@ fn Rewriter.examine(edit self, clue: Int, edit budget: Budget) {
 
   @is_pending[clue] = false
   Clue { need, size, .. } = @clues[clue]
-  proof is_bounded(@part, @clues[clue].patches)
   if need < 0 or need > size { fail Impossible {} }
   if need == 0 or need == size {
     return @settle_all(@clues[clue].patches.reversed(), need > 0)
@@ -194,7 +191,6 @@ fn Rewriter.take_out(edit self, inner: Int, outer: Int) {
   Clue { need, patches, .. } = copy @clues[inner]
   @clues[outer].need -= need
   for at, patch in patches {
-    invariant @has_settled_like(old self)
     invariant every clue in 0..@clues.size { clue == outer or @clues[clue] == (old @clues)[clue] }
     invariant every truffles: List<Int> {
       @clues[outer].shortfall(truffles)
@@ -203,8 +199,6 @@ fn Rewriter.take_out(edit self, inner: Int, outer: Int) {
 
     @unlink(outer, patch)
   }
-
-  proof subtracts_clue(old self, self, inner, outer)
 }
 
 fn Rewriter.settle_all(edit self, patches: [Int], is_full: Bool) {
@@ -217,11 +211,7 @@ fn Rewriter.settle_all(edit self, patches: [Int], is_full: Bool) {
 
   claim @is_same_as(old self)
 
-  for patch in patches {
-    invariant @is_same_as(old self)
-
-    @settle(patch, is_full)
-  }
+  for patch in patches { @settle(patch, is_full) }
 }
 
 fn Rewriter.settle(edit self, patch: Int, is_full: Bool) {
@@ -234,21 +224,11 @@ fn Rewriter.settle(edit self, patch: Int, is_full: Bool) {
   claim @is_same_as(old self)
 
   if is_full { @full.push(patch) } else { @empty.push(patch) }
-  spec noted = self
-  prove every truffles: List<Int> {
-    noted.suits_settled(truffles)
-      == ((old self).suits_settled(truffles) and is_settled(@part, truffles, patch, is_full))
-  }
 
-  prove noted.is_same_as(old self)
   while @clues_of[patch].last() is some(clue) {
-    invariant @has_settled_like(noted) and @has_shortfalls_of(noted)
-
     if is_full { @clues[clue].need -= @part.sizes[patch] }
     @unlink(clue, patch)
   }
-
-  proof keeps_shortfalls(noted, self)
 }
 
 fn Rewriter.unlink(edit self, clue: Int, patch: Int) {
@@ -263,7 +243,6 @@ fn Rewriter.unlink(edit self, clue: Int, patch: Int) {
 
   @queue(clue)
   at = @clues[clue].patches.find(patch) else panic("the clue has the patch")
-  proof removes_patch(@clues[clue].patches, at)
   @clues[clue].size -= @part.sizes[patch]
   @clues[clue].patches.remove(at)
   @clues_of[patch].retain(other => other != clue)

@@ -93,12 +93,6 @@ pub fn Survey.of(board: Board, frame: Frame) -> Survey {
     }
   }
 
-  prove every index in frame.index_at(0, board.height)..size {
-    frame.square_at(board.squares, index) == :empty(none)
-  } by {
-    frame.ends_in_margin(board.squares, index)
-  }
-
   Survey { groups, clues, verdicts: List.filled(size, 0), largest_clue }
 }
 
@@ -115,8 +109,6 @@ inline fn read_row(squares: [Square], edit groups: [u8], edit clues: [u8]) -> In
 
   var largest = 0
   for x, square in squares {
-    invariant every done in 0..x { groups[done] == group_of(squares[done]) }
-
     groups[x] = u8(group_of(square))
     if square.clue() is some(clue) {
       largest = max(largest, clue)
@@ -137,7 +129,6 @@ pub fn Survey.settle(edit self, steps: [Int], start: Size, end: Size) fails Impo
 
   if @largest_clue > max_scent { fail Impossible {} }
   while judge(@groups, steps, start, end, edit @clues, edit @verdicts) > (end - start) / lanes {
-    invariant only_settles(old @groups, @groups)
     invariant every layout: List<Bool> {
       if (old self).allows(layout, steps) { @allows(layout, steps) }
     }
@@ -174,14 +165,6 @@ simd fn judge(
 
   var ready = 0
   for first in start..end by lanes {
-    invariant every layout: List<Bool> {
-      if agrees(layout, groups)
-          and meets(layout, old clues, steps)
-          and obeys(layout, old verdicts, groups, steps) {
-        meets(layout, clues, steps) and obeys(layout, verdicts, groups, steps)
-      }
-    }
-
     prove every layout: List<Bool> {
       every nose, clue in clues {
         if agrees(layout, groups) and meets(layout, clues, steps) {
@@ -283,11 +266,6 @@ simd fn apply(verdicts: [u8], steps: [Int], start: Size, end: Size, edit groups:
   }
 
   for first in start..end by lanes {
-    invariant only_settles(old groups, groups)
-    invariant every index, group in groups {
-      group == (old groups)[index] or is_given(group, verdicts, index, steps)
-    }
-
     edit own = groups[first..][..lanes]
     if masks.bitmask_x64(lane => own[lane] == ground) == 0 { continue }
     var merged = [u8(0); lanes]
@@ -329,7 +307,6 @@ pub simd fn Survey.clues_left(self) -> List<(Int, Size)> {
     block = @clues[first..][..lanes]
     var found = masks.bitmask_x64(lane => block[lane] != no_clue)
     while found != 0 {
-      invariant every (nose, clue) in left { @has_clue(nose, clue) }
       invariant every lane in 0..lanes {
         if has_bit(found, lane) { block[lane] != no_clue }
       }

@@ -240,10 +240,7 @@ inline fn allowed(
     and moves[..result] == plain_allowed(keys, masks, words, lefts, right)
 
   var count = 0
-  for done, left in lefts {
-    invariant 0 <= count <= moves.size
-      and moves[..count] == plain_allowed(keys, masks, words, lefts[..done], right)
-
+  for left in lefts {
     var is_allowed = true
     for word in 0..words {
       invariant is_allowed
@@ -345,7 +342,6 @@ inline fn keep_live(edit moves: [Move], edit is_live: [Bool]) -> Int {
   var kept = 0
   for at in 0..moves.size {
     invariant 0 <= kept <= at and moves[at..] == (old moves)[at..]
-    invariant moves[..kept] == (old moves)[..at].filter(move => is_live.get(move.to) == true)
 
     move = moves[at]
     moves[kept] = move

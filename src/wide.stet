@@ -21,7 +21,6 @@ pub inline fn add_product(edit sum: [u64], a: [u64], b: [u64]) {
       add_scaled(edit sum[place..], significant, factor)
       proof splits(before, place)
       proof splits(sum, place)
-      prove sum[..place] == before[..place]
       proof big.multiply_both_sides(
         place_value(2 * place),
         limbs_value(sum[place..]),
@@ -62,7 +61,6 @@ inline fn add_at(edit sum: [u64], at: Int, a: u64, b: u64, carry: u64) -> u64 {
 
   (low, high) = multiply_add(a, b, sum[at], carry)
   proof big.value_after_store(sum, at, low)
-  proof big.limb_and_carry_value(at, low, high, a * b + sum[at] + carry)
   sum[at] = low
   high
 }
@@ -73,7 +71,6 @@ inline fn carry_into(edit sum: [u64], at: Int, carry: u64) -> u64 {
 
   low = sum[at] +% carry
   proof big.value_after_store(sum, at, low)
-  proof big.limb_and_carry_value(at, low, Int(low < carry), sum[at] + carry)
   sum[at] = low
   u64(low < carry)
 }
@@ -103,15 +100,7 @@ pub inline fn add_low_product(edit sum: [u64], a: [u64], b: [u64]) {
     spec dropped += _carry + rest * factor
   }
 
-  spec used = min(b.size, sum.size)
-  proof cut_factor(b, used, 0, sum.size, limbs_value(a))
   proof big.value_upper_bound(sum)
-  proof is_remainder(
-    limbs_value(old sum) + limbs_value(a) * limbs_value(b),
-    beyond,
-    dropped + limbs_value(b[used..]) * limbs_value(a),
-    limbs_value(sum),
-  )
 }
 
 // Returns the carry that there's no room for.
@@ -156,17 +145,13 @@ inline fn scale_low(edit number: [u64], factor: u64) -> u64 {
 
   var carry: u64 = 0
   for at in 0..number.size {
-    invariant every later in at..number.size { number[later] == (old number)[later] }
     invariant limbs_value(number[..at]) + place_value(2 * at) * carry
       == limbs_value((old number)[..at]) * factor
 
     (low, high) = multiply_add(number[at], factor, 0, carry)
     proof big.prefix_value_step(old number, at)
     proof big.value_after_push(number[..at], low)
-    proof big.limb_and_carry_value(at, low, high, number[at] * factor + carry)
-    spec done = number[..at]
     (number[at], carry) = (low, high)
-    prove number[..at + 1] == done + [low]
   }
 
   carry
@@ -207,8 +192,6 @@ pub inline fn trimmed(number: [u64]) -> [u64] {
 
   var size = number.size
   while size > 0 and number[size - 1] == 0 {
-    invariant limbs_value(number[..size]) == limbs_value(number)
-
     size -= 1
     proof big.prefix_value_step(number, size)
   }

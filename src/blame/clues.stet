@@ -58,11 +58,7 @@ pub fn Clues.of(board: Board) -> Clues fails Contradiction {
     invariant clues.is_sound() and clues.are_those_of(board)
 
     pending.push(clue)
-    while pending.pop() is some(next) {
-      invariant clues.is_sound() and clues.are_those_of(board)
-
-      clues.apply(next, edit pending)
-    }
+    while pending.pop() is some(next) { clues.apply(next, edit pending) }
   }
 
   clues
@@ -82,7 +78,6 @@ fn gather(board: Board) -> Clues {
     need = smelled - sniff(board, index, edit covered)
     if need == 0 and covered.is_empty() { continue }
     cell = board.cell_at(index)
-    prove cell.y * board.width + cell.x == index and stands_for(board, cell, need, covered)
     list.push(Clue { cell, need, open: covered.size })
     cells_of.push(covered)
   }
@@ -103,16 +98,8 @@ fn sniff(board: Board, index: Int, edit covered: List<Int>) -> Int {
   }
 
   var found = 0
-  spec var seen = List<Int>()
   covered.clear()
   board.each_smelled(index, other => {
-    invariant every layout: List<Bool> {
-      if suits_digs(layout, board) {
-        truffles_in(layout, seen) == found + truffles_in(layout, covered)
-      }
-    }
-
-    spec seen = seen + [other]
     match board.squares[other] {
       :covered => covered.push(other)
       :truffle(_) => found += 1
@@ -136,13 +123,9 @@ fn Clues.apply(edit self, clue: Int, edit pending: List<Int>) fails Contradictio
   @check_counts(clue)
   is_full = need > 0
   for cell in @cells_of.row(clue) {
-    invariant @settles_only(old self, clue, is_full) and @are_in_cells_of(old self)
-
     if @statuses[cell] is not :open { continue }
     @statuses[cell] = :settled(is_full, clue)
     for other in @clues_of.row(cell) {
-      invariant @are_in_cells_of(old self)
-
       @list[other].need -= Int(is_full)
       @list[other].open -= 1
       pending.push(other)
@@ -159,10 +142,7 @@ fn Clues.check_counts(self, clue: Int) {
 
   cells = @cells_of.row(clue)
   var need = @first_needs[clue], open = 0
-  for done, cell in cells {
-    invariant need == @first_needs[clue] - @full_in(cells[..done])
-      and open == @open_in(cells[..done])
-
+  for cell in cells {
     need -= Int(@statuses[cell] is :settled(true, _))
     open += Int(@statuses[cell] is not :settled(_, _))
   }

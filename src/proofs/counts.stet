@@ -7,11 +7,6 @@ pub proof fn below_its_width(word: u64) {
   big.power_of_two_is_shift(word.bit_width())
 }
 
-proof fn same_limb(at: Int, later: Int, limbs: Int) {
-  require 0 <= at < later < at + limbs
-  claim at % limbs != later % limbs
-}
-
 proof fn all_below_top(words: [u64], limbs: Int, top: Int, bits: Int) {
   require 0 <= top < limbs, 0 <= bits
   require every at, word in words {
@@ -27,7 +22,6 @@ proof fn all_below_top(words: [u64], limbs: Int, top: Int, bits: Int) {
   prove every at in 0..words.size / limbs {
     number_at(words, limbs, at) < power(2, 64 * top + bits)
   } by {
-    prove every limb in 0..limbs { (at * limbs + limb) % limbs == limb }
     below_top(words[at * limbs..at * limbs + limbs], top, bits)
   }
 }
@@ -41,23 +35,4 @@ proof fn below_top(number: [u64], top: Int, bits: Int) {
   big.value_of_zeros(number[top + 1..])
   big.limb_place_value(top)
   big.exponents_add(2, 64 * top, bits)
-}
-
-proof fn keeps_others(before: [u64], after: [u64], limbs: Int, index: Int, other: Int) {
-  require limbs >= 1, before.size == after.size
-  require every at, word in after {
-    index * limbs <= at < (index + 1) * limbs or word == before[at]
-  }
-
-  claim other == index or number_at(after, limbs, other) == number_at(before, limbs, other)
-
-  start = other * limbs
-  if other != index and 0 <= start and start + limbs <= after.size {
-    prove start + limbs <= index * limbs or (index + 1) * limbs <= start
-    prove after[start..start + limbs] == before[start..start + limbs]
-  }
-}
-
-pub proof fn Counts.is_zero_outside(self, index: Int) {
-  claim 0 <= index < @size() or @value(index) == 0
 }

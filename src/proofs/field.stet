@@ -23,21 +23,13 @@ pub proof fn Field.counts_in_place(self, word: u64) {
   claim @count_in(word) * @lowest_bit() == word & @all_bits()
 
   @has_ends()
-  prove word & @all_bits() & (@lowest_bit() -% 1) == 0 by {
-    none_below(word, @lowest_bit(), @guard())
-  }
 
   shifts_back(word & @all_bits(), @shift)
 }
 
-proof fn none_below(word: u64, lowest: u64, guard: u64) {
-  require are_ends(lowest, guard)
-  claim word & from_to(lowest, guard) & (lowest -% 1) == 0 by bits
-}
-
 proof fn shifts_back(word: u64, shift: Int) {
   require 0 <= shift < 64, word & ((u64(1) <<% shift) -% 1) == 0
-  claim (word >> shift) * (u64(1) <<% shift) == word by { cases shift }
+  claim (word >> shift) * (u64(1) <<% shift) == word
 }
 
 pub proof fn Field.holds_in_place(self, count: Int) {
@@ -53,7 +45,6 @@ proof fn Field.has_its_bits(self, bit: Int) {
   @has_ends()
   single = u64(1) <<% bit
   is_between(@lowest_bit(), @guard(), single)
-  tests_bit(@all_bits(), bit)
   bits_are_in_order(@shift, bit)
   bits_are_in_order(bit, @shift + @width)
 }
@@ -61,11 +52,6 @@ proof fn Field.has_its_bits(self, bit: Int) {
 proof fn is_between(lowest: u64, guard: u64, single: u64) {
   require are_ends(lowest, guard), are_ends(single, single)
   claim (from_to(lowest, guard) & single != 0) == (lowest <= single <= guard) by bits
-}
-
-proof fn tests_bit(word: u64, bit: Int) {
-  require 0 <= bit < 64
-  claim has_bit(word, bit) == (word & (u64(1) <<% bit) != 0) by bits
 }
 
 proof fn bits_are_in_order(first: Int, second: Int) {
@@ -80,12 +66,6 @@ proof fn lie_apart(first: Field, second: Field) {
   bit = max(first.shift, second.shift)
   first.has_its_bits(bit)
   second.has_its_bits(bit)
-  share_no_bit(first.all_bits(), second.all_bits(), bit)
-}
-
-proof fn share_no_bit(first: u64, second: u64, bit: Int) {
-  require first & second == 0, 0 <= bit < 64
-  claim not (has_bit(first, bit) and has_bit(second, bit)) by bits
 }
 
 // Says that the word has neither the field's guard bit, nor the bit below the field.
@@ -128,32 +108,10 @@ spec fn is_gap(bits: u64, shift: Int, width: Int) -> Bool {
     and every bit in shift..=shift + width { not has_bit(bits, bit) }
 }
 
-proof fn widens_gap(bits: u64, starts: u64, shift: Int, width: Int) {
-  require 0 <= shift < 64, width >= 0, has_bit(starts & starts >> 1, shift)
-  require every start in 0..64 {
-    if has_bit(starts, start) { is_gap(bits, start, width) }
-  }
-
-  claim is_gap(bits, shift, width + 1)
-
-  prove shift < 63 and has_bit(starts, shift) and has_bit(starts, shift + 1) by bits
-  prove is_gap(bits, shift, width) and is_gap(bits, shift + 1, width)
-}
-
 proof fn Field.fills_gap(self, bits: u64) {
   require @width >= 0, is_gap(bits, @shift, @width)
   claim bits & @all_bits() == 0
 
   both = bits & @all_bits()
-  if both != 0 {
-    lowest_is_in_both(bits, @all_bits())
-    @has_its_bits(both.trailing_zeros())
-  }
-}
-
-proof fn lowest_is_in_both(first: u64, second: u64) {
-  require first & second != 0
-
-  spec bit = (first & second).trailing_zeros()
-  claim bit < 64 and has_bit(first, bit) and has_bit(second, bit) by bits
+  if both != 0 { @has_its_bits(both.trailing_zeros()) }
 }

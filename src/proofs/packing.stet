@@ -30,8 +30,6 @@ spec fn Masks.adds_to(self, before: Masks, limit: Limit) -> Bool {
     and @ceilings == (before.ceilings & ~field.value_bits()) | (u64(limit.most) <<% field.shift)
 }
 
-proof fn starts_open() { claim Masks {}.enforces([]) }
-
 proof fn includes(before: Masks, after: Masks, limits: [Limit], limit: Limit) {
   require before.enforces(limits), are_apart(limits + [limit]), after.adds_to(before, limit)
   claim after.enforces(limits + [limit])

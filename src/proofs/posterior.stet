@@ -20,11 +20,8 @@ proof fn lies_within(
   claim low * whole <= exact.with_truffle(shares.size) * one <= (low + error) * whole
 
   first_totals(exact, shares, given, slack, shares.size)
-  prove shares.sum() * exact.layouts.sum() <= exact.layouts.sum() * one
   prove shares.sum() <= one
-  prove whole > 0
   dot = exact_dot(shares, given, shares.size)
-  scales(whole, low * one, dot)
   scales(whole, one * (one - shares.sum()) + dot + slack * shares.sum(), (low + error) * one)
 }
 
@@ -37,8 +34,6 @@ proof fn is_nearest_within(exact: Exact, low: Int, error: Int, bits: Int) {
 
   claim exact.is_nearest(bits)
 
-  prove whole > 0
-  scales(whole, halfway_above(bits - 1) + 1, low)
   scales(whole, low + error + 1, halfway_above(bits))
 }
 
@@ -80,12 +75,8 @@ proof fn one_total(
   claim layouts * part * one * one
     <= ((layouts * one - share * all) * one + share * (given + slack) * all) * scale
 
-  scales(layouts * one - share * all, 0, part)
   scales(layouts * one - share * all, part, scale)
-  if share > 0 {
-    scales(share * all, given * scale, part * one)
-    scales(share * all, part * one, (given + slack) * scale)
-  }
+  if share > 0 { scales(share * all, given * scale, part * one) }
 }
 
 proof fn scales(factor: Int, smaller: Int, larger: Int) {

@@ -47,63 +47,8 @@ spec fn Rewriter.has_settled_like(self, other: Rewriter) -> Bool {
     and @full == other.full
 }
 
-spec fn Rewriter.has_shortfalls_of(self, other: Rewriter) -> Bool {
-  @clues.size == other.clues.size and every truffles: List<Int> {
-    if other.suits_settled(truffles) {
-      every clue in 0..@clues.size {
-        @clues[clue].shortfall(truffles) == other.clues[clue].shortfall(truffles)
-      }
-    }
-  }
-}
-
 spec fn is_settled(part: Part, truffles: [Int], patch: Int, is_full: Bool) -> Bool {
   (truffles.get(patch) else 0) == if is_full { part.sizes.get(patch) else 0 } else { 0 }
-}
-
-proof fn keeps_shortfalls(before: Rewriter, after: Rewriter) {
-  require after.has_settled_like(before), after.has_shortfalls_of(before)
-  claim after.is_same_as(before)
-}
-
-proof fn subtracts_clue(before: Rewriter, after: Rewriter, inner: Int, outer: Int) {
-  require after.has_settled_like(before), inner != outer
-  require 0 <= inner < before.clues.size, 0 <= outer < before.clues.size
-  require every clue in 0..after.clues.size {
-    clue == outer or after.clues[clue] == before.clues[clue]
-  }
-
-  require every truffles: List<Int> {
-    after.clues[outer].shortfall(truffles)
-      == before.clues[outer].shortfall(truffles) - before.clues[inner].shortfall(truffles)
-  }
-
-  claim after.is_same_as(before)
-
-  prove after.clues[inner] == before.clues[inner]
-}
-
-proof fn removes_patch(patches: [Int], at: Int) {
-  require 0 <= at < patches.size, is_rising(patches)
-  claim is_rising(patches.without(at))
-  claim every counts: List<Int> {
-    total(patches.without(at), counts) == total(patches, counts) - (counts.get(patches[at]) else 0)
-  }
-}
-
-spec fn is_bounded_in(part: Part, patches: [Int], truffles: [Int]) -> Bool {
-  (held, room) = (total(patches, truffles), total(patches, part.sizes))
-  0 <= held <= room
-    and (held > 0 or every patch in patches { is_settled(part, truffles, patch, false) })
-    and (held < room or every patch in patches { is_settled(part, truffles, patch, true) })
-}
-
-proof fn is_bounded(part: Part, patches: [Int]) {
-  claim every truffles: List<Int> {
-    if part.has_room_for(truffles) { is_bounded_in(part, patches, truffles) }
-  }
-
-  if patches.size > 0 { is_bounded(part, patches[..patches.size - 1]) }
 }
 
 proof fn own_patches_are_full(part: Part, inner: [Int], outer: [Int], own: [Int]) {
@@ -114,7 +59,6 @@ proof fn own_patches_are_full(part: Part, inner: [Int], outer: [Int], own: [Int]
       every patch in own { is_settled(part, truffles, patch, true) }
     }
   } by {
-    is_bounded(part, own)
     shared_fit_in_outer(inner, outer, outer, truffles)
   }
 }

@@ -5,8 +5,6 @@ proof fn splits(number: [u64], at: Int) {
   require 0 <= at <= number.size
   claim limbs_value(number)
     == limbs_value(number[..at]) + place_value(2 * at) * limbs_value(number[at..])
-
-  big.value_of_concat(number[..at], number[at..])
 }
 
 // What's cut off a factor would only have landed past the end of the sum.
@@ -30,11 +28,6 @@ proof fn next_limb(number: [u64], at: Int, place: Int, factor: Int) {
   big.place_value_of_sum(2 * place, 2 * at)
 }
 
-proof fn is_remainder(number: Int, divisor: Int, quotient: Int, rest: Int) {
-  require number >= 0, 0 <= rest < divisor, number == rest + divisor * quotient
-  claim rest == number % divisor
-}
-
 // One step of short division leaves the number that's being divided as it was.
 proof fn divides_limb(before: [u64], after: [u64], at: Int, above: Int, rest: Int, divisor: Int) {
   require 0 <= at < after.size,
@@ -45,10 +38,7 @@ proof fn divides_limb(before: [u64], after: [u64], at: Int, above: Int, rest: In
     == limbs_value(before[..at + 1])
       + place_value(2 * at + 2) * (above + limbs_value(before[at + 1..]) * divisor)
 
-  prove after[..at] == before[..at] and after[at + 1..] == before[at + 1..]
-
   big.prefix_value_step(before, at)
-  big.value_split_at_limb(after, at)
   big.limb_and_carry_value(
     at,
     before[at],

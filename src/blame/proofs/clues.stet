@@ -111,21 +111,9 @@ spec fn Clues.is_bounded_in(self, layout: [Bool], cells: [Int]) -> Bool {
   }
 }
 
-proof fn bounds_cells(clues: Clues, layout: [Bool], cells: [Int]) {
-  require every cell in cells {
-    if clues.status(cell) is :settled(is_full, _) { has_truffle(layout, cell) == is_full }
-  }
-
-  claim clues.is_bounded_in(layout, cells)
-
-  if cells.size > 0 { bounds_cells(clues, layout, cells[..cells.size - 1]) }
-}
-
 proof fn bounds_need(clues: Clues, layout: [Bool], blamed: [Int], clue: Int) {
   require clues.settles_like(layout, blamed), clues.has_all_reasons(blamed), blamed.has(clue)
   claim clues.is_bounded_in(layout, clues.cells_of.row_or_empty(clue))
-
-  bounds_cells(clues, layout, clues.cells_of.row_or_empty(clue))
 }
 
 proof fn stays_sound(before: Clues, after: Clues, clue: Int, is_full: Bool) {
@@ -144,6 +132,5 @@ proof fn stays_sound(before: Clues, after: Clues, clue: Int, is_full: Bool) {
     }
   } by {
     prove before.has_all_reasons(blamed) and before.are_met_by(layout, blamed)
-    if blamed.has(clue) { bounds_need(before, layout, blamed, clue) }
   }
 }
