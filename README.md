@@ -101,24 +101,44 @@ src/engine.stet runs these stages, on just the parts that a dig has touched.
 
 | Files in src/ | Stage |
 |-|-|
+| chances, frame, scan | Hold each cell's group and each group's chance, and list the cells of a group. |
 | grid, survey | Settle the cells that follow from one clue at a time. |
 | gather, parts, simplify | Group the cells that the same clues smell into patches, and split those into independent parts. Take each clue out of any that it lies inside. |
 | order, plan, regroup | Plan a part's sweep, as a tree that joins its patches. |
 | packing, sweep, lookahead | Sweep the part. The unfinished clues' counts are packed into words, so one addition updates a whole word of them. |
 | tally, shares, counted | Count the paths through the sweep in wide integers, up the tree and then back. |
 | weighing, combine, binomial | Weigh all the parts against each other and the untouched ground, exactly. |
-| estimate, share_out, tilt, fixed | Where it's cheaper, weigh them with only the top 126 bits, and bound what's lost. If that leaves any doubt about a float, weigh them exactly. |
+| estimate, share_out, posterior, tilt, fixed | Where it's cheaper, weigh them with only the top 126 bits, and bound what's lost. If that leaves any doubt about a float, weigh them exactly. |
 | blame/ | If clues clash, go through them again to find which to name. |
 
 ## What's proved, checked and tested
-**Proved:**
-- Rounding an exact fraction by long division gives 0 or 1 just when that's exact, and the quick rounding from its top bits never gives either. That they give the nearest float is only tested.
-- Setting a board's square changes that square and no other, and is refused exactly when it's off the board.
+The stages have proofs of their own, but no one proof covers the whole solver. That the odds are exact is tested.
 
-**Checked whenever parts are counted or weighed,** which panics rather than return odds that break it: the patches' counts add up to the layouts times the truffles. That's exact for each part and for an exact weighing, and is to within rounding for a weighing in 126 bits. Indexes and overflows are guarded at run time, apart from arithmetic that's meant to wrap. That counts are given enough words is only tested.
+**Proved,** for calls that don't panic:
+
+| What's proved | Where the proof stops |
+|-|-|
+| `safe_cells` and `certain_finds` list exactly the board's covered cells whose `chance` is 0 or 1, in reading order. That goes for `solve` and for a `Tracker`, unless its caller overwrites the `Chances` that it lends. | It says nothing of whether a chance is right. That no other group of cells is given a 0 or a 1 is checked at run time. |
+| A cell that's settled from one clue at a time, as a board is read or after a dig, is that way in every layout that fits. | A clue's running counts are checked at run time before they settle anything. Gathering cells into parts, and settling them by a sweep or by the total, are only tested. |
+| Simplifying a part's clues keeps exactly its layouts, and never calls a possible part impossible. | Overlaps are checked at run time before they're acted on. Splitting what's left into pieces is only tested. |
+| A packed field has room for its clue's need, and `allocate` gives it only free bits. If a word's fields share no bits and each is within its need, adding two words never spills one count into the next, and a join allows the sum just if each clue that it tests is in range. | That the clues in a join do have separate fields and are within their needs, and the merging of equal states, are only tested. |
+| A layout that meets two clues passes the lookahead's check on them, and the lookahead drops just the states that fail a check. Pruning a join keeps just the moves that lead to a live state. | Counting the cells that two clues share, and finding their fields, are only tested. |
+| Multiplying, adding and rescaling wide integers in place is exact, or keeps exactly the low words where that's meant. So are multiplying two lists of counts in src/combine.stet's `multiply`, and totaling one against the ground. | The tally's loops, the product of all the parts and the binomials are only tested. |
+| The rules that give words to a sum of products or to a binomial give enough, and a list's widest number is never taken to be narrower than it is. | That each caller says how many products it has, and the width of tilted counts, are only tested. |
+| A float that's accepted from a weighing in 126 bits is the nearest to the exact chance, if no total's share is too high and each table's fraction is just below its exact value. | Those two conditions are only tested. |
+| Rounding an exact fraction by long division gives 0 or 1 just when that's exact, and the quick rounding never gives either. | That long division gives the nearest float is only tested. |
+| A report that comes from following one clue at a time is true: no layout meets all the clues that it names. | The clues' running counts are checked at run time. Reports that take a sweep to find, and those about the total, are only tested. |
+| Setting a board's square changes that square and no other, and is refused exactly when it's off the board. | |
+
+**Checked at run time,** with a panic in place of an answer that breaks it:
+- On every solve and refresh, each patch has as many cells as it's counted with, and the patches and the ground add up to all the unsettled cells.
+- The counts add up to the layouts times the truffles, exactly, in each part's table and in each exact weighing. Every `solve` also checks that exactly for the product of the parts, and then over the whole board. A `Tracker` that weighs in 126 bits has no exact counts for the whole board, so there it's to within rounding.
+- A cell's exact count or fraction has to round to its float, so the count is none or all of the layouts just when the chance is 0 or 1. Where it's worked out by dividing the product by the cell's part, that has to leave nothing over. Those counts aren't added up again cell by cell, which would take hundreds of times as long as a solve.
+- Clues are only reported to clash once a second solver, in src/blame, has found that too.
+- Indexes and overflows are guarded, apart from arithmetic that's meant to wrap.
 
 **Only tested:**
-- The counts are exact, the safe cells and certain finds are just those with a chance of 0 or 1, and a board gets a true contradiction report exactly when it's impossible. Small boards are compared with trying every layout, for every total, with honest and false clues. Boards whose counts take several words are compared with a second plain counter. Both are in tests/plain.tests.
-- Each float is the one that its exact count gives.
-- A `Tracker` agrees with `solve`, even after digs that are wrong, changed or undone.
+- The counts are exact, and a board gets a true contradiction report exactly when it's impossible. Small boards are compared with trying every layout, for every total, with honest and false clues. Larger boards' counts and reports are compared with plain versions that go cell by cell. All are in tests/plain.tests.
+- Each float is the one that its exact count gives, even for long shots.
+- A `Tracker` agrees with `solve`, on boards of up to 30 by 16, after runs of digs that are wrong, changed or undone, and after refreshes that give up at any stage.
 - In 80 of the benchmark's games, every float and the size of each list are as they were before the solver was tuned (test/whole_games.sh).
