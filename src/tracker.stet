@@ -16,7 +16,7 @@ pub spec fn Tracker.is_in_step(self) -> Bool {
 }
 
 pub fn Tracker.new(take board: Board) -> Tracker {
-  claim result.is_in_step()
+  claim result.is_in_step() and result.board == old board
 
   Tracker { board }
 }
@@ -24,6 +24,10 @@ pub fn Tracker.new(take board: Board) -> Tracker {
 // Records a dig, or changes or undoes one, as `Board.set` does. It counts nothing.
 pub fn Tracker.set(edit self, cell: Cell, square: Square) fails OffBoard {
   claim if (old self).is_in_step() { @is_in_step() }
+  claim succeeds == @board.has(cell)
+  claim if succeeds {
+    @board.squares == (old @board.squares).with_item_at(cell.y * @board.width + cell.x, square)
+  }
 
   before = @board.get(cell)
   @board.set(cell, square)
