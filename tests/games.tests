@@ -36,6 +36,12 @@ pub fn Game.square_at(self, cell: Cell, has_clue: Bool) -> Square {
   if @hidden[cell.y * @board.width + cell.x] { :truffle(clue) } else { :empty(clue) }
 }
 
+// The same, but its clue is one too high.
+pub fn Game.false_square_at(self, cell: Cell) -> Square {
+  clue = plain.smelled(@board, @hidden, cell) + 1
+  if @hidden[cell.y * @board.width + cell.x] { :truffle(clue) } else { :empty(clue) }
+}
+
 pub fn with_total(board: Board, total: Size) -> Board {
   var changed = Board.new(board.width, board.height, total, board.scent)
   for at, cell in plain.cells_of(board) { changed.set(cell, board.squares[at]) }

@@ -1,5 +1,5 @@
 import random
-import truffles { Board, Scent }
+import truffles { Board, Cell, Scent }
 import ./games { Game }
 
 test "a board that's hopelessly tangled is given up on" {
@@ -19,4 +19,13 @@ test "any limit gives either the exact answer or none, and a larger one does no 
 test "the limit covers combining a great many easy parts" {
   board = Board.parse(". 1 . 1 . ".repeat(1000), 1500, Scent.square(1))
   expect truffles.solve_within(board, 2_000_000) is none
+}
+
+test "one false clue among crowded ones is reported, and not given up on" {
+  var rng = random.new(1), game = Game.new(30, 16, 0.2, Scent.square(8), edit rng)
+  game.dig(250, 1.0, edit rng)
+  expect truffles.solve_within(game.board, 10_000_000) is not none
+  nose = Cell { x: 15, y: 8 }
+  game.board.set(nose, game.false_square_at(nose))
+  expect truffles.solve_within(game.board, 10_000_000) fails :clues(_)
 }
