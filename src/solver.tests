@@ -1,0 +1,38 @@
+import random
+import ../tests/games { Game }
+import ../tests/plain { cells_of }
+import ./contradiction { Contradiction }
+import ./scent { Scent }
+
+fn is_found_to_clash(board: Board, work: Size) -> Bool {
+  var budget = Budget { work }
+  {
+    var engine = Engine.of(board)
+    engine.refresh(edit budget)
+  } catch failure {
+    return failure is Impossible(_)
+  }
+
+  false
+}
+
+// The other parts of these boards range from easy to hopeless.
+test "a clash that's found within some limit is reported within a little more" (seed: Int) {
+  set_time_limit(120s)
+  var rng = random.new(seed)
+  scent = if rng.chance(0.2) {
+    games.any_scent(edit rng)
+  } else {
+    Scent.square(i32(rng.between(2, 6)))
+  }
+
+  var game = Game.new(30, rng.between(3, 16), 0.1 + 0.3 * rng.float(), scent, edit rng)
+  game.dig(game.hidden.size * rng.between(30, 65) / 100, 1.0, edit rng)
+  for nose in rng.sample(cells_of(game.board), rng.between(1, 2)) {
+    game.board.set(nose, game.false_square_at(nose))
+  }
+
+  if not is_found_to_clash(game.board, 2_000_000) { return }
+  var budget = Budget { work: 7_000_000 }
+  expect start(game.board, edit budget) fails Contradiction(:clues(_))
+}
