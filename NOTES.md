@@ -25,6 +25,8 @@
 - A scent covers the dug cell itself only if it lists the offset (0, 0). The ready-made ones don't.
 - A report covers the first contradiction that's found. A clue that's impossible by itself comes first,
   and is named alone. Clues that clash come next, and a wrong total last.
+- If narrowing a clash down would cost too much, the report names every clue that's linked to it.
+  Which clues are named never depends on the caller's limit.
 - `solve_within` and `refresh_within` may give up before they've found that a board is impossible.
 - `refresh_within` only counts the work that's redone, so it may succeed where `solve_within` gives up.
   After it gives up or reports a contradiction, the next refresh starts from nothing.

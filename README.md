@@ -59,7 +59,7 @@ fn main() {
 | `Tracker.new(board)`, `tracker.set(cell, square)` | Follows a game. Changing or undoing a dig makes the next refresh start from nothing. |
 | `tracker.refresh()`, `refresh_within(max_work)` | Lends the `Chances`, which have `safe_cells()`, `certain_finds()` and `chance(cell)`. For counts and fractions, call `solve(tracker.board)`. |
 
-Cells count from (0, 0) at the top left, and one that's off the board fails with `OffBoard`. A `Contradiction` is either `:clues(cells)`, which names clues that can't all be true (not always the fewest such), or `:total(buried, fewest, most)`, when the clues agree with each other but not with the total.
+Cells count from (0, 0) at the top left, and one that's off the board fails with `OffBoard`. A `Contradiction` is either `:clues(cells)`, which names clues that can't all be true (not always the fewest such, and over a hundred where wide scents crowd together), or `:total(buried, fewest, most)`, when the clues agree with each other but not with the total.
 
 ## The demo
     $ stet build demo/main.stet -o tmp/demo
@@ -109,7 +109,7 @@ src/engine.stet runs these stages, on just the parts that a dig has touched.
 | tally, shares, counted | Count the paths through the sweep in wide integers, up the tree and then back. |
 | weighing, combine, binomial | Weigh all the parts against each other and the untouched ground, exactly. |
 | estimate, share_out, posterior, tilt, fixed | Where it's cheaper, weigh them with only the top 126 bits, and bound what's lost. If that leaves any doubt about a float, weigh them exactly. |
-| blame/ | If clues clash, go through them again to find which to name. |
+| blame/ | If clues clash, go through them again to find which to name, with a limit on the work. |
 
 ## What's proved, checked and tested
 The stages have proofs of their own, but no one proof covers the whole solver. That the odds are exact is tested.
@@ -134,11 +134,12 @@ The stages have proofs of their own, but no one proof covers the whole solver. T
 - On every solve and refresh, each patch has as many cells as it's counted with, and the patches and the ground add up to all the unsettled cells.
 - The counts add up to the layouts times the truffles, exactly, in each part's table and in each exact weighing. Every `solve` also checks that exactly for the product of the parts, and then over the whole board. A `Tracker` that weighs in 126 bits has no exact counts for the whole board, so there it's to within rounding.
 - A cell's exact count or fraction has to round to its float, so the count is none or all of the layouts just when the chance is 0 or 1. Where it's worked out by dividing the product by the cell's part, that has to leave nothing over. Those counts aren't added up again cell by cell, which would take hundreds of times as long as a solve.
-- Clues are only reported to clash once a second solver, in src/blame, has found that too.
+- A second solver, in src/blame, has to agree that clues clash. But it gives up on a very tangled part, and the report then names all that part's clues on the first solver's word.
 - Indexes and overflows are guarded, apart from arithmetic that's meant to wrap.
 
 **Only tested:**
 - The counts are exact, and a board gets a true contradiction report exactly when it's impossible. Small boards are compared with trying every layout, for every total, with honest and false clues. Larger boards' counts and reports are compared with plain versions that go cell by cell. All are in tests/plain.tests.
+- A clash that's quick to find is quick to report, and the part that's blamed is the one that clashes.
 - Each float is the one that its exact count gives, even for long shots.
 - A `Tracker` agrees with `solve`, on boards of up to 30 by 16, after runs of digs that are wrong, changed or undone, and after refreshes that give up at any stage.
 - In 80 of the benchmark's games, every float and the size of each list are as they were before the solver was tuned (test/whole_games.sh).

@@ -22,6 +22,10 @@ pub inline fn Frame.index_of(self, cell: Cell) -> Int fails OffBoard {
   @origin + cell.y * @stride + cell.x
 }
 
+pub fn Frame.cell_at(self, index: Int) -> Cell {
+  Cell { x: (index - @origin) % @stride, y: (index - @origin) / @stride }
+}
+
 pub spec fn Frame.fits(self, board: Board) -> Bool {
   @width == board.width and @height == board.height
 }

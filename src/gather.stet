@@ -27,6 +27,11 @@ pub fn Grid.gather(edit self, edit part: Part) -> Bool fails Impossible {
   true
 }
 
+// Returns the cell of a clue in the last part that was gathered.
+pub fn Grid.gathered_nose(self) -> Cell? {
+  @chances.frame.cell_at(@clues[try @gathered.first()].cell)
+}
+
 fn Grid.next_loose_clue(edit self) -> u32? {
   while @seeds.pop() is some(index) {
     if @chances.group_of[index] != loose { continue }

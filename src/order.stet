@@ -4,19 +4,12 @@ import ./budget { Budget }
 import ./parts { Part }
 import ./rows { Rows }
 
-// How many starting points `search` tries.
+// The most starting points that are worth trying.
 pub const starts = 32
 
 // Starts from a far end of the part, which is good enough for nearly all of them.
 pub fn choose(part: Part, edit budget: Budget) -> List<Int> {
   walk_from(part, part.needs.size - 1, edit budget).order
-}
-
-// Tries starts from all over the part, and returns the order that should have the fewest states.
-pub fn search(part: Part, edit budget: Budget) -> List<Int> {
-  tried = routes(part, starts, edit budget)
-  best = tried.min_by(route => route.states) else panic("a part has a clue")
-  best.order
 }
 
 // Walks from up to this many starts, which are spread over the part.

@@ -9,7 +9,9 @@ test "every patch is swept once" {
   tangle = parts_in(". . . . .\n. 2 . 3 .\n. . 1 . .\n. 2 . 2 .\n. . . . .")[0]
   expect chosen(tangle).sorted() == List.filled_by(tangle.patch_count(), patch => patch)
   var budget = Budget.unlimited()
-  expect search(tangle, edit budget).sorted() == chosen(tangle).sorted()
+  for route in routes(tangle, starts, edit budget) {
+    expect route.order.sorted() == chosen(tangle).sorted()
+  }
 }
 
 test "a chain is swept from one end, even if its first clue is in the middle" {

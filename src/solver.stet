@@ -16,11 +16,10 @@ pub fn odds_of(board: Board, edit budget: Budget) -> Odds {
 pub fn start(board: Board, edit budget: Budget) -> Engine {
   claim if succeeds { result.grid.chances.is_for(board) }
 
-  {
-    var engine = Engine.of(board)
-    engine.refresh(edit budget)
-    engine
-  } catch Impossible(_) {
-    fail blame(board, edit budget)
+  var engine = Engine.of(board) catch Impossible(_) { fail blame(board, none, edit budget) }
+  engine.refresh(edit budget) catch Impossible(_) {
+    fail blame(board, engine.grid.gathered_nose(), edit budget)
   }
+
+  engine
 }

@@ -1,6 +1,8 @@
 import random
 import ../tests/games { Game }
 import ../tests/plain { cells_of }
+import ./blame/clues { Clues }
+import ./blame/regions
 import ./contradiction { Contradiction }
 import ./scent { Scent }
 
@@ -35,4 +37,23 @@ test "a clash that's found within some limit is reported within a little more" (
   if not is_found_to_clash(game.board, 2_000_000) { return }
   var budget = Budget { work: 7_000_000 }
   expect start(game.board, edit budget) fails Contradiction(:clues(_))
+}
+
+// A report names all of that part's clues if they're too tangled to narrow down.
+test "the part that the engine stops at is one whose clues clash" (seed: Int) {
+  set_time_limit(120s)
+  var rng = random.new(seed), game = Game.new(3, 24, 0.45, games.any_scent(edit rng), edit rng)
+  game.dig(20, 1.0, edit rng)
+  for cell in rng.sample(cells_of(game.board), 20) {
+    var board = copy game.board, budget = Budget.unlimited()
+    board.set(cell, :empty(rng.between(1, 5)))
+    var engine = Engine.of(board) catch Impossible(_) { continue }
+    engine.refresh(edit budget) catch failure {
+      if failure is not Impossible(_) { continue }
+      clues = Clues.of(board)
+      region = regions.around(clues, try engine.grid.gathered_nose())
+      expect clues.blame(region.board_clues) is :clues(named)
+        and plain.totals_that_fit(board, named).is_empty()
+    }
+  }
 }

@@ -2,20 +2,18 @@
 //
 // The engine rewrites clues and forgets why a cell was settled, which is what makes it fast. So a
 // report comes from going through the board's own clues again, in reading order.
-import ../board { Board }
+import ../board { Board, Cell }
 import ../budget { Budget }
 import ./clues { Clues }
 import ../contradiction { Contradiction }
 import ./dead_end
 import ./regions
 
-pub fn blame(board: Board, edit budget: Budget) -> Contradiction {
+// If it took a sweep to find the clash, `nose` has one of the clues of the part that was swept.
+pub fn blame(board: Board, nose: Cell?, edit budget: Budget) -> Contradiction {
   clues = Clues.of(board) catch report { return report }
-  for region in regions.split(clues) {
-    if dead_end.find(region.part, edit budget) is some(unmet) {
-      return clues.blame(unmet.map(clue => region.board_clues[clue]))
-    }
-  }
-
-  panic("the engine only finds clues that really clash")
+  region = regions.around(clues, nose else panic("the engine only finds clues that really clash"))
+  unmet = dead_end.find(region.part, edit budget)
+    else panic("the engine only finds clues that really clash")
+  clues.blame(unmet.map(clue => region.board_clues[clue]))
 }

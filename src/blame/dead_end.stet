@@ -5,20 +5,22 @@ import ../parts { Part }
 import ./frontier { Step }
 import ./states { States }
 
-// Returns some of the part's clues that no layout meets, if there are any.
-pub fn find(part: Part, edit budget: Budget) -> List<Int>? {
-  before = budget.work
-  quick = order.choose(part, edit budget)
+// This sweep neither simplifies nor looks ahead, so it can cost far more than the engine's did.
+const work_per_patch = 10_000
 
-  // The quick order is dropped once it has cost as much as searching for a better one would.
-  allowance = min(budget.work, 4 * order.starts * (before - budget.work) + 100_000)
-  var trial = Budget { work: allowance }
-  unmet = find_in_order(part, quick, edit trial) catch OverBudget(_) {
+// Narrows down the clues of a part that's known to clash, or returns them all if that would cost
+// too much. It returns none if it finds that they don't clash after all.
+pub fn find(part: Part, edit budget: Budget) -> List<Int>? {
+  allowance = work_per_patch * part.patch_count()
+  granted = min(allowance, budget.work)
+  var trial = Budget { work: granted }
+  unmet = find_in_order(part, order.choose(part, edit trial), edit trial) catch OverBudget(_) {
+    // This fails if the caller's limit cut the trial short, so no report depends on that limit.
     budget.spend(allowance)
-    return find_in_order(part, order.search(part, edit budget), edit budget)
+    return List.filled_by(part.needs.size, clue => clue)
   }
 
-  budget.spend(allowance - trial.work)
+  budget.spend(granted - trial.work)
   unmet
 }
 

@@ -23,3 +23,12 @@ test "a frontier can take several words" {
   (star.needs[0], star.needs[79]) = (2, 0)
   expect in_order(star) is not none
 }
+
+test "a part that's too tangled to narrow down is named whole, but not for want of budget" {
+  var ring = Part { needs: [900, 900, 900, 1] }
+  for row in [[0, 1], [1, 2], [0, 2], [2, 3]] { ring.add_patch(0, 1000, row) }
+  allowance = work_per_patch * ring.patch_count()
+  var enough = Budget { work: allowance }, short = Budget { work: allowance - 1 }
+  expect find(ring, edit enough) == [0, 1, 2, 3] and enough.work == 0
+  expect find(ring, edit short) fails OverBudget {}
+}

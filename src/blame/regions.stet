@@ -1,4 +1,5 @@
 // Splits the unsettled clues into parts.
+import ../board { Cell }
 import ./clues { Clues }
 import ../parts { Part }
 import ../rows { Rows }
@@ -22,6 +23,12 @@ pub fn split(clues: Clues) -> List<Region> {
   }
 
   regions
+}
+
+// Returns the region that has the clue in this cell.
+pub fn around(clues: Clues, nose: Cell) -> Region {
+  split(clues).first_where(region => region.board_clues.any(clue => clues.list[clue].cell == nose))
+    else panic("the clue has open cells")
 }
 
 // Collects all that's linked to the first clue, breadth first, so the part's last clue is a far
