@@ -9,20 +9,17 @@ pub const starts = 32
 
 // Starts from a far end of the part, which is good enough for nearly all of them.
 pub fn choose(part: Part, edit budget: Budget) -> List<Int> {
-  walk_from(part, part.needs.size - 1, edit budget).order
+  walk_from(part, part.needs.size - 1, edit budget)
 }
 
 // Walks from up to this many starts, which are spread over the part.
-pub fn routes(part: Part, most: Size, edit budget: Budget) -> List<Route> {
+pub fn routes(part: Part, most: Size, edit budget: Budget) -> List<List<Int>> {
   count = min(most, part.needs.size)
   List.filled_by(count, at => walk_from(part, (at + 1) * part.needs.size / count - 1, edit budget))
 }
 
-// `states` is an estimate for the whole sweep.
-pub data Route { order: List<Int>, states: F64 }
-
 // Always finishes the clue that widens the frontier least.
-fn walk_from(part: Part, first: Int, edit budget: Budget) -> Route {
+fn walk_from(part: Part, first: Int, edit budget: Budget) -> List<Int> {
   patches_of = part.clues_of.transposed(part.needs.size)
   var walk = Walk.new(part, patches_of), next: Int? = first
   while next is some(clue) {
@@ -30,7 +27,7 @@ fn walk_from(part: Part, first: Int, edit budget: Budget) -> Route {
     next = walk.cheapest_clue(edit budget)
   }
 
-  Route { order: walk.order, states: walk.all_states }
+  walk.order
 }
 
 type Walk {
@@ -42,8 +39,6 @@ type Walk {
   is_swept: List<Bool>,
   unfinished: List<Int> = [],
   order: List<Int> = [],
-  states: F64 = 1.0,  // This is the product of how many values each unfinished clue can have.
-  all_states: F64 = 0.0,
 }
 
 fn Walk.new(part: Part, patches_of: Rows) -> Walk {
@@ -66,12 +61,8 @@ fn Walk.finish(edit self, clue: Int) {
     @order.push(patch)
     for other in @part.clues_of.row(patch) {
       if @swept[other] == 0 { @unfinished.push(other) }
-      @states /= @values(other, @swept[other])
       @swept[other] += @part.patch_size(patch)
-      @states *= @values(other, @swept[other])
     }
-
-    @all_states += @states
   }
 
   @unfinished.retain(other => @swept[other] < @sizes[other])

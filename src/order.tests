@@ -10,7 +10,7 @@ test "every patch is swept once" {
   expect chosen(tangle).sorted() == List.filled_by(tangle.patch_count(), patch => patch)
   var budget = Budget.unlimited()
   for route in routes(tangle, starts, edit budget) {
-    expect route.order.sorted() == chosen(tangle).sorted()
+    expect route.sorted() == chosen(tangle).sorted()
   }
 }
 

@@ -46,7 +46,7 @@ pub fn choose(part: Part, edit budget: Budget) -> List<Join> {
   var best = Arms.of(part, sizes, order.choose(part, edit budget))
   starts = affordable(part, best.cost, route_cost_per_patch, order.starts)
   for route in order.routes(part, starts, edit budget) {
-    arms = Arms.of(part, sizes, route.order)
+    arms = Arms.of(part, sizes, route)
     if arms.cost < best.cost { best = arms }
   }
 
