@@ -183,6 +183,13 @@ test "a refresh that gave up can be tried again, and then costs nothing until th
   expect_same(edit tracker)
 }
 
+test "overwriting the chances from a refresh doesn't change the next one" {
+  var tracker = Tracker.new(Board.parse(". 0 . .", 1, Scent.square(1)))
+  var other = Tracker.new(Board.parse(". . 0 .", 1, Scent.square(1)))
+  swap(edit tracker.refresh(), edit other.refresh())
+  expect_same(edit tracker)
+}
+
 test "a cell that's off the board is refused" {
   var tracker = Tracker.new(Board.new(2, 2, 1, Scent.square(1)))
   expect tracker.set(Cell { x: 2, y: 0 }, :empty(0)) fails truffles.OffBoard { .. }
