@@ -9,21 +9,16 @@ import ./solver
 
 // The engine has seen every dig. It's dropped if one is changed or undone, or if anything fails.
 pub type Tracker { pub readonly board: Board, engine: Engine? = none }
-
-// This always holds, unless a caller overwrites the Chances that it's lent.
-pub spec fn Tracker.is_in_step(self) -> Bool {
-  if @engine is some(engine) { engine.grid.chances.is_for(@board) } else { true }
-}
+  claim if @engine is some(engine) { engine.grid.chances.is_for(@board) }
 
 pub fn Tracker.new(take board: Board) -> Tracker {
-  claim result.is_in_step() and result.board == old board
+  claim result.board == old board
 
   Tracker { board }
 }
 
 // Records a dig, or changes or undoes one, as `Board.set` does. It counts nothing.
 pub fn Tracker.set(edit self, cell: Cell, square: Square) fails OffBoard {
-  claim if (old self).is_in_step() { @is_in_step() }
   claim succeeds == @board.has(cell)
   claim if succeeds {
     @board.squares == (old @board.squares).with_item_at(cell.y * @board.width + cell.x, square)
@@ -32,11 +27,11 @@ pub fn Tracker.set(edit self, cell: Cell, square: Square) fails OffBoard {
   before = @board.get(cell)
   @board.set(cell, square)
   if square == before { return }
-  if before is not :covered or not @follows(cell, square) { @engine = none }
+  if before is not :covered or not follows(edit @engine, cell, square) { @engine = none }
 }
 
-fn Tracker.follows(edit self, cell: Cell, square: Square) -> Bool {
-  edit engine = @engine else return false
+fn follows(edit kept: Engine?, cell: Cell, square: Square) -> Bool {
+  edit engine = kept else return false
   engine.dig(cell, square) catch Impossible(_) { return false }
   true
 }
@@ -56,7 +51,6 @@ pub fn Tracker.refresh_within(edit self, max_work: Size) -> edit Chances? fails 
 
 // It leaves no engine if it gives up or fails.
 fn Tracker.update(edit self, max_work: Size) fails Contradiction {
-  claim if (old self).is_in_step() { @is_in_step() }
   claim if fails { @engine is none }
 
   var budget = Budget { work: max_work }
