@@ -20,7 +20,6 @@
 6. A `Tracker` gives the same answers and reports as `solve` does for its board, whatever came before.
 
 ## Other rules
-- The `Chances` that a refresh lends are for reading. A caller that overwrites them spoils its `Tracker`.
 - An offset that's listed twice in a scent counts once.
 - A scent covers the dug cell itself only if it lists the offset (0, 0). The ready-made ones don't.
 - A report covers the first contradiction that's found. A clue that's impossible by itself comes first,

@@ -57,7 +57,7 @@ fn main() {
 | `odds.fraction(cell)` | Gives the exact chance, in lowest terms. All layouts are equally likely. |
 | `odds.chance(cell)` | Gives the nearest float, which is 0 or 1 only if that's exact. This is only a lookup, so use it to draw a whole board. |
 | `Tracker.new(board)`, `tracker.set(cell, square)` | Follows a game. Changing or undoing a dig makes the next refresh start from nothing. |
-| `tracker.refresh()`, `refresh_within(max_work)` | Lends the `Chances`, which have `safe_cells()`, `certain_finds()` and `chance(cell)`. For counts and fractions, call `solve(tracker.board)`. |
+| `tracker.refresh()`, `refresh_within(max_work)` | Returns the `Chances`, which have `safe_cells()`, `certain_finds()` and `chance(cell)`. They're yours to keep, and later digs don't change them. For counts and fractions, call `solve(tracker.board)`. |
 
 Cells count from (0, 0) at the top left, and one that's off the board fails with `OffBoard`. A `Contradiction` is either `:clues(cells)`, which names clues that can't all be true (not always the fewest such, and over a hundred where wide scents crowd together), or `:total(buried, fewest, most)`, when the clues agree with each other but not with the total.
 
@@ -118,7 +118,7 @@ The stages have proofs of their own, but no one proof covers the whole solver. T
 
 | What's proved | Where the proof stops |
 |-|-|
-| `safe_cells` and `certain_finds` list exactly the board's covered cells whose `chance` is 0 or 1, in reading order. That goes for `solve` and for a `Tracker`, unless its caller overwrites the `Chances` that it lends. | It says nothing of whether a chance is right. That no other group of cells is given a 0 or a 1 is checked at run time. |
+| `safe_cells` and `certain_finds` list exactly the board's covered cells whose `chance` is 0 or 1, in reading order. That goes for `solve` and for a `Tracker`. | It says nothing of whether a chance is right. That no other group of cells is given a 0 or a 1 is checked at run time. |
 | A cell that's settled from one clue at a time, as a board is read or after a dig, is that way in every layout that fits. | A clue's running counts are checked at run time before they settle anything. Gathering cells into parts, and settling them by a sweep or by the total, are only tested. |
 | Simplifying a part's clues keeps exactly its layouts, and never calls a possible part impossible. | Overlaps are checked at run time before they're acted on. Splitting what's left into pieces is only tested. |
 | A packed field has room for its clue's need, and `allocate` gives it only free bits. If a word's fields share no bits and each is within its need, adding two words never spills one count into the next, and a join allows the sum just if each clue that it tests is in range. | That the clues in a join do have separate fields and are within their needs, and the merging of equal states, are only tested. |

@@ -52,8 +52,6 @@ pub fn Engine.dig(edit self, cell: Cell, square: Square) {
   @grid.dig(cell, square)
 }
 
-pub fn Engine.chances(self) -> edit Chances { @grid.chances }
-
 pub fn Engine.demand(self) -> Demand {
   Demand {
     ground: @grid.chances.sizes[chances.ground],

@@ -37,16 +37,22 @@ fn follows(edit kept: Engine?, cell: Cell, square: Square) -> Bool {
 }
 
 // Returns the same chances that `solve` would for the board, or fails with the same report.
-pub fn Tracker.refresh(edit self) -> edit Chances fails Contradiction {
+pub fn Tracker.refresh(edit self) -> Chances fails Contradiction {
+  claim @board == old @board
+  claim if succeeds { result.is_for(@board) }
+
   @refresh_within(Budget.unlimited().work) else panic("no run lasts long enough to use that up")
 }
 
 // The same as `refresh`, but it gives up and returns none after `max_work` units of work, as
 // `solve_within` does. The refresh after that starts from nothing.
-pub fn Tracker.refresh_within(edit self, max_work: Size) -> edit Chances? fails Contradiction {
+pub fn Tracker.refresh_within(edit self, max_work: Size) -> Chances? fails Contradiction {
+  claim @board == old @board
+  claim if succeeds and result is some(answer) { answer.is_for(@board) }
+
   @update(max_work)
-  edit engine = @engine else return none
-  engine.chances()
+  engine = try @engine
+  engine.grid.chances
 }
 
 // It leaves no engine if it gives up or fails.

@@ -107,7 +107,7 @@ test "on a large board, runs of digs that are wrong, changed or undone" (seed: I
 test "on a large board, guesses at all the cells that have some one chance" (seed: Int) {
   set_time_limit(120s)
   var rng = random.new(seed), game = large_game(edit rng), start = Tracker.new(game.board)
-  chances = copy start.refresh()
+  chances = start.refresh()
   unsure = cells_of(game.board).filter(cell => 0.0 < chances.chance(cell) < 1.0)
   for chosen in rng.sample(unsure, min(unsure.size, 12)) {
     var tracker = copy start
@@ -154,7 +154,7 @@ test "among crowded clues, each pair of guesses at even odds" (seed: Int) {
   var rng = random.new(seed), game = Game.new(rng.between(5, 6), 3, 0.4, Scent.square(2), edit rng)
   game.dig(rng.between(4, 6), 1.0, edit rng)
   var start = Tracker.new(game.board)
-  chances = copy start.refresh()
+  chances = start.refresh()
   even = cells_of(game.board).filter(cell => chances.chance(cell) == 0.5)
   for at, first in even {
     for second in even[..at] {
@@ -186,7 +186,8 @@ test "a refresh that gave up can be tried again, and then costs nothing until th
 test "overwriting the chances from a refresh doesn't change the next one" {
   var tracker = Tracker.new(Board.parse(". 0 . .", 1, Scent.square(1)))
   var other = Tracker.new(Board.parse(". . 0 .", 1, Scent.square(1)))
-  swap(edit tracker.refresh(), edit other.refresh())
+  var mine = tracker.refresh(), theirs = other.refresh()
+  swap(edit mine, edit theirs)
   expect_same(edit tracker)
 }
 
