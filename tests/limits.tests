@@ -1,4 +1,5 @@
 import random
+import tasks
 import truffles { Board, Cell, Scent }
 import ./games { Game }
 
@@ -28,4 +29,18 @@ test "one false clue among crowded ones is reported, and not given up on" {
   nose = Cell { x: 15, y: 8 }
   game.board.set(nose, game.false_square_at(nose))
   expect truffles.solve_within(game.board, 10_000_000) fails :clues(_)
+}
+
+// It allows two bytes for each unit of work, and a few hundred for each cell.
+fn solve_in_little_memory(board: Board, max_work: Size) {
+  memory = 2 * max_work + 400 * board.squares.size
+  tasks.isolated(limits: tasks.Limits { memory }, () => {
+    _ = truffles.solve_within(board, max_work) catch _ { none }
+  })
+}
+
+test "a small limit holds down the memory for many clues with a wide scent" {
+  var rng = random.new(1), game = Game.new(40, 40, 0.2, Scent.square(20), edit rng)
+  game.dig(800, 1.0, edit rng)
+  solve_in_little_memory(game.board, 1000)
 }
