@@ -2,6 +2,7 @@ import random
 import tasks
 import truffles { Board, Cell, Scent }
 import ./games { Game }
+import ./plain
 
 test "a board that's hopelessly tangled is given up on" {
   var rng = random.new(1), game = Game.new(20, 20, 0.4, Scent.square(3), edit rng)
@@ -43,4 +44,17 @@ test "a small limit holds down the memory for many clues with a wide scent" {
   var rng = random.new(1), game = Game.new(40, 40, 0.2, Scent.square(20), edit rng)
   game.dig(800, 1.0, edit rng)
   solve_in_little_memory(game.board, 1000)
+}
+
+test "memory keeps within the limit, for any width of scent and for false clues too" (seed: Int) {
+  set_time_limit(120s)
+  var rng = random.new(seed)
+  density = [0.002, 0.2, 0.5, 0.998][rng.below(4)]
+  var game = Game.new(30, 30, density, Scent.square(i32(rng.between(1, 20))), edit rng)
+  game.dig(rng.between(1, 600), 1.0, edit rng)
+  for nose in rng.sample(plain.cells_of(game.board), rng.below(3)) {
+    game.board.set(nose, if rng.chance(0.5) { :empty(0) } else { game.false_square_at(nose) })
+  }
+
+  solve_in_little_memory(game.board, rng.below(1 << rng.between(8, 23)))
 }
