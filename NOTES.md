@@ -26,6 +26,6 @@
   and is named alone. Clues that clash come next, and a wrong total last.
 - If narrowing a clash down would cost too much, the report names every clue that's linked to it.
   Which clues are named never depends on the caller's limit.
-- `solve_within` and `refresh_within` may give up before they've found that a board is impossible.
+- `solve_within` and `refresh_within` may give up on an impossible board before they have its report.
 - `refresh_within` only counts the work that's redone, so it may succeed where `solve_within` gives up.
   After it gives up or reports a contradiction, the next refresh starts from nothing.

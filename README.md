@@ -140,6 +140,7 @@ The stages have proofs of their own, but no one proof covers the whole solver. T
 **Only tested:**
 - The counts are exact, and a board gets a true contradiction report exactly when it's impossible. Small boards are compared with trying every layout, for every total, with honest and false clues. Larger boards' counts and reports are compared with plain versions that go cell by cell. All are in tests/plain.tests.
 - A clash that's quick to find is quick to report, and the part that's blamed is the one that clashes.
+- Memory keeps within two bytes for each unit of `max_work` and 400 for each cell, with scents of up to 1,680 cells.
 - Each float is the one that its exact count gives, even for long shots.
 - A `Tracker` agrees with `solve`, on boards of up to 30 by 16, after runs of digs that are wrong, changed or undone, and after refreshes that give up at any stage.
 - In 80 of the benchmark's games, every float and the size of each list are as they were before the solver was tuned (test/whole_games.sh).

@@ -11,5 +11,9 @@ pub fn Budget.spend(edit self, work: Size) {
   @work -= work
 }
 
+// A link says that a clue smells a cell or a patch, and is kept in about three lists. With a wide
+// scent, a board has far more links than cells.
+pub fn Budget.spend_on_links(edit self, links: Size) { @spend(24 * links) }
+
 // It would take years to use this up.
 pub fn Budget.unlimited() -> Budget { Budget { work: 1 << 56 } }

@@ -71,7 +71,7 @@ pub fn Engine.refresh(edit self, edit budget: Budget) {
 
   // Weighing may find cells that only the total decides. Those are settled, for one more round.
   loop {
-    while @grid.gather(edit @gathered) {
+    while @grid.gather(edit @gathered, edit budget) {
       @free_dropped()
       @count_gathered(edit budget)
     }

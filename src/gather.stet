@@ -3,7 +3,7 @@ part of grid
 
 // Fills in the next part, breadth first, or returns false if no cell is loose. Each of its groups
 // must then be either kept or settled.
-pub fn Grid.gather(edit self, edit part: Part) -> Bool fails Impossible {
+pub fn Grid.gather(edit self, edit part: Part, edit budget: Budget) -> Bool {
   @follow_clues()
   first = @next_loose_clue() else return false
   part.clear()
@@ -19,7 +19,9 @@ pub fn Grid.gather(edit self, edit part: Part) -> Bool fails Impossible {
       index = cell + @steps[at]
       group = @chances.group_of[index]
       if group >= first_patch and @groups[group].owner is not none { @drop_part(group) }
-      if @chances.group_of[index] == loose { @place(index, cell, first_new, edit part) }
+      if @chances.group_of[index] == loose {
+        @place(index, cell, first_new, edit part, edit budget)
+      }
     }
   }
 
@@ -49,7 +51,14 @@ inline fn Grid.number_of(edit self, clue: u32) -> Int {
   @gathered.size - 1
 }
 
-inline fn Grid.place(edit self, index: Int, nose: Int, first_new: Int, edit part: Part) {
+inline fn Grid.place(
+  edit self,
+  index: Int,
+  nose: Int,
+  first_new: Int,
+  edit part: Part,
+  edit budget: Budget,
+) {
   count = @find_noses(index)
   for at in 0..count { @noses[at] = @number_of(u32(@noses[at])) }
   for patch in reverse first_new..part.patch_count() {
@@ -59,6 +68,7 @@ inline fn Grid.place(edit self, index: Int, nose: Int, first_new: Int, edit part
     return
   }
 
+  budget.spend_on_links(count)
   group = @free_groups.pop() else u32(@groups.size)
   @groups.grow_to(group + 1, @groups[0])
   @chances.add_group(group)

@@ -6,6 +6,7 @@
 part gather
 
 import ./board { Board, Cell, Square }
+import ./budget { Budget }
 import ./chances { Chances, certain, first_patch, ground, loose, safe }
 import ./frame { Frame }
 import ./layout {
@@ -31,9 +32,10 @@ pub type Grid {
   groups: List<Group> = List.filled(first_patch, Group { nose: 0, next: 0 }),
   free_clues: List<u32> = [],
   free_groups: List<u32> = [],
-  pending: List<u32> = [],  // These clues may be ready to settle their cells.
-  told: List<u32> = [],     // These clues have lost an open cell since the last dig began.
-  seeds: List<Int> = [],    // Every loose cell is among these.
+  pending: List<u32> = [],   // These clues may be ready to settle their cells.
+  told: List<u32> = [],      // These clues have lost an open cell since the last dig began.
+  is_told: List<Bool> = [],  // This marks those, so that none is listed twice.
+  seeds: List<Int> = [],     // Every loose cell is among these.
   dropped: List<u32> = [],
   gathered: List<u32> = [],
   noses: List<Int>,
@@ -154,7 +156,7 @@ pub fn Grid.dig(edit self, cell: Cell, square: Square) {
 
   index = @chances.frame.index_of(cell) catch _ { panic("the cell is on the board") }
   settled = if square is :truffle(_) { certain } else { safe }
-  @told.clear()
+  while @next_told() is not none {}
   if @chances.group_of[index] >= ground { @settle(index, settled) }
   if @chances.group_of[index] != settled { fail Impossible {} }
   @chances.dig(cell, square)
@@ -163,9 +165,15 @@ pub fn Grid.dig(edit self, cell: Cell, square: Square) {
 
   // A simplified part is kept as several, which still share clues. A wrong dig may settle all of
   // one in a way that only those clues together rule out, so the others have to be counted again.
-  while @told.pop() is some(number) {
+  while @next_told() is some(number) {
     if @clues[number].open > 0 { @loosen_around(@clues[number].cell) }
   }
+}
+
+inline fn Grid.next_told(edit self) -> u32? {
+  number = try @told.pop()
+  @is_told[number] = false
+  number
 }
 
 // Returns what a clue still needs, and how many open cells it smells.
@@ -212,6 +220,7 @@ fn Grid.add_clue(edit self, cell: Int, truffles: Size) fails Impossible {
 
   number = @free_clues.pop() else u32(@clues.size)
   @clues.grow_to(number + 1, @clues[0])
+  @is_told.grow_to(number + 1, false)
   @clues[number] = Clue { cell, truffles, need, open }
   @clue_at[cell] = number
   @loosen_around(cell)
@@ -308,14 +317,15 @@ fn Grid.tell_clues(edit self, index: Int, truffles: Int) fails Impossible {
   for at in 0..@find_noses(index) {
     number = u32(@noses[at])
     edit clue = @clues[number]
+    was_ready = clue.need == 0 or clue.need == clue.open
     (clue.need, clue.open) = (clue.need - truffles, clue.open - 1)
     if clue.need < 0 or clue.need > clue.open { fail Impossible {} }
     if clue.open == 0 {
       @clue_at[clue.cell] = 0
       @free_clues.push(number)
     } else if clue.need == 0 or clue.need == clue.open {
-      @pending.push(number)
-    } else {
+      if not was_ready { @pending.push(number) }
+    } else if not replace(edit @is_told[number], true) {
       @told.push(number)
     }
   }

@@ -8,8 +8,8 @@ fn Grid.first_row(self) -> List<u32> {
 
 // Gathers and keeps every loose part. A part's owner is its number of clues.
 fn Grid.gather_all(edit self) -> List<Part> {
-  var part = Part {}, found = List<Part>()
-  while @gather(edit part) {
+  var part = Part {}, found = List<Part>(), budget = Budget.unlimited()
+  while @gather(edit part, edit budget) {
     @keep(part.groups, u32(part.needs.size))
     found.push(part)
   }
