@@ -39,8 +39,12 @@ pub type Engine {
 // If the last weighing was exact, the part in each place has shares[place] out of `whole`.
 pub data Exact { whole: Nat, shares: List<Counts> }
 
+pub spec fn Engine.is_for(self, board: Board) -> Bool {
+  @truffles == board.truffles and @grid.chances.is_for(board)
+}
+
 pub fn Engine.of(board: Board) -> Engine {
-  claim if succeeds { result.grid.chances.is_for(board) }
+  claim if succeeds { result.is_for(board) }
 
   Engine { truffles: board.truffles, grid: Grid.of(board) }
 }

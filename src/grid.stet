@@ -66,6 +66,9 @@ const steps_per_clue = 16
 pub fn Grid.of(board: Board) -> Grid fails Impossible {
   claim if succeeds { result.chances.is_for(board) }
 
+  // So a later dig smells the cells that the board's scent does.
+  claim if succeeds { are_steps_of(result.steps, board, result.chances.frame) }
+
   // A cell is only settled as every layout that fits has it.
   claim if succeeds {
     every layout: List<Bool> {

@@ -14,7 +14,7 @@ pub fn odds_of(board: Board, edit budget: Budget) -> Odds {
 
 // Returns an engine that's up to date, or fails with a report.
 pub fn start(board: Board, edit budget: Budget) -> Engine {
-  claim if succeeds { result.grid.chances.is_for(board) }
+  claim if succeeds { result.is_for(board) }
 
   var engine = Engine.of(board) catch Impossible(_) { fail blame(board, none, edit budget) }
   engine.refresh(edit budget) catch Impossible(_) {

@@ -9,7 +9,7 @@ import ./solver
 
 // The engine has seen every dig. It's dropped if one is changed or undone, or if anything fails.
 pub type Tracker { pub readonly board: Board, engine: Engine? = none }
-  claim if @engine is some(engine) { engine.grid.chances.is_for(@board) }
+  claim if @engine is some(engine) { engine.is_for(@board) }
 
 pub fn Tracker.new(take board: Board) -> Tracker {
   claim result.board == old board
@@ -20,6 +20,8 @@ pub fn Tracker.new(take board: Board) -> Tracker {
 // Records a dig, or changes or undoes one, as `Board.set` does. It counts nothing.
 pub fn Tracker.set(edit self, cell: Cell, square: Square) fails OffBoard {
   claim succeeds == @board.has(cell)
+  claim @board.truffles == old @board.truffles and @board.scent == old @board.scent
+  claim if fails { @board == old @board }
   claim if succeeds {
     @board.squares == (old @board.squares).with_item_at(cell.y * @board.width + cell.x, square)
   }
