@@ -7,6 +7,11 @@
 - What should happen when a board is too tangled to count? Exact counting takes exponential time at
   worst. We never estimate: `solve` and `refresh` take as long as they need, and `solve_within` and
   `refresh_within` give up at a limit that the caller chooses.
+- Should `max_work` be a strict limit on time? It isn't: it leaves out reading the clues and counting
+  the untouched ground, and a unit is slower with very wide counts. Charging for those would make
+  large boards that are easy need far higher limits.
+- How short should a contradiction report be? We put speed first, so with a wide scent it may name
+  most of the board's clues. Finding the fewest could take a solve for each clue.
 - Does a refresh need each chance as a fraction? We take the nearest float to be enough, so a
   `Tracker` gives only that. `solve` gives fractions too, and works each out when it's asked for.
 

@@ -55,7 +55,7 @@ fn main() {
 | `odds.safe_cells()`, `certain_finds()` | Lists the covered cells that have a truffle in no layout, or in all of them. |
 | `odds.layouts`, `layouts_with_truffle(cell)` | Counts layouts, as a `big.Nat`. |
 | `odds.fraction(cell)` | Gives the exact chance, in lowest terms. All layouts are equally likely. |
-| `odds.chance(cell)` | Gives the nearest float, which is 0 or 1 only if that's exact. This is only a lookup, so use it to draw a whole board. |
+| `odds.chance(cell)` | Gives the nearest float, but 0 or 1 only if that's exact: a long shot gets the float next to those. This is only a lookup, so use it to draw a whole board. |
 | `Tracker.new(board)`, `tracker.set(cell, square)` | Follows a game. Changing or undoing a dig makes the next refresh start from nothing. |
 | `tracker.refresh()`, `refresh_within(max_work)` | Returns the `Chances`, which have `safe_cells()`, `certain_finds()` and `chance(cell)`. They're yours to keep, and later digs don't change them. For counts and fractions, call `solve(tracker.board)`. |
 
@@ -94,7 +94,7 @@ Each row is from eight games. Scattered ones with 24 cells vary widely, so a lon
 
 A cell's exact count or fraction is worked out each time that it's asked for. On 100 by 100 with 2,000 scattered digs, asking for all of them takes 0.6 s.
 
-Two kinds of board can take minutes or more. A wide scent with scattered digs leaves many clues unfinished at once, and both time and memory grow exponentially with those. And thousands of separate parts whose totals vary, as with 30,000 scattered digs among a million cells, are slow to combine exactly. `solve` and `refresh` have no limit, so a game should use `solve_within` or `refresh_within`. A unit of their work takes up to about three nanoseconds, and up to a byte or two of memory. It doesn't count the time to read the clues or to count the untouched ground.
+Two kinds of board can take minutes or more. A wide scent with scattered digs leaves many clues unfinished at once, and both time and memory grow exponentially with those. And thousands of separate parts whose totals vary, as with 30,000 scattered digs among a million cells, are slow to combine exactly. `solve` and `refresh` have no limit, so a game should use `solve_within` or `refresh_within`. A unit of their work takes up to a byte or two of memory, and up to about four nanoseconds, or a dozen with a scent of 10,000 cells. It doesn't count reading the clues or counting the untouched ground. Those take about 0.1 s for 5,000 clues with such a scent, or for nine million cells.
 
 ## How it works
 src/engine.stet runs these stages, on just the parts that a dig has touched.
@@ -118,10 +118,10 @@ The stages have proofs of their own, but no one proof covers the whole solver. T
 
 | What's proved | Where the proof stops |
 |-|-|
-| `safe_cells` and `certain_finds` list exactly the board's covered cells whose `chance` is 0 or 1, in reading order. That goes for `solve` and for a `Tracker`. | It says nothing of whether a chance is right. That no other group of cells is given a 0 or a 1 is checked at run time. |
-| A cell that's settled from one clue at a time, as a board is read or after a dig, is that way in every layout that fits. | A clue's running counts are checked at run time before they settle anything. Gathering cells into parts, and settling them by a sweep or by the total, are only tested. |
+| `safe_cells` and `certain_finds` list exactly the board's covered cells whose `chance` is 0 or 1, in reading order. That goes for `solve` and for a `Tracker`. | It says nothing of whether a chance is right, or was worked out again after a dig. That no other group of cells is given a 0 or a 1 is checked at run time. |
+| A cell that's settled from one clue at a time, as a board is read or after a dig, is that way in every layout that fits. | After a dig, it assumes that earlier refreshes settled their cells rightly. A clue's running counts are checked at run time before they settle anything. That every such cell is settled, that no possible board is refused, gathering cells into parts, and settling them by a sweep or by the total, are only tested. |
 | Simplifying a part's clues keeps exactly its layouts, and never calls a possible part impossible. | Overlaps are checked at run time before they're acted on. Splitting what's left into pieces is only tested. |
-| A packed field has room for its clue's need, and `allocate` gives it only free bits. If a word's fields share no bits and each is within its need, adding two words never spills one count into the next, and a join allows the sum just if each clue that it tests is in range. | That the clues in a join do have separate fields and are within their needs, and the merging of equal states, are only tested. |
+| A packed field has room for its clue's need, and `allocate` gives it only free bits. If a word's fields share no bits and each is within its need, adding two words never spills one count into the next, and a join allows the sum just if each clue that it tests is in range. | That the clues in a join do have separate fields and are within their needs, the choice of which pairs to try, and the merging of equal states, are only tested. |
 | A layout that meets two clues passes the lookahead's check on them, and the lookahead drops just the states that fail a check. Pruning a join keeps just the moves that lead to a live state. | Counting the cells that two clues share, and finding their fields, are only tested. |
 | Multiplying, adding and rescaling wide integers in place is exact, or keeps exactly the low words where that's meant. So are multiplying two lists of counts in src/combine.stet's `multiply`, and totaling one against the ground. | The tally's loops, the product of all the parts and the binomials are only tested. |
 | The rules that give words to a sum of products or to a binomial give enough, and a list's widest number is never taken to be narrower than it is. | That each caller says how many products it has, and the width of tilted counts, are only tested. |
@@ -132,7 +132,7 @@ The stages have proofs of their own, but no one proof covers the whole solver. T
 
 **Checked at run time,** with a panic in place of an answer that breaks it:
 - On every solve and refresh, each patch has as many cells as it's counted with, and the patches and the ground add up to all the unsettled cells.
-- The counts add up to the layouts times the truffles, exactly, in each part's table and in each exact weighing. Every `solve` also checks that exactly for the product of the parts, and then over the whole board. A `Tracker` that weighs in 126 bits has no exact counts for the whole board, so there it's to within rounding.
+- The counts add up to the layouts times the truffles, exactly, in each part's table and in each exact weighing. Every `solve` also checks that exactly for the product of the parts, and then over the whole board. A `Tracker` that weighs in 126 bits has no exact counts for the whole board, so there it's to within rounding. The factors that all the counts share are left out of these sums, so the number of layouts itself is only tested.
 - A cell's exact count or fraction has to round to its float, so the count is none or all of the layouts just when the chance is 0 or 1. Where it's worked out by dividing the product by the cell's part, that has to leave nothing over. Those counts aren't added up again cell by cell, which would take hundreds of times as long as a solve.
 - A second solver, in src/blame, has to agree that clues clash. But it gives up on a very tangled part, and the report then names all that part's clues on the first solver's word.
 - Indexes and overflows are guarded, apart from arithmetic that's meant to wrap.
