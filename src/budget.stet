@@ -1,19 +1,96 @@
 // A limit on the stages whose cost can far outgrow the board.
+//
+// A stage only spends where it can stop. If it fails with OverBudget, calling it again with the
+// same arguments carries on from there, and nothing is paid for twice.
 
 pub data OverBudget {}
 
 // A unit of work is a byte of a table that's built, or a pass of an inner loop. A table isn't
 // refunded when it's freed, so one number limits both time and memory.
-pub data Budget { work: Size }
+//
+// `work` is never exceeded. A `slice` is, by its last step, so that even a tiny one makes headway.
+pub data Budget { work: Size, slice: Int = unsliced }
 
-pub fn Budget.spend(edit self, work: Size) {
-  if work > @work { fail OverBudget {} }
+const unsliced = 1 << 62
+
+// It would take years to use this up.
+pub fn Budget.unlimited() -> Budget { Budget { work: 1 << 56 } }
+
+pub fn Budget.sliced(slice: Size) -> Budget { Budget { ..Budget.unlimited(), slice } }
+
+// Some passes cost no `work`, since an earlier stage's price allows for them. They still take time,
+// so they count as `extra`, which comes out of the slice alone.
+pub inline fn Budget.spend(edit self, work: Size, extra: Size = 0) {
+  if work > @work or @slice <= 0 { fail OverBudget {} }
   @work -= work
+  @slice -= work + extra
 }
 
 // A link says that a clue smells a cell or a patch, and is kept in about three lists. With a wide
 // scent, a board has far more links than cells.
 pub fn Budget.spend_on_links(edit self, links: Size) { @spend(24 * links) }
 
-// It would take years to use this up.
-pub fn Budget.unlimited() -> Budget { Budget { work: 1 << 56 } }
+// Pays for as many of a pass's items as the slice has room for, and returns their range. The price
+// is for all `count` of them. After the last, it returns none and sets `done` back to 0.
+pub inline fn Budget.next_batch(
+  edit self,
+  edit done: Int,
+  count: Size,
+  work: Size,
+  extra: Size = 0,
+) -> (Int, Int)? {
+  if done == count {
+    done = 0
+    return none
+  }
+
+  start = done
+  done = @batch_end(start, count, work, extra)
+  (start, done)
+}
+
+// Grows a list in batches. The price is for all `size` items.
+pub inline fn Budget.grow<T: Plain>(
+  edit self,
+  edit list: List<T>,
+  size: Size,
+  value: T,
+  work: Size,
+  extra: Size = 0,
+) {
+  while list.size < size {
+    end = @batch_end(list.size, size, work, extra)
+
+    // The list never has room for more than twice what's been paid for.
+    if @slice < unsliced / 2 {
+      list.reserve_exact(min(size, 1 << u64(end).bit_width()) - list.size)
+    }
+
+    list.grow_to(end, value)
+  }
+}
+
+inline fn Budget.batch_end(edit self, start: Int, count: Size, work: Size, extra: Size) -> Int {
+  if start > 0 or work + extra > @slice { return @split_batch(start, count, work, extra) }
+  @spend(work, extra)
+  count
+}
+
+fn Budget.split_batch(edit self, start: Int, count: Size, work: Size, extra: Size) -> Int {
+  if @slice <= 0 { fail OverBudget {} }
+  price = work + extra
+  end = if price <= @slice {
+    count
+  } else {
+    min(count, start + scaled(count, @slice, price, :ceiling))
+  }
+
+  share = scaled(work, end, count, :floor) - scaled(work, start, count, :floor)
+  time = scaled(price, end, count, :floor) - scaled(price, start, count, :floor)
+  @spend(share, max(0, time - share))
+  end
+}
+
+fn scaled(whole: Int, numerator: Int, denominator: Int, rounding: Round) -> Int {
+  whole.mul_div(numerator, denominator, rounding) else panic("a share is no more than the whole")
+}

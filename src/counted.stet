@@ -4,7 +4,7 @@ import ./budget { Budget }
 import ./counts { Counts, Term, Widths }
 import ./fixed { Divisor, Fixed }
 import ./parts { Part }
-import ./plan { Join }
+import ./plan { Join, Planner }
 import ./sweep { Sweep }
 import ./tally { Scratch, Tally }
 import ./wide
@@ -77,7 +77,8 @@ pub fn Counter.count(
   if is_chain {
     plan.chain(part.patch_count(), edit @joins)
   } else {
-    @joins = plan.choose(part, edit budget)
+    var planner = Planner.new(part)
+    @joins = planner.run(part, edit budget)
   }
 
   @sweep.run(part, @joins, edit budget)

@@ -7,101 +7,93 @@ import ./rows { Rows }
 // The most starting points that are worth trying.
 pub const starts = 32
 
-// Starts from a far end of the part, which is good enough for nearly all of them.
-pub fn choose(part: Part, edit budget: Budget) -> List<Int> {
-  walk_from(part, part.needs.size - 1, edit budget)
-}
-
-// Walks from up to this many starts, which are spread over the part.
-pub fn routes(part: Part, most: Size, edit budget: Budget) -> List<List<Int>> {
-  count = min(most, part.needs.size)
-  List.filled_by(count, at => walk_from(part, (at + 1) * part.needs.size / count - 1, edit budget))
-}
-
 // Always finishes the clue that widens the frontier least.
-fn walk_from(part: Part, first: Int, edit budget: Budget) -> List<Int> {
-  patches_of = part.clues_of.transposed(part.needs.size)
-  var walk = Walk.new(part, patches_of), next: Int? = first
-  while next is some(clue) {
-    walk.finish(clue)
-    next = walk.cheapest_clue(edit budget)
-  }
-
-  walk.order
-}
-
-type Walk {
-  part: read Part,
-  patches_of: read Rows,
+pub type Walk {
+  patches_of: Rows,
   sizes: List<Int>,
   swept: List<Int>,  // This is how many of each clue's cells have been swept.
   trial: List<Int>,  // This is how many more would be. It's all zeros between calls.
   is_swept: List<Bool>,
   unfinished: List<Int> = [],
+  growths: List<F64> = [],  // These are for the unfinished clues that have been tried so far.
   order: List<Int> = [],
 }
 
-fn Walk.new(part: Part, patches_of: Rows) -> Walk {
-  Walk {
-    part,
-    patches_of,
+// Starts from a far end of the part, which is good enough for nearly all of them.
+pub fn Walk.from_far_end(part: Part) -> Walk { Walk.from_start(part, 0, 1) }
+
+// Starts from one of `count` clues, which are spread over the part.
+pub fn Walk.from_start(part: Part, at: Int, count: Size) -> Walk {
+  var walk = Walk {
+    patches_of: part.clues_of.transposed(part.needs.size),
     sizes: part.clue_sizes(),
     swept: List.filled(part.needs.size, 0),
     trial: List.filled(part.needs.size, 0),
     is_swept: List.filled(part.patch_count(), false),
   }
+
+  walk.finish(part, (at + 1) * part.needs.size / count - 1)
+  walk
+}
+
+// Returns the patches in order.
+pub fn Walk.run(edit self, part: Part, edit budget: Budget) -> List<Int> {
+  while @cheapest_clue(part, edit budget) is some(clue) { @finish(part, clue) }
+  @order.take()
 }
 
 // Sweeps the rest of a clue's patches, beginning with those that start the fewest other clues.
-fn Walk.finish(edit self, clue: Int) {
+fn Walk.finish(edit self, part: Part, clue: Int) {
   var rest = @patches_of.row(clue).filter(patch => not @is_swept[patch])
-  rest.sort_by(patch => @part.clues_of.row(patch).count(other => @swept[other] == 0))
+  rest.sort_by(patch => part.clues_of.row(patch).count(other => @swept[other] == 0))
   for patch in rest {
     @is_swept[patch] = true
     @order.push(patch)
-    for other in @part.clues_of.row(patch) {
+    for other in part.clues_of.row(patch) {
       if @swept[other] == 0 { @unfinished.push(other) }
-      @swept[other] += @part.patch_size(patch)
+      @swept[other] += part.patch_size(patch)
     }
   }
 
   @unfinished.retain(other => @swept[other] < @sizes[other])
+  @growths.clear()
 }
 
-fn Walk.cheapest_clue(edit self, edit budget: Budget) -> Int? {
-  var cheapest: Int? = none, least = 0.0
-  for at in 0..@unfinished.size {
-    growth = @growth(@unfinished[at], edit budget)
-    if cheapest is none or growth < least { (cheapest, least) = (@unfinished[at], growth) }
+fn Walk.cheapest_clue(edit self, part: Part, edit budget: Budget) -> Int? {
+  for at in @growths.size..@unfinished.size {
+    growth = @growth(part, @unfinished[at], edit budget)
+    @growths.push(growth)
   }
 
-  cheapest
+  @unfinished[try @growths.find_min_by(growth => growth)]
 }
 
 // Estimates how many times more states there would be after finishing this clue.
-fn Walk.growth(edit self, clue: Int, edit budget: Budget) -> F64 {
+fn Walk.growth(edit self, part: Part, clue: Int, edit budget: Budget) -> F64 {
+  var links = 0
   for patch in @patches_of.row(clue) {
     if @is_swept[patch] { continue }
-    budget.spend(2 * @part.clues_of.row(patch).size)
-    for other in @part.clues_of.row(patch) { @trial[other] += @part.patch_size(patch) }
+    links += part.clues_of.row(patch).size
+    for other in part.clues_of.row(patch) { @trial[other] += part.patch_size(patch) }
   }
 
   var growth = 1.0
   for patch in @patches_of.row(clue) {
     if @is_swept[patch] { continue }
-    for other in @part.clues_of.row(patch) {
+    for other in part.clues_of.row(patch) {
       more = replace(edit @trial[other], 0)
       if more > 0 {
-        growth *= @values(other, @swept[other] + more) / @values(other, @swept[other])
+        growth *= @values(part, other, @swept[other] + more) / @values(part, other, @swept[other])
       }
     }
   }
 
+  budget.spend(2 * links)
   growth
 }
 
 // Returns how many values a clue's field can have, once this many of its cells have been swept.
-fn Walk.values(self, clue: Int, swept: Int) -> F64 {
-  need = @part.needs[clue]
+fn Walk.values(self, part: Part, clue: Int, swept: Int) -> F64 {
+  need = part.needs[clue]
   F64(min(need, swept) - max(0, need - (@sizes[clue] - swept)) + 1)
 }

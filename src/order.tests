@@ -1,15 +1,17 @@
 import ./samples { parts_in, regions_in }
 
-fn chosen(part: Part) -> List<Int> {
+fn walked(take walk: Walk, part: Part) -> List<Int> {
   var budget = Budget.unlimited()
-  choose(part, edit budget)
+  walk.run(part, edit budget)
 }
+
+fn chosen(part: Part) -> List<Int> { walked(Walk.from_far_end(part), part) }
 
 test "every patch is swept once" {
   tangle = parts_in(". . . . .\n. 2 . 3 .\n. . 1 . .\n. 2 . 2 .\n. . . . .")[0]
   expect chosen(tangle).sorted() == List.filled_by(tangle.patch_count(), patch => patch)
-  var budget = Budget.unlimited()
-  for route in routes(tangle, starts, edit budget) {
+  for at in 0..tangle.needs.size {
+    route = walked(Walk.from_start(tangle, at, tangle.needs.size), tangle)
     expect route.sorted() == chosen(tangle).sorted()
   }
 }

@@ -1,5 +1,4 @@
 import random
-import ./budget { Budget }
 import ./samples { parts_in, tangle }
 
 test "a full word of fields acts as separate numbers would" (seed: Int) {
@@ -34,8 +33,8 @@ test "a long chain of clues reuses the same few bits" {
 
 test "the clues that meet in a join never share a bit" {
   part = tangle(each(0..3))
-  var budget = Budget.unlimited(), packing = Packing.new()
-  joins = plan.choose(part, edit budget)
+  var packing = Packing.new()
+  joins = samples.planned(part)
   packing.pack(part, joins)
   for join in joins {
     clues = Set.of((packing.edges_of(join.left) + packing.edges_of(join.right)).map(e => e.clue))

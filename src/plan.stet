@@ -7,7 +7,7 @@ part regroup
 
 import random { Rng }
 import ./budget { Budget }
-import ./order
+import ./order { Walk }
 import ./parts { Part }
 
 // Joins two pieces of a part. The first pieces are its patches, and each join makes the next one.
@@ -41,23 +41,37 @@ pub fn suits_chain(part: Part) -> Bool {
   states <= chain_states * F64(part.patch_count())
 }
 
-pub fn choose(part: Part, edit budget: Budget) -> List<Join> {
-  sizes = part.clue_sizes()
-  var best = Arms.of(part, sizes, order.choose(part, edit budget))
-  starts = affordable(part, best.cost, route_cost_per_patch, order.starts)
-  for route in order.routes(part, starts, edit budget) {
-    arms = Arms.of(part, sizes, route)
-    if arms.cost < best.cost { best = arms }
-  }
+// It tries a few orders, and then improves the best one as a tree.
+pub type Planner {
+  walk: Walk,
+  best: Arms? = none,
+  starts: Size = 0,  // This is how many walks follow the first, and `started` how many have begun.
+  started: Size = 0,
+  tree: Tree? = none,
+}
 
-  var tree = Tree.of(part, sizes, best), rng = random.new(0)
-  passes = affordable(part, best.cost, pass_cost_per_patch, max_passes)
-  for pass in 0..passes {
-    budget.spend(16 * tree.nodes.size)
-    tree.improve(0.15 * F64(passes - pass - 1) / F64(passes), edit rng)
-  }
+pub fn Planner.new(part: Part) -> Planner { Planner { walk: Walk.from_far_end(part) } }
 
-  tree.joins()
+pub fn Planner.run(edit self, part: Part, edit budget: Budget) -> List<Join> {
+  loop {
+    if edit @tree is some(tree) { return tree.run(edit budget) }
+    route = @walk.run(part, edit budget)
+    sizes = part.clue_sizes()
+    var best = Arms.of(part, sizes, route)
+    if @best.take() is some(earlier) {
+      if not (best.cost < earlier.cost) { best = earlier }
+    } else {
+      @starts = min(affordable(part, best.cost, route_cost_per_patch, order.starts), sizes.size)
+    }
+
+    if @started < @starts {
+      (@walk, @best) = (Walk.from_start(part, @started, @starts), best)
+      @started += 1
+    } else {
+      passes = affordable(part, best.cost, pass_cost_per_patch, max_passes)
+      @tree = Tree.of(part, sizes, best, passes)
+    }
+  }
 }
 
 fn affordable(part: Part, cost: F64, cost_per_patch: F64, most: Size) -> Size {

@@ -25,8 +25,7 @@ test "a row of clues suits a chain" { expect suits_chain(parts_in(". 1 ".repeat(
 
 test "a tangle gets a tree, which takes each patch once" {
   part = tangle(each(0..3))
-  var budget = Budget.unlimited()
-  joins = choose(part, edit budget)
+  joins = samples.planned(part)
   expect not suits_chain(part)
   expect joins.count(join => min(join.left, join.right) >= part.patch_count()) > 1
   expect_whole(joins, part.patch_count())
@@ -35,11 +34,20 @@ test "a tangle gets a tree, which takes each patch once" {
 test "a tree looks up the same spreads that an order works out" {
   part = tangle(0)
   sizes = part.clue_sizes()
-  tree = Tree.of(part, sizes, Arms.of(part, sizes, List.filled_by(part.patch_count(), at => at)))
+  arms = Arms.of(part, sizes, List.filled_by(part.patch_count(), at => at))
+  tree = Tree.of(part, sizes, arms, 0)
   for clue, size in sizes {
     for inside in 0..=size {
       edge = Edge { clue: u32(clue), inside: u32(inside) }
       expect tree.spread(edge) == spread(part.needs[clue], size, inside)
     }
   }
+}
+
+test "planning in slices gives the same plan for the same work" {
+  part = tangle(each(0..3))
+  var whole = Planner.new(part), sliced = Planner.new(part), budget = Budget.unlimited()
+  var joins = List<Join>()
+  work = samples.in_slices(each(1, 1000), (edit slice) => { joins = sliced.run(part, edit slice) })
+  expect joins == whole.run(part, edit budget) and work == Budget.unlimited().work - budget.work
 }

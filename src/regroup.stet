@@ -13,20 +13,25 @@ data Node {
 }
 
 type Tree {
-  part: read Part,
-  sizes: [Int],
+  patch_count: Int,
+  sizes: List<Int>,
   nodes: List<Node>,
   slacks: List<u32>,   // This is each clue's truffles or its empty cells, whichever are fewer.
   spreads: List<F64>,  // This is the spread for each slack.
   inside: List<u32>,   // This is all zeros between calls.
   spare: Node = Node {},
+  rng: Rng = random.new(0),
+  passes: Size,
+  passes_done: Int = 0,
+  joins_done: Int = 0,
 }
 
-fn Tree.of(part: Part, sizes: [Int], arms: Arms) -> Tree {
+fn Tree.of(part: Part, sizes: [Int], arms: Arms, passes: Size) -> Tree {
   slacks = List.filled_by(sizes.size, at => u32(min(part.needs[at], sizes[at] - part.needs[at])))
   var tree = Tree {
-    part,
+    patch_count: part.patch_count(),
     sizes,
+    passes,
     nodes: [],
     spreads: List.filled_by(Int(slacks.max() else 0) + 1, slack => spread_of(slack + 1)),
     slacks,
@@ -105,12 +110,26 @@ inline fn cost_of(left: Node, right: Node, rarity: F64) -> F64 {
     + 5.0 * (left.states + right.states)
 }
 
-// Offers each join a change, and takes it unless it costs over `tolerance` more. Allowing some
-// losses lets the plan climb out of a dip.
-fn Tree.improve(edit self, tolerance: F64, edit rng: Rng) {
-  patch_count = @part.patch_count()
-  for top in patch_count..@nodes.size {
-    coins = rng.next()
+fn Tree.run(edit self, edit budget: Budget) -> List<Join> {
+  while @passes_done < @passes {
+    tolerance = 0.15 * F64(@passes - @passes_done - 1) / F64(@passes)
+    (count, work) = (@nodes.size - @patch_count, 16 * @nodes.size)
+    while budget.next_batch(edit @joins_done, count, work) is some((start, end)) {
+      @improve(start, end, tolerance)
+    }
+
+    @passes_done += 1
+  }
+
+  @joins()
+}
+
+// Offers each of these joins a change, and takes it unless it costs over `tolerance` more. Allowing
+// some losses lets the plan climb out of a dip.
+fn Tree.improve(edit self, start: Int, end: Int, tolerance: F64) {
+  patch_count = @patch_count
+  for top in patch_count + start..patch_count + end {
+    coins = @rng.next()
     Join { left, right } = @nodes[top].join
     pairs = @nodes[left].states * @nodes[right].states / @nodes[top].rarity
     @nodes[top].states = min(@nodes[top].bound, pairs)
@@ -153,11 +172,10 @@ fn Tree.rarity_with_spare(edit self, other: Int) -> F64 {
 
 // Numbers the joins afresh, so that each comes right after those under it.
 fn Tree.joins(self) -> List<Join> {
-  patch_count = @part.patch_count()
   var numbers = List.filled_by(@nodes.size, node => node), visited = List<Int>()
   var pending: List<Int> = [@nodes.size - 1]
   while pending.pop() is some(node) {
-    if node < patch_count { continue }
+    if node < @patch_count { continue }
     numbers[node] = @nodes.size - 1 - visited.size
     visited.push(node)
     pending.extend([@nodes[node].join.left, @nodes[node].join.right])

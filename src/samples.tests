@@ -2,12 +2,13 @@
 import big { Nat }
 import random
 import ./board { Board }
-import ./budget { Budget }
+import ./budget { Budget, OverBudget }
 import ./chances { Chances }
 import ./blame/clues { Clues }
 import ./counted { Counted, Counter }
 import ./frame { Frame }
 import ./parts { Part }
+import ./plan { Join, Planner }
 import ./blame/regions { Region }
 import ./scent { Scent }
 import ./survey { Survey }
@@ -41,6 +42,11 @@ pub fn tangle(seed: Int) -> Part {
   found.max_by(part => part.patch_count()) else panic("there's a clue")
 }
 
+pub fn planned(part: Part) -> List<Join> {
+  var planner = Planner.new(part), budget = Budget.unlimited()
+  planner.run(part, edit budget)
+}
+
 // Each part's groups are numbered on from the last one's.
 pub fn counted_in(drawing: Str) -> List<Counted> {
   var counter = Counter.new(), budget = Budget.unlimited(), groups = chances.first_patch
@@ -51,4 +57,16 @@ pub fn counted_in(drawing: Str) -> List<Counted> {
     groups += u32(part.patch_count())
     counted
   })
+}
+
+// Calls a stage with one slice after another until it ends, and returns the work that it was
+// charged.
+pub fn in_slices<E>(slice: Size, stage: fn(edit Budget) fails E | OverBudget) -> Int {
+  var work = 0
+  loop {
+    var budget = Budget.sliced(slice), is_done = true
+    stage(edit budget) catch OverBudget(_) { is_done = false }
+    work += Budget.unlimited().work - budget.work
+    if is_done { return work }
+  }
 }

@@ -64,6 +64,5 @@ test "a frontier can take several words" {
 
 test "a tree finds as many ways as a chain" {
   part = tangle(each(0..3))
-  var budget = Budget.unlimited()
-  expect swept(part, plan.choose(part, edit budget)).way_count() == chained(part).way_count()
+  expect swept(part, samples.planned(part)).way_count() == chained(part).way_count()
 }

@@ -1,6 +1,6 @@
 // Sweeps a part one patch at a time, until no state is left that meets the clues so far.
 import ../budget { Budget, OverBudget }
-import ../order
+import ../order { Walk }
 import ../parts { Part }
 import ./frontier { Step }
 import ./states { States }
@@ -13,8 +13,8 @@ const work_per_patch = 10_000
 pub fn find(part: Part, edit budget: Budget) -> List<Int>? {
   allowance = work_per_patch * part.patch_count()
   granted = min(allowance, budget.work)
-  var trial = Budget { work: granted }
-  unmet = find_in_order(part, order.choose(part, edit trial), edit trial) catch OverBudget(_) {
+  var trial = Budget { work: granted }, walk = Walk.from_far_end(part)
+  unmet = find_in_order(part, walk.run(part, edit trial), edit trial) catch OverBudget(_) {
     // This fails if the caller's limit cut the trial short, so no report depends on that limit.
     budget.spend(allowance)
     return List.filled_by(part.needs.size, clue => clue)
