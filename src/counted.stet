@@ -81,6 +81,7 @@ pub fn Counter.count(
     @joins = planner.run(part, edit budget)
   }
 
+  @sweep.start(part, @joins)
   @sweep.run(part, @joins, edit budget)
   counted.fewest = 0
   counted.groups.clear()

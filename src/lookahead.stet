@@ -47,12 +47,14 @@ pub type Lookahead {
   neighbors: List<Int> = [],
   checks: List<Check> = [],
   planes: List<u64> = [],
+  piece: Int? = none,  // This is the piece that the checks are for.
+  done: Int = 0,
 }
 
 pub fn Lookahead.new() -> Lookahead { Lookahead {} }
 
 // Most parts never need it, so it only reads one when it's first used.
-pub fn Lookahead.forget(edit self) { @is_ready = false }
+pub fn Lookahead.forget(edit self) { (@is_ready, @piece, @done) = (false, none, 0) }
 
 fn Lookahead.prepare(edit self, part: Part, joins: [Join]) {
   @is_ready = true
@@ -81,6 +83,18 @@ pub fn Lookahead.mark(
   edit budget: Budget,
 ) {
   if not @is_ready { @prepare(part, joins) }
+  if @piece != piece { @find_checks(part, packing, piece) }
+  if @checks.is_empty() { return }
+  (count, words) = (is_live.size, packing.words)
+  @planes.grow_to(words * lanes, 0)
+  work = @checks.size * count / lanes
+  while budget.next_batch(edit @done, count, work, extra: count / 2) is some((start, end)) {
+    run(@checks, keys[start * words..], words, edit @planes, edit is_live[start..end])
+  }
+}
+
+fn Lookahead.find_checks(edit self, part: Part, packing: Packing, piece: Int) {
+  @piece = piece
   @checks.clear()
   for edge in packing.edges_of(piece) { @inside[edge.clue] = edge.inside }
   for edge in packing.edges_of(piece) {
@@ -94,11 +108,6 @@ pub fn Lookahead.mark(
   }
 
   for edge in packing.edges_of(piece) { @inside[edge.clue] = 0 }
-  budget.spend(@checks.size * is_live.size / lanes)
-  @planes.grow_to(packing.words * lanes, 0)
-  if not @checks.is_empty() {
-    run(@checks, keys, packing.words, edit @planes, edit is_live)
-  }
 }
 
 // Lists the other clues that share cells with this one outside the piece, and counts those cells.

@@ -29,31 +29,54 @@ pub type Sweep {
   buckets: List<u32> = [],
   sorted: List<u32> = [],
   slots: List<u32> = [],
+  stage: Stage = :opening,
+  done: Int = 0,  // This is how many of the stage's items are done.
+  // This is how many states of its bucket the next right state has been tried with.
+  tried: Int = 0,
+  current: Step = Step { join: Join { left: 0, right: 0 }, start: 0, end: 0 },
+  bits: Int = 0,  // This is how many bits a bucket's number has.
+  pruned: Int = 0,
+  kept: Int = 0,
 }
+
+// The passes of a join, in order. Its left states are either listed, or else sorted in four passes.
+type Stage =
+  | opening
+  | listing
+  | sizing
+  | counting
+  | summing
+  | placing
+  | pairing
+  | clearing
+  | merging
+  | marking
 
 pub fn Sweep.new() -> Sweep { Sweep {} }
 
 // With fewer states than this, looking ahead costs more than it saves.
 const many_states = 48
 
-pub fn Sweep.run(edit self, part: Part, joins: [Join], edit budget: Budget) {
+pub fn Sweep.start(edit self, part: Part, joins: [Join]) {
   @packing.pack(part, joins)
-  words = @packing.words
-  @masks.grow_to(words, Masks {})
+  @masks.grow_to(@packing.words, Masks {})
   @steps.clear()
   @moves.clear()
   @lookahead.forget()
+  (@stage, @done, @tried, @pruned, @kept) = (:opening, 0, 0, 0, 0)
   @start_patches(part)
-  for at, join in joins {
-    @packing.masks_of(part, at, edit @masks[..words])
-    is_swapped = @state_count(join.left) < @state_count(join.right)
-    sides = if is_swapped { Join { left: join.right, right: join.left } } else { join }
+}
+
+pub fn Sweep.run(edit self, part: Part, joins: [Join], edit budget: Budget) {
+  words = @packing.words
+  for at in @steps.size..joins.size {
+    if @stage is :opening { @open(part, at, joins[at]) }
 
     // Each call gets its own copy of the loops, and the usual sizes are then unrolled.
     match words {
-      1 => @join(sides, 1, edit budget)
-      2 => @join(sides, 2, edit budget)
-      else => @join(sides, words, edit budget)
+      1 => @join(1, edit budget)
+      2 => @join(2, edit budget)
+      else => @join(words, edit budget)
     }
 
     piece = part.patch_count() + at
@@ -70,10 +93,13 @@ pub fn Sweep.run(edit self, part: Part, joins: [Join], edit budget: Budget) {
         edit budget,
       )
     }
+
+    @steps.push(@current)
+    @stage = :opening
   }
 
   if @moves.size > large_sweep { (@keys, @sorted, @slots) = ([], [], []) }
-  @prune()
+  @prune(edit budget)
 }
 
 pub inline fn Sweep.state_count(self, piece: Int) -> Int { @firsts[piece + 1] - @firsts[piece] }
@@ -128,18 +154,54 @@ fn Sweep.start_patches(edit self, part: Part) {
   @is_live.grow_to(count, true)
 }
 
-inline fn Sweep.join(edit self, sides: Join, words: Size, edit budget: Budget) {
-  start = @moves.size
-  @pair_up(sides, words, edit budget)
-  pairs = @moves.size - start
-  if pairs == 0 { fail Impossible {} }
+// Below this many pairs, it's quicker to try them all than to sort one side.
+const few_pairs = 96
 
-  first = @firsts[@firsts.size - 1]
-  @keys.grow_to((first + pairs) * words, 0)
-  @slots.clear()
-  @slots.grow_to(slots_for(pairs), 0)
-  @firsts.push(merge(edit @moves[start..], edit @keys, edit @slots, @masks[..words], words, first))
-  @steps.push(Step { join: sides, start, end: @moves.size })
+inline fn Sweep.open(edit self, part: Part, at: Int, join: Join) {
+  words = @packing.words
+  @packing.masks_of(part, at, edit @masks[..words])
+  is_swapped = @state_count(join.left) < @state_count(join.right)
+  sides = if is_swapped { Join { left: join.right, right: join.left } } else { join }
+  @current = Step { join: sides, start: @moves.size, end: @moves.size }
+
+  // A pair has to complete each clue that's finished here, so only one bucket need be searched.
+  (lefts, rights) = (@state_count(sides.left), @state_count(sides.right))
+  @buckets.clear()
+  if lefts * rights > few_pairs and @masks[..words].any(word => word.finished != 0) {
+    (@stage, @bits) = (:sizing, u64(min(lefts, 8 * rights)).bit_width())
+  } else {
+    (@stage, @bits) = (:listing, 0)
+    @buckets.grow_to(2, 0)
+  }
+}
+
+inline fn Sweep.join(edit self, words: Size, edit budget: Budget) {
+  if @stage is :listing { @list_lefts(edit budget) } else { @sort_lefts(words, edit budget) }
+
+  if @stage is :pairing {
+    @pair_up(words, edit budget)
+    if @moves.size == @current.start { fail Impossible {} }
+    @slots.clear()
+    (@stage, @current.end) = (:clearing, @moves.size)
+  }
+
+  pairs = @current.end - @current.start
+  if @stage is :clearing {
+    budget.grow(edit @slots, slots_for(pairs), 0, work: 0, extra: slots_for(pairs) / 4)
+    @firsts.push(@firsts[@firsts.size - 1])
+    @stage = :merging
+  }
+
+  if @stage is :merging {
+    edit next = @firsts[@firsts.size - 1]
+    while budget.next_batch(edit @done, pairs, work: 0, extra: 6 * pairs) is some((start, end)) {
+      @keys.grow_to((next + end - start) * words, 0)
+      edit moves = @moves[@current.start..][start..end]
+      next = merge(edit moves, edit @keys, edit @slots, @masks[..words], words, next)
+    }
+
+    @stage = :marking
+  }
 }
 
 // Each collision is a wrong branch, so a table is kept nearly empty for as long as it fits a cache.
@@ -147,73 +209,103 @@ inline fn slots_for(pairs: Size) -> Int {
   1 << u64(max(pairs + pairs / 2, min(4 * pairs + 8, 1 << 16))).bit_width()
 }
 
-// Below this many pairs, it's quicker to try them all than to sort one side.
-const few_pairs = 96
-
-// Adds a move for each pair of states that the clues allow, in order of the right one.
-inline fn Sweep.pair_up(edit self, sides: Join, words: Size, edit budget: Budget) {
-  masks = @masks[..words]
-  (first, end) = (@firsts[sides.left], @firsts[sides.left + 1])
-  rights = @state_count(sides.right)
-
-  // A pair has to complete each clue that's finished here, so only one bucket need be searched.
-  is_sorted = (end - first) * rights > few_pairs and masks.any(word => word.finished != 0)
-  bits = if is_sorted { u64(min(end - first, 8 * rights)).bit_width() } else { 0 }
-  @sorted.grow_to(end - first, 0)
-  @buckets.clear()
-  @buckets.grow_to((1 << bits) + 1, 0)
-  (keys, is_live) = (@keys[first * words..], @is_live[first..end])
-  if is_sorted {
-    sort(keys, is_live, masks, words, first, bits, edit @buckets, edit @sorted)
-  } else {
-    var live: u32 = 0
-    for at, is_kept in is_live {
-      @sorted[live] = u32(first + at)
+// Puts all the live states in one bucket.
+inline fn Sweep.list_lefts(edit self, edit budget: Budget) {
+  (first, count) = (@firsts[@current.join.left], @state_count(@current.join.left))
+  while budget.next_batch(edit @done, count, work: 0, extra: count) is some((start, end)) {
+    @sorted.grow_to(end, 0)
+    var live = @buckets[1]
+    for at, is_kept in @is_live[first + start..first + end] {
+      @sorted[live] = u32(first + start + at)
       live += u32(is_kept)
     }
 
     @buckets[1] = live
   }
 
-  var count = @moves.size
-  for right in @firsts[sides.right]..@firsts[sides.right + 1] {
-    if not @is_live[right] { continue }
-    key = @keys[right * words..][..words]
-    bucket = hash(words, bits, word => masks[word].needs - (key[word] & masks[word].finished))
-    lefts = @sorted[@buckets[bucket]..@buckets[bucket + 1]]
-    @moves.grow_to(count + lefts.size, Move { left: 0, right: 0, to: 0 })
-    kept = allowed(@keys, masks, words, lefts, u32(right), edit @moves[count..])
-    count += kept
-
-    // This allows for a move, and for the key and slots of a new state that it may lead to.
-    budget.spend(lefts.size + kept * (16 + 8 * words))
-  }
-
-  @moves.truncate(count)
+  @stage = :pairing
 }
 
 // Sorts the states by the hash of the clues that are being finished. The dead ones come last.
-inline fn sort(
-  keys: [u64],
-  is_live: [Bool],
-  masks: [Masks],
-  words: Size,
-  first: Int,
-  bits: Int,
-  edit starts: [u32],
-  edit sorted: [u32],
-) {
-  for at in 0..is_live.size {
-    starts[bucket_of(keys, is_live, masks, words, at, bits)] += 1
+inline fn Sweep.sort_lefts(edit self, words: Size, edit budget: Budget) {
+  (first, count) = (@firsts[@current.join.left], @state_count(@current.join.left))
+  (bits, buckets) = (@bits, 1 << @bits)
+  if @stage is :sizing {
+    budget.grow(edit @sorted, count, 0, work: 0, extra: count / 2)
+    budget.grow(edit @buckets, buckets + 1, 0, work: 0, extra: buckets / 4)
+    @stage = :counting
   }
 
-  for bucket in 1..starts.size { starts[bucket] += starts[bucket - 1] }
-  for at in reverse 0..is_live.size {
-    edit start = starts[bucket_of(keys, is_live, masks, words, at, bits)]
-    start -= 1
-    sorted[start] = u32(first + at)
+  (keys, is_live, masks) = (@keys[first * words..], @is_live[first..][..count], @masks[..words])
+  edit starts = @buckets[..]
+  if @stage is :counting {
+    while budget.next_batch(edit @done, count, work: 0, extra: count) is some((start, end)) {
+      for at in start..end {
+        starts[bucket_of(keys, is_live, masks, words, at, bits)] += 1
+      }
+    }
+
+    @stage = :summing
+  }
+
+  if @stage is :summing {
+    while budget.next_batch(edit @done, buckets, work: 0, extra: buckets / 4)
+        is some((start, end)) {
+      for bucket in start..end { starts[bucket + 1] += starts[bucket] }
+    }
+
+    @stage = :placing
+  }
+
+  if @stage is :placing {
+    edit sorted = @sorted[..]
+    while budget.next_batch(edit @done, count, work: 0, extra: 2 * count) is some((start, end)) {
+      for at in reverse count - end..count - start {
+        edit place = starts[bucket_of(keys, is_live, masks, words, at, bits)]
+        place -= 1
+        sorted[place] = u32(first + at)
+      }
+    }
+
+    @stage = :pairing
   }
 }
+
+// Adds a move for each pair of states that the clues allow, in order of the right one.
+inline fn Sweep.pair_up(edit self, words: Size, edit budget: Budget) {
+  (masks, bits) = (@masks[..words], @bits)
+  (first, end) = (@firsts[@current.join.right], @firsts[@current.join.right + 1])
+
+  // This allows for a move, and for the key and slots of a new state that it may lead to.
+  move_bytes = 16 + 8 * words
+  var count = @moves.size, right = first + @done, tried = @tried
+  while right < end {
+    if not @is_live[right] {
+      right += 1
+      continue
+    }
+
+    key = @keys[right * words..][..words]
+    bucket = hash(words, bits, word => masks[word].needs - (key[word] & masks[word].finished))
+    rest = @sorted[@buckets[bucket] + tried..@buckets[bucket + 1]]
+    lefts = rest.first_items(pairs_per_step)
+    @moves.grow_to(count + lefts.size, Move { left: 0, right: 0, to: 0 })
+    kept = allowed(@keys, masks, words, lefts, u32(right), edit @moves[count..])
+    budget.spend(lefts.size + kept * move_bytes, extra: 1) catch over {
+      @moves.truncate(count)
+      (@done, @tried) = (right - first, tried)
+      fail over
+    }
+
+    count += kept
+    if lefts.size < rest.size { tried += lefts.size } else { (right, tried) = (right + 1, 0) }
+  }
+
+  @moves.truncate(count)
+  (@done, @tried) = (0, 0)
+}
+
+const pairs_per_step = 128
 
 inline fn bucket_of(
   keys: [u64],
@@ -323,11 +415,23 @@ inline fn hash(words: Size, bits: Int, word_at: fn(Int) -> u64) -> Int {
 }
 
 // Drops the moves that don't lead to the whole part's state.
-fn Sweep.prune(edit self) {
-  @is_live[..@is_live.size - 1].fill(false)
-  for at in reverse 0..@steps.size {
-    edit step = @steps[at]
-    step.end = step.start + keep_live(edit @moves[step.start..step.end], edit @is_live)
+fn Sweep.prune(edit self, edit budget: Budget) {
+  if @pruned == 0 and @done == 0 { @is_live[..@is_live.size - 1].fill(false) }
+  while @pruned < @steps.size {
+    edit step = @steps[@steps.size - 1 - @pruned]
+    edit moves = @moves[step.start..step.end]
+    while budget.next_batch(edit @done, moves.size, work: 0, extra: moves.size)
+        is some((start, end)) {
+      kept = keep_live(edit moves[start..end], edit @is_live)
+      if start > @kept {
+        for at in 0..kept { moves[@kept + at] = moves[start + at] }
+      }
+
+      @kept += kept
+    }
+
+    step.end = step.start + replace(edit @kept, 0)
+    @pruned += 1
   }
 }
 

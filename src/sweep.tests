@@ -3,6 +3,7 @@ import ./samples { parts_in, tangle }
 
 fn swept(part: Part, joins: [Join]) -> Sweep {
   var sweep = Sweep.new(), budget = Budget.unlimited()
+  sweep.start(part, joins)
   sweep.run(part, joins, edit budget)
   sweep
 }
@@ -65,4 +66,17 @@ test "a frontier can take several words" {
 test "a tree finds as many ways as a chain" {
   part = tangle(each(0..3))
   expect swept(part, samples.planned(part)).way_count() == chained(part).way_count()
+}
+
+test "a sweep in slices finds the same moves for the same work" {
+  part = tangle(each(0..3))
+  joins = samples.planned(part)
+  var whole = Sweep.new(), budget = Budget.unlimited()
+  whole.start(part, joins)
+  var sliced = copy whole
+  whole.run(part, joins, edit budget)
+  work =
+    samples.in_slices(each(1, 100, 10_000), (edit slice) => sliced.run(part, joins, edit slice))
+  expect sliced.steps == whole.steps and sliced.live_moves() == whole.live_moves()
+  expect sliced.is_live == whole.is_live and work == Budget.unlimited().work - budget.work
 }

@@ -8,6 +8,7 @@ test "layouts are counted by their number of truffles, and shared out by weight"
   var budget = Budget.unlimited(), joins = List<Join>(), sweep = Sweep.new()
   var tally = Tally.new(), scratch = Scratch.new()
   plan.chain(3, edit joins)
+  sweep.start(only, joins)
   sweep.run(only, joins, edit budget)
   tally.read(only, sweep, edit scratch)
   tally.count(edit budget)
@@ -44,6 +45,7 @@ test "one clue's patches have the counts of a single patch, at each width" {
   var scratch = Scratch.new()
   var layouts = Counts.zeros(0, 1)
   plan.chain(patches, edit joins)
+  sweep.start(part, joins)
   sweep.run(part, joins, edit budget)
   tally.read(part, sweep, edit scratch)
   tally.count(edit budget)
