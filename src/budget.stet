@@ -18,6 +18,8 @@ pub fn Budget.unlimited() -> Budget { Budget { work: 1 << 56 } }
 
 pub fn Budget.sliced(slice: Size) -> Budget { Budget { ..Budget.unlimited(), slice } }
 
+pub inline fn Budget.is_sliced(self) -> Bool { @slice <= Budget.unlimited().work }
+
 // Some passes cost no `work`, since an earlier stage's price allows for them. They still take time,
 // so they count as `extra`, which comes out of the slice alone.
 pub inline fn Budget.spend(edit self, work: Size, extra: Size = 0) {
@@ -62,7 +64,7 @@ pub inline fn Budget.grow<T: Plain>(
     end = @batch_end(list.size, size, work, extra)
 
     // The list never has room for more than twice what's been paid for.
-    if @slice < unsliced / 2 {
+    if @is_sliced() {
       list.reserve_exact(min(size, 1 << u64(end).bit_width()) - list.size)
     }
 
@@ -71,7 +73,8 @@ pub inline fn Budget.grow<T: Plain>(
 }
 
 inline fn Budget.batch_end(edit self, start: Int, count: Size, work: Size, extra: Size) -> Int {
-  if start > 0 or work + extra > @slice { return @split_batch(start, count, work, extra) }
+  is_whole = if start == 0 { work + extra <= @slice } else { work == 0 and not @is_sliced() }
+  if not is_whole { return @split_batch(start, count, work, extra) }
   @spend(work, extra)
   count
 }

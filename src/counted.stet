@@ -98,7 +98,8 @@ pub fn Counter.count(
     }
   }
 
-  @tally.read(part, @sweep, edit @scratch)
+  @tally.start(part, @sweep, edit @scratch)
+  @tally.read(@sweep, edit @scratch, edit budget)
   @sweep.shrink()
   @tally.count(edit budget)
   @tally.list_layouts(edit counted.layouts)

@@ -16,8 +16,8 @@ import ./sweep { Move, Sweep }
 data Span { fewest: u32, size: u32, start: u32 }
 
 // A piece has `states` spans from `first` on, and `size` counts of up to `bits` bits. A join's
-// moves end at `moves_end`.
-data Piece { first: Int, states: Int, size: Int, limbs: Size, bits: Int, moves_end: Int }
+// moves end at `moves_end`, and take `work` products.
+data Piece { first: Int, states: Int, size: Int, limbs: Size, bits: Int, moves_end: Int, work: Int }
 
 // One of these can be reused for part after part. It numbers the states afresh, without the dead
 // ones.
@@ -29,7 +29,15 @@ pub type Tally {
   moves: List<Move> = [],
   spans: List<Span> = [],
   words: List<List<u64>> = [],  // These are each piece's counts.
+  stage: Stage = :numbering,
+  done: Int = 0,     // This is how many of the stage's items are done.
+  states: Int = 0,   // This is how many have been numbered.
+  counted: Int = 0,  // This is how many pieces have their counts.
+  is_swapped: Bool = false,
 }
+
+// Each join is read in the first two passes, and later counted in the others.
+type Stage = numbering | copying | opening | spanning | placing | clearing | multiplying | measuring
 
 // The lists that are only needed during a pass.
 pub type Scratch {
@@ -42,8 +50,8 @@ pub fn Tally.new() -> Tally { Tally {} }
 
 pub fn Scratch.new() -> Scratch { Scratch {} }
 
-// Copies what it needs of a sweep, which can then be freed.
-pub fn Tally.read(edit self, part: Part, sweep: Sweep, edit scratch: Scratch) {
+// Reads a finished sweep's patches.
+pub fn Tally.start(edit self, part: Part, sweep: Sweep, edit scratch: Scratch) {
   @patch_sizes.clear()
   @patch_sizes.extend(part.sizes)
   @pieces.clear()
@@ -51,96 +59,162 @@ pub fn Tally.read(edit self, part: Part, sweep: Sweep, edit scratch: Scratch) {
   @moves.clear()
   @moves.reserve_exact(sweep.steps.sum(step => step.end - step.start))
   @spans.clear()
-  edit numbers = scratch.numbers
-  numbers.grow_to(sweep.is_live.size, 0)
+  scratch.numbers.grow_to(sweep.firsts[part.patch_count()], 0)
   for patch, fewest in sweep.fewest {
     @add_piece(@spans.size, sweep.state_count(patch))
     for at in 0..sweep.state_count(patch) {
-      numbers[@spans.size] = u32(@spans.size)
+      scratch.numbers[@spans.size] = u32(@spans.size)
       @spans.push(Span { fewest: u32(fewest + at), size: 1, start: u32(at) })
     }
   }
 
-  var next = @spans.size
-  for step in sweep.steps {
-    first = next
-    for state in sweep.firsts[@pieces.size]..sweep.firsts[@pieces.size + 1] {
-      numbers[state] = u32(next)
-      next += Int(sweep.is_live[state])
+  (@work, @stage, @done, @states, @counted) = (0, :numbering, 0, @spans.size, 0)
+}
+
+// Copies what else it needs of the sweep, which can then be freed.
+pub fn Tally.read(edit self, sweep: Sweep, edit scratch: Scratch, edit budget: Budget) {
+  edit numbers = scratch.numbers
+  budget.grow(edit numbers, sweep.is_live.size, 0, work: 0, extra: sweep.is_live.size / 2)
+  for step in sweep.steps[@joins.size..] {
+    if @stage is :numbering {
+      (first, count) = (sweep.firsts[@pieces.size], sweep.state_count(@pieces.size))
+      while budget.next_batch(edit @done, count, work: 0, extra: count / 2) is some((start, end)) {
+        var next = @states
+        for state in first + start..first + end {
+          numbers[state] = u32(next)
+          next += Int(sweep.is_live[state])
+        }
+
+        @states = next
+      }
+
+      @stage = :copying
     }
 
-    for move in sweep.moves[step.start..step.end] {
-      @moves.push(Move {
-        left: numbers[move.left],
-        right: numbers[move.right],
-        to: numbers[move.to],
-      })
+    moves = sweep.moves[step.start..step.end]
+    extra = 2 * moves.size
+    while budget.next_batch(edit @done, moves.size, work: 0, extra) is some((start, end)) {
+      for move in moves[start..end] {
+        @moves.push(Move {
+          left: numbers[move.left],
+          right: numbers[move.right],
+          to: numbers[move.to],
+        })
+      }
     }
 
-    @add_piece(first, next - first)
+    last = @pieces[@pieces.size - 1]
+    @add_piece(last.first + last.states, @states - (last.first + last.states))
     @joins.push(step.join)
+    @stage = :numbering
   }
 
-  @spans.grow_to(next, Span { fewest: u32.max_value(), size: 0, start: 0 })
+  unreached = Span { fewest: u32.max_value(), size: 0, start: 0 }
+  budget.grow(edit @spans, @states, unreached, work: 0, extra: 2 * @states)
   if numbers.size > large_list { numbers = [] }
+  @stage = :opening
 }
 
 // A list with more items than this is freed once it's done with, and not kept for the next part.
 const large_list = 1 << 14
 
 inline fn Tally.add_piece(edit self, first: Int, states: Int) {
-  @pieces.push(Piece { first, states, size: states, limbs: 1, bits: 0, moves_end: @moves.size })
+  moves_end = @moves.size
+  @pieces.push(Piece { first, states, size: states, limbs: 1, bits: 0, moves_end, work: 0 })
 }
 
 pub fn Tally.count(edit self, edit budget: Budget) {
-  @work = 0
   @words.grow_to(@pieces.size, [])
-  for patch, size in @patch_sizes {
-    edit piece = @pieces[patch]
+  while @patch_sizes.get(@counted) is some(size) {
+    edit piece = @pieces[@counted]
     fewest = Int(@spans[piece.first].fewest)
     piece.limbs = limbs_for(binomial.bits_for(size, fewest + piece.states - 1))
     budget.spend(8 * (fewest + piece.states) * piece.limbs)
-    edit words = @words[patch]
+    edit words = @words[@counted]
     words.clear()
     words.grow_to(piece.states * piece.limbs, 0)
     binomial.fill_row(size, fewest, piece.limbs, edit words)
     piece.bits = counts.widest(words, piece.limbs)
+    @counted += 1
   }
 
-  for at in 0..@joins.size { @count_join(at, edit budget) }
+  while @counted < @pieces.size {
+    @place_join(@counted, edit budget)
+    @count_join(@counted, edit budget)
+    (@stage, @counted) = (:opening, @counted + 1)
+  }
 }
 
-fn Tally.count_join(edit self, at: Int, edit budget: Budget) {
-  number = @patch_sizes.size + at
-  var piece = @pieces[number], join = @joins[at]
-  edit moves = @moves[@pieces[number - 1].moves_end..piece.moves_end]
-
-  // The inner loops run along the left side, so that should have the longer spans.
-  if @spans[moves[0].right].size > @spans[moves[0].left].size {
-    for edit move in moves { (move.left, move.right) = (move.right, move.left) }
-    join = Join { left: join.right, right: join.left }
+// Finds where each of the piece's states has its counts, and how wide they are.
+inline fn Tally.place_join(edit self, number: Int, edit budget: Budget) {
+  edit join = @joins[number - @patch_sizes.size]
+  edit moves = @moves[@pieces[number - 1].moves_end..@pieces[number].moves_end]
+  if @stage is :opening {
+    // The inner loops run along the left side, so that should have the longer spans.
+    @is_swapped = @spans[moves[0].right].size > @spans[moves[0].left].size
+    if @is_swapped { join = Join { left: join.right, right: join.left } }
+    (@stage, @pieces[number].size) = (:spanning, 0)
   }
 
-  work = lay_out(moves, edit @spans)
-  piece.size = 0
-  for edit span in @spans[piece.first..][..piece.states] {
-    (span.size, span.start) = (span.size - span.fewest, u32(piece.size))
-    piece.size += span.size
+  if @stage is :spanning {
+    while budget.next_batch(edit @done, moves.size, 12 * moves.size) is some((start, end)) {
+      if @is_swapped {
+        for edit move in moves[start..end] { (move.left, move.right) = (move.right, move.left) }
+      }
+
+      @pieces[number].work += lay_out(moves[start..end], edit @spans)
+    }
+
+    @stage = :placing
   }
 
-  // One side's count and the sum that it goes to decide the other's, so no sum has more products
-  // than either side has counts.
-  (left, right) = (@pieces[join.left], @pieces[join.right])
-  piece.limbs = limbs_for_sum(min(left.size, right.size), left.bits, right.bits)
-  budget.spend(12 * moves.size + 8 * piece.size * piece.limbs + work * piece.limbs)
-  var product = @words[number].take()
-  product.clear()
-  product.grow_to(piece.size * piece.limbs, 0)
-  widths = Widths { left: left.limbs, right: right.limbs, product: piece.limbs }
-  multiply(moves, @spans, widths, @words[join.left], @words[join.right], edit product)
-  piece.bits = counts.widest(product, piece.limbs)
-  (@words[number], @pieces[number], @joins[at]) = (product, piece, join)
-  @work += work
+  if @stage is :placing {
+    Piece { first, states, .. } = @pieces[number]
+    while budget.next_batch(edit @done, states, work: 0, extra: states) is some((start, end)) {
+      var size = @pieces[number].size
+      for edit span in @spans[first + start..first + end] {
+        (span.size, span.start) = (span.size - span.fewest, u32(size))
+        size += span.size
+      }
+
+      @pieces[number].size = size
+    }
+
+    // One side's count and the sum that it goes to decide the other's, so no sum has more products
+    // than either side has counts.
+    (left, right) = (@pieces[join.left], @pieces[join.right])
+    @pieces[number].limbs = limbs_for_sum(min(left.size, right.size), left.bits, right.bits)
+    @words[number].clear()
+    @stage = :clearing
+  }
+}
+
+inline fn Tally.count_join(edit self, number: Int, edit budget: Budget) {
+  Piece { size, limbs, work, moves_end, .. } = @pieces[number]
+  if @stage is :clearing {
+    budget.grow(edit @words[number], size * limbs, 0, work: 8 * size * limbs)
+    @stage = :multiplying
+  }
+
+  if @stage is :multiplying {
+    join = @joins[number - @patch_sizes.size]
+    moves = @moves[@pieces[number - 1].moves_end..moves_end]
+    (left, right) = (@pieces[join.left].limbs, @pieces[join.right].limbs)
+    widths = Widths { left, right, product: limbs }
+    while budget.next_batch(edit @done, moves.size, work * limbs) is some((start, end)) {
+      var product = @words[number].take()
+      (lefts, rights) = (@words[join.left][..], @words[join.right][..])
+      multiply(moves[start..end], @spans, widths, lefts, rights, edit product)
+      @words[number] = product
+    }
+
+    (@stage, @work) = (:measuring, @work + work)
+  }
+
+  while budget.next_batch(edit @done, size, work: 0, extra: size) is some((start, end)) {
+    bits = counts.widest(@words[number][start * limbs..end * limbs], limbs)
+    @pieces[number].bits = max(@pieces[number].bits, bits)
+  }
 }
 
 // Finds the first total of each state that the moves lead to, and sets its size to just past the

@@ -10,7 +10,8 @@ test "layouts are counted by their number of truffles, and shared out by weight"
   plan.chain(3, edit joins)
   sweep.start(only, joins)
   sweep.run(only, joins, edit budget)
-  tally.read(only, sweep, edit scratch)
+  tally.start(only, sweep, edit scratch)
+  tally.read(sweep, edit scratch, edit budget)
   tally.count(edit budget)
   var layouts = Counts.zeros(0, 1)
   tally.list_layouts(edit layouts)
@@ -47,7 +48,8 @@ test "one clue's patches have the counts of a single patch, at each width" {
   plan.chain(patches, edit joins)
   sweep.start(part, joins)
   sweep.run(part, joins, edit budget)
-  tally.read(part, sweep, edit scratch)
+  tally.start(part, sweep, edit scratch)
+  tally.read(sweep, edit scratch, edit budget)
   tally.count(edit budget)
   tally.list_layouts(edit layouts)
   expect layouts.numbers() == [choose(cells, need)]
@@ -64,4 +66,22 @@ test "each unrolled copy of a loop has the widths that it stands for" {
   with_known(widths, known => { expect known == widths })
   weights = WeightWidths { left, right, weights: product, right_weights: each(1..=5) }
   with_known_weights(weights, known => { expect known == weights })
+}
+
+// Returns a tangle's tally, and the work that it took in slices of this size.
+fn tallied(seed: Int, slice: Size) -> (Tally, Int) {
+  part = samples.tangle(seed)
+  joins = samples.planned(part)
+  var sweep = Sweep.new(), tally = Tally.new(), scratch = Scratch.new(), budget = Budget.unlimited()
+  sweep.start(part, joins)
+  sweep.run(part, joins, edit budget)
+  tally.start(part, sweep, edit scratch)
+  _ = samples.in_slices(slice, (edit each) => tally.read(sweep, edit scratch, edit each))
+  work = samples.in_slices(slice, (edit each) => tally.count(edit each))
+  (tally, work)
+}
+
+test "a tally in slices has the same counts for the same work" {
+  seed = each(0..3)
+  expect tallied(seed, each(1, 100, 10_000)) == tallied(seed, Budget.unlimited().work)
 }
