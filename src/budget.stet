@@ -28,6 +28,11 @@ pub inline fn Budget.spend(edit self, work: Size, extra: Size = 0) {
   @slice -= work + extra
 }
 
+// Gives up at once on a stage that the limit has no room for.
+pub inline fn Budget.check_room(self, work: Size) {
+  if work > @work { fail OverBudget {} }
+}
+
 // A link says that a clue smells a cell or a patch, and is kept in about three lists. With a wide
 // scent, a board has far more links than cells.
 pub fn Budget.spend_on_links(edit self, links: Size) { @spend(24 * links) }

@@ -1,6 +1,6 @@
 // A part that has been counted, in a form that stays true whatever happens to the rest of the
 // board.
-import ./budget { Budget }
+import ./budget { Budget, OverBudget }
 import ./counts { Counts, Term, Widths }
 import ./fixed { Divisor, Fixed }
 import ./parts { Part }
@@ -26,6 +26,7 @@ pub data Counted {
   shares: Counts = Counts { limbs: 1, words: [] },
   given: List<Fixed> = [],
   tally: Box<Tally>? = none,
+  paused: Box<Scratch>? = none,  // This has a table that's half made.
 }
 
 // Returns how many more truffles than its fewest the part can have.
@@ -38,7 +39,7 @@ pub fn Counted.clear(edit self) {
   @layouts.limbs = 1
   @layouts.words.truncate(1)
   @layouts.words[0] = 1
-  (@fewest, @tally) = (0, none)
+  (@fewest, @tally, @paused) = (0, none, none)
 }
 
 // Frees what's only needed to weigh the part again.
@@ -62,11 +63,17 @@ pub type Counter {
   tally: Tally = Tally.new(),
   scratch: Scratch = Scratch.new(),
   sums: List<u64> = [],
+  stage: Stage = :idle,
+  counted: Counted = Counted {},
+  shared: List<u64> = [],  // These are the shares so far, from a part that has a table.
+  done: Int = 0,
 }
+
+type Stage = idle | planning(Box<Planner>) | sweeping | reading | counting | tabulating
 
 pub fn Counter.new() -> Counter { Counter {} }
 
-// Overwrites `counted`, and reuses its lists.
+// Overwrites `counted` once it's done, and reuses its lists.
 pub fn Counter.count(
   edit self,
   part: Part,
@@ -74,47 +81,78 @@ pub fn Counter.count(
   edit counted: Counted,
   edit budget: Budget,
 ) {
-  if is_chain {
+  if @stage is :idle and is_chain {
     plan.chain(part.patch_count(), edit @joins)
-  } else {
-    var planner = Planner.new(part)
-    @joins = planner.run(part, edit budget)
+    @start_sweep(part)
+  } else if @stage is :idle {
+    @stage = :planning(Box.of(Planner.new(part)))
   }
 
+  if edit @stage is :planning(planner) {
+    @joins = planner.run(part, edit budget)
+    @start_sweep(part)
+  }
+
+  if @stage is :sweeping {
+    @sweep.run(part, @joins, edit budget)
+    @sort_patches(part)
+    @tally.start(part, @sweep, edit @scratch)
+    @stage = :reading
+  }
+
+  if @stage is :reading {
+    @tally.read(@sweep, edit @scratch, edit budget)
+    @sweep.shrink()
+    @stage = :counting
+  }
+
+  if @stage is :counting {
+    @tally.count(edit budget)
+    @tally.list_layouts(edit @counted.layouts)
+    @counted.fewest += @tally.fewest()
+    @stage = :tabulating
+  }
+
+  if @counted.leeway() == 0 or work_of_table(@tally, @counted.layouts) <= cheap_table {
+    fill_table(edit @counted, @tally, edit @scratch, edit @sums, edit budget)
+  } else {
+    @counted.tally = Box.of(replace(edit @tally, Tally.new()))
+  }
+
+  swap(edit @counted, edit counted)
+  @stage = :idle
+}
+
+inline fn Counter.start_sweep(edit self, part: Part) {
   @sweep.start(part, @joins)
-  @sweep.run(part, @joins, edit budget)
-  counted.fewest = 0
-  counted.groups.clear()
-  counted.patches.clear()
+  @stage = :sweeping
+}
+
+// Sets apart the patches that are always empty or full.
+inline fn Counter.sort_patches(edit self, part: Part) {
+  @counted.clear()
   @sure.clear()
   for patch, size in part.sizes {
     truffles = @sweep.only_truffles(patch)
     if truffles == 0 or truffles == size {
       @sure.push((part.groups[patch], truffles == size))
-      if truffles == size { counted.fewest -= size }
+      if truffles == size { @counted.fewest -= size }
     } else {
-      counted.groups.push(part.groups[patch])
-      counted.patches.push(Patch { number: u32(patch), size: u32(size) })
+      @counted.groups.push(part.groups[patch])
+      @counted.patches.push(Patch { number: u32(patch), size: u32(size) })
     }
-  }
-
-  @tally.start(part, @sweep, edit @scratch)
-  @tally.read(@sweep, edit @scratch, edit budget)
-  @sweep.shrink()
-  @tally.count(edit budget)
-  @tally.list_layouts(edit counted.layouts)
-  counted.fewest += @tally.fewest()
-  counted.tally = none
-  if counted.leeway() == 0 or work_of_table(@tally, counted.layouts) <= cheap_table {
-    fill_table(edit counted, @tally, edit @scratch, edit @sums, edit budget)
-  } else {
-    counted.tally = Box.of(replace(edit @tally, Tally.new()))
   }
 }
 
+// A table that's cut short stays with its part, whatever the counter does next.
 pub fn Counter.tabulate(edit self, edit counted: Counted, edit budget: Budget) {
   tally = counted.tally.take() else return
-  fill_table(edit counted, tally, edit @scratch, edit @sums, edit budget)
+  if counted.paused.take() is some(scratch) { @scratch = scratch.value }
+  fill_table(edit counted, tally, edit @scratch, edit @sums, edit budget) catch over {
+    counted.tally = tally
+    counted.paused = Box.of(replace(edit @scratch, Scratch.new()))
+    fail over
+  }
 }
 
 fn fill_table(
@@ -155,22 +193,31 @@ pub fn Counter.shares(
   limbs: Size,
   edit budget: Budget,
 ) -> Counts {
-  var shares = Counts.zeros(counted.patches.size, limbs)
   if counted.tally is some(tally) {
     all = tally.shares(weights, limbs, edit @scratch, edit budget)
+    var shares = Counts.zeros(counted.patches.size, limbs)
     for at, patch in counted.patches { shares.at(at).copy_from(all.at(patch.number)) }
     return shares
   }
 
-  columns = weights.size()
-  budget.spend(counted.shares.words.size * limbs)
-  for at in 0..counted.patches.size {
-    for k in 0..columns {
-      wide.add_low_product(edit shares.at(at), weights.at(k), counted.shares.at(at * columns + k))
+  (columns, work) = (weights.size(), counted.shares.words.size * limbs)
+  @shared.grow_to(counted.patches.size * limbs, 0)
+  while budget.next_batch(edit @done, counted.patches.size, work) is some((start, end)) {
+    for at in start..end {
+      edit share = @shared.chunk(at, limbs)
+      for k in 0..columns {
+        wide.add_low_product(edit share, weights.at(k), counted.shares.at(at * columns + k))
+      }
     }
   }
 
-  shares
+  Counts { limbs, words: @shared.take() }
+}
+
+// Drops shares that were cut short, so that the next can have other weights.
+pub fn Counter.forget_shares(edit self) {
+  @scratch.forget()
+  (@shared, @done) = ([], 0)
 }
 
 // Says whether each column's shares add up to its layouts times its truffles.

@@ -1,4 +1,4 @@
-import ./samples { counted_in, nats, tangle }
+import ./samples { counted_in, in_slices, nats, tangle }
 
 test "a table has each patch's share for each total" {
   // Three patches of two cells hold either 0, 1 and 1 truffles, or 1, 0 and 2.
@@ -44,4 +44,45 @@ test "a wrong share doesn't add up" {
   var counted = copy counted_in(". 1 2 .\n. . . .")[0], sums = List<u64>()
   counted.shares.words[each(2, 4, 5)] = u64(share)
   expect counted.adds_up(edit sums) == (share == 2)
+}
+
+// Returns a tangle's shares before and after its table is made, and the work of each stage.
+fn counted_by(slice: Size, seed: Int) -> (Counted, List<Counts>, List<Int>) {
+  part = tangle(seed)
+  var counter = Counter.new(), counted = Counted {}, shares = List<Counts>(), work = List<Int>()
+  work.push(
+    in_slices(slice, (edit budget) => counter.count(part, false, edit counted, edit budget))
+  )
+  weights = Counts { limbs: 1, words: List.filled(counted.layouts.size(), u64.max_value() >> 9) }
+  for _ in 0..2 {
+    work.push(in_slices(slice, (edit budget) => {
+      shares.push(counter.shares(counted, weights, 3, edit budget))
+    }))
+
+    work.push(in_slices(slice, (edit budget) => counter.tabulate(edit counted, edit budget)))
+  }
+
+  (counted, shares, work)
+}
+
+test "counting in slices gives the same table and shares for the same work" {
+  seed = each(0..3)
+  expect counted_by(each(1, 100, 10_000), seed) == counted_by(Budget.unlimited().work, seed)
+}
+
+test "shares that are cut short can be forgotten, and a table that's cut short outlasts them" {
+  var counter = Counter.new(), counted = Counted {}, budget = Budget.unlimited()
+  counter.count(tangle(1), false, edit counted, edit budget)
+  ones = Counts { limbs: 1, words: List.filled(counted.layouts.size(), 1) }
+  twos = Counts { limbs: 1, words: List.filled(counted.layouts.size(), 2) }
+  expected = counter.shares(counted, ones, 2, edit budget)
+  var short = Budget.sliced(20_000)
+  expect counter.tabulate(edit counted, edit short) fails OverBudget {}
+  for _ in 0..2 {
+    short = Budget.sliced(300)
+    expect counter.shares(counted, twos, 2, edit short) fails OverBudget {}
+    counter.forget_shares()
+    expect counter.shares(counted, ones, 2, edit budget) == expected
+    counter.tabulate(edit counted, edit budget)
+  }
 }

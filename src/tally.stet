@@ -5,7 +5,7 @@
 part shares
 
 import ./binomial
-import ./budget { Budget }
+import ./budget { Budget, OverBudget }
 import ./counts { Counts, Term, WeightWidths, Widths, limbs_for, limbs_for_sum }
 import ./parts { Part }
 import ./plan { Join }
@@ -39,11 +39,13 @@ pub type Tally {
 // Each join is read in the first two passes, and later counted in the others.
 type Stage = numbering | copying | opening | spanning | placing | clearing | multiplying | measuring
 
-// The lists that are only needed during a pass.
+// The lists that are only needed during a pass. If a pass down is cut short, this is what carries
+// it on, so it can't be used for another until then.
 pub type Scratch {
   numbers: List<u32> = [],
   waiting: List<Counts> = [],
   spare: List<List<u64>> = [],
+  descent: Descent = Descent {},
 }
 
 pub fn Tally.new() -> Tally { Tally {} }
