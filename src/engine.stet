@@ -16,7 +16,7 @@ import ./grid { Grid }
 import ./parts { Part }
 import ./plan
 import ./rounding { round, round_limbs }
-import ./simplify { simplify }
+import ./simplify { Simplifier }
 import ./wide
 
 // A place in `parts` that isn't in use has a part with no groups and one layout. After any failure,
@@ -118,7 +118,8 @@ fn Engine.count_gathered(edit self, edit budget: Budget) {
   if plan.suits_chain(part) {
     @count(part, true, edit budget)
   } else {
-    simplified = simplify(part, edit budget)
+    var simplifier = Simplifier.new(part)
+    simplified = simplifier.run(edit budget)
     for patch in simplified.empty { @grid.settle_group(part.groups[patch], false) }
     for patch in simplified.full { @grid.settle_group(part.groups[patch], true) }
     for piece in simplified.parts { @count(piece, plan.suits_chain(piece), edit budget) }

@@ -3,30 +3,51 @@ part of grid
 
 // Fills in the next part, breadth first, or returns false if no cell is loose. Each of its groups
 // must then be either kept or settled.
+//
+// A part that's cut short is kept with no owner. Each of its clues smells one of its groups, so
+// it's dropped if any of them changes.
 pub fn Grid.gather(edit self, edit part: Part, edit budget: Budget) -> Bool {
   @follow_clues()
-  first = @next_loose_clue() else return false
-  part.clear()
-  @gathered.clear()
-  _ = @number_of(first)
-  while @gathered.get(part.needs.size) is some(next) {
-    Clue { cell, need, .. } = @clues[next]
-    part.needs.push(need)
+  if @is_half_gathered and not part.groups.any(group => @chances.sizes[group] > 0) {
+    @forget_numbers(0)
+    @is_half_gathered = false
+  }
 
-    // All the cells of a patch are found from the same clue.
-    first_new = part.patch_count()
+  if not replace(edit @is_half_gathered, false) {
+    first = @next_loose_clue() else return false
+    part.clear()
+    @gathered.clear()
+    @first_new = 0
+    _ = @number_of(first)
+  }
+
+  while @gathered.get(part.needs.size) is some(next) {
+    cell = @clues[next].cell
     for at in 0..@steps.size {
       index = cell + @steps[at]
       group = @chances.group_of[index]
       if group >= first_patch and @groups[group].owner is not none { @drop_part(group) }
-      if @chances.group_of[index] == loose {
-        @place(index, cell, first_new, edit part, edit budget)
+      if @chances.group_of[index] != loose { continue }
+      numbered = @gathered.size
+      @place(index, cell, edit part, edit budget) catch over {
+        @forget_numbers(numbered)
+        @keep(part.groups, none)
+        @is_half_gathered = true
+        fail over
       }
     }
+
+    part.needs.push(@clues[next].need)
+    @first_new = part.patch_count()
   }
 
   for number in @gathered { @clues[number].number = none }
   true
+}
+
+fn Grid.forget_numbers(edit self, first: Int) {
+  for number in @gathered[first..] { @clues[number].number = none }
+  @gathered.truncate(first)
 }
 
 // Returns the cell of a clue in the last part that was gathered.
@@ -35,13 +56,9 @@ pub fn Grid.gathered_nose(self) -> Cell? {
 }
 
 fn Grid.next_loose_clue(edit self) -> u32? {
-  while @seeds.pop() is some(index) {
-    if @chances.group_of[index] != loose { continue }
-    if @find_noses(index) == 0 { panic("a clue smells each loose cell") }
-    return u32(@noses[0])
-  }
-
-  none
+  while @chances.group_of[try @seeds.last()] != loose { @seeds.pop() }
+  if @find_noses(try @seeds.last()) == 0 { panic("a clue smells each loose cell") }
+  u32(@noses[0])
 }
 
 inline fn Grid.number_of(edit self, clue: u32) -> Int {
@@ -51,17 +68,11 @@ inline fn Grid.number_of(edit self, clue: u32) -> Int {
   @gathered.size - 1
 }
 
-inline fn Grid.place(
-  edit self,
-  index: Int,
-  nose: Int,
-  first_new: Int,
-  edit part: Part,
-  edit budget: Budget,
-) {
+// All the cells of a patch are found from the same clue.
+inline fn Grid.place(edit self, index: Int, nose: Int, edit part: Part, edit budget: Budget) {
   count = @find_noses(index)
   for at in 0..count { @noses[at] = @number_of(u32(@noses[at])) }
-  for patch in reverse first_new..part.patch_count() {
+  for patch in reverse @first_new..part.patch_count() {
     if part.clues_of.row(patch) != @noses[..count] { continue }
     part.sizes[patch] += 1
     @chances.move(index, part.groups[patch])
@@ -79,7 +90,7 @@ inline fn Grid.place(
 
 // Keeps some gathered groups as a part, until something touches one. Its owner is then reported by
 // `next_dropped`.
-pub fn Grid.keep(edit self, groups: [u32], owner: u32) {
+pub fn Grid.keep(edit self, groups: [u32], owner: u32?) {
   for at, group in groups {
     (@groups[group].next, @groups[group].owner) = (groups.get(at + 1) else groups[0], owner)
   }

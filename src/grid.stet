@@ -38,6 +38,8 @@ pub type Grid {
   seeds: List<Int> = [],     // Every loose cell is among these.
   dropped: List<u32> = [],
   gathered: List<u32> = [],
+  first_new: Int = 0,  // This is the first patch to be found from the clue that's being gathered.
+  is_half_gathered: Bool = false,
   noses: List<Int>,
 }
 

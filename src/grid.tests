@@ -1,4 +1,6 @@
+import ./budget { OverBudget }
 import ./scent { Scent }
+import ./samples
 
 fn grid_of(drawing: Str) -> Grid { Grid.of(Board.parse(drawing, 0, Scent.square(1))) }
 
@@ -70,4 +72,25 @@ test "settling one group of a kept part can settle the rest" {
   grid.settle_group(ground, false)
   expect grid.gather_all().is_empty() and grid.next_dropped() == 2
   expect grid.first_row() == [safe, 0, certain, 0, safe, safe] and grid.chances.sizes[ground] == 0
+}
+
+test "gathering in slices gives the same part for the same work" {
+  var whole = grid_of(". . . . .\n. 2 . 3 .\n. . 1 . .\n. 2 . 2 .\n. . . . .")
+  var sliced = copy whole, part = Part {}, expected = Part {}, budget = Budget.unlimited()
+  work =
+    samples.in_slices(each(1, 100), (edit slice) => { _ = sliced.gather(edit part, edit slice) })
+  expect whole.gather(edit expected, edit budget) and part == expected
+  expect work == Budget.unlimited().work - budget.work
+}
+
+test "a half-gathered part is dropped just if a dig touches it" {
+  var grid = grid_of(". . . 1 . 1 . 1 .\n# # # # # # # . #"), part = Part {}
+  var short = Budget.sliced(1), budget = Budget.unlimited()
+  expect grid.gather(edit part, edit short) fails OverBudget {}
+
+  // The part has 6 links, and that paid for 2. The last dig settles all but one.
+  (x, links) = each((0, 4), (8, 6), (2, 1))
+  grid.dig(Cell { x, y: 0 }, :empty(none))
+  expect grid.gather(edit part, edit budget)
+  expect budget.work == Budget.unlimited().work - 24 * links
 }

@@ -10,7 +10,33 @@ import ./parts { Impossible, Part }
 // The patches that turned out to be empty or full, and the connected parts that the others form.
 pub data Simplified { empty: List<Int>, full: List<Int>, parts: List<Part> }
 
-pub fn simplify(part: Part, edit budget: Budget) -> Simplified {
+pub type Simplifier { rewriter: Rewriter }
+  // However far it has got, no layout is lost, and none is let in.
+  claim @rewriter.is_valid() and every truffles: List<Int> {
+    @rewriter.allows(truffles) == @rewriter.part.is_met_by(truffles)
+  }
+
+pub fn Simplifier.new(take part: Part) -> Simplifier {
+  claim result.part() == old part
+
+  rewriter = Rewriter {
+    clues: clues_in(part),
+    clues_of: List.filled_by(part.patch_count(), patch => copy part.clues_of.row(patch)),
+    pending: List.filled_by(part.needs.size, clue => clue),
+    is_pending: List.filled(part.needs.size, true),
+    overlaps: List.filled(part.needs.size, 0),
+    part,
+  }
+
+  Simplifier { rewriter }
+}
+
+// Returns the part as it was given.
+pub fn Simplifier.part(self) -> read Part { @rewriter.part }
+
+pub fn Simplifier.run(edit self, edit budget: Budget) -> Simplified {
+  spec part = (old @rewriter).part
+  claim @rewriter.part == part
   claim every truffles: List<Int> {
     if part.is_met_by(truffles) { never (fails Impossible) }
   }
@@ -24,38 +50,14 @@ pub fn simplify(part: Part, edit budget: Budget) -> Simplified {
     }
   }
 
-  rewriter = rewritten(part, edit budget)
-  parts = rewriter.split()
-  Simplified { empty: take rewriter.empty, full: take rewriter.full, parts }
-}
-
-fn rewritten(part: Part, edit budget: Budget) -> Rewriter {
-  // No layout is lost, and none is let in.
-  claim every truffles: List<Int> {
-    if part.is_met_by(truffles) { never (fails Impossible) }
-  }
-
-  claim if succeeds {
-    every truffles: List<Int> { result.allows(truffles) == part.is_met_by(truffles) }
-  }
-
-  var rewriter = Rewriter {
-    part,
-    clues: clues_in(part),
-    clues_of: List.filled_by(part.patch_count(), patch => copy part.clues_of.row(patch)),
-    pending: List.filled_by(part.needs.size, clue => clue),
-    is_pending: List.filled(part.needs.size, true),
-    overlaps: List.filled(part.needs.size, 0),
-  }
-
-  while rewriter.pending.pop() is some(clue) {
+  while @rewriter.pending.pop() is some(clue) {
     // Each rewriting allows the same layouts.
-    invariant every truffles: List<Int> { rewriter.allows(truffles) == part.is_met_by(truffles) }
+    invariant every truffles: List<Int> { @rewriter.allows(truffles) == part.is_met_by(truffles) }
 
-    rewriter.examine(clue, edit budget)
+    @rewriter.examine(clue, edit budget)
   }
 
-  rewriter
+  Simplified { empty: @rewriter.empty, full: @rewriter.full, parts: @rewriter.split() }
 }
 
 fn clues_in(part: Part) -> List<Clue> {
@@ -89,7 +91,7 @@ fn clues_in(part: Part) -> List<Clue> {
 data Clue { need: Int, size: Int = 0, patches: List<Int> = [] }
 
 type Rewriter {
-  part: read Part,
+  part: Part,
   clues: List<Clue>,
   clues_of: List<List<Int>>,
   pending: List<Int>,
@@ -118,7 +120,7 @@ spec fn total(patches: [Int], counts: [Int]) -> Int {
 
 fn Rewriter.examine(edit self, clue: Int, edit budget: Budget) {
   proved require @is_valid()
-  claim if succeeds { @is_same_as(old self) }
+  claim @is_same_as(old self)
   claim every truffles: List<Int> {
     if (old self).allows(truffles) { never (fails Impossible) }
   }
@@ -130,7 +132,11 @@ fn Rewriter.examine(edit self, clue: Int, edit budget: Budget) {
     return @settle_all(@clues[clue].patches.reversed(), need > 0)
   }
 
-  @find_neighbors(clue, edit budget)
+  budget.spend(@find_neighbors(clue)) catch over {
+    @queue(clue)
+    fail over
+  }
+
   for at in 0..@neighbors.size {
     invariant @is_same_as(old self)
 
@@ -139,11 +145,13 @@ fn Rewriter.examine(edit self, clue: Int, edit budget: Budget) {
   }
 }
 
-// Lists the other clues that share cells with this one, and how many they share.
-fn Rewriter.find_neighbors(edit self, clue: Int, edit budget: Budget) {
+// Lists the other clues that share cells with this one, and how many they share. It returns how
+// many links it followed.
+fn Rewriter.find_neighbors(edit self, clue: Int) -> Size {
+  var links: Size = 0
   @neighbors.clear()
   for patch in @clues[clue].patches {
-    budget.spend(@clues_of[patch].size)
+    links += @clues_of[patch].size
     for other in @clues_of[patch] {
       if other == clue { continue }
       if @overlaps[other] == 0 { @neighbors.push((other, 0)) }
@@ -152,6 +160,7 @@ fn Rewriter.find_neighbors(edit self, clue: Int, edit budget: Budget) {
   }
 
   for edit neighbor in @neighbors { neighbor.1 = replace(edit @overlaps[neighbor.0], 0) }
+  links
 }
 
 // Returns whether it changed anything. The overlap only says what's worth trying.

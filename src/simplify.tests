@@ -1,8 +1,8 @@
 import ./samples { parts_in }
 
 fn simplified(drawing: Str) -> Simplified {
-  var budget = Budget.unlimited()
-  simplify(parts_in(drawing)[0], edit budget)
+  var budget = Budget.unlimited(), simplifier = Simplifier.new(parts_in(drawing)[0])
+  simplifier.run(edit budget)
 }
 
 test "a clue that's inside another is taken out of it, which can split the part" {
@@ -23,3 +23,10 @@ test "clues that only overlap are left as they are" {
 }
 
 expect simplified(". . . .\n. 1 5 .\n. . . .") fails Impossible {}
+
+test "simplifying in slices gives the same parts for the same work" {
+  var whole = Simplifier.new(samples.tangle(each(0..5))), budget = Budget.unlimited()
+  var sliced = copy whole, found: Simplified? = none
+  work = samples.in_slices(each(1, 100), (edit slice) => { found = sliced.run(edit slice) })
+  expect found == whole.run(edit budget) and work == Budget.unlimited().work - budget.work
+}
