@@ -135,12 +135,9 @@ fn without_common(part: Counts) -> (u64, Counts) {
 // times too large that is.
 pub fn replaced(joint: Counts, part: Counts, replacement: Counts) -> (Counts, u64) {
   (common, factor) = without_common(part)
-  var budget = Budget.unlimited()
   others = divide(joint, factor) else panic("the part is a factor of the product")
-  swapped = multiply(others, replacement, edit budget) catch _ {
-    panic("no run lasts long enough to use that up")
-  }
-
+  var budget = Budget.unlimited(), multiplier = Multiplier.new(others, replacement)
+  swapped = multiplier.run(edit budget) catch _ { panic("no run lasts long enough to use that up") }
   (swapped, common)
 }
 
@@ -170,29 +167,44 @@ fn divide(product: Counts, divisor: Counts) -> Counts? {
   quotient
 }
 
-fn multiply(a: Counts, b: Counts, edit budget: Budget) -> Counts {
-  claim if succeeds {
-    every k: Int { result.value(k) == coefficient(a, b, k, a.size()) }
-  }
+type Multiplier { a: Counts, b: Counts, product: Counts, i: Int = 0, j: Int = 0 }
+  // It has the products with the first i numbers of `a`, and the next one's with j of `b`.
+  claim 0 <= @i <= @a.size() and 0 <= @j <= @b.size() and (@i < @a.size() or @j == 0)
+  claim every k: Int { @product.value(k) == partial_coefficient(@a, @b, k, @i, @j) }
 
-  budget.spend(a.words.size * b.words.size)
+fn Multiplier.new(take a: Counts, take b: Counts) -> Multiplier {
+  claim result.a == old a and result.b == old b
+
   limbs = limbs_for_sum(min(a.size(), b.size()), a.bits(), b.bits())
-  var product = Counts.zeros(a.size() + b.size() - 1, limbs)
-  for i in 0..a.size() {
-    // It has the products with the first i numbers of `a`.
-    invariant every k: Int { product.value(k) == coefficient(a, b, k, i) }
+  Multiplier { product: Counts.zeros(a.size() + b.size() - 1, limbs), a, b }
+}
 
-    for j in 0..b.size() {
-      invariant every k: Int {
-        product.value(k)
-          == coefficient(a, b, k, i) + if i <= k < i + j { a.value(i) * b.value(k - i) } else { 0 }
-      }
-
-      product.add_product_at(i + j, a.at(i), b.at(j))
-    }
+fn Multiplier.run(edit self, edit budget: Budget) -> Counts {
+  claim @a == old @a and @b == old @b
+  claim if succeeds {
+    every k: Int { result.value(k) == coefficient(@a, @b, k, @a.size()) }
   }
 
-  product
+  budget.check_room(max(0, @a.size() - @i - 1) * @a.limbs * @b.words.size)
+  while @i < @a.size() {
+    invariant every k: Int { @product.value(k) == partial_coefficient(@a, @b, k, @i, @j) }
+
+    while @j < @b.size() {
+      invariant every k: Int { @product.value(k) == partial_coefficient(@a, @b, k, @i, @j) }
+
+      budget.spend(@a.limbs * @b.limbs)
+      @product.add_product_at(@i + @j, @a.at(@i), @b.at(@j))
+      @j += 1
+    }
+
+    (@i, @j) = (@i + 1, 0)
+  }
+
+  @product
+}
+
+spec fn partial_coefficient(a: Counts, b: Counts, k: Int, i: Int, j: Int) -> Int {
+  coefficient(a, b, k, i) + if i <= k < i + j { a.value(i) * b.value(k - i) } else { 0 }
 }
 
 // The ways to make a total of k from the two lists, using only the first few of `a`.
@@ -207,38 +219,84 @@ pub data Weighed { whole: Nat, ground_truffles: Nat, weights: List<Counts> }
 
 // Multiplies the parts up a tree. Going back down then tells each one how many ways the rest of the
 // board can make up the total, with no need to multiply all the others again.
-pub fn weigh(take parts: List<Counts>, ground: Ground, edit budget: Budget) -> Weighed {
-  var levels = List<List<Counts>>(), level = parts
-  while level.size > 1 {
-    decreases level.size
+pub type Weigher {
+  ground: Ground,
+  levels: List<List<Counts>>,  // The parts come first. A level is dropped once it has its weights.
+  next: List<Counts> = [],     // This is the level that's being made, or its weights.
+  multiplier: Multiplier? = none,
+  weighed: Weighed? = none,  // On the way down, this has the weights of the level above.
+  handed: Counts? = none,    // This is the node's weights so far, and `done` how many products.
+  done: Int = 0,
+}
 
-    above = List.filled_by(level.size.ceil_div(2), at => {
-      right = level.get(2 * at + 1) else return level[2 * at]
-      multiply(level[2 * at], right, edit budget)
-    })
+pub fn Weigher.new(take parts: List<Counts>, take ground: Ground) -> Weigher {
+  Weigher { ground, levels: [parts] }
+}
 
-    levels.push(replace(edit level, above))
+pub fn Weigher.run(edit self, edit budget: Budget) -> Weighed {
+  if @weighed is none {
+    while @levels[@levels.size - 1].size > 1 { @multiply_level(edit budget) }
+    joint = @levels.pop()?.first() else unit()
+    (whole, ground_truffles) = (@ground.total(joint), @ground.truffles(joint))
+    @weighed = Weighed { whole, ground_truffles, weights: [@ground.weights] }
   }
 
-  joint = level.pop() else unit()
-  var weights: List<Counts> = [ground.weights]
-  for below in reverse levels {
-    weights = List.filled_by(below.size, at => {
-      sibling = below.get(at ^ 1) else return weights[at / 2]
-      hand_down(weights[at / 2], sibling, edit budget)
-    })
+  while not @levels.is_empty() { @weigh_level(edit budget) }
+  @weighed.take() else panic("it has just been set")
+}
+
+fn Weigher.multiply_level(edit self, edit budget: Budget) {
+  level = @levels[@levels.size - 1][..]
+  while level.get(2 * @next.size + 1) is some(right) {
+    if @multiplier is none { @multiplier = Multiplier.new(level[2 * @next.size], right) }
+    edit multiplier = @multiplier else panic("it has just been set")
+    @next.push(multiplier.run(edit budget))
+    @multiplier = none
   }
 
-  Weighed { whole: ground.total(joint), ground_truffles: ground.truffles(joint), weights }
+  if level.size % 2 == 1 { @next.push(level[level.size - 1]) }
+  @levels.push(@next.take())
+}
+
+fn Weigher.weigh_level(edit self, edit budget: Budget) {
+  edit above = @weighed else panic("the way up is done")
+  below = @levels[@levels.size - 1][..]
+  for at in @next.size..below.size {
+    parent = above.weights[at / 2]
+    if below.get(at ^ 1) is some(sibling) {
+      @next.push(hand_down(parent, sibling, edit @handed, edit @done, edit budget))
+    } else {
+      @next.push(parent)
+    }
+  }
+
+  above.weights = @next.take()
+  @levels.pop()
 }
 
 // A node's weight for k truffles adds up its parent's weights over all its sibling's layouts.
-fn hand_down(parent: Counts, sibling: Counts, edit budget: Budget) -> Counts {
-  limbs = limbs_for_sum(sibling.size(), parent.bits(), sibling.bits())
-  var weights = Counts.zeros(parent.size() - sibling.size() + 1, limbs)
-  budget.spend(weights.size() * parent.limbs * sibling.words.size)
-  for k in 0..weights.size() {
-    add_dot(edit weights.at(k), sibling, parent, k, sibling.size())
+fn hand_down(
+  parent: Counts,
+  sibling: Counts,
+  edit handed: Counts?,
+  edit done: Int,
+  edit budget: Budget,
+) -> Counts {
+  (size, terms) = (parent.size() - sibling.size() + 1, sibling.size())
+  var weights =
+    handed.take() else Counts.zeros(size, limbs_for_sum(terms, parent.bits(), sibling.bits()))
+  work = size * parent.limbs * sibling.words.size
+  {
+    while budget.next_batch(edit done, size * terms, work) is some((start, end)) {
+      for k in start / terms..end.ceil_div(terms) {
+        for at in max(0, start - k * terms)..min(terms, end - k * terms) {
+          wide.add_product(edit weights.at(k), parent.at(k + at), sibling.at(at))
+        }
+      }
+    }
+  } catch over {
+    handed = weights
+    fail over
   }
 
   weights

@@ -7,7 +7,8 @@ fn narrow(take words: List<u64>) -> Counts { Counts { limbs: 1, words } }
 fn weighed(take parts: List<Counts>, size: Size, spare: Int) -> List<List<Nat>>? {
   var budget = Budget.unlimited()
   ground = try Ground.of(size, spare, parts.sum(part => part.size() - 1))
-  found = weigh(parts, ground, edit budget)
+  var weigher = Weigher.new(parts, ground)
+  found = weigher.run(edit budget)
   if found.whole.is_zero() { return none }
   var rows: List<List<Nat>> = [[found.whole, found.ground_truffles]]
   for at in 0..parts.size { rows.push(found.weights[at].numbers()) }
@@ -78,4 +79,16 @@ test "a product with any count changed can't be divided by its part" {
   expect divide(product, part) == narrow([3, 4, 7])
   product.words[place] += 1
   expect divide(product, part) is none
+}
+
+test "weighing in slices gives the same weights for the same work" (
+  rows: [[u64; 4]; 7],
+  slice: u8,
+) {
+  parts = List.filled_by(7, at => narrow([1] + rows[at][..at % 4 + 1]))
+  ground = Ground.of(50, 20, parts.sum(part => part.size() - 1)) else panic("the total fits")
+  var whole = Weigher.new(parts, ground), budget = Budget.unlimited()
+  var sliced = copy whole, found: Weighed? = none
+  work = samples.in_slices(Int(slice) + 1, (edit each) => { found = sliced.run(edit each) })
+  expect found == whole.run(edit budget) and work == Budget.unlimited().work - budget.work
 }

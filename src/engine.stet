@@ -6,7 +6,7 @@ import big { Nat }
 import ./board { Board, Cell, Square }
 import ./budget { Budget }
 import ./chances { Chances }
-import ./combine { Ground }
+import ./combine { Ground, Weighed, Weigher }
 import ./contradiction { Contradiction }
 import ./counted { Counted, Counter }
 import ./counts { Counts }
@@ -31,6 +31,7 @@ pub type Engine {
   most: Int = 0,
   cells: Int = 0,
   weighed: Demand? = none,  // This is what the chances were last weighed for, if they still hold.
+  weighing: Weighing = :starting,  // This is how far that has got.
   counter: Counter = Counter.new(),
   estimator: Estimator = Estimator.new(),
   gathered: Part = Part {},
@@ -83,9 +84,14 @@ pub fn Engine.refresh(edit self, edit budget: Budget) {
     @free_dropped()
     if not @holds_every_open_cell() { panic("each cell is in just one group") }
     demand = @demand()
-    if @weighed == demand { return }
-    @weighed = demand
+    if @weighed != demand {
+      if @weighing is :exact(_) { @counter.forget_shares() }
+      (@weighed, @weighing) = (demand, :starting)
+    }
+
+    if @weighing is :done { return }
     @weigh(demand, edit budget)
+    @weighing = :done
   }
 }
 

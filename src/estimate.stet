@@ -39,7 +39,13 @@ pub type Estimator {
   posterior: Posterior = Posterior.new(),
   convolver: Convolver = Convolver.new(),
   expected: i128 = 0,  // This adds up the parts' mean spare truffles, in units of 2^-62.
+  tilts_left: Int = 0,
+  sharing: Sharing? = none,
+  next_leaf: Int = 0,  // The way down has passed every leaf before this one.
 }
+
+// What the root gives the way down. The parts' means should add up to `expected`.
+data Sharing { whole: Divisor, expected: i128 }
 
 pub fn Estimator.new() -> Estimator { Estimator {} }
 
@@ -48,6 +54,21 @@ pub fn Estimator.touch(edit self, place: Int) {
   if place >= @nodes.size / 2 { return @nodes.clear() }
   var node = @nodes.size / 2 + place
   while node > 0 and not replace(edit @nodes[node].is_stale, true) { node /= 2 }
+}
+
+// Begins an estimate, and drops any that was cut short.
+pub fn Estimator.start(edit self, parts: [Counted], demand: Demand) {
+  (@tilts_left, @sharing) = (0, none)
+  if demand.most == 0 or not (0 < demand.spare < demand.ground + demand.most) { return }
+  node_count = 2 << u64(parts.size - 1).bit_width()
+  if @nodes.size != node_count { @nodes = List.filled(node_count, Node {}) }
+  if @tilt is none { @set_tilt(first_tilt(parts, demand)) }
+  @tilts_left = max_tilts
+}
+
+fn Estimator.set_tilt(edit self, tilt: Tilt) {
+  if replace(edit @tilt, tilt) == tilt { return }
+  for edit node in @nodes { node.is_stale = true }
 }
 
 // Sets the chances of the ground and of each part whose total varies, all of which must have
@@ -60,28 +81,22 @@ pub fn Estimator.estimate(
   edit found: Chances,
   edit budget: Budget,
 ) -> Bool {
-  if demand.most == 0 or not (0 < demand.spare < demand.ground + demand.most) { return false }
-  node_count = 2 << u64(parts.size - 1).bit_width()
-  if @nodes.size != node_count { @nodes = List.filled(node_count, Node {}) }
-  var tilt = @tilt else first_tilt(parts, demand)
-  for _ in 0..max_tilts {
-    if @tilt != tilt {
-      for edit node in @nodes { node.is_stale = true }
-    }
-
-    @tilt = tilt
+  while @sharing is none {
+    if @tilts_left == 0 { return false }
+    tilt = @tilt else panic("an estimate begins with a tilt")
     @multiply_up(1, @height(), parts, tilt, edit budget)
     @weights.clear()
     @weights.grow_to(@nodes[1].values.size, 0)
     tilt.ground(demand.ground, demand.spare, demand.most, @nodes[1].first, edit @weights)
     if fixed.dot(@nodes[1].values, @weights) >= unlikely {
-      return @share_out(parts, demand, edit found, edit budget)
+      @sharing = @share_root(demand, edit found) else return false
+    } else {
+      @tilts_left -= 1
+      if @tilts_left > 0 { @set_tilt(better_tilt(tilt, @nodes[1], demand)) }
     }
-
-    tilt = better_tilt(tilt, @nodes[1], demand)
   }
 
-  false
+  @share_out(parts, demand, edit found, edit budget)
 }
 
 // In an honest game, the truffles are about as dense in the parts as anywhere else.

@@ -1,7 +1,7 @@
 import big { Nat }
 import random
 import ./board { Cell }
-import ./combine { Ground }
+import ./combine { Ground, Weigher }
 import ./counted { Counter }
 import ./counts { Counts }
 import ./rounding { round }
@@ -25,7 +25,8 @@ fn exact_chances(parts: [Counted], demand: Demand) -> List<F64> {
   var budget = Budget.unlimited(), counter = Counter.new()
   varying = parts.filter(part => part.leeway() > 0)
   ground = Ground.of(demand.ground, demand.spare, demand.most) else panic("the total fits")
-  weighed = combine.weigh(varying.map(part => part.layouts), ground, edit budget)
+  var weigher = Weigher.new(varying.map(part => part.layouts), ground)
+  weighed = weigher.run(edit budget)
   cells = Nat.from_u64(u64(demand.ground))
   var found = List<F64>()
   if demand.ground > 0 {
@@ -40,17 +41,27 @@ fn exact_chances(parts: [Counted], demand: Demand) -> List<F64> {
   found
 }
 
-fn Estimator.chances(edit self, parts: [Counted], demand: Demand) -> List<F64>? {
+fn Estimator.chances(
+  edit self,
+  parts: [Counted],
+  demand: Demand,
+  slice: Size = 1 << 56,
+) -> List<F64>? {
   varying = parts.filter(part => part.leeway() > 0)
   var groups = varying.flat_map(part => part.groups)
   if demand.ground > 0 { groups.insert(0, chances.ground) }
-  var budget = Budget.unlimited(), row = samples.covered(groups.size, 1, 0, 0)
+  var is_sure = false, row = samples.covered(groups.size, 1, 0, 0)
   for x, group in groups {
     row.add_group(group)
     row.move(x, group)
   }
 
-  if not @estimate(parts, demand, edit row, edit budget) { return none }
+  @start(parts, demand)
+  _ = samples.in_slices(slice, (edit budget) => {
+    is_sure = @estimate(parts, demand, edit row, edit budget)
+  })
+
+  if not is_sure { return none }
   List.filled_by(groups.size, x => row.chance(Cell { x, y: 0 }))
 }
 
@@ -69,12 +80,13 @@ test "an estimate that's accepted is exact, for any total" (seed: Int) {
 test "many parts are accepted, even if the first tilt is far off or they change" {
   var rng = random.new(1), estimator = Estimator.new()
   var parts = some_parts(70, edit rng)
+  slice = each(1, 500, 1 << 56)
   for (ground, spare) in [(500, 150), (500, 420), (0, 40), (100_000, 60)] {
     place = rng.below(parts.size)
     parts[place] = Counted {}
     estimator.touch(place)
     demand = demand_of(parts, ground, spare)
-    expect estimator.chances(parts, demand) == exact_chances(parts, demand)
+    expect estimator.chances(parts, demand, slice) == exact_chances(parts, demand)
     expect estimator.nodes[1].values.size <= demand.most
   }
 }
@@ -123,7 +135,8 @@ test "no total's share is above its exact value" (seed: Int) {
   demand.spare = rng.between(0, demand.ground + demand.most)
   _ = estimator.chances(parts, demand) else return
   ground = Ground.of(demand.ground, demand.spare, demand.most) else panic("the total fits")
-  weighed = combine.weigh(parts.map(part => part.layouts), ground, edit budget)
+  var weigher = Weigher.new(parts.map(part => part.layouts), ground)
+  weighed = weigher.run(edit budget)
   weights = weighed.weights[parts.size - 1].numbers()
   for k, layouts in parts[parts.size - 1].layouts.numbers() {
     share = big.Integer.from_i128(estimator.posterior.shares[k])

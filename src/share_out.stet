@@ -2,17 +2,11 @@
 part of estimate
 
 // The stack holds the ground's weight for each of the root's values.
-fn Estimator.share_out(
-  edit self,
-  parts: [Counted],
-  demand: Demand,
-  edit found: Chances,
-  edit budget: Budget,
-) -> Bool {
+fn Estimator.share_root(edit self, demand: Demand, edit found: Chances) -> Sharing? {
   (first, values) = (@nodes[1].first, @nodes[1].values[..])
   whole = Divisor.of_fixed(posterior.ceiling(values, @weights, demand.most))
   @posterior.find(values, @weights, whole)
-  if @posterior.missing >= 1 << 64 { return false }
+  if @posterior.missing >= 1 << 64 { return none }
   expected = @posterior.mean(first)
   if demand.ground > 0 {
     cells = Divisor.of([u64(demand.ground)])
@@ -21,10 +15,21 @@ fn Estimator.share_out(
       @spare.push(if share == 0 { 0 } else { cells.fraction([u64(demand.spare - first - at)]) })
     }
 
-    found.set_chance(chances.ground, @posterior.chance(@spare) else return false)
+    found.set_chance(chances.ground, try @posterior.chance(@spare))
   }
 
-  @expected = 0
+  (@expected, @next_leaf) = (0, 0)
+  Sharing { whole, expected }
+}
+
+fn Estimator.share_out(
+  edit self,
+  parts: [Counted],
+  demand: Demand,
+  edit found: Chances,
+  edit budget: Budget,
+) -> Bool {
+  Sharing { whole, expected } = @sharing else panic("the root comes first")
   if not @hand_down(1, @height(), 0, parts, whole, edit found, edit budget) { return false }
 
   // Each table adds up exactly, so this finishes the check. It allows for the bits that `mean`
@@ -37,7 +42,8 @@ fn Estimator.share_out(
 }
 
 // The node's weights are on the stack, from `top`. A child's weight for k truffles adds up those
-// over all its sibling's layouts.
+// over all its sibling's layouts. If it was cut short, those of the child that it had reached are
+// still on the stack too.
 fn Estimator.hand_down(
   edit self,
   at: Int,
@@ -58,29 +64,34 @@ fn Estimator.hand_down(
     return set_chances(part, @posterior, edit found)
   }
 
-  end = @weights.size
+  end = top + @nodes[at].values.size
   for child in 2 * at..2 * at + 2 {
     (size, others) = (@nodes[child].values.size, @nodes[child ^ 1].values[..])
-    if size == 0 { continue }
+    leaves_end = (child + 1) << (height - 1)
+    if size == 0 or leaves_end <= @next_leaf { continue }
     if others.is_empty() {
       // allow(deep-input): the tree's height is the logarithm of the number of parts.
       return @hand_down(child, height - 1, top, parts, whole, edit found, edit budget)
     }
 
-    budget.spend(size * others.size)
+    if @weights.size == end {
+      budget.spend(size * others.size)
 
-    // This lines the child up with its parent, whose ends may have been dropped.
-    shift = @nodes[child].first + @nodes[child ^ 1].first - @nodes[at].first
-    @weights.grow_by(size, 0)
-    @weights.edit_split(
-      end,
-      (edit above, edit below) => @convolver.slide(others, above[top..], shift, edit below),
-    )
+      // This lines the child up with its parent, whose ends may have been dropped.
+      shift = @nodes[child].first + @nodes[child ^ 1].first - @nodes[at].first
+      @weights.grow_by(size, 0)
+      @weights.edit_split(
+        end,
+        (edit above, edit below) => @convolver.slide(others, above[top..], shift, edit below),
+      )
+    }
+
     if not @hand_down(child, height - 1, end, parts, whole, edit found, edit budget) {
       return false
     }
 
     @weights.truncate(end)
+    @next_leaf = leaves_end
   }
 
   true

@@ -1,17 +1,39 @@
 // Finds the chances that depend on the total, in the cheapest way that's sure to be right.
 part of engine
 
+type Weighing = starting | tabulating | estimating | exact(Box<ExactWeighing>) | done
+
+// `places` are those of the parts whose totals vary, and the first `shared` of them have their
+// shares.
+data ExactWeighing {
+  places: List<Int>,
+  weigher: Weigher,
+  weighed: Weighed? = none,
+  shares: List<Counts>,
+  shared: Int = 0,
+}
+
 fn Engine.weigh(edit self, demand: Demand, edit budget: Budget) {
-  @exact = none
-  if not (0 <= demand.spare <= demand.ground + demand.most) { fail @wrong_total(demand) }
-  if demand.most == 0 {
-    if demand.ground > 0 { @set_ground(F64(demand.spare) / F64(demand.ground)) }
-    return
+  if @weighing is :starting {
+    @exact = none
+    if not (0 <= demand.spare <= demand.ground + demand.most) { fail @wrong_total(demand) }
+    if demand.most == 0 {
+      if demand.ground > 0 { @set_ground(F64(demand.spare) / F64(demand.ground)) }
+      return
+    }
+
+    @weighing = if @are_tables_cheaper(demand) { :tabulating } else { @start_exact(demand) }
   }
 
-  if @are_tables_cheaper(demand) {
+  if @weighing is :tabulating {
     for edit part in @parts { @counter.tabulate(edit part, edit budget) }
+    @estimator.start(@parts, demand)
+    @weighing = :estimating
+  }
+
+  if @weighing is :estimating {
     if @estimator.estimate(@parts, demand, edit @grid.chances, edit budget) { return }
+    @weighing = @start_exact(demand)
   }
 
   @weigh_exactly(demand, edit budget)
@@ -48,18 +70,29 @@ fn Engine.are_tables_cheaper(self, demand: Demand) -> Bool {
   tables <= (passes + pairs * limbs / 4.0) * weight_limbs
 }
 
-fn Engine.weigh_exactly(edit self, demand: Demand, edit budget: Budget) {
+fn Engine.start_exact(edit self, demand: Demand) -> Weighing {
   ground = Ground.of(demand.ground, demand.spare, demand.most) else fail @wrong_total(demand)
   places = List.filled_by(@parts.size, at => at).filter(at => @parts[at].leeway() > 0)
-  weighed = combine.weigh(places.map(place => @parts[place].layouts), ground, edit budget)
-  if weighed.whole.is_zero() { fail @wrong_total(demand) }
+  weigher = Weigher.new(places.map(place => @parts[place].layouts), ground)
+  shares = List.filled(@parts.size, Counts.zeros(0, 1))
+  :exact(Box.of(ExactWeighing { places, weigher, shares }))
+}
 
-  whole = weighed.whole.limbs
-  var shares = List.filled(@parts.size, Counts.zeros(0, 1))
-  for at, place in places {
-    shares[place] = @counter.shares(@parts[place], weighed.weights[at], whole.size, edit budget)
+fn Engine.weigh_exactly(edit self, demand: Demand, edit budget: Budget) {
+  :exact(exact) = edit @weighing else panic("the exact weighing has been started")
+  if exact.weighed is none { exact.weighed = exact.weigher.run(edit budget) }
+  if exact.weighed is some(weighed) and not weighed.whole.is_zero() {
+    for at in exact.shared..exact.places.size {
+      (place, limbs) = (exact.places[at], weighed.whole.limbs.size)
+      exact.shares[place] = @counter.shares(@parts[place], weighed.weights[at], limbs, edit budget)
+      exact.shared += 1
+    }
   }
 
+  (places, shares) = (exact.places.take(), exact.shares.take())
+  weighed = exact.weighed.take() else panic("it has just been set")
+  if weighed.whole.is_zero() { fail @wrong_total(demand) }
+  whole = weighed.whole.limbs
   fewest = places.sum(place => @parts[place].fewest)
   if not adds_up(@parts, shares, weighed, fewest + demand.spare) {
     panic("the counts add up to the layouts times the truffles")
@@ -73,7 +106,7 @@ fn Engine.weigh_exactly(edit self, demand: Demand, edit budget: Budget) {
   @exact = Exact { whole: weighed.whole, shares }
 }
 
-fn adds_up(all: [Counted], shares: [Counts], weighed: combine.Weighed, truffles: Int) -> Bool {
+fn adds_up(all: [Counted], shares: [Counts], weighed: Weighed, truffles: Int) -> Bool {
   var sum = weighed.ground_truffles.low_limbs(weighed.whole.limbs.size + 2)
   for place, row in shares {
     for at in 0..row.size() {
