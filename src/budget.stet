@@ -28,6 +28,20 @@ pub inline fn Budget.spend(edit self, work: Size, extra: Size = 0) {
   @slice -= work + extra
 }
 
+// Runs a stage until it ends or has used up a smaller slice, and returns how much it used.
+pub inline fn Budget.lend<E>(
+  edit self,
+  most: Size,
+  stage: fn(edit Budget) fails E | OverBudget,
+) -> Int fails E | OverBudget {
+  @spend(0)
+  granted = min(most, @slice)
+  var lent = Budget { work: @work, slice: granted }
+  stage(edit lent) catch OverBudget(_) {}
+  (@work, @slice) = (lent.work, @slice - (granted - lent.slice))
+  granted - lent.slice
+}
+
 // Gives up at once on a stage that the limit has no room for.
 pub inline fn Budget.check_room(self, work: Size) {
   if work > @work { fail OverBudget {} }

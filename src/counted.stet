@@ -73,6 +73,16 @@ type Stage = idle | planning(Box<Planner>) | sweeping | reading | counting | tab
 
 pub fn Counter.new() -> Counter { Counter {} }
 
+// A stage that fails takes the counter with it into `own`, and uses that one from then on.
+pub inline fn Counter.lend<E>(edit self, edit own: Box<Counter>?, stage: fn(edit Counter) fails E)
+    fails E {
+  if edit own is some(counter) { return stage(edit counter.value) }
+  stage(edit self) catch failure {
+    own = Box.of(replace(edit self, Counter.new()))
+    fail failure
+  }
+}
+
 // Overwrites `counted` once it's done, and reuses its lists.
 pub fn Counter.count(
   edit self,
@@ -212,12 +222,6 @@ pub fn Counter.shares(
   }
 
   Counts { limbs, words: @shared.take() }
-}
-
-// Drops shares that were cut short, so that the next can have other weights.
-pub fn Counter.forget_shares(edit self) {
-  @scratch.forget()
-  (@shared, @done) = ([], 0)
 }
 
 // Says whether each column's shares add up to its layouts times its truffles.

@@ -70,7 +70,7 @@ test "counting in slices gives the same table and shares for the same work" {
   expect counted_by(each(1, 100, 10_000), seed) == counted_by(Budget.unlimited().work, seed)
 }
 
-test "shares that are cut short can be forgotten, and a table that's cut short outlasts them" {
+test "shares or a table that are cut short leave the counter free for other shares" {
   var counter = Counter.new(), counted = Counted {}, budget = Budget.unlimited()
   counter.count(tangle(1), false, edit counted, edit budget)
   ones = Counts { limbs: 1, words: List.filled(counted.layouts.size(), 1) }
@@ -80,8 +80,11 @@ test "shares that are cut short can be forgotten, and a table that's cut short o
   expect counter.tabulate(edit counted, edit short) fails OverBudget {}
   for _ in 0..2 {
     short = Budget.sliced(300)
-    expect counter.shares(counted, twos, 2, edit short) fails OverBudget {}
-    counter.forget_shares()
+    var own: Box<Counter>? = none
+    expect counter.lend(edit own, (edit lent) => {
+      _ = lent.shares(counted, twos, 2, edit short)
+    }) fails OverBudget {}
+
     expect counter.shares(counted, ones, 2, edit budget) == expected
     counter.tabulate(edit counted, edit budget)
   }

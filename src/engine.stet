@@ -1,6 +1,6 @@
 // Keeps a board's chances up to date: it settles, gathers, sweeps and counts what has changed, and
 // then weighs the parts against each other.
-part weighing
+part jobs, weighing
 
 import big { Nat }
 import ./board { Board, Cell, Square }
@@ -13,14 +13,15 @@ import ./counts { Counts }
 import ./estimate { Demand, Estimator }
 import ./fixed { Divisor }
 import ./grid { Grid }
-import ./parts { Part }
+import ./parts { Impossible, Part }
 import ./plan
 import ./rounding { round, round_limbs }
 import ./simplify { Simplifier }
 import ./wide
 
-// A place in `parts` that isn't in use has a part with no groups and one layout. After any failure,
-// an engine is only fit to be dropped.
+// A place in `parts` that isn't in use has a part with no groups and one layout. A refresh that
+// runs out of budget can be carried on. After any other failure, an engine is only fit to be
+// dropped.
 pub type Engine {
   pub readonly truffles: Size,
   pub readonly grid: Grid,
@@ -35,6 +36,12 @@ pub type Engine {
   counter: Counter = Counter.new(),
   estimator: Estimator = Estimator.new(),
   gathered: Part = Part {},
+  spare_part: Part? = none,
+  jobs: List<Job> = [],       // With no slices, these would be done from last to first.
+  lead: Int = 0,              // This is how far the main turns are ahead of their share.
+  must_gather: Bool = false,  // A dig may have loosened cells that are linked to a job.
+  pub readonly has_digs: Bool = false,
+  pub readonly clash: Cell? = none,  // This is a clue of a part that has no layouts.
 }
 
 // If the last weighing was exact, the part in each place has shares[place] out of `whole`.
@@ -54,6 +61,7 @@ pub fn Engine.of(board: Board) -> Engine {
 pub fn Engine.dig(edit self, cell: Cell, square: Square) {
   claim if succeeds { @grid.chances.is_after_dig(old @grid.chances, cell, square) }
 
+  (@has_digs, @must_gather) = (true, not @jobs.is_empty())
   @grid.dig(cell, square)
 }
 
@@ -76,19 +84,10 @@ pub fn Engine.refresh(edit self, edit budget: Budget) {
 
   // Weighing may find cells that only the total decides. Those are settled, for one more round.
   loop {
-    while @grid.gather(edit @gathered, edit budget) {
-      @free_dropped()
-      @count_gathered(edit budget)
-    }
-
-    @free_dropped()
+    @count_parts(edit budget)
     if not @holds_every_open_cell() { panic("each cell is in just one group") }
     demand = @demand()
-    if @weighed != demand {
-      if @weighing is :exact(_) { @counter.forget_shares() }
-      (@weighed, @weighing) = (demand, :starting)
-    }
-
+    if @weighed != demand { (@weighed, @weighing) = (demand, :starting) }
     if @weighing is :done { return }
     @weigh(demand, edit budget)
     @weighing = :done
@@ -102,6 +101,11 @@ fn Engine.holds_every_open_cell(self) -> Bool {
 
 fn Engine.free_dropped(edit self) {
   while @grid.next_dropped() is some(place) {
+    if place >= first_job {
+      @jobs.retain(job => job.owner != place)
+      continue
+    }
+
     @note_change(place, -1)
     @parts[place].clear()
     @free.push(place)
@@ -119,33 +123,8 @@ fn Engine.note_change(edit self, place: u32, sign: Int) {
   }
 }
 
-fn Engine.count_gathered(edit self, edit budget: Budget) {
-  part = replace(edit @gathered, Part {})
-  if plan.suits_chain(part) {
-    @count(part, true, edit budget)
-  } else {
-    var simplifier = Simplifier.new(part)
-    simplified = simplifier.run(edit budget)
-    for patch in simplified.empty { @grid.settle_group(part.groups[patch], false) }
-    for patch in simplified.full { @grid.settle_group(part.groups[patch], true) }
-    for piece in simplified.parts { @count(piece, plan.suits_chain(piece), edit budget) }
-  }
-
-  @gathered = part
-}
-
-fn Engine.has_sizes_of(self, part: Part) -> Bool {
-  every patch, group in part.groups { @grid.chances.sizes[group] == part.sizes[patch] }
-}
-
-fn Engine.count(edit self, part: Part, is_chain: Bool, edit budget: Budget) {
-  if not @has_sizes_of(part) { panic("each cell is in just one group") }
-  place = @free.pop() else u32(@parts.size)
-  if place == @parts.size { @parts.push(Counted {}) }
-  edit counted = @parts[place]
-  @counter.count(part, is_chain, edit counted, edit budget)
-  for (group, is_full) in @counter.sure { @grid.settle_group(group, is_full) }
-  if counted.groups.is_empty() { return @free.push(place) }
+fn Engine.keep(edit self, place: u32) {
+  counted = @parts[place]
 
   // A part with the same number of truffles in all its layouts doesn't depend on the total.
   @grid.keep(counted.groups, place)

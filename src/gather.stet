@@ -51,9 +51,10 @@ fn Grid.forget_numbers(edit self, first: Int) {
 }
 
 // Returns the cell of a clue in the last part that was gathered.
-pub fn Grid.gathered_nose(self) -> Cell? {
-  @chances.frame.cell_at(@clues[try @gathered.first()].cell)
-}
+pub fn Grid.gathered_nose(self) -> Cell { @chances.frame.cell_at(@clues[@gathered[0]].cell) }
+
+// Says whether there's any more to gather.
+pub fn Grid.has_loose_cells(self) -> Bool { @chances.sizes[loose] > 0 or @is_half_gathered }
 
 fn Grid.next_loose_clue(edit self) -> u32? {
   while @chances.group_of[try @seeds.last()] != loose { @seeds.pop() }

@@ -327,9 +327,3 @@ inline fn Scratch.spare_list(edit self) -> List<u64> {
 inline fn Scratch.give_back(edit self, take used: List<u64>) {
   if 0 < used.size <= large_list { @spare.push(used) }
 }
-
-// Drops a pass down that was cut short.
-pub fn Scratch.forget(edit self) {
-  @waiting.clear()
-  @descent = Descent {}
-}

@@ -17,9 +17,7 @@ pub fn start(board: Board, edit budget: Budget) -> Engine {
   claim if succeeds { result.is_for(board) }
 
   var engine = Engine.of(board) catch Impossible(_) { fail blame(board, none, edit budget) }
-  engine.refresh(edit budget) catch Impossible(_) {
-    fail blame(board, engine.grid.gathered_nose(), edit budget)
-  }
+  engine.refresh(edit budget) catch Impossible(_) { fail blame(board, engine.clash, edit budget) }
 
   engine
 }

@@ -51,7 +51,7 @@ test "the part that the engine stops at is one whose clues clash" (seed: Int) {
     engine.refresh(edit budget) catch failure {
       if failure is not Impossible(_) { continue }
       clues = Clues.of(board)
-      region = regions.around(clues, try engine.grid.gathered_nose())
+      region = regions.around(clues, try engine.clash)
       expect clues.blame(region.board_clues) is :clues(named)
         and plain.totals_that_fit(board, named).is_empty()
     }

@@ -11,6 +11,7 @@ data ExactWeighing {
   weighed: Weighed? = none,
   shares: List<Counts>,
   shared: Int = 0,
+  counter: Box<Counter>? = none,
 }
 
 fn Engine.weigh(edit self, demand: Demand, edit budget: Budget) {
@@ -82,11 +83,13 @@ fn Engine.weigh_exactly(edit self, demand: Demand, edit budget: Budget) {
   :exact(exact) = edit @weighing else panic("the exact weighing has been started")
   if exact.weighed is none { exact.weighed = exact.weigher.run(edit budget) }
   if exact.weighed is some(weighed) and not weighed.whole.is_zero() {
-    for at in exact.shared..exact.places.size {
-      (place, limbs) = (exact.places[at], weighed.whole.limbs.size)
-      exact.shares[place] = @counter.shares(@parts[place], weighed.weights[at], limbs, edit budget)
-      exact.shared += 1
-    }
+    @counter.lend(edit exact.counter, (edit counter) => {
+      for at in exact.shared..exact.places.size {
+        (place, limbs) = (exact.places[at], weighed.whole.limbs.size)
+        exact.shares[place] = counter.shares(@parts[place], weighed.weights[at], limbs, edit budget)
+        exact.shared += 1
+      }
+    })
   }
 
   (places, shares) = (exact.places.take(), exact.shares.take())
