@@ -49,7 +49,7 @@ pub inline fn Budget.check_room(self, work: Size) {
 
 // A link says that a clue smells a cell or a patch, and is kept in about three lists. With a wide
 // scent, a board has far more links than cells.
-pub fn Budget.spend_on_links(edit self, links: Size) { @spend(24 * links) }
+pub const link_work = 24
 
 // Pays for as many of a pass's items as the slice has room for, and returns their range. The price
 // is for all `count` of them. After the last, it returns none and sets `done` back to 0.

@@ -80,7 +80,7 @@ inline fn Grid.place(edit self, index: Int, nose: Int, edit part: Part, edit bud
     return
   }
 
-  budget.spend_on_links(count)
+  budget.spend(link_work * count)
   group = @free_groups.pop() else u32(@groups.size)
   @groups.grow_to(group + 1, @groups[0])
   @chances.add_group(group)

@@ -1,7 +1,8 @@
-// Solves a board from the start.
-import ./blame/blame { blame }
-import ./board { Board }
-import ./budget { Budget }
+// Takes a board to its answer or its report.
+import ./blame/blame { Blame }
+import ./board { Board, Cell, Square }
+import ./budget { Budget, OverBudget }
+import ./contradiction { Contradiction }
 import ./engine { Engine }
 import ./odds { Odds }
 import ./parts { Impossible }
@@ -9,15 +10,61 @@ import ./parts { Impossible }
 pub fn odds_of(board: Board, edit budget: Budget) -> Odds {
   claim if succeeds { result.is_for(board) }
 
-  Odds.of(start(board, edit budget), edit budget)
+  var solver = Solver.new()
+  solver.run(board, edit budget)
+  Odds.of(take solver.engine else panic("a run that succeeds leaves an engine"), edit budget)
 }
 
-// Returns an engine that's up to date, or fails with a report.
-pub fn start(board: Board, edit budget: Budget) -> Engine {
-  claim if succeeds { result.is_for(board) }
+// Once the board is known to be impossible, it has a `blame` in place of its engine.
+pub type Solver { pub readonly engine: Engine? = none, blame: Blame? = none }
 
-  var engine = Engine.of(board) catch Impossible(_) { fail blame(board, none, edit budget) }
-  engine.refresh(edit budget) catch Impossible(_) { fail blame(board, engine.clash, edit budget) }
+pub spec fn Solver.is_for(self, board: Board) -> Bool {
+  if @engine is some(engine) { engine.is_for(board) } else { true }
+}
 
-  engine
+pub fn Solver.new() -> Solver {
+  claim result.engine is none
+
+  Solver {}
+}
+
+// Records the dig of a cell that was covered.
+pub fn Solver.dig(edit self, cell: Cell, square: Square) {
+  @blame = none
+  edit engine = @engine else return
+  engine.dig(cell, square) catch Impossible(_) { @engine = none }
+}
+
+// Leaves an engine that's up to date, or fails with a report. If it runs out of budget, the next
+// run carries on.
+pub fn Solver.run(edit self, board: Board, edit budget: Budget) fails Contradiction | OverBudget {
+  claim if (old self).is_for(board) { @is_for(board) }
+  claim if succeeds { @engine is not none }
+
+  loop {
+    if edit @blame is some(blame) { fail blame.run(board, edit budget) }
+    if @engine is none {
+      @engine = Engine.of(board) catch Impossible(_) {
+        @blame = Blame.new(board, none)
+        continue
+      }
+    }
+
+    edit engine = @engine else panic("it has just been set")
+    engine.refresh(edit budget) catch failure {
+      // A report has to come from a fresh start, since an engine that has followed digs may have
+      // settled cells by the total too.
+      @blame = match failure {
+        OverBudget(over) => fail over
+        _ if engine.has_digs => none
+        Impossible(_) => Blame.new(board, engine.clash)
+        Contradiction(report) => Blame.of(report)
+      }
+
+      @engine = none
+      continue
+    }
+
+    return
+  }
 }

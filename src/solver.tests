@@ -3,7 +3,6 @@ import ../tests/games { Game }
 import ../tests/plain { cells_of }
 import ./blame/clues { Clues }
 import ./blame/regions
-import ./contradiction { Contradiction }
 import ./scent { Scent }
 
 fn is_found_to_clash(board: Board, work: Size) -> Bool {
@@ -36,7 +35,7 @@ test "a clash that's found within some limit is reported within a little more" (
 
   if not is_found_to_clash(game.board, 2_000_000) { return }
   var budget = Budget { work: 7_000_000 }
-  expect start(game.board, edit budget) fails Contradiction(:clues(_))
+  expect odds_of(game.board, edit budget) fails Contradiction(:clues(_))
 }
 
 // A report names all of that part's clues if they're too tangled to narrow down.

@@ -3,13 +3,11 @@ import ./board { Board, Cell, OffBoard, Square }
 import ./budget { Budget, OverBudget }
 import ./chances { Chances }
 import ./contradiction { Contradiction }
-import ./engine { Engine }
-import ./parts { Impossible }
-import ./solver
+import ./solver { Solver }
 
-// The engine has seen every dig. It's dropped if one is changed or undone, or if anything fails.
-pub type Tracker { pub readonly board: Board, engine: Engine? = none }
-  claim if @engine is some(engine) { engine.is_for(@board) }
+// The solver has seen every dig. It starts again if one is changed or undone, or if anything fails.
+pub type Tracker { pub readonly board: Board, solver: Solver = Solver.new() }
+  claim @solver.is_for(@board)
 
 pub fn Tracker.new(take board: Board) -> Tracker {
   claim result.board == old board
@@ -29,13 +27,7 @@ pub fn Tracker.set(edit self, cell: Cell, square: Square) fails OffBoard {
   before = @board.get(cell)
   @board.set(cell, square)
   if square == before { return }
-  if before is not :covered or not follows(edit @engine, cell, square) { @engine = none }
-}
-
-fn follows(edit kept: Engine?, cell: Cell, square: Square) -> Bool {
-  edit engine = kept else return false
-  engine.dig(cell, square) catch Impossible(_) { return false }
-  true
+  if before is :covered { @solver.dig(cell, square) } else { @solver = Solver.new() }
 }
 
 // Returns the same chances that `solve` would for the board, or fails with the same report.
@@ -52,35 +44,15 @@ pub fn Tracker.refresh_within(edit self, max_work: Size) -> Chances? fails Contr
   claim @board == old @board
   claim if succeeds and result is some(answer) { answer.is_for(@board) }
 
-  @update(max_work)
-  engine = try @engine
-  engine.grid.chances
-}
-
-// It leaves no engine if it gives up or fails.
-fn Tracker.update(edit self, max_work: Size) fails Contradiction {
-  claim if fails { @engine is none }
-
   var budget = Budget { work: max_work }
-  {
-    if not @catches_up(edit budget) {
-      @engine = none
-      @engine = solver.start(@board, edit budget)
-    }
-  } catch OverBudget(_) {
-    @engine = none
-  }
-}
-
-// A report has to come from a fresh start, since this engine has settled cells by the total too.
-fn Tracker.catches_up(edit self, edit budget: Budget) -> Bool fails OverBudget {
-  edit engine = @engine else return false
-  engine.refresh(edit budget) catch failure {
+  @solver.run(@board, edit budget) catch failure {
+    @solver = Solver.new()
     match failure {
-      OverBudget(over) => fail over
-      else => return false
+      OverBudget(_) => return none
+      Contradiction(report) => fail report
     }
   }
 
-  true
+  engine = try @solver.engine
+  engine.grid.chances
 }

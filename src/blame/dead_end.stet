@@ -8,54 +8,93 @@ import ./states { States }
 // This sweep neither simplifies nor looks ahead, so it can cost far more than the engine's did.
 const work_per_patch = 10_000
 
-// Narrows down the clues of a part that's known to clash, or returns them all if that would cost
-// too much. It returns none if it finds that they don't clash after all.
-pub fn find(part: Part, edit budget: Budget) -> List<Int>? {
-  allowance = work_per_patch * part.patch_count()
-  granted = min(allowance, budget.work)
-  var trial = Budget { work: granted }, walk = Walk.from_far_end(part)
-  unmet = find_in_order(part, walk.run(part, edit trial), edit trial) catch OverBudget(_) {
-    // This fails if the caller's limit cut the trial short, so no report depends on that limit.
-    budget.spend(allowance)
-    return List.filled_by(part.needs.size, clue => clue)
-  }
+pub type Search { allowance: Size, walk: Walk, trail: Trail? = none }
 
-  budget.spend(granted - trial.work)
-  unmet
+// The next try gives `truffles` to the patch of step `at`, from state number `from` of `before`.
+type Trail {
+  steps: List<Step>,
+  before: States,
+  after: States,
+  at: Int = 0,
+  from: Int = 0,
+  truffles: Int = 0,
 }
 
-fn find_in_order(part: Part, patches: [Int], edit budget: Budget) -> List<Int>? {
+pub fn Search.new(part: Part) -> Search {
+  Search { allowance: work_per_patch * part.patch_count(), walk: Walk.from_far_end(part) }
+}
+
+// Narrows down the clues of a part that's known to clash, or returns them all if that would cost
+// too much. It returns none if it finds that they don't clash after all.
+pub fn Search.run(edit self, part: Part, edit budget: Budget) -> List<Int>? {
+  granted = min(@allowance, budget.work)
+  var trial = Budget { ..budget, work: granted }, is_cut_short = false
+  unmet = @follow(part, edit trial) catch OverBudget(_) {
+    is_cut_short = true
+    none
+  }
+
+  used = granted - trial.work
+  (@allowance, budget.work, budget.slice) = (@allowance - used, budget.work - used, trial.slice)
+  if not is_cut_short { return unmet }
+
+  // This fails if the caller's limit or slice cut the trial short, so no report depends on those.
+  budget.spend(@allowance)
+  List.filled_by(part.needs.size, clue => clue)
+}
+
+fn Search.follow(edit self, part: Part, edit budget: Budget) -> List<Int>? {
+  loop {
+    if edit @trail is some(trail) { return trail.run(part, edit budget) }
+    @trail = Trail.new(part, @walk.run(part, edit budget))
+  }
+}
+
+fn Trail.new(part: Part, patches: [Int]) -> Trail {
   steps = frontier.steps(part, patches)
   words = steps[0].masks.size
-  var before = States.new(words), after = States.new(words)
+  var before = States.new(words)
   _ = before.add(List.filled(words, 0))
-  for at, step in steps {
-    advance(before, step, edit after, edit budget)
-    if after.size == 0 { return clues_of(part, patches[..at + 1]) }
-    swap(edit before, edit after)
-    after.clear()
+  Trail { steps, before, after: States.new(words) }
+}
+
+fn Trail.run(edit self, part: Part, edit budget: Budget) -> List<Int>? {
+  while @at < @steps.size {
+    @advance(edit budget)
+    if @after.size == 0 {
+      return clues_of(part, @steps[..@at + 1].map(step => step.patch))
+    }
+
+    swap(edit @before, edit @after)
+    @after.clear()
+    (@at, @from) = (@at + 1, 0)
   }
 
   none
 }
 
-fn advance(before: States, step: Step, edit after: States, edit budget: Budget) {
+fn Trail.advance(edit self, edit budget: Budget) {
+  step = @steps[@at]
+
   // This allows for the key and slots of a new state.
   move_bytes = 24 + 8 * step.masks.size
   var next = List<u64>.filled(step.masks.size, 0)
-  for from in 0..before.size {
-    key = before.key(from)
-    for truffles in 0..=step.most {
+  for from in @from..@before.size {
+    key = @before.key(from)
+    for truffles in replace(edit @truffles, 0)..=step.most {
       var is_allowed = true
       for word, masks in step.masks {
         next[word] = masks.advance(key[word], u64(truffles))
         is_allowed = is_allowed & masks.allows(next[word])
       }
 
-      if is_allowed {
-        budget.spend(move_bytes)
-        _ = after.add(next)
+      if not is_allowed { continue }
+      budget.spend(move_bytes) catch over {
+        (@from, @truffles) = (from, truffles)
+        fail over
       }
+
+      _ = @after.add(next)
     }
   }
 }

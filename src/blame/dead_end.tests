@@ -2,8 +2,14 @@ import ../rows { Rows }
 import ../samples { parts_in }
 
 fn in_order(part: Part) -> List<Int>? {
+  var trail = Trail.new(part, List.filled_by(part.patch_count(), patch => patch))
   var budget = Budget.unlimited()
-  find_in_order(part, List.filled_by(part.patch_count(), patch => patch), edit budget)
+  trail.run(part, edit budget)
+}
+
+fn find(part: Part, edit budget: Budget) -> List<Int>? {
+  var search = Search.new(part)
+  search.run(part, edit budget)
 }
 
 expect in_order(parts_in(". 1 3 .\n. . . .")[0]) is none
@@ -31,4 +37,12 @@ test "a part that's too tangled to narrow down is named whole, but not for want 
   var enough = Budget { work: allowance }, short = Budget { work: allowance - 1 }
   expect find(ring, edit enough) == [0, 1, 2, 3] and enough.work == 0
   expect find(ring, edit short) fails OverBudget {}
+}
+
+test "a search in slices names the same clues for the same work" {
+  var part = samples.tangle(each(0..3))
+  part.needs[each(0, 5)] += each(1, 4)
+  var search = Search.new(part), found: List<Int>? = none, budget = Budget.unlimited()
+  work = samples.in_slices(each(1, 1000), (edit slice) => { found = search.run(part, edit slice) })
+  expect found == find(part, edit budget) and work == Budget.unlimited().work - budget.work
 }
