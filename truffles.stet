@@ -22,6 +22,8 @@ pub type Radius = scent.Radius
 pub type Odds = odds.Odds
 pub type Fraction = odds.Fraction
 pub type Tracker = tracker.Tracker
+pub type Progress = tracker.Progress
+pub type Known = tracker.Known
 pub type Chances = chances.Chances
 pub type Contradiction = contradiction.Contradiction
 

@@ -5,9 +5,16 @@ import ./chances { Chances }
 import ./contradiction { Contradiction }
 import ./solver { Solver }
 
-// The solver has seen every dig. It starts again if one is changed or undone, or if anything fails.
-pub type Tracker { pub readonly board: Board, solver: Solver = Solver.new() }
+// The solver has seen every dig, and starts again if one is changed or undone. `spent` is the work
+// since its last answer, and is none until `advance` is called.
+pub type Tracker { pub readonly board: Board, solver: Solver = Solver.new(), spent: Int? = none }
   claim @solver.is_for(@board)
+
+pub type Progress = finished(Chances) | unfinished(Known)
+
+// The covered cells that have been settled so far, in reading order, if the clues are all true.
+// `work` is what the count has spent so far.
+pub data Known { safe_cells: List<Cell>, certain_finds: List<Cell>, work: Int }
 
 pub fn Tracker.new(take board: Board) -> Tracker {
   claim result.board == old board
@@ -27,7 +34,7 @@ pub fn Tracker.set(edit self, cell: Cell, square: Square) fails OffBoard {
   before = @board.get(cell)
   @board.set(cell, square)
   if square == before { return }
-  if before is :covered { @solver.dig(cell, square) } else { @solver = Solver.new() }
+  if before is :covered { @solver.dig(cell, square) } else { @abandon() }
 }
 
 // Returns the same chances that `solve` would for the board, or fails with the same report.
@@ -39,20 +46,62 @@ pub fn Tracker.refresh(edit self) -> Chances fails Contradiction {
 }
 
 // The same as `refresh`, but it gives up and returns none after `max_work` units of work, as
-// `solve_within` does. The refresh after that starts from nothing.
+// `solve_within` does. The refresh after that starts from nothing, unless `advance` has been
+// called.
 pub fn Tracker.refresh_within(edit self, max_work: Size) -> Chances? fails Contradiction {
   claim @board == old @board
   claim if succeeds and result is some(answer) { answer.is_for(@board) }
 
-  var budget = Budget { work: max_work }
-  @solver.run(@board, edit budget) catch failure {
-    @solver = Solver.new()
-    match failure {
-      OverBudget(_) => return none
-      Contradiction(report) => fail report
-    }
+  is_done = @run(Budget { work: max_work }) catch report {
+    if @spent is none { @abandon() }
+    fail report
   }
 
-  engine = try @solver.engine
+  if is_done { return @chances() }
+  if @spent is none { @abandon() }
+  none
+}
+
+// Carries the count on for about `allowance` units of work, and overruns that by one small step at
+// most. Any allowance above zero makes headway. The count ends with the same chances or report that
+// `refresh` would give.
+pub fn Tracker.advance(edit self, allowance: Size) -> Progress fails Contradiction {
+  claim @board == old @board
+  claim if succeeds and result is :finished(answer) { answer.is_for(@board) }
+
+  @spent = @spent else 0
+  if @run(Budget.sliced(allowance)) { return :finished(@chances()) }
+  var known = Known { safe_cells: [], certain_finds: [], work: @spent else panic("it's counting") }
+  if @solver.engine is some(engine) {
+    known.safe_cells = engine.grid.chances.safe_cells()
+    known.certain_finds = engine.grid.chances.certain_finds()
+  }
+
+  :unfinished(known)
+}
+
+// Frees all that has been counted, and keeps the board.
+pub fn Tracker.abandon(edit self) {
+  claim @board == old @board
+
+  (@solver, @spent) = (Solver.new(), none)
+}
+
+// Returns false if the budget runs out.
+fn Tracker.run(edit self, take budget: Budget) -> Bool fails Contradiction {
+  claim @board == old @board
+
+  (slice, before) = (budget.slice, @spent)
+  @spent = before.map(_ => 0)
+  @solver.run(@board, edit budget) catch OverBudget(_) {
+    @spent = before.map(work => work + (slice - budget.slice))
+    return false
+  }
+
+  true
+}
+
+inline fn Tracker.chances(self) -> Chances {
+  engine = @solver.engine else panic("a run that succeeds leaves an engine")
   engine.grid.chances
 }

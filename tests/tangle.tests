@@ -1,0 +1,140 @@
+// Counts one tangled board from frame to frame.
+import truffles { Board, Cell, Chances, Known, Scent, Tracker }
+import ./frames { Frames }
+
+const rows: List<Text> = [
+  ". . . . 4 . . . . . . . . 3 . . . 4 . . . . . . . . . . . .",
+  ". . . . . . 3 . . 4 . 5 . . . . 3 . . . . . 4 5 . . * . . 2",
+  ". . 3 . . . 4 . 5 . . . . . . . . . . . . 7 . . . . . . . 2",
+  ". 2 . . . . . . 5 . . . . . . . . . . . . . . . . 4 . . 3 .",
+  ". 1 . . 2 . . . . . * 8 8 7 7 . . . . . . . . . . . . . . .",
+  ". . 2 . . . . . . . 5 . . . 7 . . . . . . . . 5 6 4 . . . .",
+  ". . . . 4 . . . . . * . * . . . . . . . . . . . . . . . 2 .",
+  ". . . . . . * . 9 8 . . . . . 7 . . . . 4 . . 4 . . . 2 . .",
+  ". . . . . . 6 . . * . . 10 . . . . . . . . * . . 4 2 . . 1 1",
+  ". . . . . 6 . . . . . . . . . . 6 . * 5 . . 7 . . . . . . .",
+  ". . . 5 . * . 10 . 10 . . . * * . . . . . . . . . . . . . . .",
+  ". 2 * 4 . . . . * . 7 . 6 . 6 . 6 . . . . . . . . . . . . .",
+  ". . 1 . . . 4 5 . 4 4 . . * . . . . 3 . . . . . . . . 4 . 2",
+  "# # # # # # # # # # # # # # # # # # # # # # # # # # # # # #",
+  "# # # # # # # # # # # # # # # # # # # # # # # # # # # # # #",
+  "# 1 . . 1 . . # # # # 1 . # # # . . . . # # # # # # # # # #",
+]
+
+const frame = 1_000_000
+
+fn tangle(total: Size = 84) -> Tracker {
+  Tracker.new(Board.parse(rows.join("\n"), total, Scent.square(2)))
+}
+
+fn cells(pairs: [(Int, Int)]) -> List<Cell> { pairs.map(((x, y)) => Cell { x, y }) }
+
+fn safe_by_one_clue() -> List<Cell> {
+  cells([(0, 10), (1, 10), (2, 10), (4, 10), (0, 11), (4, 11), (0, 12), (1, 12), (3, 12), (4, 12)])
+}
+
+// Makes this many calls, none of which finishes, and returns what the last one knows.
+fn after(calls: Size, edit tracker: Tracker, allowance: Size = frame) -> Known {
+  for _ in 1..calls { expect tracker.advance(allowance) is :unfinished(_) }
+  :unfinished(known) = tracker.advance(allowance) else panic("the count is unfinished")
+  known
+}
+
+fn expect_answer(chances: Chances) {
+  right = cells([(27, 4), (28, 4), (29, 4), (26, 6), (26, 7), (26, 8), (26, 9), (26, 10)])
+  safe = safe_by_one_clue() + right + cells([(5, 15), (6, 15)])
+  expect chances.safe_cells() == safe.sorted_by(cell => (cell.y, cell.x))
+  expect chances.certain_finds() == cells([(9, 11), (12, 15)])
+  expect chances.chance(Cell { x: 0, y: 0 }) == 0.062130904025918705
+  expect chances.chance(Cell { x: 16, y: 15 }) == 0.186430357854213
+}
+
+test "an easy board finishes in one call" {
+  var tracker = Tracker.new(Board.parse(". 1 3 . .\n. . . . .", 3, Scent.square(1)))
+  :finished(chances) = tracker.advance(frame) else panic("the count is finished")
+  expect chances.safe_cells() == cells([(0, 0), (4, 0), (0, 1), (4, 1)])
+  expect chances.certain_finds() == cells([(3, 0), (3, 1)])
+  expect chances.chance(Cell { x: 1, y: 1 }) == 0.5
+}
+
+test "with no allowance, the lists have what follows from one clue at a time" {
+  var tracker = tangle()
+  expect after(1, edit tracker, 0)
+    == Known { safe_cells: safe_by_one_clue(), certain_finds: cells([(12, 15)]), work: 0 }
+}
+
+test "calls end with the answer, and no list loses a cell on the way" {
+  set_time_limit(120s)
+  var tracker = tangle(), frames = Frames {}
+  allowance = each(frame, 10_000)
+  expect_answer(frames.finish(edit tracker, allowance))
+  expect frames.calls * allowance <= 230 * frame and frames.most_spent < allowance + 4000
+}
+
+test "a quick part is listed by the third call, at either end of the board" {
+  (drawn, y) = each((rows, 15), (rows.reversed(), 0))
+  var tracker = Tracker.new(Board.parse(drawn.join("\n"), 84, Scent.square(2)))
+  known = after(3, edit tracker)
+  expect known.safe_cells.has(Cell { x: 5, y }) and known.safe_cells.has(Cell { x: 6, y })
+}
+
+// These are while the tangle is being swept, counted and weighed.
+test "a dig keeps the work on the part that it doesn't touch" {
+  set_time_limit(120s)
+  var undug = tangle(), whole = Frames {}
+  _ = whole.finish(edit undug, frame)
+  for first in [whole.calls / 10, whole.calls / 2, whole.calls * 9 / 10] {
+    var tracker = tangle(), rest = Frames {}
+    _ = after(first, edit tracker)
+    tracker.set(Cell { x: 2, y: 15 }, :empty(none))
+    expect after(1, edit tracker).certain_finds.has(Cell { x: 3, y: 15 })
+    expect rest.finish(edit tracker, frame).chance(Cell { x: 0, y: 0 }) == 0.062130904025918705
+    expect first + 1 + rest.calls <= whole.calls + 5
+  }
+}
+
+test "nothing that was learned from a changed dig survives" {
+  set_time_limit(120s)
+  var tracker = tangle(), frames = Frames {}
+  _ = after(20, edit tracker)
+  tracker.set(Cell { x: 11, y: 15 }, :empty(none))
+
+  // The lists only grow, so the last has every cell that any had.
+  chances = frames.finish(edit tracker, frame)
+  expect chances.certain_finds() == cells([(9, 11)])
+  expect not chances.safe_cells().has(Cell { x: 12, y: 15 })
+  expect chances.chance(Cell { x: 0, y: 0 }) == 0.06811747541257498
+}
+
+test "a false clue or a false total ends in a report, which then costs nothing" {
+  set_time_limit(120s)
+  var tracker = tangle(), short = tangle(total: 20), frames = Frames {}, more = Frames {}
+  _ = after(20, edit tracker)
+  tracker.set(Cell { x: 4, y: 15 }, :empty(4))
+  _ = frames.finish(edit tracker, frame) catch report {
+    expect report == :clues(cells([(1, 15), (4, 15)]))
+    expect more.finish(edit short, frame) fails :total(20, 73, 109)
+    expect short.advance(0) fails :total(20, 73, 109)
+    return
+  }
+
+  panic("an impossible board gets no chances")
+}
+
+test "an abandoned count starts from nothing, and a refresh can finish one" {
+  set_time_limit(120s)
+  var tracker = tangle(), fresh = tangle()
+  _ = after(20, edit tracker)
+  tracker.abandon()
+  expect tracker.board == fresh.board and after(1, edit tracker, 0) == after(1, edit fresh, 0)
+  expect after(20, edit tracker) == after(20, edit fresh)
+  expect_answer(tracker.refresh())
+}
+
+test "a refresh that gives up loses none of the count" {
+  var tracker = tangle()
+  before = after(3, edit tracker)
+  expect tracker.refresh_within(each(0, frame)) is none
+  known = after(1, edit tracker, 0)
+  expect known.safe_cells == before.safe_cells and known.work >= before.work
+}
