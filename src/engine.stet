@@ -41,7 +41,8 @@ pub type Engine {
   lead: Int = 0,              // This is how far the main turns are ahead of their share.
   must_gather: Bool = false,  // A dig may have loosened cells that are linked to a job.
   pub readonly has_digs: Bool = false,
-  pub readonly clash: Cell? = none,  // This is a clue of a part that has no layouts.
+  pub readonly has_used_total: Bool = false,  // The total has settled some cells.
+  pub readonly clash: Cell? = none,           // This is a clue of a part that has no layouts.
 }
 
 // If the last weighing was exact, the part in each place has shares[place] out of `whole`.

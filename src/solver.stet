@@ -52,13 +52,13 @@ pub fn Solver.run(edit self, board: Board, edit budget: Budget) fails Contradict
 
     edit engine = @engine else panic("it has just been set")
     engine.refresh(edit budget) catch failure {
-      // A report has to come from a fresh start, since an engine that has followed digs may have
-      // settled cells by the total too.
+      // After a dig, only a fresh start finds the same clash first. And a report on the total can't
+      // rest on cells that the total settled.
       @blame = match failure {
         OverBudget(over) => fail over
-        _ if engine.has_digs => none
-        Impossible(_) => Blame.new(board, engine.clash)
-        Contradiction(report) => Blame.of(report)
+        Impossible(_) if not engine.has_digs => Blame.new(board, engine.clash)
+        Contradiction(report) if not (engine.has_digs and engine.has_used_total) => Blame.of(report)
+        else => none
       }
 
       @engine = none

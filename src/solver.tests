@@ -56,3 +56,33 @@ test "the part that the engine stops at is one whose clues clash" (seed: Int) {
     }
   }
 }
+
+// Returns all the work that a board takes in slices, and the most that any of them overran.
+fn sliced_work(board: Board, slice: Size) -> (Int, Int) {
+  var solver = Solver.new(), work = 0, overrun = 0
+  loop {
+    var budget = Budget.sliced(slice), is_done = true
+    solver.run(board, edit budget) catch failure { is_done = failure is not OverBudget(_) }
+    (work, overrun) = (work + slice - budget.slice, max(overrun, -budget.slice))
+    if is_done { return (work, overrun) }
+  }
+}
+
+test "slices spend at most twice what a solve does, on possible boards and others" (seed: Int) {
+  set_time_limit(120s)
+  var rng = random.new(seed), scent = Scent.square(i32(rng.between(1, 5)))
+  var game = Game.new(30, rng.between(3, 16), 0.1 + 0.3 * rng.float(), scent, edit rng)
+  game.dig(game.hidden.size * rng.between(5, 60) / 100, 1.0, edit rng)
+  for nose in rng.sample(cells_of(game.board), rng.below(2)) {
+    game.board.set(nose, game.false_square_at(nose))
+  }
+
+  limit = 10_000_000
+  var budget = Budget { work: limit }, solver = Solver.new()
+  solver.run(game.board, edit budget) catch failure {
+    if failure is OverBudget(_) { return }
+  }
+
+  (work, overrun) = sliced_work(game.board, rng.between(1, 1 << rng.between(10, 21)))
+  expect work <= 2 * (limit - budget.work) and overrun < 50_000
+}

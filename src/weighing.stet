@@ -47,6 +47,7 @@ fn Engine.wrong_total(self, demand: Demand) -> Contradiction {
 
 fn Engine.set_ground(edit self, chance: F64) {
   if chance == 0.0 or chance == 1.0 {
+    @has_used_total = true
     @grid.settle_group(chances.ground, chance == 1.0)
   } else {
     @grid.chances.set_chance(chances.ground, chance)
@@ -133,5 +134,8 @@ fn Engine.set_part(edit self, place: Int, shares: Counts, whole: [u64]) {
     }
   }
 
-  if sure.any(is_full => is_full is not none) { @grid.settle_kept(groups, at => sure[at]) }
+  if sure.any(is_full => is_full is not none) {
+    @has_used_total = true
+    @grid.settle_kept(groups, at => sure[at])
+  }
 }

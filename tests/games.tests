@@ -47,3 +47,32 @@ pub fn with_total(board: Board, total: Size) -> Board {
   for at, cell in plain.cells_of(board) { changed.set(cell, board.squares[at]) }
   changed
 }
+
+pub fn any_game(edit rng: Rng) -> Game {
+  density = 0.1 + 0.5 * rng.float()
+  Game.new(rng.between(1, 12), rng.between(1, 6), density, any_scent(edit rng), edit rng)
+}
+
+// These have enough clues for parts to be simplified, planned as trees and weighed in 126 bits.
+pub fn large_game(edit rng: Rng) -> Game {
+  (width, height, scent, digs) = match rng.below(4) {
+    0 => (30, 16, Scent.square(1), rng.between(100, 200))
+    1 => (30, 16, Scent.knight(), rng.between(100, 180))
+    2 => (20, 12, Scent.diamond(2), rng.between(70, 110))
+    else => (16, 7, Scent.square(2), rng.between(30, 50))
+  }
+
+  var game = Game.new(width, height, 0.2 + 0.1 * rng.float(), scent, edit rng)
+  game.dig(digs, 1.0, edit rng)
+  game
+}
+
+pub fn any_square(game: Game, cell: Cell, edit rng: Rng) -> Square {
+  clue: Size? = if rng.chance(0.5) { rng.below(5) } else { none }
+  match rng.below(8) {
+    0 => :covered
+    1 | 2 => :empty(clue)
+    3 => :truffle(clue)
+    else => game.square_at(cell, rng.chance(0.7))
+  }
+}

@@ -1,6 +1,7 @@
 import random
+import sim
 import tasks
-import truffles { Board, Cell, Scent }
+import truffles { Board, Cell, Scent, Tracker }
 import ./games { Game }
 import ./plain
 
@@ -57,4 +58,50 @@ test "memory keeps within the limit, for any width of scent and for false clues 
   }
 
   solve_in_little_memory(game.board, rng.below(1 << rng.between(8, 23)))
+}
+
+test "memory keeps within the work that a count has spent so far" (seed: Int) {
+  set_time_limit(120s)
+  var rng = random.new(seed)
+  density = [0.002, 0.2, 0.5, 0.998][rng.below(4)]
+  radius = rng.between(1, if rng.chance(0.5) { 3 } else { 20 })
+  var game = Game.new(30, 30, density, Scent.square(i32(radius)), edit rng)
+  game.dig(rng.between(1, 600), 1.0, edit rng)
+  for nose in rng.sample(plain.cells_of(game.board), rng.below(2)) {
+    game.board.set(nose, game.false_square_at(nose))
+  }
+
+  (board, calls, allowance) = (game.board, rng.between(1, 20), rng.below(1 << rng.between(8, 19)))
+  var first = Tracker.new(board), work = 0
+  for _ in 0..calls {
+    progress = first.advance(allowance) catch _ { return }
+    if progress is :unfinished(known) { work = known.work } else { return }
+  }
+
+  tasks.isolated(limits: tasks.Limits { memory: 2 * work + 400 * board.squares.size }, () => {
+    var tracker = Tracker.new(board)
+    for _ in 0..calls { _ = tracker.advance(allowance) }
+  })
+}
+
+test "abandoning a count frees its memory" {
+  set_time_limit(120s)
+  sim.allow_panics(1)
+  var rng = random.new(1), game = Game.new(20, 20, 0.4, Scent.square(3), edit rng)
+  game.dig(80, 1.0, edit rng)
+  (board, work) = (game.board, 40_000_000)
+  is_abandoned = each(false, true)
+  fits = tasks.isolated(limits: tasks.Limits { memory: 2 * work }, () => {
+    var trackers = List.filled(10, Tracker.new(board))
+    for edit tracker in trackers {
+      _ = tracker.advance(work)
+      if is_abandoned { tracker.abandon() }
+    }
+
+    true
+  }) catch tasks.StopReport(_) {
+    false
+  }
+
+  expect fits == is_abandoned
 }

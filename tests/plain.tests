@@ -90,3 +90,31 @@ pub fn totals_that_fit(board: Board, noses: [Cell]) -> List<Int> {
 fn tallies(board: Board, noses: [Cell], layout: [Bool]) -> List<Int> {
   [truffles_in(layout)] + noses.map(nose => Int(smelled(board, layout, nose)))
 }
+
+// Returns the safe cells and the certain finds that follow from one clue at a time.
+pub fn settled_by_one_clue(board: Board) -> (List<Cell>, List<Cell>) {
+  cells = cells_of(board)
+  var full = board.squares.map(square => square is :truffle(_))
+  var open = board.squares.map(square => square is :covered), has_changed = true
+  while replace(edit has_changed, false) {
+    for at, nose in cells {
+      need = (board.squares[at].clue() else continue) - smelled(board, full, nose)
+      room = smelled(board, open, nose)
+      if room == 0 or (need != 0 and need != room) { continue }
+      has_changed = true
+      for offset in board.scent.offsets {
+        cell = Cell { x: nose.x + offset.dx, y: nose.y + offset.dy }
+        index = cell.y * board.width + cell.x
+        if board.has(cell) and open[index] { (open[index], full[index]) = (false, need > 0) }
+      }
+    }
+  }
+
+  settled = List
+    .filled_by(cells.size, at => at)
+    .filter(at => board.squares[at] is :covered and not open[at])
+  (
+    settled.filter(at => not full[at]).map(at => cells[at]),
+    settled.filter(at => full[at]).map(at => cells[at]),
+  )
+}

@@ -2,7 +2,7 @@
 // versions.
 import random { Rng }
 import truffles { Board, Cell, Scent, Square, Tracker }
-import ./games { Game }
+import ./games { Game, any_game, any_square, large_game }
 import ./plain { cells_of }
 
 fn expect_same(edit tracker: Tracker) {
@@ -20,11 +20,6 @@ fn expect_same(edit tracker: Tracker) {
   expect chances.safe_cells() == odds.safe_cells()
   expect chances.certain_finds() == odds.certain_finds()
   expect cells_of(board).all(cell => chances.chance(cell) == odds.chance(cell))
-}
-
-fn any_game(edit rng: Rng) -> Game {
-  density = 0.1 + 0.5 * rng.float()
-  Game.new(rng.between(1, 12), rng.between(1, 6), density, games.any_scent(edit rng), edit rng)
 }
 
 test "a whole game, with one dig or several between refreshes" (seed: Int) {
@@ -55,20 +50,6 @@ test "digs that are wrong, repeated, changed or undone" (seed: Int) {
   }
 }
 
-// These have enough clues for parts to be simplified, planned as trees and weighed in 126 bits.
-fn large_game(edit rng: Rng) -> Game {
-  (width, height, scent, digs) = match rng.below(4) {
-    0 => (30, 16, Scent.square(1), rng.between(100, 200))
-    1 => (30, 16, Scent.knight(), rng.between(100, 180))
-    2 => (20, 12, Scent.diamond(2), rng.between(70, 110))
-    else => (16, 7, Scent.square(2), rng.between(30, 50))
-  }
-
-  var game = Game.new(width, height, 0.2 + 0.1 * rng.float(), scent, edit rng)
-  game.dig(digs, 1.0, edit rng)
-  game
-}
-
 // Returns the cells around one that's still in doubt, or around any cell if none is.
 fn huddle(edit tracker: Tracker, edit rng: Rng) -> List<Cell> {
   cells = cells_of(tracker.board)
@@ -76,16 +57,6 @@ fn huddle(edit tracker: Tracker, edit rng: Rng) -> List<Cell> {
   unsure = cells.filter(cell => 0.0 < chances.chance(cell) < 1.0)
   middle = rng.choice(unsure) else cells[rng.below(cells.size)]
   cells.filter(cell => (cell.x - middle.x).abs() <= 1 and (cell.y - middle.y).abs() <= 1)
-}
-
-fn any_square(game: Game, cell: Cell, edit rng: Rng) -> Square {
-  clue: Size? = if rng.chance(0.5) { rng.below(5) } else { none }
-  match rng.below(8) {
-    0 => :covered
-    1 | 2 => :empty(clue)
-    3 => :truffle(clue)
-    else => game.square_at(cell, rng.chance(0.7))
-  }
 }
 
 test "on a large board, runs of digs that are wrong, changed or undone" (seed: Int) {

@@ -1,0 +1,132 @@
+// Compares counting in slices with solving from the start, whatever happens between the calls.
+import random { Rng }
+import truffles { Board, Cell, Scent, Tracker }
+import ./frames { is_within }
+import ./games { Game, any_game, any_square, large_game }
+import ./plain { cells_of }
+
+// `safe` and `certain` are the cells that have to stay listed.
+data Player { tracker: Tracker, safe: List<Cell> = [], certain: List<Cell> = [] }
+
+fn Player.set(edit self, cell: Cell, square: truffles.Square) {
+  before = @tracker.board.get(cell)
+  @tracker.set(cell, square)
+  if before == square { return }
+  @safe.retain(other => other != cell and before is :covered)
+  @certain.retain(other => other != cell and before is :covered)
+}
+
+// Makes up to this many calls, and checks what each says.
+fn Player.advance(edit self, calls: Size, allowance: Size) {
+  board = copy @tracker.board
+  odds = truffles.solve(board) catch report {
+    (@safe, @certain) = ([], [])
+    for _ in 0..calls {
+      progress = @tracker.advance(allowance) catch same {
+        expect same == report
+        return
+      }
+
+      expect progress is :unfinished(_)
+    }
+
+    return
+  }
+
+  (safe, certain) = (odds.safe_cells(), odds.certain_finds())
+  (first_safe, first_certain) = plain.settled_by_one_clue(board)
+  for _ in 0..calls {
+    match @tracker.advance(allowance) {
+      :finished(chances) => {
+        expect chances.safe_cells() == safe and chances.certain_finds() == certain
+        expect cells_of(board).all(cell => chances.chance(cell) == odds.chance(cell))
+        (@safe, @certain) = (safe, certain)
+        return
+      }
+      :unfinished(known) => {
+        expect is_within(known.safe_cells, safe) and is_within(known.certain_finds, certain)
+        expect is_within(first_safe, known.safe_cells) and is_within(@safe, known.safe_cells)
+        expect is_within(first_certain, known.certain_finds)
+        expect is_within(@certain, known.certain_finds)
+        (@safe, @certain) = (known.safe_cells, known.certain_finds)
+      }
+    }
+  }
+}
+
+const no_end = 1 << 40
+
+fn play(game: Game, lies: F64, largest_bits: Int, edit rng: Rng) {
+  var player = Player { tracker: Tracker.new(game.board) }
+  cells = cells_of(game.board)
+  for _ in 0..12 {
+    player.advance(rng.between(1, 6), rng.below(1 << rng.between(0, largest_bits)))
+    match rng.below(12) {
+      0 => {
+        player.tracker.abandon()
+        (player.safe, player.certain) = ([], [])
+      }
+      1 | 2 => _ = player.tracker.refresh_within(rng.below(1 << largest_bits)) catch _ { none }
+      3 => player.advance(no_end, rng.between(1, 1 << largest_bits))
+      else => {}
+    }
+
+    for cell in rng.sample(cells, min(cells.size, rng.below(3))) {
+      if rng.chance(lies) {
+        player.set(cell, any_square(game, cell, edit rng))
+        player.advance(if rng.chance(0.5) { no_end } else { 2 }, rng.between(1, 1 << largest_bits))
+      }
+
+      if rng.chance(0.9) { player.set(cell, game.square_at(cell, true)) }
+    }
+  }
+
+  player.advance(no_end, rng.between(1, 1 << largest_bits))
+}
+
+test "a small game, in slices of down to one unit" (seed: Int) {
+  set_time_limit(120s)
+  var rng = random.new(seed), game = any_game(edit rng)
+  game.dig(game.hidden.size / 4, 1.0, edit rng)
+  play(game, each(0.0, 0.3), rng.between(0, 10), edit rng)
+}
+
+test "a large game, with digs that may be wrong, changed or undone" (seed: Int) {
+  set_time_limit(120s)
+  var rng = random.new(seed)
+  play(large_game(edit rng), each(0.0, 0.2), rng.between(10, 18), edit rng)
+}
+
+// Little is left open at the ends of its range, so the total settles cells and parts are recounted.
+test "a large game whose total is at or past an end of its range" (seed: Int) {
+  set_time_limit(120s)
+  var rng = random.new(seed), game = large_game(edit rng)
+  _ = truffles.solve(games.with_total(game.board, 0)) catch report {
+    :total(_, fewest, most) = report else panic("the clues are honest")
+    total = [fewest - 1, fewest, fewest + 1, most, most + 1][rng.below(5)]
+    game.board = games.with_total(game.board, total)
+    return play(game, 0.0, rng.between(10, 18), edit rng)
+  }
+}
+
+test "a dig that keeps clear of every clue never sets back the counting of parts" (seed: Int) {
+  set_time_limit(120s)
+  var rng = random.new(seed), board = copy large_game(edit rng).board
+  far = cells_of(board).filter(cell => {
+    board.get(cell) is :covered and board.scent.offsets.all(offset => {
+      nose = Cell { x: cell.x - offset.dx, y: cell.y - offset.dy }
+      not board.has(nose) or board.get(nose).clue() is none
+    })
+  })
+
+  // With this total, the count ends before any weighing.
+  board = games.with_total(board, 0)
+  var undug = Tracker.new(board), dug = Tracker.new(board), cells = copy far
+  loop {
+    _ = undug.advance(3000) catch _ { break }
+    _ = dug.advance(3000) catch _ { return }
+    if rng.chance(0.2) and cells.pop() is some(cell) { dug.set(cell, :empty(none)) }
+  }
+
+  expect dug.advance(10_000) fails :total(_, _, _)
+}
