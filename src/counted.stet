@@ -58,7 +58,7 @@ const cheap_table = 10_000.0
 // One of these is reused for part after part.
 pub type Counter {
   pub readonly sure: List<(u32, Bool)> = [],  // These are the last part's full and empty groups.
-  joins: List<Join> = [],
+  pub readonly joins: List<Join> = [],
   sweep: Sweep = Sweep.new(),
   tally: Tally = Tally.new(),
   scratch: Scratch = Scratch.new(),

@@ -3,6 +3,7 @@
 part jobs, weighing
 
 import big { Nat }
+import ./blame/clash { Clash, Swept }
 import ./board { Board, Cell, Square }
 import ./budget { Budget }
 import ./chances { Chances }
@@ -42,7 +43,7 @@ pub type Engine {
   must_gather: Bool = false,  // A dig may have loosened cells that are linked to a job.
   pub readonly has_digs: Bool = false,
   pub readonly has_used_total: Bool = false,  // The total has settled some cells.
-  pub readonly clash: Cell? = none,           // This is a clue of a part that has no layouts.
+  pub readonly clash: Clash? = none,
 }
 
 // If the last weighing was exact, the part in each place has shares[place] out of `whole`.

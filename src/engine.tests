@@ -57,5 +57,5 @@ test "in slices, the clash that's found is the one that's found without them" {
   var sliced = copy whole, budget = Budget.unlimited()
   expect whole.refresh(edit budget) fails Impossible {}
   expect samples.in_slices(1000, (edit slice) => sliced.refresh(edit slice)) fails Impossible {}
-  expect sliced.clash == whole.clash
+  expect sliced.clash?.noses == whole.clash?.noses
 }

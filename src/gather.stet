@@ -38,6 +38,7 @@ pub fn Grid.gather(edit self, edit part: Part, edit budget: Budget) -> Bool {
     }
 
     part.needs.push(@clues[next].need)
+    part.noses.push(cell)
     @first_new = part.patch_count()
   }
 
@@ -49,9 +50,6 @@ fn Grid.forget_numbers(edit self, first: Int) {
   for number in @gathered[first..] { @clues[number].number = none }
   @gathered.truncate(first)
 }
-
-// Returns the cell of a clue in the last part that was gathered.
-pub fn Grid.gathered_nose(self) -> Cell { @chances.frame.cell_at(@clues[@gathered[0]].cell) }
 
 // Says whether there's any more to gather.
 pub fn Grid.has_loose_cells(self) -> Bool { @chances.sizes[loose] > 0 or @is_half_gathered }

@@ -4,9 +4,12 @@ part of engine
 
 // A part that's still being simplified or counted. The grid keeps it as it does any other, so a dig
 // drops it just if it touches it. `spent` is its work in side turns.
-data Job { owner: u32, nose: Cell, task: Task, counter: Box<Counter>? = none, spent: Int = 0 }
+data Job { owner: u32, task: Task, counter: Box<Counter>? = none, spent: Int = 0 }
 
-type Task = simplifying(Box<Simplifier>) | counting(part: Part, is_chain: Bool)
+// A piece of a simplified part has that as its `source`.
+type Task =
+  | simplifying(Box<Simplifier>)
+  | counting(part: Part, is_chain: Bool, source: Frozen<Simplifier>?)
 
 // A job's owner is its first group plus this, which no place in `parts` reaches.
 const first_job: u32 = 1 << 31
@@ -65,12 +68,12 @@ fn Engine.gather(edit self, edit budget: Budget) -> Bool {
   part = replace(edit @gathered, @spare_part.take() else Part {})
   owner = @keep_for_job(part)
   task: Task = if plan.suits_chain(part) {
-    :counting(part, true)
+    :counting(part, true, none)
   } else {
     :simplifying(Box.of(Simplifier.new(part)))
   }
 
-  @jobs.insert(0, Job { owner, nose: @grid.gathered_nose(), task })
+  @jobs.insert(0, Job { owner, task })
   true
 }
 
@@ -79,34 +82,49 @@ fn Engine.keep_for_job(edit self, part: Part) -> u32 {
   first_job + part.groups[0]
 }
 
-// If the job clashes, those that come after it no longer matter.
 fn Engine.work_on(edit self, at: Int, edit budget: Budget) {
-  {
-    if @jobs[at].task is :simplifying(_) {
-      @simplify(at, edit budget)
-    } else {
-      @count(at, edit budget)
-    }
-  } catch Impossible(_) {
-    @clash = @jobs[at].nose
-    @jobs.remove_range(0, at + 1)
+  if @jobs[at].task is :simplifying(_) {
+    @simplify(at, edit budget)
+  } else {
+    @count(at, edit budget)
   }
+}
+
+// The jobs that come after this one no longer matter.
+fn Engine.note_clash(edit self, at: Int) {
+  job = @jobs[at]
+  (part, swept): (Part, Swept?) = match job.task {
+    :simplifying(simplifier) => (simplifier.part(), none)
+    :counting(piece, _, source) => {
+      counter = job.counter else panic("a job that fails keeps its counter")
+      if source is some(simplifier) and not simplifier.has_clues_of(piece) {
+        panic("each piece has the simplified clues")
+      }
+
+      (source?.part() else piece, Swept { piece, joins: counter.joins })
+    }
+  }
+
+  @clash = Clash { noses: part.noses.map(nose => @grid.chances.frame.cell_at(nose)), part, swept }
+  @jobs.remove_range(0, at + 1)
 }
 
 // Replaces the job with one for each of its pieces.
 fn Engine.simplify(edit self, at: Int, edit budget: Budget) {
-  :simplifying(simplifier) = edit @jobs[at].task else panic("the job is at this stage")
-  simplified = simplifier.run(edit budget)
-  for patch in simplified.empty { @grid.settle_group(simplifier.part().groups[patch], false) }
-  for patch in simplified.full { @grid.settle_group(simplifier.part().groups[patch], true) }
+  :simplifying(running) = edit @jobs[at].task else panic("the job is at this stage")
+  simplified = running.run(edit budget) catch Impossible(_) { return @note_clash(at) }
+  :simplifying(done) = take @jobs.remove(at).task else panic("the job is at this stage")
+  source = Frozen.of(take done.value)
+  for patch in simplified.empty { @grid.settle_group(source.part().groups[patch], false) }
+  for patch in simplified.full { @grid.settle_group(source.part().groups[patch], true) }
   var pieces = List<Job>()
   for piece in take simplified.parts {
     (owner, is_chain) = (@keep_for_job(piece), plan.suits_chain(piece))
-    pieces.push(Job { owner, nose: @jobs[at].nose, task: :counting(piece, is_chain) })
+    pieces.push(Job { owner, task: :counting(piece, is_chain, source) })
   }
 
   pieces.reverse()
-  @jobs.replace_range(at, at + 1, pieces)
+  @jobs.replace_range(at, at, pieces)
 }
 
 fn Engine.count(edit self, at: Int, edit budget: Budget) {
@@ -117,14 +135,16 @@ fn Engine.count(edit self, at: Int, edit budget: Budget) {
 
   place = @free[@free.size - 1]
   edit job = @jobs[at]
-  :counting(part, is_chain) = job.task else panic("the job is at this stage")
+  :counting(part, is_chain, _) = job.task else panic("the job is at this stage")
   if not has_sizes_of(@grid.chances, part) { panic("each cell is in just one group") }
   @counter.lend(edit job.counter, (edit counter) => {
     counter.count(part, is_chain, edit @parts[place], edit budget)
     for (group, is_full) in counter.sure { @grid.settle_group(group, is_full) }
-  })
+  }) catch Impossible(_) {
+    return @note_clash(at)
+  }
 
-  if take @jobs.remove(at).task is :counting(done, _) { @spare_part = done }
+  if take @jobs.remove(at).task is :counting(done, _, _) { @spare_part = done }
   if @parts[place].groups.is_empty() { return }
   @free.pop()
   @keep(place)

@@ -9,6 +9,7 @@ pub data Part {
   groups: List<u32> = [],       // This is the number that the whole board knows each patch by.
   sizes: List<Int> = [],        // This is how many cells each patch has.
   clues_of: Rows = Rows.new(),  // These are the clues that smell each patch.
+  noses: List<Int> = [],        // This is where each clue is, if the part was gathered from a grid.
 }
 
 // No layout meets all the clues.
@@ -37,6 +38,7 @@ pub fn Part.clear(edit self) {
   @groups.clear()
   @sizes.clear()
   @clues_of.clear()
+  @noses.clear()
 }
 
 pub fn Part.add_patch(edit self, group: u32, size: Int, clues: [Int]) {

@@ -60,6 +60,17 @@ pub fn Simplifier.run(edit self, edit budget: Budget) -> Simplified {
   Simplified { empty: @rewriter.empty, full: @rewriter.full, parts: @rewriter.split() }
 }
 
+// Says whether each of the piece's clues is one that the rewriting left, with the same patches.
+pub fn Simplifier.has_clues_of(self, piece: Part) -> Bool {
+  left = Set.of(@rewriter.clues.map(clue => (clue.need, groups_of(clue, @part()))))
+  Set.of(piece.groups).size == piece.groups.size
+    and clues_in(piece).all(clue => left.has((clue.need, groups_of(clue, piece))))
+}
+
+fn groups_of(clue: Clue, part: Part) -> List<(u32, Int)> {
+  clue.patches.map(patch => (part.groups[patch], part.sizes[patch])).sorted()
+}
+
 fn clues_in(part: Part) -> List<Clue> {
   claim lists_patches(result, part, part.sizes.size)
 

@@ -30,3 +30,16 @@ test "simplifying in slices gives the same parts for the same work" {
   work = samples.in_slices(each(1, 100), (edit slice) => { found = sliced.run(edit slice) })
   expect found == whole.run(edit budget) and work == Budget.unlimited().work - budget.work
 }
+
+test "a piece with a changed clue or patch doesn't have the simplified clues" {
+  var budget = Budget.unlimited(), simplifier = Simplifier.new(parts_in(". 1 2 .\n. . . .")[0])
+  var piece = copy simplifier.run(edit budget).parts[0]
+  expect simplifier.has_clues_of(piece)
+  match each(0..3) {
+    0 => piece.needs[0] += 1
+    1 => piece.sizes[2] -= 1
+    else => piece.groups.swap(0, 1)
+  }
+
+  expect not simplifier.has_clues_of(piece)
+}

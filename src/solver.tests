@@ -50,7 +50,7 @@ test "the part that the engine stops at is one whose clues clash" (seed: Int) {
     engine.refresh(edit budget) catch failure {
       if failure is not Impossible(_) { continue }
       clues = Clues.of(board)
-      region = regions.around(clues, try engine.clash)
+      region = regions.around(clues, (try engine.clash).noses[0])
       expect clues.blame(region.board_clues) is :clues(named)
         and plain.totals_that_fit(board, named).is_empty()
     }

@@ -2,6 +2,7 @@ import random
 import sim
 import tasks
 import truffles { Board, Cell, Scent, Tracker }
+import ./frames { Frames }
 import ./games { Game }
 import ./plain
 
@@ -104,4 +105,27 @@ test "abandoning a count frees its memory" {
   }
 
   expect fits == is_abandoned
+}
+
+// This clash takes a sweep to find, and is too tangled to narrow down.
+test "a clash in a tangle is confirmed within the limit, and the same in slices" {
+  drawing = """
+    . . 5 . 4 . 4 5 5 . 6 6 . . . . . . 5 . . 7 . *9 . . . . 6 .
+    *4 . 7 . . *5 . . 6 7 . . . . . . 4 . 6 6 . 8 . . *10 . . . . *7
+    *6 . 9 9 . . . 6 . *6 . 8 . . . . . . . 7 *6 . . 12 12 . . *10 . .
+    . 8 . . . . . . 6 . . *7 8 8 . . 4 7 . 7 . . . . . 11 12 . . .
+    6 . *7 *7 6 7 . . *5 . 7 7 . . . . . . . . . 7 . 9 . 8 . *8 . *7
+    *4 5 . . 3 . . . . . 6 . . 5 . 3 . 4 . . . . . . . . . 6 . .
+    """
+  board = Board.parse(drawing, 38, Scent.square(3))
+  _ = truffles.solve_within(board, 2_000_000) catch report {
+    expect report is :clues(cells) and cells.size == 64
+    var tracker = Tracker.new(board), frames = Frames {}
+    _ = frames.finish(edit tracker, 1000) catch same {
+      expect same == report and frames.most_spent < 10_000
+      return
+    }
+  }
+
+  panic("the board is reported")
 }

@@ -2,27 +2,29 @@
 //
 // The engine rewrites clues and forgets why a cell was settled, which is what makes it fast. So a
 // report comes from going through the board's own clues again, in reading order.
-import ../board { Board, Cell }
+import ../board { Board }
 import ../budget { Budget, link_work }
+import ./clash { Clash }
 import ./clues { Clues }
 import ../contradiction { Contradiction }
 import ./dead_end { Search }
+import ./recheck { Recheck }
 import ./regions { Region }
 
-// If it took a sweep to find the clash, `nose` has one of the clues of the part that was swept.
-pub type Blame { nose: Cell?, stage: Stage }
+// There's no `clash` if one clue at a time was enough to find it.
+pub type Blame { clash: Clash?, stage: Stage }
 
 // Reading the clues can't be cut short, so it's all paid for first.
 type Stage = paying(links: Size, paid: Int) | narrowing(Box<Suspect>) | done(Contradiction)
 
-data Suspect { clues: Clues, region: Region, search: Search }
+data Suspect { clues: Clues, region: Region, search: Search, recheck: Recheck? = none }
 
-pub fn Blame.new(board: Board, nose: Cell?) -> Blame {
-  Blame { nose, stage: :paying(links_in(board), 0) }
+pub fn Blame.new(board: Board, take clash: Clash?) -> Blame {
+  Blame { clash, stage: :paying(links_in(board), 0) }
 }
 
 // Holds a report that needs no tracing.
-pub fn Blame.of(take report: Contradiction) -> Blame { Blame { nose: none, stage: :done(report) } }
+pub fn Blame.of(take report: Contradiction) -> Blame { Blame { clash: none, stage: :done(report) } }
 
 // Once it has the report, it returns that again at no cost.
 pub fn Blame.run(edit self, board: Board, edit budget: Budget) -> Contradiction {
@@ -30,24 +32,49 @@ pub fn Blame.run(edit self, board: Board, edit budget: Budget) -> Contradiction 
     match edit @stage {
       :paying(links, paid) => {
         while budget.next_batch(edit paid, links, link_work * links) is not none {}
-        @stage = read_clues(board, @nose)
+        @stage = read_clues(board, @clash)
       }
-      :narrowing(suspect) => @stage = :done(suspect.report(edit budget))
+      :narrowing(suspect) => {
+        clash = @clash else panic("only a part that clashes is narrowed down")
+        @stage = :done(suspect.report(clash, edit budget))
+        @clash = none
+      }
       :done(report) => return report
     }
   }
 }
 
-fn read_clues(board: Board, nose: Cell?) -> Stage {
+fn read_clues(board: Board, clash: Clash?) -> Stage {
   clues = Clues.of(board) catch report { return :done(report) }
-  region = regions.around(clues, nose else panic("the engine only finds clues that really clash"))
+  nose = clash?.noses.first() else panic("the engine only finds clues that really clash")
+  region = regions.around(clues, nose)
   :narrowing(Box.of(Suspect { search: Search.new(region.part), clues, region }))
 }
 
-fn Suspect.report(edit self, edit budget: Budget) -> Contradiction {
-  unmet = @search.run(@region.part, edit budget)
-    else panic("the engine only finds clues that really clash")
-  @clues.blame(unmet.map(clue => @region.board_clues[clue]))
+fn Suspect.report(edit self, clash: Clash, edit budget: Budget) -> Contradiction {
+  if @recheck is none {
+    match @search.run(@region.part, edit budget) {
+      :narrowed(unmet) => return @clues.blame(unmet.map(clue => @region.board_clues[clue]))
+      :no_clash => panic("the engine only finds clues that really clash")
+      :too_tangled => {}
+    }
+  }
+
+  if not @confirms(clash, edit budget) { panic("the engine only finds clues that really clash") }
+  @clues.blame(@region.board_clues)
+}
+
+// The engine's part has to be the one that the board's own clues give, and to have no layouts.
+fn Suspect.confirms(edit self, clash: Clash, edit budget: Budget) -> Bool {
+  if @recheck is none {
+    noses = @region.board_clues.map(clue => @clues.list[clue].cell)
+    if not clash.is_about(@region.part, noses) { return false }
+    swept = clash.swept else return true
+    @recheck = Recheck.new(swept.piece, swept.joins)
+  }
+
+  edit recheck = @recheck else panic("it has just been set")
+  recheck.run(edit budget)
 }
 
 // Adds up the covered cells that each clue smells.

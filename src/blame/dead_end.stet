@@ -24,9 +24,10 @@ pub fn Search.new(part: Part) -> Search {
   Search { allowance: work_per_patch * part.patch_count(), walk: Walk.from_far_end(part) }
 }
 
-// Narrows down the clues of a part that's known to clash, or returns them all if that would cost
-// too much. It returns none if it finds that they don't clash after all.
-pub fn Search.run(edit self, part: Part, edit budget: Budget) -> List<Int>? {
+pub type Finding = narrowed(List<Int>) | too_tangled | no_clash
+
+// Narrows down the clues of a part that's said to clash, unless that would cost too much.
+pub fn Search.run(edit self, part: Part, edit budget: Budget) -> Finding {
   granted = min(@allowance, budget.work)
   var trial = Budget { ..budget, work: granted }, is_cut_short = false
   unmet = @follow(part, edit trial) catch OverBudget(_) {
@@ -36,11 +37,11 @@ pub fn Search.run(edit self, part: Part, edit budget: Budget) -> List<Int>? {
 
   used = granted - trial.work
   (@allowance, budget.work, budget.slice) = (@allowance - used, budget.work - used, trial.slice)
-  if not is_cut_short { return unmet }
+  if not is_cut_short { return :narrowed(unmet else return :no_clash) }
 
   // This fails if the caller's limit or slice cut the trial short, so no report depends on those.
   budget.spend(@allowance)
-  List.filled_by(part.needs.size, clue => clue)
+  :too_tangled
 }
 
 fn Search.follow(edit self, part: Part, edit budget: Budget) -> List<Int>? {

@@ -7,7 +7,7 @@ fn in_order(part: Part) -> List<Int>? {
   trail.run(part, edit budget)
 }
 
-fn find(part: Part, edit budget: Budget) -> List<Int>? {
+fn find(part: Part, edit budget: Budget) -> Finding {
   var search = Search.new(part)
   search.run(part, edit budget)
 }
@@ -30,19 +30,19 @@ test "a frontier can take several words" {
   expect in_order(star) is not none
 }
 
-test "a part that's too tangled to narrow down is named whole, but not for want of budget" {
+test "a part that's too tangled to narrow down is given up on, but not for want of budget" {
   var ring = Part { needs: [900, 900, 900, 1] }
   for row in [[0, 1], [1, 2], [0, 2], [2, 3]] { ring.add_patch(0, 1000, row) }
   allowance = work_per_patch * ring.patch_count()
   var enough = Budget { work: allowance }, short = Budget { work: allowance - 1 }
-  expect find(ring, edit enough) == [0, 1, 2, 3] and enough.work == 0
+  expect find(ring, edit enough) == :too_tangled and enough.work == 0
   expect find(ring, edit short) fails OverBudget {}
 }
 
 test "a search in slices names the same clues for the same work" {
   var part = samples.tangle(each(0..3))
   part.needs[each(0, 5)] += each(1, 4)
-  var search = Search.new(part), found: List<Int>? = none, budget = Budget.unlimited()
+  var search = Search.new(part), found: Finding? = none, budget = Budget.unlimited()
   work = samples.in_slices(each(1, 1000), (edit slice) => { found = search.run(part, edit slice) })
   expect found == find(part, edit budget) and work == Budget.unlimited().work - budget.work
 }
