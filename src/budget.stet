@@ -21,8 +21,9 @@ pub fn Budget.sliced(slice: Size) -> Budget { Budget { ..Budget.unlimited(), sli
 pub inline fn Budget.is_sliced(self) -> Bool { @slice <= Budget.unlimited().work }
 
 // Some passes cost no `work`, since an earlier stage's price allows for them. They still take time,
-// so they count as `extra`, which comes out of the slice alone.
-pub inline fn Budget.spend(edit self, work: Size, extra: Size = 0) {
+// so they count as `extra`, which comes out of the slice alone. It's negative where a price is left
+// for such a pass to pay.
+pub inline fn Budget.spend(edit self, work: Size, extra: Int = 0) {
   if work > @work or @slice <= 0 { fail OverBudget {} }
   @work -= work
   @slice -= work + extra

@@ -187,14 +187,15 @@ inline fn Sweep.join(edit self, words: Size, edit budget: Budget) {
 
   pairs = @current.end - @current.start
   if @stage is :clearing {
-    budget.grow(edit @slots, slots_for(pairs), 0, work: 0, extra: slots_for(pairs) / 4)
+    budget.grow(edit @slots, slots_for(pairs), 0, work: 0, extra: slot_bytes * pairs)
     @firsts.push(@firsts[@firsts.size - 1])
     @stage = :merging
   }
 
   if @stage is :merging {
     edit next = @firsts[@firsts.size - 1]
-    while budget.next_batch(edit @done, pairs, work: 0, extra: 6 * pairs) is some((start, end)) {
+    extra = (8 + 8 * words) * pairs
+    while budget.next_batch(edit @done, pairs, work: 0, extra) is some((start, end)) {
       @keys.grow_to((next + end - start) * words, 0)
       edit moves = @moves[@current.start..][start..end]
       next = merge(edit moves, edit @keys, edit @slots, @masks[..words], words, next)
@@ -276,8 +277,9 @@ inline fn Sweep.pair_up(edit self, words: Size, edit budget: Budget) {
   (masks, bits) = (@masks[..words], @bits)
   (first, end) = (@firsts[@current.join.right], @firsts[@current.join.right + 1])
 
-  // This allows for a move, and for the key and slots of a new state that it may lead to.
-  move_bytes = 16 + 8 * words
+  // A limit allows here for the key and slots of the new state that a move may lead to. A slice
+  // pays for those as they're made, which takes far longer than this does.
+  state_bytes = slot_bytes + 8 * words
   var count = @moves.size, right = first + @done, tried = @tried
   while right < end {
     if not @is_live[right] {
@@ -291,7 +293,8 @@ inline fn Sweep.pair_up(edit self, words: Size, edit budget: Budget) {
     lefts = rest.first_items(pairs_per_step)
     @moves.grow_to(count + lefts.size, Move { left: 0, right: 0, to: 0 })
     kept = allowed(@keys, masks, words, lefts, u32(right), edit @moves[count..])
-    budget.spend(lefts.size + kept * move_bytes, extra: 1) catch over {
+    work = lefts.size + kept * (move_bytes + state_bytes)
+    budget.spend(work, extra: 1 - kept * state_bytes) catch over {
       @moves.truncate(count)
       (@done, @tried) = (right - first, tried)
       fail over
@@ -306,6 +309,8 @@ inline fn Sweep.pair_up(edit self, words: Size, edit budget: Budget) {
 }
 
 const pairs_per_step = 128
+const move_bytes = 12
+const slot_bytes = 4
 
 inline fn bucket_of(
   keys: [u64],

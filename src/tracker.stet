@@ -52,7 +52,8 @@ pub fn Tracker.refresh_within(edit self, max_work: Size) -> Chances? fails Contr
   claim @board == old @board
   claim if succeeds and result is some(answer) { answer.is_for(@board) }
 
-  is_done = @run(Budget { work: max_work }) catch report {
+  var budget = Budget { work: max_work }
+  is_done = @run(edit budget) catch report {
     if @spent is none { @abandon() }
     fail report
   }
@@ -70,7 +71,8 @@ pub fn Tracker.advance(edit self, allowance: Size) -> Progress fails Contradicti
   claim if succeeds and result is :finished(answer) { answer.is_for(@board) }
 
   @spent = @spent else 0
-  if @run(Budget.sliced(allowance)) { return :finished(@chances()) }
+  var budget = Budget.sliced(allowance)
+  if @run(edit budget) { return :finished(@chances()) }
   var known = Known { safe_cells: [], certain_finds: [], work: @spent else panic("it's counting") }
   if @solver.engine is some(engine) {
     known.safe_cells = engine.grid.chances.safe_cells()
@@ -88,7 +90,7 @@ pub fn Tracker.abandon(edit self) {
 }
 
 // Returns false if the budget runs out.
-fn Tracker.run(edit self, take budget: Budget) -> Bool fails Contradiction {
+fn Tracker.run(edit self, edit budget: Budget) -> Bool fails Contradiction {
   claim @board == old @board
 
   (slice, before) = (budget.slice, @spent)
