@@ -3,6 +3,8 @@
 // A stage only spends where it can stop. If it fails with OverBudget, calling it again with the
 // same arguments carries on from there, and nothing is paid for twice.
 
+import hint
+
 pub data OverBudget {}
 
 // A unit of work is a byte of a table that's built, or a pass of an inner loop. A table isn't
@@ -52,23 +54,26 @@ pub inline fn Budget.check_room(self, work: Size) {
 // scent, a board has far more links than cells.
 pub const link_work = 24
 
-// Pays for as many of a pass's items as the slice has room for, and returns their range. The price
-// is for all `count` of them. After the last, it returns none and sets `done` back to 0.
-pub inline fn Budget.next_batch(
+// Visits as many of a pass's items as the slice has room for. The price is for all `count` of them.
+// `done` says how many have been visited, and goes back to 0 after the last.
+pub inline fn Budget.in_batches(
   edit self,
   edit done: Int,
   count: Size,
   work: Size,
-  extra: Size = 0,
-) -> (Int, Int)? {
-  if done == count {
-    done = 0
-    return none
+  extra: Size,
+  visit: fn(Int, Int),
+) {
+  // Most passes are tiny, so they get a copy of `visit` that knows its range.
+  if done == 0 and @spends_all(work, extra) { return visit(0, count) }
+  hint.cold_path()
+  while done < count {
+    start = done
+    done = @spend_on_batch(start, count, work, extra)
+    visit(start, done)
   }
 
-  start = done
-  done = @batch_end(start, count, work, extra)
-  (start, done)
+  done = 0
 }
 
 // Grows a list in batches. The price is for all `size` items.
@@ -80,27 +85,28 @@ pub inline fn Budget.grow<T: Plain>(
   work: Size,
   extra: Size = 0,
 ) {
+  if list.size >= size { return }
+  is_unpaid = list.is_empty() or (work == 0 and not @is_sliced())
+  if is_unpaid and @spends_all(work, extra) { return list.grow_to(size, value) }
+  hint.cold_path()
   while list.size < size {
-    end = @batch_end(list.size, size, work, extra)
+    end = @spend_on_batch(list.size, size, work, extra)
 
     // The list never has room for more than twice what's been paid for.
-    if @is_sliced() {
-      list.reserve_exact(min(size, 1 << u64(end).bit_width()) - list.size)
-    }
-
+    list.reserve_exact(min(size, 1 << u64(end).bit_width()) - list.size)
     list.grow_to(end, value)
   }
 }
 
-inline fn Budget.batch_end(edit self, start: Int, count: Size, work: Size, extra: Size) -> Int {
-  is_whole = if start == 0 { work + extra <= @slice } else { work == 0 and not @is_sliced() }
-  if not is_whole { return @split_batch(start, count, work, extra) }
-  @spend(work, extra)
-  count
+inline fn Budget.spends_all(edit self, work: Size, extra: Size) -> Bool {
+  if work > @work or work + extra >= @slice { return false }
+  (@work, @slice) = (@work - work, @slice - (work + extra))
+  true
 }
 
-fn Budget.split_batch(edit self, start: Int, count: Size, work: Size, extra: Size) -> Int {
-  if @slice <= 0 { fail OverBudget {} }
+// Returns where the batch ends.
+fn Budget.spend_on_batch(edit self, start: Int, count: Size, work: Size, extra: Size) -> Int {
+  @spend(0)
   price = work + extra
   end = if price <= @slice {
     count

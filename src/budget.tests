@@ -16,9 +16,9 @@ test "batches take each item once, and their work adds up to the price" (
 ) {
   var seen = List<Int>(), done = 0
   spent = in_slices(Int(slice) + 1, (edit budget) => {
-    while budget.next_batch(edit done, Int(count) + 1, work, extra) is some((start, end)) {
+    budget.in_batches(edit done, Int(count) + 1, work, extra, (start, end) => {
       for item in start..end { seen.push(item) }
-    }
+    })
   })
 
   expect seen == List.filled_by(Int(count) + 1, item => item) and done == 0 and spent == work

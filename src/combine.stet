@@ -286,15 +286,13 @@ fn hand_down(
   var weights =
     handed.take() else Counts.zeros(size, limbs_for_sum(terms, parent.bits(), sibling.bits()))
   work = size * parent.limbs * sibling.words.size
-  {
-    while budget.next_batch(edit done, size * terms, work) is some((start, end)) {
-      for k in start / terms..end.ceil_div(terms) {
-        for at in max(0, start - k * terms)..min(terms, end - k * terms) {
-          wide.add_product(edit weights.at(k), parent.at(k + at), sibling.at(at))
-        }
+  budget.in_batches(edit done, size * terms, work, extra: 0, (start, end) => {
+    for k in start / terms..end.ceil_div(terms) {
+      for at in max(0, start - k * terms)..min(terms, end - k * terms) {
+        wide.add_product(edit weights.at(k), parent.at(k + at), sibling.at(at))
       }
     }
-  } catch over {
+  }) catch over {
     handed = weights
     fail over
   }

@@ -1,5 +1,6 @@
 // A part that has been counted, in a form that stays true whatever happens to the rest of the
 // board.
+import hint
 import ./budget { Budget, OverBudget }
 import ./counts { Counts, Term, Widths }
 import ./fixed { Divisor, Fixed }
@@ -78,9 +79,14 @@ pub inline fn Counter.lend<E>(edit self, edit own: Box<Counter>?, stage: fn(edit
     fails E {
   if edit own is some(counter) { return stage(edit counter.value) }
   stage(edit self) catch failure {
-    own = Box.of(replace(edit self, Counter.new()))
+    own = @hand_over()
     fail failure
   }
+}
+
+fn Counter.hand_over(edit self) -> Box<Counter> {
+  hint.no_inline()
+  Box.of(replace(edit self, Counter.new()))
 }
 
 // Overwrites `counted` once it's done, and reuses its lists.
@@ -212,14 +218,14 @@ pub fn Counter.shares(
 
   (columns, work) = (weights.size(), counted.shares.words.size * limbs)
   @shared.grow_to(counted.patches.size * limbs, 0)
-  while budget.next_batch(edit @done, counted.patches.size, work) is some((start, end)) {
+  budget.in_batches(edit @done, counted.patches.size, work, extra: 0, (start, end) => {
     for at in start..end {
       edit share = @shared.chunk(at, limbs)
       for k in 0..columns {
         wide.add_low_product(edit share, weights.at(k), counted.shares.at(at * columns + k))
       }
     }
-  }
+  })
 
   Counts { limbs, words: @shared.take() }
 }

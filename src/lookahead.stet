@@ -88,9 +88,9 @@ pub fn Lookahead.mark(
   (count, words) = (is_live.size, packing.words)
   @planes.grow_to(words * lanes, 0)
   work = @checks.size * count / lanes
-  while budget.next_batch(edit @done, count, work, extra: count / 2) is some((start, end)) {
+  budget.in_batches(edit @done, count, work, extra: count / 2, (start, end) => {
     run(@checks, keys[start * words..], words, edit @planes, edit is_live[start..end])
-  }
+  })
 }
 
 fn Lookahead.find_checks(edit self, part: Part, packing: Packing, piece: Int) {

@@ -53,7 +53,7 @@ spec fn bits_of(limits: [Limit]) -> u64 {
     | if last.field.is_in_a_word() { last.field.all_bits() } else { 0 }
 }
 
-fn Masks.include(edit self, field: Field, fewest: Int, most: Int) {
+inline fn Masks.include(edit self, field: Field, fewest: Int, most: Int) {
   spec limit = Limit { field, fewest, most }
   claim if limit.fits_beside(0) { @adds_to(old self, limit) }
 

@@ -48,13 +48,14 @@ pub type Planner {
   starts: Size = 0,  // This is how many walks follow the first, and `started` how many have begun.
   started: Size = 0,
   tree: Tree? = none,
+  joins_done: Int = 0,  // This is how far the tree's current pass has got.
 }
 
 pub fn Planner.new(part: Part) -> Planner { Planner { walk: Walk.from_far_end(part) } }
 
 pub fn Planner.run(edit self, part: Part, edit budget: Budget) -> List<Join> {
   loop {
-    if edit @tree is some(tree) { return tree.run(edit budget) }
+    if edit @tree is some(tree) { return tree.run(edit @joins_done, edit budget) }
     route = @walk.run(part, edit budget)
     sizes = part.clue_sizes()
     var best = Arms.of(part, sizes, route)

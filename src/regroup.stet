@@ -23,7 +23,6 @@ type Tree {
   rng: Rng = random.new(0),
   passes: Size,
   passes_done: Int = 0,
-  joins_done: Int = 0,
 }
 
 fn Tree.of(part: Part, sizes: [Int], arms: Arms, passes: Size) -> Tree {
@@ -110,13 +109,13 @@ inline fn cost_of(left: Node, right: Node, rarity: F64) -> F64 {
     + 5.0 * (left.states + right.states)
 }
 
-fn Tree.run(edit self, edit budget: Budget) -> List<Join> {
+fn Tree.run(edit self, edit done: Int, edit budget: Budget) -> List<Join> {
   while @passes_done < @passes {
     tolerance = 0.15 * F64(@passes - @passes_done - 1) / F64(@passes)
     (count, work) = (@nodes.size - @patch_count, 16 * @nodes.size)
-    while budget.next_batch(edit @joins_done, count, work) is some((start, end)) {
+    budget.in_batches(edit done, count, work, extra: 0, (start, end) => {
       @improve(start, end, tolerance)
-    }
+    })
 
     @passes_done += 1
   }

@@ -68,7 +68,7 @@ fn Tally.weigh(
     8 * right.size * most_limbs,
   )
   (moves, work) = (@moves_of(at), 2 * piece.work * most_limbs)
-  while budget.next_batch(edit descent.done, moves.size, work) is some((start, end)) {
+  budget.in_batches(edit descent.done, moves.size, work, extra: 0, (start, end) => {
     weigh_moves(
       moves[start..end],
       @spans,
@@ -79,7 +79,7 @@ fn Tally.weigh(
       edit descent.lefts,
       edit descent.rights,
     )
-  }
+  })
 
   (widths.weights, widths.right_weights)
 }
@@ -88,9 +88,9 @@ inline fn Descent.measure(edit self, size: Size, most_limbs: Size, edit budget: 
   if @above.limbs == most_limbs {
     @bits = 64 * most_limbs
   } else {
-    while budget.next_batch(edit @done, size, work: 0, extra: size) is some((start, end)) {
+    budget.in_batches(edit @done, size, work: 0, extra: size, (start, end) => {
       @bits = max(@bits, counts.widest(@above.run(start, end - start), @above.limbs))
-    }
+    })
   }
 
   @stage = :widening
@@ -99,11 +99,11 @@ inline fn Descent.measure(edit self, size: Size, most_limbs: Size, edit budget: 
 inline fn Descent.widen(edit self, size: Size, limbs: Size, edit budget: Budget) {
   if limbs > @above.limbs {
     budget.grow(edit @widened, size * limbs, 0, work: 0, extra: size * limbs)
-    while budget.next_batch(edit @done, size, work: 0, extra: size) is some((start, end)) {
+    budget.in_batches(edit @done, size, work: 0, extra: size, (start, end) => {
       for at in start..end {
         @widened[at * limbs..][..@above.limbs].copy_from(@above.at(at))
       }
-    }
+    })
 
     @above.words = []
   }
@@ -184,16 +184,16 @@ pub fn Tally.table(self, edit scratch: Scratch, edit budget: Budget) -> Counts {
     @make_room(@joins[at].right, columns, limbs, edit descent.rights, edit budget)
     (moves, work) = (@moves_of(at), columns * limbs * @pieces[@patch_sizes.size + at].work)
     if descent.stage is not :completing_right {
-      while budget.next_batch(edit descent.done, moves.size, work / 2) is some((start, end)) {
+      budget.in_batches(edit descent.done, moves.size, work / 2, extra: 0, (start, end) => {
         @complete(at, moves[start..end], false, limbs, descent.above.words, edit descent.lefts)
-      }
+      })
 
       descent.stage = :completing_right
     }
 
-    while budget.next_batch(edit descent.done, moves.size, work - work / 2) is some((start, end)) {
+    budget.in_batches(edit descent.done, moves.size, work - work / 2, extra: 0, (start, end) => {
       @complete(at, moves[start..end], true, limbs, descent.above.words, edit descent.rights)
-    }
+    })
 
     (limbs, limbs)
   })
@@ -214,7 +214,7 @@ inline fn Tally.make_room(
 
 // Counts the ways to complete each state of one side of a join. A state has a count for each column
 // that its first total could end in, which is fewer if it has more totals.
-fn Tally.complete(
+inline fn Tally.complete(
   self,
   at: Int,
   moves: [Move],

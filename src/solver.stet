@@ -1,4 +1,5 @@
 // Takes a board to its answer or its report.
+import hint
 import ./blame/blame { Blame }
 import ./board { Board, Cell, Square }
 import ./budget { Budget, OverBudget }
@@ -43,28 +44,38 @@ pub fn Solver.run(edit self, board: Board, edit budget: Budget) fails Contradict
 
   loop {
     if edit @blame is some(blame) { fail blame.run(board, edit budget) }
-    if @engine is none {
-      @engine = Engine.of(board) catch Impossible(_) {
-        @blame = Blame.new(board, none)
-        continue
-      }
-    }
-
-    edit engine = @engine else panic("it has just been set")
+    if @engine is none { @start(board) }
+    edit engine = @engine else continue
     engine.refresh(edit budget) catch failure {
       // After a dig, only a fresh start finds the same clash first. And a report on the total can't
       // rest on cells that the total settled.
-      @blame = match failure {
+      blame: Blame? = match failure {
         OverBudget(over) => fail over
         Impossible(_) if not engine.has_digs => Blame.new(board, engine.clash)
         Contradiction(report) if not (engine.has_digs and engine.has_used_total) => Blame.of(report)
         else => none
       }
 
-      @engine = none
+      @drop_engine(blame)
       continue
     }
 
+    return
+  }
+}
+
+// This and `start` are kept apart, or every run would make room for a second engine.
+fn Solver.drop_engine(edit self, take blame: Blame?) {
+  hint.no_inline()
+  (@engine, @blame) = (none, blame)
+}
+
+fn Solver.start(edit self, board: Board) {
+  claim if (old self).is_for(board) { @is_for(board) }
+
+  hint.no_inline()
+  @engine = Engine.of(board) catch Impossible(_) {
+    @blame = Blame.new(board, none)
     return
   }
 }

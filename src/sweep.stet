@@ -61,7 +61,7 @@ pub fn Sweep.start(edit self, part: Part, joins: [Join]) {
   @packing.pack(part, joins)
   @masks.grow_to(@packing.words, Masks {})
   @steps.clear()
-  @moves.clear()
+  @current.end = 0
   @lookahead.forget()
   (@stage, @done, @tried, @pruned, @kept) = (:opening, 0, 0, 0, 0)
   @start_patches(part)
@@ -162,16 +162,17 @@ inline fn Sweep.open(edit self, part: Part, at: Int, join: Join) {
   @packing.masks_of(part, at, edit @masks[..words])
   is_swapped = @state_count(join.left) < @state_count(join.right)
   sides = if is_swapped { Join { left: join.right, right: join.left } } else { join }
-  @current = Step { join: sides, start: @moves.size, end: @moves.size }
+  @current = Step { join: sides, start: @current.end, end: @current.end }
 
   // A pair has to complete each clue that's finished here, so only one bucket need be searched.
   (lefts, rights) = (@state_count(sides.left), @state_count(sides.right))
-  @buckets.clear()
   if lefts * rights > few_pairs and @masks[..words].any(word => word.finished != 0) {
     (@stage, @bits) = (:sizing, u64(min(lefts, 8 * rights)).bit_width())
+    @buckets.clear()
   } else {
     (@stage, @bits) = (:listing, 0)
     @buckets.grow_to(2, 0)
+    (@buckets[0], @buckets[1]) = (0, 0)
   }
 }
 
@@ -180,9 +181,9 @@ inline fn Sweep.join(edit self, words: Size, edit budget: Budget) {
 
   if @stage is :pairing {
     @pair_up(words, edit budget)
-    if @moves.size == @current.start { fail Impossible {} }
+    if @current.end == @current.start { fail Impossible {} }
     @slots.clear()
-    (@stage, @current.end) = (:clearing, @moves.size)
+    @stage = :clearing
   }
 
   pairs = @current.end - @current.start
@@ -195,11 +196,11 @@ inline fn Sweep.join(edit self, words: Size, edit budget: Budget) {
   if @stage is :merging {
     edit next = @firsts[@firsts.size - 1]
     extra = (8 + 8 * words) * pairs
-    while budget.next_batch(edit @done, pairs, work: 0, extra) is some((start, end)) {
+    budget.in_batches(edit @done, pairs, work: 0, extra, (start, end) => {
       @keys.grow_to((next + end - start) * words, 0)
       edit moves = @moves[@current.start..][start..end]
       next = merge(edit moves, edit @keys, edit @slots, @masks[..words], words, next)
-    }
+    })
 
     @stage = :marking
   }
@@ -213,7 +214,7 @@ inline fn slots_for(pairs: Size) -> Int {
 // Puts all the live states in one bucket.
 inline fn Sweep.list_lefts(edit self, edit budget: Budget) {
   (first, count) = (@firsts[@current.join.left], @state_count(@current.join.left))
-  while budget.next_batch(edit @done, count, work: 0, extra: count) is some((start, end)) {
+  budget.in_batches(edit @done, count, work: 0, extra: count, (start, end) => {
     @sorted.grow_to(end, 0)
     var live = @buckets[1]
     for at, is_kept in @is_live[first + start..first + end] {
@@ -222,7 +223,7 @@ inline fn Sweep.list_lefts(edit self, edit budget: Budget) {
     }
 
     @buckets[1] = live
-  }
+  })
 
   @stage = :pairing
 }
@@ -240,33 +241,32 @@ inline fn Sweep.sort_lefts(edit self, words: Size, edit budget: Budget) {
   (keys, is_live, masks) = (@keys[first * words..], @is_live[first..][..count], @masks[..words])
   edit starts = @buckets[..]
   if @stage is :counting {
-    while budget.next_batch(edit @done, count, work: 0, extra: count) is some((start, end)) {
+    budget.in_batches(edit @done, count, work: 0, extra: count, (start, end) => {
       for at in start..end {
         starts[bucket_of(keys, is_live, masks, words, at, bits)] += 1
       }
-    }
+    })
 
     @stage = :summing
   }
 
   if @stage is :summing {
-    while budget.next_batch(edit @done, buckets, work: 0, extra: buckets / 4)
-        is some((start, end)) {
+    budget.in_batches(edit @done, buckets, work: 0, extra: buckets / 4, (start, end) => {
       for bucket in start..end { starts[bucket + 1] += starts[bucket] }
-    }
+    })
 
     @stage = :placing
   }
 
   if @stage is :placing {
     edit sorted = @sorted[..]
-    while budget.next_batch(edit @done, count, work: 0, extra: 2 * count) is some((start, end)) {
+    budget.in_batches(edit @done, count, work: 0, extra: 2 * count, (start, end) => {
       for at in reverse count - end..count - start {
         edit place = starts[bucket_of(keys, is_live, masks, words, at, bits)]
         place -= 1
         sorted[place] = u32(first + at)
       }
-    }
+    })
 
     @stage = :pairing
   }
@@ -280,7 +280,7 @@ inline fn Sweep.pair_up(edit self, words: Size, edit budget: Budget) {
   // A limit allows here for the key and slots of the new state that a move may lead to. A slice
   // pays for those as they're made, which takes far longer than this does.
   state_bytes = slot_bytes + 8 * words
-  var count = @moves.size, right = first + @done, tried = @tried
+  var count = @current.end, right = first + @done, tried = @tried
   while right < end {
     if not @is_live[right] {
       right += 1
@@ -295,8 +295,7 @@ inline fn Sweep.pair_up(edit self, words: Size, edit budget: Budget) {
     kept = allowed(@keys, masks, words, lefts, u32(right), edit @moves[count..])
     work = lefts.size + kept * (move_bytes + state_bytes)
     budget.spend(work, extra: 1 - kept * state_bytes) catch over {
-      @moves.truncate(count)
-      (@done, @tried) = (right - first, tried)
+      (@current.end, @done, @tried) = (count, right - first, tried)
       fail over
     }
 
@@ -304,8 +303,7 @@ inline fn Sweep.pair_up(edit self, words: Size, edit budget: Budget) {
     if lefts.size < rest.size { tried += lefts.size } else { (right, tried) = (right + 1, 0) }
   }
 
-  @moves.truncate(count)
-  (@done, @tried) = (0, 0)
+  (@current.end, @done, @tried) = (count, 0, 0)
 }
 
 const pairs_per_step = 128
@@ -425,15 +423,14 @@ fn Sweep.prune(edit self, edit budget: Budget) {
   while @pruned < @steps.size {
     edit step = @steps[@steps.size - 1 - @pruned]
     edit moves = @moves[step.start..step.end]
-    while budget.next_batch(edit @done, moves.size, work: 0, extra: moves.size)
-        is some((start, end)) {
+    budget.in_batches(edit @done, moves.size, work: 0, extra: moves.size, (start, end) => {
       kept = keep_live(edit moves[start..end], edit @is_live)
       if start > @kept {
         for at in 0..kept { moves[@kept + at] = moves[start + at] }
       }
 
       @kept += kept
-    }
+    })
 
     step.end = step.start + replace(edit @kept, 0)
     @pruned += 1

@@ -80,7 +80,7 @@ pub fn Tally.read(edit self, sweep: Sweep, edit scratch: Scratch, edit budget: B
   for step in sweep.steps[@joins.size..] {
     if @stage is :numbering {
       (first, count) = (sweep.firsts[@pieces.size], sweep.state_count(@pieces.size))
-      while budget.next_batch(edit @done, count, work: 0, extra: count / 2) is some((start, end)) {
+      budget.in_batches(edit @done, count, work: 0, extra: count / 2, (start, end) => {
         var next = @states
         for state in first + start..first + end {
           numbers[state] = u32(next)
@@ -88,14 +88,14 @@ pub fn Tally.read(edit self, sweep: Sweep, edit scratch: Scratch, edit budget: B
         }
 
         @states = next
-      }
+      })
 
       @stage = :copying
     }
 
     moves = sweep.moves[step.start..step.end]
     extra = 2 * moves.size
-    while budget.next_batch(edit @done, moves.size, work: 0, extra) is some((start, end)) {
+    budget.in_batches(edit @done, moves.size, work: 0, extra, (start, end) => {
       for move in moves[start..end] {
         @moves.push(Move {
           left: numbers[move.left],
@@ -103,7 +103,7 @@ pub fn Tally.read(edit self, sweep: Sweep, edit scratch: Scratch, edit budget: B
           to: numbers[move.to],
         })
       }
-    }
+    })
 
     last = @pieces[@pieces.size - 1]
     @add_piece(last.first + last.states, @states - (last.first + last.states))
@@ -159,20 +159,20 @@ inline fn Tally.place_join(edit self, number: Int, edit budget: Budget) {
   }
 
   if @stage is :spanning {
-    while budget.next_batch(edit @done, moves.size, 12 * moves.size) is some((start, end)) {
+    budget.in_batches(edit @done, moves.size, 12 * moves.size, extra: 0, (start, end) => {
       if @is_swapped {
         for edit move in moves[start..end] { (move.left, move.right) = (move.right, move.left) }
       }
 
       @pieces[number].work += lay_out(moves[start..end], edit @spans)
-    }
+    })
 
     @stage = :placing
   }
 
   if @stage is :placing {
     Piece { first, states, .. } = @pieces[number]
-    while budget.next_batch(edit @done, states, work: 0, extra: states) is some((start, end)) {
+    budget.in_batches(edit @done, states, work: 0, extra: states, (start, end) => {
       var size = @pieces[number].size
       for edit span in @spans[first + start..first + end] {
         (span.size, span.start) = (span.size - span.fewest, u32(size))
@@ -180,7 +180,7 @@ inline fn Tally.place_join(edit self, number: Int, edit budget: Budget) {
       }
 
       @pieces[number].size = size
-    }
+    })
 
     // One side's count and the sum that it goes to decide the other's, so no sum has more products
     // than either side has counts.
@@ -203,20 +203,20 @@ inline fn Tally.count_join(edit self, number: Int, edit budget: Budget) {
     moves = @moves[@pieces[number - 1].moves_end..moves_end]
     (left, right) = (@pieces[join.left].limbs, @pieces[join.right].limbs)
     widths = Widths { left, right, product: limbs }
-    while budget.next_batch(edit @done, moves.size, work * limbs) is some((start, end)) {
+    budget.in_batches(edit @done, moves.size, work * limbs, extra: 0, (start, end) => {
       var product = @words[number].take()
       (lefts, rights) = (@words[join.left][..], @words[join.right][..])
       multiply(moves[start..end], @spans, widths, lefts, rights, edit product)
       @words[number] = product
-    }
+    })
 
     (@stage, @work) = (:measuring, @work + work)
   }
 
-  while budget.next_batch(edit @done, size, work: 0, extra: size) is some((start, end)) {
+  budget.in_batches(edit @done, size, work: 0, extra: size, (start, end) => {
     bits = counts.widest(@words[number][start * limbs..end * limbs], limbs)
     @pieces[number].bits = max(@pieces[number].bits, bits)
-  }
+  })
 }
 
 // Finds the first total of each state that the moves lead to, and sets its size to just past the

@@ -1,4 +1,5 @@
 // A board that remembers its last refresh, so that the next one only redoes what a dig has changed.
+import hint
 import ./board { Board, Cell, OffBoard, Square }
 import ./budget { Budget, OverBudget }
 import ./chances { Chances }
@@ -86,6 +87,7 @@ pub fn Tracker.advance(edit self, allowance: Size) -> Progress fails Contradicti
 pub fn Tracker.abandon(edit self) {
   claim @board == old @board
 
+  hint.no_inline()
   (@solver, @spent) = (Solver.new(), none)
 }
 

@@ -31,7 +31,7 @@ pub fn Blame.run(edit self, board: Board, edit budget: Budget) -> Contradiction 
   loop {
     match edit @stage {
       :paying(links, paid) => {
-        while budget.next_batch(edit paid, links, link_work * links) is not none {}
+        budget.in_batches(edit paid, links, link_work * links, extra: 0, (_, _) => {})
         @stage = read_clues(board, @clash)
       }
       :narrowing(suspect) => {
