@@ -4,6 +4,7 @@ import ./board { Board, Cell, OffBoard, Square }
 import ./budget { Budget, OverBudget }
 import ./chances { Chances }
 import ./contradiction { Contradiction }
+import ./scan { in_reading_order }
 import ./solver { Solver }
 
 // The solver has seen every dig, and starts again if one is changed or undone. `spent` is the work
@@ -35,7 +36,11 @@ pub fn Tracker.set(edit self, cell: Cell, square: Square) fails OffBoard {
   before = @board.get(cell)
   @board.set(cell, square)
   if square == before { return }
-  if before is :covered { @solver.dig(cell, square) } else { @abandon() }
+  if before is :covered {
+    @solver.dig(cell, square)
+  } else {
+    (@solver, @spent) = (Solver.new(), none)
+  }
 }
 
 // Returns the same chances that `solve` would for the board, or fails with the same report.
@@ -70,6 +75,11 @@ pub fn Tracker.refresh_within(edit self, max_work: Size) -> Chances? fails Contr
 pub fn Tracker.advance(edit self, allowance: Size) -> Progress fails Contradiction {
   claim @board == old @board
   claim if succeeds and result is :finished(answer) { answer.is_for(@board) }
+  claim if succeeds and result is :unfinished(known) {
+    are_covered_in_order(known.safe_cells, @board)
+      and are_covered_in_order(known.certain_finds, @board)
+      and every cell in known.safe_cells { not known.certain_finds.has(cell) }
+  }
 
   @spent = @spent else 0
   var budget = Budget.sliced(allowance)
@@ -81,6 +91,12 @@ pub fn Tracker.advance(edit self, allowance: Size) -> Progress fails Contradicti
   }
 
   :unfinished(known)
+}
+
+spec fn are_covered_in_order(cells: [Cell], board: Board) -> Bool {
+  in_reading_order(cells) and every cell in cells {
+    board.has(cell) and board.squares.get(cell.y * board.width + cell.x) is some(:covered)
+  }
 }
 
 // Frees all that has been counted, and keeps the board.
