@@ -35,6 +35,7 @@ fn scattered(radius: truffles.Radius, digs: [Size], boards: Size) {
     ms[ms.size / 2],
     ms[ms.size * 99 / 100],
     ms[ms.size - 1],
+    "{times.count(time => time > 16ms)}",
     "{overrun}",
   ])
 }
@@ -44,9 +45,9 @@ fn print_row(columns: [Text]) {
 }
 
 fn main() {
-  print_row(["scent", "finished", "calls", "median ms", "99% ms", "worst ms", "overrun"])
+  print_row(["scent", "finished", "calls", "median ms", "99% ms", "worst ms", "over 16", "overrun"])
   scattered(1, [100, 150, 200], boards: 60)
-  scattered(2, [50, 75, 100, 125], boards: 60)
+  scattered(2, [50, 75, 100, 125], boards: 200)
   for radius in [3, 5, 8] {
     scattered(i32(radius), [25, 50, 100, 150, 200, 250], boards: 12)
   }

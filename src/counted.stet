@@ -84,6 +84,7 @@ pub inline fn Counter.lend<E>(edit self, edit own: Box<Counter>?, stage: fn(edit
   }
 }
 
+// This is kept apart, or every stage would make room for a second counter.
 fn Counter.hand_over(edit self) -> Box<Counter> {
   hint.no_inline()
   Box.of(replace(edit self, Counter.new()))

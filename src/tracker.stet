@@ -103,6 +103,7 @@ spec fn are_covered_in_order(cells: [Cell], board: Board) -> Bool {
 pub fn Tracker.abandon(edit self) {
   claim @board == old @board
 
+  // Otherwise every refresh would make room for a second solver.
   hint.no_inline()
   (@solver, @spent) = (Solver.new(), none)
 }

@@ -14,8 +14,9 @@ import games/truffles { Board, Scent, Tracker }
 fn main() {
   var tracker = Tracker.new(Board.parse(". 1 3 . .\n. . . . .", 3, Scent.square(1)))
   Console.print("{truffles.solve(tracker.board).layouts}")
+  if tracker.advance(0) is :unfinished(known) { Console.print("{known.work}") }
   Console.print("{tracker.refresh().certain_finds()}")
 }
 END
 stet run src/main.stet > printed
-printf '2\n[(3, 0), (3, 1)]\n' | diff - printed
+printf '2\n0\n[(3, 0), (3, 1)]\n' | diff - printed

@@ -1,5 +1,5 @@
 // Solves a board of a million cells, on which the odds can be worked out by hand.
-import truffles { Board, Cell, Scent }
+import truffles { Board, Cell, Scent, Tracker }
 
 fn main() {
   // Each of 2,500 lone clues has 2 truffles among 8 cells. That leaves 195,500 truffles for the
@@ -16,5 +16,14 @@ fn main() {
   // These are from Python's math.comb(977500, 195500) * 28 ** 2500.
   if (odds.layouts.bit_length(), odds.layouts.count_ones()) != (717_694, 356_346) {
     panic("the count is wrong")
+  }
+
+  var tracker = Tracker.new(board), calls = 0
+  loop {
+    calls += 1
+    :finished(chances) = tracker.advance(10_000) else continue
+    if calls < 10 { panic("the count overran its allowance") }
+    if chances.chance(near) != 0.25 or chances.chance(far) != 0.2 { panic("the floats are wrong") }
+    return
   }
 }
