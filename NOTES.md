@@ -40,7 +40,7 @@
   the count, or changing or undoing a dig, sets it back to zero.
 - A dig touches a part if it changes any clue that's linked to the part's cells, or adds one.
 - The bound of twice a solve's work is for a count with no dig in it. If a dig makes the board
-  impossible, the count starts again once it notices, so that its report is the one that `solve` gives.
+  impossible, the count may start again once it notices, so that its report is the one that `solve` gives.
 - If a quick part clashes, the report still waits for the parts that `solve` would count before it.
-- While a clash is being traced for its report, both lists are empty.
+- While a clash is being traced or confirmed for its report, both lists are empty.
 - Once `advance` has given a report, it gives it again at no cost until the board changes.

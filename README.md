@@ -44,6 +44,29 @@ fn main() {
 }
 ```
 
+With a wide scent, a count can take longer than a frame. `advance` does a little of it each time that it's called, and meanwhile says what's known.
+
+```stet
+import games/truffles { Board, Scent, Tracker }
+
+fn main() {
+  var tracker = Tracker.new(Board.parse(". 1 3 . .\n. . . . .", 3, Scent.square(1)))
+
+  // Each time around is one frame. The player may dig between them.
+  loop {
+    progress = tracker.advance(allowance: 1_000_000) catch report {
+      Console.print("Impossible: {report}")
+      return
+    }
+
+    match progress {
+      :unfinished(known) => Console.print("Safe so far: {known.safe_cells}")
+      :finished(chances) => return Console.print("Safe: {chances.safe_cells()}")
+    }
+  }
+}
+```
+
 | Call | What it does |
 |-|-|
 | `Scent.square(r)`, `diamond(r)`, `knight()`, `of(offsets)` | Makes a pattern, of any size or shape. Scent stops at the board's edges. |
@@ -58,8 +81,17 @@ fn main() {
 | `odds.chance(cell)` | Gives the nearest float, but 0 or 1 only if that's exact: a long shot gets the float next to those. This is only a lookup, so use it to draw a whole board. |
 | `Tracker.new(board)`, `tracker.set(cell, square)` | Follows a game. Changing or undoing a dig makes the next refresh start from nothing. |
 | `tracker.refresh()`, `refresh_within(max_work)` | Returns the `Chances`, which have `safe_cells()`, `certain_finds()` and `chance(cell)`. They're yours to keep, and later digs don't change them. For counts and fractions, call `solve(tracker.board)`. |
+| `tracker.advance(allowance)` | Carries the count on. It returns `:finished(chances)`, or `:unfinished(known)`, which has `safe_cells`, `certain_finds` and the `work` so far, but no chances. Or it fails with the report. |
+| `tracker.abandon()` | Frees all that has been counted, and keeps the board. The next call starts from nothing. |
 
 Cells count from (0, 0) at the top left, and one that's off the board fails with `OffBoard`. A `Contradiction` is either `:clues(cells)`, which names clues that can't all be true (not always the fewest such, and over a hundred where wide scents crowd together), or `:total(buried, fewest, most)`, when the clues agree with each other but not with the total.
+
+## Counting from frame to frame
+- **The lists of an unfinished answer assume that the clues are true.** An impossible board may be unfinished until its clash is found, and its lists then mean nothing.
+- Even with an allowance of zero, they have every cell that follows from one clue at a time. They gain what each part's own clues settle once it's counted, and parts take turns, so a quick one doesn't wait for a tangled one. On a possible board, a cell stays listed until it's dug, unless a dig is changed or undone, or the count is abandoned.
+- Any allowance above zero makes headway, and the same digs and allowances always give the same outcomes. The calls spend at most twice what one solve does. On the board in tests/tangle.tests, a solve takes 111,000,000 units, and it takes 128 calls of 1,000,000.
+- A new dig keeps the work on every part that it doesn't touch. The last stage weighs the parts against the whole board, and can be half of the work. That starts again if the dig changes the untouched ground, the truffles that are left to share, or a part whose total varies.
+- Refreshes may be mixed with `advance`. They carry on the same count, and one that gives up loses none of it.
 
 ## The demo
     $ stet build demo/main.stet -o tmp/demo
@@ -96,20 +128,33 @@ A cell's exact count or fraction is worked out each time that it's asked for. On
 
 Two kinds of board can take minutes or more. A wide scent with scattered digs leaves many clues unfinished at once, and both time and memory grow exponentially with those. And thousands of separate parts whose totals vary, as with 30,000 scattered digs among a million cells, are slow to combine exactly. `solve` and `refresh` have no limit, so a game should use `solve_within` or `refresh_within`. A unit of their work takes up to a byte or two of memory, and up to about four nanoseconds, or a dozen with a scent of 10,000 cells. It doesn't count reading the clues or counting the untouched ground. Those take about 0.1 s for 5,000 clues with such a scent, or for nine million cells.
 
+These are times for one `advance` of 1,000,000 on 30 by 16 with scattered digs, from bench/frames.stet. The worst is from several runs, on a machine that takes about 1.5 times as long for the games above. A count was left after 1,000 calls.
+
+| Scent | Calls | Median | 99% | Worst | Calls over 16 ms |
+|-|-:|-:|-:|-:|-:|
+| 8 cells | 60 | 0.1 ms | 0.3 ms | 0.3 ms | 0 |
+| 24 cells | 8,342 | 0.5 ms | 4.9 ms | 37 ms | 4 |
+| 48 cells | 4,653 | 2.4 ms | 11 ms | 25 ms | 1 |
+| 120 cells | 8,043 | 1.8 ms | 11 ms | 97 ms | 3 |
+| 288 cells | 9,023 | 1.8 ms | 11 ms | 90 ms | 10 |
+
+The slow calls come in counts that have already taken dozens of calls or more, where a large list is moved or freed in one step. None of these overran its allowance by 3,000 units. A step can be larger on a larger board: it reached 400,000 units with 400,000 digs, and 2,400,000 with 5,000 clues and a scent of 10,000 cells, where the worst call took 0.8 s.
+
 ## How it works
-src/engine.stet runs these stages, on just the parts that a dig has touched.
+src/engine.stet runs these stages, on just the parts that a dig has touched. Each stage that's charged for can stop when its budget runs out, and carry on from there, so solves, refreshes and `advance` all run the same code.
 
 | Files in src/ | Stage |
 |-|-|
 | chances, frame, scan | Hold each cell's group and each group's chance, and list the cells of a group. |
 | grid, survey | Settle the cells that follow from one clue at a time. |
 | gather, parts, simplify | Group the cells that the same clues smell into patches, and split those into independent parts. Take each clue out of any that it lies inside. |
+| jobs | Keep each part that isn't counted yet, and let those take turns. |
 | order, plan, regroup | Plan a part's sweep, as a tree that joins its patches. |
 | packing, sweep, lookahead | Sweep the part. The unfinished clues' counts are packed into words, so one addition updates a whole word of them. |
 | tally, shares, counted | Count the paths through the sweep in wide integers, up the tree and then back. |
 | weighing, combine, binomial | Weigh all the parts against each other and the untouched ground, exactly. |
 | estimate, share_out, posterior, tilt, fixed | Where it's cheaper, weigh them with only the top 126 bits, and bound what's lost. If that leaves any doubt about a float, weigh them exactly. |
-| blame/ | If clues clash, go through them again to find which to name, with a limit on the work. |
+| blame/ | If clues clash, go through them again to find which to name, with a limit on the work, and confirm the clash. |
 
 ## What's proved, checked and tested
 The stages have proofs of their own, but no one proof covers the whole solver. That the odds are exact is tested.
@@ -119,11 +164,12 @@ The stages have proofs of their own, but no one proof covers the whole solver. T
 | What's proved | Where the proof stops |
 |-|-|
 | `safe_cells` and `certain_finds` list exactly the board's covered cells whose `chance` is 0 or 1, in reading order. That goes for `solve` and for a `Tracker`. | It says nothing of whether a chance is right, or was worked out again after a dig. That no other group of cells is given a 0 or a 1 is checked at run time. |
+| An unfinished answer lists only the board's covered cells, in reading order, and none as both safe and certain. `advance` and `abandon` leave the board as it is. | Empty lists would meet that. That a listed cell is right rests on the next two rows, and beyond those is only tested. |
 | A cell that's settled from one clue at a time, as a board is read or after a dig, is that way in every layout that fits. | After a dig, it assumes that earlier refreshes settled their cells rightly. A clue's running counts are checked at run time before they settle anything. That every such cell is settled, that no possible board is refused, gathering cells into parts, and settling them by a sweep or by the total, are only tested. |
-| Simplifying a part's clues keeps exactly its layouts, and never calls a possible part impossible. | Overlaps are checked at run time before they're acted on. Splitting what's left into pieces is only tested. |
+| Simplifying a part's clues keeps exactly its layouts, however often it's stopped, and never calls a possible part impossible. | Overlaps are checked at run time before they're acted on. Splitting what's left into pieces is only tested, unless a piece clashes. |
 | A packed field has room for its clue's need, and `allocate` gives it only free bits. If a word's fields share no bits and each is within its need, adding two words never spills one count into the next, and a join allows the sum just if each clue that it tests is in range. | That the clues in a join do have separate fields and are within their needs, the choice of which pairs to try, and the merging of equal states, are only tested. |
 | A layout that meets two clues passes the lookahead's check on them, and the lookahead drops just the states that fail a check. Pruning a join keeps just the moves that lead to a live state. | Counting the cells that two clues share, and finding their fields, are only tested. |
-| Multiplying, adding and rescaling wide integers in place is exact, or keeps exactly the low words where that's meant. So are multiplying two lists of counts in src/combine.stet's `multiply`, and totaling one against the ground. | The tally's loops, the product of all the parts and the binomials are only tested. |
+| Multiplying, adding and rescaling wide integers in place is exact, or keeps exactly the low words where that's meant. So are multiplying two lists of counts in src/combine.stet's `Multiplier`, and totaling one against the ground. | The tally's loops, the product of all the parts and the binomials are only tested. |
 | The rules that give words to a sum of products or to a binomial give enough, and a list's widest number is never taken to be narrower than it is. | That each caller says how many products it has, and the width of tilted counts, are only tested. |
 | A float that's accepted from a weighing in 126 bits is the nearest to the exact chance, if no total's share is too high and each table's fraction is just below its exact value. | Those two conditions are only tested. |
 | Rounding an exact fraction by long division gives 0 or 1 just when that's exact, and the quick rounding never gives either. | That long division gives the nearest float is only tested. |
@@ -134,13 +180,14 @@ The stages have proofs of their own, but no one proof covers the whole solver. T
 - On every solve and refresh, each patch has as many cells as it's counted with, and the patches and the ground add up to all the unsettled cells.
 - The counts add up to the layouts times the truffles, exactly, in each part's table and in each exact weighing. Every `solve` also checks that exactly for the product of the parts, and then over the whole board. A `Tracker` that weighs in 126 bits has no exact counts for the whole board, so there it's to within rounding. The factors that all the counts share are left out of these sums, so the number of layouts itself is only tested.
 - A cell's exact count or fraction has to round to its float, so the count is none or all of the layouts just when the chance is 0 or 1. Where it's worked out by dividing the product by the cell's part, that has to leave nothing over. Those counts aren't added up again cell by cell, which would take hundreds of times as long as a solve.
-- A second solver, in src/blame, has to agree that clues clash. But it gives up on a very tangled part, and the report then names all that part's clues on the first solver's word.
+- A second solver, in src/blame, has to agree that clues clash. Where a part is too tangled for that one, the report names all its clues, and is confirmed another way. The engine's part has to match the one that src/blame reads from the board. Then either simplifying it found the clash, which is proved, or a third sweep has to find no layout for a piece whose clues are the simplified ones. That sweep takes only its plan from the engine.
 - Indexes and overflows are guarded, apart from arithmetic that's meant to wrap.
 
 **Only tested:**
 - The counts are exact, and a board gets a true contradiction report exactly when it's impossible. Small boards are compared with trying every layout, for every total, with honest and false clues. Larger boards' counts and reports are compared with plain versions that go cell by cell. All are in tests/plain.tests.
 - A clash that's quick to find is quick to report, and the part that's blamed is the one that clashes.
-- Memory keeps within two bytes for each unit of `max_work` and 400 for each cell, with scents of up to 1,680 cells.
+- Memory keeps within two bytes for each unit of `max_work` and 400 for each cell, with scents of up to 1,680 cells. So does an unfinished count, for the work that it has spent, and abandoning it frees that.
 - Each float is the one that its exact count gives, even for long shots.
 - A `Tracker` agrees with `solve`, on boards of up to 30 by 16, after runs of digs that are wrong, changed or undone, and after refreshes that give up at any stage.
+- Calls of `advance` end with the answer or report that `solve` gives, with allowances of down to one unit, and with digs, refreshes and abandoning between them. Their lists are within those of `solve`, have what a plain version settles from one clue at a time, and lose no cell. They spend at most twice a solve's work, and keep it through digs elsewhere.
 - In 80 of the benchmark's games, every float and the size of each list are as they were before the solver was tuned (test/whole_games.sh).
