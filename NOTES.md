@@ -2,7 +2,7 @@
 
 ## Open questions
 - Is weighing work on a part? Once every part is counted, the last stage weighs them against each
-  other and the ground, and on a tangled board that can be half of the work. It depends on the whole
+  other and the ground, and on a tangled board that took 53 of 128 calls. It depends on the whole
   board, so we take it not to be. A dig keeps it unless it changes the ground, the truffles that are
   left to share, or a part whose total varies. Then the weighing starts again, as it does in a refresh.
 - Does a listed cell stay listed when the count is abandoned? The call after that is to be the same as

@@ -89,8 +89,8 @@ Cells count from (0, 0) at the top left, and one that's off the board fails with
 ## Counting from frame to frame
 - **The lists of an unfinished answer assume that the clues are true.** An impossible board may be unfinished until its clash is found, and its lists then mean nothing.
 - Even with an allowance of zero, they have every cell that follows from one clue at a time. They gain what each part's own clues settle once it's counted, and parts take turns, so a quick one doesn't wait for a tangled one. On a possible board, a cell stays listed until it's dug, unless a dig is changed or undone, or the count is abandoned.
-- Any allowance above zero makes headway, and the same digs and allowances always give the same outcomes. The calls spend at most twice what one solve does. On the board in tests/tangle.tests, a solve takes 111,000,000 units, and it takes 128 calls of 1,000,000.
-- A new dig keeps the work on every part that it doesn't touch. The last stage weighs the parts against the whole board, and can be half of the work. That starts again if the dig changes the untouched ground, the truffles that are left to share, or a part whose total varies.
+- Any allowance above zero makes headway, and the same digs and allowances always give the same outcomes. With no dig between them, the calls spend at most twice what one solve does. On the board in tests/tangle.tests, a solve takes 111,000,000 units, and it takes 128 calls of 1,000,000.
+- A new dig keeps the work on every part that it doesn't touch. The last stage weighs the parts against the whole board, and on that board is two fifths of the work. That starts again if the dig changes the untouched ground, the truffles that are left to share, or a part whose total varies.
 - Refreshes may be mixed with `advance`. They carry on the same count, and one that gives up loses none of it.
 
 ## The demo

@@ -93,6 +93,21 @@ test "a dig keeps the work on the part that it doesn't touch" {
   }
 }
 
+test "a dig in the ground keeps the counting of the tangle, and only its weighing starts again" {
+  set_time_limit(120s)
+  var undug = tangle(), whole = Frames {}, counting = Frames {}, short = tangle(total: 20)
+  _ = whole.finish(edit undug, frame)
+  expect counting.finish(edit short, frame) fails :total(_, _, _)
+  for first in [counting.calls - 2, whole.calls - 2] {
+    var tracker = tangle(), rest = Frames {}
+    _ = after(first, edit tracker)
+    tracker.set(Cell { x: 16, y: 15 }, :empty(none))
+    (chances, corner) = (rest.finish(edit tracker, frame), Cell { x: 0, y: 0 })
+    expect chances.chance(corner) == truffles.solve(tracker.board).chance(corner)
+    expect rest.calls <= whole.calls - counting.calls + 3
+  }
+}
+
 test "nothing that was learned from a changed dig survives" {
   set_time_limit(120s)
   var tracker = tangle(), frames = Frames {}
