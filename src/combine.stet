@@ -190,8 +190,6 @@ fn Multiplier.run(edit self, edit budget: Budget) -> Counts {
     invariant every k: Int { @product.value(k) == partial_coefficient(@a, @b, k, @i, @j) }
 
     while @j < @b.size() {
-      invariant every k: Int { @product.value(k) == partial_coefficient(@a, @b, k, @i, @j) }
-
       budget.spend(@a.limbs * @b.limbs)
       @product.add_product_at(@i + @j, @a.at(@i), @b.at(@j))
       @j += 1

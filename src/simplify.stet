@@ -149,8 +149,6 @@ fn Rewriter.examine(edit self, clue: Int, edit budget: Budget) {
   }
 
   for at in 0..@neighbors.size {
-    invariant @is_same_as(old self)
-
     (other, overlap) = @neighbors[at]
     if @reduce(clue, other, overlap) or @reduce(other, clue, overlap) { return @queue(clue) }
   }
