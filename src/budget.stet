@@ -3,8 +3,6 @@
 // A stage only spends where it can stop. If it fails with OverBudget, calling it again with the
 // same arguments carries on from there, and nothing is paid for twice.
 
-import hint
-
 pub data OverBudget {}
 
 // A unit of work is a byte of a table that's built, or a pass of an inner loop. A table isn't
@@ -66,7 +64,6 @@ pub inline fn Budget.in_batches(
 ) {
   // Most passes are tiny, so they get a copy of `visit` that knows its range.
   if done == 0 and @spends_all(work, extra) { return visit(0, count) }
-  hint.cold_path()
   while done < count {
     start = done
     done = @spend_on_batch(start, count, work, extra)
@@ -88,7 +85,6 @@ pub inline fn Budget.grow<T: Plain>(
   if list.size >= size { return }
   is_unpaid = list.is_empty() or (work == 0 and not @is_sliced())
   if is_unpaid and @spends_all(work, extra) { return list.grow_to(size, value) }
-  hint.cold_path()
   while list.size < size {
     end = @spend_on_batch(list.size, size, work, extra)
 

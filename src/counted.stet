@@ -1,6 +1,5 @@
 // A part that has been counted, in a form that stays true whatever happens to the rest of the
 // board.
-import hint
 import ./budget { Budget, OverBudget }
 import ./counts { Counts, Term, Widths }
 import ./fixed { Divisor, Fixed }
@@ -85,10 +84,7 @@ pub inline fn Counter.lend<E>(edit self, edit own: Box<Counter>?, stage: fn(edit
 }
 
 // This is kept apart, or every stage would make room for a second counter.
-fn Counter.hand_over(edit self) -> Box<Counter> {
-  hint.no_inline()
-  Box.of(replace(edit self, Counter.new()))
-}
+fn Counter.hand_over(edit self) -> Box<Counter> { Box.of(replace(edit self, Counter.new())) }
 
 // Overwrites `counted` once it's done, and reuses its lists.
 pub fn Counter.count(

@@ -1,5 +1,4 @@
 // Takes a board to its answer or its report.
-import hint
 import ./blame/blame { Blame }
 import ./board { Board, Cell, Square }
 import ./budget { Budget, OverBudget }
@@ -65,15 +64,11 @@ pub fn Solver.run(edit self, board: Board, edit budget: Budget) fails Contradict
 }
 
 // This and `start` are kept apart, or every run would make room for a second engine.
-fn Solver.drop_engine(edit self, take blame: Blame?) {
-  hint.no_inline()
-  (@engine, @blame) = (none, blame)
-}
+fn Solver.drop_engine(edit self, take blame: Blame?) { (@engine, @blame) = (none, blame) }
 
 fn Solver.start(edit self, board: Board) {
   claim if (old self).is_for(board) { @is_for(board) }
 
-  hint.no_inline()
   @engine = Engine.of(board) catch Impossible(_) {
     @blame = Blame.new(board, none)
     return

@@ -1,5 +1,4 @@
 // A board that remembers its last refresh, so that the next one only redoes what a dig has changed.
-import hint
 import ./board { Board, Cell, OffBoard, Square }
 import ./budget { Budget, OverBudget }
 import ./chances { Chances }
@@ -103,8 +102,6 @@ spec fn are_covered_in_order(cells: [Cell], board: Board) -> Bool {
 pub fn Tracker.abandon(edit self) {
   claim @board == old @board
 
-  // Otherwise every refresh would make room for a second solver.
-  hint.no_inline()
   (@solver, @spent) = (Solver.new(), none)
 }
 
