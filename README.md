@@ -133,7 +133,7 @@ These are times for one `advance` of 1,000,000 on 30 by 16 with scattered digs, 
 | Scent | Calls | Median | 99% | Worst | Calls over 16 ms |
 |-|-:|-:|-:|-:|-:|
 | 8 cells | 60 | 0.1 ms | 0.3 ms | 0.3 ms | 0 |
-| 24 cells | 8,342 | 0.5 ms | 4.9 ms | 37 ms | 4 |
+| 24 cells | 8,342 | 0.5 ms | 4.9 ms | 38 ms | 5 |
 | 48 cells | 4,653 | 2.4 ms | 11 ms | 25 ms | 1 |
 | 120 cells | 8,043 | 1.8 ms | 11 ms | 97 ms | 3 |
 | 288 cells | 9,023 | 1.8 ms | 11 ms | 90 ms | 10 |
