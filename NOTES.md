@@ -1,12 +1,13 @@
 # Notes
 
 ## Open questions
-- Is weighing work on a part? Once every part is counted, the last stage weighs them against each
-  other and the ground, and on a tangled board that took 53 of 128 calls. It depends on the whole
-  board, so we take it not to be. A dig keeps it unless it changes the ground, the truffles that are
-  left to share, or a part whose total varies. Then the weighing starts again, as it does in a refresh.
-- Does a listed cell stay listed when the count is abandoned? The call after that is to be the same as
-  a first call, so we take it that abandoning forgets the lists too.
+- Should every mark carry over when the total changes? A cell that only the old total made safe may
+  hide a truffle under the new one, so listing it would break rule 1. We keep the rule. What the clues
+  settle always carries over, and what the total decided only does where it's known to hold still.
+- Is it all right that the total no longer makes later digs cheaper? For a new total to need only a
+  weighing, the parts have to be counted by their clues alone. So a dig in a part has it counted again
+  in full, even if the total had decided that cell or most of the part. That only shows on a tangled
+  board whose total is within a few of its fewest or its most.
 
 ## Rules that must always hold
 1. A cell that's called safe has a truffle in no layout that fits the clues, and a certain find has
@@ -18,8 +19,11 @@
 5. A contradiction report is true: the clues that it names can't all hold. A clash is confirmed before
    it's reported.
 6. A `Tracker` gives the same answers and reports as `solve` does for its board, however the work was
-   sliced, and whatever was dug, undone or abandoned before.
+   sliced, whatever was dug, undone or abandoned before, and whatever totals it had.
 7. Calling `advance` again and again, with any allowance above zero, always ends.
+8. Changing the total changes no square, nor the board's size or scent.
+9. Setting the total that a tracker already has changes no later outcome.
+10. A tracker keeps nothing of a count in which clues clashed, apart from the report.
 
 ## Other rules
 - A dig that turns up a truffle may give a clue or not.
@@ -34,10 +38,15 @@
 - `solve_within` and `refresh_within` may give up on an impossible board before they have its report.
   Confirming a report counts toward their limit.
 - `refresh_within` only counts the work that's redone, so it may succeed where `solve_within` gives up.
-  After it gives up or reports a contradiction, the next refresh starts from nothing. But once
+  After it gives up, the next refresh starts from nothing, even if only the total had changed. But once
   `advance` has been called, a refresh carries on its count, and one that gives up loses none of it.
-- A count's work adds up from the last finished answer. It includes refreshes that gave up. Abandoning
-  the count, or changing or undoing a dig, sets it back to zero.
+- A report about the total loses none of the work on the parts, whether a dig or a new total comes next.
+- A count's work adds up from the last finished answer or report. It includes refreshes that gave up,
+  and carries on through a new total. Abandoning the count, or changing or undoing a dig, sets it back
+  to zero.
+- A cell that the last finished answer's total decided is listed for that total. One that a clue smells
+  is also listed for a lower total, if that answer let every part have its fewest truffles, and for a
+  higher one, if it let every part have its most.
 - A dig touches a part if it changes any clue that's linked to the part's cells, or adds one.
 - The bound of twice a solve's work is for a count with no dig in it. If a dig makes the board
   impossible, the count may start again once it notices, so that its report is the one that `solve` gives.
