@@ -57,6 +57,22 @@ pub fn Board.set(edit self, cell: Cell, square: Square) fails OffBoard {
   @squares[@index_of(cell)] = square
 }
 
+// Changes how many truffles were buried, including any that have been found. Any total is accepted
+// here, even one that doesn't fit.
+pub fn Board.set_total(edit self, truffles: Size) {
+  claim @is_with_total(old self, truffles)
+
+  @truffles = truffles
+}
+
+internal spec fn Board.is_with_total(self, before: Board, truffles: Int) -> Bool {
+  @truffles == truffles
+    and @squares == before.squares
+    and @width == before.width
+    and @height == before.height
+    and @scent == before.scent
+}
+
 internal fn Board.index_of(self, cell: Cell) -> Int fails OffBoard {
   claim succeeds == @has(cell)
   claim if succeeds { 0 <= result < @squares.size and @cell_at(result) == cell }
