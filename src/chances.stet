@@ -102,6 +102,18 @@ internal inline fn Chances.move(edit self, index: Int, group: u32) {
   }
 }
 
+// Moves all the ground to the safe cells or the certain finds.
+internal simd fn Chances.settle_ground(edit self, settled: u32) {
+  proved require settled == safe or settled == certain
+
+  for edit group in @group_of {
+    group = if group == ground { settled } else { group }
+  }
+
+  cells = replace(edit @sizes[ground], 0)
+  (@open, @found) = (@open - cells, @found + if settled == certain { cells } else { 0 })
+}
+
 // Records the dig of a cell that has been settled as what it turns out to be.
 internal inline fn Chances.dig(edit self, cell: Cell, square: Square) {
   proved require @frame.has(cell) and square is not :covered

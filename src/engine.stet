@@ -11,6 +11,7 @@ import ./combine { Ground, Weighed, Weigher }
 import ./contradiction { Contradiction }
 import ./counted { Counted, Counter }
 import ./counts { Counts }
+import ./decided { Decided, Verdict }
 import ./estimate { Demand, Estimator }
 import ./fixed { Divisor }
 import ./grid { Grid }
@@ -34,6 +35,8 @@ pub type Engine {
   cells: Int = 0,
   weighed: Demand? = none,  // This is what the chances were last weighed for, if they still hold.
   weighing: Weighing = :starting,  // This is how far that has got.
+  decided: Decided? = none,  // This is from the last weighing that ended.
+  marked: Chances? = none,  // This is the answer, if it has cells that the total decides.
   counter: Counter = Counter.new(),
   estimator: Estimator = Estimator.new(),
   gathered: Part = Part {},
@@ -42,7 +45,6 @@ pub type Engine {
   lead: Int = 0,              // This is how far the main turns are ahead of their share.
   must_gather: Bool = false,  // A dig may have loosened cells that are linked to a job.
   pub readonly has_digs: Bool = false,
-  pub readonly has_used_total: Bool = false,  // The total has settled some cells.
   pub readonly clash: Clash? = none,
 }
 
@@ -50,7 +52,7 @@ pub type Engine {
 pub data Exact { whole: Nat, shares: List<Counts> }
 
 pub spec fn Engine.is_for(self, board: Board) -> Bool {
-  @truffles == board.truffles and @grid.chances.is_for(board)
+  @truffles == board.truffles and @grid.chances.is_for(board) and @answer().is_for(board)
 }
 
 pub fn Engine.of(board: Board) -> Engine {
@@ -64,6 +66,11 @@ pub fn Engine.dig(edit self, cell: Cell, square: Square) {
   claim if succeeds { @grid.chances.is_after_dig(old @grid.chances, cell, square) }
 
   (@has_digs, @must_gather) = (true, not @jobs.is_empty())
+  if edit @decided is some(decided) and square.clue() is not none { decided.note_clue(cell, @grid) }
+  if edit @marked is some(marked) and not @grid.dig_foreseen(edit marked, cell, square) {
+    @marked = none
+  }
+
   @grid.dig(cell, square)
 }
 
@@ -75,25 +82,39 @@ pub fn Engine.demand(self) -> Demand {
   }
 }
 
+// The engine must be up to date.
+pub inline fn Engine.answer(self) -> read Chances {
+  if @marked is some(marked) { return marked }
+  @grid.chances
+}
+
+// Returns the safe cells and the certain finds that are known so far.
+pub inline fn Engine.lists(self) -> (List<Cell>, List<Cell>) {
+  decided = @decided else return (@grid.chances.safe_cells(), @grid.chances.certain_finds())
+  marked = decided.mark(@grid.chances)
+  (marked.safe_cells(), marked.certain_finds())
+}
+
 // Gives up the chances and the parts, to whoever wants to keep them.
 pub fn Engine.finish(take self) -> (Chances, List<Counted>, Exact?) {
-  (take @grid.chances, take @parts, take @exact)
+  (@marked.take() else take @grid.chances, take @parts, take @exact)
 }
 
 // It fails with Impossible if the clues clash, and with a report if they only miss the total.
 pub fn Engine.refresh(edit self, edit budget: Budget) {
   claim @grid.chances.has_board_of(old @grid.chances)
 
-  // Weighing may find cells that only the total decides. Those are settled, for one more round.
-  loop {
-    @count_parts(edit budget)
-    if not @holds_every_open_cell() { panic("each cell is in just one group") }
-    demand = @demand()
-    if @weighed != demand { (@weighed, @weighing) = (demand, :starting) }
-    if @weighing is :done { return }
-    @weigh(demand, edit budget)
+  @count_parts(edit budget)
+  if not @holds_every_open_cell() { panic("each cell is in just one group") }
+  demand = @demand()
+  if not @is_weighing_for(demand) { (@weighed, @weighing) = (demand, :starting) }
+  if @weighing is not :done {
+    verdicts = @weigh(demand, edit budget)
+    @decided = if verdicts.is_empty() { none } else { Decided.of(verdicts, @grid) }
     @weighing = :done
   }
+
+  if @decided is some(decided) and @marked is none { @marked = decided.mark(@grid.chances) }
 }
 
 // A cell that was left behind in a settled or dropped group would keep a stale chance.

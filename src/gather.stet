@@ -94,12 +94,3 @@ pub fn Grid.keep(edit self, groups: [u32], owner: u32?) {
     (@groups[group].next, @groups[group].owner) = (groups.get(at + 1) else groups[0], owner)
   }
 }
-
-// Drops a kept part, and settles those of its groups that are known to be empty or full.
-pub fn Grid.settle_kept(edit self, groups: [u32], is_full: fn(Int) -> Bool?) fails Impossible {
-  @dropped.push(@groups[groups[0]].owner else panic("the part is kept"))
-  for at, group in groups {
-    @groups[group] = Group { nose: @groups[group].nose, next: group }
-    if is_full(at) is some(full) { @settle_group(group, full) } else { @drop_part(group) }
-  }
-}

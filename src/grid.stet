@@ -175,6 +175,22 @@ pub fn Grid.dig(edit self, cell: Cell, square: Square) {
   }
 }
 
+// Records a dig in an answer that has already settled the cell that way, and all that its clue
+// smells. That either changes no chance or fits no layout. Returns false for any other dig.
+pub fn Grid.dig_foreseen(self, edit answer: Chances, cell: Cell, square: Square) -> Bool {
+  require square is not :covered
+  claim if result { answer.is_after_dig(old answer, cell, square) }
+
+  index = answer.frame.index_of(cell) catch _ { panic("the cell is on the board") }
+  if answer.group_of[index] != chances.group_of(square) + safe { return false }
+  if square.clue() is not none and @steps.any(step => answer.group_of[index + step] >= ground) {
+    return false
+  }
+
+  answer.dig(cell, square)
+  true
+}
+
 inline fn Grid.next_told(edit self) -> u32? {
   number = try @told.pop()
   @is_told[number] = false
@@ -370,17 +386,9 @@ fn Grid.drop_part(edit self, first: u32) {
 // Returns the owner of a part that has been dropped, if there's one that hasn't been returned yet.
 pub fn Grid.next_dropped(edit self) -> u32? { @dropped.pop() }
 
-// Settles a patch that's known to be empty or full, or the ground. It mustn't be in a kept part.
+// Settles a patch that's known to be empty or full. It mustn't be in a kept part.
 pub fn Grid.settle_group(edit self, group: u32, is_full: Bool) fails Impossible {
   settled = if is_full { certain } else { safe }
-  if group == ground {
-    for index in 0..@chances.group_of.size {
-      if @chances.group_of[index] == ground { @settle(index, settled) }
-    }
-
-    return
-  }
-
   for at in 0..@steps.size {
     index = @groups[group].nose + @steps[at]
     if @chances.group_of[index] != group { continue }
@@ -389,4 +397,20 @@ pub fn Grid.settle_group(edit self, group: u32, is_full: Bool) fails Impossible 
   }
 
   @free_groups.push(group)
+}
+
+pub inline fn Grid.each_in_patch(self, group: u32, visit: fn(Int)) {
+  @each_around(@groups[group].nose, group, visit)
+}
+
+pub inline fn Grid.each_in_ground_around(self, cell: Cell, visit: fn(Int)) {
+  nose = @chances.frame.index_of(cell) catch _ { panic("the cell is on the board") }
+  @each_around(nose, ground, visit)
+}
+
+// Visits the index of each cell of the group that can be smelled from `nose`.
+inline fn Grid.each_around(self, nose: Int, group: u32, visit: fn(Int)) {
+  for step in @steps {
+    if @chances.group_of[nose + step] == group { visit(nose + step) }
+  }
 }

@@ -64,12 +64,13 @@ test "a new clue joins the parts that it smells" {
   expect grid.gather_all().map(part => part.needs) == [[1, 1, 1]] and grid.dropped == [1, 1]
 }
 
-test "settling one group of a kept part can settle the rest" {
+test "settling one group of a part can settle the rest" {
   var grid = grid_of(". 1 . 1 . .")
   [part] = grid.gather_all() else panic("there's one part")
   middle = grid.first_row()[2]
-  grid.settle_kept(part.groups, at => if part.groups[at] == middle { true } else { none })
-  grid.settle_group(ground, false)
+  grid.keep(part.groups.filter(group => group != middle), 2)
+  grid.settle_group(middle, true)
+  grid.chances.settle_ground(safe)
   expect grid.gather_all().is_empty() and grid.next_dropped() == 2
   expect grid.first_row() == [safe, 0, certain, 0, safe, safe] and grid.chances.sizes[ground] == 0
 }

@@ -24,6 +24,7 @@ pub Fraction is Shown {
 pub type Odds {
   pub readonly layouts: Nat,
   chances: Chances,
+  settled: Int,  // This counts the truffles that are in neither a part nor the ground.
   parts: List<Counted>,
   exact: Exact?,
   ground: Ground,
@@ -36,10 +37,10 @@ pub spec fn Odds.is_for(self, board: Board) -> Bool { @chances.is_for(board) }
 
 // The engine must be up to date.
 internal fn Odds.of(take engine: Engine, edit budget: Budget) -> Odds {
-  claim if succeeds { result.chances.has_board_of((old engine).grid.chances) }
+  claim if succeeds { result.chances.has_board_of((old engine).answer()) }
 
   demand = engine.demand()
-  buried = engine.truffles
+  (buried, settled) = (engine.truffles, engine.grid.chances.found)
   var (found, parts, exact) = engine.finish()
   for edit part in parts { part.shed() }
   joint = Joint.of(parts.size, at => parts[at].layouts, edit budget)
@@ -50,6 +51,7 @@ internal fn Odds.of(take engine: Engine, edit budget: Budget) -> Odds {
   odds = Odds {
     layouts,
     chances: found,
+    settled,
     parts,
     exact,
     ground,
@@ -65,7 +67,7 @@ internal fn Odds.of(take engine: Engine, edit budget: Budget) -> Odds {
 // Each part's counts have been checked against its layouts, and the joint against the parts. This
 // finishes the sum over the whole board, exactly.
 fn Odds.adds_up_to(self, buried: Int) -> Bool {
-  spare = u64.of(buried - @chances.found - @parts.sum(part => part.fewest)) else return false
+  spare = u64.of(buried - @settled - @parts.sum(part => part.fewest)) else return false
   @ground.truffles_in_parts(@joint).add(@ground_truffles) == @whole.mul(Nat.from_u64(spare))
 }
 

@@ -46,12 +46,11 @@ pub fn Solver.run(edit self, board: Board, edit budget: Budget) fails Contradict
     if @engine is none { @start(board) }
     edit engine = @engine else continue
     engine.refresh(edit budget) catch failure {
-      // After a dig, only a fresh start finds the same clash first. And a report on the total can't
-      // rest on cells that the total settled.
+      // After a dig, only a fresh start finds the same clash first.
       blame: Blame? = match failure {
         OverBudget(over) => fail over
         Impossible(_) if not engine.has_digs => Blame.new(board, engine.clash)
-        Contradiction(report) if not (engine.has_digs and engine.has_used_total) => Blame.of(report)
+        Contradiction(report) => Blame.of(report)
         else => none
       }
 

@@ -84,10 +84,7 @@ pub fn Tracker.advance(edit self, allowance: Size) -> Progress fails Contradicti
   var budget = Budget.sliced(allowance)
   if @run(edit budget) { return :finished(@chances()) }
   var known = Known { safe_cells: [], certain_finds: [], work: @spent else panic("it's counting") }
-  if @solver.engine is some(engine) {
-    known.safe_cells = engine.grid.chances.safe_cells()
-    known.certain_finds = engine.grid.chances.certain_finds()
-  }
+  if @solver.engine is some(engine) { (known.safe_cells, known.certain_finds) = engine.lists() }
 
   :unfinished(known)
 }
@@ -121,5 +118,5 @@ fn Tracker.run(edit self, edit budget: Budget) -> Bool fails Contradiction {
 
 inline fn Tracker.chances(self) -> Chances {
   engine = @solver.engine else panic("a run that succeeds leaves an engine")
-  engine.grid.chances
+  engine.answer()
 }

@@ -14,13 +14,27 @@ data ExactWeighing {
   counter: Box<Counter>? = none,
 }
 
-fn Engine.weigh(edit self, demand: Demand, edit budget: Budget) {
+// Once the total has decided the ground, digs there that bear it out change no chance.
+inline fn Engine.is_weighing_for(self, demand: Demand) -> Bool {
+  weighed = @weighed else return false
+  if weighed == demand { return true }
+  is_full = @decided?.is_ground_full else return false
+  @weighing is :done
+    and weighed.spare - demand.spare == if is_full { weighed.ground - demand.ground } else { 0 }
+}
+
+// Sets each group's chance, or returns a verdict on it if that's 0 or 1.
+fn Engine.weigh(edit self, demand: Demand, edit budget: Budget) -> List<Verdict> {
   if @weighing is :starting {
     @exact = none
     if not (0 <= demand.spare <= demand.ground + demand.most) { fail @wrong_total(demand) }
     if demand.most == 0 {
-      if demand.ground > 0 { @set_ground(F64(demand.spare) / F64(demand.ground)) }
-      return
+      var verdicts = List<Verdict>()
+      if demand.ground > 0 {
+        @set_chance(chances.ground, F64(demand.spare) / F64(demand.ground), edit verdicts)
+      }
+
+      return verdicts
     }
 
     @weighing = if @are_tables_cheaper(demand) { :tabulating } else { @start_exact(demand) }
@@ -33,7 +47,7 @@ fn Engine.weigh(edit self, demand: Demand, edit budget: Budget) {
   }
 
   if @weighing is :estimating {
-    if @estimator.estimate(@parts, demand, edit @grid.chances, edit budget) { return }
+    if @estimator.estimate(@parts, demand, edit @grid.chances, edit budget) { return [] }
     @weighing = @start_exact(demand)
   }
 
@@ -45,12 +59,11 @@ fn Engine.wrong_total(self, demand: Demand) -> Contradiction {
   :total(@truffles, fewest, fewest + demand.ground + demand.most)
 }
 
-fn Engine.set_ground(edit self, chance: F64) {
+inline fn Engine.set_chance(edit self, group: u32, chance: F64, edit verdicts: List<Verdict>) {
   if chance == 0.0 or chance == 1.0 {
-    @has_used_total = true
-    @grid.settle_group(chances.ground, chance == 1.0)
+    verdicts.push(Verdict { group, is_full: chance == 1.0 })
   } else {
-    @grid.chances.set_chance(chances.ground, chance)
+    @grid.chances.set_chance(group, chance)
   }
 }
 
@@ -80,7 +93,7 @@ fn Engine.start_exact(edit self, demand: Demand) -> Weighing {
   :exact(Box.of(ExactWeighing { places, weigher, shares }))
 }
 
-fn Engine.weigh_exactly(edit self, demand: Demand, edit budget: Budget) {
+fn Engine.weigh_exactly(edit self, demand: Demand, edit budget: Budget) -> List<Verdict> {
   :exact(exact) = edit @weighing else panic("the exact weighing has been started")
   if exact.weighed is none { exact.weighed = exact.weigher.run(edit budget) }
   if exact.weighed is some(weighed) and not weighed.whole.is_zero() {
@@ -102,12 +115,15 @@ fn Engine.weigh_exactly(edit self, demand: Demand, edit budget: Budget) {
     panic("the counts add up to the layouts times the truffles")
   }
 
-  for place in places { @set_part(place, shares[place], whole) }
+  var verdicts = List<Verdict>()
+  for place in places { @set_part(place, shares[place], whole, edit verdicts) }
   if demand.ground > 0 {
-    @set_ground(round(weighed.ground_truffles, weighed.whole.mul(Nat.from_u64(u64(demand.ground)))))
+    room = weighed.whole.mul(Nat.from_u64(u64(demand.ground)))
+    @set_chance(chances.ground, round(weighed.ground_truffles, room), edit verdicts)
   }
 
   @exact = Exact { whole: weighed.whole, shares }
+  verdicts
 }
 
 fn adds_up(all: [Counted], shares: [Counts], weighed: Weighed, truffles: Int) -> Bool {
@@ -121,21 +137,16 @@ fn adds_up(all: [Counted], shares: [Counts], weighed: Weighed, truffles: Int) ->
   Nat.from_limbs(sum) == weighed.whole.mul(Nat.from_u64(u64(truffles)))
 }
 
-fn Engine.set_part(edit self, place: Int, shares: Counts, whole: [u64]) {
-  groups = @parts[place].groups
+fn Engine.set_part(
+  edit self,
+  place: Int,
+  shares: Counts,
+  whole: [u64],
+  edit verdicts: List<Verdict>,
+) {
   divisor = Divisor.of(whole)
-  var sure = List<Bool?>.filled(groups.size, none)
-  for patch, group in groups {
+  for patch in 0..@parts[place].groups.size {
     chance = round_limbs(shares.at(patch), whole, divisor)
-    if chance == 0.0 or chance == 1.0 {
-      sure[patch] = chance == 1.0
-    } else {
-      @grid.chances.set_chance(group, chance)
-    }
-  }
-
-  if sure.any(is_full => is_full is not none) {
-    @has_used_total = true
-    @grid.settle_kept(groups, at => sure[at])
+    @set_chance(@parts[place].groups[patch], chance, edit verdicts)
   }
 }

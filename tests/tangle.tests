@@ -153,3 +153,9 @@ test "a refresh that gives up loses none of the count" {
   known = after(1, edit tracker, 0)
   expect known.safe_cells == before.safe_cells and known.work >= before.work
 }
+
+test "a total that decides cells doesn't have their part counted again" {
+  set_time_limit(120s)
+  var tracker = tangle(total: 107), frames = Frames {}
+  expect frames.finish(edit tracker, frame).safe_cells().size == 23 and frames.calls <= 130
+}

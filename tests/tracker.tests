@@ -144,6 +144,29 @@ test "a report counts cells that an earlier refresh settled by the total" {
   expect tracker.refresh() fails :total(1, 2, 3)
 }
 
+test "digging ground that the total has decided costs nothing, unless it proves the total wrong" {
+  (total, right, wrong) =
+    each((1, Square.empty(none), Square.truffle(none)), (5, :truffle(none), :empty(none)))
+  var tracker = Tracker.new(Board.parse(". 1 . 1 . # . . .", total, Scent.square(1)))
+  expect_same(edit tracker)
+  tracker.set(Cell { x: 8, y: 0 }, right)
+  expect tracker.refresh_within(0) is not none
+  expect_same(edit tracker)
+  tracker.set(Cell { x: 7, y: 0 }, wrong)
+  expect tracker.refresh() fails :total(_, _, _)
+  expect_same(edit tracker)
+}
+
+test "cells that the total has decided stay listed when a new clue joins them into one part" {
+  var tracker = Tracker.new(Board.parse(". 1 . 1 . . .\n# # # # . # .", 5, Scent.square(1)))
+  (before, dug) = (tracker.refresh(), Cell { x: 5, y: 0 })
+  tracker.set(dug, :truffle(3))
+  :unfinished(known) = tracker.advance(0) else panic("the new part isn't counted yet")
+  expect known.safe_cells == [Cell { x: 2, y: 0 }] and known.certain_finds.size == 3
+  expect known.certain_finds == before.certain_finds().filter(cell => cell != dug)
+  expect_same(edit tracker)
+}
+
 test "a refresh that gave up can be tried again, and then costs nothing until the next dig" {
   var tracker = Tracker.new(Board.parse(". 1 2 . .\n. . . . .", 3, Scent.square(1)))
   expect tracker.refresh_within(0) is none

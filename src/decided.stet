@@ -1,0 +1,61 @@
+// The cells that the total makes safe or certain, though the clues leave them open.
+//
+// They stay open in the grid, and are only marked in the answers. So no part's count rests on the
+// total.
+import ./board { Cell }
+import ./chances { Chances, certain, ground, safe }
+import ./grid { Grid }
+
+// A group that a weighing found to be full in every layout, or else empty in every one.
+pub data Verdict { group: u32, is_full: Bool }
+
+// A dig may break up a patch, so those are kept cell by cell.
+data Mark { index: Int, is_full: Bool }
+
+pub type Decided {
+  pub readonly is_ground_full: Bool? = none,
+  in_parts: List<Mark> = [],
+  from_ground: List<Mark> = [],  // Later clues have taken these out of the ground.
+}
+
+pub fn Decided.of(verdicts: [Verdict], grid: Grid) -> Decided {
+  var decided = Decided {}
+  for Verdict { group, is_full } in verdicts {
+    if group == ground {
+      decided.is_ground_full = is_full
+    } else {
+      grid.each_in_patch(group, index => decided.in_parts.push(Mark { index, is_full }))
+    }
+  }
+
+  decided
+}
+
+// This has to come before the grid gets the clue.
+pub fn Decided.note_clue(edit self, nose: Cell, grid: Grid) {
+  is_full = @is_ground_full else return
+  grid.each_in_ground_around(nose, index => @from_ground.push(Mark { index, is_full }))
+}
+
+// Settles those of the cells that are still open.
+pub fn Decided.mark(self, take found: Chances) -> Chances {
+  claim result.has_board_of(old found)
+
+  settle(@in_parts, edit found)
+  if @is_ground_full is some(is_full) {
+    settle(@from_ground, edit found)
+    found.settle_ground(if is_full { certain } else { safe })
+  }
+
+  found
+}
+
+fn settle(marks: [Mark], edit found: Chances) {
+  claim found.has_board_of(old found)
+
+  for Mark { index, is_full } in marks {
+    if found.group_of[index] >= ground {
+      found.move(index, if is_full { certain } else { safe })
+    }
+  }
+}
