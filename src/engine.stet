@@ -22,8 +22,8 @@ import ./simplify { Simplifier }
 import ./wide
 
 // A place in `parts` that isn't in use has a part with no groups and one layout. A refresh that
-// runs out of budget can be carried on. After any other failure, an engine is only fit to be
-// dropped.
+// runs out of budget or misses the total loses nothing. Once clues have clashed, an engine is only
+// fit to be dropped.
 pub type Engine {
   pub readonly truffles: Size,
   pub readonly grid: Grid,
@@ -109,7 +109,12 @@ pub fn Engine.refresh(edit self, edit budget: Budget) {
   demand = @demand()
   if not @is_weighing_for(demand) { (@weighed, @weighing) = (demand, :starting) }
   if @weighing is not :done {
-    verdicts = @weigh(demand, edit budget)
+    if @weighing is :failed(report) { fail report }
+    verdicts = @weigh(demand, edit budget) catch Contradiction(report) {
+      @weighing = :failed(report)
+      fail report
+    }
+
     @decided = if verdicts.is_empty() { none } else { Decided.of(verdicts, @grid) }
     @weighing = :done
   }

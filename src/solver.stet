@@ -15,7 +15,7 @@ pub fn odds_of(board: Board, edit budget: Budget) -> Odds {
   Odds.of(take solver.engine else panic("a run that succeeds leaves an engine"), edit budget)
 }
 
-// Once the board is known to be impossible, it has a `blame` in place of its engine.
+// Once the clues are known to clash, it has a `blame` in place of its engine.
 pub type Solver { pub readonly engine: Engine? = none, blame: Blame? = none }
 
 pub spec fn Solver.is_for(self, board: Board) -> Bool {
@@ -45,15 +45,9 @@ pub fn Solver.run(edit self, board: Board, edit budget: Budget) fails Contradict
     if edit @blame is some(blame) { fail blame.run(board, edit budget) }
     if @engine is none { @start(board) }
     edit engine = @engine else continue
-    engine.refresh(edit budget) catch failure {
+    engine.refresh(edit budget) catch Impossible(_) {
       // After a dig, only a fresh start finds the same clash first.
-      blame: Blame? = match failure {
-        OverBudget(over) => fail over
-        Impossible(_) if not engine.has_digs => Blame.new(board, engine.clash)
-        Contradiction(report) => Blame.of(report)
-        else => none
-      }
-
+      blame: Blame? = if engine.has_digs { none } else { Blame.new(board, engine.clash) }
       @drop_engine(blame)
       continue
     }

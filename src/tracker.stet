@@ -59,7 +59,7 @@ pub fn Tracker.refresh_within(edit self, max_work: Size) -> Chances? fails Contr
 
   var budget = Budget { work: max_work }
   is_done = @run(edit budget) catch report {
-    if @spent is none { @abandon() }
+    if @spent is none and report is :clues(_) { @abandon() }
     fail report
   }
 

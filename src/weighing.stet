@@ -1,7 +1,13 @@
 // Finds the chances that depend on the total, in the cheapest way that's sure to be right.
 part of engine
 
-type Weighing = starting | tabulating | estimating | exact(Box<ExactWeighing>) | done
+type Weighing =
+  | starting
+  | tabulating
+  | estimating
+  | exact(Box<ExactWeighing>)
+  | done
+  | failed(Contradiction)
 
 // `places` are those of the parts whose totals vary, and the first `shared` of them have their
 // shares.

@@ -167,6 +167,14 @@ test "cells that the total has decided stay listed when a new clue joins them in
   expect_same(edit tracker)
 }
 
+test "a report about the total keeps the parts, and follows later digs" {
+  var tracker = Tracker.new(Board.parse(". 1 . 1 . # . .", 0, Scent.square(1)))
+  expect tracker.refresh() fails :total(0, 1, 4)
+  expect tracker.refresh_within(0) fails :total(0, 1, 4)
+  tracker.set(Cell { x: 7, y: 0 }, :truffle(none))
+  expect tracker.refresh_within(0) fails :total(0, 2, 4)
+}
+
 test "a refresh that gave up can be tried again, and then costs nothing until the next dig" {
   var tracker = Tracker.new(Board.parse(". 1 2 . .\n. . . . .", 3, Scent.square(1)))
   expect tracker.refresh_within(0) is none

@@ -23,9 +23,6 @@ pub fn Blame.new(board: Board, take clash: Clash?) -> Blame {
   Blame { clash, stage: :paying(links_in(board), 0) }
 }
 
-// Holds a report that needs no tracing.
-pub fn Blame.of(take report: Contradiction) -> Blame { Blame { clash: none, stage: :done(report) } }
-
 // Once it has the report, it returns that again at no cost.
 pub fn Blame.run(edit self, board: Board, edit budget: Budget) -> Contradiction {
   loop {
