@@ -74,6 +74,11 @@ pub fn Engine.dig(edit self, cell: Cell, square: Square) {
   @grid.dig(cell, square)
 }
 
+// Only the weighing depends on the total.
+pub fn Engine.set_total(edit self, truffles: Size) {
+  (@truffles, @weighed, @decided, @marked) = (truffles, none, none, none)
+}
+
 pub fn Engine.demand(self) -> Demand {
   Demand {
     ground: @grid.chances.sizes[chances.ground],

@@ -35,6 +35,11 @@ pub fn Solver.dig(edit self, cell: Cell, square: Square) {
   engine.dig(cell, square) catch Impossible(_) { @engine = none }
 }
 
+// Clues that clash do so whatever the total is, so a `blame` carries on.
+pub fn Solver.set_total(edit self, truffles: Size) {
+  if edit @engine is some(engine) { engine.set_total(truffles) }
+}
+
 // Leaves an engine that's up to date, or fails with a report. If it runs out of budget, the next
 // run carries on.
 pub fn Solver.run(edit self, board: Board, edit budget: Budget) fails Contradiction | OverBudget {

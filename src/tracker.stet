@@ -42,6 +42,17 @@ pub fn Tracker.set(edit self, cell: Cell, square: Square) fails OffBoard {
   }
 }
 
+// Changes the total, as `Board.set_total` does. It counts nothing, and keeps the work on every
+// part.
+pub fn Tracker.set_total(edit self, truffles: Size) {
+  claim @board.is_with_total(old @board, truffles)
+  claim if truffles == old @board.truffles { identical(self, old self) }
+
+  if truffles == @board.truffles { return }
+  @board.set_total(truffles)
+  @solver.set_total(truffles)
+}
+
 // Returns the same chances that `solve` would for the board, or fails with the same report.
 pub fn Tracker.refresh(edit self) -> Chances fails Contradiction {
   claim @board == old @board

@@ -159,3 +159,96 @@ test "a total that decides cells doesn't have their part counted again" {
   var tracker = tangle(total: 107), frames = Frames {}
   expect frames.finish(edit tracker, frame).safe_cells().size == 23 and frames.calls <= 130
 }
+
+fn expect_answer_for_90(chances: Chances) {
+  expect chances.chance(Cell { x: 0, y: 0 }) == 0.1055206662150603
+  expect chances.chance(Cell { x: 16, y: 15 }) == 0.41396210271088896
+}
+
+test "a new total keeps the marks, and only has the parts weighed again" {
+  set_time_limit(120s)
+  var tracker = tangle(), first = Frames {}, rest = Frames {}
+  before = first.finish(edit tracker, frame)
+  tracker.set_total(90)
+  known = after(1, edit tracker, 0)
+  expect known.safe_cells == before.safe_cells() and known.safe_cells.size == 20
+  expect known.certain_finds == cells([(9, 11), (12, 15)])
+  expect_answer_for_90(rest.finish(edit tracker, frame))
+  expect rest.calls <= 60
+}
+
+test "a total that's corrected after its report only has the parts weighed" {
+  set_time_limit(120s)
+  var tracker = tangle(total: 20), first = Frames {}, rest = Frames {}
+  if each(false, true) {
+    expect tracker.refresh() fails :total(20, 73, 109)
+  } else {
+    expect first.finish(edit tracker, frame) fails :total(20, 73, 109)
+  }
+
+  tracker.set_total(84)
+  expect_answer(rest.finish(edit tracker, frame))
+  expect rest.calls <= 60
+}
+
+test "a new total keeps a part that's half counted, and the work spent" {
+  set_time_limit(120s)
+  var tracker = tangle(), fresh = tangle(total: 80), rest = Frames {}, whole = Frames {}
+  before = after(40, edit tracker)
+  tracker.set_total(80)
+  expect after(1, edit tracker, 0) == before
+  expect rest.finish(edit tracker, frame).chance(Cell { x: 0, y: 0 }) == 0.03176062591290304
+  _ = whole.finish(edit fresh, frame)
+  expect 40 + 1 + rest.calls <= whole.calls + 5
+}
+
+test "a refresh after a new total fits a limit that a first one doesn't" {
+  set_time_limit(120s)
+  var tracker = tangle(), fresh = tangle(total: 90)
+  _ = tracker.refresh()
+  tracker.set_total(90)
+  expect_answer_for_90(try tracker.refresh_within(70_000_000))
+  expect fresh.refresh_within(70_000_000) is none
+}
+
+test "setting the same total before every call changes no outcome" {
+  set_time_limit(120s)
+  var tracker = tangle(), untouched = tangle()
+  while untouched.advance(frame) is :unfinished(known) {
+    tracker.set_total(84)
+    expect after(1, edit tracker) == known
+  }
+
+  for allowance in [frame, 0] {
+    tracker.set_total(84)
+    :finished(chances) = tracker.advance(allowance) else panic("both finish together")
+    expect_answer(chances)
+  }
+}
+
+test "the parts outlast totals that decide their cells, and weighings that are cut short" {
+  set_time_limit(120s)
+  var tracker = tangle(total: 73)
+  _ = tracker.refresh()
+  for (total, safe, certain) in [(107, 23, 2), (109, 135, 46), (74, 30, 4), (84, 20, 2)] {
+    var frames = Frames {}
+    tracker.set_total(90)
+    _ = after(10, edit tracker)
+    tracker.set_total(total)
+    chances = frames.finish(edit tracker, frame)
+    expect chances.safe_cells().size == safe and chances.certain_finds().size == certain
+    expect frames.calls <= 60
+  }
+
+  expect_answer(tracker.refresh())
+}
+
+test "the parts outlast a dig that shows the total to be too low" {
+  set_time_limit(120s)
+  var tracker = tangle(total: 73)
+  expect tracker.refresh().chance(Cell { x: 16, y: 15 }) == 0.0
+  tracker.set(Cell { x: 16, y: 15 }, :truffle(none))
+  expect tracker.refresh_within(0) fails :total(73, 74, 109)
+  tracker.set_total(84)
+  expect tracker.refresh_within(70_000_000) is not none
+}
