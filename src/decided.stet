@@ -4,6 +4,7 @@
 // total.
 import ./board { Cell }
 import ./chances { Chances, certain, ground, safe }
+import ./estimate { Demand }
 import ./grid { Grid }
 
 // A group that a weighing found to be full in every layout, or else empty in every one.
@@ -12,14 +13,17 @@ pub data Verdict { group: u32, is_full: Bool }
 // A dig may break up a patch, so those are kept cell by cell.
 data Mark { index: Int, is_full: Bool }
 
+// `total` and `demand` are what the board was weighed for.
 pub type Decided {
+  total: Size,
+  demand: Demand,
   pub readonly is_ground_full: Bool? = none,
   in_parts: List<Mark> = [],
   from_ground: List<Mark> = [],  // Later clues have taken these out of the ground.
 }
 
-pub fn Decided.of(verdicts: [Verdict], grid: Grid) -> Decided {
-  var decided = Decided {}
+pub fn Decided.of(verdicts: [Verdict], grid: Grid, total: Size, demand: Demand) -> Decided {
+  var decided = Decided { total, demand }
   for Verdict { group, is_full } in verdicts {
     if group == ground {
       decided.is_ground_full = is_full
@@ -37,17 +41,30 @@ pub fn Decided.note_clue(edit self, nose: Cell, grid: Grid) {
   grid.each_in_ground_around(nose, index => @from_ground.push(Mark { index, is_full }))
 }
 
-// Settles those of the cells that are still open.
-pub fn Decided.mark(self, take found: Chances) -> Chances {
+// Settles those of the cells that are still open, and are known to be decided by this total too.
+pub fn Decided.mark(self, take found: Chances, total: Size) -> Chances {
   claim result.has_board_of(old found)
 
-  settle(@in_parts, edit found)
-  if @is_ground_full is some(is_full) {
+  if @holds_in_parts_for(total) { settle(@in_parts, edit found) }
+  if total == @total and @is_ground_full is some(is_full) {
     settle(@from_ground, edit found)
     found.settle_ground(if is_full { certain } else { safe })
   }
 
   found
+}
+
+fn Decided.holds_in_parts_for(self, total: Size) -> Bool {
+  claim if total == @total { result }
+
+  // The new total leaves no way to fill the parts that the old one ruled out.
+  claim every taken in 0..=@demand.most {
+    left = @demand.spare - taken
+    if result and 0 <= left + (total - @total) <= @demand.ground { 0 <= left <= @demand.ground }
+  }
+
+  (total >= @total or @demand.spare <= @demand.ground)
+    and (total <= @total or @demand.spare >= @demand.most)
 }
 
 fn settle(marks: [Mark], edit found: Chances) {

@@ -35,7 +35,7 @@ pub type Engine {
   cells: Int = 0,
   weighed: Demand? = none,  // This is what the chances were last weighed for, if they still hold.
   weighing: Weighing = :starting,  // This is how far that has got.
-  decided: Decided? = none,  // This is from the last weighing that ended.
+  decided: Decided? = none,  // This is from the last answer.
   marked: Chances? = none,  // This is the answer, if it has cells that the total decides.
   counter: Counter = Counter.new(),
   estimator: Estimator = Estimator.new(),
@@ -76,7 +76,7 @@ pub fn Engine.dig(edit self, cell: Cell, square: Square) {
 
 // Only the weighing depends on the total.
 pub fn Engine.set_total(edit self, truffles: Size) {
-  (@truffles, @weighed, @decided, @marked) = (truffles, none, none, none)
+  (@truffles, @weighed, @marked) = (truffles, none, none)
 }
 
 pub fn Engine.demand(self) -> Demand {
@@ -96,7 +96,7 @@ pub inline fn Engine.answer(self) -> read Chances {
 // Returns the safe cells and the certain finds that are known so far.
 pub inline fn Engine.lists(self) -> (List<Cell>, List<Cell>) {
   decided = @decided else return (@grid.chances.safe_cells(), @grid.chances.certain_finds())
-  marked = decided.mark(@grid.chances)
+  marked = decided.mark(@grid.chances, @truffles)
   (marked.safe_cells(), marked.certain_finds())
 }
 
@@ -120,11 +120,18 @@ pub fn Engine.refresh(edit self, edit budget: Budget) {
       fail report
     }
 
-    @decided = if verdicts.is_empty() { none } else { Decided.of(verdicts, @grid) }
+    @decided = if verdicts.is_empty() {
+      none
+    } else {
+      Decided.of(verdicts, @grid, @truffles, demand)
+    }
+
     @weighing = :done
   }
 
-  if @decided is some(decided) and @marked is none { @marked = decided.mark(@grid.chances) }
+  if @decided is some(decided) and @marked is none {
+    @marked = decided.mark(@grid.chances, @truffles)
+  }
 }
 
 // A cell that was left behind in a settled or dropped group would keep a stale chance.

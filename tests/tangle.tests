@@ -243,6 +243,23 @@ test "the parts outlast totals that decide their cells, and weighings that are c
   expect_answer(tracker.refresh())
 }
 
+test "cells that the total decided stay listed as it slides to the end of its range" {
+  set_time_limit(120s)
+  (near, end) = each((74, 73), (108, 109))
+  var tracker = tangle(total: near), frames = Frames {}
+  before = tracker.refresh()
+  tracker.set_total(84)
+  expect after(1, edit tracker).safe_cells.size == 20 and before.safe_cells().size >= 30
+  for total in [near, end] {
+    tracker.set_total(total)
+    frames.known = after(1, edit tracker, 0)
+    expect frames.known.safe_cells == before.safe_cells()
+    expect frames.known.certain_finds == before.certain_finds()
+  }
+
+  _ = frames.finish(edit tracker, frame)
+}
+
 test "the parts outlast a dig that shows the total to be too low" {
   set_time_limit(120s)
   var tracker = tangle(total: 73)
