@@ -16,7 +16,9 @@ fn main() {
   Console.print("{truffles.solve(tracker.board).layouts}")
   if tracker.advance(0) is :unfinished(known) { Console.print("{known.work}") }
   Console.print("{tracker.refresh().certain_finds()}")
+  tracker.set_total(4)
+  Console.print("{tracker.refresh().safe_cells()}")
 }
 END
 stet run src/main.stet > printed
-printf '2\n0\n[(3, 0), (3, 1)]\n' | diff - printed
+printf '2\n0\n[(3, 0), (3, 1)]\n[(0, 0), (0, 1)]\n' | diff - printed

@@ -24,6 +24,15 @@ fn main() {
     :finished(chances) = tracker.advance(10_000) else continue
     if calls < 10 { panic("the count overran its allowance") }
     if chances.chance(near) != 0.25 or chances.chance(far) != 0.2 { panic("the floats are wrong") }
-    return
+    break
+  }
+
+  // These leave the other cells empty, half full and full. No part is counted again.
+  for (total, chance) in [(5000, 0.0), (493_750, 0.5), (982_500, 1.0)] {
+    tracker.set_total(total)
+    chances = tracker.refresh_within(0) else panic("the parts weren't kept")
+    if chances.chance(near) != 0.25 or chances.chance(far) != chance {
+      panic("the floats are wrong")
+    }
   }
 }

@@ -16,11 +16,29 @@ fn Player.set(edit self, cell: Cell, square: truffles.Square) {
   @certain.retain(other => other != cell and before is :covered)
 }
 
+fn Player.set_total(edit self, total: Size) {
+  if total != @tracker.board.truffles { @keep_what_clues_settle() }
+  @tracker.set_total(total)
+}
+
+// The clues alone settle a cell if they clash once it turns out the other way.
+fn Player.keep_what_clues_settle(edit self) {
+  (safe, certain) = plain.settled_by_one_clue(@tracker.board)
+  @safe.retain(cell => safe.has(cell) or would_clash(@tracker.board, cell, :truffle(none)))
+  @certain.retain(cell => certain.has(cell) or would_clash(@tracker.board, cell, :empty(none)))
+}
+
+fn would_clash(take board: Board, cell: Cell, square: truffles.Square) -> Bool {
+  board.set(cell, square)
+  _ = truffles.solve(board) catch report { return report is :clues(_) }
+  false
+}
+
 // Makes up to this many calls, and checks what each says.
 fn Player.advance(edit self, calls: Size, allowance: Size) {
   board = copy @tracker.board
   odds = truffles.solve(board) catch report {
-    (@safe, @certain) = ([], [])
+    if report is :clues(_) { (@safe, @certain) = ([], []) } else { @keep_what_clues_settle() }
     for _ in 0..calls {
       progress = @tracker.advance(allowance) catch same {
         expect same == report
@@ -56,7 +74,19 @@ fn Player.advance(edit self, calls: Size, allowance: Size) {
 
 const no_end = 1 << 40
 
-fn play(game: Game, lies: F64, largest_bits: Int, edit rng: Rng) {
+// These are mostly near an end of the range, where the total decides cells or doesn't fit.
+fn any_total(board: Board, edit rng: Rng) -> Size {
+  _ = truffles.solve(games.with_total(board, board.squares.size + 1)) catch report {
+    :total(_, fewest, most) = report else return rng.below(board.squares.size)
+    near = [fewest, most, rng.between(fewest, most), board.truffles][rng.below(4)]
+    return max(0, near + rng.between(-1, 1))
+  }
+
+  panic("no board has more truffles than cells")
+}
+
+// `slides` is the chance of a new total at each turn.
+fn play(game: Game, lies: F64, largest_bits: Int, edit rng: Rng, slides: F64 = 0.0) {
   var player = Player { tracker: Tracker.new(game.board) }
   cells = cells_of(game.board)
   for _ in 0..12 {
@@ -69,6 +99,12 @@ fn play(game: Game, lies: F64, largest_bits: Int, edit rng: Rng) {
       1 | 2 => _ = player.tracker.refresh_within(rng.below(1 << largest_bits)) catch _ { none }
       3 => player.advance(no_end, rng.between(1, 1 << largest_bits))
       else => {}
+    }
+
+    while slides > 0.0 and rng.chance(slides) {
+      player.set_total(any_total(player.tracker.board, edit rng))
+      player.advance(rng.below(2), 0)
+      if rng.chance(0.5) { player.advance(no_end, rng.between(1, 1 << largest_bits)) }
     }
 
     for cell in rng.sample(cells, min(cells.size, rng.below(3))) {
@@ -107,6 +143,19 @@ test "a large game whose total is at or past an end of its range" (seed: Int) {
     game.board = games.with_total(game.board, total)
     return play(game, 0.0, rng.between(10, 18), edit rng)
   }
+}
+
+test "a small game whose total keeps changing" (seed: Int) {
+  set_time_limit(120s)
+  var rng = random.new(seed), game = any_game(edit rng)
+  game.dig(game.hidden.size / 4, 1.0, edit rng)
+  play(game, each(0.0, 0.3), rng.between(0, 10), edit rng, slides: 0.7)
+}
+
+test "a large game whose total keeps changing" (seed: Int) {
+  set_time_limit(120s)
+  var rng = random.new(seed)
+  play(large_game(edit rng), 0.05, rng.between(10, 18), edit rng, slides: 0.4)
 }
 
 test "a dig that keeps clear of every clue never sets back the counting of parts" (seed: Int) {

@@ -50,6 +50,20 @@ test "digs that are wrong, repeated, changed or undone" (seed: Int) {
   }
 }
 
+test "a whole game, with totals near the true one between the digs" (seed: Int) {
+  set_time_limit(120s)
+  var rng = random.new(seed), game = any_game(edit rng), tracker = Tracker.new(game.board)
+  for cell in rng.sample(cells_of(game.board), game.hidden.size) {
+    if rng.chance(0.4) {
+      tracker.set_total(max(0, game.board.truffles + rng.between(-2, 2)))
+    }
+
+    if rng.chance(0.5) { expect_same(edit tracker) }
+    tracker.set(cell, game.square_at(cell, rng.chance(0.5)))
+    if rng.chance(0.5) { expect_same(edit tracker) }
+  }
+}
+
 // Returns the cells around one that's still in doubt, or around any cell if none is.
 fn huddle(edit tracker: Tracker, edit rng: Rng) -> List<Cell> {
   cells = cells_of(tracker.board)
