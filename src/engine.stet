@@ -108,15 +108,20 @@ pub fn Engine.finish(take self) -> (Chances, List<Counted>, Exact?) {
 // It fails with Impossible if the clues clash, and with a report if they only miss the total.
 pub fn Engine.refresh(edit self, edit budget: Budget) {
   claim @grid.chances.has_board_of(old @grid.chances)
+  claim if (old self).answer().has_board_of(old @grid.chances) {
+    @answer().has_board_of(@grid.chances)
+  }
+
+  claim if fails Contradiction(report) { report is :total(_, _, _) }
 
   @count_parts(edit budget)
   if not @holds_every_open_cell() { panic("each cell is in just one group") }
   demand = @demand()
   if not @is_weighing_for(demand) { (@weighed, @weighing) = (demand, :starting) }
   if @weighing is not :done {
-    if @weighing is :failed(report) { fail report }
+    if @weighing is :failed { fail @wrong_total(demand) }
     verdicts = @weigh(demand, edit budget) catch Contradiction(report) {
-      @weighing = :failed(report)
+      @weighing = :failed
       fail report
     }
 

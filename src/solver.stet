@@ -17,6 +17,11 @@ pub fn odds_of(board: Board, edit budget: Budget) -> Odds {
 
 // Once the clues are known to clash, it has a `blame` in place of its engine.
 pub type Solver { pub readonly engine: Engine? = none, blame: Blame? = none }
+  claim @engine is none or @blame is none
+
+pub spec fn Solver.keeps_nothing_but(self, report: Contradiction) -> Bool {
+  @engine is none and if @blame is some(blame) { blame.holds_only(report) } else { true }
+}
 
 pub spec fn Solver.is_for(self, board: Board) -> Bool {
   if @engine is some(engine) { engine.is_for(board) } else { true }
@@ -30,6 +35,8 @@ pub fn Solver.new() -> Solver {
 
 // Records the dig of a cell that was covered.
 pub fn Solver.dig(edit self, cell: Cell, square: Square) {
+  claim if Engine.dig failed { @engine is none }
+
   @blame = none
   edit engine = @engine else return
   engine.dig(cell, square) catch Impossible(_) { @engine = none }
@@ -45,6 +52,10 @@ pub fn Solver.set_total(edit self, truffles: Size) {
 pub fn Solver.run(edit self, board: Board, edit budget: Budget) fails Contradiction | OverBudget {
   claim if (old self).is_for(board) { @is_for(board) }
   claim if succeeds { @engine is not none }
+  claim if fails Contradiction(report) and report is :clues(_) { @keeps_nothing_but(report) }
+
+  // This holds even if the budget runs out before the report is ready.
+  claim after Engine.refresh failed Impossible(_) { Solver.drop_engine called }
 
   loop {
     if edit @blame is some(blame) { fail blame.run(board, edit budget) }
@@ -65,6 +76,7 @@ pub fn Solver.run(edit self, board: Board, edit budget: Budget) fails Contradict
 fn Solver.drop_engine(edit self, take blame: Blame?) { (@engine, @blame) = (none, blame) }
 
 fn Solver.start(edit self, board: Board) {
+  proved require @engine is none and @blame is none
   claim if (old self).is_for(board) { @is_for(board) }
 
   @engine = Engine.of(board) catch Impossible(_) {

@@ -56,6 +56,7 @@ pub fn Tracker.set_total(edit self, truffles: Size) {
 // Returns the same chances that `solve` would for the board, or fails with the same report.
 pub fn Tracker.refresh(edit self) -> Chances fails Contradiction {
   claim @board == old @board
+  claim if fails Contradiction(report) and report is :clues(_) { @solver.keeps_nothing_but(report) }
   claim if succeeds { result.is_for(@board) }
 
   @refresh_within(Budget.unlimited().work) else panic("no run lasts long enough to use that up")
@@ -66,6 +67,7 @@ pub fn Tracker.refresh(edit self) -> Chances fails Contradiction {
 // called.
 pub fn Tracker.refresh_within(edit self, max_work: Size) -> Chances? fails Contradiction {
   claim @board == old @board
+  claim if fails Contradiction(report) and report is :clues(_) { @solver.keeps_nothing_but(report) }
   claim if succeeds and result is some(answer) { answer.is_for(@board) }
 
   var budget = Budget { work: max_work }
@@ -84,6 +86,7 @@ pub fn Tracker.refresh_within(edit self, max_work: Size) -> Chances? fails Contr
 // `refresh` would give.
 pub fn Tracker.advance(edit self, allowance: Size) -> Progress fails Contradiction {
   claim @board == old @board
+  claim if fails Contradiction(report) and report is :clues(_) { @solver.keeps_nothing_but(report) }
   claim if succeeds and result is :finished(answer) { answer.is_for(@board) }
   claim if succeeds and result is :unfinished(known) {
     are_covered_in_order(known.safe_cells, @board)
@@ -116,6 +119,7 @@ pub fn Tracker.abandon(edit self) {
 // Returns false if the budget runs out.
 fn Tracker.run(edit self, edit budget: Budget) -> Bool fails Contradiction {
   claim @board == old @board
+  claim if fails Contradiction(report) and report is :clues(_) { @solver.keeps_nothing_but(report) }
 
   (slice, before) = (budget.slice, @spent)
   @spent = before.map(_ => 0)

@@ -1,13 +1,7 @@
 // Finds the chances that depend on the total, in the cheapest way that's sure to be right.
 part of engine
 
-type Weighing =
-  | starting
-  | tabulating
-  | estimating
-  | exact(Box<ExactWeighing>)
-  | done
-  | failed(Contradiction)
+type Weighing = starting | tabulating | estimating | exact(Box<ExactWeighing>) | done | failed
 
 // `places` are those of the parts whose totals vary, and the first `shared` of them have their
 // shares.

@@ -23,8 +23,14 @@ pub fn Blame.new(board: Board, take clash: Clash?) -> Blame {
   Blame { clash, stage: :paying(links_in(board), 0) }
 }
 
+pub spec fn Blame.holds_only(self, report: Contradiction) -> Bool {
+  @clash is none and @stage is :done(kept) and kept == report
+}
+
 // Once it has the report, it returns that again at no cost.
 pub fn Blame.run(edit self, board: Board, edit budget: Budget) -> Contradiction {
+  claim if succeeds { @holds_only(result) }
+
   loop {
     match edit @stage {
       :paying(links, paid) => {
@@ -34,9 +40,11 @@ pub fn Blame.run(edit self, board: Board, edit budget: Budget) -> Contradiction 
       :narrowing(suspect) => {
         clash = @clash else panic("only a part that clashes is narrowed down")
         @stage = :done(suspect.report(clash, edit budget))
-        @clash = none
       }
-      :done(report) => return report
+      :done(report) => {
+        @clash = none
+        return report
+      }
     }
   }
 }
