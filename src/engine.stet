@@ -35,8 +35,8 @@ pub type Engine {
   cells: Int = 0,
   weighed: Demand? = none,  // This is what the chances were last weighed for, if they still hold.
   weighing: Weighing = :starting,  // This is how far that has got.
-  decided: Decided? = none,  // This is from the last answer.
-  marked: Chances? = none,  // This is the answer, if it has cells that the total decides.
+  decided: Decided? = none,  // This is from the last weighing that gave an answer.
+  marked: Chances? = none,  // This is the answer with those cells, for as long as it holds.
   counter: Counter = Counter.new(),
   estimator: Estimator = Estimator.new(),
   gathered: Part = Part {},
@@ -116,6 +116,7 @@ pub fn Engine.refresh(edit self, edit budget: Budget) {
 
   @count_parts(edit budget)
   if not @holds_every_open_cell() { panic("each cell is in just one group") }
+  if @marked is not none { return }
   demand = @demand()
   if not @is_weighing_for(demand) { (@weighed, @weighing) = (demand, :starting) }
   if @weighing is not :done {
@@ -134,9 +135,7 @@ pub fn Engine.refresh(edit self, edit budget: Budget) {
     @weighing = :done
   }
 
-  if @decided is some(decided) and @marked is none {
-    @marked = decided.mark(@grid.chances, @truffles)
-  }
+  if @decided is some(decided) { @marked = decided.mark(@grid.chances, @truffles) }
 }
 
 // A cell that was left behind in a settled or dropped group would keep a stale chance.

@@ -175,16 +175,17 @@ pub fn Grid.dig(edit self, cell: Cell, square: Square) {
   }
 }
 
-// Records a dig in an answer that has already settled the cell that way, and all that its clue
-// smells. That either changes no chance or fits no layout. Returns false for any other dig.
+// Records a dig in an answer that has already settled the cell and its clue that way, so that no
+// chance changes. Returns false for any other dig.
 pub fn Grid.dig_foreseen(self, edit answer: Chances, cell: Cell, square: Square) -> Bool {
   require square is not :covered
   claim if result { answer.is_after_dig(old answer, cell, square) }
 
   index = answer.frame.index_of(cell) catch _ { panic("the cell is on the board") }
   if answer.group_of[index] != chances.group_of(square) + safe { return false }
-  if square.clue() is not none and @steps.any(step => answer.group_of[index + step] >= ground) {
-    return false
+  if square.clue() is some(clue) {
+    if @steps.any(step => answer.group_of[index + step] >= ground) { return false }
+    if @steps.count(step => answer.group_of[index + step] & 1 == 1) != clue { return false }
   }
 
   answer.dig(cell, square)

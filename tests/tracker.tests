@@ -171,6 +171,24 @@ test "digging ground that the total has decided costs nothing, unless it proves 
   expect_same(edit tracker)
 }
 
+test "a dig that the total foresaw needs no weighing, unless its clue is a surprise" {
+  var tracker = Tracker.new(Board.parse(". 1 . 1 . . . # . 1 . 1 .", 2, Scent.square(1)))
+  expect_same(edit tracker)
+  tracker.set(Cell { x: 0, y: 0 }, :empty(0))
+  expect tracker.refresh_within(0) is not none
+  expect_same(edit tracker)
+  tracker.set(Cell { x: 5, y: 0 }, :empty(1))
+  expect tracker.refresh() fails :total(2, 3, 4)
+}
+
+test "nor does a dig in decided ground make a later one elsewhere need weighing" {
+  var tracker = Tracker.new(Board.parse(". 1 . 1 . # . . # . 1 .", 2, Scent.square(1)))
+  expect_same(edit tracker)
+  for x in [6, 9] { tracker.set(Cell { x, y: 0 }, :empty(none)) }
+  expect tracker.refresh_within(0) is not none
+  expect_same(edit tracker)
+}
+
 test "cells that the total has decided stay listed when a new clue joins them into one part" {
   var tracker = Tracker.new(Board.parse(". 1 . 1 . . .\n# # # # . # .", 5, Scent.square(1)))
   (before, dug) = (tracker.refresh(), Cell { x: 5, y: 0 })
