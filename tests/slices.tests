@@ -5,13 +5,20 @@ import ./frames { is_within }
 import ./games { Game, any_game, any_square, large_game }
 import ./plain { cells_of }
 
-// `safe` and `certain` are the cells that have to stay listed.
-data Player { tracker: Tracker, safe: List<Cell> = [], certain: List<Cell> = [] }
+// `safe` and `certain` are the cells that have to stay listed. `answered` has the board of the
+// last finished answer to list each cell.
+data Player {
+  tracker: Tracker,
+  safe: List<Cell> = [],
+  certain: List<Cell> = [],
+  answered: Map<Cell, Frozen<Board>> = Map(),
+}
 
 fn Player.set(edit self, cell: Cell, square: truffles.Square) {
   before = @tracker.board.get(cell)
   @tracker.set(cell, square)
   if before == square { return }
+  if before is not :covered { @answered.clear() }
   @safe.retain(other => other != cell and before is :covered)
   @certain.retain(other => other != cell and before is :covered)
 }
@@ -21,11 +28,15 @@ fn Player.set_total(edit self, total: Size) {
   @tracker.set_total(total)
 }
 
-// The clues alone settle a cell if they clash once it turns out the other way.
 fn Player.keep_what_clues_settle(edit self) {
   (safe, certain) = plain.settled_by_one_clue(@tracker.board)
-  @safe.retain(cell => safe.has(cell) or would_clash(@tracker.board, cell, :truffle(none)))
-  @certain.retain(cell => certain.has(cell) or would_clash(@tracker.board, cell, :empty(none)))
+  @safe = @safe.filter(cell => safe.has(cell) or @clues_rule_out(cell, :truffle(none)))
+  @certain = @certain.filter(cell => certain.has(cell) or @clues_rule_out(cell, :empty(none)))
+}
+
+// A cell that the total decided may also follow from a later dig, but that takes a count to know.
+fn Player.clues_rule_out(self, cell: Cell, square: truffles.Square) -> Bool {
+  would_clash(@answered.get(cell)?.value else @tracker.board, cell, square)
 }
 
 fn would_clash(take board: Board, cell: Cell, square: truffles.Square) -> Bool {
@@ -59,6 +70,8 @@ fn Player.advance(edit self, calls: Size, allowance: Size) {
         expect chances.safe_cells() == safe and chances.certain_finds() == certain
         expect cells_of(board).all(cell => chances.chance(cell) == odds.chance(cell))
         (@safe, @certain) = (safe, certain)
+        shared = Frozen.of(board)
+        for cell in safe + certain { @answered[cell] = shared }
         return
       }
       :unfinished(known) => {
