@@ -3,11 +3,12 @@
 ## Open questions
 - Should every mark carry over when the total changes? A cell that only the old total made safe may
   hide a truffle under the new one, so listing it would break rule 1. We keep the rule. What the clues
-  settle always carries over, and what the total decided only does where it's known to hold still.
+  have settled always carries over, and what the total decided only does where it's known to hold still.
 - Is it all right that the total no longer makes later digs cheaper? For a new total to need only a
   weighing, the parts have to be counted by their clues alone. So a dig in a part has it counted again
   in full, even if the total had decided that cell or most of the part. That only shows on a tangled
-  board whose total is within a few of its fewest or its most.
+  board whose total is within a few of its fewest or its most. On the tangle with 73 truffles, such a
+  dig takes about 70 calls, and would take 1 if the count could rest on the total.
 
 ## Rules that must always hold
 1. A cell that's called safe has a truffle in no layout that fits the clues, and a certain find has
@@ -44,9 +45,9 @@
 - A count's work adds up from the last finished answer or report. It includes refreshes that gave up,
   and carries on through a new total. Abandoning the count, or changing or undoing a dig, sets it back
   to zero.
-- A cell that the last finished answer's total decided is listed for that total. One that a clue smells
-  is also listed for a lower total, if that answer let every part have its fewest truffles, and for a
-  higher one, if it let every part have its most.
+- A cell that the total decided in the last weighing to give an answer is listed whenever the tracker
+  has that total. If it was in a part, it's also listed for a lower total, if that answer let all the
+  parts have their fewest truffles, and for a higher one, if it let them all have their most.
 - A dig touches a part if it changes any clue that's linked to the part's cells, or adds one.
 - The bound of twice a solve's work is for a count with no dig in it. If a dig makes the board
   impossible, the count may start again once it notices, so that its report is the one that `solve` gives.

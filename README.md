@@ -73,6 +73,7 @@ fn main() {
 | `Board.new(width, height, truffles, scent)` | Makes a covered board. The total includes truffles that have been found. |
 | `Board.parse(drawing, truffles, scent)` | Reads rows of squares, with spaces between: `.` covered, `3` a clue, `#` empty with no clue, `*` a found truffle, `*3` one with a clue. |
 | `board.set(cell, square)`, `get(cell)`, `has(cell)` | Records or reads a dig: `:empty(clue)`, `:truffle(clue)` or `:covered`. A clue may be `none`. |
+| `board.set_total(truffles)` | Changes the total, and nothing else. One that doesn't fit is reported when it's counted. |
 | `solve(board)` | Returns the `Odds`, or fails with a `Contradiction`. It starts from nothing each time. |
 | `solve_within(board, max_work)` | The same, but returns none if that takes too much work (see Speed). |
 | `odds.safe_cells()`, `certain_finds()` | Lists the covered cells that have a truffle in no layout, or in all of them. |
@@ -80,6 +81,7 @@ fn main() {
 | `odds.fraction(cell)` | Gives the exact chance, in lowest terms. All layouts are equally likely. |
 | `odds.chance(cell)` | Gives the nearest float, but 0 or 1 only if that's exact: a long shot gets the float next to those. This is only a lookup, so use it to draw a whole board. |
 | `Tracker.new(board)`, `tracker.set(cell, square)` | Follows a game. Changing or undoing a dig makes the next refresh start from nothing. |
+| `tracker.set_total(truffles)` | Changes the total at any time, and keeps the work on the parts (see Changing the total). |
 | `tracker.refresh()`, `refresh_within(max_work)` | Returns the `Chances`, which have `safe_cells()`, `certain_finds()` and `chance(cell)`. They're yours to keep, and later digs don't change them. For counts and fractions, call `solve(tracker.board)`. |
 | `tracker.advance(allowance)` | Carries the count on. It returns `:finished(chances)`, or `:unfinished(known)`, which has `safe_cells`, `certain_finds` and the `work` so far, but no chances. Or it fails with the report. |
 | `tracker.abandon()` | Frees all that has been counted, and keeps the board. The next call starts from nothing. |
@@ -88,10 +90,16 @@ Cells count from (0, 0) at the top left, and one that's off the board fails with
 
 ## Counting from frame to frame
 - **The lists of an unfinished answer assume that the clues are true.** An impossible board may be unfinished until its clash is found, and its lists then mean nothing.
-- Even with an allowance of zero, they have every cell that follows from one clue at a time. They gain what each part's own clues settle once it's counted, and parts take turns, so a quick one doesn't wait for a tangled one. On a possible board, a cell stays listed until it's dug, unless a dig is changed or undone, or the count is abandoned.
+- Even with an allowance of zero, they have every cell that follows from one clue at a time. They gain what each part's own clues settle once it's counted, and parts take turns, so a quick one doesn't wait for a tangled one. On a possible board, a cell stays listed until it's dug, unless a dig is changed or undone, the count is abandoned, or the total that decided it is changed.
 - Any allowance above zero makes headway, and the same digs and allowances always give the same outcomes. With no dig between them, the calls spend at most twice what one solve does. On the board in tests/tangle.tests, a solve takes 111,000,000 units, and it takes 128 calls of 1,000,000.
 - A new dig keeps the work on every part that it doesn't touch. The last stage weighs the parts against the whole board, and on that board is two fifths of the work. That starts again if the dig changes the untouched ground, the truffles that are left to share, or a part whose total varies.
 - Refreshes may be mixed with `advance`. They carry on the same count, and one that gives up loses none of it.
+
+## Changing the total
+- `tracker.set_total` counts nothing. The next refresh or `advance` keeps every part, finished or half done, and only weighs them again, even after a report about the total. On the board in tests/tangle.tests that takes at most 53 calls, for any total. The `work` so far carries on.
+- The cells that the clues have settled stay listed meanwhile. **A cell that only the old total decided is left out until the new count ends,** since it may no longer be safe or certain. It does stay if the new total is sure to decide it too, as when a total that's nearly the fewest goes lower.
+- Unless `advance` has been called, a `refresh_within` that gives up still drops everything. So use `advance` behind a slider, or a limit that has room for the weighing.
+- Parts are counted by their clues alone. So a dig in a tangled part has it counted again, even if the total has decided most of its cells.
 
 ## The demo
     $ stet build demo/main.stet -o tmp/demo
@@ -154,6 +162,7 @@ src/engine.stet runs these stages, on just the parts that a dig has touched. Eac
 | tally, shares, counted | Count the paths through the sweep in wide integers, up the tree and then back. |
 | weighing, combine, binomial | Weigh all the parts against each other and the untouched ground, exactly. |
 | estimate, share_out, posterior, tilt, fixed | Where it's cheaper, weigh them with only the top 126 bits, and bound what's lost. If that leaves any doubt about a float, weigh them exactly. |
+| decided | Mark the cells that only the total decides, in a copy of the chances. |
 | blame/ | If clues clash, go through them again to find which to name, with a limit on the work, and confirm the clash. |
 
 ## What's proved, checked and tested
@@ -175,6 +184,9 @@ The stages have proofs of their own, but no one proof covers the whole solver. T
 | Rounding an exact fraction by long division gives 0 or 1 just when that's exact, and the quick rounding never gives either. | That long division gives the nearest float is only tested. |
 | A report that comes from following one clue at a time is true: no layout meets all the clues that it names. | The clues' running counts are checked at run time. Reports that take a sweep to find, and those about the total, are only tested. |
 | Setting a board's square changes that square and no other, and is refused exactly when it's off the board. | |
+| Setting the total of a board or a tracker gives it that total, and changes no square, nor the size or the scent. Setting the total that a tracker already has leaves it exactly as it was. | That the work on the parts is kept, and that they're weighed again, are only tested. |
+| The rule for keeping an old total's marks in the parts only accepts a new total that lets the parts hold no number of truffles that the old one ruled out. | That the lists go by that rule, and drop the old total's marks in the ground, is only tested. |
+| When a refresh or `advance` reports that clues clash, the tracker keeps nothing of that count but the report, if that. A count that ends in a clash is dropped even if its report isn't ready. | Until the report is ready, the part that clashed is kept, to confirm it. A count carries on while its clash waits for earlier parts. |
 
 **Checked at run time,** with a panic in place of an answer that breaks it:
 - On every solve and refresh, each patch has as many cells as it's counted with, and the patches and the ground add up to all the unsettled cells.
@@ -188,6 +200,6 @@ The stages have proofs of their own, but no one proof covers the whole solver. T
 - A clash that's quick to find is quick to report, and the part that's blamed is the one that clashes.
 - Memory keeps within two bytes for each unit of `max_work` and 400 for each cell, with scents of up to 1,680 cells. So does an unfinished count, for the work that it has spent, and abandoning it frees that.
 - Each float is the one that its exact count gives, even for long shots.
-- A `Tracker` agrees with `solve`, on boards of up to 30 by 16, after runs of digs that are wrong, changed or undone, and after refreshes that give up at any stage.
-- Calls of `advance` end with the answer or report that `solve` gives, with allowances of down to one unit, and with digs, refreshes and abandoning between them. Their lists are within those of `solve`, have what a plain version settles from one clue at a time, and lose no cell. They spend at most twice a solve's work, and keep it through digs elsewhere.
+- A `Tracker` agrees with `solve`, on boards of up to 30 by 16, after runs of digs that are wrong, changed or undone, after new totals, and after refreshes that give up at any stage.
+- Calls of `advance` end with the answer or report that `solve` gives, with allowances of down to one unit, and with digs, new totals, refreshes and abandoning between them. Their lists are within those of `solve`, have what a plain version settles from one clue at a time, and lose no cell but those that an old total decided. They spend at most twice a solve's work, and keep it through digs elsewhere.
 - In 80 of the benchmark's games, every float and the size of each list are as they were before the solver was tuned (test/whole_games.sh).
