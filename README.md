@@ -166,27 +166,34 @@ src/engine.stet runs these stages, on just the parts that a dig has touched. Eac
 | blame/ | If clues clash, go through them again to find which to name, with a limit on the work, and confirm the clash. |
 
 ## What's proved, checked and tested
-The stages have proofs of their own, but no one proof covers the whole solver. That the odds are exact is tested.
+No one proof covers the whole solver. **That a safe cell is really safe, that the odds are exact, and that every impossible board gets a report are tested, and only some of the steps behind them are proved.** That the counts add up is checked at run time.
 
-**Proved,** for calls that don't panic:
+Below, to *settle* a cell is to find that it's safe or certain. A *part* is a set of unsettled cells that clues link together, a *patch* is those of its cells that the same clues smell, and the *ground* is the covered cells that no clue smells.
+
+**Proved of the calls,** unless they panic:
 
 | What's proved | Where the proof stops |
 |-|-|
-| `safe_cells` and `certain_finds` list exactly the board's covered cells whose `chance` is 0 or 1, in reading order. That goes for `solve` and for a `Tracker`. | It says nothing of whether a chance is right, or was worked out again after a dig. That no other group of cells is given a 0 or a 1 is checked at run time. |
-| An unfinished answer lists only the board's covered cells, in reading order, and none as both safe and certain. `advance` and `abandon` leave the board as it is. | Empty lists would meet that. That a listed cell is right rests on the next two rows, and beyond those is only tested. |
-| A cell that's settled from one clue at a time, as a board is read or after a dig, is that way in every layout that fits. | After a dig, it assumes that earlier refreshes settled their cells rightly. A clue's running counts are checked at run time before they settle anything. That every such cell is settled, that no possible board is refused, gathering cells into parts, and settling them by a sweep or by the total, are only tested. |
-| Simplifying a part's clues keeps exactly its layouts, however often it's stopped, and never calls a possible part impossible. | Overlaps are checked at run time before they're acted on. Splitting what's left into pieces is only tested, unless a piece clashes. |
-| A packed field has room for its clue's need, and `allocate` gives it only free bits. If a word's fields share no bits and each is within its need, adding two words never spills one count into the next, and a join allows the sum just if each clue that it tests is in range. | That the clues in a join do have separate fields and are within their needs, the choice of which pairs to try, and the merging of equal states, are only tested. |
-| A layout that meets two clues passes the lookahead's check on them, and the lookahead drops just the states that fail a check. Pruning a join keeps just the moves that lead to a live state. | Counting the cells that two clues share, and finding their fields, are only tested. |
-| Multiplying, adding and rescaling wide integers in place is exact, or keeps exactly the low words where that's meant. So are multiplying two lists of counts in src/combine.stet's `Multiplier`, and totaling one against the ground. | The tally's loops, the product of all the parts and the binomials are only tested. |
-| The rules that give words to a sum of products or to a binomial give enough, and a list's widest number is never taken to be narrower than it is. | That each caller says how many products it has, and the width of tilted counts, are only tested. |
-| A float that's accepted from a weighing in 126 bits is the nearest to the exact chance, if no total's share is too high and each table's fraction is just below its exact value. | Those two conditions are only tested. |
-| Rounding an exact fraction by long division gives 0 or 1 just when that's exact, and the quick rounding never gives either. | That long division gives the nearest float is only tested. |
-| A report that comes from following one clue at a time is true: no layout meets all the clues that it names. | The clues' running counts are checked at run time. Reports that take a sweep to find, and those about the total, are only tested. |
-| Setting a board's square changes that square and no other, and is refused exactly when it's off the board. | |
-| Setting the total of a board or a tracker gives it that total, and changes no square, nor the size or the scent. Setting the total that a tracker already has leaves it exactly as it was. | That the work on the parts is kept, and that they're weighed again, are only tested. |
-| The rule for keeping an old total's marks in the parts only accepts a new total that lets the parts hold no number of truffles that the old one ruled out. | That the lists go by that rule, and drop the old total's marks in the ground, is only tested. |
-| When a refresh or `advance` reports that clues clash, the tracker keeps nothing of that count but the report, if that. A count that ends in a clash is dropped even if its report isn't ready. | Until the report is ready, the part that clashed is kept, to confirm it. A count carries on while its clash waits for earlier parts. |
+| `safe_cells` and `certain_finds` list exactly the board's covered cells whose `chance` is 0 or 1, in reading order. That goes for `solve` and for a `Tracker`. | That a chance is right, and is worked out again after a dig or a new total, is only tested. That no unlisted covered cell is given a 0 or a 1 is checked on every call. |
+| An unfinished answer lists only the board's covered cells, in reading order, and none as both safe and certain. | Empty lists would meet that. That the right cells are listed, and stay listed, is only tested. |
+| Setting a board's square changes that square and no other, and is refused exactly when it's off the board. Refreshes, `advance` and `abandon` leave the board as it is. | |
+| Setting the total of a board or a tracker gives it that total, and changes no square, nor the size or the scent. Setting the total that a tracker already has leaves it exactly as it was. | That the work on the parts is kept is only tested. |
+| When a refresh or `advance` reports that clues clash, the tracker has dropped all the marks, parts and chances of that count. It may keep the report. | The claim leaves out that `work` goes back to zero. Before the report is ready, a tracker may hold some of the count: it finishes any earlier parts, and then keeps the one that clashed, to confirm it. |
+
+**Proved of the stages inside,** unless they panic:
+
+| What's proved | Where the proof stops |
+|-|-|
+| A cell that's settled from one clue at a time, as a board is read or after a dig, is that way in every layout that fits. | After a dig, it assumes that the cells settled earlier were right. A clue's running counts are checked each time, before they settle anything. These are only tested: that no such cell is missed, that no possible board is refused, gathering cells into parts, and settling cells by a sweep or by the total. |
+| A report that comes from following one clue at a time is true of the board that it was made for: no layout meets all the clues that it names. | The clues' running counts are checked each time. That a `Tracker` forgets an old report when a square changes is only tested. So are reports that take a sweep to find, and those about the total. |
+| Simplifying a part's clues keeps exactly its layouts, however often it's stopped, and never calls a possible part impossible. | Overlaps are checked each time, before they're acted on. Splitting what's left into pieces is checked when a piece clashes, and otherwise only tested. |
+| A clue's packed count has enough bits for what the clue needs, and `allocate` gives it only free bits. If a word's counts share no bits and none is over its need, adding two words never spills one count into the next. The sweep then allows the sum just if each clue that it tests is in range. | That the sweep's words do meet those two conditions is only tested. So are the choice of which words to add, and the merging of equal states. |
+| A layout that meets two clues passes the lookahead's check on them, and the lookahead drops just the states that fail a check. Pruning keeps just the moves that lead to a live state. | Counting the cells that two clues share, and finding their packed counts, are only tested. |
+| Multiplying, adding and rescaling wide integers is exact, or keeps exactly the low words where that's meant. Multiplying two lists of counts with src/combine.stet's `Multiplier` is exact, and so is totaling a list against the ground. | The tally's loops, the product of all the parts and the binomials are only tested. |
+| The rules for how many words a sum of products or a binomial needs always give enough. | That they're given the right number of products, and the width of the counts in src/tilt.stet, are only tested. |
+| A float that's accepted from a weighing in 126 bits is the nearest to the exact chance, if the numbers that it's made from were rounded down, and a part's own fractions only slightly. | That they were rounded that way is only tested. |
+| Rounding an exact fraction by long division gives 0 or 1 just when that's exact. | That it gives the nearest float is only tested. A quicker rounding is tried first, and checks on every call that it gives neither 0 nor 1. |
+| The rule for keeping a part's marks from an old total is cautious: it accepts a new total only if every number of truffles that the parts could now hold was possible before. | A rule that kept no marks for a different total would meet that. That the lists go by the rule, and drop the old total's marks in the ground, is only tested. |
 
 **Checked at run time,** with a panic in place of an answer that breaks it:
 - On every solve and refresh, each patch has as many cells as it's counted with, and the patches and the ground add up to all the unsettled cells.
