@@ -1,0 +1,68 @@
+// Holds calls to the memory and the time that README.md promises, and panics if one takes more.
+import tasks
+import truffles { Board, Tracker }
+
+pub const frame = 1_000_000
+
+pub fn solve_within(board: Board, limit: Size) {
+  expect_within(time_for(board, limit), () => {
+    tasks.isolated(limits: memory_for(board, limit), () => {
+      timed(() => {
+        _ = truffles.solve_within(board, limit) catch _ { none }
+      })
+    })
+  })
+}
+
+pub fn refresh_within(board: Board, limit: Size) {
+  expect_within(time_for(board, limit), () => {
+    tasks.isolated(limits: memory_for(board, limit), () => {
+      var tracker = Tracker.new(board)
+      timed(() => {
+        _ = tracker.refresh_within(limit) catch _ { none }
+      })
+    })
+  })
+}
+
+pub fn advance(board: Board, calls: Size) {
+  expect_within(250ms, () => {
+    tasks.isolated(limits: memory_for(board, calls * frame), () => {
+      var tracker = Tracker.new(board), slowest = 0s
+      for _ in 0..calls {
+        slowest = max(slowest, timed(() => {
+          _ = tracker.advance(frame) catch _ { return }
+        }))
+      }
+
+      slowest
+    })
+  })
+}
+
+fn memory_for(board: Board, work: Size) -> tasks.Limits {
+  tasks.Limits { memory: 2 * work + 400 * board.squares.size }
+}
+
+// This allows for reading the board, and for a machine that's half as fast as README.md's.
+fn time_for(board: Board, work: Size) -> Duration {
+  Duration.from_ms(100 + board.squares.size / 5000 + 8 * work / 1_000_000)
+}
+
+fn timed(run: fn()) -> Duration {
+  start = Clock.monotonic()
+  run()
+  Clock.monotonic() - start
+}
+
+// A busy machine can hold up any one try, but slow code is slow on all of them.
+fn expect_within<E>(allowed: Duration, measure: fn() -> Duration fails E) fails E {
+  var times = List<Duration>()
+  for _ in 0..4 {
+    time = measure()
+    if time <= allowed { return }
+    times.push(time)
+  }
+
+  panic("the tries took {times}, where {allowed} is allowed")
+}
