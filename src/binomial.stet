@@ -1,6 +1,6 @@
 // The ways to choose k of n cells, written C(n, k).
 import big { Nat, power }
-import ./counts { Counts }
+import ./counts { limbs_for }
 import ./wide
 
 // C(n, k), by Pascal's rule.
@@ -70,12 +70,17 @@ const triangle: List<List<u64>> = List.filled_by(small_rows, n => {
   row
 })
 
-// A stretch of a row, in which each number is `factor` times one of `multiples`.
-pub data Factored { factor: Product, multiples: Counts }
+// A place in a stretch of a row, where C(n, k) is `factor` times `multiple`. The numbers have up to
+// n bits each, but the multiples only have about log n bits for each step of the stretch.
+pub type Stretch {
+  pub readonly factor: Product,
+  pub readonly multiple: List<u64>,  // This has enough limbs for the whole stretch.
+  n: Size,
+  k: Size,
+}
 
-// Returns C(n, k) for each k from `low` to `high`. The numbers have up to n bits each, but the
-// multiples only have about log n bits for each step from low to high.
-pub fn factored(n: Size, low: Size, high: Size) -> Factored {
+// Starts at C(n, low), and can step as far as C(n, high).
+pub fn Stretch.of(n: Size, low: Size, high: Size) -> Stretch {
   require low <= high <= n
 
   // Going along the row only divides by low + 1 to high. So the first multiple needs no more of
@@ -90,23 +95,15 @@ pub fn factored(n: Size, low: Size, high: Size) -> Factored {
     for _ in needed..exponent { common.multiply(u64(prime)) }
   })
 
-  Factored { factor: common, multiples: continued(first.value(), n, low, high) }
+  start = first.value()
+  var bits = start.bit_length()
+  for k in low..high { bits += u64((n - k - 1) / (k + 1)).bit_width() }
+  Stretch { factor: common, multiple: start.low_limbs(limbs_for(bits)), n, k: low }
 }
 
-// Starts from `first`, which stands for C(n, low), and keeps the row's proportions up to `high`.
-fn continued(first: Nat, n: Size, low: Size, high: Size) -> Counts {
-  var number = copy first.limbs
-  var numbers = Counts.zeros(high - low + 1, number.size)
-  numbers.at(0).copy_from(number)
-  for k in low..high {
-    if number[number.size - 1] != 0 { number.push(0) }
-    wide.rescale(edit number, u64(n - k), u64(k + 1))
-    next = wide.trimmed(number)
-    if next.size > numbers.limbs { numbers = numbers.resized(next.size + next.size / 8) }
-    numbers.at(k + 1 - low)[..next.size].copy_from(next)
-  }
-
-  numbers
+pub fn Stretch.step(edit self) {
+  wide.rescale(edit @multiple, u64(@n - @k), u64(@k + 1))
+  @k += 1
 }
 
 // Returns how many times a prime divides n!, by Legendre's formula.

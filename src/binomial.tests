@@ -23,18 +23,28 @@ test "the rows are Pascal's triangle" {
   }
 }
 
+fn Stretch.multiples_to(edit self, high: Size) -> List<Nat> {
+  var multiples: List<Nat> = [Nat.from_limbs(@multiple)]
+  while @k < high {
+    @step()
+    multiples.push(Nat.from_limbs(@multiple))
+  }
+
+  multiples
+}
+
 test "a factored stretch multiplies out to the row" (before: u8, within: u8, after: u8) {
   high = Int(before) + within
   n = high + after
-  stretch = factored(n, before, high)
-  expect stretch.multiples.numbers().map(multiple => multiple.mul(stretch.factor.value()))
+  var stretch = Stretch.of(n, before, high)
+  expect stretch.multiples_to(high).map(multiple => multiple.mul(stretch.factor.value()))
     == row(n, n)[before..high + 1]
 }
 
 test "the multiples stay narrow on a large board" {
-  stretch = factored(10_000, 2000, 2004)
+  var stretch = Stretch.of(10_000, 2000, 2004)
   expect stretch.factor.value().bit_length() > 7000
-  expect stretch.multiples.numbers().all(multiple => multiple.bit_length() <= 64)
+  expect stretch.multiples_to(2004).all(multiple => multiple.bit_length() <= 64)
 }
 
 test "a huge patch gets only as much of its row as it needs" {

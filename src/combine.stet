@@ -4,7 +4,7 @@
 // a polynomial, and the product of those gives the layouts of all the parts together. `spare` is
 // how many truffles are left once each part has its fewest.
 import big { Nat, limbs_value }
-import ./binomial { Product }
+import ./binomial { Product, Stretch }
 import ./budget { Budget }
 import ./counts { Counts, limbs_for_sum }
 import ./sums { Sums }
@@ -12,44 +12,70 @@ import ./wide
 
 // The ways to fill the ground, if the parts have j of the spare truffles, are `factor` times
 // weights[j]. Leaving that factor out keeps the weights far narrower than the real counts.
-pub data Ground { size: Size, spare: Int, factor: Product, weights: Counts }
+// There are still too many to make in one step, so it has none until it's filled.
+pub type Ground {
+  pub readonly size: Size,
+  spare: Int,
+  most: Size,
+  stretch: Stretch,
+  weights: Counts,
+  filled: Int = 0,
+}
 
 // `most` is the most spare truffles that the parts can have. Returns none if no number would do.
 pub fn Ground.of(size: Size, spare: Int, most: Size) -> Ground? {
   (low, high) = (max(0, spare - most), min(size, spare))
   if low > high { return none }
-  stretch = binomial.factored(size, low, high)
-  var weights = Counts.zeros(most + 1, stretch.multiples.limbs)
-  for k in low..=high {
-    weights.at(spare - k).copy_from(stretch.multiples.at(k - low))
-  }
-
-  Ground { size, spare, factor: stretch.factor, weights }
+  stretch = Stretch.of(size, low, high)
+  Ground { size, spare, most, weights: Counts.zeros(0, stretch.multiple.size), stretch }
 }
 
-// Adds up the ways to complete each of the parts' layouts.
-pub fn Ground.total(self, joint: Counts) -> Nat {
-  claim result.value() == dot(joint, @weights, 0, joint.size())
+pub fn Ground.factor(self) -> Nat { @stretch.factor.value() }
+
+pub fn Ground.fill(edit self, edit budget: Budget) {
+  (low, high, limbs) = (max(0, @spare - @most), min(@size, @spare), @weights.limbs)
+  budget.grow(edit @weights.words, (@most + 1) * limbs, 0, work: 8 * @most * limbs)
+  for k in low + @filled..=high {
+    if k > low {
+      budget.spend(4 * limbs)
+      @stretch.step()
+    }
+
+    @weights.at(@spare - k).copy_from(@stretch.multiple)
+    @filled += 1
+  }
+}
+
+// Adds up the ways to complete each of the parts' layouts, which start from `first` spare truffles.
+pub fn Ground.total(self, joint: Counts, first: Int = 0) -> Nat {
+  claim result.value() == dot(joint, @weights, first, joint.size())
 
   var sum = List<u64>.filled(joint.limbs + @weights.limbs + 1, 0)
   proof big.value_of_zeros(sum)
-  add_dot(edit sum, joint, @weights, 0, joint.size())
+  add_dot(edit sum, joint, @weights, first, joint.size())
   Nat.from_limbs(sum)
 }
 
+// This is the work of one `total`, or of either of the two below.
+pub fn Ground.work_of_total(self, joint: Counts) -> Size {
+  (joint.size() - 1) * joint.limbs * @weights.limbs
+}
+
 // Adds up the truffles that the ground has in all those ways.
-pub fn Ground.truffles(self, joint: Counts) -> Nat { @total_times(joint, j => @spare - j) }
+pub fn Ground.truffles(self, joint: Counts, first: Int = 0) -> Nat {
+  @total_times(joint, first, j => @spare - j)
+}
 
 // Adds up the spare truffles that the parts have in all those ways.
-pub fn Ground.truffles_in_parts(self, joint: Counts) -> Nat { @total_times(joint, j => j) }
+pub fn Ground.truffles_in_parts(self, joint: Counts) -> Nat { @total_times(joint, 0, j => j) }
 
-inline fn Ground.total_times(self, joint: Counts, factor_at: fn(Int) -> Int) -> Nat {
+inline fn Ground.total_times(self, joint: Counts, first: Int, factor_at: fn(Int) -> Int) -> Nat {
   var scaled = Counts.zeros(joint.size(), joint.limbs + 1)
-  for j in 0..min(joint.size(), @spare + 1) {
-    wide.add_product(edit scaled.at(j), joint.at(j), [u64(factor_at(j))])
+  for at in 0..min(joint.size(), @spare - first + 1) {
+    wide.add_product(edit scaled.at(at), joint.at(at), [u64(factor_at(first + at))])
   }
 
-  @total(scaled)
+  @total(scaled, first)
 }
 
 inline fn add_dot(edit sum: [u64], a: Counts, b: Counts, offset: Int, size: Int) {
@@ -69,8 +95,7 @@ pub data Joint { layouts: Counts, common: Product }
 // Taking the parts one at a time costs less than a tree would, since one factor is always small.
 // The wide ones go first, while the product is still short, and narrow ones go a batch at a time.
 pub fn Joint.of(count: Size, part_at: fn(Int) -> read Counts, edit budget: Budget) -> Joint {
-  var joint = Joint { layouts: unit(), common: Product.new() }, narrow = List<Counts>()
-  var expected = Sums.one()
+  var joint = Joint { layouts: unit(), common: Product.new() }, factors = List<Counts>()
   for at in 0..count {
     part = part_at(at)
     if part.size() == 1 {
@@ -80,16 +105,13 @@ pub fn Joint.of(count: Size, part_at: fn(Int) -> read Counts, edit budget: Budge
 
     (common, factor) = without_common(part)
     joint.common.include([common])
-    expected.include(factor)
-    if factor.limbs == 1 {
-      narrow.push(factor)
-    } else {
-      joint.layouts = times(joint.layouts, factor, edit budget)
-    }
+    if factor.limbs > 1 { joint.layouts = times(joint.layouts, factor, edit budget) }
+    factors.push(factor)
   }
 
   var batch = unit()
-  for factor in narrow {
+  for factor in factors {
+    if factor.limbs > 1 { continue }
     if batch.bits() + sum_bits(factor) > 64 {
       joint.layouts = times(joint.layouts, replace(edit batch, unit()), edit budget)
     }
@@ -98,6 +120,10 @@ pub fn Joint.of(count: Size, part_at: fn(Int) -> read Counts, edit budget: Budge
   }
 
   joint.layouts = times(joint.layouts, batch, edit budget)
+
+  // The check is only cheap beside the product, so it waits until that has been paid for.
+  var expected = Sums.one()
+  for factor in factors { expected.include(factor) }
   if not expected.are_those_of(joint.layouts) {
     panic("the counts add up to the layouts times the truffles")
   }
@@ -222,25 +248,39 @@ pub type Weigher {
   levels: List<List<Counts>>,  // The parts come first. A level is dropped once it has its weights.
   next: List<Counts> = [],     // This is the level that's being made, or its weights.
   multiplier: Multiplier? = none,
-  weighed: Weighed? = none,  // On the way down, this has the weights of the level above.
-  handed: Counts? = none,    // This is the node's weights so far, and `done` how many products.
+  weighed: Weighed,        // On the way down, this has the weights of the level above.
+  handed: Counts? = none,  // This is the node's weights so far, and `done` how many products.
   done: Int = 0,
 }
 
 pub fn Weigher.new(take parts: List<Counts>, take ground: Ground) -> Weigher {
-  Weigher { ground, levels: [parts] }
+  weighed = Weighed { whole: Nat.zero(), ground_truffles: Nat.zero(), weights: [] }
+  Weigher { ground, levels: [if parts.is_empty() { [unit()] } else { parts }], weighed }
 }
 
 pub fn Weigher.run(edit self, edit budget: Budget) -> Weighed {
-  if @weighed is none {
+  if @weighed.weights.is_empty() {
     while @levels[@levels.size - 1].size > 1 { @multiply_level(edit budget) }
-    joint = @levels.pop()?.first() else unit()
-    (whole, ground_truffles) = (@ground.total(joint), @ground.truffles(joint))
-    @weighed = Weighed { whole, ground_truffles, weights: [@ground.weights] }
+    @weigh_root(edit budget)
   }
 
   while not @levels.is_empty() { @weigh_level(edit budget) }
-  @weighed.take() else panic("it has just been set")
+  weights = @weighed.weights.take()
+  Weighed { ..@weighed, weights }
+}
+
+fn Weigher.weigh_root(edit self, edit budget: Budget) {
+  @ground.fill(edit budget)
+  joint = @levels[@levels.size - 1][0]
+  work = 2 * @ground.work_of_total(joint)
+  budget.in_batches(edit @done, joint.size(), work, extra: 0, (start, end) => {
+    batch = Counts { limbs: joint.limbs, words: joint.run(start, end - start) }
+    @weighed.whole = @weighed.whole.add(@ground.total(batch, start))
+    @weighed.ground_truffles = @weighed.ground_truffles.add(@ground.truffles(batch, start))
+  })
+
+  @weighed.weights.push(replace(edit @ground.weights, unit()))
+  @levels.pop()
 }
 
 fn Weigher.multiply_level(edit self, edit budget: Budget) {
@@ -257,10 +297,9 @@ fn Weigher.multiply_level(edit self, edit budget: Budget) {
 }
 
 fn Weigher.weigh_level(edit self, edit budget: Budget) {
-  edit above = @weighed else panic("the way up is done")
   below = @levels[@levels.size - 1][..]
   for at in @next.size..below.size {
-    parent = above.weights[at / 2]
+    parent = @weighed.weights[at / 2]
     if below.get(at ^ 1) is some(sibling) {
       @next.push(hand_down(parent, sibling, edit @handed, edit @done, edit budget))
     } else {
@@ -268,7 +307,7 @@ fn Weigher.weigh_level(edit self, edit budget: Budget) {
     }
   }
 
-  above.weights = @next.take()
+  @weighed.weights = @next.take()
   @levels.pop()
 }
 

@@ -1,3 +1,6 @@
+import random
+import tasks
+import ./budget { OverBudget }
 import ./samples { nats }
 
 fn narrow(take words: List<u64>) -> Counts { Counts { limbs: 1, words } }
@@ -12,7 +15,7 @@ fn weighed(take parts: List<Counts>, size: Size, spare: Int) -> List<List<Nat>>?
   if found.whole.is_zero() { return none }
   var rows: List<List<Nat>> = [[found.whole, found.ground_truffles]]
   for at in 0..parts.size { rows.push(found.weights[at].numbers()) }
-  rows.map(row => row.map(number => number.mul(ground.factor.value())))
+  rows.map(row => row.map(number => number.mul(ground.factor())))
 }
 
 test "with no parts, the ground has every truffle" {
@@ -91,4 +94,25 @@ test "weighing in slices gives the same weights for the same work" (
   var sliced = copy whole, found: Weighed? = none
   work = samples.in_slices(Int(slice) + 1, (edit each) => { found = sliced.run(edit each) })
   expect found == whole.run(edit budget) and work == Budget.unlimited().work - budget.work
+}
+
+test "a weighing pays for its memory, and takes small steps, however large the ground" (seed: Int) {
+  set_time_limit(120s)
+  var rng = random.new(seed)
+  parts = List.filled(rng.between(1, 4), narrow(List.filled(rng.between(2, 600), 1)))
+  (size, most) = (rng.below(20_000), parts.sum(part => part.size() - 1))
+  ground = Ground.of(size, rng.between(0, size + most), most) else panic("the total fits")
+  (calls, slice) = (1 << rng.between(0, 7), 20_000)
+  tasks.isolated(limits: tasks.Limits { memory: 2 * calls * slice + 400 * (most + 500) }, () => {
+    var weigher = Weigher.new(parts, ground)
+    for _ in 0..calls {
+      var budget = Budget.sliced(slice)
+      _ = weigher.run(edit budget) catch OverBudget(_) {
+        expect budget.slice > -5000
+        continue
+      }
+
+      return
+    }
+  })
 }

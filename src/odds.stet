@@ -44,10 +44,12 @@ internal fn Odds.of(take engine: Engine, edit budget: Budget) -> Odds {
   var (found, parts, exact) = engine.finish()
   for edit part in parts { part.shed() }
   joint = Joint.of(parts.size, at => parts[at].layouts, edit budget)
-  ground = Ground.of(demand.ground, demand.spare, demand.most) else panic("some layout fits")
+  var ground = Ground.of(demand.ground, demand.spare, demand.most) else panic("some layout fits")
+  ground.fill(edit budget)
+  budget.spend(3 * ground.work_of_total(joint.layouts))
   whole = ground.total(joint.layouts)
   ground_truffles = ground.truffles(joint.layouts)
-  layouts = whole.mul(joint.common.value()).mul(ground.factor.value())
+  layouts = whole.mul(joint.common.value()).mul(ground.factor())
   odds = Odds {
     layouts,
     chances: found,
