@@ -1,6 +1,6 @@
 // Holds calls to the memory and the time that README.md promises, and panics if one takes more.
 import tasks
-import truffles { Board, Tracker }
+import truffles { Board, Chances, Tracker }
 
 pub const frame = 1_000_000
 
@@ -38,6 +38,15 @@ pub fn advance(board: Board, calls: Size) {
       slowest
     })
   })
+}
+
+// This many calls take a few seconds.
+pub fn finish(edit tracker: Tracker) -> Chances {
+  for _ in 0..2000 {
+    if tracker.advance(frame) is :finished(chances) { return chances }
+  }
+
+  panic("2,000 calls gave no odds for a total of {tracker.board.truffles}")
 }
 
 fn memory_for(board: Board, work: Size) -> tasks.Limits {
