@@ -1,7 +1,7 @@
 // Draws boards with many parts, any amount of ground and any total, and holds each way of counting
 // them to its memory and time. The limits run out at every stage of the weighing.
 import random { Rng }
-import truffles { Board, Scent, Tracker }
+import truffles { Board, Scent }
 import ./fields { Field }
 import ./promise { frame }
 
@@ -25,15 +25,9 @@ fn any_board(edit rng: Rng) -> Board {
 
 // Half of these are near an end of the range, where 126 bits can't decide every chance.
 fn any_total(board: Board, edit rng: Rng) -> Size {
-  var tracker = Tracker.new(board)
-  tracker.set_total(0)
-  _ = tracker.refresh() catch report {
-    :total(_, fewest, most) = report else panic("the clues are honest")
-    inside = rng.between(0, most - fewest) >> [0, 0, 4, 12][rng.below(4)]
-    return if rng.chance(0.5) { fewest + inside } else { most - inside }
-  }
-
-  panic("some clue needs a truffle")
+  (fewest, most) = fields.range_of_totals(board)
+  inside = rng.between(0, most - fewest) >> [0, 0, 4, 12][rng.below(4)]
+  if rng.chance(0.5) { fewest + inside } else { most - inside }
 }
 
 fn main() {

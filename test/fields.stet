@@ -39,3 +39,14 @@ fn Field.draw(edit self) -> Int {
     if not @is_buried[index] and @board.squares[index] is :covered { return index }
   }
 }
+
+// Returns the fewest and the most truffles that an honest board's clues allow.
+pub fn range_of_totals(take board: Board) -> (Int, Int) {
+  board.set_total(board.squares.size + 1)
+  _ = truffles.solve(board) catch report {
+    :total(_, fewest, most) = report else panic("the clues are honest")
+    return (fewest, most)
+  }
+
+  panic("no board has more truffles than cells")
+}
