@@ -27,7 +27,12 @@ const negligible: Fixed = one >> 92
 
 // A tilt is kept until the total gets this unlikely under it.
 const unlikely: Fixed = one >> 10
-const max_tilts = 8
+
+// This is enough to get from the steepest tilt one way to the steepest the other.
+const max_tilts = 32
+
+// This is the work of tilting one of a part's counts.
+const tilt_work = 16
 
 // Node 1 is the root of a tree, whose second half has a leaf for each place in the list of parts.
 pub type Estimator {
@@ -40,6 +45,7 @@ pub type Estimator {
   convolver: Convolver = Convolver.new(),
   expected: i128 = 0,  // This adds up the parts' mean spare truffles, in units of 2^-62.
   tilts_left: Int = 0,
+  last_step: F64 = 0.0,  // This is how far the logarithm of the tilt last moved.
   sharing: Sharing? = none,
   next_leaf: Int = 0,  // The way down has passed every leaf before this one.
 }
@@ -58,7 +64,7 @@ pub fn Estimator.touch(edit self, place: Int) {
 
 // Begins an estimate, and drops any that was cut short.
 pub fn Estimator.start(edit self, parts: [Counted], demand: Demand) {
-  (@tilts_left, @sharing) = (0, none)
+  (@tilts_left, @last_step, @sharing) = (0, 0.0, none)
   if demand.most == 0 or not (0 < demand.spare < demand.ground + demand.most) { return }
   node_count = 2 << u64(parts.size - 1).bit_width()
   if @nodes.size != node_count { @nodes = List.filled(node_count, Node {}) }
@@ -92,7 +98,9 @@ pub fn Estimator.estimate(
       @sharing = @share_root(demand, edit found) else return false
     } else {
       @tilts_left -= 1
-      if @tilts_left > 0 { @set_tilt(better_tilt(tilt, @nodes[1], demand)) }
+      if @tilts_left > 0 {
+        @set_tilt(better_tilt(tilt, @nodes[1], demand, edit @last_step))
+      }
     }
   }
 
@@ -111,7 +119,7 @@ fn first_tilt(parts: [Counted], demand: Demand) -> Tilt {
 }
 
 // Takes a step of Newton's method toward the tilt whose mean total is the real one.
-fn better_tilt(tilt: Tilt, root: Node, demand: Demand) -> Tilt {
+fn better_tilt(tilt: Tilt, root: Node, demand: Demand, edit last_step: F64) -> Tilt {
   var mean = 0.0, square = 0.0
   for at, value in root.values {
     chance = F64(Int(value >> 64)) / F64(1 << 62)
@@ -122,7 +130,11 @@ fn better_tilt(tilt: Tilt, root: Node, demand: Demand) -> Tilt {
   in_ground = density * F64(demand.ground)
   variance = square - mean * mean + in_ground * (1.0 - density)
   step = (F64(demand.spare - root.first) - mean - in_ground) / (variance + 0.25)
-  Tilt.near(tilt.ratio() * step.clamp(-2.0, 2.0).exp())
+
+  // A step back only goes halfway, or it could leap to and fro forever.
+  reach = if step * last_step < 0.0 { last_step.abs() / 2.0 } else { 2.0 }
+  last_step = step.clamp(-reach, reach)
+  Tilt.near(tilt.ratio() * last_step.exp(), spread: (variance + 0.25).sqrt())
 }
 
 fn Estimator.height(self) -> Size { u64(@nodes.size).bit_width() - 2 }
@@ -157,6 +169,7 @@ fn Estimator.multiply_up(
       first += trim(edit values)
     }
   } else if parts.get(at - @nodes.size / 2) is some(part) and part.leeway() > 0 {
+    budget.spend(tilt_work * part.layouts.words.size)
     tilt.part(part.layouts, edit values, edit @scratch)
   }
 

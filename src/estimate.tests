@@ -102,6 +102,16 @@ fn lopsided(group: Int, empty: u64, full: u64) -> Counted {
   }
 }
 
+test "a tilt is found for any amount of ground, from one end of its range to the other" {
+  var rng = random.new(1), estimator = Estimator.new()
+  parts = some_parts(5, edit rng)
+  ground = each(1000, 1_000_000, 100_000_000)
+  for spare in [ground / 5, ground / 1000, ground - ground / 1000, ground / 3] {
+    demand = demand_of(parts, ground, spare)
+    expect estimator.chances(parts, demand) is not none
+  }
+}
+
 // The floats near a long shot are so close together that what's dropped can change which is
 // nearest.
 test "a long shot that's accepted is exact, in a part or in the ground" (seed: Int) {

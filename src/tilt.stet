@@ -11,12 +11,13 @@ pub data Tilt { above: u64, below: u64 }
 
 const steepest = 1e6
 
-pub fn Tilt.near(ratio: F64) -> Tilt {
+// It's within one part in 32 of the ratio, and within one in `spread` if that's nearer.
+pub fn Tilt.near(ratio: F64, spread: F64 = 0.0) -> Tilt {
   wanted = ratio.clamp(1.0 / steepest, steepest)
   smaller = min(wanted, 1.0 / wanted)
   var power: u64 = 16
-  while smaller * F64(power) < 16.0 { power *= 2 }
-  near = u64((smaller * F64(power)).round().to_int() else panic("it's from 16 to 32"))
+  while smaller * F64(power) < max(16.0, spread / 2.0) { power *= 2 }
+  near = u64((smaller * F64(power)).round().to_int() else panic("it's no more than the power"))
   if wanted <= 1.0 {
     Tilt { above: near, below: power }
   } else {

@@ -10,6 +10,7 @@ fn is_just_below(values: [Fixed], numerators: [Int], denominator: Int, error: Fi
 test "a tilt is within a few percent of its ratio" {
   ratio = each(1e-6, 0.003, 0.26, 1.0, 1.7, 900.0)
   expect 0.96 < Tilt.near(ratio).ratio() / ratio < 1.04
+  expect 0.999 < Tilt.near(ratio, spread: 1001.0).ratio() / ratio < 1.001
   expect Tilt.near(0.0) == Tilt.near(1e-6) and Tilt.near(F64.infinity()) == Tilt.near(1e6)
 }
 
