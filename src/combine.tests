@@ -116,3 +116,39 @@ test "a weighing pays for its memory, and takes small steps, however large the g
     }
   })
 }
+
+// With this tilt, the fractions are of the parts' own sums, and of the ground's largest weight.
+test "a tilted weighing is just below the exact one" (seed: Int) {
+  set_time_limit(120s)
+  var rng = random.new(seed), budget = Budget.unlimited()
+  parts = List.filled_by(rng.between(1, 12), _ => {
+    narrow(List.filled_by(rng.between(2, 4), _ => rng.next() >> rng.between(3, 63) | 1))
+  })
+
+  (size, most) = (rng.below(200), parts.sum(part => part.size() - 1))
+  (spare, precision) = (rng.between(0, size + most), rng.between(1, 3))
+  tilt = Tilt { above: 1, below: 1 }
+  var ground = Ground.of(size, spare, most) else panic("the total fits")
+  var exact = Weigher.new(parts, ground)
+  var tilted = Weigher.new(
+    parts.map(part => tilt.wide_part(part, precision)),
+    Ground.tilted(size, spare, most, tilt, precision),
+  )
+
+  ground.fill(edit budget)
+  peak = tilt.peak(size, max(0, spare - most), min(size, spare))
+  sums = parts.map(part => Nat.from_u64(part.words.sum()))
+  one = Nat.from_limbs(List.filled(precision, u64.max_value()))
+  (expected, found) = (exact.run(edit budget), tilted.run(edit budget))
+  for at in 0..parts.size {
+    scale = wide.product(sums[..at] + sums[at + 1..] + [ground.weights.numbers()[spare - peak]])
+    for k, weight in found.weights[at].numbers() {
+      truth = wide.quotient(expected.weights[at].numbers()[k].mul(one), scale)
+      lost = truth.checked_sub(weight) else panic("every weight is rounded down")
+
+      // An unlikely total may lose all its weight, so the loss is in proportion to its layouts.
+      layouts = tilt.wide_part(parts[at], precision).numbers()[k]
+      expect lost.mul(layouts).compare(one.mul(Nat.from_u64(u64(20 * most)))) <= 0
+    }
+  }
+}

@@ -33,6 +33,10 @@ pub inline fn Counts.run(self, start: Int, size: Int) -> edit [u64] {
 
 pub inline fn Counts.at(self, index: Int) -> edit [u64] { @run(index, 1) }
 
+pub fn Counts.slice(self, start: Int, size: Int) -> Counts {
+  Counts { limbs: @limbs, words: @run(start, size) }
+}
+
 // It's 0 beyond the ends of the list.
 pub spec fn Counts.value(self, index: Int) -> Int { number_at(@words, @limbs, index) }
 

@@ -147,7 +147,7 @@ fn Odds.share_of_group(self, group: u32) -> (Nat, Nat) {
     }
 
     columns = part.layouts.size()
-    row = Counts { limbs: part.shares.limbs, words: part.shares.run(patch * columns, columns) }
+    row = part.shares.slice(patch * columns, columns)
     (swapped, excess) = combine.replaced(@joint, part.layouts, row)
     return (@ground.total(swapped), @whole.mul(Nat.from_u64(excess)))
   }

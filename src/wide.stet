@@ -161,6 +161,13 @@ inline fn scale_low(edit number: [u64], factor: u64) -> u64 {
 pub fn rescale(edit number: [u64], numerator: u64, denominator: u64) {
   claim limbs_value(number) * denominator == limbs_value(old number) * numerator
 
+  if scale_down(edit number, numerator, denominator) != 0 { panic("the division is exact") }
+}
+
+// The same, but it rounds down, and returns the remainder.
+pub inline fn scale_down(edit number: [u64], numerator: u64, denominator: u64) -> u64 {
+  claim limbs_value(number) * denominator + result == limbs_value(old number) * numerator
+
   var carry = scale_low(edit number, numerator)
   for at in reverse 0..number.size {
     invariant limbs_value(number[..at])
@@ -173,7 +180,7 @@ pub fn rescale(edit number: [u64], numerator: u64, denominator: u64) {
     proof divides_limb(before, number, at, above, carry, denominator)
   }
 
-  if carry != 0 { panic("the division is exact") }
+  carry
 }
 
 // Returns the low and high words of a * b + c + d, which always fits in two.
@@ -220,6 +227,11 @@ pub fn product(factors: [Nat]) -> Nat {
   if factors.size == 1 { return factors[0] }
   half = factors.size / 2
   product(factors[..half]).mul(product(factors[half..]))
+}
+
+// It rounds down.
+pub fn quotient(dividend: Nat, divisor: Nat) -> Nat {
+  dividend.div_rem(divisor)?.quotient else panic("the divisor isn't zero")
 }
 
 // The quotient must be a whole number.
