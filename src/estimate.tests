@@ -5,41 +5,7 @@ import ./combine { Ground, Weigher }
 import ./counted { Counter }
 import ./counts { Counts }
 import ./rounding { round }
-import ./samples { counted_in }
-
-// Parts with from 0 to 3 spare truffles.
-const shapes: List<Text> = [". 1 . 1 .", ". 1 .", ". 2 . 3 .", ". 3 . 2 . 2 . 3 .", ". 1 . 5 ."]
-
-fn some_parts(count: Size, edit rng: random.Rng) -> List<Counted> {
-  middle = List.filled_by(count, _ => shapes[rng.below(shapes.size)]).join(" # ")
-  edge = middle.words().map(word => if word == "#" { "#" } else { "." }).join(" ")
-  counted_in("{edge}\n{middle}\n{edge}")
-}
-
-fn demand_of(parts: [Counted], ground: Size, spare: Int) -> Demand {
-  Demand { ground, spare, most: parts.sum(part => part.leeway()) }
-}
-
-// Returns the chance of any ground and then those of the varying parts, from exact arithmetic.
-fn exact_chances(parts: [Counted], demand: Demand) -> List<F64> {
-  var budget = Budget.unlimited(), counter = Counter.new()
-  varying = parts.filter(part => part.leeway() > 0)
-  ground = Ground.of(demand.ground, demand.spare, demand.most) else panic("the total fits")
-  var weigher = Weigher.new(varying.map(part => part.layouts), ground)
-  weighed = weigher.run(edit budget)
-  cells = Nat.from_u64(u64(demand.ground))
-  var found = List<F64>()
-  if demand.ground > 0 {
-    found.push(round(weighed.ground_truffles, weighed.whole.mul(cells)))
-  }
-
-  for at, part in varying {
-    shares = counter.shares(part, weighed.weights[at], weighed.whole.limbs.size, edit budget)
-    found.append(shares.numbers().map(share => round(share, weighed.whole)))
-  }
-
-  found
-}
+import ./samples { demand_of, exact_chances, lopsided, some_parts }
 
 fn Estimator.chances(
   edit self,
@@ -88,17 +54,6 @@ test "many parts are accepted, even if the first tilt is far off or they change"
     demand = demand_of(parts, ground, spare)
     expect estimator.chances(parts, demand, slice) == exact_chances(parts, demand)
     expect estimator.nodes[1].values.size <= demand.most
-  }
-}
-
-// A part with one cell, which is empty in `empty` of its layouts and has a truffle in `full`.
-fn lopsided(group: Int, empty: u64, full: u64) -> Counted {
-  Counted {
-    groups: [u32(group)],
-    patches: [counted.Patch { number: 0, size: 1 }],
-    layouts: Counts { limbs: 1, words: [empty, full] },
-    shares: Counts { limbs: 1, words: [0, full] },
-    given: [0, Divisor.of([full]).fraction([full])],
   }
 }
 

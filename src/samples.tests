@@ -6,6 +6,11 @@ import ./budget { Budget, OverBudget }
 import ./chances { Chances }
 import ./blame/clues { Clues }
 import ./counted { Counted, Counter }
+import ./combine { Ground, Weigher }
+import ./counts { Counts }
+import ./estimate { Demand }
+import ./fixed { Divisor }
+import ./rounding { round }
 import ./frame { Frame }
 import ./parts { Part }
 import ./plan { Join, Planner }
@@ -68,5 +73,50 @@ pub fn in_slices<E>(slice: Size, stage: fn(edit Budget) fails E | OverBudget) ->
     stage(edit budget) catch OverBudget(_) { is_done = false }
     work += Budget.unlimited().work - budget.work
     if is_done { return work }
+  }
+}
+
+// Parts with from 0 to 3 spare truffles.
+const shapes: List<Text> = [". 1 . 1 .", ". 1 .", ". 2 . 3 .", ". 3 . 2 . 2 . 3 .", ". 1 . 5 ."]
+
+pub fn some_parts(count: Size, edit rng: random.Rng) -> List<Counted> {
+  middle = List.filled_by(count, _ => shapes[rng.below(shapes.size)]).join(" # ")
+  edge = middle.words().map(word => if word == "#" { "#" } else { "." }).join(" ")
+  counted_in("{edge}\n{middle}\n{edge}")
+}
+
+pub fn demand_of(parts: [Counted], ground: Size, spare: Int) -> Demand {
+  Demand { ground, spare, most: parts.sum(part => part.leeway()) }
+}
+
+// Returns the chance of any ground and then those of the varying parts, from exact arithmetic.
+pub fn exact_chances(parts: [Counted], demand: Demand) -> List<F64> {
+  var budget = Budget.unlimited(), counter = Counter.new()
+  varying = parts.filter(part => part.leeway() > 0)
+  ground = Ground.of(demand.ground, demand.spare, demand.most) else panic("the total fits")
+  var weigher = Weigher.new(varying.map(part => part.layouts), ground)
+  weighed = weigher.run(edit budget)
+  cells = Nat.from_u64(u64(demand.ground))
+  var found = List<F64>()
+  if demand.ground > 0 {
+    found.push(round(weighed.ground_truffles, weighed.whole.mul(cells)))
+  }
+
+  for at, part in varying {
+    shares = counter.shares(part, weighed.weights[at], weighed.whole.limbs.size, edit budget)
+    found.append(shares.numbers().map(share => round(share, weighed.whole)))
+  }
+
+  found
+}
+
+// A part with one cell, which is empty in `empty` of its layouts and has a truffle in `full`.
+pub fn lopsided(group: Int, empty: u64, full: u64) -> Counted {
+  Counted {
+    groups: [u32(group)],
+    patches: [counted.Patch { number: 0, size: 1 }],
+    layouts: Counts { limbs: 1, words: [empty, full] },
+    shares: Counts { limbs: 1, words: [0, full] },
+    given: [0, Divisor.of([full]).fraction([full])],
   }
 }
