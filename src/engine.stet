@@ -17,6 +17,7 @@ import ./fixed { Divisor }
 import ./grid { Grid }
 import ./parts { Impossible, Part }
 import ./plan
+import ./refine { Refiner }
 import ./rounding { round, round_limbs }
 import ./simplify { Simplifier }
 import ./wide

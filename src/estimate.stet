@@ -107,6 +107,14 @@ pub fn Estimator.estimate(
   @share_out(parts, demand, edit found, edit budget)
 }
 
+// Returns the tilt that the last estimate ended with, or the steepest if its total was at an end of
+// the range.
+pub fn Estimator.tilt_for(self, demand: Demand) -> Tilt {
+  if demand.spare == 0 { return Tilt.near(0.0) }
+  if demand.spare == demand.ground + demand.most { return Tilt.near(F64.infinity()) }
+  @tilt else panic("an estimate begins with a tilt")
+}
+
 // In an honest game, the truffles are about as dense in the parts as anywhere else.
 fn first_tilt(parts: [Counted], demand: Demand) -> Tilt {
   var truffles = demand.spare, cells: Int = demand.ground

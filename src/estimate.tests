@@ -3,8 +3,6 @@ import random
 import ./board { Cell }
 import ./combine { Ground, Weigher }
 import ./counted { Counter }
-import ./counts { Counts }
-import ./rounding { round }
 import ./samples { demand_of, exact_chances, lopsided, some_parts }
 
 fn Estimator.chances(

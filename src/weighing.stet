@@ -1,7 +1,14 @@
 // Finds the chances that depend on the total, in the cheapest way that's sure to be right.
 part of engine
 
-type Weighing = starting | tabulating | estimating | exact(Box<ExactWeighing>) | done | failed
+type Weighing =
+  | starting
+  | tabulating
+  | estimating
+  | refining(Box<Refiner>)
+  | exact(Box<ExactWeighing>)
+  | done
+  | failed
 
 // `places` are those of the parts whose totals vary, and the first `shared` of them have their
 // shares.
@@ -48,7 +55,17 @@ fn Engine.weigh(edit self, demand: Demand, edit budget: Budget) -> List<Verdict>
 
   if @weighing is :estimating {
     if @estimator.estimate(@parts, demand, edit @grid.chances, edit budget) { return [] }
-    @weighing = @start_exact(demand)
+    @weighing = @start_finer(demand, first_precision)
+  }
+
+  while edit @weighing is :refining(refiner) {
+    if refiner.run(@parts, edit budget) is some(found) {
+      var verdicts = List<Verdict>()
+      for (group, chance) in found { @set_chance(group, chance, edit verdicts) }
+      return verdicts
+    }
+
+    @weighing = @start_finer(demand, 2 * refiner.precision)
   }
 
   @weigh_exactly(demand, edit budget)
@@ -85,9 +102,24 @@ fn Engine.are_tables_cheaper(self, demand: Demand) -> Bool {
   tables <= (passes + pairs * limbs / 4.0) * weight_limbs
 }
 
+// These are counted in limbs. Rounding only pays if exact numbers would be several times as wide.
+const first_precision = 3
+const least_saving = 4
+
+fn Engine.start_finer(edit self, demand: Demand, precision: Size) -> Weighing {
+  places = @varying_places()
+  bits = places.sum(place => @parts[place].layouts.bits())
+  if bits < least_saving * 64 * precision { return @start_exact(demand) }
+  :refining(Box.of(Refiner.new(places, demand, @estimator.tilt_for(demand), precision)))
+}
+
+fn Engine.varying_places(self) -> List<Int> {
+  List.filled_by(@parts.size, at => at).filter(at => @parts[at].leeway() > 0)
+}
+
 fn Engine.start_exact(edit self, demand: Demand) -> Weighing {
   ground = Ground.of(demand.ground, demand.spare, demand.most) else fail @wrong_total(demand)
-  places = List.filled_by(@parts.size, at => at).filter(at => @parts[at].leeway() > 0)
+  places = @varying_places()
   weigher = Weigher.new(places.map(place => @parts[place].layouts), ground)
   shares = List.filled(@parts.size, Counts.zeros(0, 1))
   :exact(Box.of(ExactWeighing { places, weigher, shares }))
