@@ -53,9 +53,10 @@ fn memory_for(board: Board, work: Size) -> tasks.Limits {
   tasks.Limits { memory: 2 * work + 400 * board.squares.size }
 }
 
-// This allows for reading the board, and for a machine that's half as fast as README.md's.
+// This allows for reading the board, and for a machine that takes 1.5 times as long as README.md
+// says.
 fn time_for(board: Board, work: Size) -> Duration {
-  Duration.from_ms(100 + board.squares.size / 5000 + 8 * work / 1_000_000)
+  Duration.from_ms(100 + board.squares.size / 5000 + 5 * work / 1_000_000)
 }
 
 fn timed(run: fn()) -> Duration {
