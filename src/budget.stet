@@ -52,6 +52,10 @@ pub inline fn Budget.check_room(self, work: Size) {
 // scent, a board has far more links than cells.
 pub const link_work = 24
 
+// A table of up to this many words fits in a cache. A step that jumps about in a larger one has to
+// wait for memory, and costs more.
+pub const cached_words = 1 << 17
+
 // Visits as many of a pass's items as the slice has room for. The price is for all `count` of them.
 // `done` says how many have been visited, and goes back to 0 after the last.
 pub inline fn Budget.in_batches(

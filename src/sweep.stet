@@ -2,7 +2,7 @@
 //
 // A state is one key of a piece. Partial layouts with the same key have the same futures, so they
 // merge. A patch has a state for each number of truffles, and the whole part has a single one.
-import ./budget { Budget }
+import ./budget { Budget, cached_words }
 import ./lookahead { Lookahead }
 import ./packing { Masks, Packing }
 import ./parts { Impossible, Part }
@@ -199,7 +199,14 @@ inline fn Sweep.join(edit self, words: Size, edit budget: Budget) {
     budget.in_batches(edit @done, pairs, work: 0, extra, (start, end) => {
       @keys.grow_to((next + end - start) * words, 0)
       edit moves = @moves[@current.start..][start..end]
-      next = merge(edit moves, edit @keys, edit @slots, @masks[..words], words, next)
+      for at in 0..moves.size by moves_per_run {
+        edit run = moves[at..min(moves.size, at + moves_per_run)]
+        if @slots.size > 2 * cached_words {
+          find_known(edit run, @keys, @slots, @masks[..words], words)
+        }
+
+        next = merge(edit run, edit @keys, edit @slots, @masks[..words], words, next)
+      }
     })
 
     @stage = :marking
@@ -280,6 +287,7 @@ inline fn Sweep.pair_up(edit self, words: Size, edit budget: Budget) {
   // A limit allows here for the key and slots of the new state that a move may lead to. A slice
   // pays for those as they're made, which takes far longer than this does.
   state_bytes = slot_bytes + 8 * words
+  pair_work = work_of_pair(@state_count(@current.join.left), words, bits)
   var count = @current.end, right = first + @done, tried = @tried
   while right < end {
     if not @is_live[right] {
@@ -293,7 +301,8 @@ inline fn Sweep.pair_up(edit self, words: Size, edit budget: Budget) {
     lefts = rest.first_items(pairs_per_step)
     @moves.grow_to(count + lefts.size, Move { left: 0, right: 0, to: 0 })
     kept = allowed(@keys, masks, words, lefts, u32(right), edit @moves[count..])
-    work = lefts.size + kept * (move_bytes + state_bytes)
+    move_work = 1 + move_bytes + state_bytes + wait_of_move(count - @current.start)
+    work = (lefts.size - kept) * pair_work + kept * move_work
     budget.spend(work, extra: 1 - kept * state_bytes) catch over {
       (@current.end, @done, @tried) = (count, right - first, tried)
       fail over
@@ -306,6 +315,18 @@ inline fn Sweep.pair_up(edit self, words: Size, edit budget: Budget) {
   (@current.end, @done, @tried) = (count, 0, 0)
 }
 
+// Returns the work of trying a pair that isn't allowed. A bucket's states lie far apart, so once
+// their keys outgrow a cache, it has to wait for each one.
+inline fn work_of_pair(lefts: Int, words: Size, bucket_bits: Int) -> Size {
+  words + if bucket_bits > 0 and lefts * words > cached_words { miss_work } else { 0 }
+}
+
+// Merging a move takes this much longer, once a join has so many that no cache holds much of them.
+inline fn wait_of_move(moves: Int) -> Size {
+  if moves > 16 * cached_words { 4 * miss_work } else { 0 }
+}
+
+const miss_work = 6
 const pairs_per_step = 128
 const move_bytes = 12
 const slot_bytes = 4
@@ -370,8 +391,36 @@ spec fn allows_word(
   masks.get(word) is some(mask) and mask.allows(sum)
 }
 
+// A run's slots and keys are still in the cache when it's merged.
+const moves_per_run = 256
+
+// Numbers the moves whose keys are in the first slot that they try. Unlike those in `merge`, these
+// lookups don't depend on each other, so in a large table they wait for memory side by side.
+inline fn find_known(edit moves: [Move], keys: [u64], slots: [u32], masks: [Masks], words: Size) {
+  bits = u64(slots.size).trailing_zeros()
+  for edit move in moves {
+    move.to = slots[hash(words, bits, word => key_after(move, keys, masks, words, word))]
+  }
+
+  for edit move in moves {
+    var difference: u64 = 0
+    for word in 0..words {
+      difference |= keys[Int(move.to) * words + word] ^ key_after(move, keys, masks, words, word)
+    }
+
+    move.to *= u32(difference == 0)
+  }
+}
+
+// Returns one word of the key that a move leads to.
+inline fn key_after(move: Move, keys: [u64], masks: [Masks], words: Size, word: Int) -> u64 {
+  sum = keys[Int(move.left) * words + word] + keys[Int(move.right) * words + word]
+  sum & ~masks[word].finished
+}
+
 // Numbers the distinct keys that the moves lead to, from `first`, and returns the next number. A
-// slot holds one of those numbers or 0, and there are more slots than moves.
+// slot holds one of those numbers or 0, and there are more slots than moves. A move may be numbered
+// already.
 inline fn merge(
   edit moves: [Move],
   edit keys: [u64],
@@ -383,9 +432,9 @@ inline fn merge(
   bits = u64(slots.size).trailing_zeros()
   var next = first
   for edit move in moves {
+    if move.to != 0 { continue }
     for word in 0..words {
-      sum = keys[Int(move.left) * words + word] + keys[Int(move.right) * words + word]
-      keys[next * words + word] = sum & ~masks[word].finished
+      keys[next * words + word] = key_after(move, keys, masks, words, word)
     }
 
     var slot = hash(words, bits, word => keys[next * words + word])

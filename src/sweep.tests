@@ -1,3 +1,4 @@
+import random
 import ./rows { Rows }
 import ./samples { parts_in, tangle }
 
@@ -79,4 +80,26 @@ test "a sweep in slices finds the same moves for the same work" {
     samples.in_slices(each(1, 100, 10_000), (edit slice) => sliced.run(part, joins, edit slice))
   expect sliced.steps == whole.steps and sliced.live_moves() == whole.live_moves()
   expect sliced.is_live == whole.is_live and work == Budget.unlimited().work - budget.work
+}
+
+// Only a very large join does that, so no small board would show a slip in it.
+test "looking up known keys first changes no number" (seed: Int) {
+  var rng = random.new(seed)
+  words = rng.between(1, 3)
+  masks = List.filled(words, Masks { finished: 1 })
+  var keys = List.filled_by(300 * words, _ => u64(rng.below(6))), slots = List<u32>.filled(256, 0)
+  var plain_keys = copy keys, plain_slots = copy slots, next = 20
+  for _ in 0..10 {
+    var moves = List.filled_by(20, _ => Move {
+      left: u32(rng.below(10)),
+      right: u32(rng.between(10, 19)),
+      to: 0,
+    })
+
+    var plain = copy moves
+    after = merge(edit plain, edit plain_keys, edit plain_slots, masks, words, next)
+    find_known(edit moves, keys, slots, masks, words)
+    next = merge(edit moves, edit keys, edit slots, masks, words, next)
+    expect moves == plain and next == after
+  }
 }

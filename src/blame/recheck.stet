@@ -2,7 +2,7 @@
 //
 // It takes the engine's plan, which only says what's quick, and shares none of its sweep. It keeps
 // a plain count for each clue, and drops a state only for a reason that it has worked out itself.
-import ../budget { Budget }
+import ../budget { Budget, cached_words }
 import ../parts { Part }
 import ../plan { Join }
 import ../rows { Rows }
@@ -179,8 +179,11 @@ fn Pairing.new(clues: Clues, take left: Piece, take right: Piece) -> Pairing {
   Pairing { kinds: States.new(clues.words_for(finished)), left, right, both, shared, finished }
 }
 
-// This allows for a key and its slots.
-fn state_work(clues: Clues, piece: Piece) -> Size { 16 + 8 * clues.words_for(piece.clues) }
+// This allows for a key and its slots, and twice as much again for waiting on a large table.
+fn state_work(clues: Clues, piece: Piece) -> Size {
+  words = clues.words_for(piece.clues)
+  (16 + 8 * words) * if piece.states.size * words > cached_words { 3 } else { 1 }
+}
 
 fn Pairing.sort_lefts(edit self, edit clues: Clues, edit budget: Budget) {
   for state in @nexts.size..@left.states.size {
