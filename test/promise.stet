@@ -1,6 +1,7 @@
 // Holds calls to the memory and the time that README.md promises, and panics if one takes more.
 import tasks
 import truffles { Board, Chances, Tracker }
+import unix
 
 pub const frame = 1_000_000
 
@@ -59,10 +60,11 @@ fn time_for(board: Board, work: Size) -> Duration {
   Duration.from_ms(100 + board.squares.size / 5000 + 5 * work / 1_000_000)
 }
 
+// It's the processor's time, since other scripts run beside this one.
 fn timed(run: fn()) -> Duration {
-  start = Clock.monotonic()
+  start = unix.Process.read_clock(:thread)
   run()
-  Clock.monotonic() - start
+  Duration.from_ms((unix.Process.read_clock(:thread) - start) / 1_000_000)
 }
 
 // A busy machine can hold up any one try, but slow code is slow on all of them.
