@@ -1,5 +1,7 @@
-// A small board with a wide scent, whose clues nearly all overlap.
+// Small boards with wide scents, whose clues nearly all overlap.
+import random { Rng }
 import truffles { Board, Cell, Scent }
+import ../bench/hunt { Hunt }
 
 const rows: List<Text> = [
   " .  .  .  . 13  .  . 18  .  .  .  .",
@@ -16,13 +18,29 @@ const rows: List<Text> = [
   " .  .  .  .  .  .  .  .  . 14  . 10",
 ]
 
-// Each of the way's three bits mirrors the board: across, down or along its diagonal.
-pub fn turned(way: Int) -> Board {
-  drawn = Board.parse(rows.join("\n"), 43, Scent.square(5))
-  var board = copy drawn
-  for at, square in drawn.squares {
-    x = if way & 1 == 0 { at % 12 } else { 11 - at % 12 }
-    y = if way & 2 == 0 { at / 12 } else { 11 - at / 12 }
+pub fn drawn() -> Board { Board.parse(rows.join("\n"), 43, Scent.square(5)) }
+
+// One in four has a false clue.
+pub fn any_board(edit rng: Rng) -> Board {
+  (side, scent) = (rng.between(10, 15), Scent.square(i32(rng.between(3, 6))))
+  var hunt = Hunt.new(side, side, side * side * rng.between(20, 40) / 100, scent, edit rng)
+  dug = rng.sample(hunt.cells, side * side * rng.between(35, 55) / 100)
+  for cell in dug { hunt.dig(cell) }
+  var board = copy hunt.board
+  if rng.chance(0.35) and board.get(dug[0]) is :empty(some(clue)) {
+    board.set(dug[0], :empty(clue + 1))
+  }
+
+  board
+}
+
+// Each of the way's three bits mirrors a square board: across, down or along its diagonal.
+pub fn turned(given: Board, way: Int) -> Board {
+  var board = copy given
+  side = given.width
+  for at, square in given.squares {
+    x = if way & 1 == 0 { at % side } else { side - 1 - at % side }
+    y = if way & 2 == 0 { at / side } else { side - 1 - at / side }
     board.set(if way & 4 == 0 { Cell { x, y } } else { Cell { x: y, y: x } }, square)
   }
 
