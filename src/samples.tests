@@ -33,11 +33,11 @@ pub fn covered(width: Size, height: Size, margin_x: Size, margin_y: Size) -> Cha
 pub fn nats(numbers: [u64]) -> List<Nat> { numbers.map(number => Nat.from_u64(number)) }
 
 // The largest part of a board on which a wide scent has been smelled at scattered cells.
-pub fn tangle(seed: Int) -> Part {
-  var rng = random.new(seed), board = Board.new(12, 10, 0, Scent.square(2))
+pub fn tangle(seed: Int, radius: scent.Radius = 2, dug: F64 = 0.2) -> Part {
+  var rng = random.new(seed), board = Board.new(12, 10, 0, Scent.square(radius))
   hidden = List.filled_by(120, _ => rng.chance(0.25))
   for index in 0..120 {
-    if hidden[index] or not rng.chance(0.2) { continue }
+    if hidden[index] or not rng.chance(dug) { continue }
     var clue = 0
     board.each_smelled(index, other => { clue += Int(hidden[other]) })
     board.set(board.cell_at(index), :empty(clue))

@@ -2,33 +2,32 @@
 //
 // A game soon has clues that lie inside others, or that force each other's cells. Each of those
 // would widen the frontier, and left as they are they can cost a sweep a thousand times more.
+//
+// Taking one clue out of another can hide that a third lay inside it, so the order matters. The
+// first try takes them as they were gathered. If that leaves a crowded part tangled, a second takes
+// the largest first, which hardly depends on which way round the board is.
 part proofs/simplify
 
 import ./budget { Budget }
 import ./parts { Impossible, Part }
+import ./plan
 
 // The patches that turned out to be empty or full, and the connected parts that the others form.
 pub data Simplified { empty: List<Int>, full: List<Int>, parts: List<Part> }
 
-pub type Simplifier { rewriter: Rewriter }
+// A part is crowded if a clue has more cells than this.
+const crowded_clue = 24
+
+// `first_try` is kept while the second is made.
+pub type Simplifier { rewriter: Rewriter, first_try: Rewriter? = none }
   // However far it has got, no layout is lost, and none is let in.
-  claim @rewriter.is_valid() and every truffles: List<Int> {
-    @rewriter.allows(truffles) == @rewriter.part.is_met_by(truffles)
-  }
+  claim @rewriter.keeps_layouts_of(@rewriter.part)
+  claim if @first_try is some(first) { first.keeps_layouts_of(@rewriter.part) }
 
 pub fn Simplifier.new(take part: Part) -> Simplifier {
   claim result.part() == old part
 
-  rewriter = Rewriter {
-    clues: clues_in(part),
-    clues_of: List.filled_by(part.patch_count(), patch => copy part.clues_of.row(patch)),
-    pending: List.filled_by(part.needs.size, clue => clue),
-    is_pending: List.filled(part.needs.size, true),
-    overlaps: List.filled(part.needs.size, 0),
-    part,
-  }
-
-  Simplifier { rewriter }
+  Simplifier { rewriter: Rewriter.new(part, is_largest_first: false) }
 }
 
 // Returns the part as it was given.
@@ -50,14 +49,20 @@ pub fn Simplifier.run(edit self, edit budget: Budget) -> Simplified {
     }
   }
 
-  while @rewriter.pending.pop() is some(clue) {
-    // Each rewriting allows the same layouts.
-    invariant every truffles: List<Int> { @rewriter.allows(truffles) == part.is_met_by(truffles) }
-
-    @rewriter.examine(clue, edit budget)
+  @rewriter.run(edit budget)
+  if @first_try is none {
+    simplified = @rewriter.simplified()
+    is_crowded = @part().clue_sizes().any(size => size > crowded_clue)
+    if not is_crowded or simplified.parts.all(plan.suits_chain) { return simplified }
+    second = Rewriter.new(@rewriter.part, is_largest_first: true)
+    @first_try = replace(edit @rewriter, second)
+    @rewriter.run(edit budget)
   }
 
-  Simplified { empty: @rewriter.empty, full: @rewriter.full, parts: @rewriter.split() }
+  // Links are only a rough guide to a sweep's cost, so a small saving may well be a loss.
+  first = @first_try.take() else panic("it has just been set")
+  if 4 * @rewriter.links() > 3 * first.links() { @rewriter = first }
+  @rewriter.simplified()
 }
 
 // Says whether each of the piece's clues is one that the rewriting left, with the same patches.
@@ -107,10 +112,18 @@ type Rewriter {
   clues_of: List<List<Int>>,
   pending: List<Int>,
   is_pending: List<Bool>,
-  overlaps: List<Int>,  // This is all zeros between calls.
+  is_largest_first: Bool,
+  by_size: Heap<(Int, Int)> = Heap(),  // Pending clues wait here, with the sizes that they had.
+  overlaps: List<Int>,                 // This is all zeros between calls.
   neighbors: List<(Int, Int)> = [],
   empty: List<Int> = [],
   full: List<Int> = [],
+}
+
+spec fn Rewriter.keeps_layouts_of(self, part: Part) -> Bool {
+  @part == part
+    and @is_valid()
+    and every truffles: List<Int> { @allows(truffles) == part.is_met_by(truffles) }
 }
 
 spec fn Rewriter.allows(self, truffles: [Int]) -> Bool {
@@ -127,6 +140,54 @@ spec fn Clue.shortfall(self, truffles: [Int]) -> Int { @need - total(@patches, t
 
 spec fn total(patches: [Int], counts: [Int]) -> Int {
   patches.sum(patch => counts.get(patch) else 0)
+}
+
+fn Rewriter.new(take part: Part, is_largest_first: Bool) -> Rewriter {
+  claim result.keeps_layouts_of(old part)
+
+  Rewriter {
+    clues: clues_in(part),
+    clues_of: List.filled_by(part.patch_count(), patch => copy part.clues_of.row(patch)),
+    pending: List.filled_by(part.needs.size, clue => clue),
+    is_pending: List.filled(part.needs.size, true),
+    is_largest_first,
+    overlaps: List.filled(part.needs.size, 0),
+    part,
+  }
+}
+
+fn Rewriter.run(edit self, edit budget: Budget) {
+  proved require @keeps_layouts_of(@part)
+  spec part = old @part
+  claim @keeps_layouts_of(part)
+  claim every truffles: List<Int> {
+    if part.is_met_by(truffles) { never (fails Impossible) }
+  }
+
+  while @next_clue() is some(clue) {
+    // Each rewriting allows the same layouts.
+    invariant every truffles: List<Int> { @allows(truffles) == part.is_met_by(truffles) }
+
+    @examine(clue, edit budget)
+  }
+}
+
+inline fn Rewriter.next_clue(edit self) -> Int? {
+  if not @is_largest_first { return @pending.pop() }
+  loop {
+    while @pending.pop() is some(clue) { @by_size.push((@clues[clue].size, clue), is_larger) }
+    (size, largest) = try @by_size.pop(is_larger)
+    if size == @clues[largest].size { return largest }
+    @pending.push(largest)
+  }
+}
+
+fn is_larger(a: (Int, Int), b: (Int, Int)) -> Bool { a > b }
+
+fn Rewriter.links(self) -> Int { @clues.sum(clue => clue.patches.size) }
+
+fn Rewriter.simplified(self) -> Simplified {
+  Simplified { empty: @empty, full: @full, parts: @split() }
 }
 
 fn Rewriter.examine(edit self, clue: Int, edit budget: Budget) {
@@ -169,6 +230,7 @@ fn Rewriter.find_neighbors(edit self, clue: Int) -> Size {
   }
 
   for edit neighbor in @neighbors { neighbor.1 = replace(edit @overlaps[neighbor.0], 0) }
+  if @is_largest_first { @neighbors.sort_by(neighbor => -neighbor.1) }
   links
 }
 

@@ -24,8 +24,25 @@ test "clues that only overlap are left as they are" {
 
 expect simplified(". . . .\n. 1 5 .\n. . . .") fails Impossible {}
 
+fn crowded(seed: Int) -> Part { samples.tangle(seed, radius: 4, dug: 0.45) }
+
+test "a second try is sometimes kept, and never leaves more than the first" {
+  var kept = 0
+  for seed in 0..10 {
+    var first = Rewriter.new(crowded(seed), is_largest_first: false), budget = Budget.unlimited()
+    var simplifier = Simplifier.new(first.part)
+    first.run(edit budget)
+    _ = simplifier.run(edit budget)
+    expect simplifier.rewriter.links() <= first.links()
+    kept += Int(simplifier.rewriter.is_largest_first)
+  }
+
+  expect 0 < kept < 10
+}
+
 test "simplifying in slices gives the same parts for the same work" {
-  var whole = Simplifier.new(samples.tangle(each(0..5))), budget = Budget.unlimited()
+  part = if each(false, true) { samples.tangle(each(0..5)) } else { crowded(each(0..10)) }
+  var whole = Simplifier.new(part), budget = Budget.unlimited()
   var sliced = copy whole, found: Simplified? = none
   work = samples.in_slices(each(1, 100), (edit slice) => { found = sliced.run(edit slice) })
   expect found == whole.run(edit budget) and work == Budget.unlimited().work - budget.work
