@@ -269,3 +269,21 @@ test "the parts outlast a dig that shows the total to be too low" {
   tracker.set_total(84)
   expect tracker.refresh_within(70_000_000) is not none
 }
+
+test "after a call and an undo, refreshes keep their work unless the count is abandoned" {
+  set_time_limit(120s)
+  var tracker = tangle()
+  (corner, is_call_first, is_abandoned) =
+    (Cell { x: 0, y: 0 }, each(false, true), each(false, true))
+  if is_call_first { _ = after(1, edit tracker) }
+  tracker.set(corner, :empty(none))
+  if not is_call_first { _ = after(1, edit tracker) }
+  tracker.set(corner, :covered)
+  if is_abandoned {
+    tracker.abandon()
+    for _ in 0..4 { expect tracker.refresh_within(70_000_000) is none }
+  } else {
+    expect tracker.refresh_within(70_000_000) is none
+    expect_answer(try tracker.refresh_within(70_000_000))
+  }
+}
