@@ -10,6 +10,13 @@ import ./solver { Solver }
 // since its last answer, and is none until `advance` is called.
 pub type Tracker { pub readonly board: Board, solver: Solver = Solver.new(), spent: Int? = none }
   claim @solver.is_for(@board)
+  // Only abandoning the count stops a tracker from keeping its work.
+  claim every pub method except [abandon] {
+    if (old self).keeps_work() { @keeps_work() }
+  }
+
+// Says that a refresh that gives up loses nothing.
+fn Tracker.keeps_work(self) -> Bool { @spent is not none }
 
 pub type Progress = finished(Chances) | unfinished(Known)
 
@@ -69,15 +76,16 @@ pub fn Tracker.refresh_within(edit self, max_work: Size) -> Chances? fails Contr
   claim @board == old @board
   claim if fails Contradiction(report) and report is :clues(_) { @solver.keeps_nothing_but(report) }
   claim if succeeds and result is some(answer) { answer.is_for(@board) }
+  claim if (old self).keeps_work() { Tracker.abandon never called }
 
   var budget = Budget { work: max_work }
   is_done = @run(edit budget) catch report {
-    if @spent is none and report is :clues(_) { @abandon() }
+    if not @keeps_work() and report is :clues(_) { @abandon() }
     fail report
   }
 
   if is_done { return @chances() }
-  if @spent is none { @abandon() }
+  if not @keeps_work() { @abandon() }
   none
 }
 
@@ -87,6 +95,7 @@ pub fn Tracker.refresh_within(edit self, max_work: Size) -> Chances? fails Contr
 pub fn Tracker.advance(edit self, allowance: Size) -> Progress fails Contradiction {
   claim @board == old @board
   claim if fails Contradiction(report) and report is :clues(_) { @solver.keeps_nothing_but(report) }
+  claim @keeps_work()
   claim if succeeds and result is :finished(answer) { answer.is_for(@board) }
   claim if succeeds and result is :unfinished(known) {
     are_covered_in_order(known.safe_cells, @board)
@@ -112,6 +121,7 @@ spec fn are_covered_in_order(cells: [Cell], board: Board) -> Bool {
 // Frees all that has been counted, and keeps the board.
 pub fn Tracker.abandon(edit self) {
   claim @board == old @board
+  claim identical(self, Tracker.new(old @board))
 
   (@solver, @spent) = (Solver.new(), none)
 }
