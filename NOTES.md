@@ -41,6 +41,7 @@
 - `refresh_within` only counts the work that's redone, so it may succeed where `solve_within` gives up.
   After it gives up, the next refresh starts from nothing, even if only the total had changed. But once
   `advance` has been called, a refresh carries on its count, and one that gives up loses none of it.
+  That lasts until the count is abandoned, even if a dig is changed or undone.
 - A report about the total loses none of the work on the parts, whether a dig or a new total comes next.
 - A count's work adds up from the last finished answer or report. It includes refreshes that gave up,
   and carries on through a new total. Abandoning the count, or changing or undoing a dig, sets it back

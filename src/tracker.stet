@@ -45,7 +45,7 @@ pub fn Tracker.set(edit self, cell: Cell, square: Square) fails OffBoard {
   if before is :covered {
     @solver.dig(cell, square)
   } else {
-    (@solver, @spent) = (Solver.new(), none)
+    (@solver, @spent) = (Solver.new(), @spent.map(_ => 0))
   }
 }
 
@@ -71,7 +71,7 @@ pub fn Tracker.refresh(edit self) -> Chances fails Contradiction {
 
 // The same as `refresh`, but it gives up and returns none after `max_work` units of work, as
 // `solve_within` does. The refresh after that starts from nothing, unless `advance` has been
-// called.
+// called since the count was last abandoned.
 pub fn Tracker.refresh_within(edit self, max_work: Size) -> Chances? fails Contradiction {
   claim @board == old @board
   claim if fails Contradiction(report) and report is :clues(_) { @solver.keeps_nothing_but(report) }

@@ -283,6 +283,8 @@ test "after a call and an undo, refreshes keep their work unless the count is ab
     tracker.abandon()
     for _ in 0..4 { expect tracker.refresh_within(70_000_000) is none }
   } else {
+    var peeked = copy tracker
+    expect after(1, edit peeked, 0).work == 0
     expect tracker.refresh_within(70_000_000) is none
     expect_answer(try tracker.refresh_within(70_000_000))
   }
