@@ -35,4 +35,21 @@ test "bad arguments and drawings are refused" {
   expect run(["1", "rook"], ".") == (2, "") and run(["1", "diamond"], "?") == (2, "")
 }
 
+fn complaint(drawing: Str) -> (u8, List<Text>) {
+  var log = FakeLog.new()
+  code = with Env = FakeEnv { arguments: ["1"] },
+      Stdin = FakeStdin.new(drawing),
+      Console = FakeStdout.new(),
+      Log = edit log {
+    main()
+  }
+
+  (code, log.lines)
+}
+
+test "errors and contradictions are plain text" {
+  expect complaint(". z") == (2, [`line 1: "z" isn't a square`])
+  expect complaint(". 5") == (1, ["contradiction: the clue at (1, 0) can't be true"])
+}
+
 expect percentage(0.001) == "<1%" and percentage(0.999) == ">99%"
