@@ -2,6 +2,7 @@
 //
 // Reads a drawing of a board, and prints it with the odds in place of the covered cells.
 import io
+import system { unquoted_line }
 import truffles { Board, Cell, Contradiction, Odds, Scent }
 
 const usage = "usage: demo TRUFFLES [square | diamond | knight] < BOARD"
@@ -10,9 +11,12 @@ const max_work = 1_000_000_000
 fn main() -> u8 {
   (total, scent) = read_arguments() else return io.report(2, usage)
   drawing = io.read_stdin().utf8_lossy()
-  board = Board.parse(drawing, total, scent) catch error { return io.report(2, "{error}") }
+  board = Board.parse(drawing, total, scent) catch error {
+    return io.report(2, unquoted_line("{error}"))
+  }
+
   answer = truffles.solve_within(board, max_work) catch report {
-    return io.report(1, "contradiction: {report}")
+    return io.report(1, unquoted_line("contradiction: {report}"))
   }
 
   odds = answer else return io.report(3, "the board is too tangled to count")
