@@ -1,14 +1,7 @@
 # Notes
 
 ## Open questions
-- Should every mark carry over when the total changes? A cell that only the old total made safe may
-  hide a truffle under the new one, so listing it would break rule 1. We keep the rule. What the clues
-  have settled always carries over, and what the total decided only does where it's known to hold still.
-- Is it all right that the total no longer makes later digs cheaper? For a new total to need only a
-  weighing, the parts have to be counted by their clues alone. So a dig in a part has it counted again
-  in full, even if the total had decided that cell or most of the part. That only shows on a tangled
-  board whose total is within a few of its fewest or its most. On the tangle with 73 truffles, such a
-  dig takes about 70 calls, and would take 1 if the count could rest on the total.
+None.
 
 ## Rules that must always hold
 1. A cell that's called safe has a truffle in no layout that fits the clues, and a certain find has
@@ -25,6 +18,8 @@
 8. Changing the total changes no square, nor the board's size or scent.
 9. Setting the total that a tracker already has changes no later outcome.
 10. A tracker keeps nothing of a count in which clues clashed, apart from the report.
+11. A solve, refresh or call keeps within two bytes for each unit of work and 400 for each cell, and a
+    unit takes no more than the time that README.md gives.
 
 ## Other rules
 - A dig that turns up a truffle may give a clue or not.
@@ -55,3 +50,4 @@
 - If a quick part clashes, the report still waits for the parts that `solve` would count before it.
 - While a clash is being traced or confirmed for its report, both lists are empty.
 - Once `advance` has given a report, it gives it again at no cost until the board changes.
+- The demo prints errors as plain text, but escapes any control character that it repeats from a drawing.

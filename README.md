@@ -84,21 +84,23 @@ fn main() {
 | `tracker.set_total(truffles)` | Changes the total at any time, and keeps the work on the parts (see Changing the total). |
 | `tracker.refresh()`, `refresh_within(max_work)` | Returns the `Chances`, which have `safe_cells()`, `certain_finds()` and `chance(cell)`. They're yours to keep, and later digs don't change them. For counts and fractions, call `solve(tracker.board)`. |
 | `tracker.advance(allowance)` | Carries the count on. It returns `:finished(chances)`, or `:unfinished(known)`, which has `safe_cells`, `certain_finds` and the `work` so far, but no chances. Or it fails with the report. |
-| `tracker.abandon()` | Frees all that has been counted, and keeps the board. The next call starts from nothing. |
+| `tracker.abandon()` | Frees all that has been counted, and leaves the tracker like a new one for its board. |
 
-Cells count from (0, 0) at the top left, and one that's off the board fails with `OffBoard`. A `Contradiction` is either `:clues(cells)`, which names clues that can't all be true (not always the fewest such, and over a hundred where wide scents crowd together), or `:total(buried, fewest, most)`, when the clues agree with each other but not with the total.
+Cells count from (0, 0) at the top left, and one that's off the board fails with `OffBoard`. A `Contradiction` is either `:clues(cells)`, which names clues that can't all be true (not always the fewest such, and over a hundred where wide scents crowd together), or `:total(buried, fewest, most)`, when the clues agree with each other but not with the total. **A report may wait for a tangled part.** One about the total needs every part counted, and a clash needs those that come before it, so a limit may run out first.
+
+**Check any size that comes from outside,** of a board or of a scent. The package sets no limit on them, `max_work` doesn't cover them, and a huge one can panic or use all the memory.
 
 ## Counting from frame to frame
 - **The lists of an unfinished answer assume that the clues are true.** An impossible board may be unfinished until its clash is found, and its lists then mean nothing.
 - Even with an allowance of zero, they have every cell that follows from one clue at a time. They gain what each part's own clues settle once it's counted, and parts take turns, so a quick one doesn't wait for a tangled one. On a possible board, a cell stays listed until it's dug, unless a dig is changed or undone, the count is abandoned, or the total that decided it is changed.
 - Any allowance above zero makes headway, and the same digs and allowances always give the same outcomes. With no dig between them, the calls spend at most twice what one solve does. On the board in tests/tangle.tests, a solve takes 111,000,000 units, and it takes 128 calls of 1,000,000.
 - A new dig keeps the work on every part that it doesn't touch. The last stage weighs the parts against the whole board, and on that board is two fifths of the work. That starts again if the dig changes the untouched ground, the truffles that are left to share, or a part whose total varies.
-- Refreshes may be mixed with `advance`. They carry on the same count, and one that gives up loses none of it.
+- Refreshes may be mixed with `advance`. They carry on the same count. Once a tracker has had a call, a refresh that gives up loses none of its work, until the count is abandoned. Changing or undoing a dig starts the count from nothing, but later refreshes still keep theirs.
 
 ## Changing the total
 - `tracker.set_total` counts nothing. The next refresh or `advance` keeps every part, finished or half done, and only weighs them again, even after a report about the total. On the board in tests/tangle.tests that takes at most 53 calls, for any total. The `work` so far carries on.
 - The cells that the clues have settled stay listed meanwhile. **A cell that only the old total decided is left out until the new count ends,** since it may no longer be safe or certain. It does stay if the new total is sure to decide it too, as when a total that's nearly the fewest goes lower.
-- Unless `advance` has been called, a `refresh_within` that gives up still drops everything. So use `advance` behind a slider, or a limit that has room for the weighing.
+- Unless `advance` has been called since the last `abandon`, a `refresh_within` that gives up still drops everything. So use `advance` behind a slider, or a limit that has room for the weighing.
 - Parts are counted by their clues alone. So a dig in a tangled part has it counted again, even if the total has decided most of its cells.
 
 ## The demo
@@ -134,7 +136,15 @@ Each row is from eight games. Scattered ones with 24 cells vary widely, so a lon
 
 A cell's exact count or fraction is worked out each time that it's asked for. On 100 by 100 with 2,000 scattered digs, asking for all of them takes 0.6 s.
 
-Two kinds of board can take minutes or more. A wide scent with scattered digs leaves many clues unfinished at once, and both time and memory grow exponentially with those. And thousands of separate parts whose totals vary, as with 30,000 scattered digs among a million cells, are slow to combine exactly. `solve` and `refresh` have no limit, so a game should use `solve_within` or `refresh_within`. A unit of their work takes up to a byte or two of memory, and up to about four nanoseconds, or a dozen with a scent of 10,000 cells. It doesn't count reading the clues or counting the untouched ground. Those take about 0.1 s for 5,000 clues with such a scent, or for nine million cells.
+On a large board with scattered digs, a `Tracker` gets its odds for any dig or total. With 20,000 digs on 400 by 400, that usually takes under 10 calls of 1,000,000, and took at most 140, or 0.2 s. With 70,000 on 1,000 by 1,000, it's usually under 50.
+
+These boards can still take minutes or more:
+- **A wide scent with scattered digs** leaves many clues unfinished at once, and both time and memory grow exponentially with those.
+- **A crowded board may be easy only one way round.** If a part has a clue with over 24 unsettled cells, and simplifying leaves it tangled, it's simplified again from the largest clue down. That result is used if its clues are at least a quarter shorter in all. No other order is tried, and the board is never turned. So ties, narrower scents and the plan of the sweep can still make one way round cost a hundred times as much.
+- **A large board whose clues link up into huge parts.** With the 8-cell scent, that's when about a fifth to a quarter of the cells are dug at random, as with 32,000 to 40,000 digs on 400 by 400.
+- **Thousands of parts whose totals vary, if they have to be combined exactly.** `solve` always does that, for its counts: it takes about 12 s for those 20,000 digs, and far longer for 70,000. A `Tracker` only does if no number of bits removes a doubt, as when a chance lies exactly halfway between two floats, or the parts skip totals in a way that decides a cell or rules out the total. It also does if a tangled part makes that the cheaper way.
+
+`solve` and `refresh` have no limit, so a game should use `solve_within` or `refresh_within`. A unit of their work takes up to a byte or two of memory, and up to about four nanoseconds, or a dozen with a scent of 10,000 cells. It doesn't count reading the clues or counting the untouched ground. Those take about 0.1 s for 5,000 clues with such a scent, or for nine million cells.
 
 These are times for one `advance` of 1,000,000 on 30 by 16 with scattered digs, from bench/frames.stet. The worst is from several runs, on a machine that takes about 1.5 times as long for the games above. A count was left after 1,000 calls.
 
@@ -146,7 +156,7 @@ These are times for one `advance` of 1,000,000 on 30 by 16 with scattered digs, 
 | 120 cells | 8,043 | 1.8 ms | 11 ms | 97 ms | 3 |
 | 288 cells | 9,023 | 1.8 ms | 11 ms | 90 ms | 10 |
 
-The slow calls come in counts that have already taken dozens of calls or more, where a large list is moved or freed in one step. None of these overran its allowance by 3,000 units. A step can be larger on a larger board: it reached 400,000 units with 400,000 digs, and 2,400,000 with 5,000 clues and a scent of 10,000 cells, where the worst call took 0.8 s.
+The slow calls come in counts that have already taken dozens of calls or more, where a large list is moved or freed in one step. None of these overran its allowance by 6,000 units. A step can be larger on a larger board: it reached 5,000,000 units with 400,000 digs among four million cells, and 2,400,000 with 5,000 clues and a scent of 10,000 cells, where the worst call took 0.8 s. With 40,000 digs on 400 by 400, which link up into huge parts, one step was charged 460,000,000 and took 0.13 s.
 
 ## How it works
 src/engine.stet runs these stages, on just the parts that a dig has touched. Each stage that's charged for can stop when its budget runs out, and carry on from there, so solves, refreshes and `advance` all run the same code.
@@ -155,13 +165,14 @@ src/engine.stet runs these stages, on just the parts that a dig has touched. Eac
 |-|-|
 | chances, frame, scan | Hold each cell's group and each group's chance, and list the cells of a group. |
 | grid, survey | Settle the cells that follow from one clue at a time. |
-| gather, parts, simplify | Group the cells that the same clues smell into patches, and split those into independent parts. Take each clue out of any that it lies inside. |
+| gather, parts, simplify | Group the cells that the same clues smell into patches, and split those into independent parts. Take each clue out of any that it lies inside, and try a second order if the part is crowded. |
 | jobs | Keep each part that isn't counted yet, and let those take turns. |
 | order, plan, regroup | Plan a part's sweep, as a tree that joins its patches. |
 | packing, sweep, lookahead | Sweep the part. The unfinished clues' counts are packed into words, so one addition updates a whole word of them. |
 | tally, shares, counted | Count the paths through the sweep in wide integers, up the tree and then back. |
 | weighing, combine, binomial | Weigh all the parts against each other and the untouched ground, exactly. |
-| estimate, share_out, posterior, tilt, fixed | Where it's cheaper, weigh them with only the top 126 bits, and bound what's lost. If that leaves any doubt about a float, weigh them exactly. |
+| estimate, share_out, posterior, tilt, fixed | Where it's cheaper, weigh them with only the top 126 bits, and bound what's lost. |
+| refine | If that leaves any doubt about a float, weigh them with 192 bits, then 384 and so on. Once that's over a quarter as wide as the exact numbers, as it is from the start on a small board, weigh them exactly. |
 | decided | Mark the cells that only the total decides, in a copy of the chances. |
 | blame/ | If clues clash, go through them again to find which to name, with a limit on the work, and confirm the clash. |
 
@@ -178,6 +189,7 @@ Below, to *settle* a cell is to find that it's safe or certain. A *part* is a se
 | An unfinished answer lists only the board's covered cells, in reading order, and none as both safe and certain. | Empty lists would meet that. That the right cells are listed, and stay listed, is only tested. |
 | Setting a board's square changes that square and no other, and is refused exactly when it's off the board. Refreshes, `advance` and `abandon` leave the board as it is. | |
 | Setting the total of a board or a tracker gives it that total, and changes no square, nor the size or the scent. Setting the total that a tracker already has leaves it exactly as it was. | That the work on the parts is kept is only tested. |
+| After `advance`, no call but `abandon` makes a refresh that gives up abandon the count. `abandon` leaves exactly a new tracker of the board. | That the next refresh carries on from there, with nothing paid for twice, is only tested. |
 | When a refresh or `advance` reports that clues clash, the tracker has dropped all the marks, parts and chances of that count. It may keep the report. | The claim leaves out that `work` goes back to zero. Before the report is ready, a tracker may hold some of the count: it finishes any earlier parts, and then keeps the one that clashed, to confirm it. |
 
 **Proved of the stages inside,** unless they panic:
@@ -189,15 +201,16 @@ Below, to *settle* a cell is to find that it's safe or certain. A *part* is a se
 | Simplifying a part's clues keeps exactly its layouts, however often it's stopped, and never calls a possible part impossible. | Overlaps are checked each time, before they're acted on. Splitting what's left into pieces is checked when a piece clashes, and otherwise only tested. |
 | A clue's packed count has enough bits for what the clue needs, and `allocate` gives it only free bits. If a word's counts share no bits and none is over its need, adding two words never spills one count into the next. The sweep then allows the sum just if each clue that it tests is in range. | That the sweep's words do meet those two conditions is only tested. So are the choice of which words to add, and the merging of equal states. |
 | A layout that meets two clues passes the lookahead's check on them, and the lookahead drops just the states that fail a check. Pruning keeps just the moves that lead to a live state. | Counting the cells that two clues share, and finding their packed counts, are only tested. |
-| Multiplying, adding and rescaling wide integers is exact, or keeps exactly the low words where that's meant. Multiplying two lists of counts with src/combine.stet's `Multiplier` is exact, and so is totaling a list against the ground. | The tally's loops, the product of all the parts and the binomials are only tested. |
+| Multiplying, adding and rescaling wide integers is exact, or keeps exactly the low words where that's meant. Multiplying two lists of counts with src/combine.stet's `Multiplier` is exact, and so is totaling a list against the ground. | The tally's loops, the product of all the parts, adding up a total's batches and the binomials are only tested. |
 | The rules for how many words a sum of products or a binomial needs always give enough. | That they're given the right number of products, and the width of the counts in src/tilt.stet, are only tested. |
 | A float that's accepted from a weighing in 126 bits is the nearest to the exact chance, if the numbers that it's made from were rounded down, and a part's own fractions only slightly. | That they were rounded that way is only tested. |
+| In a weighing with more bits, the exact chance lies between the two fractions that have to round to the same float, if the weights were rounded down and the whole up. | That they were rounded that way is only tested, and so is finding the chances that are 0 or 1. |
 | Rounding an exact fraction by long division gives 0 or 1 just when that's exact. | That it gives the nearest float is only tested. A quicker rounding is tried first, and checks on every call that it gives neither 0 nor 1. |
 | The rule for keeping a part's marks from an old total is cautious: it accepts a new total only if every number of truffles that the parts could now hold was possible before. | A rule that kept no marks for a different total would meet that. That the lists go by the rule, and drop the old total's marks in the ground, is only tested. |
 
 **Checked at run time,** with a panic in place of an answer that breaks it:
 - On every solve and refresh, each patch has as many cells as it's counted with, and the patches and the ground add up to all the unsettled cells.
-- The counts add up to the layouts times the truffles, exactly, in each part's table and in each exact weighing. Every `solve` also checks that exactly for the product of the parts, and then over the whole board. A `Tracker` that weighs in 126 bits has no exact counts for the whole board, so there it's to within rounding. The factors that all the counts share are left out of these sums, so the number of layouts itself is only tested.
+- The counts add up to the layouts times the truffles, exactly, in each part's table and in each exact weighing. Every `solve` also checks that exactly for the product of the parts, and then over the whole board. A `Tracker` that weighs in 126 bits has no exact counts for the whole board, so there it's to within rounding. One that goes on to more bits only checks that no part weighs more than the whole. The factors that all the counts share are left out of these sums, so the number of layouts itself is only tested.
 - A cell's exact count or fraction has to round to its float, so the count is none or all of the layouts just when the chance is 0 or 1. Where it's worked out by dividing the product by the cell's part, that has to leave nothing over. Those counts aren't added up again cell by cell, which would take hundreds of times as long as a solve.
 - A second solver, in src/blame, has to agree that clues clash. Where a part is too tangled for that one, the report names all its clues, and is confirmed another way. The engine's part has to match the one that src/blame reads from the board. Then either simplifying it found the clash, which is proved, or a third sweep has to find no layout for a piece whose clues are the simplified ones. That sweep takes only its plan from the engine.
 - Indexes and overflows are guarded, apart from arithmetic that's meant to wrap.
@@ -205,7 +218,9 @@ Below, to *settle* a cell is to find that it's safe or certain. A *part* is a se
 **Only tested:**
 - The counts are exact, and a board gets a true contradiction report exactly when it's impossible. Small boards are compared with trying every layout, for every total, with honest and false clues. Larger boards' counts and reports are compared with plain versions that go cell by cell. All are in tests/plain.tests.
 - A clash that's quick to find is quick to report, and the part that's blamed is the one that clashes.
-- Memory keeps within two bytes for each unit of `max_work` and 400 for each cell, with scents of up to 1,680 cells. So does an unfinished count, for the work that it has spent, and abandoning it frees that.
+- Memory keeps within two bytes for each unit of `max_work` and 400 for each cell, with scents of up to 1,680 cells and boards of up to four million. So does an unfinished count, for the work that it has spent, and abandoning it frees that.
+- A limit keeps within five nanoseconds a unit, on crowded boards and on large ones. On large boards of small parts, no call of 1,000,000 takes over a quarter of a second, and a dig or a total gets its odds within 2,000 of them.
+- Of 1,000 crowded boards, each that's easy as drawn is answered within 1,000,000,000 units every way round.
 - Each float is the one that its exact count gives, even for long shots.
 - A `Tracker` agrees with `solve`, on boards of up to 30 by 16, after runs of digs that are wrong, changed or undone, after new totals, and after refreshes that give up at any stage.
 - Calls of `advance` end with the answer or report that `solve` gives, with allowances of down to one unit, and with digs, new totals, refreshes and abandoning between them. Their lists are within those of `solve`, have what a plain version settles from one clue at a time, and lose no cell but those that an old total decided. They spend at most twice a solve's work, and keep it through digs elsewhere.
