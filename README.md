@@ -93,12 +93,12 @@ Cells count from (0, 0) at the top left, and one that's off the board fails with
 ## Counting from frame to frame
 - **The lists of an unfinished answer assume that the clues are true.** An impossible board may be unfinished until its clash is found, and its lists then mean nothing.
 - Even with an allowance of zero, they have every cell that follows from one clue at a time. They gain what each part's own clues settle once it's counted, and parts take turns, so a quick one doesn't wait for a tangled one. On a possible board, a cell stays listed until it's dug, unless a dig is changed or undone, the count is abandoned, or the total that decided it is changed.
-- Any allowance above zero makes headway, and the same digs and allowances always give the same outcomes. With no dig between them, the calls spend at most twice what one solve does. On the board in tests/tangle.tests, a solve takes 111,000,000 units, and it takes 128 calls of 1,000,000.
+- Any allowance above zero makes headway, and the same digs and allowances always give the same outcomes. With no dig between them, the calls spend at most twice what one solve does. On the board in test/tangle.tests, a solve takes 111,000,000 units, and it takes 128 calls of 1,000,000.
 - A new dig keeps the work on every part that it doesn't touch. The last stage weighs the parts against the whole board, and on that board is two fifths of the work. That starts again if the dig changes the untouched ground, the truffles that are left to share, or a part whose total varies.
 - Refreshes may be mixed with `advance`. They carry on the same count. Once a tracker has had a call, a refresh that gives up loses none of its work, until the count is abandoned. Changing or undoing a dig starts the count from nothing, but later refreshes still keep theirs.
 
 ## Changing the total
-- `tracker.set_total` counts nothing. The next refresh or `advance` keeps every part, finished or half done, and only weighs them again, even after a report about the total. On the board in tests/tangle.tests that takes at most 53 calls, for any total. The `work` so far carries on.
+- `tracker.set_total` counts nothing. The next refresh or `advance` keeps every part, finished or half done, and only weighs them again, even after a report about the total. On the board in test/tangle.tests that takes at most 53 calls, for any total. The `work` so far carries on.
 - The cells that the clues have settled stay listed meanwhile. **A cell that only the old total decided is left out until the new count ends,** since it may no longer be safe or certain. It does stay if the new total is sure to decide it too, as when a total that's nearly the fewest goes lower.
 - Unless `advance` has been called since the last `abandon`, a `refresh_within` that gives up still drops everything. So use `advance` behind a slider, or a limit that has room for the weighing.
 - Parts are counted by their clues alone. So a dig in a tangled part has it counted again, even if the total has decided most of its cells.
@@ -216,7 +216,7 @@ Below, to *settle* a cell is to find that it's safe or certain. A *part* is a se
 - Indexes and overflows are guarded, apart from arithmetic that's meant to wrap.
 
 **Only tested:**
-- The counts are exact, and a board gets a true contradiction report exactly when it's impossible. Small boards are compared with trying every layout, for every total, with honest and false clues. Larger boards' counts and reports are compared with plain versions that go cell by cell. All are in tests/plain.tests.
+- The counts are exact, and a board gets a true contradiction report exactly when it's impossible. Small boards are compared with trying every layout, for every total, with honest and false clues. Larger boards' counts and reports are compared with plain versions that go cell by cell. All are in test/support/plain.tests.
 - A clash that's quick to find is quick to report, and the part that's blamed is the one that clashes.
 - Memory keeps within two bytes for each unit of `max_work` and 400 for each cell, with scents of up to 1,680 cells and boards of up to four million. So does an unfinished count, for the work that it has spent, and abandoning it frees that.
 - A limit keeps within five nanoseconds a unit, on crowded boards and on large ones. On large boards of small parts, no call of 1,000,000 takes over a quarter of a second, and a dig or a total gets its odds within 2,000 of them.

@@ -1,7 +1,7 @@
 // Times calls of `advance` on 30 by 16 cells with scattered digs.
 import random
 import truffles { Scent, Tracker }
-import ./hunt { Hunt }
+import ../test/support/hunt { Hunt }
 
 const allowance = 1_000_000
 

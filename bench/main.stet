@@ -1,7 +1,7 @@
 // Times a refresh of the odds, in whole games and on boards with scattered digs.
 import random
 import truffles { Board, Odds, Scent }
-import ./hunt { Hunt }
+import ../test/support/hunt { Hunt }
 
 const max_work = 2_000_000_000
 

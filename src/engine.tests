@@ -1,6 +1,6 @@
 import random
-import ../tests/games { Game }
-import ../tests/plain { cells_of }
+import ../test/support/games { Game }
+import ../test/support/plain { cells_of }
 import ./budget { OverBudget }
 import ./samples
 import ./scent { Scent }

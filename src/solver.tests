@@ -1,6 +1,6 @@
 import random
-import ../tests/games { Game }
-import ../tests/plain { cells_of }
+import ../test/support/games { Game }
+import ../test/support/plain { cells_of }
 import ./blame/clues { Clues }
 import ./blame/regions
 import ./scent { Scent }

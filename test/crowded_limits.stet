@@ -1,7 +1,7 @@
 // Holds limits to their memory and time, on small boards with wide scents.
 import random
-import ./crowded
-import ./promise { frame }
+import ./support/crowded
+import ./support/promise { frame }
 
 fn main() {
   for seed in 830..875 {

@@ -2,8 +2,8 @@
 // them to its memory and time. The limits run out at every stage of the weighing.
 import random { Rng }
 import truffles { Board, Scent }
-import ./fields { Field }
-import ./promise { frame }
+import ./support/fields { Field }
+import ./support/promise { frame }
 
 // The total of each of these varies.
 const shapes: List<Text> = [". 1 . 1 .", ". 2 . 3 .", ". 3 . 2 . 2 . 3 .", ". 4 . 4 . 4 ."]

@@ -1,8 +1,8 @@
 // On large boards of small parts, every dig and every total has to get its odds within seconds.
 import random { Rng }
 import truffles { Board, Scent, Tracker }
-import ./fields { Field }
-import ./promise
+import ./support/fields { Field }
+import ./support/promise
 
 // Each part has 1 truffle in its middle, or 4 at its corners. There's no ground.
 fn crosses(count: Size) -> Board {

@@ -2,7 +2,7 @@
 // round, within 500 times the limit. A rare board breaks that, as README.md says.
 import random
 import truffles { Board }
-import ./crowded
+import ./support/crowded
 
 fn outcome(board: Board, limit: Size) -> Text? {
   odds = try (truffles.solve_within(board, limit) catch _ { return "impossible" })

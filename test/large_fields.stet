@@ -1,7 +1,7 @@
 // Digs and totals on the field of 400 for which 126 bits leave some chance in doubt.
 import truffles { Cell, Chances, Tracker }
-import ./fields { Field }
-import ./promise
+import ./support/fields { Field }
+import ./support/promise
 
 fn expect_odds(chances: Chances, safe: Size, certain: Size, x: Int, chance: F64) {
   found =

@@ -1,7 +1,7 @@
 // Holds limits and calls to their memory and time, on boards with thousands of parts.
 import truffles { Cell }
-import ./fields { Field }
-import ./promise { frame }
+import ./support/fields { Field }
+import ./support/promise { frame }
 
 fn main() {
   board = Field.new(1000, 70_000).board

@@ -1,7 +1,7 @@
 // Compares a large board's floats with its exact counts, where they need hundreds of bits.
 import truffles { Board, Cell, Scent, Tracker }
-import ./fields
-import ./promise
+import ./support/fields
+import ./support/promise
 
 // The first part has a truffle in each of its 30 middles, or else in all its 62 corners. Then come
 // 600 small parts and some ground.

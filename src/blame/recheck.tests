@@ -1,6 +1,6 @@
 import random
-import ../../tests/games { Game }
-import ../../tests/plain { cells_of }
+import ../../test/support/games { Game }
+import ../../test/support/plain { cells_of }
 import ../samples { in_slices, parts_in }
 import ../scent { Scent }
 import ./clues

@@ -2,9 +2,9 @@ import random
 import sim
 import tasks
 import truffles { Board, Cell, Scent, Tracker }
-import ./frames { Frames }
-import ./games { Game }
-import ./plain
+import ../test/support/frames { Frames }
+import ../test/support/games { Game }
+import ../test/support/plain
 
 test "a board that's hopelessly tangled is given up on" {
   var rng = random.new(1), game = Game.new(20, 20, 0.4, Scent.square(3), edit rng)

@@ -1,9 +1,9 @@
 // Compares counting in slices with solving from the start, whatever happens between the calls.
 import random { Rng }
 import truffles { Board, Cell, Scent, Tracker }
-import ./frames { is_within }
-import ./games { Game, any_game, any_square, large_game }
-import ./plain { cells_of }
+import ../test/support/frames { is_within }
+import ../test/support/games { Game, any_game, any_square, large_game }
+import ../test/support/plain { cells_of }
 
 // `safe` and `certain` are the cells that have to stay listed. `answered` has the board of the
 // last finished answer to list each cell.

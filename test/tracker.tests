@@ -2,8 +2,8 @@
 // versions.
 import random { Rng }
 import truffles { Board, Cell, Scent, Square, Tracker }
-import ./games { Game, any_game, any_square, large_game }
-import ./plain { cells_of }
+import ../test/support/games { Game, any_game, any_square, large_game }
+import ../test/support/plain { cells_of }
 
 fn expect_same(edit tracker: Tracker) {
   board = copy tracker.board

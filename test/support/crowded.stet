@@ -1,7 +1,7 @@
 // Small boards with wide scents, whose clues nearly all overlap.
 import random { Rng }
 import truffles { Board, Cell, Scent }
-import ../bench/hunt { Hunt }
+import ./hunt { Hunt }
 
 const rows: List<Text> = [
   " .  .  .  . 13  .  . 18  .  .  .  .",

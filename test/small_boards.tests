@@ -2,8 +2,8 @@
 import big { Nat }
 import random { Rng }
 import truffles { Board, Cell, Contradiction, Scent, Square }
-import ./games { Game }
-import ./plain { cells_of, layouts_that_fit, truffles_in }
+import ../test/support/games { Game }
+import ../test/support/plain { cells_of, layouts_that_fit, truffles_in }
 
 // Tries the board with every total, including impossible ones.
 fn compare(dug: Board) {
