@@ -1,7 +1,7 @@
 // Times calls of `advance` on 30 by 16 cells with scattered digs.
 import random
 import truffles { Scent, Tracker }
-import ../test/support/hunt { Hunt }
+import ../test/support/games { Game }
 
 const allowance = 1_000_000
 
@@ -11,9 +11,9 @@ const max_calls = 1000
 fn scattered(radius: truffles.Radius, digs: [Size], boards: Size) {
   var times = List<Duration>(), overrun = 0, finished = 0
   for seed in 0..boards {
-    var rng = random.new(seed), hunt = Hunt.new(30, 16, 99, Scent.square(radius), edit rng)
-    for cell in rng.sample(hunt.cells, digs[seed % digs.size]) { hunt.dig(cell) }
-    var tracker = Tracker.new(hunt.board), work = 0
+    var rng = random.new(seed), game = Game.burying(30, 16, 99, Scent.square(radius), edit rng)
+    for cell in rng.sample(game.cells(), digs[seed % digs.size]) { game.dig_at(cell) }
+    var tracker = Tracker.new(game.board), work = 0
     for _ in 0..max_calls {
       start = Clock.monotonic()
       progress = tracker.advance(allowance)

@@ -5,7 +5,8 @@
 // every answer, so two builds can be compared by it.
 import io
 import random { Rng }
-import truffles { Board, Cell, Scent, Tracker }
+import truffles { Cell, Scent, Tracker }
+import ../test/support/games { Game }
 
 data Kind { name: Text, width: Size, height: Size, total: Size, scent: Scent }
 
@@ -19,42 +20,37 @@ fn kinds() -> List<Kind> {
   ]
 }
 
-type Game { tracker: Tracker, is_buried: List<Bool>, is_covered: List<Bool> }
+type Player { game: Game, tracker: Tracker, is_covered: List<Bool> }
 
-fn Game.dig(edit self, index: Int) {
-  board = @tracker.board
-  cell = Cell { x: index % board.width, y: index / board.width }
-  clue = board.scent.offsets.count(step => {
-    other = Cell { x: cell.x + step.dx, y: cell.y + step.dy }
-    board.has(other) and @is_buried[other.y * board.width + other.x]
-  })
-
+fn Player.dig(edit self, index: Int) {
+  cell = @game.cell_at(index)
+  @game.dig_at(cell)
   @is_covered[index] = false
-  @tracker.set(cell, if @is_buried[index] { :truffle(none) } else { :empty(clue) })
+  @tracker.set(cell, @game.board.squares[index])
 }
 
 type Record { solves: Bool, digest: u64 = 0, refreshes: Int = 0, worst: Duration = 0s }
 
 // Reads all the odds, and returns the covered cell that's least likely to hold a truffle.
-fn Record.refresh(edit self, edit game: Game) -> Int? {
+fn Record.refresh(edit self, edit player: Player) -> Int? {
   start = Clock.monotonic()
-  width = game.tracker.board.width
+  width = player.tracker.board.width
   best = if @solves {
-    odds = truffles.solve(game.tracker.board)
+    odds = truffles.solve(player.tracker.board)
     @look(
       odds.safe_cells(),
       odds.certain_finds(),
       width,
-      game.is_covered,
+      player.is_covered,
       cell => odds.chance(cell),
     )
   } else {
-    odds = game.tracker.refresh()
+    odds = player.tracker.refresh()
     @look(
       odds.safe_cells(),
       odds.certain_finds(),
       width,
-      game.is_covered,
+      player.is_covered,
       cell => odds.chance(cell),
     )
   }
@@ -86,20 +82,20 @@ inline fn Record.look<E>(
 }
 
 fn Record.play(edit self, kind: Kind, is_scattered: Bool, edit rng: Rng) {
-  indexes = List.filled_by(kind.width * kind.height, index => index)
-  var game = Game {
-    tracker: Tracker.new(Board.new(kind.width, kind.height, kind.total, kind.scent)),
-    is_buried: List.filled(indexes.size, false),
+  game = Game.burying(kind.width, kind.height, kind.total, kind.scent, edit rng)
+  indexes = List.filled_by(game.hidden.size, index => index)
+  var player = Player {
+    tracker: Tracker.new(game.board),
     is_covered: List.filled(indexes.size, true),
+    game,
   }
 
-  for index in rng.sample(indexes, kind.total) { game.is_buried[index] = true }
   for index in rng.sample(indexes, if is_scattered { indexes.size / 5 } else { 0 }) {
-    _ = @refresh(edit game)
-    game.dig(index)
+    _ = @refresh(edit player)
+    player.dig(index)
   }
 
-  while @refresh(edit game) is some(index) { game.dig(index) }
+  while @refresh(edit player) is some(index) { player.dig(index) }
 }
 
 fn milliseconds(time: Duration) -> Text {

@@ -1,7 +1,7 @@
 // Times a refresh of the odds, in whole games and on boards with scattered digs.
 import random
-import truffles { Board, Odds, Scent }
-import ../test/support/hunt { Hunt }
+import truffles { Board, Cell, Odds, Scent }
+import ../test/support/games { Game }
 
 const max_work = 2_000_000_000
 
@@ -31,16 +31,27 @@ fn print_row(title: Str, columns: [Text]) {
 }
 
 // Every board has the density of 99 truffles in 30 by 16 cells.
-fn new_hunt(width: Size, height: Size, scent: Scent, edit rng: random.Rng) -> Hunt {
-  Hunt.new(width, height, width * height * 99 / 480, scent, edit rng)
+fn new_game(width: Size, height: Size, scent: Scent, edit rng: random.Rng) -> Game {
+  Game.burying(width, height, width * height * 99 / 480, scent, edit rng)
 }
 
-fn played(name: Str, scent: Scent, width: Size, height: Size, games: Size) {
+// Returns the covered cell that's least likely to hold a truffle, or none if all have been dug.
+fn next_dig(game: Game, odds: Odds) -> Cell? {
+  var best: Cell? = none, lowest = 2.0
+  for cell in game.cells() {
+    chance = odds.chance(cell)
+    if game.board.get(cell) is :covered and chance < lowest { (best, lowest) = (cell, chance) }
+  }
+
+  best
+}
+
+fn played(name: Str, scent: Scent, width: Size, height: Size, count: Size) {
   var timings = Timings {}
-  for seed in 0..games {
-    var rng = random.new(seed), hunt = new_hunt(width, height, scent, edit rng)
-    while timings.solve(hunt.board) is some(odds) and hunt.next_dig(odds) is some(cell) {
-      hunt.dig(cell)
+  for seed in 0..count {
+    var rng = random.new(seed), game = new_game(width, height, scent, edit rng)
+    while timings.solve(game.board) is some(odds) and next_dig(game, odds) is some(cell) {
+      game.dig_at(cell)
     }
   }
 
@@ -50,9 +61,9 @@ fn played(name: Str, scent: Scent, width: Size, height: Size, games: Size) {
 fn scattered(name: Str, scent: Scent, width: Size, height: Size, digs: Size, boards: Size) {
   var timings = Timings {}
   for seed in 0..boards {
-    var rng = random.new(seed), hunt = new_hunt(width, height, scent, edit rng)
-    for cell in rng.sample(hunt.cells, digs) { hunt.dig(cell) }
-    _ = timings.solve(hunt.board)
+    var rng = random.new(seed), game = new_game(width, height, scent, edit rng)
+    for cell in rng.sample(game.cells(), digs) { game.dig_at(cell) }
+    _ = timings.solve(game.board)
   }
 
   timings.print("{width}x{height} {name}, {digs} digs")
@@ -60,11 +71,11 @@ fn scattered(name: Str, scent: Scent, width: Size, height: Size, digs: Size, boa
 
 fn main() {
   print_row("", ["solves", "median ms", "99% ms", "worst ms", "gave up"])
-  played("square(1)", Scent.square(1), 30, 16, games: 50)
-  played("knight", Scent.knight(), 30, 16, games: 10)
-  played("diamond(2)", Scent.diamond(2), 30, 16, games: 10)
-  played("square(2)", Scent.square(2), 30, 16, games: 10)
-  played("square(1)", Scent.square(1), 100, 100, games: 1)
+  played("square(1)", Scent.square(1), 30, 16, count: 50)
+  played("knight", Scent.knight(), 30, 16, count: 10)
+  played("diamond(2)", Scent.diamond(2), 30, 16, count: 10)
+  played("square(2)", Scent.square(2), 30, 16, count: 10)
+  played("square(1)", Scent.square(1), 100, 100, count: 1)
   for digs in [100, 200] {
     scattered("square(1)", Scent.square(1), 30, 16, digs, boards: 50)
   }

@@ -1,6 +1,7 @@
 // Helpers that the tests of several modules share.
 import big { Nat }
 import random
+import ../test/support/games { Game }
 import ./board { Board }
 import ./budget { Budget, OverBudget }
 import ./chances { Chances }
@@ -34,16 +35,12 @@ pub fn nats(numbers: [u64]) -> List<Nat> { numbers.map(number => Nat.from_u64(nu
 
 // The largest part of a board on which a wide scent has been smelled at scattered cells.
 pub fn tangle(seed: Int, radius: scent.Radius = 2, dug: F64 = 0.2) -> Part {
-  var rng = random.new(seed), board = Board.new(12, 10, 0, Scent.square(radius))
-  hidden = List.filled_by(120, _ => rng.chance(0.25))
-  for index in 0..120 {
-    if hidden[index] or not rng.chance(dug) { continue }
-    var clue = 0
-    board.each_smelled(index, other => { clue += Int(hidden[other]) })
-    board.set(board.cell_at(index), :empty(clue))
+  var rng = random.new(seed), game = Game.new(12, 10, 0.25, Scent.square(radius), edit rng)
+  for cell in game.cells() {
+    if not game.has_truffle(cell) and rng.chance(dug) { game.dig_at(cell) }
   }
 
-  found = regions.split(Clues.of(board)).map(region => region.part)
+  found = regions.split(Clues.of(game.board)).map(region => region.part)
   found.max_by(part => part.patch_count()) else panic("there's a clue")
 }
 

@@ -3,6 +3,7 @@
 import random { Rng }
 import truffles { Board, Scent }
 import ./support/fields { Field }
+import ./support/games
 import ./support/promise { frame }
 
 // The total of each of these varies.
@@ -18,14 +19,14 @@ fn strip(edit rng: Rng) -> Board {
 fn any_board(edit rng: Rng) -> Board {
   side = rng.between(60, 900)
   digs = side * side * rng.between(3, 13) / 100
-  var board = if rng.chance(0.5) { strip(edit rng) } else { Field.new(side, digs).board }
+  var board = if rng.chance(0.5) { strip(edit rng) } else { Field.new(side, digs).board() }
   board.set_total(any_total(board, edit rng))
   board
 }
 
 // Half of these are near an end of the range, where 126 bits can't decide every chance.
 fn any_total(board: Board, edit rng: Rng) -> Size {
-  (fewest, most) = fields.range_of_totals(board)
+  (fewest, most) = games.range_of_totals(board)
   inside = rng.between(0, most - fewest) >> [0, 0, 4, 12][rng.below(4)]
   if rng.chance(0.5) { fewest + inside } else { most - inside }
 }

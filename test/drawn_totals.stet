@@ -2,6 +2,7 @@
 import random { Rng }
 import truffles { Board, Scent, Tracker }
 import ./support/fields { Field }
+import ./support/games
 import ./support/promise
 
 // Each part has 1 truffle in its middle, or 4 at its corners. There's no ground.
@@ -14,7 +15,7 @@ fn crosses(count: Size) -> Board {
 // clues allow every `step`th total.
 fn slide(board: Board, step: Size, edit rng: Rng) {
   var tracker = Tracker.new(board)
-  (fewest, most) = fields.range_of_totals(board)
+  (fewest, most) = games.range_of_totals(board)
   steps = (most - fewest) / step
   for bits in 0..=u64(steps).bit_width() {
     inside = step * min(steps, (1 << bits) / 2 + rng.below(1 << bits) / 2)
@@ -26,9 +27,9 @@ fn slide(board: Board, step: Size, edit rng: Rng) {
 }
 
 fn main() {
-  var rng = random.new(1), field = Field.new(400, 16_000), tracker = Tracker.new(field.board)
+  var rng = random.new(1), field = Field.new(400, 16_000), tracker = Tracker.new(field.board())
   for _ in 0..3 {
-    slide(field.board, 1, edit rng)
+    slide(field.board(), 1, edit rng)
     for _ in 0..2000 {
       (cell, square) = field.dig()
       tracker.set(cell, square)
@@ -37,5 +38,5 @@ fn main() {
   }
 
   slide(crosses(3000), 3, edit rng)
-  slide(Field.new(1000, 30_000).board, 1, edit rng)
+  slide(Field.new(1000, 30_000).board(), 1, edit rng)
 }

@@ -26,8 +26,8 @@ fn compare(board: Board, cells: [Cell]) -> Odds {
 }
 
 fn expect_rules(game: Game, odds: Odds) {
-  expect odds.safe_cells().all(cell => not game.hidden[cell.y * game.board.width + cell.x])
-  expect odds.certain_finds().all(cell => game.hidden[cell.y * game.board.width + cell.x])
+  expect odds.safe_cells().all(cell => not game.has_truffle(cell))
+  expect odds.certain_finds().all(cell => game.has_truffle(cell))
   var sum = Nat.zero()
   for cell in cells_of(game.board) {
     count = odds.layouts_with_truffle(cell)

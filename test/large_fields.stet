@@ -10,7 +10,7 @@ fn expect_odds(chances: Chances, safe: Size, certain: Size, x: Int, chance: F64)
 }
 
 fn one_more_dig() {
-  var field = Field.new(400, 21_135), tracker = Tracker.new(field.board)
+  var field = Field.new(400, 21_135), tracker = Tracker.new(field.board())
   _ = promise.finish(edit tracker)
   (cell, square) = field.dig()
   if (cell, square) != (Cell { x: 355, y: 132 }, :empty(0)) {
@@ -25,7 +25,7 @@ fn one_more_dig() {
 }
 
 fn other_totals() {
-  var tracker = Tracker.new(Field.new(400, 20_000).board)
+  var tracker = Tracker.new(Field.new(400, 20_000).board())
   for (total, safe, certain, chance) in [
     (31_095, 20_995, 743, 0.2156074378136887),
     (31_096, 20_995, 743, 0.21562546772302396),

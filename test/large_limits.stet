@@ -4,7 +4,7 @@ import ./support/fields { Field }
 import ./support/promise { frame }
 
 fn main() {
-  board = Field.new(1000, 70_000).board
+  board = Field.new(1000, 70_000).board()
   if [Cell { x: 364, y: 799 }, Cell { x: 431, y: 492 }].any(cell => board.get(cell) != :empty(0)) {
     panic("the field has the wrong digs")
   }
@@ -12,5 +12,5 @@ fn main() {
   promise.solve_within(board, 100 * frame)
   promise.refresh_within(board, 100 * frame)
   promise.advance(board, 100)
-  promise.refresh_within(Field.new(2000, 400_000).board, 1000 * frame)
+  promise.refresh_within(Field.new(2000, 400_000).board(), 1000 * frame)
 }

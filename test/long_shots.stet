@@ -1,6 +1,6 @@
 // Compares a large board's floats with its exact counts, where they need hundreds of bits.
 import truffles { Board, Cell, Scent, Tracker }
-import ./support/fields
+import ./support/games
 import ./support/promise
 
 // The first part has a truffle in each of its 30 middles, or else in all its 62 corners. Then come
@@ -20,7 +20,7 @@ fn chain_and_parts() -> Board {
 
 fn main() {
   var tracker = Tracker.new(chain_and_parts())
-  (fewest, most) = fields.range_of_totals(tracker.board)
+  (fewest, most) = games.range_of_totals(tracker.board)
   corner = Cell { x: 0, y: 0 }
   cells = [corner, Cell { x: 2, y: 2 }, Cell { x: 122, y: 0 }, Cell { x: 122, y: 4 }]
   for inside in [0, 1, 31, 32, 100] {

@@ -89,13 +89,9 @@ const no_end = 1 << 40
 
 // These are mostly near an end of the range, where the total decides cells or doesn't fit.
 fn any_total(board: Board, edit rng: Rng) -> Size {
-  _ = truffles.solve(games.with_total(board, board.squares.size + 1)) catch report {
-    :total(_, fewest, most) = report else return rng.below(board.squares.size)
-    near = [fewest, most, rng.between(fewest, most), board.truffles][rng.below(4)]
-    return max(0, near + rng.between(-1, 1))
-  }
-
-  panic("no board has more truffles than cells")
+  (fewest, most) = games.range_of_totals(board) catch _ { return rng.below(board.squares.size) }
+  near = [fewest, most, rng.between(fewest, most), board.truffles][rng.below(4)]
+  max(0, near + rng.between(-1, 1))
 }
 
 // `slides` is the chance of a new total at each turn.
@@ -150,12 +146,9 @@ test "a large game, with digs that may be wrong, changed or undone" (seed: Int) 
 test "a large game whose total is at or past an end of its range" (seed: Int) {
   set_time_limit(120s)
   var rng = random.new(seed), game = large_game(edit rng)
-  _ = truffles.solve(games.with_total(game.board, 0)) catch report {
-    :total(_, fewest, most) = report else panic("the clues are honest")
-    total = [fewest - 1, fewest, fewest + 1, most, most + 1][rng.below(5)]
-    game.board = games.with_total(game.board, total)
-    return play(game, 0.0, rng.between(10, 18), edit rng)
-  }
+  (fewest, most) = games.range_of_totals(game.board)
+  game.board.set_total([max(0, fewest - 1), fewest, fewest + 1, most, most + 1][rng.below(5)])
+  play(game, 0.0, rng.between(10, 18), edit rng)
 }
 
 test "a small game whose total keeps changing" (seed: Int) {
@@ -182,7 +175,7 @@ test "a dig that keeps clear of every clue never sets back the counting of parts
   })
 
   // With this total, the count ends before any weighing.
-  board = games.with_total(board, 0)
+  board.set_total(0)
   var undug = Tracker.new(board), dug = Tracker.new(board), cells = copy far
   loop {
     _ = undug.advance(3000) catch _ { break }

@@ -1,7 +1,7 @@
 // Small boards with wide scents, whose clues nearly all overlap.
 import random { Rng }
 import truffles { Board, Cell, Scent }
-import ./hunt { Hunt }
+import ./games { Game }
 
 const rows: List<Text> = [
   " .  .  .  . 13  .  . 18  .  .  .  .",
@@ -23,10 +23,10 @@ pub fn drawn() -> Board { Board.parse(rows.join("\n"), 43, Scent.square(5)) }
 // One in four has a false clue.
 pub fn any_board(edit rng: Rng) -> Board {
   (side, scent) = (rng.between(10, 15), Scent.square(i32(rng.between(3, 6))))
-  var hunt = Hunt.new(side, side, side * side * rng.between(20, 40) / 100, scent, edit rng)
-  dug = rng.sample(hunt.cells, side * side * rng.between(35, 55) / 100)
-  for cell in dug { hunt.dig(cell) }
-  var board = copy hunt.board
+  var game = Game.burying(side, side, side * side * rng.between(20, 40) / 100, scent, edit rng)
+  dug = rng.sample(game.cells(), side * side * rng.between(35, 55) / 100)
+  for cell in dug { game.dig_at(cell) }
+  var board = copy game.board
   if rng.chance(0.35) and board.get(dug[0]) is :empty(some(clue)) {
     board.set(dug[0], :empty(clue + 1))
   }
