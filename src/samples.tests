@@ -44,6 +44,15 @@ pub fn tangle(seed: Int, radius: scent.Radius = 2, dug: F64 = 0.2) -> Part {
   found.max_by(part => part.patch_count()) else panic("there's a clue")
 }
 
+// A part whose clues each need 1 truffle, and each smell the first cell and one other of their own.
+// They're all unfinished at once.
+pub fn star(clues: Size) -> Part {
+  var part = Part { needs: List.filled(clues, 1) }
+  part.add_patch(0, 1, List.filled_by(clues, clue => clue))
+  for clue in 0..clues { part.add_patch(u32(clue + 1), 1, [clue]) }
+  part
+}
+
 pub fn planned(part: Part) -> List<Join> {
   var planner = Planner.new(part), budget = Budget.unlimited()
   planner.run(part, edit budget)

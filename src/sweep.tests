@@ -1,5 +1,4 @@
 import random
-import ./rows { Rows }
 import ./samples { parts_in, tangle }
 
 fn swept(part: Part, joins: [Join]) -> Sweep {
@@ -53,13 +52,8 @@ test "clues that only clash together are impossible" {
 }
 
 test "a frontier can take several words" {
-  // These clues are relinked so that each smells the first cell, and one other of its own.
   (count, words) = each((40, 2), (80, 3))
-  var star = copy parts_in(". 1 ".repeat(count) + ".")[0]
-  star.clues_of = Rows.new()
-  star.clues_of.push(List.filled_by(count, clue => clue))
-  for clue in 0..count { star.clues_of.push([clue]) }
-  sweep = chained(star)
+  sweep = chained(samples.star(count))
   expect sweep.packing.words == words
   expect sweep.ways() == [[0] + List.filled(count, 1), [1] + List.filled(count, 0)]
 }

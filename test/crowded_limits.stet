@@ -4,6 +4,8 @@ import ./support/crowded
 import ./support/promise { frame }
 
 fn main() {
+  // Only about one board in 200 has a sweep that's large enough to wait on memory, which makes its
+  // units the slowest. This run of seeds has some.
   for seed in 830..875 {
     var rng = random.new(seed)
     promise.solve_within(crowded.any_board(edit rng), 1000 * frame)

@@ -2,8 +2,8 @@
 import big { Nat }
 import random
 import truffles { Board, Cell, Odds, Offset, Scent }
-import ../test/support/games { Game }
-import ../test/support/plain { cells_of, count_layouts }
+import ./support/games { Game }
+import ./support/plain { cells_of, count_layouts }
 
 fn with_truffle(board: Board, cell: Cell) -> Board {
   var changed = copy board

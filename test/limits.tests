@@ -2,9 +2,10 @@ import random
 import sim
 import tasks
 import truffles { Board, Cell, Scent, Tracker }
-import ../test/support/frames { Frames }
-import ../test/support/games { Game }
-import ../test/support/plain
+import ./support/frames { Frames }
+import ./support/games { Game }
+import ./support/promise
+import ./support/plain
 
 test "a board that's hopelessly tangled is given up on" {
   var rng = random.new(1), game = Game.new(20, 20, 0.4, Scent.square(3), edit rng)
@@ -34,10 +35,8 @@ test "one false clue among crowded ones is reported, and not given up on" {
   expect truffles.solve_within(game.board, 10_000_000) fails :clues(_)
 }
 
-// It allows two bytes for each unit of work, and a few hundred for each cell.
 fn solve_in_little_memory(board: Board, max_work: Size) {
-  memory = 2 * max_work + 400 * board.squares.size
-  tasks.isolated(limits: tasks.Limits { memory }, () => {
+  tasks.isolated(limits: promise.memory_for(board, max_work), () => {
     _ = truffles.solve_within(board, max_work) catch _ { none }
   })
 }
@@ -79,7 +78,7 @@ test "memory keeps within the work that a count has spent so far" (seed: Int) {
     if progress is :unfinished(known) { work = known.work } else { return }
   }
 
-  tasks.isolated(limits: tasks.Limits { memory: 2 * work + 400 * board.squares.size }, () => {
+  tasks.isolated(limits: promise.memory_for(board, work), () => {
     var tracker = Tracker.new(board)
     for _ in 0..calls { _ = tracker.advance(allowance) }
   })

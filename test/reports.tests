@@ -1,8 +1,8 @@
 // Reports for boards that have too many layouts to list.
 import random
 import truffles { Board }
-import ../test/support/games { Game }
-import ../test/support/plain { cells_of, totals_that_fit }
+import ./support/games { Game }
+import ./support/plain { cells_of, totals_that_fit }
 
 fn expect_true_report(board: Board, totals: [Int]) {
   _ = truffles.solve(board) catch report {

@@ -1,9 +1,9 @@
 // Compares counting in slices with solving from the start, whatever happens between the calls.
 import random { Rng }
 import truffles { Board, Cell, Scent, Tracker }
-import ../test/support/frames { is_within }
-import ../test/support/games { Game, any_game, any_square, large_game }
-import ../test/support/plain { cells_of }
+import ./support/frames { is_within }
+import ./support/games { Game, any_game, any_square, large_game }
+import ./support/plain { cells_of }
 
 // `safe` and `certain` are the cells that have to stay listed. `answered` has the board of the
 // last finished answer to list each cell.
@@ -142,7 +142,7 @@ test "a large game, with digs that may be wrong, changed or undone" (seed: Int) 
   play(large_game(edit rng), each(0.0, 0.2), rng.between(10, 18), edit rng)
 }
 
-// Little is left open at the ends of its range, so the total settles cells and parts are recounted.
+// Little is left open at the ends of its range, so the total decides cells that the clues don't.
 test "a large game whose total is at or past an end of its range" (seed: Int) {
   set_time_limit(120s)
   var rng = random.new(seed), game = large_game(edit rng)

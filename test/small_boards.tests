@@ -2,8 +2,8 @@
 import big { Nat }
 import random { Rng }
 import truffles { Board, Cell, Contradiction, Scent, Square }
-import ../test/support/games { Game }
-import ../test/support/plain { cells_of, layouts_that_fit, truffles_in }
+import ./support/games { Game }
+import ./support/plain { cells_of, layouts_that_fit, truffles_in }
 
 // Tries the board with every total, including impossible ones.
 fn compare(dug: Board) {

@@ -1,6 +1,6 @@
 // Counts one tangled board from frame to frame.
 import truffles { Board, Cell, Chances, Known, Scent, Tracker }
-import ../test/support/frames { Frames }
+import ./support/frames { Frames }
 
 const rows: List<Text> = [
   ". . . . 4 . . . . . . . . 3 . . . 4 . . . . . . . . . . . .",

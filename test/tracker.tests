@@ -2,8 +2,8 @@
 // versions.
 import random { Rng }
 import truffles { Board, Cell, Scent, Square, Tracker }
-import ../test/support/games { Game, any_game, any_square, large_game }
-import ../test/support/plain { cells_of }
+import ./support/games { Game, any_game, any_square, large_game }
+import ./support/plain { cells_of }
 
 fn expect_same(edit tracker: Tracker) {
   board = copy tracker.board

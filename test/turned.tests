@@ -1,6 +1,6 @@
 // Solves crowded boards every way round.
 import truffles
-import ../test/support/crowded
+import ./support/crowded
 
 test "the crowded board is easy however it's turned or mirrored" {
   set_time_limit(120s)

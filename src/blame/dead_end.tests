@@ -1,4 +1,3 @@
-import ../rows { Rows }
 import ../samples { parts_in }
 
 fn in_order(part: Part) -> List<Int>? {
@@ -19,11 +18,7 @@ test "clues that only clash together are a dead end" {
 }
 
 test "a frontier can take several words" {
-  // These 80 clues are relinked so that each smells the first cell, and one other of its own.
-  var star = copy parts_in(". 1 ".repeat(80) + ".")[0]
-  star.clues_of = Rows.new()
-  star.clues_of.push(List.filled_by(80, clue => clue))
-  for clue in 0..80 { star.clues_of.push([clue]) }
+  var star = samples.star(80)
   expect frontier.steps(star, List.filled_by(81, patch => patch))[0].masks.size == 3
   expect in_order(star) is none
   (star.needs[0], star.needs[79]) = (2, 0)

@@ -1,7 +1,7 @@
 import random
 import ../../test/support/games { Game }
 import ../../test/support/plain { cells_of }
-import ../samples { in_slices, parts_in }
+import ../samples { in_slices }
 import ../scent { Scent }
 import ./clues
 import ./regions
@@ -53,11 +53,7 @@ test "it never confirms crowded clues that have few layouts" (seed: Int) {
 }
 
 test "a key can take several words" {
-  // These 80 clues are relinked so that each smells the first cell, and one other of its own.
-  var star = copy parts_in(". 1 ".repeat(80) + ".")[0]
-  star.clues_of = Rows.new()
-  star.clues_of.push(List.filled_by(80, clue => clue))
-  for clue in 0..80 { star.clues_of.push([clue]) }
+  var star = samples.star(80)
   expect not has_no_layouts(star, chain_of(star)).0
   (star.needs[0], star.needs[79]) = (2, 0)
   expect has_no_layouts(star, chain_of(star)).0

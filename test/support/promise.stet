@@ -50,12 +50,13 @@ pub fn finish(edit tracker: Tracker) -> Chances {
   panic("2,000 calls gave no odds for a total of {tracker.board.truffles}")
 }
 
-fn memory_for(board: Board, work: Size) -> tasks.Limits {
+// This is two bytes for each unit of work, and 400 for each cell.
+pub fn memory_for(board: Board, work: Size) -> tasks.Limits {
   tasks.Limits { memory: 2 * work + 400 * board.squares.size }
 }
 
-// This allows for reading the board, and for a machine that takes 1.5 times as long as README.md
-// says.
+// This allows five nanoseconds a unit where README.md says about four, and some time to read the
+// board.
 fn time_for(board: Board, work: Size) -> Duration {
   Duration.from_ms(100 + board.squares.size / 5000 + 5 * work / 1_000_000)
 }
