@@ -146,7 +146,7 @@ These boards can still take minutes or more:
 
 `solve` and `refresh` have no limit, so a game should use `solve_within` or `refresh_within`. A unit of their work takes up to a byte or two of memory, and up to about four nanoseconds, or a dozen with a scent of 10,000 cells. It doesn't count reading the clues or counting the untouched ground. Those take about 0.1 s for 5,000 clues with such a scent, or for nine million cells.
 
-These are times for one `advance` of 1,000,000 on 30 by 16 with scattered digs, from bench/frames.stet. The worst is from several runs, on a machine that takes about 1.5 times as long for the games above. A count was left after 1,000 calls.
+These are times for one `advance` of 1,000,000 on 30 by 16 with scattered digs, from bench/calls.stet. The worst is from several runs, on a machine that takes about 1.5 times as long for the games above. A count was left after 1,000 calls.
 
 | Scent | Calls | Median | 99% | Worst | Calls over 16 ms |
 |-|-:|-:|-:|-:|-:|

@@ -2,9 +2,9 @@
 // them to its memory and time. The limits run out at every stage of the weighing.
 import random { Rng }
 import truffles { Board, Scent }
-import ./support/fields { Field }
+import ./support/scattered { ScatteredGame }
 import ./support/games
-import ./support/promise { frame }
+import ./support/promise { one_call }
 
 // The total of each of these varies.
 const shapes: List<Text> = [". 1 . 1 .", ". 2 . 3 .", ". 3 . 2 . 2 . 3 .", ". 4 . 4 . 4 ."]
@@ -19,7 +19,7 @@ fn strip(edit rng: Rng) -> Board {
 fn any_board(edit rng: Rng) -> Board {
   side = rng.between(60, 900)
   digs = side * side * rng.between(3, 13) / 100
-  var board = if rng.chance(0.5) { strip(edit rng) } else { Field.new(side, digs).board() }
+  var board = if rng.chance(0.5) { strip(edit rng) } else { ScatteredGame.new(side, digs).board() }
   board.set_total(any_total(board, edit rng))
   board
 }
@@ -35,8 +35,8 @@ fn main() {
   for seed in 0..24 {
     var rng = random.new(seed)
     (board, calls) = (any_board(edit rng), 1 << rng.between(4, 8))
-    promise.solve_within(board, calls * frame)
-    promise.refresh_within(board, calls * frame)
+    promise.solve_within(board, calls * one_call)
+    promise.refresh_within(board, calls * one_call)
     promise.advance(board, calls)
   }
 }

@@ -1,7 +1,7 @@
 // On large boards of small parts, every dig and every total has to get its odds within seconds.
 import random { Rng }
 import truffles { Board, Scent, Tracker }
-import ./support/fields { Field }
+import ./support/scattered { ScatteredGame }
 import ./support/games
 import ./support/promise
 
@@ -27,16 +27,18 @@ fn slide(board: Board, step: Size, edit rng: Rng) {
 }
 
 fn main() {
-  var rng = random.new(1), field = Field.new(400, 16_000), tracker = Tracker.new(field.board())
+  var rng = random.new(1)
+  var game = ScatteredGame.new(400, 16_000)
+  var tracker = Tracker.new(game.board())
   for _ in 0..3 {
-    slide(field.board(), 1, edit rng)
+    slide(game.board(), 1, edit rng)
     for _ in 0..2000 {
-      (cell, square) = field.dig()
+      (cell, square) = game.dig()
       tracker.set(cell, square)
       if rng.chance(0.1) { _ = promise.finish(edit tracker) }
     }
   }
 
   slide(crosses(3000), 3, edit rng)
-  slide(Field.new(1000, 30_000).board(), 1, edit rng)
+  slide(ScatteredGame.new(1000, 30_000).board(), 1, edit rng)
 }

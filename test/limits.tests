@@ -2,7 +2,7 @@ import random
 import sim
 import tasks
 import truffles { Board, Cell, Scent, Tracker }
-import ./support/frames { Frames }
+import ./support/calls { Calls }
 import ./support/games { Game }
 import ./support/promise
 import ./support/plain
@@ -119,9 +119,9 @@ test "a clash in a tangle is confirmed within the limit, and the same in slices"
   board = Board.parse(drawing, 38, Scent.square(3))
   _ = truffles.solve_within(board, 2_000_000) catch report {
     expect report is :clues(cells) and cells.size == 64
-    var tracker = Tracker.new(board), frames = Frames {}
-    _ = frames.finish(edit tracker, 1000) catch same {
-      expect same == report and frames.most_spent < 10_000
+    var tracker = Tracker.new(board), calls = Calls {}
+    _ = calls.finish(edit tracker, 1000) catch same {
+      expect same == report and calls.most_spent < 10_000
       return
     }
   }

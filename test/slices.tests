@@ -1,7 +1,7 @@
 // Compares counting in slices with solving from the start, whatever happens between the calls.
 import random { Rng }
 import truffles { Board, Cell, Scent, Tracker }
-import ./support/frames { is_within }
+import ./support/calls { is_within }
 import ./support/games { Game, any_game, any_square, large_game }
 import ./support/plain { cells_of }
 

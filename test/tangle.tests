@@ -1,6 +1,7 @@
 // Counts one tangled board from frame to frame.
 import truffles { Board, Cell, Chances, Known, Scent, Tracker }
-import ./support/frames { Frames }
+import ./support/calls { Calls }
+import ./support/promise { one_call }
 
 const rows: List<Text> = [
   ". . . . 4 . . . . . . . . 3 . . . 4 . . . . . . . . . . . .",
@@ -21,8 +22,6 @@ const rows: List<Text> = [
   "# 1 . . 1 . . # # # # 1 . # # # . . . . # # # # # # # # # #",
 ]
 
-const frame = 1_000_000
-
 fn tangle(total: Size = 84) -> Tracker {
   Tracker.new(Board.parse(rows.join("\n"), total, Scent.square(2)))
 }
@@ -34,7 +33,7 @@ fn safe_by_one_clue() -> List<Cell> {
 }
 
 // Makes this many calls, none of which finishes, and returns what the last one knows.
-fn after(calls: Size, edit tracker: Tracker, allowance: Size = frame) -> Known {
+fn after(calls: Size, edit tracker: Tracker, allowance: Size = one_call) -> Known {
   for _ in 1..calls { expect tracker.advance(allowance) is :unfinished(_) }
   :unfinished(known) = tracker.advance(allowance) else panic("the count is unfinished")
   known
@@ -51,7 +50,7 @@ fn expect_answer(chances: Chances) {
 
 test "an easy board finishes in one call" {
   var tracker = Tracker.new(Board.parse(". 1 3 . .\n. . . . .", 3, Scent.square(1)))
-  :finished(chances) = tracker.advance(frame) else panic("the count is finished")
+  :finished(chances) = tracker.advance(one_call) else panic("the count is finished")
   expect chances.safe_cells() == cells([(0, 0), (4, 0), (0, 1), (4, 1)])
   expect chances.certain_finds() == cells([(3, 0), (3, 1)])
   expect chances.chance(Cell { x: 1, y: 1 }) == 0.5
@@ -65,10 +64,10 @@ test "with no allowance, the lists have what follows from one clue at a time" {
 
 test "calls end with the answer, and no list loses a cell on the way" {
   set_time_limit(120s)
-  var tracker = tangle(), frames = Frames {}
-  allowance = each(frame, 10_000)
-  expect_answer(frames.finish(edit tracker, allowance))
-  expect frames.calls * allowance <= 230 * frame and frames.most_spent < allowance + 4000
+  var tracker = tangle(), calls = Calls {}
+  allowance = each(one_call, 10_000)
+  expect_answer(calls.finish(edit tracker, allowance))
+  expect calls.count * allowance <= 230 * one_call and calls.most_spent < allowance + 4000
 }
 
 test "a quick part is listed by the third call, at either end of the board" {
@@ -81,41 +80,41 @@ test "a quick part is listed by the third call, at either end of the board" {
 // These are while the tangle is being swept, counted and weighed.
 test "a dig keeps the work on the part that it doesn't touch" {
   set_time_limit(120s)
-  var undug = tangle(), whole = Frames {}
-  _ = whole.finish(edit undug, frame)
-  for first in [whole.calls / 10, whole.calls / 2, whole.calls * 9 / 10] {
-    var tracker = tangle(), rest = Frames {}
+  var undug = tangle(), whole = Calls {}
+  _ = whole.finish(edit undug, one_call)
+  for first in [whole.count / 10, whole.count / 2, whole.count * 9 / 10] {
+    var tracker = tangle(), rest = Calls {}
     _ = after(first, edit tracker)
     tracker.set(Cell { x: 2, y: 15 }, :empty(none))
     expect after(1, edit tracker).certain_finds.has(Cell { x: 3, y: 15 })
-    expect rest.finish(edit tracker, frame).chance(Cell { x: 0, y: 0 }) == 0.062130904025918705
-    expect first + 1 + rest.calls <= whole.calls + 5
+    expect rest.finish(edit tracker, one_call).chance(Cell { x: 0, y: 0 }) == 0.062130904025918705
+    expect first + 1 + rest.count <= whole.count + 5
   }
 }
 
 test "a dig in the ground keeps the counting of the tangle, and only its weighing starts again" {
   set_time_limit(120s)
-  var undug = tangle(), whole = Frames {}, counting = Frames {}, short = tangle(total: 20)
-  _ = whole.finish(edit undug, frame)
-  expect counting.finish(edit short, frame) fails :total(_, _, _)
-  for first in [counting.calls - 2, whole.calls - 2] {
-    var tracker = tangle(), rest = Frames {}
+  var undug = tangle(), whole = Calls {}, counting = Calls {}, short = tangle(total: 20)
+  _ = whole.finish(edit undug, one_call)
+  expect counting.finish(edit short, one_call) fails :total(_, _, _)
+  for first in [counting.count - 2, whole.count - 2] {
+    var tracker = tangle(), rest = Calls {}
     _ = after(first, edit tracker)
     tracker.set(Cell { x: 16, y: 15 }, :empty(none))
-    (chances, corner) = (rest.finish(edit tracker, frame), Cell { x: 0, y: 0 })
+    (chances, corner) = (rest.finish(edit tracker, one_call), Cell { x: 0, y: 0 })
     expect chances.chance(corner) == truffles.solve(tracker.board).chance(corner)
-    expect rest.calls <= whole.calls - counting.calls + 3
+    expect rest.count <= whole.count - counting.count + 3
   }
 }
 
 test "nothing that was learned from a changed dig survives" {
   set_time_limit(120s)
-  var tracker = tangle(), frames = Frames {}
+  var tracker = tangle(), calls = Calls {}
   _ = after(20, edit tracker)
   tracker.set(Cell { x: 11, y: 15 }, :empty(none))
 
   // The lists only grow, so the last has every cell that any had.
-  chances = frames.finish(edit tracker, frame)
+  chances = calls.finish(edit tracker, one_call)
   expect chances.certain_finds() == cells([(9, 11)])
   expect not chances.safe_cells().has(Cell { x: 12, y: 15 })
   expect chances.chance(Cell { x: 0, y: 0 }) == 0.06811747541257498
@@ -123,12 +122,12 @@ test "nothing that was learned from a changed dig survives" {
 
 test "a false clue or a false total ends in a report, which then costs nothing" {
   set_time_limit(120s)
-  var tracker = tangle(), short = tangle(total: 20), frames = Frames {}, more = Frames {}
+  var tracker = tangle(), short = tangle(total: 20), calls = Calls {}, more = Calls {}
   _ = after(20, edit tracker)
   tracker.set(Cell { x: 4, y: 15 }, :empty(4))
-  _ = frames.finish(edit tracker, frame) catch report {
+  _ = calls.finish(edit tracker, one_call) catch report {
     expect report == :clues(cells([(1, 15), (4, 15)]))
-    expect more.finish(edit short, frame) fails :total(20, 73, 109)
+    expect more.finish(edit short, one_call) fails :total(20, 73, 109)
     expect short.advance(0) fails :total(20, 73, 109)
     return
   }
@@ -149,15 +148,15 @@ test "an abandoned count starts from nothing, and a refresh can finish one" {
 test "a refresh that gives up loses none of the count" {
   var tracker = tangle()
   before = after(3, edit tracker)
-  expect tracker.refresh_within(each(0, frame)) is none
+  expect tracker.refresh_within(each(0, one_call)) is none
   known = after(1, edit tracker, 0)
   expect known.safe_cells == before.safe_cells and known.work >= before.work
 }
 
 test "a total that decides cells doesn't have their part counted again" {
   set_time_limit(120s)
-  var tracker = tangle(total: 107), frames = Frames {}
-  expect frames.finish(edit tracker, frame).safe_cells().size == 23 and frames.calls <= 130
+  var tracker = tangle(total: 107), calls = Calls {}
+  expect calls.finish(edit tracker, one_call).safe_cells().size == 23 and calls.count <= 130
 }
 
 fn expect_answer_for_90(chances: Chances) {
@@ -167,39 +166,39 @@ fn expect_answer_for_90(chances: Chances) {
 
 test "a new total keeps the marks, and only has the parts weighed again" {
   set_time_limit(120s)
-  var tracker = tangle(), first = Frames {}, rest = Frames {}
-  before = first.finish(edit tracker, frame)
+  var tracker = tangle(), first = Calls {}, rest = Calls {}
+  before = first.finish(edit tracker, one_call)
   tracker.set_total(90)
   known = after(1, edit tracker, 0)
   expect known.safe_cells == before.safe_cells() and known.safe_cells.size == 20
   expect known.certain_finds == cells([(9, 11), (12, 15)])
-  expect_answer_for_90(rest.finish(edit tracker, frame))
-  expect rest.calls <= 60
+  expect_answer_for_90(rest.finish(edit tracker, one_call))
+  expect rest.count <= 60
 }
 
 test "a total that's corrected after its report only has the parts weighed" {
   set_time_limit(120s)
-  var tracker = tangle(total: 20), first = Frames {}, rest = Frames {}
+  var tracker = tangle(total: 20), first = Calls {}, rest = Calls {}
   if each(false, true) {
     expect tracker.refresh() fails :total(20, 73, 109)
   } else {
-    expect first.finish(edit tracker, frame) fails :total(20, 73, 109)
+    expect first.finish(edit tracker, one_call) fails :total(20, 73, 109)
   }
 
   tracker.set_total(84)
-  expect_answer(rest.finish(edit tracker, frame))
-  expect rest.calls <= 60
+  expect_answer(rest.finish(edit tracker, one_call))
+  expect rest.count <= 60
 }
 
 test "a new total keeps a part that's half counted, and the work spent" {
   set_time_limit(120s)
-  var tracker = tangle(), fresh = tangle(total: 80), rest = Frames {}, whole = Frames {}
+  var tracker = tangle(), fresh = tangle(total: 80), rest = Calls {}, whole = Calls {}
   before = after(40, edit tracker)
   tracker.set_total(80)
   expect after(1, edit tracker, 0) == before
-  expect rest.finish(edit tracker, frame).chance(Cell { x: 0, y: 0 }) == 0.03176062591290304
-  _ = whole.finish(edit fresh, frame)
-  expect 40 + 1 + rest.calls <= whole.calls + 5
+  expect rest.finish(edit tracker, one_call).chance(Cell { x: 0, y: 0 }) == 0.03176062591290304
+  _ = whole.finish(edit fresh, one_call)
+  expect 40 + 1 + rest.count <= whole.count + 5
 }
 
 test "a refresh after a new total fits a limit that a first one doesn't" {
@@ -214,12 +213,12 @@ test "a refresh after a new total fits a limit that a first one doesn't" {
 test "setting the same total before every call changes no outcome" {
   set_time_limit(120s)
   var tracker = tangle(), untouched = tangle()
-  while untouched.advance(frame) is :unfinished(known) {
+  while untouched.advance(one_call) is :unfinished(known) {
     tracker.set_total(84)
     expect after(1, edit tracker) == known
   }
 
-  for allowance in [frame, 0] {
+  for allowance in [one_call, 0] {
     tracker.set_total(84)
     :finished(chances) = tracker.advance(allowance) else panic("both finish together")
     expect_answer(chances)
@@ -231,13 +230,13 @@ test "the parts outlast totals that decide their cells, and weighings that are c
   var tracker = tangle(total: 73)
   _ = tracker.refresh()
   for (total, safe, certain) in [(107, 23, 2), (109, 135, 46), (74, 30, 4), (84, 20, 2)] {
-    var frames = Frames {}
+    var calls = Calls {}
     tracker.set_total(90)
     _ = after(10, edit tracker)
     tracker.set_total(total)
-    chances = frames.finish(edit tracker, frame)
+    chances = calls.finish(edit tracker, one_call)
     expect chances.safe_cells().size == safe and chances.certain_finds().size == certain
-    expect frames.calls <= 60
+    expect calls.count <= 60
   }
 
   expect_answer(tracker.refresh())
@@ -246,18 +245,18 @@ test "the parts outlast totals that decide their cells, and weighings that are c
 test "cells that the total decided stay listed as it slides to the end of its range" {
   set_time_limit(120s)
   (near, end) = each((74, 73), (108, 109))
-  var tracker = tangle(total: near), frames = Frames {}
+  var tracker = tangle(total: near), calls = Calls {}
   before = tracker.refresh()
   tracker.set_total(84)
   expect after(1, edit tracker).safe_cells.size == 20 and before.safe_cells().size >= 30
   for total in [near, end] {
     tracker.set_total(total)
-    frames.known = after(1, edit tracker, 0)
-    expect frames.known.safe_cells == before.safe_cells()
-    expect frames.known.certain_finds == before.certain_finds()
+    calls.known = after(1, edit tracker, 0)
+    expect calls.known.safe_cells == before.safe_cells()
+    expect calls.known.certain_finds == before.certain_finds()
   }
 
-  _ = frames.finish(edit tracker, frame)
+  _ = calls.finish(edit tracker, one_call)
 }
 
 test "the parts outlast a dig that shows the total to be too low" {

@@ -3,7 +3,8 @@ import tasks
 import truffles { Board, Chances, Tracker }
 import unix
 
-pub const frame = 1_000_000
+// This is the allowance that README.md gives its times for.
+pub const one_call = 1_000_000
 
 pub fn solve_within(board: Board, limit: Size) {
   expect_within(time_for(board, limit), () => {
@@ -28,11 +29,11 @@ pub fn refresh_within(board: Board, limit: Size) {
 
 pub fn advance(board: Board, calls: Size) {
   expect_within(250ms, () => {
-    tasks.isolated(limits: memory_for(board, calls * frame), () => {
+    tasks.isolated(limits: memory_for(board, calls * one_call), () => {
       var tracker = Tracker.new(board), slowest = 0s
       for _ in 0..calls {
         slowest = max(slowest, timed(() => {
-          _ = tracker.advance(frame) catch _ { return }
+          _ = tracker.advance(one_call) catch _ { return }
         }))
       }
 
@@ -44,7 +45,7 @@ pub fn advance(board: Board, calls: Size) {
 // This many calls take a few seconds.
 pub fn finish(edit tracker: Tracker) -> Chances {
   for _ in 0..2000 {
-    if tracker.advance(frame) is :finished(chances) { return chances }
+    if tracker.advance(one_call) is :finished(chances) { return chances }
   }
 
   panic("2,000 calls gave no odds for a total of {tracker.board.truffles}")

@@ -5,24 +5,24 @@
 import truffles { Board, Cell, Scent, Square }
 import ./games { Game }
 
-pub type Field { game: Game, last_draw: Int }
+pub type ScatteredGame { game: Game, last_draw: Int }
 
-pub fn Field.new(side: Size, digs: Size) -> Field {
+pub fn ScatteredGame.new(side: Size, digs: Size) -> ScatteredGame {
   var hidden = List.filled(side * side, false), last_draw = 1
   for _ in 0..hidden.size / 5 {
     index = draw(edit last_draw, hidden.size, at => not hidden[at])
     hidden[index] = true
   }
 
-  var field = Field { game: Game.of(side, side, Scent.square(1), hidden), last_draw }
-  for _ in 0..digs { _ = field.dig() }
-  field
+  var large = ScatteredGame { game: Game.of(side, side, Scent.square(1), hidden), last_draw }
+  for _ in 0..digs { _ = large.dig() }
+  large
 }
 
-pub fn Field.board(self) -> read Board { @game.board }
+pub fn ScatteredGame.board(self) -> read Board { @game.board }
 
 // Digs the next cell that has no truffle, and returns the dig.
-pub fn Field.dig(edit self) -> (Cell, Square) {
+pub fn ScatteredGame.dig(edit self) -> (Cell, Square) {
   index = draw(edit @last_draw, @game.hidden.size, at => {
     not @game.hidden[at] and @game.board.squares[at] is :covered
   })

@@ -1,6 +1,6 @@
-// Digs and totals on the field of 400 for which 126 bits leave some chance in doubt.
+// Digs and totals on the board of 400 by 400 for which 126 bits leave some chance in doubt.
 import truffles { Cell, Chances, Tracker }
-import ./support/fields { Field }
+import ./support/scattered { ScatteredGame }
 import ./support/promise
 
 fn expect_odds(chances: Chances, safe: Size, certain: Size, x: Int, chance: F64) {
@@ -10,12 +10,10 @@ fn expect_odds(chances: Chances, safe: Size, certain: Size, x: Int, chance: F64)
 }
 
 fn one_more_dig() {
-  var field = Field.new(400, 21_135), tracker = Tracker.new(field.board())
+  var game = ScatteredGame.new(400, 21_135), tracker = Tracker.new(game.board())
   _ = promise.finish(edit tracker)
-  (cell, square) = field.dig()
-  if (cell, square) != (Cell { x: 355, y: 132 }, :empty(0)) {
-    panic("the field has the wrong digs")
-  }
+  (cell, square) = game.dig()
+  if (cell, square) != (Cell { x: 355, y: 132 }, :empty(0)) { panic("the game has the wrong digs") }
 
   tracker.set(cell, square)
   var fresh = Tracker.new(tracker.board)
@@ -25,7 +23,7 @@ fn one_more_dig() {
 }
 
 fn other_totals() {
-  var tracker = Tracker.new(Field.new(400, 20_000).board())
+  var tracker = Tracker.new(ScatteredGame.new(400, 20_000).board())
   for (total, safe, certain, chance) in [
     (31_095, 20_995, 743, 0.2156074378136887),
     (31_096, 20_995, 743, 0.21562546772302396),

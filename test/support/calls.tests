@@ -2,17 +2,17 @@
 import truffles { Cell, Chances, Known, Tracker }
 
 // `most_spent` is the most work of any one call.
-pub data Frames {
-  calls: Int = 0,
+pub data Calls {
+  count: Int = 0,
   most_spent: Int = 0,
   known: Known = Known { safe_cells: [], certain_finds: [], work: 0 },
 }
 
 // The lists are only held to each other if the board is possible, so those checks wait for the end.
-pub fn Frames.finish(edit self, edit tracker: Tracker, allowance: Size) -> Chances {
+pub fn Calls.finish(edit self, edit tracker: Tracker, allowance: Size) -> Chances {
   var has_lost_cells = false
   loop {
-    @calls += 1
+    @count += 1
     match tracker.advance(allowance) {
       :finished(chances) => {
         expect not has_lost_cells and @are_among(chances.safe_cells(), chances.certain_finds())
@@ -21,14 +21,14 @@ pub fn Frames.finish(edit self, edit tracker: Tracker, allowance: Size) -> Chanc
       :unfinished(known) => {
         if not @are_among(known.safe_cells, known.certain_finds) { has_lost_cells = true }
         expect known.work >= @known.work + allowance
-        if @calls > 1 { @most_spent = max(@most_spent, known.work - @known.work) }
+        if @count > 1 { @most_spent = max(@most_spent, known.work - @known.work) }
         @known = known
       }
     }
   }
 }
 
-fn Frames.are_among(self, safe: [Cell], certain: [Cell]) -> Bool {
+fn Calls.are_among(self, safe: [Cell], certain: [Cell]) -> Bool {
   is_within(@known.safe_cells, safe) and is_within(@known.certain_finds, certain)
 }
 
