@@ -52,4 +52,8 @@ test "errors and contradictions are plain text" {
   expect complaint(". 5") == (1, ["contradiction: the clue at (1, 0) can't be true"])
 }
 
+test "a control character in a drawing is spelled out" {
+  expect complaint(". \u{1b}[31mx") == (2, [`line 1: "\x1b[31mx" isn't a square`])
+}
+
 expect percentage(0.001) == "<1%" and percentage(0.999) == ">99%"

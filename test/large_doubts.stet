@@ -1,7 +1,8 @@
 // Digs and totals on the board of 400 by 400 for which 126 bits leave some chance in doubt.
 import truffles { Cell, Chances, Tracker }
+import ./support/games
+import ./support/promise { one_call }
 import ./support/scattered { ScatteredGame }
-import ./support/promise
 
 fn expect_odds(chances: Chances, safe: Size, certain: Size, x: Int, chance: F64) {
   found =
@@ -42,7 +43,24 @@ fn other_totals() {
   panic("the total is too low to get odds")
 }
 
+// The weighing for the fewest total is cut short, and then begun again.
+fn an_interrupted_total() {
+  var tracker = Tracker.new(games.with_total(ScatteredGame.new(400, 20_000).board(), 31_095))
+  _ = promise.finish(edit tracker)
+  tracker.set_total(17_927)
+  for _ in 0..5 { _ = tracker.advance(one_call) }
+  :unfinished(known) = tracker.advance(one_call) else panic("six calls aren't enough")
+  listed = (known.safe_cells.size, known.certain_finds.size)
+  if listed != (20_995, 743) { panic("the lists have {listed} cells") }
+
+  tracker.set_total(31_096)
+  expect_odds(promise.finish(edit tracker), 20_995, 743, x: 3, chance: 0.21562546772302396)
+  tracker.set_total(17_927)
+  expect_odds(promise.finish(edit tracker), 92_940, 4353, x: 3, chance: 0.0)
+}
+
 fn main() {
   one_more_dig()
   other_totals()
+  an_interrupted_total()
 }

@@ -114,3 +114,12 @@ test "a scent so wide that the frontier takes several words" (seed: Int) {
 
   compare(board)
 }
+
+test "a scent that smells the dug cell itself" {
+  scent = Scent.of(List.filled_by(3, dx => truffles.Offset { dx: i32(dx), dy: 0 }))
+  odds = truffles.solve(Board.parse("*2 . . 1 . . .", 3, scent))
+  expect "{odds.layouts}" == "4"
+  expect odds.safe_cells() == [Cell { x: 6, y: 0 }] and odds.certain_finds().is_empty()
+  for x in [1, 2, 4, 5] { expect "{odds.fraction(Cell { x, y: 0 })}" == "1/2" }
+  expect truffles.solve(Board.parse("*0 . .", 1, scent)) fails :clues([Cell { x: 0, y: 0 }])
+}

@@ -70,6 +70,14 @@ test "calls end with the answer, and no list loses a cell on the way" {
   expect calls.count * allowance <= 230 * one_call and calls.most_spent < allowance + 4000
 }
 
+// README.md gives this number, and any change to a price is likely to move it.
+test "the count finishes on its 128th call" {
+  set_time_limit(120s)
+  var tracker = tangle()
+  _ = after(127, edit tracker)
+  expect tracker.advance(one_call) is :finished(_)
+}
+
 test "a quick part is listed by the third call, at either end of the board" {
   (drawn, y) = each((rows, 15), (rows.reversed(), 0))
   var tracker = Tracker.new(Board.parse(drawn.join("\n"), 84, Scent.square(2)))

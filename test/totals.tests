@@ -59,3 +59,15 @@ test "a report about the clues outlasts a new total" {
   tracker.set_total(4)
   expect tracker.advance(0) fails :clues([Cell { x: 3, y: 0 }])
 }
+
+test "a tracker reports a total that the clues skip, and answers for those on either side" {
+  var tracker = Tracker.new(Board.parse("# # . # #\n# # 1 # #\n. 1 . 1 .", 1, Scent.diamond(1)))
+  middle = Cell { x: 2, y: 2 }
+  expect tracker.refresh().certain_finds() == [middle]
+  tracker.set_total(2)
+  expect tracker.refresh() fails :total(2, 1, 3)
+  tracker.set_total(3)
+  chances = tracker.refresh()
+  expect chances.safe_cells() == [middle]
+  expect chances.certain_finds() == [Cell { x: 2, y: 0 }, Cell { x: 0, y: 2 }, Cell { x: 4, y: 2 }]
+}

@@ -230,3 +230,44 @@ test "a cell that's off the board is refused" {
   expect tracker.set(Cell { x: 2, y: 0 }, :empty(0)) fails truffles.OffBoard { .. }
   expect tracker.refresh().chance(Cell { x: 0, y: 2 }) fails truffles.OffBoard { .. }
 }
+
+fn column(x: Int) -> Cell { Cell { x, y: 0 } }
+
+test "a lone clue is reported first, then a clash, and then the total" {
+  var tracker = Tracker.new(Board.parse("0 . 1 . 0 # . 3 .", 9, Scent.square(1)))
+  expect tracker.refresh() fails :clues([Cell { x: 7, y: 0 }])
+  tracker.set(column(7), :empty(1))
+  expect tracker.refresh() fails :clues([
+    Cell { x: 0, y: 0 },
+    Cell { x: 2, y: 0 },
+    Cell { x: 4, y: 0 },
+  ])
+  tracker.set(column(4), :empty(none))
+  expect tracker.refresh() fails :total(9, 2, 2)
+  tracker.set_total(2)
+  chances = tracker.refresh()
+  expect chances.safe_cells() == [column(1)] and chances.certain_finds() == [column(3)]
+  expect chances.chance(column(6)) == 0.5
+}
+
+fn lists_at_once(edit tracker: Tracker) -> (List<Cell>, List<Cell>) {
+  :unfinished(known) = tracker.advance(0) else panic("nothing has been paid for")
+  (known.safe_cells, known.certain_finds)
+}
+
+test "a clash empties the lists until its dig is undone, and its report is paid for once" {
+  var tracker = Tracker.new(Board.parse("0 . 1 . . # . 1 .", 2, Scent.square(1)))
+  expect lists_at_once(edit tracker) == ([column(1)], [column(3)])
+  tracker.set(column(4), :empty(0))
+  expect lists_at_once(edit tracker) == ([], [])
+  for allowance in [1_000_000, 0] {
+    expect tracker.advance(allowance) fails :clues([
+      Cell { x: 0, y: 0 },
+      Cell { x: 2, y: 0 },
+      Cell { x: 4, y: 0 },
+    ])
+  }
+
+  tracker.set(column(4), :covered)
+  expect lists_at_once(edit tracker) == ([column(1)], [column(3)])
+}
