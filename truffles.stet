@@ -3,7 +3,7 @@
 pub module
 
 import ./src/board
-import ./src/budget { Budget, OverBudget }
+import ./src/budget { Budget, OverBudget, endless }
 import ./src/chances
 import ./src/contradiction
 import ./src/odds
@@ -32,8 +32,7 @@ pub type Contradiction = contradiction.Contradiction
 pub fn solve(puzzle: Board) -> Odds fails Contradiction {
   claim if succeeds { result.is_for(puzzle) }
 
-  solve_within(puzzle, Budget.unlimited().work)
-    else panic("no run lasts long enough to use that up")
+  solve_within(puzzle, endless) else panic("no run lasts long enough to use that up")
 }
 
 // The same as `solve`, but it gives up and returns none after `max_work` units of work. A unit
@@ -42,7 +41,7 @@ pub fn solve(puzzle: Board) -> Odds fails Contradiction {
 pub fn solve_within(puzzle: Board, max_work: Size) -> Odds? fails Contradiction {
   claim if succeeds and result is some(answer) { answer.is_for(puzzle) }
 
-  var budget = Budget { work: max_work }
+  var budget = Budget.limited(max_work)
   found = solver.odds_of(puzzle, edit budget) catch OverBudget(_) { return none }
   found
 }

@@ -1,24 +1,27 @@
 // A limit on the stages whose cost can far outgrow the board.
 //
-// A stage only spends where it can stop. If it fails with OverBudget, calling it again with the
-// same arguments carries on from there, and nothing is paid for twice.
+// A stage only spends where it can pause. If it fails with OverBudget, calling it again with the
+// same arguments carries on from there, and nothing is paid for twice. The exception is the exact
+// count that ends a `solve`, in `Odds.of` and `Joint.of`, which is never carried on.
 
 pub data OverBudget {}
 
 // A unit of work is a byte of a table that's built, or a pass of an inner loop. A table isn't
 // refunded when it's freed, so one number limits both time and memory.
 //
-// `work` is never exceeded. A `slice` is, by its last step, so that even a tiny one makes headway.
-pub data Budget { work: Size, slice: Int = unsliced }
-
-const unsliced = 1 << 62
+// `work` is what's left of a limit, which is never exceeded. `slice` is what's left of a call's
+// allowance, which is overrun by its last step, so that even a tiny one makes headway. Both count
+// down in every budget, but one that the caller didn't set starts out endless.
+pub type Budget { pub readonly work: Size, pub readonly slice: Int, pub readonly is_sliced: Bool }
 
 // It would take years to use this up.
-pub fn Budget.unlimited() -> Budget { Budget { work: 1 << 56 } }
+pub const endless = 1 << 56
 
-pub fn Budget.sliced(slice: Size) -> Budget { Budget { ..Budget.unlimited(), slice } }
+pub fn Budget.limited(work: Size) -> Budget { Budget { work, slice: endless, is_sliced: false } }
 
-pub inline fn Budget.is_sliced(self) -> Bool { @slice <= Budget.unlimited().work }
+pub fn Budget.unlimited() -> Budget { Budget.limited(endless) }
+
+pub fn Budget.sliced(slice: Size) -> Budget { Budget { work: endless, slice, is_sliced: true } }
 
 // Some passes cost no `work`, since an earlier stage's price allows for them. They still take time,
 // so they count as `extra`, which comes out of the slice alone. It's negative where a price is left
@@ -30,17 +33,30 @@ pub inline fn Budget.spend(edit self, work: Size, extra: Int = 0) {
 }
 
 // Runs a stage until it ends or has used up a smaller slice, and returns how much it used.
-pub inline fn Budget.lend<E>(
+pub inline fn Budget.lend_slice<E>(
   edit self,
   most: Size,
   stage: fn(edit Budget) fails E | OverBudget,
 ) -> Int fails E | OverBudget {
   @spend(0)
   granted = min(most, @slice)
-  var lent = Budget { work: @work, slice: granted }
+  var lent = Budget { work: @work, slice: granted, is_sliced: true }
   stage(edit lent) catch OverBudget(_) {}
   (@work, @slice) = (lent.work, @slice - (granted - lent.slice))
   granted - lent.slice
+}
+
+// The same, but for a smaller limit.
+pub inline fn Budget.lend_work(
+  edit self,
+  most: Size,
+  stage: fn(edit Budget) fails OverBudget,
+) -> Size {
+  granted = min(most, @work)
+  var lent = Budget { ..self, work: granted }
+  stage(edit lent) catch OverBudget(_) {}
+  (@work, @slice) = (@work - (granted - lent.work), lent.slice)
+  granted - lent.work
 }
 
 // Gives up at once on a stage that the limit has no room for.
@@ -87,7 +103,7 @@ pub inline fn Budget.grow<T: Plain>(
   extra: Size = 0,
 ) {
   if list.size >= size { return }
-  is_unpaid = list.is_empty() or (work == 0 and not @is_sliced())
+  is_unpaid = list.is_empty() or (work == 0 and not @is_sliced)
   if is_unpaid and @spends_all(work, extra) { return list.grow_to(size, value) }
   while list.size < size {
     end = @spend_on_batch(list.size, size, work, extra)

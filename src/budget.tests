@@ -1,11 +1,21 @@
 import ./samples { in_slices }
 
 test "a slice may be overrun by one step, and a limit may not" {
-  var sliced = Budget.sliced(1), limited = Budget { work: 4 }
+  var sliced = Budget.sliced(1), limited = Budget.limited(4)
   sliced.spend(5, extra: 2)
   expect sliced.slice == -6 and sliced.spend(0) fails OverBudget {}
   expect limited.spend(5) fails OverBudget {}
   limited.spend(4, extra: 100)
+}
+
+test "work that's lent comes out of the limit, and is no more than either allows" {
+  (limit, most, used) = each((100, 25, 20), (15, 25, 10))
+  var budget = Budget.limited(limit)
+  expect budget.lend_work(most, (edit lent) => {
+    loop { lent.spend(10) }
+  }) == used
+
+  expect budget.work == limit - used and not budget.is_sliced
 }
 
 test "batches take each item once, and their work adds up to the price" (

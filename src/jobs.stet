@@ -25,7 +25,7 @@ fn Engine.count_parts(edit self, edit budget: Budget) {
     if @jobs.is_empty() or @must_gather {
       if not @gather(edit budget) { @must_gather = false }
       if @jobs.is_empty() { return }
-    } else if budget.is_sliced() {
+    } else if budget.is_sliced {
       @take_turn(edit budget)
     } else {
       @work_on(@jobs.size - 1, edit budget)
@@ -38,14 +38,14 @@ fn Engine.count_parts(edit self, edit budget: Budget) {
 fn Engine.take_turn(edit self, edit budget: Budget) {
   if @lead < main_share * side_turn {
     first = @jobs.size - 1
-    @lead += budget.lend(main_share * side_turn, (edit turn) => @work_on(first, edit turn))
+    @lead += budget.lend_slice(main_share * side_turn, (edit turn) => @work_on(first, edit turn))
     return
   }
 
   others = @jobs[..@jobs.size - 1]
   next = others.find_last_where(job => job.spent < side_turn)
   if next is none and @clash is none and @grid.has_loose_cells() {
-    @lead -= main_share * budget.lend(side_turn, (edit turn) => { _ = @gather(edit turn) })
+    @lead -= main_share * budget.lend_slice(side_turn, (edit turn) => { _ = @gather(edit turn) })
     return @free_dropped()
   }
 
@@ -55,7 +55,7 @@ fn Engine.take_turn(edit self, edit budget: Budget) {
   }
 
   owner = @jobs[at].owner
-  used = budget.lend(side_turn, (edit turn) => @work_on(at, edit turn))
+  used = budget.lend_slice(side_turn, (edit turn) => @work_on(at, edit turn))
   if edit @jobs.get(at) is some(job) and job.owner == owner { job.spent += used }
   @lead -= main_share * used
 }

@@ -6,7 +6,7 @@ import ./blame/regions
 import ./scent { Scent }
 
 fn is_found_to_clash(board: Board, work: Size) -> Bool {
-  var budget = Budget { work }
+  var budget = Budget.limited(work)
   {
     var engine = Engine.of(board)
     engine.refresh(edit budget)
@@ -34,7 +34,7 @@ test "a clash that's found within some limit is reported within a little more" (
   }
 
   if not is_found_to_clash(game.board, 2_000_000) { return }
-  var budget = Budget { work: 7_000_000 }
+  var budget = Budget.limited(7_000_000)
   expect odds_of(game.board, edit budget) fails Contradiction(:clues(_))
 }
 
@@ -78,7 +78,7 @@ test "slices spend at most twice what a solve does, on possible boards and other
   }
 
   limit = 10_000_000
-  var budget = Budget { work: limit }, solver = Solver.new()
+  var budget = Budget.limited(limit), solver = Solver.new()
   solver.run(game.board, edit budget) catch failure {
     if failure is OverBudget(_) { return }
   }

@@ -1,6 +1,6 @@
 // A board that remembers its last refresh, so that the next one only redoes what a dig has changed.
 import ./board { Board, Cell, OffBoard, Square }
-import ./budget { Budget, OverBudget }
+import ./budget { Budget, OverBudget, endless }
 import ./chances { Chances }
 import ./contradiction { Contradiction }
 import ./scan { in_reading_order }
@@ -66,7 +66,7 @@ pub fn Tracker.refresh(edit self) -> Chances fails Contradiction {
   claim if fails Contradiction(report) and report is :clues(_) { @solver.keeps_nothing_but(report) }
   claim if succeeds { result.is_for(@board) }
 
-  @refresh_within(Budget.unlimited().work) else panic("no run lasts long enough to use that up")
+  @refresh_within(endless) else panic("no run lasts long enough to use that up")
 }
 
 // The same as `refresh`, but it gives up and returns none after `max_work` units of work, as
@@ -78,7 +78,7 @@ pub fn Tracker.refresh_within(edit self, max_work: Size) -> Chances? fails Contr
   claim if succeeds and result is some(answer) { answer.is_for(@board) }
   claim if (old self).keeps_work() { Tracker.abandon never called }
 
-  var budget = Budget { work: max_work }
+  var budget = Budget.limited(max_work)
   is_done = @run(edit budget) catch report {
     if not @keeps_work() and report is :clues(_) { @abandon() }
     fail report

@@ -1,5 +1,5 @@
 // Sweeps a part one patch at a time, until no state is left that meets the clues so far.
-import ../budget { Budget, OverBudget }
+import ../budget { Budget }
 import ../order { Walk }
 import ../parts { Part }
 import ./frontier { Step }
@@ -8,7 +8,7 @@ import ./states { States }
 // This sweep neither simplifies nor looks ahead, so it can cost far more than the engine's did.
 const work_per_patch = 10_000
 
-pub type Search { allowance: Size, walk: Walk, trail: Trail? = none }
+pub type Search { work_left: Size, walk: Walk, trail: Trail? = none }
 
 // The next try gives `truffles` to the patch of step `at`, from state number `from` of `before`.
 type Trail {
@@ -21,26 +21,22 @@ type Trail {
 }
 
 pub fn Search.new(part: Part) -> Search {
-  Search { allowance: work_per_patch * part.patch_count(), walk: Walk.from_far_end(part) }
+  Search { work_left: work_per_patch * part.patch_count(), walk: Walk.from_far_end(part) }
 }
 
 pub type Finding = narrowed(List<Int>) | too_tangled | no_clash
 
 // Narrows down the clues of a part that's said to clash, unless that would cost too much.
 pub fn Search.run(edit self, part: Part, edit budget: Budget) -> Finding {
-  granted = min(@allowance, budget.work)
-  var trial = Budget { ..budget, work: granted }, is_cut_short = false
-  unmet = @follow(part, edit trial) catch OverBudget(_) {
-    is_cut_short = true
-    none
-  }
+  var finding: Finding? = none
+  @work_left -= budget.lend_work(@work_left, (edit trial) => {
+    finding = if @follow(part, edit trial) is some(unmet) { :narrowed(unmet) } else { :no_clash }
+  })
 
-  used = granted - trial.work
-  (@allowance, budget.work, budget.slice) = (@allowance - used, budget.work - used, trial.slice)
-  if not is_cut_short { return :narrowed(unmet else return :no_clash) }
+  if finding is some(found) { return found }
 
   // This fails if the caller's limit or slice cut the trial short, so no report depends on those.
-  budget.spend(@allowance)
+  budget.spend(@work_left)
   :too_tangled
 }
 

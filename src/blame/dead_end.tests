@@ -1,3 +1,4 @@
+import ../budget { OverBudget }
 import ../samples { parts_in }
 
 fn in_order(part: Part) -> List<Int>? {
@@ -28,8 +29,8 @@ test "a frontier can take several words" {
 test "a part that's too tangled to narrow down is given up on, but not for want of budget" {
   var ring = Part { needs: [900, 900, 900, 1] }
   for row in [[0, 1], [1, 2], [0, 2], [2, 3]] { ring.add_patch(0, 1000, row) }
-  allowance = work_per_patch * ring.patch_count()
-  var enough = Budget { work: allowance }, short = Budget { work: allowance - 1 }
+  limit = work_per_patch * ring.patch_count()
+  var enough = Budget.limited(limit), short = Budget.limited(limit - 1)
   expect find(ring, edit enough) == :too_tangled and enough.work == 0
   expect find(ring, edit short) fails OverBudget {}
 }
