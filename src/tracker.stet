@@ -6,17 +6,18 @@ import ./contradiction { Contradiction }
 import ./scan { in_reading_order }
 import ./solver { Solver }
 
-// The solver has seen every dig, and starts again if one is changed or undone. `spent` is the work
-// since its last answer, and is none until `advance` is called.
-pub type Tracker { pub readonly board: Board, solver: Solver = Solver.new(), spent: Int? = none }
+// The solver has seen every dig, and starts again if one is changed or undone.
+pub type Tracker {
+  pub readonly board: Board,
+  solver: Solver = Solver.new(),
+  spent: Int = 0,            // This is the work since the last answer or report.
+  keeps_work: Bool = false,  // Once `advance` sets this, a refresh that gives up loses nothing.
+}
   claim @solver.is_for(@board)
   // Only abandoning the count stops a tracker from keeping its work.
   claim every pub method except [abandon] {
-    if (old self).keeps_work() { @keeps_work() }
+    if old @keeps_work { @keeps_work }
   }
-
-// Says that a refresh that gives up loses nothing.
-fn Tracker.keeps_work(self) -> Bool { @spent is not none }
 
 pub type Progress = finished(Chances) | unfinished(Known)
 
@@ -42,11 +43,7 @@ pub fn Tracker.set(edit self, cell: Cell, square: Square) fails OffBoard {
   before = @board.get(cell)
   @board.set(cell, square)
   if square == before { return }
-  if before is :covered {
-    @solver.dig(cell, square)
-  } else {
-    (@solver, @spent) = (Solver.new(), @spent.map(_ => 0))
-  }
+  if before is :covered { @solver.dig(cell, square) } else { (@solver, @spent) = (Solver.new(), 0) }
 }
 
 // Changes the total, as `Board.set_total` does. It counts nothing, and keeps the work on every
@@ -76,26 +73,27 @@ pub fn Tracker.refresh_within(edit self, max_work: Size) -> Chances? fails Contr
   claim @board == old @board
   claim if fails Contradiction(report) and report is :clues(_) { @solver.keeps_nothing_but(report) }
   claim if succeeds and result is some(answer) { answer.is_for(@board) }
-  claim if (old self).keeps_work() { Tracker.abandon never called }
+  claim if old @keeps_work { Tracker.abandon never called }
 
   var budget = Budget.limited(max_work)
   is_done = @run(edit budget) catch report {
-    if not @keeps_work() and report is :clues(_) { @abandon() }
+    if not @keeps_work and report is :clues(_) { @abandon() }
     fail report
   }
 
   if is_done { return @chances() }
-  if not @keeps_work() { @abandon() }
+  if not @keeps_work { @abandon() }
   none
 }
 
-// Carries the count on for about `allowance` units of work, and overruns that by one small step at
-// most. Any allowance above zero makes headway. The count ends with the same chances or report that
+// Carries the count on until it has spent `allowance` units of work, so any allowance above zero
+// makes headway. The last step overruns it, usually by a few thousand units, but by hundreds of
+// millions on a large board with huge parts. The count ends with the same chances or report that
 // `refresh` would give.
 pub fn Tracker.advance(edit self, allowance: Size) -> Progress fails Contradiction {
   claim @board == old @board
   claim if fails Contradiction(report) and report is :clues(_) { @solver.keeps_nothing_but(report) }
-  claim @keeps_work()
+  claim @keeps_work
   claim if succeeds and result is :finished(answer) { answer.is_for(@board) }
   claim if succeeds and result is :unfinished(known) {
     are_covered_in_order(known.safe_cells, @board)
@@ -103,10 +101,10 @@ pub fn Tracker.advance(edit self, allowance: Size) -> Progress fails Contradicti
       and every cell in known.safe_cells { not known.certain_finds.has(cell) }
   }
 
-  @spent = @spent else 0
+  @keeps_work = true
   var budget = Budget.sliced(allowance)
   if @run(edit budget) { return :finished(@chances()) }
-  var known = Known { safe_cells: [], certain_finds: [], work: @spent else panic("it's counting") }
+  var known = Known { safe_cells: [], certain_finds: [], work: @spent }
   if @solver.engine is some(engine) { (known.safe_cells, known.certain_finds) = engine.lists() }
 
   :unfinished(known)
@@ -123,7 +121,7 @@ pub fn Tracker.abandon(edit self) {
   claim @board == old @board
   claim identical(self, Tracker.new(old @board))
 
-  (@solver, @spent) = (Solver.new(), none)
+  (@solver, @spent, @keeps_work) = (Solver.new(), 0, false)
 }
 
 // Returns false if the budget runs out.
@@ -131,10 +129,10 @@ fn Tracker.run(edit self, edit budget: Budget) -> Bool fails Contradiction {
   claim @board == old @board
   claim if fails Contradiction(report) and report is :clues(_) { @solver.keeps_nothing_but(report) }
 
-  (slice, before) = (budget.slice, @spent)
-  @spent = before.map(_ => 0)
+  // Every budget's slice counts down, and unlike its limit, that covers every pass.
+  (slice, before) = (budget.slice, replace(edit @spent, 0))
   @solver.run(@board, edit budget) catch OverBudget(_) {
-    @spent = before.map(work => work + (slice - budget.slice))
+    @spent = before + (slice - budget.slice)
     return false
   }
 
