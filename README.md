@@ -201,7 +201,7 @@ Below, to *settle* a cell is to find that it's safe or certain. A *part* is a se
 | Simplifying a part's clues keeps exactly its layouts, however often it's stopped, and never calls a possible part impossible. | Overlaps are checked each time, before they're acted on. Splitting what's left into pieces is checked when a piece clashes, and otherwise only tested. |
 | A clue's packed count has enough bits for what the clue needs, and `allocate` gives it only free bits. If a word's counts share no bits and none is over its need, adding two words never spills one count into the next. The sweep then allows the sum just if each clue that it tests is in range. | That the sweep's words do meet those two conditions is only tested. So are the choice of which words to add, and the merging of equal states. |
 | A layout that meets two clues passes the lookahead's check on them, and the lookahead drops just the states that fail a check. Pruning keeps just the moves that lead to a live state. | Counting the cells that two clues share, and finding their packed counts, are only tested. |
-| Multiplying, adding and rescaling wide integers is exact, or keeps exactly the low words where that's meant. Multiplying two lists of counts with src/combine.stet's `Multiplier` is exact, and so is totaling a list against the ground. | The tally's loops, the product of all the parts, adding up a total's batches and the binomials are only tested. |
+| Multiplying, adding and rescaling wide integers is exact, or keeps exactly the low words where that's meant. Multiplying two lists of counts with src/multiplier.stet is exact, and so is totaling a list against the ground. | The tally's loops, the product of all the parts, adding up a total's batches and the binomials are only tested. |
 | The rules for how many words a sum of products or a binomial needs always give enough. | That they're given the right number of products, and the width of the counts in src/tilt.stet, are only tested. |
 | A float that's accepted from a weighing in 126 bits is the nearest to the exact chance, if the numbers that it's made from were rounded down, and a part's own fractions only slightly. | That they were rounded that way is only tested. |
 | In a weighing with more bits, the exact chance lies between the two fractions that have to round to the same float, if the weights were rounded down and the whole up. | That they were rounded that way is only tested, and so is finding the chances that are 0 or 1. |

@@ -4,10 +4,10 @@
 // a polynomial, and the product of those gives the layouts of all the parts together. `spare` is
 // how many truffles are left once each part has its fewest.
 import big { Nat, limbs_value }
-import ./binomial { Product, Stretch }
+import ./binomial { Stretch }
 import ./budget { Budget }
 import ./counts { Counts, limbs_for_sum }
-import ./sums { Sums }
+import ./multiplier { Multiplier }
 import ./tilt { Tilt }
 import ./wide
 
@@ -127,154 +127,6 @@ spec fn dot(a: Counts, b: Counts, offset: Int, size: Int) -> Int {
   dot(a, b, offset, size - 1) + a.value(size - 1) * b.value(offset + size - 1)
 }
 
-// The layouts of some parts together are `common` times `layouts`.
-pub data Joint { layouts: Counts, common: Product }
-
-// Taking the parts one at a time costs less than a tree would, since one factor is always small.
-// The wide ones go first, while the product is still short, and narrow ones go a batch at a time.
-pub fn Joint.of(count: Size, part_at: fn(Int) -> read Counts, edit budget: Budget) -> Joint {
-  var joint = Joint { layouts: unit(), common: Product.new() }, factors = List<Counts>()
-  for at in 0..count {
-    part = part_at(at)
-    if part.size() == 1 {
-      joint.common.include(part.words)
-      continue
-    }
-
-    (common, factor) = without_common(part)
-    joint.common.include([common])
-    if factor.limbs > 1 { joint.layouts = times(joint.layouts, factor, edit budget) }
-    factors.push(factor)
-  }
-
-  var batch = unit()
-  for factor in factors {
-    if factor.limbs > 1 { continue }
-    if batch.bits() + sum_bits(factor) > 64 {
-      joint.layouts = times(joint.layouts, replace(edit batch, unit()), edit budget)
-    }
-
-    batch = times(batch, factor, edit budget)
-  }
-
-  joint.layouts = times(joint.layouts, batch, edit budget)
-
-  // The check is only cheap beside the product, so it waits until that has been paid for.
-  var expected = Sums.one()
-  for factor in factors { expected.include(factor) }
-  if not expected.are_those_of(joint.layouts) {
-    panic("the counts add up to the layouts times the truffles")
-  }
-
-  joint
-}
-
-fn unit() -> Counts { Counts { limbs: 1, words: [1] } }
-
-// Returns enough bits for the sum of a list's numbers.
-fn sum_bits(numbers: Counts) -> Int { numbers.bits() + u64(numbers.size() - 1).bit_width() }
-
-// No number outgrows its limbs, so the whole list can be scaled as one long number.
-fn times(take product: Counts, factor: Counts, edit budget: Budget) -> Counts {
-  limbs = limbs_for_sum(factor.size(), product.bits(), factor.bits())
-  roomy = if limbs == product.limbs { product } else { product.resized(limbs) }
-  budget.spend(roomy.words.size * factor.words.size)
-  var next = Counts.zeros(roomy.size() + factor.size() - 1, roomy.limbs)
-  for k in 0..factor.size() {
-    wide.add_product(edit next.words[k * next.limbs..], roomy.words, factor.at(k))
-  }
-
-  next
-}
-
-// Takes out the factor that all of a narrow part's counts have.
-fn without_common(part: Counts) -> (u64, Counts) {
-  if part.limbs > 1 { return (1, part) }
-  var common: u64 = 0
-  for count in part.words { common = count.gcd(common) }
-  (common, Counts { limbs: 1, words: part.words.map(count => count / common) })
-}
-
-// Returns the product with one of its parts swapped for some of that part's layouts, and how many
-// times too large that is.
-pub fn replaced(joint: Counts, part: Counts, replacement: Counts) -> (Counts, u64) {
-  (common, factor) = without_common(part)
-  others = divide(joint, factor) else panic("the part is a factor of the product")
-  var budget = Budget.unlimited(), multiplier = Multiplier.new(others, replacement)
-  swapped = multiplier.run(edit budget) catch _ { panic("no run lasts long enough to use that up") }
-  (swapped, common)
-}
-
-// Returns none unless the division is exact. The divisor's first number isn't zero.
-fn divide(product: Counts, divisor: Counts) -> Counts? {
-  lowest = Nat.from_limbs(divisor.at(0))
-  size = product.size() - divisor.size() + 1
-  var quotient = Counts.zeros(size, product.limbs)
-  var known = List<u64>.filled(product.limbs, 0)
-  for at in 0..product.size() {
-    known.fill(0)
-    for k in max(1, at - size + 1)..min(divisor.size(), at + 1) {
-      wide.add_product(edit known, quotient.at(at - k), divisor.at(k))
-    }
-
-    if at >= size {
-      if known != product.at(at) { return none }
-      continue
-    }
-
-    rest = try Nat.from_limbs(product.at(at)).checked_sub(Nat.from_limbs(known))
-    next = try rest.div_rem(lowest)
-    if not next.remainder.is_zero() { return none }
-    quotient.at(at)[..next.quotient.limbs.size].copy_from(next.quotient.limbs)
-  }
-
-  quotient
-}
-
-type Multiplier { a: Counts, b: Counts, product: Counts, i: Int = 0, j: Int = 0 }
-  // It has the products with the first i numbers of `a`, and the next one's with j of `b`.
-  claim 0 <= @i <= @a.size() and 0 <= @j <= @b.size() and (@i < @a.size() or @j == 0)
-  claim every k: Int { @product.value(k) == partial_coefficient(@a, @b, k, @i, @j) }
-
-fn Multiplier.new(take a: Counts, take b: Counts) -> Multiplier {
-  claim result.a == old a and result.b == old b
-
-  limbs = limbs_for_sum(min(a.size(), b.size()), a.bits(), b.bits())
-  Multiplier { product: Counts.zeros(a.size() + b.size() - 1, limbs), a, b }
-}
-
-fn Multiplier.run(edit self, edit budget: Budget) -> Counts {
-  claim @a == old @a and @b == old @b
-  claim if succeeds {
-    every k: Int { result.value(k) == coefficient(@a, @b, k, @a.size()) }
-  }
-
-  budget.check_room(max(0, @a.size() - @i - 1) * @a.limbs * @b.words.size)
-  while @i < @a.size() {
-    invariant every k: Int { @product.value(k) == partial_coefficient(@a, @b, k, @i, @j) }
-
-    while @j < @b.size() {
-      budget.spend(@a.limbs * @b.limbs)
-      @product.add_product_at(@i + @j, @a.at(@i), @b.at(@j))
-      @j += 1
-    }
-
-    (@i, @j) = (@i + 1, 0)
-  }
-
-  @product
-}
-
-spec fn partial_coefficient(a: Counts, b: Counts, k: Int, i: Int, j: Int) -> Int {
-  coefficient(a, b, k, i) + if i <= k < i + j { a.value(i) * b.value(k - i) } else { 0 }
-}
-
-// The ways to make a total of k from the two lists, using only the first few of `a`.
-spec fn coefficient(a: Counts, b: Counts, k: Int, terms: Int) -> Int {
-  if terms <= 0 { return 0 }
-  coefficient(a, b, k, terms - 1) + a.value(terms - 1) * b.value(k - (terms - 1))
-}
-
 // `whole` stands for all the layouts, and a part's weights for the ways to complete one layout of
 // it. `ground_truffles` stands for the truffles that the ground has in all of them.
 pub data Weighed { whole: Nat, ground_truffles: Nat, weights: List<Counts> }
@@ -319,7 +171,7 @@ pub type Weigher {
 pub fn Weigher.new(take parts: List<Counts>, take ground: Ground) -> Weigher {
   var leaves = List<Node>()
   for layouts in take parts { leaves.push(Node { layouts }) }
-  if leaves.is_empty() { leaves.push(Node { layouts: unit() }) }
+  if leaves.is_empty() { leaves.push(Node { layouts: Counts.one() }) }
   weighed = Weighed { whole: Nat.zero(), ground_truffles: Nat.zero(), weights: [] }
   Weigher { ground, levels: [leaves], weighed }
 }

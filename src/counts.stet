@@ -21,6 +21,9 @@ pub fn Counts.zeros(size: Size, limbs: Size) -> Counts {
   Counts { limbs, words }
 }
 
+// This is the product of no parts.
+pub fn Counts.one() -> Counts { Counts { limbs: 1, words: [1] } }
+
 pub fn Counts.size(self) -> Int { @words.size / @limbs }
 
 pub fn Counts.numbers(self) -> List<Nat> {

@@ -4,7 +4,7 @@
 // total.
 import ./board { Cell }
 import ./chances { Chances, certain, ground, safe }
-import ./estimate { Demand }
+import ./demand { Demand }
 import ./grid { Grid }
 
 // A group that a weighing found to be full in every layout, or else empty in every one.

@@ -12,7 +12,8 @@ import ./contradiction { Contradiction }
 import ./counted { Counted, Counter }
 import ./counts { Counts }
 import ./decided { Decided, Verdict }
-import ./estimate { Demand, Estimator }
+import ./demand { Demand }
+import ./estimate { Estimator }
 import ./fixed { Divisor }
 import ./grid { Grid }
 import ./parts { Impossible, Part }

@@ -10,6 +10,7 @@ import ./budget { Budget }
 import ./chances { Chances }
 import ./convolve { Convolver }
 import ./counted { Counted }
+import ./demand { Demand }
 import ./fixed { Divisor, Fixed, one }
 import ./posterior { Posterior }
 import ./tilt { Tilt }
@@ -17,10 +18,6 @@ import ./tilt { Tilt }
 // The tilted layouts of the parts under a node, for `first` spare truffles and up. A node with no
 // values has no part whose total varies.
 data Node { first: Int = 0, values: List<Fixed> = [], is_stale: Bool = true }
-
-// What the parts and the ground have to share. The parts can take up to `most` of the spare
-// truffles.
-pub data Demand { ground: Size, spare: Int, most: Size }
 
 // The ends of a product are dropped where they're below this.
 const negligible: Fixed = one >> 92

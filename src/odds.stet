@@ -3,10 +3,11 @@ import big { Nat }
 import ./board { Board, Cell, OffBoard }
 import ./budget { Budget }
 import ./chances { Chances }
-import ./combine { Ground, Joint }
+import ./combine { Ground }
 import ./counted { Counted }
 import ./counts { Counts }
 import ./engine { Engine, Exact }
+import ./joint { Joint, replaced }
 import ./rounding { round }
 import ./wide { exact_quotient }
 
@@ -148,7 +149,7 @@ fn Odds.share_of_group(self, group: u32) -> (Nat, Nat) {
 
     columns = part.layouts.size()
     row = part.shares.slice(patch * columns, columns)
-    (swapped, excess) = combine.replaced(@joint, part.layouts, row)
+    (swapped, excess) = replaced(@joint, part.layouts, row)
     return (@ground.total(swapped), @whole.mul(Nat.from_u64(excess)))
   }
 

@@ -10,7 +10,7 @@ import ./chances
 import ./combine { Ground, Weighed, Weigher }
 import ./counted { Counted }
 import ./counts { Counts, limbs_for }
-import ./estimate { Demand }
+import ./demand { Demand }
 import ./rounding { round }
 import ./tilt { Tilt }
 import ./wide

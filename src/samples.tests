@@ -9,7 +9,7 @@ import ./blame/clues { Clues }
 import ./counted { Counted, Counter }
 import ./combine { Ground, Weigher }
 import ./counts { Counts }
-import ./estimate { Demand }
+import ./demand { Demand }
 import ./fixed { Divisor }
 import ./rounding { round }
 import ./frame { Frame }
@@ -32,6 +32,8 @@ pub fn covered(width: Size, height: Size, margin_x: Size, margin_y: Size) -> Cha
 }
 
 pub fn nats(numbers: [u64]) -> List<Nat> { numbers.map(number => Nat.from_u64(number)) }
+
+pub fn narrow(take words: List<u64>) -> Counts { Counts { limbs: 1, words } }
 
 // The largest part of a board on which a wide scent has been smelled at scattered cells.
 pub fn tangle(seed: Int, radius: scent.Radius = 2, dug: F64 = 0.2) -> Part {
