@@ -7,7 +7,6 @@ import ./blame/clash { Clash, Swept }
 import ./board { Board, Cell, Square }
 import ./budget { Budget }
 import ./chances { Chances }
-import ./combine { Ground, Weighed, Weigher }
 import ./contradiction { Contradiction }
 import ./counted { Counted, Counter }
 import ./counts { Counts }
@@ -21,6 +20,7 @@ import ./plan
 import ./refine { Refiner }
 import ./rounding { round, round_limbs }
 import ./simplify { Simplifier }
+import ./weigher { Weighed, Weigher }
 import ./wide
 
 // A place in `parts` that isn't in use has a part with no groups and one layout. A refresh that

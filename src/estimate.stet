@@ -1,4 +1,4 @@
-// Joins the parts with the ground as combine.stet does, but keeps only the top 126 bits of each
+// Joins the parts with the ground as weigher.stet does, but keeps only the top 126 bits of each
 // sum.
 //
 // Every step rounds down, and the exact fractions would add up to one. So whatever is missing from

@@ -1,9 +1,9 @@
 import big { Nat }
 import random
 import ./board { Cell }
-import ./combine { Ground, Weigher }
 import ./counted { Counter }
 import ./samples { demand_of, exact_chances, lopsided, some_parts }
+import ./weigher { Weigher }
 
 fn Estimator.chances(
   edit self,
@@ -97,8 +97,7 @@ test "no total's share is above its exact value" (seed: Int) {
   var demand = demand_of(parts, rng.below(300), 0)
   demand.spare = rng.between(0, demand.ground + demand.most)
   _ = estimator.chances(parts, demand) else return
-  ground = Ground.of(demand.ground, demand.spare, demand.most) else panic("the total fits")
-  var weigher = Weigher.new(parts.map(part => part.layouts), ground)
+  var weigher = Weigher.exact(parts.map(part => part.layouts), demand)
   weighed = weigher.run(edit budget)
   weights = weighed.weights[parts.size - 1].numbers()
   for k, layouts in parts[parts.size - 1].layouts.numbers() {

@@ -3,10 +3,10 @@ import big { Nat }
 import ./board { Board, Cell, OffBoard }
 import ./budget { Budget }
 import ./chances { Chances }
-import ./combine { Ground }
 import ./counted { Counted }
 import ./counts { Counts }
 import ./engine { Engine, Exact }
+import ./ground { ExactGround, Ground }
 import ./joint { Joint, replaced }
 import ./rounding { round }
 import ./wide { exact_quotient }
@@ -45,12 +45,12 @@ internal fn Odds.of(take engine: Engine, edit budget: Budget) -> Odds {
   var (found, parts, exact) = engine.finish()
   for edit part in parts { part.shed() }
   joint = Joint.of(parts.size, at => parts[at].layouts, edit budget)
-  var ground = Ground.of(demand.ground, demand.spare, demand.most) else panic("some layout fits")
-  ground.fill(edit budget)
+  var exact_ground = ExactGround.new(demand)
+  ground = exact_ground.fill(edit budget)
   budget.spend(3 * ground.work_of_total(joint.layouts))
   whole = ground.total(joint.layouts)
   ground_truffles = ground.truffles(joint.layouts)
-  layouts = whole.mul(joint.common.value()).mul(ground.factor())
+  layouts = whole.mul(joint.common.value()).mul(exact_ground.factor())
   odds = Odds {
     layouts,
     chances: found,

@@ -7,12 +7,12 @@
 import big { Nat }
 import ./budget { Budget }
 import ./chances
-import ./combine { Ground, Weighed, Weigher }
 import ./counted { Counted }
 import ./counts { Counts, limbs_for }
 import ./demand { Demand }
 import ./rounding { round }
 import ./tilt { Tilt }
+import ./weigher { Weighed, Weigher }
 import ./wide
 
 // This is the work of dividing one wide number by another, for each limb of the quotient.
@@ -76,8 +76,7 @@ fn Refiner.weigh(edit self, parts: [Counted], edit budget: Budget) -> Weighed {
   }
 
   if @weigher is none {
-    ground = Ground.tilted(@demand.ground, @demand.spare, @demand.most, @tilt, @precision)
-    @weigher = Weigher.new(@tilted, ground)
+    @weigher = Weigher.rounded(@tilted, @demand, @tilt, @precision)
   }
 
   edit weigher = @weigher else panic("it has just been set")

@@ -7,7 +7,6 @@ import ./budget { Budget, OverBudget }
 import ./chances { Chances }
 import ./blame/clues { Clues }
 import ./counted { Counted, Counter }
-import ./combine { Ground, Weigher }
 import ./counts { Counts }
 import ./demand { Demand }
 import ./fixed { Divisor }
@@ -18,6 +17,7 @@ import ./plan { Join, Planner }
 import ./blame/regions { Region }
 import ./scent { Scent }
 import ./survey { Survey }
+import ./weigher { Weigher }
 
 pub fn regions_in(drawing: Str) -> List<Region> {
   regions.split(Clues.of(Board.parse(drawing, 0, Scent.square(1))))
@@ -101,8 +101,7 @@ pub fn demand_of(parts: [Counted], ground: Size, spare: Int) -> Demand {
 pub fn exact_chances(parts: [Counted], demand: Demand) -> List<F64> {
   var budget = Budget.unlimited(), counter = Counter.new()
   varying = parts.filter(part => part.leeway() > 0)
-  ground = Ground.of(demand.ground, demand.spare, demand.most) else panic("the total fits")
-  var weigher = Weigher.new(varying.map(part => part.layouts), ground)
+  var weigher = Weigher.exact(varying.map(part => part.layouts), demand)
   weighed = weigher.run(edit budget)
   cells = Nat.from_u64(u64(demand.ground))
   var found = List<F64>()

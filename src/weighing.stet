@@ -34,7 +34,7 @@ inline fn Engine.is_weighing_for(self, demand: Demand) -> Bool {
 fn Engine.weigh(edit self, demand: Demand, edit budget: Budget) -> List<Verdict> {
   if @weighing is :starting {
     @exact = none
-    if not (0 <= demand.spare <= demand.ground + demand.most) { fail @wrong_total(demand) }
+    if not demand.is_in_range() { fail @wrong_total(demand) }
     if demand.most == 0 {
       var verdicts = List<Verdict>()
       if demand.ground > 0 {
@@ -118,9 +118,8 @@ fn Engine.varying_places(self) -> List<Int> {
 }
 
 fn Engine.start_exact(edit self, demand: Demand) -> Weighing {
-  ground = Ground.of(demand.ground, demand.spare, demand.most) else fail @wrong_total(demand)
   places = @varying_places()
-  weigher = Weigher.new(places.map(place => @parts[place].layouts), ground)
+  weigher = Weigher.exact(places.map(place => @parts[place].layouts), demand)
   shares = List.filled(@parts.size, Counts.zeros(0, 1))
   :exact(Box.of(ExactWeighing { places, weigher, shares }))
 }

@@ -7,13 +7,14 @@ import ./samples { narrow, nats }
 // each part's weights.
 fn weighed(take parts: List<Counts>, size: Size, spare: Int) -> List<List<Nat>>? {
   var budget = Budget.unlimited()
-  ground = try Ground.of(size, spare, parts.sum(part => part.size() - 1))
-  var weigher = Weigher.new(parts, ground)
+  demand = Demand { ground: size, spare, most: parts.sum(part => part.size() - 1) }
+  if not demand.is_in_range() { return none }
+  var weigher = Weigher.exact(parts, demand)
   found = weigher.run(edit budget)
   if found.whole.is_zero() { return none }
   var rows: List<List<Nat>> = [[found.whole, found.ground_truffles]]
   for at in 0..parts.size { rows.push(found.weights[at].numbers()) }
-  rows.map(row => row.map(number => number.mul(ground.factor())))
+  rows.map(row => row.map(number => number.mul(ExactGround.new(demand).factor())))
 }
 
 test "with no parts, the ground has every truffle" {
@@ -39,8 +40,8 @@ test "weighing in slices gives the same weights for the same work" (
   slice: u8,
 ) {
   parts = List.filled_by(7, at => narrow([1] + rows[at][..at % 4 + 1]))
-  ground = Ground.of(50, 20, parts.sum(part => part.size() - 1)) else panic("the total fits")
-  var whole = Weigher.new(parts, ground), budget = Budget.unlimited()
+  demand = Demand { ground: 50, spare: 20, most: parts.sum(part => part.size() - 1) }
+  var whole = Weigher.exact(parts, demand), budget = Budget.unlimited()
   var sliced = copy whole, found: Weighed? = none
   work = samples.in_slices(Int(slice) + 1, (edit each) => { found = sliced.run(edit each) })
   expect found == whole.run(edit budget) and work == Budget.unlimited().work - budget.work
@@ -51,10 +52,10 @@ test "a weighing pays for its memory, and takes small steps, however large the g
   var rng = random.new(seed)
   parts = List.filled(rng.between(1, 4), narrow(List.filled(rng.between(2, 600), 1)))
   (size, most) = (rng.below(20_000), parts.sum(part => part.size() - 1))
-  ground = Ground.of(size, rng.between(0, size + most), most) else panic("the total fits")
+  demand = Demand { ground: size, spare: rng.between(0, size + most), most }
   (calls, slice) = (1 << rng.between(0, 7), 20_000)
   tasks.isolated(limits: tasks.Limits { memory: 2 * calls * slice + 400 * (most + 500) }, () => {
-    var weigher = Weigher.new(parts, ground)
+    var weigher = Weigher.exact(parts, demand)
     for _ in 0..calls {
       var budget = Budget.sliced(slice)
       _ = weigher.run(edit budget) catch OverBudget(_) {
@@ -78,14 +79,12 @@ test "a tilted weighing is just below the exact one" (seed: Int) {
   (size, most) = (rng.below(200), parts.sum(part => part.size() - 1))
   (spare, precision) = (rng.between(0, size + most), rng.between(1, 3))
   tilt = Tilt { above: 1, below: 1 }
-  var ground = Ground.of(size, spare, most) else panic("the total fits")
-  var exact = Weigher.new(parts, ground)
-  var tilted = Weigher.new(
-    parts.map(part => tilt.wide_part(part, precision)),
-    Ground.tilted(size, spare, most, tilt, precision),
-  )
-
-  ground.fill(edit budget)
+  demand = Demand { ground: size, spare, most }
+  var exact = Weigher.exact(parts, demand)
+  var tilted =
+    Weigher.rounded(parts.map(part => tilt.wide_part(part, precision)), demand, tilt, precision)
+  var exact_ground = ExactGround.new(demand)
+  ground = exact_ground.fill(edit budget)
   peak = tilt.peak(size, max(0, spare - most), min(size, spare))
   sums = parts.map(part => Nat.from_u64(part.words.sum()))
   one = Nat.from_limbs(List.filled(precision, u64.max_value()))
