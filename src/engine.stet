@@ -37,6 +37,7 @@ pub type Engine {
   cells: Int = 0,
   weighed: Demand? = none,  // This is what the chances were last weighed for, if they still hold.
   weighing: Weighing = :starting,  // This is how far that has got.
+  verdicts: List<Verdict> = [],  // These are what it has found so far.
   decided: Decided? = none,  // This is from the last weighing that gave an answer.
   marked: Chances? = none,  // This is the answer with those cells, for as long as it holds.
   counter: Counter = Counter.new(),

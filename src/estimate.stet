@@ -7,7 +7,7 @@
 part share_out
 
 import ./budget { Budget }
-import ./chances { Chances }
+import ./chances
 import ./convolve { Convolver }
 import ./counted { Counted }
 import ./demand { Demand }
@@ -41,11 +41,12 @@ pub type Estimator {
   posterior: Posterior = Posterior.new(),
   convolver: Convolver = Convolver.new(),
   expected: i128 = 0,  // This adds up the parts' mean spare truffles, in units of 2^-62.
-  tilts_left: Int = 0,
-  last_step: F64 = 0.0,  // This is how far the logarithm of the tilt last moved.
-  sharing: Sharing? = none,
   next_leaf: Int = 0,  // The way down has passed every leaf before this one.
+  stage: Stage = :in_doubt,
 }
+
+// `last_step` is how far the logarithm of the tilt last moved.
+type Stage = tilting(tilts_left: Int, last_step: F64) | sharing(Sharing) | in_doubt
 
 // What the root gives the way down. The parts' means should add up to `expected`.
 data Sharing { whole: Divisor, expected: i128 }
@@ -61,12 +62,12 @@ pub fn Estimator.touch(edit self, place: Int) {
 
 // Begins an estimate, and drops any that was cut short.
 pub fn Estimator.start(edit self, parts: [Counted], demand: Demand) {
-  (@tilts_left, @last_step, @sharing) = (0, 0.0, none)
+  @stage = :in_doubt
   if demand.most == 0 or not (0 < demand.spare < demand.ground + demand.most) { return }
   node_count = 2 << u64(parts.size - 1).bit_width()
   if @nodes.size != node_count { @nodes = List.filled(node_count, Node {}) }
   if @tilt is none { @set_tilt(first_tilt(parts, demand)) }
-  @tilts_left = max_tilts
+  @stage = :tilting(max_tilts, 0.0)
 }
 
 fn Estimator.set_tilt(edit self, tilt: Tilt) {
@@ -74,34 +75,38 @@ fn Estimator.set_tilt(edit self, tilt: Tilt) {
   for edit node in @nodes { node.is_stale = true }
 }
 
-// Sets the chances of the ground and of each part whose total varies, all of which must have
-// tables. Returns false if any is in doubt, as it always is if one is exactly 0 or 1, or if no
-// layout fits.
-pub fn Estimator.estimate(
+// Tells `found` the chance of each group that depends on the total. Each part whose total varies
+// must have a table. Returns false if any chance is in doubt, as it always is if one is exactly 0
+// or 1, or if no layout fits.
+pub fn Estimator.run(
   edit self,
   parts: [Counted],
   demand: Demand,
-  edit found: Chances,
   edit budget: Budget,
+  found: fn(u32, F64),
 ) -> Bool {
-  while @sharing is none {
-    if @tilts_left == 0 { return false }
-    tilt = @tilt else panic("an estimate begins with a tilt")
-    @multiply_up(1, @height(), parts, tilt, edit budget)
-    @weights.clear()
-    @weights.grow_to(@nodes[1].values.size, 0)
-    tilt.ground(demand.ground, demand.spare, demand.most, @nodes[1].first, edit @weights)
-    if fixed.dot(@nodes[1].values, @weights) >= unlikely {
-      @sharing = @share_root(demand, edit found) else return false
-    } else {
-      @tilts_left -= 1
-      if @tilts_left > 0 {
-        @set_tilt(better_tilt(tilt, @nodes[1], demand, edit @last_step))
+  loop {
+    match @stage {
+      :tilting(tilts_left, last_step) => {
+        tilt = @tilt else panic("an estimate begins with a tilt")
+        @multiply_up(1, @height(), parts, tilt, edit budget)
+        @weights.clear()
+        @weights.grow_to(@nodes[1].values.size, 0)
+        tilt.ground(demand.ground, demand.spare, demand.most, @nodes[1].first, edit @weights)
+        if fixed.dot(@nodes[1].values, @weights) >= unlikely {
+          @stage = @share_root(demand, found)
+        } else if tilts_left > 1 {
+          (better, step) = better_tilt(tilt, @nodes[1], demand, last_step)
+          @set_tilt(better)
+          @stage = :tilting(tilts_left - 1, step)
+        } else {
+          @stage = :in_doubt
+        }
       }
+      :sharing(sharing) => return @share_out(sharing, parts, demand, edit budget, found)
+      :in_doubt => return false
     }
   }
-
-  @share_out(parts, demand, edit found, edit budget)
 }
 
 // Returns the tilt that the last estimate ended with, or the steepest if its total was at an end of
@@ -123,8 +128,9 @@ fn first_tilt(parts: [Counted], demand: Demand) -> Tilt {
   Tilt.near(F64(truffles) / F64(max(1, cells - truffles)))
 }
 
-// Takes a step of Newton's method toward the tilt whose mean total is the real one.
-fn better_tilt(tilt: Tilt, root: Node, demand: Demand, edit last_step: F64) -> Tilt {
+// Takes a step of Newton's method toward the tilt whose mean total is the real one, and returns
+// the new tilt and the step.
+fn better_tilt(tilt: Tilt, root: Node, demand: Demand, last_step: F64) -> (Tilt, F64) {
   var mean = 0.0, square = 0.0
   for at, value in root.values {
     chance = F64(Int(value >> 64)) / F64(1 << 62)
@@ -138,8 +144,8 @@ fn better_tilt(tilt: Tilt, root: Node, demand: Demand, edit last_step: F64) -> T
 
   // A step back only goes halfway, or it could leap to and fro forever.
   reach = if step * last_step < 0.0 { last_step.abs() / 2.0 } else { 2.0 }
-  last_step = step.clamp(-reach, reach)
-  Tilt.near(tilt.ratio() * last_step.exp(), spread: (variance + 0.25).sqrt())
+  taken = step.clamp(-reach, reach)
+  (Tilt.near(tilt.ratio() * taken.exp(), spread: (variance + 0.25).sqrt()), taken)
 }
 
 fn Estimator.height(self) -> Size { u64(@nodes.size).bit_width() - 2 }

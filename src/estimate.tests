@@ -1,6 +1,5 @@
 import big { Nat }
 import random
-import ./board { Cell }
 import ./counted { Counter }
 import ./samples { demand_of, exact_chances, lopsided, some_parts }
 import ./weigher { Weigher }
@@ -11,22 +10,19 @@ fn Estimator.chances(
   demand: Demand,
   slice: Size = 1 << 56,
 ) -> List<F64>? {
-  varying = parts.filter(part => part.leeway() > 0)
-  var groups = varying.flat_map(part => part.groups)
-  if demand.ground > 0 { groups.insert(0, chances.ground) }
-  var is_sure = false, row = samples.covered(groups.size, 1, 0, 0)
-  for x, group in groups {
-    row.add_group(group)
-    row.move(x, group)
-  }
-
+  var found = List<F64>(), is_sure = false, groups = List<u32>()
   @start(parts, demand)
   _ = samples.in_slices(slice, (edit budget) => {
-    is_sure = @estimate(parts, demand, edit row, edit budget)
+    is_sure = @run(parts, demand, edit budget, (group, chance) => {
+      expect 0.0 < chance < 1.0
+      groups.push(group)
+      found.push(chance)
+    })
   })
 
   if not is_sure { return none }
-  List.filled_by(groups.size, x => row.chance(Cell { x, y: 0 }))
+  expect groups == samples.weighed_groups(parts, demand)
+  found
 }
 
 test "an estimate that's accepted is exact, for any total" (seed: Int) {

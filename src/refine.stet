@@ -25,62 +25,76 @@ pub type Refiner {
   places: List<Int>,
   demand: Demand,
   tilt: Tilt,
-  tilted: List<Counts> = [],
-  weigher: Weigher? = none,
-  weighed: Weighed? = none,
-  parts_done: Int = 0,
-  patches_done: Int = 0,
-  weights: Weights? = none,  // These are for the part that's next.
-  found: List<(u32, F64)> = [],
+  tilted: List<Counts> = [],  // These are the parts' layouts, as fractions.
+  stage: Stage = :tilting,
 }
+
+type Stage = tilting | weighing(Weigher) | sharing(Sharing)
+
+// The parts take turns to share their weight among their patches.
+data Sharing { weighed: Weighed, ceiling: Nat, parts_done: Int = 0, stage: PartStage = :dividing }
+type PartStage = dividing | rounding(weights: Weights, patches_done: Int)
 
 pub fn Refiner.new(take places: List<Int>, demand: Demand, tilt: Tilt, precision: Size) -> Refiner {
   Refiner { precision, places, demand, tilt }
 }
 
-// Returns the chance of each group that depends on the total, or none if any is in doubt, as all
-// are if no layout fits.
-pub fn Refiner.run(edit self, parts: [Counted], edit budget: Budget) -> List<(u32, F64)>? {
-  if @weighed is none { @weighed = @weigh(parts, edit budget) }
-  weighed = @weighed else panic("it has just been set")
-  if weighed.whole.is_zero() { return none }
-  ceiling = @ceiling(weighed.whole)
-  for at in @parts_done..@places.size {
-    part = parts[@places[at]]
-    if @weights is none {
-      budget.spend(division_work * @precision * part.layouts.size())
-      @weights = Weights.of(part.layouts, @tilted[at], weighed.weights[at], ceiling)
+// Tells `found` the chance of each group that depends on the total. Returns false if any is in
+// doubt, as all are if no layout fits.
+pub fn Refiner.run(edit self, parts: [Counted], edit budget: Budget, found: fn(u32, F64)) -> Bool {
+  loop {
+    match edit @stage {
+      :tilting => {
+        for place in @places[@tilted.size..] {
+          budget.spend(division_work * @precision * parts[place].layouts.size())
+          @tilted.push(@tilt.wide_part(parts[place].layouts, @precision))
+        }
+
+        @stage = :weighing(Weigher.rounded(@tilted, @demand, @tilt, @precision))
+      }
+      :weighing(weigher) => {
+        weighed = weigher.run(edit budget)
+        if weighed.whole.is_zero() { return false }
+        @stage = :sharing(Sharing { ceiling: @ceiling(weighed.whole), weighed })
+      }
+      :sharing(sharing) => {
+        for at in sharing.parts_done..@places.size {
+          part = parts[@places[at]]
+          if not sharing.share_part(part, @tilted[at], @demand, edit budget, found) { return false }
+        }
+
+        if @demand.ground == 0 { return true }
+        found(chances.ground, @chance_of_ground(sharing.weighed, sharing.ceiling) else return false)
+        return true
+      }
     }
-
-    weights = @weights else panic("they have just been set")
-    for patch in @patches_done..part.groups.size {
-      budget.spend(2 * division_work + part.shares.limbs * weights.each.words.size)
-      @found.push((part.groups[patch], try chance_of_patch(part, patch, weights, @demand)))
-      @patches_done += 1
-    }
-
-    (@parts_done, @patches_done, @weights) = (at + 1, 0, none)
   }
-
-  if @demand.ground > 0 {
-    @found.push((chances.ground, try @chance_of_ground(weighed, ceiling)))
-  }
-
-  @found.take()
 }
 
-fn Refiner.weigh(edit self, parts: [Counted], edit budget: Budget) -> Weighed {
-  for place in @places[@tilted.size..] {
-    budget.spend(division_work * @precision * parts[place].layouts.size())
-    @tilted.push(@tilt.wide_part(parts[place].layouts, @precision))
+// Takes the next part's turn, and returns false if one of its chances is in doubt.
+fn Sharing.share_part(
+  edit self,
+  part: Counted,
+  tilted: Counts,
+  demand: Demand,
+  edit budget: Budget,
+  found: fn(u32, F64),
+) -> Bool {
+  if @stage is :dividing {
+    budget.spend(division_work * tilted.limbs * part.layouts.size())
+    @stage = :rounding(Weights.of(part.layouts, tilted, @weighed.weights[@parts_done], @ceiling), 0)
   }
 
-  if @weigher is none {
-    @weigher = Weigher.rounded(@tilted, @demand, @tilt, @precision)
+  if edit @stage is :rounding(weights, patches_done) {
+    for patch in patches_done..part.groups.size {
+      budget.spend(2 * division_work + part.shares.limbs * weights.each.words.size)
+      found(part.groups[patch], chance_of_patch(part, patch, weights, demand) else return false)
+      patches_done += 1
+    }
   }
 
-  edit weigher = @weigher else panic("it has just been set")
-  weigher.run(edit budget)
+  (@parts_done, @stage) = (@parts_done + 1, :dividing)
+  true
 }
 
 // Returns a fraction that's at least the exact whole. Each level of the tree has up to twice `most`

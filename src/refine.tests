@@ -10,9 +10,14 @@ fn refined(
   slice: Size,
 ) -> List<F64>? {
   places = List.filled_by(parts.size, at => at).filter(at => parts[at].leeway() > 0)
-  var refiner = Refiner.new(places, demand, tilt, precision), found: List<(u32, F64)>? = none
-  _ = samples.in_slices(slice, (edit budget) => { found = refiner.run(parts, edit budget) })
-  (try found).sorted_by(((group, _)) => group != chances.ground).map(((_, chance)) => chance)
+  var refiner = Refiner.new(places, demand, tilt, precision), is_sure = false
+  var found = List<(u32, F64)>()
+  _ = samples.in_slices(slice, (edit budget) => {
+    is_sure = refiner.run(parts, edit budget, (group, chance) => found.push((group, chance)))
+  })
+
+  if not is_sure { return none }
+  found.sorted_by(((group, _)) => group != chances.ground).map(((_, chance)) => chance)
 }
 
 fn any_parts(edit rng: Rng) -> List<Counted> {

@@ -97,6 +97,13 @@ pub fn demand_of(parts: [Counted], ground: Size, spare: Int) -> Demand {
   Demand { ground, spare, most: parts.sum(part => part.leeway()) }
 }
 
+// Lists the groups whose chances `exact_chances` returns.
+pub fn weighed_groups(parts: [Counted], demand: Demand) -> List<u32> {
+  var groups = parts.filter(part => part.leeway() > 0).flat_map(part => part.groups)
+  if demand.ground > 0 { groups.insert(0, chances.ground) }
+  groups
+}
+
 // Returns the chance of any ground and then those of the varying parts, from exact arithmetic.
 pub fn exact_chances(parts: [Counted], demand: Demand) -> List<F64> {
   var budget = Budget.unlimited(), counter = Counter.new()

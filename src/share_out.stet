@@ -1,12 +1,12 @@
 // The way back down the estimator's tree, which ends in each patch's chance.
 part of estimate
 
-// The stack holds the ground's weight for each of the root's values.
-fn Estimator.share_root(edit self, demand: Demand, edit found: Chances) -> Sharing? {
+// The stack holds the ground's weight for each of the root's values. Returns the next stage.
+fn Estimator.share_root(edit self, demand: Demand, found: fn(u32, F64)) -> Stage {
   (first, values) = (@nodes[1].first, @nodes[1].values[..])
   whole = Divisor.of_fixed(posterior.ceiling(values, @weights, demand.most))
   @posterior.find(values, @weights, whole)
-  if @posterior.missing >= 1 << 64 { return none }
+  if @posterior.missing >= 1 << 64 { return :in_doubt }
   expected = @posterior.mean(first)
   if demand.ground > 0 {
     cells = Divisor.of([u64(demand.ground)])
@@ -15,22 +15,23 @@ fn Estimator.share_root(edit self, demand: Demand, edit found: Chances) -> Shari
       @spare.push(if share == 0 { 0 } else { cells.fraction([u64(demand.spare - first - at)]) })
     }
 
-    found.set_chance(chances.ground, try @posterior.chance(@spare))
+    found(chances.ground, @posterior.chance(@spare) else return :in_doubt)
   }
 
   (@expected, @next_leaf) = (0, 0)
-  Sharing { whole, expected }
+  :sharing(Sharing { whole, expected })
 }
 
 fn Estimator.share_out(
   edit self,
+  sharing: Sharing,
   parts: [Counted],
   demand: Demand,
-  edit found: Chances,
   edit budget: Budget,
+  found: fn(u32, F64),
 ) -> Bool {
-  Sharing { whole, expected } = @sharing else panic("the root comes first")
-  if not @hand_down(1, @height(), 0, parts, whole, edit found, edit budget) { return false }
+  Sharing { whole, expected } = sharing
+  if not @hand_down(1, @height(), 0, parts, whole, edit budget, found) { return false }
 
   // Each table adds up exactly, so this finishes the check. It allows for the bits that `mean`
   // drops.
@@ -51,8 +52,8 @@ fn Estimator.hand_down(
   top: Int,
   parts: [Counted],
   whole: Divisor,
-  edit found: Chances,
   edit budget: Budget,
+  found: fn(u32, F64),
 ) -> Bool {
   decreases height
 
@@ -61,7 +62,7 @@ fn Estimator.hand_down(
     budget.spend(part.given.size)
     @posterior.find(@nodes[at].values, @weights[top..], whole)
     @expected += @posterior.mean(0)
-    return set_chances(part, @posterior, edit found)
+    return find_chances(part, @posterior, found)
   }
 
   end = top + @nodes[at].values.size
@@ -71,7 +72,7 @@ fn Estimator.hand_down(
     if size == 0 or leaves_end <= @next_leaf { continue }
     if others.is_empty() {
       // allow(deep-input): the tree's height is the logarithm of the number of parts.
-      return @hand_down(child, height - 1, top, parts, whole, edit found, edit budget)
+      return @hand_down(child, height - 1, top, parts, whole, edit budget, found)
     }
 
     if @weights.size == end {
@@ -86,9 +87,7 @@ fn Estimator.hand_down(
       )
     }
 
-    if not @hand_down(child, height - 1, end, parts, whole, edit found, edit budget) {
-      return false
-    }
+    if not @hand_down(child, height - 1, end, parts, whole, edit budget, found) { return false }
 
     @weights.truncate(end)
     @next_leaf = leaves_end
@@ -97,10 +96,10 @@ fn Estimator.hand_down(
   true
 }
 
-fn set_chances(part: Counted, totals: Posterior, edit found: Chances) -> Bool {
+fn find_chances(part: Counted, totals: Posterior, found: fn(u32, F64)) -> Bool {
   for patch, group in part.groups {
     chance = totals.chance(part.given.chunk(patch, totals.shares.size)) else return false
-    found.set_chance(group, chance)
+    found(group, chance)
   }
 
   true

@@ -34,11 +34,17 @@ inline fn Engine.is_weighing_for(self, demand: Demand) -> Bool {
 fn Engine.weigh(edit self, demand: Demand, edit budget: Budget) -> List<Verdict> {
   if @weighing is :starting {
     @exact = none
+    @verdicts.clear()
     if not demand.is_in_range() { fail @wrong_total(demand) }
     if demand.most == 0 {
       var verdicts = List<Verdict>()
       if demand.ground > 0 {
-        @set_chance(chances.ground, F64(demand.spare) / F64(demand.ground), edit verdicts)
+        record(
+          chances.ground,
+          F64(demand.spare) / F64(demand.ground),
+          edit @grid.chances,
+          edit verdicts,
+        )
       }
 
       return verdicts
@@ -54,17 +60,21 @@ fn Engine.weigh(edit self, demand: Demand, edit budget: Budget) -> List<Verdict>
   }
 
   if @weighing is :estimating {
-    if @estimator.estimate(@parts, demand, edit @grid.chances, edit budget) { return [] }
+    is_sure = @estimator.run(@parts, demand, edit budget, (group, chance) => {
+      @grid.chances.set_chance(group, chance)
+    })
+
+    if is_sure { return [] }
     @weighing = @start_finer(demand, first_precision)
   }
 
   while edit @weighing is :refining(refiner) {
-    if refiner.run(@parts, edit budget) is some(found) {
-      var verdicts = List<Verdict>()
-      for (group, chance) in found { @set_chance(group, chance, edit verdicts) }
-      return verdicts
-    }
+    is_sure = refiner.run(@parts, edit budget, (group, chance) => {
+      record(group, chance, edit @grid.chances, edit @verdicts)
+    })
 
+    if is_sure { return @verdicts.take() }
+    @verdicts.clear()
     @weighing = @start_finer(demand, 2 * refiner.precision)
   }
 
@@ -76,11 +86,11 @@ fn Engine.wrong_total(self, demand: Demand) -> Contradiction {
   :total(@truffles, fewest, fewest + demand.ground + demand.most)
 }
 
-inline fn Engine.set_chance(edit self, group: u32, chance: F64, edit verdicts: List<Verdict>) {
+inline fn record(group: u32, chance: F64, edit found: Chances, edit verdicts: List<Verdict>) {
   if chance == 0.0 or chance == 1.0 {
     verdicts.push(Verdict { group, is_full: chance == 1.0 })
   } else {
-    @grid.chances.set_chance(group, chance)
+    found.set_chance(group, chance)
   }
 }
 
@@ -150,7 +160,7 @@ fn Engine.weigh_exactly(edit self, demand: Demand, edit budget: Budget) -> List<
   for place in places { @set_part(place, shares[place], whole, edit verdicts) }
   if demand.ground > 0 {
     room = weighed.whole.mul(Nat.from_u64(u64(demand.ground)))
-    @set_chance(chances.ground, round(weighed.ground_truffles, room), edit verdicts)
+    record(chances.ground, round(weighed.ground_truffles, room), edit @grid.chances, edit verdicts)
   }
 
   @exact = Exact { whole: weighed.whole, shares }
@@ -178,6 +188,6 @@ fn Engine.set_part(
   divisor = Divisor.of(whole)
   for patch in 0..@parts[place].groups.size {
     chance = round_limbs(shares.at(patch), whole, divisor)
-    @set_chance(@parts[place].groups[patch], chance, edit verdicts)
+    record(@parts[place].groups[patch], chance, edit @grid.chances, edit verdicts)
   }
 }
