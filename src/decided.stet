@@ -2,7 +2,7 @@
 //
 // They stay open in the grid, and are only marked in the answers. So no part's count rests on the
 // total.
-import ./board { Cell }
+import ./board { Cell, Square }
 import ./chances { Chances, certain, ground, safe }
 import ./demand { Demand }
 import ./grid { Grid }
@@ -13,13 +13,16 @@ pub data Verdict { group: u32, is_full: Bool }
 // A dig may break up a patch, so those are kept cell by cell.
 data Mark { index: Int, is_full: Bool }
 
-// `total` and `demand` are what the board was weighed for.
+// `total` and `demand` are what the board was weighed for. The marks outlast any dig or new total,
+// since `mark` only uses those that still hold. `answer` is the finished answer with them, which
+// holds until the total changes, or a dig shows something that it didn't foresee.
 pub type Decided {
   total: Size,
   demand: Demand,
   pub readonly is_ground_full: Bool? = none,
   in_parts: List<Mark> = [],
   from_ground: List<Mark> = [],  // Later clues have taken these out of the ground.
+  pub readonly answer: Chances? = none,
 }
 
 pub fn Decided.of(verdicts: [Verdict], grid: Grid, total: Size, demand: Demand) -> Decided {
@@ -35,11 +38,28 @@ pub fn Decided.of(verdicts: [Verdict], grid: Grid, total: Size, demand: Demand) 
   decided
 }
 
-// This has to come before the grid gets the clue.
-pub fn Decided.note_clue(edit self, nose: Cell, grid: Grid) {
-  is_full = @is_ground_full else return
-  grid.each_in_ground_around(nose, index => @from_ground.push(Mark { index, is_full }))
+// This has to come before the grid gets the dig.
+pub fn Decided.note_dig(edit self, cell: Cell, square: Square, grid: Grid) {
+  if square.clue() is not none and @is_ground_full is some(is_full) {
+    grid.each_in_ground_around(cell, index => @from_ground.push(Mark { index, is_full }))
+  }
+
+  if edit @answer is some(answer) and not grid.dig_foreseen(edit answer, cell, square) {
+    @answer = none
+  }
 }
+
+// Says whether the total decided the ground, and the demand has only changed as digs there that
+// bear it out would change it. Those change no chance.
+pub fn Decided.is_borne_out_by(self, demand: Demand) -> Bool {
+  is_full = @is_ground_full else return false
+  @demand.spare - demand.spare == if is_full { @demand.ground - demand.ground } else { 0 }
+}
+
+// `found` must have been weighed for this total.
+pub fn Decided.mark_answer(edit self, found: Chances, total: Size) { @answer = @mark(found, total) }
+
+pub fn Decided.take_answer(edit self) -> Chances? { @answer.take() }
 
 // Settles those of the cells that are still open, and are known to be decided by this total too.
 pub fn Decided.mark(self, take found: Chances, total: Size) -> Chances {

@@ -1,27 +1,23 @@
 // Keeps a board's chances up to date: it settles, gathers, sweeps and counts what has changed, and
 // then weighs the parts against each other.
-part jobs, weighing
+part jobs
 
-import big { Nat }
 import ./blame/clash { Clash, Swept }
 import ./board { Board, Cell, Square }
 import ./budget { Budget }
 import ./chances { Chances }
 import ./contradiction { Contradiction }
 import ./counted { Counted, Counter }
-import ./counts { Counts }
-import ./decided { Decided, Verdict }
+import ./decided { Decided }
 import ./demand { Demand }
-import ./estimate { Estimator }
+import ./exact_weighing { ExactShares }
 import ./fixed { Divisor }
 import ./grid { Grid }
 import ./parts { Impossible, Part }
 import ./plan
-import ./refine { Refiner }
-import ./rounding { round, round_limbs }
+import ./rounding { round_limbs }
 import ./simplify { Simplifier }
-import ./weigher { Weighed, Weigher }
-import ./wide
+import ./weighing { Weighing }
 
 // A place in `parts` that isn't in use has a part with no groups and one layout. A refresh that
 // runs out of budget or misses the total loses nothing. Once clues have clashed, an engine is only
@@ -30,18 +26,13 @@ pub type Engine {
   pub readonly truffles: Size,
   pub readonly grid: Grid,
   pub readonly parts: List<Counted> = [],
-  pub readonly exact: Exact? = none,
   free: List<u32> = [],
   fewest: Int = 0,  // This, `most` and `cells` add up those of the parts.
   most: Int = 0,
   cells: Int = 0,
-  weighed: Demand? = none,  // This is what the chances were last weighed for, if they still hold.
-  weighing: Weighing = :starting,  // This is how far that has got.
-  verdicts: List<Verdict> = [],  // These are what it has found so far.
-  decided: Decided? = none,  // This is from the last weighing that gave an answer.
-  marked: Chances? = none,  // This is the answer with those cells, for as long as it holds.
+  weighing: Weighing = Weighing.new(),
+  decided: Decided? = none,  // This is from the last weighing to give an answer, if it decided any.
   counter: Counter = Counter.new(),
-  estimator: Estimator = Estimator.new(),
   gathered: Part = Part {},
   spare_part: Part? = none,
   jobs: List<Job> = [],       // With no slices, these would be done from last to first.
@@ -50,9 +41,6 @@ pub type Engine {
   pub readonly has_digs: Bool = false,
   pub readonly clash: Clash? = none,
 }
-
-// If the last weighing was exact, the part in each place has shares[place] out of `whole`.
-pub data Exact { whole: Nat, shares: List<Counts> }
 
 pub spec fn Engine.is_for(self, board: Board) -> Bool {
   @truffles == board.truffles and @grid.chances.is_for(board) and @answer().is_for(board)
@@ -69,17 +57,15 @@ pub fn Engine.dig(edit self, cell: Cell, square: Square) {
   claim if succeeds { @grid.chances.is_after_dig(old @grid.chances, cell, square) }
 
   (@has_digs, @must_gather) = (true, not @jobs.is_empty())
-  if edit @decided is some(decided) and square.clue() is not none { decided.note_clue(cell, @grid) }
-  if edit @marked is some(marked) and not @grid.dig_foreseen(edit marked, cell, square) {
-    @marked = none
-  }
-
+  if edit @decided is some(decided) { decided.note_dig(cell, square, @grid) }
   @grid.dig(cell, square)
 }
 
 // Only the weighing depends on the total.
 pub fn Engine.set_total(edit self, truffles: Size) {
-  (@truffles, @weighed, @marked) = (truffles, none, none)
+  @truffles = truffles
+  @weighing.restart()
+  if edit @decided is some(decided) { _ = decided.take_answer() }
 }
 
 pub fn Engine.demand(self) -> Demand {
@@ -92,7 +78,7 @@ pub fn Engine.demand(self) -> Demand {
 
 // The engine must be up to date.
 pub inline fn Engine.answer(self) -> read Chances {
-  if @marked is some(marked) { return marked }
+  if @decided is some(decided) and decided.answer is some(marked) { return marked }
   @grid.chances
 }
 
@@ -104,8 +90,9 @@ pub inline fn Engine.lists(self) -> (List<Cell>, List<Cell>) {
 }
 
 // Gives up the chances and the parts, to whoever wants to keep them.
-pub fn Engine.finish(take self) -> (Chances, List<Counted>, Exact?) {
-  (@marked.take() else take @grid.chances, take @parts, take @exact)
+pub fn Engine.finish(take self) -> (Chances, List<Counted>, ExactShares?) {
+  marked = if edit @decided is some(decided) { decided.take_answer() } else { none }
+  (marked else take @grid.chances, take @parts, (take @weighing).finish())
 }
 
 // It fails with Impossible if the clues clash, and with a report if they only miss the total.
@@ -119,26 +106,27 @@ pub fn Engine.refresh(edit self, edit budget: Budget) {
 
   @count_parts(edit budget)
   if not @holds_every_open_cell() { panic("each cell is in just one group") }
-  if @marked is not none { return }
+  if @decided is some(decided) and decided.answer is not none { return }
+  @weigh(edit budget)
+  if edit @decided is some(decided) { decided.mark_answer(@grid.chances, @truffles) }
+}
+
+// Brings the chances that depend on the total up to date, unless they still are.
+fn Engine.weigh(edit self, edit budget: Budget) {
   demand = @demand()
-  if not @is_weighing_for(demand) { (@weighed, @weighing) = (demand, :starting) }
-  if @weighing is not :done {
-    if @weighing is :failed { fail @wrong_total(demand) }
-    verdicts = @weigh(demand, edit budget) catch Contradiction(report) {
-      @weighing = :failed
-      fail report
-    }
-
-    @decided = if verdicts.is_empty() {
-      none
-    } else {
-      Decided.of(verdicts, @grid, @truffles, demand)
-    }
-
-    @weighing = :done
+  if @weighing.answered_demand() is some(answered) {
+    if answered == demand { return }
+    if @decided is some(decided) and decided.is_borne_out_by(demand) { return }
   }
 
-  if @decided is some(decided) { @marked = decided.mark(@grid.chances, @truffles) }
+  verdicts = @weighing.run(demand, edit @parts, edit @counter, edit @grid.chances, edit budget)
+    else fail @wrong_total(demand)
+  @decided = if verdicts.is_empty() { none } else { Decided.of(verdicts, @grid, @truffles, demand) }
+}
+
+fn Engine.wrong_total(self, demand: Demand) -> Contradiction {
+  fewest = @truffles - demand.spare
+  :total(@truffles, fewest, fewest + demand.ground + demand.most)
 }
 
 // A cell that was left behind in a settled or dropped group would keep a stale chance.
@@ -164,10 +152,7 @@ fn Engine.note_change(edit self, place: u32, sign: Int) {
   @fewest += sign * @parts[place].fewest
   @most += sign * leeway
   @cells += sign * @parts[place].patches.sum(patch => Int(patch.size))
-  if leeway > 0 {
-    @estimator.touch(place)
-    @weighed = none
-  }
+  if leeway > 0 { @weighing.note_part(place) }
 }
 
 fn Engine.keep(edit self, place: u32) {

@@ -5,7 +5,8 @@ import ./budget { Budget }
 import ./chances { Chances }
 import ./counted { Counted }
 import ./counts { Counts }
-import ./engine { Engine, Exact }
+import ./engine { Engine }
+import ./exact_weighing { ExactShares }
 import ./ground { ExactGround, Ground }
 import ./joint { Joint, replaced }
 import ./rounding { round }
@@ -27,7 +28,7 @@ pub type Odds {
   chances: Chances,
   settled: Int,  // This counts the truffles that are in neither a part nor the ground.
   parts: List<Counted>,
-  exact: Exact?,
+  exact: ExactShares?,
   ground: Ground,
   joint: Counts,
   whole: Nat,

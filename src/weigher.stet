@@ -16,13 +16,17 @@ import ./wide
 // it. `ground_truffles` stands for the truffles that the ground has in all of them.
 pub data Weighed { whole: Nat, ground_truffles: Nat, weights: List<Counts> }
 
+pub fn Weighed.empty() -> Weighed {
+  Weighed { whole: Nat.zero(), ground_truffles: Nat.zero(), weights: [] }
+}
+
 pub type Weigher {
   scale: Scale,
   levels: List<List<Node>>,  // The parts come first. A level is dropped once it has its weights.
   first: Int = 0,            // This is how many spare truffles the root's first layouts have.
   next_level: List<Node> = [],
   next_weights: List<Counts> = [],
-  weighed: Weighed,  // On the way down, this has the weights of the level above.
+  weighed: Weighed = Weighed.empty(),  // On the way down, this has the weights of the level above.
   stage: Stage = :climbing,
 }
 
@@ -55,8 +59,7 @@ fn Weigher.on(take scale: Scale, take parts: List<Counts>) -> Weigher {
   var leaves = List<Node>()
   for layouts in take parts { leaves.push(Node { layouts }) }
   if leaves.is_empty() { leaves.push(Node { layouts: Counts.one() }) }
-  weighed = Weighed { whole: Nat.zero(), ground_truffles: Nat.zero(), weights: [] }
-  Weigher { scale, levels: [leaves], weighed }
+  Weigher { scale, levels: [leaves] }
 }
 
 pub fn Weigher.run(edit self, edit budget: Budget) -> Weighed {
@@ -87,8 +90,7 @@ pub fn Weigher.run(edit self, edit budget: Budget) -> Weighed {
     }
   }
 
-  weights = @weighed.weights.take()
-  Weighed { ..@weighed, weights }
+  replace(edit @weighed, Weighed.empty())
 }
 
 // Finds the next pair to multiply, unless it has reached the root.
