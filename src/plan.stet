@@ -42,37 +42,48 @@ pub fn suits_chain(part: Part) -> Bool {
 }
 
 // It tries a few orders, and then improves the best one as a tree.
-pub type Planner {
-  walk: Walk,
-  best: Arms? = none,
-  starts: Size = 0,  // This is how many walks follow the first, and `started` how many have begun.
-  started: Size = 0,
-  tree: Tree? = none,
-  joins_done: Int = 0,  // This is how far the tree's current pass has got.
-}
+pub type Planner { stage: Stage }
 
-pub fn Planner.new(part: Part) -> Planner { Planner { walk: Walk.from_far_end(part) } }
+// `joins_done` is how far the tree's current pass has got.
+type Stage =
+  | first_walk(Walk)
+  | walking(walk: Walk, best: Arms, started: Size, starts: Size)
+  | improving(tree: Tree, joins_done: Int)
+
+pub fn Planner.new(part: Part) -> Planner {
+  Planner { stage: :first_walk(Walk.from_far_end(part)) }
+}
 
 pub fn Planner.run(edit self, part: Part, edit budget: Budget) -> List<Join> {
   loop {
-    if edit @tree is some(tree) { return tree.run(edit @joins_done, edit budget) }
-    route = @walk.run(part, edit budget)
-    sizes = part.clue_sizes()
-    var best = Arms.of(part, sizes, route)
-    if @best.take() is some(earlier) {
-      if not (best.cost < earlier.cost) { best = earlier }
-    } else {
-      @starts = min(affordable(part, best.cost, route_cost_per_patch, order.starts), sizes.size)
-    }
-
-    if @started < @starts {
-      (@walk, @best) = (Walk.from_start(part, @started, @starts), best)
-      @started += 1
-    } else {
-      passes = affordable(part, best.cost, pass_cost_per_patch, max_passes)
-      @tree = Tree.of(part, sizes, best, passes)
+    match edit @stage {
+      :first_walk(walk) => {
+        route = walk.run(part, edit budget)
+        sizes = part.clue_sizes()
+        arms = Arms.of(part, sizes, route)
+        starts = min(affordable(part, arms.cost, route_cost_per_patch, order.starts), sizes.size)
+        @stage = after_walk(part, sizes, arms, 0, starts)
+      }
+      :walking(walk, best, started, starts) => {
+        route = walk.run(part, edit budget)
+        sizes = part.clue_sizes()
+        var arms = Arms.of(part, sizes, route)
+        if not (arms.cost < best.cost) { swap(edit arms, edit best) }
+        @stage = after_walk(part, sizes, arms, started, starts)
+      }
+      :improving(tree, joins_done) => return tree.run(edit joins_done, edit budget)
     }
   }
+}
+
+// `starts` walks follow the first, and `started` of them have begun.
+fn after_walk(part: Part, sizes: [Int], take best: Arms, started: Size, starts: Size) -> Stage {
+  if started < starts {
+    return :walking(Walk.from_start(part, started, starts), best, started + 1, starts)
+  }
+
+  passes = affordable(part, best.cost, pass_cost_per_patch, max_passes)
+  :improving(Tree.of(part, sizes, best, passes), 0)
 }
 
 fn affordable(part: Part, cost: F64, cost_per_patch: F64, most: Size) -> Size {

@@ -18,11 +18,13 @@ pub data Simplified { empty: List<Int>, full: List<Int>, parts: List<Part> }
 // A part is crowded if a clue has more cells than this.
 const crowded_clue = 24
 
-// `first_try` is kept while the second is made.
-pub type Simplifier { rewriter: Rewriter, first_try: Rewriter? = none }
+pub type Simplifier { rewriter: Rewriter, stage: Stage = :first_try }
   // However far it has got, no layout is lost, and none is let in.
   claim @rewriter.keeps_layouts_of(@rewriter.part)
-  claim if @first_try is some(first) { first.keeps_layouts_of(@rewriter.part) }
+  claim if @stage is :second_try(first) { first.keeps_layouts_of(@rewriter.part) }
+
+// The first try's result is kept while the second is made.
+type Stage = first_try | second_try(first: Rewriter) | done
 
 pub fn Simplifier.new(take part: Part) -> Simplifier {
   claim result.part() == old part
@@ -50,18 +52,21 @@ pub fn Simplifier.run(edit self, edit budget: Budget) -> Simplified {
   }
 
   @rewriter.run(edit budget)
-  if @first_try is none {
+  if @stage is :first_try {
     simplified = @rewriter.simplified()
     is_crowded = @part().clue_sizes().any(size => size > crowded_clue)
     if not is_crowded or simplified.parts.all(plan.suits_chain) { return simplified }
     second = Rewriter.new(@rewriter.part, is_largest_first: true)
-    @first_try = replace(edit @rewriter, second)
+    @stage = :second_try(replace(edit @rewriter, second))
     @rewriter.run(edit budget)
   }
 
   // Links are only a rough guide to a sweep's cost, so a small saving may well be a loss.
-  first = @first_try.take() else panic("it has just been set")
-  if 4 * @rewriter.links() > 3 * first.links() { @rewriter = first }
+  if replace(edit @stage, :done) is :second_try(first)
+      and 4 * @rewriter.links() > 3 * first.links() {
+    @rewriter = first
+  }
+
   @rewriter.simplified()
 }
 
