@@ -17,7 +17,11 @@ pub type Blame { clash: Clash?, stage: Stage }
 // Reading the clues can't be cut short, so it's all paid for first.
 type Stage = paying(links: Size, paid: Int) | narrowing(Box<Suspect>) | done(Contradiction)
 
-data Suspect { clues: Clues, region: Region, search: Search, recheck: Recheck? = none }
+// The part that the engine blames, as the board's own clues give it.
+data Suspect { clues: Clues, region: Region, stage: SuspectStage }
+
+// It's only rechecked if it's too tangled for the search.
+type SuspectStage = searching(Search) | rechecking(Recheck)
 
 pub fn Blame.new(board: Board, take clash: Clash?) -> Blame {
   Blame { clash, stage: :paying(links_in(board), 0) }
@@ -53,12 +57,12 @@ fn read_clues(board: Board, clash: Clash?) -> Stage {
   clues = Clues.of(board) catch report { return :done(report) }
   nose = clash?.noses.first() else panic("the engine only finds clues that really clash")
   region = regions.around(clues, nose)
-  :narrowing(Box.of(Suspect { search: Search.new(region.part), clues, region }))
+  :narrowing(Box.of(Suspect { stage: :searching(Search.new(region.part)), clues, region }))
 }
 
 fn Suspect.report(edit self, clash: Clash, edit budget: Budget) -> Contradiction {
-  if @recheck is none {
-    match @search.run(@region.part, edit budget) {
+  if edit @stage is :searching(search) {
+    match search.run(@region.part, edit budget) {
       :narrowed(unmet) => return @clues.blame(unmet.map(clue => @region.board_clues[clue]))
       :no_clash => panic("the engine only finds clues that really clash")
       :too_tangled => {}
@@ -71,15 +75,17 @@ fn Suspect.report(edit self, clash: Clash, edit budget: Budget) -> Contradiction
 
 // The engine's part has to be the one that the board's own clues give, and to have no layouts.
 fn Suspect.confirms(edit self, clash: Clash, edit budget: Budget) -> Bool {
-  if @recheck is none {
-    noses = @region.board_clues.map(clue => @clues.list[clue].cell)
-    if not clash.is_about(@region.part, noses) { return false }
-    swept = clash.swept else return true
-    @recheck = Recheck.new(swept.piece, swept.joins)
+  loop {
+    match edit @stage {
+      :searching(_) => {
+        noses = @region.board_clues.map(clue => @clues.list[clue].cell)
+        if not clash.is_about(@region.part, noses) { return false }
+        swept = clash.swept else return true
+        @stage = :rechecking(Recheck.new(swept.piece, swept.joins))
+      }
+      :rechecking(recheck) => return recheck.run(edit budget)
+    }
   }
-
-  edit recheck = @recheck else panic("it has just been set")
-  recheck.run(edit budget)
 }
 
 // Adds up the covered cells that each clue smells.

@@ -11,7 +11,7 @@ fn is_confirmed(drawing: Str, change: fn(edit Clash)) -> Bool {
   noses = region.board_clues.map(clue => clues.list[clue].cell)
   var clash = Clash { noses, part: region.part, swept }
   change(edit clash)
-  var suspect = Suspect { search: Search.new(region.part), clues, region }
+  var suspect = Suspect { stage: :searching(Search.new(region.part)), clues, region }
   suspect.confirms(clash, edit budget)
 }
 

@@ -8,7 +8,9 @@ import ./states { States }
 // This sweep neither simplifies nor looks ahead, so it can cost far more than the engine's did.
 const work_per_patch = 10_000
 
-pub type Search { work_left: Size, walk: Walk, trail: Trail? = none }
+pub type Search { work_left: Size, stage: Stage }
+
+type Stage = ordering(Walk) | sweeping(Trail)
 
 // The next try gives `truffles` to the patch of step `at`, from state number `from` of `before`.
 type Trail {
@@ -21,7 +23,10 @@ type Trail {
 }
 
 pub fn Search.new(part: Part) -> Search {
-  Search { work_left: work_per_patch * part.patch_count(), walk: Walk.from_far_end(part) }
+  Search {
+    work_left: work_per_patch * part.patch_count(),
+    stage: :ordering(Walk.from_far_end(part)),
+  }
 }
 
 pub type Finding = narrowed(List<Int>) | too_tangled | no_clash
@@ -42,8 +47,10 @@ pub fn Search.run(edit self, part: Part, edit budget: Budget) -> Finding {
 
 fn Search.follow(edit self, part: Part, edit budget: Budget) -> List<Int>? {
   loop {
-    if edit @trail is some(trail) { return trail.run(part, edit budget) }
-    @trail = Trail.new(part, @walk.run(part, edit budget))
+    match edit @stage {
+      :ordering(walk) => @stage = :sweeping(Trail.new(part, walk.run(part, edit budget)))
+      :sweeping(trail) => return trail.run(part, edit budget)
+    }
   }
 }
 

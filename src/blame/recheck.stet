@@ -34,8 +34,10 @@ data Pairing {
   nexts: List<u32?> = [],
   rights_done: Int = 0,
   next_left: u32? = none,
-  checks: List<Check>? = none,
+  stage: PairingStage = :sorting,
 }
+
+type PairingStage = sorting | pairing | looking_ahead(List<Check>)
 
 pub type Recheck {
   clues: Clues,
@@ -43,8 +45,11 @@ pub type Recheck {
   joins_done: Int = 0,
   pieces: Map<Int, Piece> = Map(),  // These have been made, and not yet joined.
   is_taken: List<Bool>,
-  pairing: Pairing? = none,
+  stage: Stage = :reading_patches,
 }
+
+// The stages after the first are repeated for each join.
+type Stage = reading_patches | opening | joining(Pairing)
 
 // `counts` has the state that's being worked on, with a count for every clue, and `key` has it
 // packed.
@@ -76,30 +81,28 @@ pub fn Recheck.new(take part: Part, take joins: List<Join>) -> Recheck {
 
 // Returns true if the part has no layouts.
 pub fn Recheck.run(edit self, edit budget: Budget) -> Bool {
-  part = @clues.part
-  for patch in 0..part.patch_count() {
-    if @joins_done == 0 and @pairing is none and @clues.of_patch(patch).states.size == 0 {
-      return true
+  loop {
+    match edit @stage {
+      :reading_patches => {
+        for patch in 0..@is_taken.size {
+          if @clues.of_patch(patch).states.size == 0 { return true }
+        }
+
+        @stage = :opening
+      }
+      :opening => {
+        join = @joins.get(@joins_done) else return false
+        (left, right) = (@take_piece(join.left), @take_piece(join.right))
+        @stage = :joining(Pairing.new(@clues, left, right))
+      }
+      :joining(pairing) => {
+        both = pairing.run(edit @clues, edit budget)
+        if not both.is_dead.has(false) { return true }
+        @pieces[@is_taken.size + @joins_done] = both
+        (@joins_done, @stage) = (@joins_done + 1, :opening)
+      }
     }
   }
-
-  while @joins.get(@joins_done) is some(join) {
-    if @pairing is none {
-      (left, right) = (@take_piece(join.left), @take_piece(join.right))
-      @pairing = Pairing.new(@clues, left, right)
-    }
-
-    edit pairing = @pairing else panic("it has just been set")
-    pairing.sort_lefts(edit @clues, edit budget)
-    pairing.pair_up(edit @clues, edit budget)
-    pairing.look_ahead(edit @clues, edit budget)
-    if not pairing.both.is_dead.has(false) { return true }
-    done = @pairing.take() else panic("it has just been set")
-    @pieces[@is_taken.size + @joins_done] = take done.both
-    @joins_done += 1
-  }
-
-  false
 }
 
 // No patch can be counted twice, whatever the plan says.
@@ -179,6 +182,26 @@ fn Pairing.new(clues: Clues, take left: Piece, take right: Piece) -> Pairing {
   Pairing { kinds: States.new(clues.words_for(finished)), left, right, both, shared, finished }
 }
 
+// Returns the piece that the two make together.
+fn Pairing.run(edit self, edit clues: Clues, edit budget: Budget) -> Piece {
+  if @stage is :sorting {
+    @sort_lefts(edit clues, edit budget)
+    @stage = :pairing
+  }
+
+  if @stage is :pairing {
+    @pair_up(edit clues, edit budget)
+    if @both.states.size < many_states {
+      @both.is_dead.grow_to(@both.states.size, false)
+    } else {
+      @stage = :looking_ahead(clues.checks(@both))
+    }
+  }
+
+  if @stage is :looking_ahead(checks) { @both.look_ahead(checks, edit clues, edit budget) }
+  replace(edit @both, clues.piece([], []))
+}
+
 // This allows for a key and its slots, and twice as much again for waiting on a large table.
 fn state_work(clues: Clues, piece: Piece) -> Size {
   words = clues.words_for(piece.clues)
@@ -225,16 +248,13 @@ fn Pairing.pair_up(edit self, edit clues: Clues, edit budget: Budget) {
   }
 }
 
-fn Pairing.look_ahead(edit self, edit clues: Clues, edit budget: Budget) {
-  if @both.states.size < many_states { return @both.is_dead.grow_to(@both.states.size, false) }
-  if @checks is none { @checks = clues.checks(@both) }
-  checks = @checks else panic("they have just been set")
-  for state in @both.is_dead.size..@both.states.size {
-    clues.load(@both, state)
+fn Piece.look_ahead(edit self, checks: [Check], edit clues: Clues, edit budget: Budget) {
+  for state in @is_dead.size..@states.size {
+    clues.load(self, state)
     failed =
       checks.find_where(check => clues.counts[check.more] - clues.counts[check.less] > check.limit)
     budget.spend((failed else checks.size) / 4)
-    @both.is_dead.push(failed is not none)
+    @is_dead.push(failed is not none)
   }
 }
 
