@@ -7,7 +7,7 @@ import ./field { Field }
 import ./packing { Packing }
 import ./parts { Part }
 import ./plan { Join }
-import ./rows { Rows }
+import ./rows { Rows, transposed }
 
 // Where a number is in a key. One that's always 0 has no bits.
 data Place { word: Int = 0, shift: Shift = 0, mask: u64 = 0 }
@@ -35,13 +35,14 @@ spec fn Check.is_in_range(self, words: Int) -> Bool {
 // Where a layout has the truffles of two clues. `shared` and `own` are outside the piece.
 data Split { clue_inside: Size, other_inside: Size, shared: Size, clue_own: Size, other_own: Size }
 
-// A piece has the patches whose ranks are from `start` to `end`.
-data Stretch { start: Int, end: Int }
+// The patches are ranked in the order of the plan's leaves. A piece has those from `start` to
+// `end`.
+data Ranks { start: Int, end: Int }
 
 pub type Lookahead {
   is_ready: Bool = false,
-  patches_of: Rows = Rows.new(),
-  stretches: List<Stretch> = [],
+  patches_of: Rows<Int> = Rows.new(),
+  ranks: List<Ranks> = [],
   inside: List<Int> = [],  // This and `overlaps` are all zeros between calls.
   overlaps: List<Int> = [],
   neighbors: List<Int> = [],
@@ -58,16 +59,16 @@ pub fn Lookahead.forget(edit self) { (@is_ready, @piece, @done) = (false, none, 
 
 fn Lookahead.prepare(edit self, part: Part, joins: [Join]) {
   @is_ready = true
-  @patches_of = part.clues_of.transposed(part.needs.size)
+  @patches_of = transposed(part.clues_of, part.needs.size)
   @inside.grow_to(part.needs.size, 0)
   @overlaps.grow_to(part.needs.size, 0)
   var sizes = List.filled(part.patch_count(), 1)
   for join in joins { sizes.push(sizes[join.left] + sizes[join.right]) }
-  @stretches = List.filled(sizes.size, Stretch { start: 0, end: part.patch_count() })
+  @ranks = List.filled(sizes.size, Ranks { start: 0, end: part.patch_count() })
   for at, join in reverse joins {
-    Stretch { start, end } = @stretches[part.patch_count() + at]
-    @stretches[join.left] = Stretch { start, end: start + sizes[join.left] }
-    @stretches[join.right] = Stretch { start: start + sizes[join.left], end }
+    Ranks { start, end } = @ranks[part.patch_count() + at]
+    @ranks[join.left] = Ranks { start, end: start + sizes[join.left] }
+    @ranks[join.right] = Ranks { start: start + sizes[join.left], end }
   }
 }
 
@@ -112,10 +113,10 @@ fn Lookahead.find_checks(edit self, part: Part, packing: Packing, piece: Int) {
 
 // Lists the other clues that share cells with this one outside the piece, and counts those cells.
 fn Lookahead.find_neighbors(edit self, part: Part, piece: Int, clue: Int) {
-  Stretch { start, end } = @stretches[piece]
+  Ranks { start, end } = @ranks[piece]
   @neighbors.clear()
   for patch in @patches_of.row(clue) {
-    if start <= @stretches[patch].start < end { continue }
+    if start <= @ranks[patch].start < end { continue }
     for other in part.clues_of.row(patch) {
       if other == clue { continue }
       if @overlaps[other] == 0 { @neighbors.push(other) }

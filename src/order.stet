@@ -2,14 +2,14 @@
 // work grows exponentially with the number of clues that are unfinished at once.
 import ./budget { Budget }
 import ./parts { Part }
-import ./rows { Rows }
+import ./rows { Rows, transposed }
 
 // The most starting points that are worth trying.
 pub const starts = 32
 
 // Always finishes the clue that widens the frontier least.
 pub type Walk {
-  patches_of: Rows,
+  patches_of: Rows<Int>,
   sizes: List<Int>,
   swept: List<Int>,  // This is how many of each clue's cells have been swept.
   trial: List<Int>,  // This is how many more would be. It's all zeros between calls.
@@ -25,7 +25,7 @@ pub fn Walk.from_far_end(part: Part) -> Walk { Walk.from_start(part, 0, 1) }
 // Starts from one of `count` clues, which are spread over the part.
 pub fn Walk.from_start(part: Part, at: Int, count: Size) -> Walk {
   var walk = Walk {
-    patches_of: part.clues_of.transposed(part.needs.size),
+    patches_of: transposed(part.clues_of, part.needs.size),
     sizes: part.clue_sizes(),
     swept: List.filled(part.needs.size, 0),
     trial: List.filled(part.needs.size, 0),

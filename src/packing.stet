@@ -9,6 +9,7 @@ part proofs/packing
 import ./field { Field, allocate, are_ends, from_to }
 import ./parts { Part }
 import ./plan { Edge, Join }
+import ./rows { Rows }
 
 // What a join checks in one word of a key. It only looks at the clues that both sides have.
 pub data Masks {
@@ -67,21 +68,10 @@ pub type Packing {
   pub readonly words: Size = 1,
   pub readonly clue_sizes: List<Int> = [],
   pub readonly fields: List<Field> = [],
-  edges: Runs = Runs {},   // These are each piece's unfinished clues.
-  shared: Runs = Runs {},  // These are the clues that both sides of each join have.
+  edges: Rows<Edge> = Rows.new(),   // These are each piece's unfinished clues.
+  shared: Rows<Edge> = Rows.new(),  // These are the clues that both sides of each join have.
   inside: List<u32> = [],
   used: List<u64> = [],
-}
-
-type Runs { items: List<Edge> = [], ends: List<Int> = [0] }
-
-inline fn Runs.run(self, at: Int) -> [Edge] { @items[@ends[at]..@ends[at + 1]] }
-
-inline fn Runs.end_run(edit self) { @ends.push(@items.size) }
-
-inline fn Runs.clear(edit self) {
-  @items.clear()
-  @ends.truncate(1)
 }
 
 pub fn Packing.new() -> Packing { Packing {} }
@@ -115,30 +105,30 @@ fn Packing.find_edges(edit self, part: Part, joins: [Join]) {
   @inside.grow_to(part.needs.size, 0)
   for patch, size in part.sizes {
     for clue in part.clues_of.row(patch) {
-      if size < @clue_sizes[clue] {
-        @edges.items.push(Edge { clue: u32(clue), inside: u32(size) })
-      }
+      if size < @clue_sizes[clue] { @edges.add(Edge { clue: u32(clue), inside: u32(size) }) }
     }
 
-    @edges.end_run()
+    @edges.end_row()
   }
 
   for join in joins {
-    for edge in @edges.run(join.right) { @inside[edge.clue] = edge.inside }
-    for at in @edges.ends[join.left]..@edges.ends[join.left + 1] {
-      left = @edges.items[at]
+    for edge in @edges.row(join.right) { @inside[edge.clue] = edge.inside }
+    (left_start, left_end) = @edges.bounds(join.left)
+    for at in left_start..left_end {
+      left = @edges.item(at)
       edge = Edge { ..left, inside: left.inside + replace(edit @inside[left.clue], 0) }
-      if edge.inside > left.inside { @shared.items.push(edge) }
-      if edge.inside < @clue_sizes[edge.clue] { @edges.items.push(edge) }
+      if edge.inside > left.inside { @shared.add(edge) }
+      if edge.inside < @clue_sizes[edge.clue] { @edges.add(edge) }
     }
 
-    for at in @edges.ends[join.right]..@edges.ends[join.right + 1] {
-      edge = @edges.items[at]
-      if replace(edit @inside[edge.clue], 0) != 0 { @edges.items.push(edge) }
+    (right_start, right_end) = @edges.bounds(join.right)
+    for at in right_start..right_end {
+      edge = @edges.item(at)
+      if replace(edit @inside[edge.clue], 0) != 0 { @edges.add(edge) }
     }
 
-    @edges.end_run()
-    @shared.end_run()
+    @edges.end_row()
+    @shared.end_row()
   }
 }
 
@@ -150,11 +140,11 @@ fn Packing.share_bits(edit self, patch_count: Int, join_count: Int) {
   @used.clear()
   for at in reverse 0..join_count {
     @used.fill(0)
-    for edge in @edges.run(patch_count + at) {
+    for edge in @edges.row(patch_count + at) {
       @used[@fields[edge.clue].word] |= @fields[edge.clue].all_bits()
     }
 
-    for edge in @shared.run(at) {
+    for edge in @shared.row(at) {
       if edge.inside < @clue_sizes[edge.clue] { continue }
       @fields[edge.clue] = allocate(edit @used, @fields[edge.clue].width)
     }
@@ -163,14 +153,14 @@ fn Packing.share_bits(edit self, patch_count: Int, join_count: Int) {
   @words = max(1, @used.size)
 }
 
-pub inline fn Packing.edges_of(self, piece: Int) -> [Edge] { @edges.run(piece) }
+pub inline fn Packing.edges_of(self, piece: Int) -> [Edge] { @edges.row(piece) }
 
 // Fills in a join's masks, one for each word.
 pub inline fn Packing.masks_of(self, part: Part, join: Int, edit masks: [Masks]) {
   // A word is allowed just if each of its clues has no more than it needs, and can still get
   // enough.
   claim every at, word in masks {
-    limits = @limits_in(at, part, @shared.run(join))
+    limits = @limits_in(at, part, @shared.row(join))
     if are_apart(limits) {
       every sum: u64 {
         if is_sum_of_two(sum, limits) {
@@ -181,7 +171,7 @@ pub inline fn Packing.masks_of(self, part: Part, join: Int, edit masks: [Masks])
   }
 
   masks.fill(Masks {})
-  edges = @shared.run(join)
+  edges = @shared.row(join)
   for done, edge in edges {
     invariant every at, word in masks {
       limits = @limits_in(at, part, edges[..done])

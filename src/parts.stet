@@ -5,11 +5,11 @@ import ./rows { Rows }
 // so all that matters is how many truffles the patch has. A part numbers its clues and its patches
 // from 0, breadth first, so its last clue is a far one.
 pub data Part {
-  needs: List<Int> = [],        // This is how many truffles each clue needs.
-  groups: List<u32> = [],       // This is the number that the whole board knows each patch by.
-  sizes: List<Int> = [],        // This is how many cells each patch has.
-  clues_of: Rows = Rows.new(),  // These are the clues that smell each patch.
-  noses: List<Int> = [],        // This is where each clue is, if the part was gathered from a grid.
+  needs: List<Int> = [],  // This is how many truffles each clue needs.
+  groups: List<u32> = [],  // This is the number that the whole board knows each patch by.
+  sizes: List<Int> = [],  // This is how many cells each patch has.
+  clues_of: Rows<Int> = Rows.new(),  // These are the clues that smell each patch.
+  noses: List<Int> = [],  // This is where each clue is, if the part was gathered from a grid.
 }
 
 // No layout meets all the clues.

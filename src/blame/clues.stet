@@ -5,7 +5,7 @@ part proofs/clues
 import ../board { Board, Cell }
 import ../contradiction { Contradiction }
 import ../layout { has_truffle }
-import ../rows { Rows }
+import ../rows { Rows, transposed }
 
 // A settled cell keeps the clue that settled it, so that a contradiction can be traced back.
 pub type Status = dug | open | settled(has_truffle: Bool, clue: Int)
@@ -19,8 +19,8 @@ fn Clue.is_impossible(self) -> Bool { @need < 0 or @need > @open }
 pub type Clues {
   pub readonly list: List<Clue>,
   pub readonly statuses: List<Status>,  // There's one for each cell.
-  pub readonly cells_of: Rows,  // These are the covered cells that each clue smells.
-  pub readonly clues_of: Rows,  // These are the clues that smell each cell.
+  pub readonly cells_of: Rows<Int>,  // These are the covered cells that each clue smells.
+  pub readonly clues_of: Rows<Int>,  // These are the clues that smell each cell.
   first_needs: List<Int>,  // This is what each clue needed before any cell was settled.
 }
 
@@ -67,7 +67,7 @@ pub fn Clues.of(board: Board) -> Clues fails Contradiction {
 fn gather(board: Board) -> Clues {
   claim result.is_sound() and result.are_those_of(board)
 
-  var list = List<Clue>(), cells_of = Rows.new(), covered = List<Int>()
+  var list = List<Clue>(), cells_of = Rows<Int>.new(), covered = List<Int>()
   for index, square in board.squares {
     invariant cells_of.is_whole() and cells_of.count() == list.size
     invariant every at, clue in list {
@@ -83,7 +83,7 @@ fn gather(board: Board) -> Clues {
   }
 
   statuses = board.squares.map(square => if square is :covered { Status.open } else { Status.dug })
-  clues_of = cells_of.transposed(statuses.size)
+  clues_of = transposed(cells_of, statuses.size)
   Clues { first_needs: list.map(clue => clue.need), list, statuses, cells_of, clues_of }
 }
 

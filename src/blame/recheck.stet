@@ -5,7 +5,7 @@
 import ../budget { Budget, cached_words }
 import ../parts { Part }
 import ../plan { Join }
-import ../rows { Rows }
+import ../rows { Rows, transposed }
 import ./states { States }
 
 // A piece has `inside` of each clue's cells. Its `clues` are those that it has some of but not all,
@@ -56,7 +56,7 @@ type Stage = reading_patches | opening | joining(Pairing)
 type Clues {
   part: Part,
   sizes: List<Int>,
-  patches_of: Rows,
+  patches_of: Rows<Int>,
   bits: Int,
   counts: List<Int>,
   key: List<u64> = [],
@@ -70,7 +70,7 @@ pub fn Recheck.new(take part: Part, take joins: List<Join>) -> Recheck {
     is_taken: List.filled(part.patch_count(), false),
     clues: Clues {
       sizes: part.clue_sizes(),
-      patches_of: part.clues_of.transposed(part.needs.size),
+      patches_of: transposed(part.clues_of, part.needs.size),
       bits: max(1, u64(part.needs.max() else 0).bit_width()),
       counts: List.filled(part.needs.size, 0),
       part,

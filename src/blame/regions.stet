@@ -6,7 +6,7 @@ import ../rows { Rows }
 
 // `board_clues` has each clue's number on the whole board. A patch's group is its row in
 // `cells_of`.
-pub data Region { part: Part, board_clues: List<Int>, cells_of: Rows }
+pub data Region { part: Part, board_clues: List<Int>, cells_of: Rows<Int> }
 
 // What has been given to a part so far. A clue's entry is its number in that part.
 type Taken { clues: List<Int?>, cells: List<Bool> }
@@ -34,7 +34,7 @@ pub fn around(clues: Clues, nose: Cell) -> Region {
 // Collects all that's linked to the first clue, breadth first, so the part's last clue is a far
 // one.
 fn grow(clues: Clues, first: Int, edit taken: Taken) -> Region {
-  var board_clues: List<Int> = [first], cells_of = Rows.new(), part = Part {}
+  var board_clues: List<Int> = [first], cells_of = Rows<Int>.new(), part = Part {}
   var row = List<Int>(), visited = 0
   taken.clues[first] = 0
   while visited < board_clues.size {
