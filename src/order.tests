@@ -1,4 +1,4 @@
-import ./samples { parts_in, regions_in }
+import ./samples { parts_in, patch_cells_in }
 
 fn walked(take walk: Walk, part: Part) -> List<Int> {
   var budget = Budget.unlimited()
@@ -17,7 +17,8 @@ test "every patch is swept once" {
 }
 
 test "a chain is swept from one end, even if its first clue is in the middle" {
-  arch = regions_in("# # # . 1 . # # #\n. 1 1 # # # 1 1 .\n# . # # # # # . #")[0]
-  columns = chosen(arch.part).map(patch => arch.cells_of.row(patch)[0] % 9)
+  arch = "# # # . 1 . # # #\n. 1 1 # # # 1 1 .\n# . # # # # # . #"
+  cells_of = patch_cells_in(arch)
+  columns = chosen(parts_in(arch)[0]).map(patch => cells_of[patch][0] % 9)
   expect columns == [8, 7, 5, 3, 1, 0]
 }

@@ -23,6 +23,20 @@ pub fn regions_in(drawing: Str) -> List<Region> {
   regions.split(Clues.of(Board.parse(drawing, 0, Scent.square(1))))
 }
 
+// Lists the cells of each patch in a drawing's first region. They're the open ones that just its
+// clues smell.
+pub fn patch_cells_in(drawing: Str) -> List<List<Int>> {
+  clues = Clues.of(Board.parse(drawing, 0, Scent.square(1)))
+  Region { part, board_clues } = regions.split(clues)[0]
+  open = List.filled_by(clues.statuses.size, at => at).filter(at => clues.statuses[at] is :open)
+  List.filled_by(part.patch_count(), patch => {
+    noses = part.clues_of.row(patch).map(clue => board_clues[clue])
+    cells = open.filter(at => clues.clues_of.row(at) == noses)
+    expect cells.size == part.sizes[patch]
+    cells
+  })
+}
+
 pub fn parts_in(drawing: Str) -> List<Part> { regions_in(drawing).map(region => region.part) }
 
 pub fn covered(width: Size, height: Size, margin_x: Size, margin_y: Size) -> Chances {

@@ -2,11 +2,9 @@
 import ../board { Cell }
 import ./clues { Clues }
 import ../parts { Part }
-import ../rows { Rows }
 
-// `board_clues` has each clue's number on the whole board. A patch's group is its row in
-// `cells_of`.
-pub data Region { part: Part, board_clues: List<Int>, cells_of: Rows<Int> }
+// `board_clues` has each clue's number on the whole board. A patch's group is its own number.
+pub data Region { part: Part, board_clues: List<Int> }
 
 // What has been given to a part so far. A clue's entry is its number in that part.
 type Taken { clues: List<Int?>, cells: List<Bool> }
@@ -34,7 +32,7 @@ pub fn around(clues: Clues, nose: Cell) -> Region {
 // Collects all that's linked to the first clue, breadth first, so the part's last clue is a far
 // one.
 fn grow(clues: Clues, first: Int, edit taken: Taken) -> Region {
-  var board_clues: List<Int> = [first], cells_of = Rows<Int>.new(), part = Part {}
+  var board_clues: List<Int> = [first], part = Part {}
   var row = List<Int>(), visited = 0
   taken.clues[first] = 0
   while visited < board_clues.size {
@@ -45,15 +43,13 @@ fn grow(clues: Clues, first: Int, edit taken: Taken) -> Region {
 
       // The rest of this cell's patch must be among the cells that the same clue smells.
       noses = clues.clues_of.row(cell)
-      row.clear()
+      var size = 0
       for other in smelled[at..] {
         if clues.clues_of.row(other) != noses { continue }
         taken.cells[other] = true
-        row.push(other)
+        size += 1
       }
 
-      cells_of.push(row)
-      size = row.size
       row.clear()
       for clue in noses {
         number = taken.clues[clue] else board_clues.size
@@ -67,5 +63,5 @@ fn grow(clues: Clues, first: Int, edit taken: Taken) -> Region {
   }
 
   part.needs = board_clues.map(clue => clues.list[clue].need)
-  Region { part, board_clues, cells_of }
+  Region { part, board_clues }
 }
