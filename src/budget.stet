@@ -7,7 +7,9 @@
 pub data OverBudget {}
 
 // A unit of work is a byte of a table that's built, or a pass of an inner loop. A table isn't
-// refunded when it's freed, so one number limits both time and memory.
+// refunded when it's freed, so one number limits both time and memory. A price whose name ends in
+// `_bytes` pays for memory, and one that ends in `_work` pays for time. A plain product of sizes
+// counts the passes of a loop, which mostly multiply one limb by another.
 //
 // `work` is what's left of a limit, which is never exceeded. `slice` is what's left of a call's
 // allowance, which is overrun by its last step, so that even a tiny one makes headway. Both count
@@ -24,8 +26,9 @@ pub fn Budget.unlimited() -> Budget { Budget.limited(endless) }
 pub fn Budget.sliced(slice: Size) -> Budget { Budget { work: endless, slice, is_sliced: true } }
 
 // Some passes cost no `work`, since an earlier stage's price allows for them. They still take time,
-// so they count as `extra`, which comes out of the slice alone. It's negative where a price is left
-// for such a pass to pay.
+// so they count as `extra`, which comes out of the slice alone. It's about a unit for each item
+// that a pass reads and writes, and less for one that only fills or adds up a list. It's negative
+// where a price is left for such a pass to pay.
 pub inline fn Budget.spend(edit self, work: Size, extra: Int = 0) {
   if work > @work or @slice <= 0 { fail OverBudget {} }
   @work -= work
@@ -64,9 +67,12 @@ pub inline fn Budget.check_room(self, work: Size) {
   if work > @work { fail OverBudget {} }
 }
 
+// This is the size of a limb of a count, or a word of a key.
+pub const word_bytes = 8
+
 // A link says that a clue smells a cell or a patch, and is kept in about three lists. With a wide
 // scent, a board has far more links than cells.
-pub const link_work = 24
+pub const link_bytes = 3 * word_bytes
 
 // A table of up to this many words fits in a cache. A step that jumps about in a larger one has to
 // wait for memory, and costs more.

@@ -48,6 +48,7 @@ pub fn Counted.shed(edit self) { (@given, @tally) = ([], none) }
 // Estimates the work of making the table, if there isn't one yet.
 pub fn Counted.table_work(self) -> F64 { work_of_table(@tally else return 0.0, @layouts) }
 
+// It takes a pass for each limb of each column, but most states reach only some of the columns.
 fn work_of_table(tally: Tally, layouts: Counts) -> F64 {
   0.3 * F64(tally.work) * F64(layouts.words.size)
 }

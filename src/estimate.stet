@@ -28,7 +28,7 @@ const unlikely: Fixed = one >> 10
 // This is enough to get from the steepest tilt one way to the steepest the other.
 const max_tilts = 32
 
-// This is the work of tilting one of a part's counts.
+// This is the time of tilting one of a part's counts.
 const tilt_work = 16
 
 // Node 1 is the root of a tree, whose second half has a leaf for each place in the list of parts.

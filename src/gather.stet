@@ -78,7 +78,7 @@ inline fn Grid.place(edit self, index: Int, nose: Int, edit part: Part, edit bud
     return
   }
 
-  budget.spend(link_work * count)
+  budget.spend(link_bytes * count)
   group = @free_groups.pop() else u32(@groups.size)
   @groups.grow_to(group + 1, @groups[0])
   @chances.add_group(group)

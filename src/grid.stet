@@ -6,7 +6,7 @@
 part gather
 
 import ./board { Board, Cell, Square }
-import ./budget { Budget, link_work }
+import ./budget { Budget, link_bytes }
 import ./chances { Chances, certain, first_patch, ground, loose, safe }
 import ./frame { Frame }
 import ./layout {

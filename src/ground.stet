@@ -1,7 +1,7 @@
 // The ways to fill the ground, which is the covered cells that no clue smells.
 import big { Nat, limbs_value }
 import ./binomial { Stretch }
-import ./budget { Budget }
+import ./budget { Budget, word_bytes }
 import ./counts { Counts }
 import ./demand { Demand }
 import ./tilt { Tilt }
@@ -21,7 +21,7 @@ pub fn Ground.total(self, joint: Counts, first: Int = 0) -> Nat {
   Nat.from_limbs(sum)
 }
 
-// This is the work of one `total`, or of either of the two below.
+// This is the time of one `total`, or of either of the two below, in products of limbs.
 pub fn Ground.work_of_total(self, joint: Counts) -> Size {
   (joint.size() - 1) * joint.limbs * @weights.limbs
 }
@@ -110,14 +110,18 @@ fn Filling.new(demand: Demand, limbs: Size) -> Filling {
   Filling { demand, weights: Counts.zeros(0, limbs) }
 }
 
+// A weight comes from its neighbor by a multiplication and a division, and is then copied. This is
+// the time that those take for each limb.
+const next_weight_work = 4
+
 // Has `set_next` make one weight for each number of truffles that the ground can have.
 inline fn Filling.run(edit self, edit budget: Budget, set_next: fn(Int, edit Counts)) -> Ground {
   Demand { ground, spare, most } = @demand
   (low, high) = @demand.ground_range()
   limbs = @weights.limbs
-  budget.grow(edit @weights.words, (most + 1) * limbs, 0, work: 8 * most * limbs)
+  budget.grow(edit @weights.words, (most + 1) * limbs, 0, work: word_bytes * most * limbs)
   while @filled <= high - low {
-    if @filled > 0 { budget.spend(4 * limbs) }
+    if @filled > 0 { budget.spend(next_weight_work * limbs) }
     set_next(@filled, edit @weights)
     @filled += 1
   }

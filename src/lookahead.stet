@@ -88,6 +88,8 @@ pub fn Lookahead.mark(
   if @checks.is_empty() { return }
   (count, words) = (is_live.size, packing.words)
   @planes.grow_to(words * lanes, 0)
+
+  // A check takes a unit of time for a whole vector of states. Laying out their keys is extra.
   work = @checks.size * count / lanes
   budget.in_batches(edit @done, count, work, extra: count / 2, (start, end) => {
     run(@checks, keys[start * words..], words, edit @planes, edit is_live[start..end])

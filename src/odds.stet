@@ -48,6 +48,8 @@ internal fn Odds.of(take engine: Engine, edit budget: Budget) -> Odds {
   joint = Joint.of(parts.size, at => parts[at].layouts, edit budget)
   var exact_ground = ExactGround.new(demand)
   ground = exact_ground.fill(edit budget)
+
+  // This is the time of three totals: the two below, and the one in `adds_up_to`.
   budget.spend(3 * ground.work_of_total(joint.layouts))
   whole = ground.total(joint.layouts)
   ground_truffles = ground.truffles(joint.layouts)

@@ -88,6 +88,7 @@ fn Walk.growth(edit self, part: Part, clue: Int, edit budget: Budget) -> F64 {
     }
   }
 
+  // This is the time of the two passes above.
   budget.spend(2 * links)
   growth
 }

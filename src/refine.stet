@@ -15,7 +15,7 @@ import ./tilt { Tilt }
 import ./weigher { Weighed, Weigher }
 import ./wide
 
-// This is the work of dividing one wide number by another, for each limb of the quotient.
+// This is the time of dividing one wide number by another, for each limb of the quotient.
 const division_work = 60
 
 // `places` are those of the parts whose totals vary, all of which must have tables. A fraction has
@@ -87,6 +87,8 @@ fn Sharing.share_part(
 
   if edit @stage is :rounding(weights, patches_done) {
     for patch in patches_done..part.groups.size {
+      // This is the time of adding up its share, and rounding the least and the most that it can
+      // be.
       budget.spend(2 * division_work + part.shares.limbs * weights.each.words.size)
       found(part.groups[patch], chance_of_patch(part, patch, weights, demand) else return false)
       patches_done += 1

@@ -109,10 +109,14 @@ inline fn cost_of(left: Node, right: Node, rarity: F64) -> F64 {
     + 5.0 * (left.states + right.states)
 }
 
+// This is a pass's time for each node. About half of them are joins, and offering one a change goes
+// over the edges of three pieces.
+const node_work = 16
+
 fn Tree.run(edit self, edit done: Int, edit budget: Budget) -> List<Join> {
   while @passes_done < @passes {
     tolerance = 0.15 * F64(@passes - @passes_done - 1) / F64(@passes)
-    (count, work) = (@nodes.size - @patch_count, 16 * @nodes.size)
+    (count, work) = (@nodes.size - @patch_count, node_work * @nodes.size)
     budget.in_batches(edit done, count, work, extra: 0, (start, end) => {
       @improve(start, end, tolerance)
     })

@@ -18,6 +18,9 @@ data Descent {
 // The stages after the first are repeated for each join.
 type DownStage = starting | opening | measuring | widening | clearing | completing_right
 
+// Each product on the way up takes the time of two on the way down, one for each of its factors.
+const weights_per_product = 2
+
 // Returns each patch's share, if a layout with `fewest + i` truffles counts weights[i] times.
 //
 // The weighted sum of all the layouts must fit in `limbs`. No share is larger than that, so the
@@ -30,8 +33,10 @@ pub fn Tally.shares(
   edit budget: Budget,
 ) -> Counts {
   if scratch.descent.stage is :starting {
-    budget.check_room((2 * @work + 8 * @pieces.sum(piece => piece.size)) * limbs)
-    work = 8 * @pieces[@pieces.size - 1].size * limbs
+    budget.check_room(
+      (weights_per_product * @work + word_bytes * @pieces.sum(piece => piece.size)) * limbs
+    )
+    work = word_bytes * @pieces[@pieces.size - 1].size * limbs
     budget.grow(edit scratch.descent.shares, @patch_sizes.size * limbs, 0, work)
     @start_descent(weights.resized(min(limbs, limbs_for(weights.bits()))), limbs, edit scratch)
   }
@@ -60,14 +65,19 @@ fn Tally.weigh(
   }
 
   if descent.stage is :widening { descent.widen(piece.size, widths.weights, edit budget) }
-  budget.grow(edit descent.lefts, left.size * widths.weights, 0, 8 * left.size * most_limbs)
+  budget.grow(
+    edit descent.lefts,
+    left.size * widths.weights,
+    0,
+    word_bytes * left.size * most_limbs,
+  )
   budget.grow(
     edit descent.rights,
     right.size * widths.right_weights,
     0,
-    8 * right.size * most_limbs,
+    word_bytes * right.size * most_limbs,
   )
-  (moves, work) = (@moves_of(at), 2 * piece.work * most_limbs)
+  (moves, work) = (@moves_of(at), weights_per_product * piece.work * most_limbs)
   budget.in_batches(edit descent.done, moves.size, work, extra: 0, (start, end) => {
     weigh_moves(
       moves[start..end],
@@ -166,13 +176,13 @@ inline fn Tally.moves_of(self, at: Int) -> [Move] {
 pub fn Tally.table(self, edit scratch: Scratch, edit budget: Budget) -> Counts {
   whole = @pieces[@pieces.size - 1]
   (columns, limbs) = (whole.size, limbs_for(whole.bits))
-  state_work = 8 * columns * limbs
+  state_bytes = word_bytes * columns * limbs
   if scratch.descent.stage is :starting {
-    budget.check_room(columns * limbs * @work + state_work * @spans.size)
+    budget.check_room(columns * limbs * @work + state_bytes * @spans.size)
 
     // The table is paid for by the patches' states and the whole part's.
     last = @pieces[@patch_sizes.size - 1]
-    work = state_work * (last.first + last.states + Int(not @joins.is_empty()))
+    work = state_bytes * (last.first + last.states + Int(not @joins.is_empty()))
     budget.grow(edit scratch.descent.shares, @patch_sizes.size * columns * limbs, 0, work)
     var top = scratch.zeros(1, limbs)
     top.words[0] = 1
@@ -183,6 +193,8 @@ pub fn Tally.table(self, edit scratch: Scratch, edit budget: Budget) -> Counts {
     @make_room(@joins[at].left, columns, limbs, edit descent.lefts, edit budget)
     @make_room(@joins[at].right, columns, limbs, edit descent.rights, edit budget)
     (moves, work) = (@moves_of(at), columns * limbs * @pieces[@patch_sizes.size + at].work)
+
+    // The two sides each pay for half of the products.
     if descent.stage is not :completing_right {
       budget.in_batches(edit descent.done, moves.size, work / 2, extra: 0, (start, end) => {
         @complete(at, moves[start..end], false, limbs, descent.above.words, edit descent.lefts)
@@ -208,7 +220,7 @@ inline fn Tally.make_room(
   edit budget: Budget,
 ) {
   Piece { states, size, .. } = @pieces[number]
-  work = if number < @patch_sizes.size { 0 } else { 8 * columns * limbs * states }
+  work = if number < @patch_sizes.size { 0 } else { word_bytes * columns * limbs * states }
   budget.grow(edit ways, (states * (columns + 1) - size) * limbs, 0, work)
 }
 

@@ -2,7 +2,7 @@
 //
 // A state is one key of a piece. Partial layouts with the same key have the same futures, so they
 // merge. A patch has a state for each number of truffles, and the whole part has a single one.
-import ./budget { Budget, cached_words }
+import ./budget { Budget, cached_words, word_bytes }
 import ./lookahead { Lookahead }
 import ./packing { Masks, Packing }
 import ./parts { Impossible, Part }
@@ -195,7 +195,7 @@ inline fn Sweep.join(edit self, words: Size, edit budget: Budget) {
 
   if @stage is :merging {
     edit next = @firsts[@firsts.size - 1]
-    extra = (8 + 8 * words) * pairs
+    extra = (lookup_work + word_bytes * words) * pairs
     budget.in_batches(edit @done, pairs, work: 0, extra, (start, end) => {
       @keys.grow_to((next + end - start) * words, 0)
       edit moves = @moves[@current.start..][start..end]
@@ -266,6 +266,7 @@ inline fn Sweep.sort_lefts(edit self, words: Size, edit budget: Budget) {
   }
 
   if @stage is :placing {
+    // This takes twice as long as counting did, since it writes to two lists out of order.
     edit sorted = @sorted[..]
     budget.in_batches(edit @done, count, work: 0, extra: 2 * count, (start, end) => {
       for at in reverse count - end..count - start {
@@ -286,7 +287,7 @@ inline fn Sweep.pair_up(edit self, words: Size, edit budget: Budget) {
 
   // A limit allows here for the key and slots of the new state that a move may lead to. A slice
   // pays for those as they're made, which takes far longer than this does.
-  state_bytes = slot_bytes + 8 * words
+  state_bytes = slot_bytes + word_bytes * words
   pair_work = work_of_pair(@state_count(@current.join.left), words, bits)
   var count = @current.end, right = first + @done, tried = @tried
   while right < end {
@@ -301,6 +302,8 @@ inline fn Sweep.pair_up(edit self, words: Size, edit budget: Budget) {
     lefts = rest.first_items(pairs_per_step)
     @moves.grow_to(count + lefts.size, Move { left: 0, right: 0, to: 0 })
     kept = allowed(@keys, masks, words, lefts, u32(right), edit @moves[count..])
+
+    // A pair that's allowed pays for a pass of the loop, its move and the state that it may make.
     move_work = 1 + move_bytes + state_bytes + wait_of_move(count - @current.start)
     work = (lefts.size - kept) * pair_work + kept * move_work
     budget.spend(work, extra: 1 - kept * state_bytes) catch over {
@@ -315,21 +318,30 @@ inline fn Sweep.pair_up(edit self, words: Size, edit budget: Budget) {
   (@current.end, @done, @tried) = (count, 0, 0)
 }
 
-// Returns the work of trying a pair that isn't allowed. A bucket's states lie far apart, so once
+// Returns the time of trying a pair that isn't allowed. A bucket's states lie far apart, so once
 // their keys outgrow a cache, it has to wait for each one.
 inline fn work_of_pair(lefts: Int, words: Size, bucket_bits: Int) -> Size {
   words + if bucket_bits > 0 and lefts * words > cached_words { miss_work } else { 0 }
 }
 
-// Merging a move takes this much longer, once a join has so many that no cache holds much of them.
+// Once a join has so many moves that no cache holds much of them, merging one waits about four
+// times.
 inline fn wait_of_move(moves: Int) -> Size {
   if moves > 16 * cached_words { 4 * miss_work } else { 0 }
 }
 
+// This is the time of one wait for memory.
 const miss_work = 6
-const pairs_per_step = 128
-const move_bytes = 12
+
+// This is the time of finding a key's slot in the table.
+const lookup_work = 8
+
+// A move is three u32s, and a slot is one.
+pub const move_bytes = 12
 const slot_bytes = 4
+
+// Pairing can pause after this many.
+const pairs_per_step = 128
 
 inline fn bucket_of(
   keys: [u64],

@@ -5,11 +5,11 @@
 part shares
 
 import ./binomial
-import ./budget { Budget, OverBudget }
+import ./budget { Budget, OverBudget, word_bytes }
 import ./counts { Counts, Term, WeightWidths, Widths, limbs_for, limbs_for_sum }
 import ./parts { Part }
 import ./plan { Join }
-import ./sweep { Move, Sweep }
+import ./sweep { Move, Sweep, move_bytes }
 
 // A state is reached with `size` different totals from `fewest` on. Its counts begin at `start`,
 // among those of its piece.
@@ -73,6 +73,9 @@ pub fn Tally.start(edit self, part: Part, sweep: Sweep, edit scratch: Scratch) {
   (@work, @stage, @done, @states, @counted) = (0, :numbering, 0, @spans.size, 0)
 }
 
+// This is the time of writing a move or a span, which each have three numbers.
+const copy_work = 2
+
 // Copies what else it needs of the sweep, which can then be freed.
 pub fn Tally.read(edit self, sweep: Sweep, edit scratch: Scratch, edit budget: Budget) {
   edit numbers = scratch.numbers
@@ -94,7 +97,7 @@ pub fn Tally.read(edit self, sweep: Sweep, edit scratch: Scratch, edit budget: B
     }
 
     moves = sweep.moves[step.start..step.end]
-    extra = 2 * moves.size
+    extra = copy_work * moves.size
     budget.in_batches(edit @done, moves.size, work: 0, extra, (start, end) => {
       for move in moves[start..end] {
         @moves.push(Move {
@@ -112,7 +115,7 @@ pub fn Tally.read(edit self, sweep: Sweep, edit scratch: Scratch, edit budget: B
   }
 
   unreached = Span { fewest: u32.max_value(), size: 0, start: 0 }
-  budget.grow(edit @spans, @states, unreached, work: 0, extra: 2 * @states)
+  budget.grow(edit @spans, @states, unreached, work: 0, extra: copy_work * @states)
   if numbers.size > large_list { numbers = [] }
   @stage = :opening
 }
@@ -131,7 +134,7 @@ pub fn Tally.count(edit self, edit budget: Budget) {
     edit piece = @pieces[@counted]
     fewest = Int(@spans[piece.first].fewest)
     piece.limbs = limbs_for(binomial.bits_for(size, fewest + piece.states - 1))
-    budget.spend(8 * (fewest + piece.states) * piece.limbs)
+    budget.spend(word_bytes * (fewest + piece.states) * piece.limbs)
     edit words = @words[@counted]
     words.clear()
     words.grow_to(piece.states * piece.limbs, 0)
@@ -159,7 +162,8 @@ inline fn Tally.place_join(edit self, number: Int, edit budget: Budget) {
   }
 
   if @stage is :spanning {
-    budget.in_batches(edit @done, moves.size, 12 * moves.size, extra: 0, (start, end) => {
+    // This pays for the tally's own copy of the moves, which `read` only took time for.
+    budget.in_batches(edit @done, moves.size, move_bytes * moves.size, extra: 0, (start, end) => {
       if @is_swapped {
         for edit move in moves[start..end] { (move.left, move.right) = (move.right, move.left) }
       }
@@ -194,7 +198,7 @@ inline fn Tally.place_join(edit self, number: Int, edit budget: Budget) {
 inline fn Tally.count_join(edit self, number: Int, edit budget: Budget) {
   Piece { size, limbs, work, moves_end, .. } = @pieces[number]
   if @stage is :clearing {
-    budget.grow(edit @words[number], size * limbs, 0, work: 8 * size * limbs)
+    budget.grow(edit @words[number], size * limbs, 0, work: word_bytes * size * limbs)
     @stage = :multiplying
   }
 

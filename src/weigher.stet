@@ -137,6 +137,7 @@ fn Weighed.total(
   edit done: Int,
   edit budget: Budget,
 ) {
+  // This is the time of two totals, one for the layouts and one for their truffles.
   (size, work) = (root.layouts.size(), 2 * ground.work_of_total(root.layouts))
   budget.in_batches(edit done, size, work, extra: 0, (start, end) => {
     batch = root.layouts.slice(start, end - start)

@@ -3,7 +3,7 @@
 // The engine rewrites clues and forgets why a cell was settled, which is what makes it fast. So a
 // report comes from going through the board's own clues again, in reading order.
 import ../board { Board }
-import ../budget { Budget, link_work }
+import ../budget { Budget, link_bytes }
 import ./clash { Clash }
 import ./clues { Clues }
 import ../contradiction { Contradiction }
@@ -38,7 +38,7 @@ pub fn Blame.run(edit self, board: Board, edit budget: Budget) -> Contradiction 
   loop {
     match edit @stage {
       :paying(links, paid) => {
-        budget.in_batches(edit paid, links, link_work * links, extra: 0, (_, _) => {})
+        budget.in_batches(edit paid, links, link_bytes * links, extra: 0, (_, _) => {})
         @stage = read_clues(board, @clash)
       }
       :narrowing(suspect) => {

@@ -1,11 +1,12 @@
 // Sweeps a part one patch at a time, until no state is left that meets the clues so far.
-import ../budget { Budget }
+import ../budget { Budget, word_bytes }
 import ../order { Walk }
 import ../parts { Part }
 import ./frontier { Step }
 import ./states { States }
 
-// This sweep neither simplifies nor looks ahead, so it can cost far more than the engine's did.
+// This sweep neither simplifies nor looks ahead, so it can cost far more than the engine's did. It
+// gives up after this much for each patch.
 const work_per_patch = 10_000
 
 pub type Search { work_left: Size, stage: Stage }
@@ -77,11 +78,14 @@ fn Trail.run(edit self, part: Part, edit budget: Budget) -> List<Int>? {
   none
 }
 
+// A table of states has from two to eight slots for each key, so this allows for six.
+const slots_bytes = 24
+
 fn Trail.advance(edit self, edit budget: Budget) {
   step = @steps[@at]
 
-  // This allows for the key and slots of a new state.
-  move_bytes = 24 + 8 * step.masks.size
+  // Any move may make a new state.
+  move_bytes = slots_bytes + word_bytes * step.masks.size
   var next = List<u64>.filled(step.masks.size, 0)
   for from in @from..@before.size {
     key = @before.key(from)

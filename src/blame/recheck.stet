@@ -2,7 +2,7 @@
 //
 // It takes the engine's plan, which only says what's quick, and shares none of its sweep. It keeps
 // a plain count for each clue, and drops a state only for a reason that it has worked out itself.
-import ../budget { Budget, cached_words }
+import ../budget { Budget, cached_words, word_bytes }
 import ../parts { Part }
 import ../plan { Join }
 import ../rows { Rows, transposed }
@@ -202,15 +202,18 @@ fn Pairing.run(edit self, edit clues: Clues, edit budget: Budget) -> Piece {
   replace(edit @both, clues.piece([], []))
 }
 
-// This allows for a key and its slots, and twice as much again for waiting on a large table.
-fn state_work(clues: Clues, piece: Piece) -> Size {
+// This allows for four of a table's slots for each key.
+const slots_bytes = 16
+
+// Pays for a state's key and its slots, and twice as much again for waiting on a large table.
+fn state_price(clues: Clues, piece: Piece) -> Size {
   words = clues.words_for(piece.clues)
-  (16 + 8 * words) * if piece.states.size * words > cached_words { 3 } else { 1 }
+  (slots_bytes + word_bytes * words) * if piece.states.size * words > cached_words { 3 } else { 1 }
 }
 
 fn Pairing.sort_lefts(edit self, edit clues: Clues, edit budget: Budget) {
   for state in @nexts.size..@left.states.size {
-    budget.spend(state_work(clues, @left))
+    budget.spend(state_price(clues, @left))
     @nexts.push(none)
     if @left.is_dead[state] { continue }
     clues.load(@left, state)
@@ -225,7 +228,7 @@ fn Pairing.sort_lefts(edit self, edit clues: Clues, edit budget: Budget) {
 fn Pairing.pair_up(edit self, edit clues: Clues, edit budget: Budget) {
   loop {
     while @next_left is some(left) {
-      budget.spend(state_work(clues, @both))
+      budget.spend(state_price(clues, @both))
       @next_left = @nexts[left]
       clues.load(@left, left)
       clues.add(@right, @rights_done - 1)
@@ -235,7 +238,7 @@ fn Pairing.pair_up(edit self, edit clues: Clues, edit budget: Budget) {
     }
 
     if @rights_done == @right.states.size { return }
-    budget.spend(state_work(clues, @right))
+    budget.spend(state_price(clues, @right))
     @rights_done += 1
     if @right.is_dead[@rights_done - 1] { continue }
     clues.load(@right, @rights_done - 1)
@@ -248,12 +251,15 @@ fn Pairing.pair_up(edit self, edit clues: Clues, edit budget: Budget) {
   }
 }
 
+// A check is only a subtraction, so this many take one unit of time.
+const checks_per_unit = 4
+
 fn Piece.look_ahead(edit self, checks: [Check], edit clues: Clues, edit budget: Budget) {
   for state in @is_dead.size..@states.size {
     clues.load(self, state)
     failed =
       checks.find_where(check => clues.counts[check.more] - clues.counts[check.less] > check.limit)
-    budget.spend((failed else checks.size) / 4)
+    budget.spend((failed else checks.size) / checks_per_unit)
     @is_dead.push(failed is not none)
   }
 }
