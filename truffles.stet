@@ -36,8 +36,9 @@ pub fn solve(puzzle: Board) -> Odds fails Contradiction {
 }
 
 // The same as `solve`, but it gives up and returns none after `max_work` units of work. A unit
-// takes a few nanoseconds, and up to a byte or two of memory. Reading the clues and counting the
-// untouched ground aren't charged for. The same board and limit always have the same outcome.
+// takes a few nanoseconds, and up to a byte or two of memory. Reading the clues isn't charged for,
+// and nor is the one large factor that all the counts of the untouched ground share. The same board
+// and limit always have the same outcome.
 pub fn solve_within(puzzle: Board, max_work: Size) -> Odds? fails Contradiction {
   claim if succeeds and result is some(answer) { answer.is_for(puzzle) }
 

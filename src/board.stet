@@ -28,7 +28,7 @@ pub OffBoard is Shown {
 }
 
 // `truffles` is the total that was buried, including any that have been found. The squares go row
-// by row, and the solver knows a cell by its index among them.
+// by row.
 pub type Board {
   pub readonly width: Size,
   pub readonly height: Size,

@@ -1,5 +1,4 @@
-// Joins the parts with the ground as weigher.stet does, but keeps only the top 126 bits of each
-// sum.
+// Weighs the parts as weigher.stet does, but keeps only the top 126 bits of each sum.
 //
 // Every step rounds down, and the exact fractions would add up to one. So whatever is missing from
 // one bounds every error, and a float is only accepted if no value within that bound rounds to

@@ -33,8 +33,8 @@ fn Engine.count_parts(edit self, edit budget: Budget) {
   }
 }
 
-// The first job has most of the turns, since `solve` would stop there if it clashed. So little is
-// wasted on the others, but a quick one needn't wait for it.
+// The job that `solve` would do first has most of the turns, since that would stop there if it
+// clashed. So little is wasted on the others, but a quick one needn't wait for it.
 fn Engine.take_turn(edit self, edit budget: Budget) {
   if @lead < main_share * side_turn {
     first = @jobs.size - 1
@@ -90,7 +90,7 @@ fn Engine.work_on(edit self, at: Int, edit budget: Budget) {
   }
 }
 
-// The jobs that come after this one no longer matter.
+// The jobs that `solve` would do after this one no longer matter.
 fn Engine.note_clash(edit self, at: Int) {
   job = @jobs[at]
   (part, swept): (Part, Swept?) = match job.task {

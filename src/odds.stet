@@ -121,7 +121,7 @@ pub fn Odds.fraction(self, cell: Cell) -> Fraction fails OffBoard {
 }
 
 // Returns the cell's exact chance, as a share and a whole.
-// The float may have come from 126 bits and this from exact weights, so each checks the other.
+// The float may have come from rounded weights and this from exact ones, so each checks the other.
 fn Odds.share_of(self, cell: Cell) -> (Nat, Nat) fails OffBoard {
   claim if succeeds { result.0.is_zero() == (@chances.chance_at(cell) == 0.0) }
   claim if succeeds {

@@ -281,7 +281,7 @@ fn multiply(
   })
 }
 
-// Returns how many truffles the first of `layouts` has.
+// Returns the fewest truffles that any of the part's layouts has.
 pub fn Tally.fewest(self) -> Int { @spans[@spans.size - 1].fewest }
 
 // Lists how many of the part's layouts have its fewest truffles, how many have one more, and so on.

@@ -1,5 +1,6 @@
-// Reads a board's clues, and settles the cells that follow from one clue at a time. In a real game
-// that's most of them, and what's left falls into small parts.
+// Reads a board's clues again for a report, and settles the cells that follow from one clue at a
+// time. Unlike the engine's grid, it remembers which clue settled each cell. It shares no code with
+// the grid, so that each checks the other.
 part proofs/clues
 
 import ../board { Board, Cell }

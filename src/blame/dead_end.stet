@@ -1,4 +1,5 @@
-// Sweeps a part one patch at a time, until no state is left that meets the clues so far.
+// Narrows down a clash for its report. It sweeps the part one patch at a time, until no state is
+// left that meets the clues so far, and names only the clues that it has reached.
 import ../budget { Budget, word_bytes }
 import ../order { Walk }
 import ../parts { Part }

@@ -1,4 +1,5 @@
-// Packs a sweep's unfinished clues into words.
+// Packs the unfinished clues into words, for the sweep in dead_end.stet that narrows down a clash.
+// The sweep that counts layouts has its own packing, in src/packing.stet.
 //
 // A clue is unfinished while some of its patches have been swept and some haven't. It then has a
 // bit field that holds how many truffles it still needs, with a guard bit above that's kept at 0.

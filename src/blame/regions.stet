@@ -1,4 +1,5 @@
-// Splits the unsettled clues into parts.
+// Finds the part that a clash is in, from the clues as they were read for the report. It shares no
+// code with the engine's gathering, whose part has to match this one.
 import ../board { Cell }
 import ./clues { Clues }
 import ../parts { Part }
