@@ -22,3 +22,18 @@ fn main() {
 END
 stet run src/main.stet > printed
 printf '2\n0\n[(3, 0), (3, 1)]\n[(0, 0), (0, 1)]\n' | diff - printed
+
+# Each example in README.md has to print the text that follows it.
+block() {
+  awk -v fence="\`\`\`$1" -v wanted="$2" '
+    $0 == "```" { inside = 0 }
+    inside { print }
+    $0 == fence { inside = ++seen == wanted }
+  ' "$package/README.md"
+}
+
+for example in $(seq "$(grep -c '^```stet$' "$package/README.md")"); do
+  block stet "$example" > src/main.stet
+  stet run src/main.stet > printed
+  block text "$example" | diff - printed
+done

@@ -70,7 +70,7 @@ test "calls end with the answer, and no list loses a cell on the way" {
   expect calls.count * allowance <= 230 * one_call and calls.most_spent < allowance + 4000
 }
 
-// README.md gives this number, and any change to a price is likely to move it.
+// Any change to a price is likely to move this number.
 test "the count finishes on its 128th call" {
   set_time_limit(120s)
   var tracker = tangle()
