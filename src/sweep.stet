@@ -304,8 +304,8 @@ inline fn Sweep.pair_up(edit self, words: Size, edit budget: Budget) {
     kept = allowed(@keys, masks, words, lefts, u32(right), edit @moves[count..])
 
     // A pair that's allowed pays for a pass of the loop, its move and the state that it may make.
-    move_work = 1 + move_bytes + state_bytes + wait_of_move(count - @current.start)
-    work = (lefts.size - kept) * pair_work + kept * move_work
+    move_price = 1 + move_bytes + state_bytes + wait_of_move(count - @current.start)
+    work = (lefts.size - kept) * pair_work + kept * move_price
     budget.spend(work, extra: 1 - kept * state_bytes) catch over {
       (@current.end, @done, @tried) = (count, right - first, tried)
       fail over
