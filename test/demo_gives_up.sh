@@ -4,7 +4,7 @@ set -eu
 folder=$(mktemp -d)
 trap 'rm -rf "$folder"' EXIT
 stet build demo/main.stet -o "$folder/demo"
-stet build test/support/draw_scattered.stet -o "$folder/draw"
+stet build demo/draw_scattered.stet -o "$folder/draw"
 "$folder/draw" > "$folder/board"
 code=0
 "$folder/demo" 32000 < "$folder/board" > "$folder/out" 2> "$folder/error" || code=$?

@@ -1,5 +1,5 @@
 // Prints the board of 400 by 400 with 20,000 scattered digs, as a drawing for the demo.
-import ./scattered { ScatteredGame }
+import ../test/support/scattered { ScatteredGame }
 
 fn main() {
   board = ScatteredGame.new(400, 20_000).board()
