@@ -70,10 +70,10 @@ fn timed(run: fn()) -> Duration {
 }
 
 // A busy machine can hold up any one try, but slow code is slow on all of them. A machine can run
-// at half speed for several seconds on end, so the tries are spaced apart.
+// at half speed for a minute on end, so the tries are spaced apart.
 fn expect_within<E>(allowed: Duration, measure: fn() -> Duration fails E) fails E {
   var times = List<Duration>()
-  for _ in 0..4 {
+  for _ in 0..8 {
     if not times.is_empty() { _ = tasks.sleep(10s) }
     time = measure()
     if time <= allowed { return }
